@@ -1,0 +1,74 @@
+// What each cell is made of, and which open cells count as being indoors.
+import ./grid { Side, Spot, beside, cell_count, height, shifted, spot_at, width }
+
+// A heap is loose mud that workers tipped outside, and a wall is mud that they built with.
+pub table Material | is_soil: Bool | title: Str {
+  air              | false         | "Air"
+  earth            | true          | "Earth"
+  heap             | true          | "Loose mud"
+  wall             | true          | "Mud wall"
+  rock             | false         | "Rock"
+}
+
+pub type Ground = List<Material> where it.size == cell_count
+
+// Termites can stand anywhere indoors, and outdoors wherever there's something to cling to.
+pub table Place | is_walkable: Bool | is_outdoors: Bool {
+  solid         | false             | false
+  indoors       | true              | false
+  surface       | true              | true
+  sky           | false             | true
+}
+
+pub type Places = List<Place> where it.size == cell_count
+
+// The weather reaches down into a gap that's at least this wide. A narrower one is a shaft.
+const open_gap = 5
+
+pub fn survey(ground: Ground) -> Places {
+  var places: Places =
+    List.filled_by(cell_count, i => if ground[i] is :air { :indoors } else { :solid })
+  for y in 0..height {
+    var start = 0
+    for x in 0..=width {
+      if x < width and is_under_weather(places, spot_at(x, y)) { continue }
+      if x - start >= open_gap or start == 0 or x == width {
+        for inside in start..x {
+          spot = spot_at(inside, y)
+          places[spot] = if has_foothold(ground, spot) { :surface } else { :sky }
+        }
+      }
+
+      start = x + 1
+    }
+  }
+
+  places
+}
+
+fn is_under_weather(places: Places, spot: Spot) -> Bool {
+  places[spot] is not :solid and (spot < width or places[spot - width].is_outdoors)
+}
+
+fn has_foothold(ground: Ground, spot: Spot) -> Bool {
+  for dy in -1..2 {
+    for dx in -1..2 {
+      if is_solid(ground, shifted(spot, dx, dy)) { return true }
+    }
+  }
+
+  false
+}
+
+pub fn is_solid(ground: Ground, spot: Spot?) -> Bool { spot is some(at) and ground[at] is not :air }
+
+pub fn touches_solid(ground: Ground, spot: Spot) -> Bool {
+  Side.all.any(side => is_solid(ground, beside(spot, side)))
+}
+
+// Returns where something that's dropped from the sky in this column would come to rest.
+pub fn landing(ground: Ground, x: Int) -> Spot {
+  var spot = spot_at(x, 0)
+  while beside(spot, :down) is some(below) and ground[below] is :air { spot = below }
+  spot
+}

@@ -1,0 +1,27 @@
+// Flat earth from row 20 down, with these rectangles (x, y, columns, rows) dug out of it.
+pub fn flat_with(holes: [(Int, Int, Int, Int)]) -> Ground {
+  var ground: Ground = List.filled_by(cell_count, i => if i / width < 20 { :air } else { :earth })
+  for (x, y, columns, rows) in holes {
+    for dy in 0..rows {
+      for dx in 0..columns { ground[spot_at(x + dx, y + dy)] = :air }
+    }
+  }
+
+  ground
+}
+
+test "a shaft, and the wide room below it, are indoors" {
+  places = survey(flat_with([(50, 20, 1, 5), (45, 25, 12, 2)]))
+  expect places[spot_at(50, 18)] is :sky and places[spot_at(50, 19)] is :surface
+  expect places[spot_at(50, each(20..27))] is :indoors
+  expect places[spot_at(49, 20)] is :solid
+}
+
+test "a wide pit is outdoors, and a narrow one isn't" {
+  expect survey(flat_with([(50, 20, 5, 3)]))[spot_at(52, 22)] is :surface
+  expect survey(flat_with([(50, 20, 4, 3)]))[spot_at(52, 22)] is :indoors
+}
+
+test "rain lands at the bottom of a shaft" {
+  expect landing(flat_with([(50, 20, 1, 5)]), 50) == spot_at(50, 24)
+}

@@ -1,0 +1,99 @@
+// The three landscapes, and the small nest that a colony's founders have dug in one.
+import random
+import ./grid { Spot, cell_count, column, height, row, shifted, spot_at, width }
+import ./ground { Ground }
+
+pub table Land | title: Str    | hills: F64 | boulders: Int {
+  savanna      | "Red Savanna" | 1.2        | 8
+  ridge        | "Stony Ridge" | 3.4        | 46
+  floodplain   | "Reed Flats"  | 0.4        | 2
+}
+
+// The founders' shaft starts here, at the level of the ground.
+pub const shaft_x = 60
+pub const ground_y = 17
+
+pub const queen_spot: Spot = spot_at(shaft_x + 9, ground_y + 7)
+
+// Each is (x, y, columns, rows), measured from the top of the shaft.
+const founders_digging: List<(Int, Int, Int, Int)> = [
+  (0, 0, 1, 8),  // the shaft
+  (-2, 4, 2, 1),
+  (-9, 3, 7, 2),  // the garden
+  (1, 7, 2, 1),
+  (3, 6, 8, 2),  // the royal chamber
+]
+
+pub fn shape(land: Land, edit rng: random.Rng) -> Ground {
+  var ground: Ground = List.filled(cell_count, :air)
+  phase = rng.float() * 6.0
+  for x in 0..width {
+    for y in surface_row(land, x, phase)..height {
+      ground[spot_at(x, y)] = if y >= height - 1 - rng.below(2) { :rock } else { :earth }
+    }
+  }
+
+  for _ in 0..land.boulders { add_boulder(edit ground, edit rng) }
+  dig_first_nest(edit ground)
+  ground
+}
+
+// The ground is level around the nest, and rolls more the further it is from there.
+fn surface_row(land: Land, x: Int, phase: F64) -> Int {
+  roughness = (F64((x - shaft_x).abs() - 18) / 16.0).clamp(0.0, 1.0)
+  wave = (F64(x) / 9.0 + phase).sin() + 0.4 * (F64(x) / 4.0 + 2.0 * phase).sin()
+  ground_y + ((land.hills * roughness * wave).round().to_int() else panic("a wave is finite"))
+}
+
+fn add_boulder(edit ground: Ground, edit rng: random.Rng) {
+  center = spot_at(rng.below(width), rng.between(ground_y + 1, height - 1))
+  radius = rng.between(1, 4)
+  for dy in -1..2 {
+    for dx in -radius..radius + 1 {
+      spot = shifted(center, dx, dy) else continue
+      is_inside = dx.abs() + 2 * dy.abs() <= radius
+      if is_inside and ground[spot] is :earth and not is_near_nest(spot) { ground[spot] = :rock }
+    }
+  }
+}
+
+fn is_near_nest(spot: Spot) -> Bool {
+  (column(spot) - shaft_x).abs() <= 18 and row(spot) <= ground_y + 8
+}
+
+// The founders' soil is all still there, in a low mound around the shaft.
+fn dig_first_nest(edit ground: Ground) {
+  var loads = 0
+  for (x, y, columns, rows) in founders_digging {
+    for dy in 0..rows {
+      for dx in 0..columns { ground[spot_at(shaft_x + x + dx, ground_y + y + dy)] = :air }
+    }
+
+    loads += columns * rows
+  }
+
+  var reach = 1
+  while loads > 0 {
+    for level in 0..(reach + 1) / 2 {
+      for direction in [-1, 1] {
+        if loads == 0 { return }
+        ground[spot_at(shaft_x + direction * (reach - 2 * level), ground_y - 1 - level)] = :heap
+        loads -= 1
+      }
+    }
+
+    reach += 1
+  }
+}
+
+test "the first mound is exactly the soil that came out of the nest" (land: Land, seed: u32) {
+  var rng = random.new(seed)
+  shaped = shape(land, edit rng)
+  var dug = 0
+  for spot in ground_y * width..cell_count {
+    if shaped[spot] is :air and is_near_nest(spot) { dug += 1 }
+  }
+
+  expect dug == 42 and shaped.count(material => material is :heap) == dug
+  expect shaped[queen_spot] is :air
+}

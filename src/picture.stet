@@ -1,0 +1,67 @@
+// Draws the cutaway of soil and sky.
+import extra/tui
+import ./colony { Colony }
+import ./grid { Spot, cell_count, column, height, row, spot_at, width }
+import ./ground
+import ./land { Land, ground_y }
+import ./paint { Rgb, Tile, blend, darker, speckle }
+
+const tunnel_color = 0x1A110C
+
+table earth_color(place: Land) -> Rgb {
+  :savanna    => 0x8A4B2C
+  :ridge      => 0x86704A
+  :floodplain => 0x5E4C36
+}
+
+// `corner` is the map's column and row at the top left of the frame.
+pub fn draw(edit frame: tui.Frame, colony: Colony, corner: (Int, Int), cursor: Spot) {
+  places = ground.survey(colony.ground)
+  tiles = List.filled_by(cell_count, spot => terrain_tile(colony, places, spot))
+  for screen_y in 0..frame.rows {
+    for screen_x in 0..frame.columns {
+      (x, y) = (corner.0 + screen_x, corner.1 + screen_y)
+      is_on_map = 0 <= x < width and 0 <= y < height
+      tile = if is_on_map { tiles[spot_at(x, y)] } else { distant_tile(colony, x, y) }
+      frame.put(screen_x, screen_y, tile.glyph, tile.style())
+    }
+  }
+
+  draw_cursor(edit frame, tiles[cursor], column(cursor) - corner.0, row(cursor) - corner.1)
+}
+
+fn draw_cursor(edit frame: tui.Frame, under: Tile, x: Int, y: Int) {
+  glyph = if under.glyph is " " | "░" | "▒" | "▓" { "+" } else { under.glyph[..] }
+  style = Tile { ink: 0xFFFFFF, paper: 0x000000, is_bold: true }.style()
+  frame.put(x, y, glyph, tui.Style { ..style, reverse: true })
+}
+
+fn terrain_tile(colony: Colony, places: ground.Places, spot: Spot) -> Tile {
+  (x, y) = (column(spot), row(spot))
+  soil = earth_color(colony.land)
+  match colony.ground[spot] {
+    :air if places[spot].is_outdoors => sky_tile(y)
+    :air => Tile { paper: tunnel_color }
+    :earth => textured("░", darker(soil, F64((y - ground_y) / 3) * 0.055), x, y)
+    :heap => textured("▒", blend(soil, 0xD9A066, 0.45), x, y)
+    :wall => textured("▓", blend(soil, 0xF0C890, 0.7), x, y)
+    :rock => textured("#", 0x55565C, x, y)
+  }
+}
+
+fn textured(glyph: Str, base: Rgb, x: Int, y: Int) -> Tile {
+  paper = darker(base, F64(speckle(x, y) % 3) * 0.035)
+  Tile { glyph, ink: darker(paper, 0.16), paper }
+}
+
+fn sky_tile(y: Int) -> Tile {
+  Tile { paper: blend(0x3F83CF, 0xA9D3EE, F64(y) / F64(ground_y)) }
+}
+
+// A terminal that's larger than the map shows more sky and soil around it, in shadow.
+fn distant_tile(colony: Colony, x: Int, y: Int) -> Tile {
+  if y < 0 { return sky_tile(y) }
+  nearest = spot_at(x.clamp(0, width - 1), min(y, height - 1))
+  if colony.ground[nearest] is :air and y <= ground_y + 6 { return sky_tile(y) }
+  textured("░", darker(earth_color(colony.land), 0.6), x, y)
+}

@@ -3,11 +3,30 @@ import ./colony { Colony }
 import ./grid { Side, Spot, beside, column, height, row, spot_at, width }
 import ./land
 
+// The ticks that pass in each beat.
+const speeds = [1, 2, 4, 8, 16]
+
+pub type SpeedSetting = Int where 0 <= it < speeds.size
+
 pub data App {
   colony: Colony,
   cursor: Spot = spot_at(land.shaft_x, land.ground_y + 2),
   // The map's column and row at the top left of the screen. It's none until the first frame.
   corner: (Int, Int)? = none,
+  speed: SpeedSetting = 0,
+  is_paused: Bool = false,
+}
+
+pub fn App.ticks_per_beat(self) -> Int { speeds[@speed] }
+
+// Either key also ends a pause.
+pub fn App.change_speed(edit self, by: Int) {
+  @speed = SpeedSetting.of(@speed + by) else @speed
+  @is_paused = false
+}
+
+pub fn App.beat(edit self) {
+  for _ in 0..@ticks_per_beat() { @colony.tick() }
 }
 
 // The cursor stops at the edge of the map.

@@ -2,11 +2,21 @@
 import random
 import ./ground { Ground }
 import ./land { Land }
+import ./weather { Calendar, Weather }
 
-pub type Colony { pub readonly land: Land, pub readonly ground: Ground, rng: random.Rng }
+pub type Colony {
+  pub readonly land: Land,
+  pub readonly calendar: Calendar = Calendar {},
+  pub readonly ground: Ground,
+  rng: random.Rng,
+}
 
 pub fn Colony.new(place: Land, seed: Int) -> Colony {
   var rng = random.new(seed)
   shaped = land.shape(place, edit rng)
   Colony { land: place, ground: shaped, rng }
 }
+
+pub fn Colony.weather(self) -> Weather { weather.weather_at(@calendar, @land) }
+
+pub fn Colony.tick(edit self) { @calendar.advance() }

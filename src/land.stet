@@ -3,10 +3,10 @@ import random
 import ./grid { Spot, cell_count, column, height, row, shifted, spot_at, width }
 import ./ground { Ground }
 
-pub table Land | title: Str    | hills: F64 | boulders: Int {
-  savanna      | "Red Savanna" | 1.2        | 8
-  ridge        | "Stony Ridge" | 3.4        | 46
-  floodplain   | "Reed Flats"  | 0.4        | 2
+pub table Land | title: Str    | hills: F64 | boulders: Int | wind: Int {
+  savanna      | "Red Savanna" | 1.2        | 8             | 100
+  ridge        | "Stony Ridge" | 3.4        | 46            | 150
+  floodplain   | "Reed Flats"  | 0.4        | 2             | 55
 }
 
 // The founders' shaft starts here, at the level of the ground.

@@ -5,6 +5,7 @@ import ./grid { Spot, cell_count, column, height, row, spot_at, width }
 import ./ground
 import ./land { Land, ground_y }
 import ./paint { Rgb, Tile, blend, darker, speckle }
+import ./sky
 
 const tunnel_color = 0x1A110C
 
@@ -40,7 +41,7 @@ fn terrain_tile(colony: Colony, places: ground.Places, spot: Spot) -> Tile {
   (x, y) = (column(spot), row(spot))
   soil = earth_color(colony.land)
   match colony.ground[spot] {
-    :air if places[spot].is_outdoors => sky_tile(y)
+    :air if places[spot].is_outdoors => sky_tile(colony, x, y)
     :air => Tile { paper: tunnel_color }
     :earth => textured("░", darker(soil, F64((y - ground_y) / 3) * 0.055), x, y)
     :heap => textured("▒", blend(soil, 0xD9A066, 0.45), x, y)
@@ -54,14 +55,14 @@ fn textured(glyph: Str, base: Rgb, x: Int, y: Int) -> Tile {
   Tile { glyph, ink: darker(paper, 0.16), paper }
 }
 
-fn sky_tile(y: Int) -> Tile {
-  Tile { paper: blend(0x3F83CF, 0xA9D3EE, F64(y) / F64(ground_y)) }
+fn sky_tile(colony: Colony, x: Int, y: Int) -> Tile {
+  sky.tile(colony.calendar, colony.weather(), x, y)
 }
 
 // A terminal that's larger than the map shows more sky and soil around it, in shadow.
 fn distant_tile(colony: Colony, x: Int, y: Int) -> Tile {
-  if y < 0 { return sky_tile(y) }
+  if y < 0 { return sky_tile(colony, x, y) }
   nearest = spot_at(x.clamp(0, width - 1), min(y, height - 1))
-  if colony.ground[nearest] is :air and y <= ground_y + 6 { return sky_tile(y) }
+  if colony.ground[nearest] is :air and y <= ground_y + 6 { return sky_tile(colony, x, y) }
   textured("░", darker(earth_color(colony.land), 0.6), x, y)
 }

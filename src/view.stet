@@ -8,8 +8,10 @@ import ./picture
 // Shift with a direction moves the cursor this far.
 const leap = 6
 
+const beat = 100ms
+
 pub fn show(edit app: App) {
-  ui.label(" {app.colony.land.title}")
+  show_calendar(app)
   ui.with_size((columns, rows) => {
     corner = app.scroll(columns, rows)
     ui.canvas((edit frame) => picture.draw(edit frame, app.colony, corner, app.cursor))
@@ -17,7 +19,27 @@ pub fn show(edit app: App) {
 
   ui.label(" {app.colony.ground[app.cursor].title}")
   handle_cursor_keys(edit app)
+  handle_time(edit app)
   if ui.is_pressed(:char('q')) { ui.quit() }
+}
+
+fn show_calendar(app: App) {
+  (calendar, now) = (app.colony.calendar, app.colony.weather())
+  speed = if app.is_paused { "PAUSED" } else { "speed {app.ticks_per_beat()}x" }
+  ui.row(padding: (1, 0), style: tui.Style { bold: true }, () => {
+    ui.label("{app.colony.land.title}  Year {calendar.year()}  {calendar.season().title}, ")
+    ui.label("day {calendar.day + 1}  {calendar.hour().zero_pad(2)}:00  ")
+    ui.label("{now.celsius.to_fixed(0)}°C{if now.is_raining { " rain" } else { "" }}")
+    ui.spacer()
+    ui.label(speed, style: tui.Style { color: :yellow })
+  })
+}
+
+fn handle_time(edit app: App) {
+  if ui.is_pressed(:char(' ')) { app.is_paused = not app.is_paused }
+  if ui.is_pressed(:char('+')) or ui.is_pressed(:char('=')) { app.change_speed(1) }
+  if ui.is_pressed(:char('-')) { app.change_speed(-1) }
+  if not app.is_paused and ui.every("beat", beat) { app.beat() }
 }
 
 fn handle_cursor_keys(edit app: App) {

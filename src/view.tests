@@ -27,3 +27,23 @@ test "the cursor stays in view at every edge of the map" {
   frame = player.frame_after(each("H", "J", "K", "L").repeat(12))
   expect ui.highlighted_text(frame).trim().char_count() == 1
 }
+
+fn Player.wait(edit self, beats: Int) {
+  for _ in 0..beats {
+    @session.advance(beat)
+    _ = @frame_after("")
+  }
+}
+
+test "time runs at the chosen speed, and stops in a pause" {
+  var player = Player.new()
+  expect player.press("").contains("06:00")
+  player.wait(3)
+  expect player.press("++").contains("speed 4x")
+  player.wait(5)
+  expect player.press(" ").contains("PAUSED")
+  player.wait(5)
+  expect player.app.colony.calendar.tick == 23 and player.press("").contains("07:00")
+  expect player.press("+++++").contains("speed 16x")
+    and player.press("-------").contains("speed 1x")
+}

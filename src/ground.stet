@@ -13,11 +13,11 @@ pub table Material | is_soil: Bool | title: Str {
 pub type Ground = List<Material> where it.size == cell_count
 
 // Termites can stand anywhere indoors, and outdoors wherever there's something to cling to.
-pub table Place | is_walkable: Bool | is_outdoors: Bool {
-  solid         | false             | false
-  indoors       | true              | false
-  surface       | true              | true
-  sky           | false             | true
+pub table Place | is_walkable: Bool | is_outdoors: Bool | holds_air: Bool {
+  solid         | false             | false             | false
+  indoors       | true              | false             | true
+  surface       | true              | true              | true
+  sky           | false             | true              | true
 }
 
 pub type Places = List<Place> where it.size == cell_count

@@ -1,0 +1,126 @@
+// How air moves through the mound.
+//
+// Wind sucks harder at a high opening than at a low one, and air that's warmer than the weather
+// rises. Those two forces set a pressure in each cell, and air flows from high pressure to low. So
+// there's a draught only where air has both a way in and a way out. Elsewhere it just mixes.
+import ./grid { Side, Spot, beside, cell_count, distance, row }
+import ./ground { Places }
+import ./land { ground_y }
+
+// An amount of something that air carries. For heat, each percent is a degree Celsius.
+pub type Level = Int where 0 <= it <= 100 * percent
+pub const percent = 10_000
+
+pub type Field = List<Level> where it.size == cell_count
+pub type Pressures = List<Int> where it.size == cell_count
+
+// A share of a cell's air, in thousandths.
+pub type Share = Int where 0 <= it <= 1000
+pub type Flow = Int where -max_flow <= it <= max_flow
+
+// A pair of cells between which air can pass. A positive flow is from `near` to `far`.
+pub data Opening { near: Spot, far: Spot, flow: Flow }
+
+pub data Forces { wind: Int, outside_heat: Level }
+
+// The share that two cells swap in still air, and the most that a draught can add to that.
+const mixing = 220
+const max_flow = 600
+
+// The pressure that an ordinary breeze takes away for each row of height, and that one unit of
+// flow needs.
+const suction_per_row = 300
+const resistance = 64
+
+// The pressures are kept from one tick to the next, so a few sweeps keep up with the weather.
+const sweeps = 12
+
+// Returns how hard warm air pushes from `spot` toward the cell on this side of it.
+fn lift(heat: Field, forces: Forces, spot: Spot, next: Spot) -> Int {
+  (row(spot) - row(next)) * ((heat[spot] + heat[next]) / 2 - forces.outside_heat) / 8
+}
+
+// An indoor cell, the cells that it's open to, and how hard their air pushes toward it.
+type Junction { spot: Spot, neighbors: [Spot; 4], count: Int = 0, push: Int = 0 }
+
+// Adjusts the pressures until as much air leaves each indoor cell as enters it.
+pub fn settle(edit pressures: Pressures, places: Places, heat: Field, forces: Forces) {
+  var junctions = List<Junction>()
+  for spot, place in places {
+    if place is :surface {
+      pressures[spot] = (row(spot) - ground_y) * forces.wind * suction_per_row
+    }
+
+    if place is not :indoors { continue }
+    var junction = Junction { spot, neighbors: [spot; 4] }
+    for side in Side.all {
+      next = beside(spot, side) else continue
+      if not places[next].holds_air { continue }
+      junction.neighbors[junction.count] = next
+      junction.count += 1
+      junction.push += lift(heat, forces, next, spot)
+    }
+
+    if junction.count > 0 { junctions.push(junction) }
+  }
+
+  for _ in 0..sweeps {
+    for junction in junctions {
+      var total = junction.push
+      for at in 0..junction.count { total += pressures[junction.neighbors[at]] }
+
+      // Overshooting the balance makes a long tunnel settle many times sooner.
+      pressures[junction.spot] += (total / junction.count - pressures[junction.spot]) * 15 / 8
+    }
+  }
+
+  // A wall takes the pressure beside it, so that digging it out doesn't cause a gust.
+  for junction in junctions {
+    for side in Side.all {
+      next = beside(junction.spot, side) else continue
+      if not places[next].holds_air { pressures[next] = pressures[junction.spot] }
+    }
+  }
+}
+
+// Lists each opening of an indoor cell once.
+pub fn openings(
+  pressures: Pressures,
+  places: Places,
+  heat: Field,
+  forces: Forces,
+) -> List<Opening> {
+  var found = List<Opening>()
+  for near, place in places {
+    if place is not :indoors { continue }
+    for side in Side.all {
+      far = beside(near, side) else continue
+      if not places[far].holds_air or (places[far] is :indoors and far < near) { continue }
+      force = pressures[near] - pressures[far] + lift(heat, forces, near, far)
+
+      // Air has a top speed, however tall the chimney is.
+      found.push(Opening { near, far, flow: (force / resistance).clamp(-max_flow, max_flow) })
+    }
+  }
+
+  found
+}
+
+pub fn toward(from: Level, to: Level, share: Share) -> Level {
+  claim min(from, to) <= result <= max(from, to)
+
+  from + (to - from) * share / 1000
+}
+
+// Moves what the air carries through each opening, and then renews the air outdoors.
+pub fn carry(edit field: Field, through: [Opening], places: Places, outside: Level) {
+  for opening in through {
+    (near, far) = (field[opening.near], field[opening.far])
+    field[opening.near] = toward(near, far, mixing + max(-opening.flow, 0))
+    field[opening.far] = if places[opening.far].is_outdoors {
+      outside
+    } else {
+      toward(far, near, mixing + max(opening.flow, 0))
+    }
+  }
+}

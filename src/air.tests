@@ -1,0 +1,71 @@
+import ./grid { spot_at }
+import ./ground { Ground, flat_with }
+
+// A room at rows 26 and 27, with a shaft up from its left end and perhaps from its right end too.
+const room = (40, 26, 12, 2)
+const left_shaft = (40, 20, 1, 6)
+const right_shaft = (51, 20, 1, 6)
+const middle: Spot = spot_at(46, 27)
+
+fn with_chimney(take soil: Ground, x: Int, rows: Int) -> Ground {
+  for y in 20 - rows..20 {
+    for dx in [-1, 1] { soil[spot_at(x + dx, y)] = :wall }
+  }
+
+  soil
+}
+
+// Fills the mound with stale air at 30°C. Returns what's left of it in the room after 100 ticks, as
+// a percentage, and the flow from left to right there.
+fn aired(soil: Ground, wind: Int = 100, outside_celsius: Int = 30) -> (Int, Int) {
+  places = ground.survey(soil)
+  heat: Field = List.filled(cell_count, 30 * percent)
+  forces = Forces { wind, outside_heat: outside_celsius * percent }
+  var pressures: Pressures = List.filled(cell_count, 0), flow = 0
+  var stale: Field =
+    List.filled_by(cell_count, i => if places[i] is :indoors { 100 * percent } else { 0 })
+  for _ in 0..100 {
+    settle(edit pressures, places, heat, forces)
+    through = openings(pressures, places, heat, forces)
+    for _ in 0..3 { carry(edit stale, through, places, 0) }
+    flow = through
+      .filter(opening => opening.near == middle and opening.far == middle + 1)
+      .sum(opening => opening.flow)
+  }
+
+  (stale[middle] / percent, flow)
+}
+
+test "a sealed room keeps its air in a gale" {
+  expect aired(flat_with([room]), wind: 400, outside_celsius: 5) == (100, 0)
+}
+
+test "one cell of wall seals a shaft, and so does a gap that's only a corner" {
+  var plugged = flat_with([room, left_shaft])
+  plugged[spot_at(40, 22)] = :wall
+  expect aired(plugged) == (100, 0)
+  expect aired(flat_with([room, (39, 20, 1, 6)])) == (100, 0)
+}
+
+test "a single shaft lets air mix, but has no draught however tall it is" {
+  (stale, flow) =
+    aired(with_chimney(flat_with([room, left_shaft]), 40, each(0, 8)), outside_celsius: 10)
+  expect flow == 0 and 70 < stale < 100
+}
+
+test "two openings at one height have no draught" {
+  expect aired(flat_with([room, left_shaft, right_shaft])).1 == 0
+}
+
+test "wind draws air in at the low opening, and harder with a taller chimney" {
+  both = flat_with([room, left_shaft, right_shaft])
+  (short, tall) = (aired(with_chimney(both, 51, 2)), aired(with_chimney(both, 51, 8)))
+  expect 0 < short.1 < tall.1 and tall.0 < short.0 and tall.0 < 20
+  expect aired(with_chimney(both, 40, 8)).1 < 0
+}
+
+test "with no wind, a chimney draws on a cold night and runs backward on a hot day" {
+  soil = with_chimney(flat_with([room, left_shaft, right_shaft]), 51, 6)
+  expect aired(soil, wind: 0, outside_celsius: 10).1 > 0
+  expect aired(soil, wind: 0, outside_celsius: 45).1 < 0
+}

@@ -2,6 +2,7 @@
 import ./colony { Colony }
 import ./grid { Side, Spot, beside, column, height, row, spot_at, width }
 import ./land
+import ./overlay { Overlay }
 
 // The ticks that pass in each beat.
 const speeds = [1, 2, 4, 8, 16]
@@ -13,6 +14,7 @@ pub data App {
   cursor: Spot = spot_at(land.shaft_x, land.ground_y + 2),
   // The map's column and row at the top left of the screen. It's none until the first frame.
   corner: (Int, Int)? = none,
+  overlay: Overlay = :plain,
   speed: SpeedSetting = 0,
   is_paused: Bool = false,
 }

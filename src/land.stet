@@ -3,10 +3,11 @@ import random
 import ./grid { Spot, cell_count, column, height, row, shifted, spot_at, width }
 import ./ground { Ground }
 
-pub table Land | title: Str    | hills: F64 | boulders: Int | wind: Int {
-  savanna      | "Red Savanna" | 1.2        | 8             | 100
-  ridge        | "Stony Ridge" | 3.4        | 46            | 150
-  floodplain   | "Reed Flats"  | 0.4        | 2             | 55
+// The water table is that many rows below the ground.
+pub table Land | title: Str    | hills: F64 | boulders: Int | wind: Int | water_table: Int {
+  savanna      | "Red Savanna" | 1.2        | 8             | 100       | 14
+  ridge        | "Stony Ridge" | 3.4        | 46            | 150       | 21
+  floodplain   | "Reed Flats"  | 0.4        | 2             | 55        | 11
 }
 
 // The founders' shaft starts here, at the level of the ground.

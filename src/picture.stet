@@ -4,6 +4,7 @@ import ./colony { Colony }
 import ./grid { Spot, cell_count, column, height, row, spot_at, width }
 import ./ground
 import ./land { Land, ground_y }
+import ./overlay { Overlay }
 import ./paint { Rgb, Tile, blend, darker, speckle }
 import ./sky
 
@@ -16,9 +17,14 @@ table earth_color(place: Land) -> Rgb {
 }
 
 // `corner` is the map's column and row at the top left of the frame.
-pub fn draw(edit frame: tui.Frame, colony: Colony, corner: (Int, Int), cursor: Spot) {
-  places = ground.survey(colony.ground)
-  tiles = List.filled_by(cell_count, spot => terrain_tile(colony, places, spot))
+pub fn draw(
+  edit frame: tui.Frame,
+  colony: Colony,
+  shown: Overlay,
+  corner: (Int, Int),
+  cursor: Spot,
+) {
+  tiles = map_tiles(colony, shown)
   for screen_y in 0..frame.rows {
     for screen_x in 0..frame.columns {
       (x, y) = (corner.0 + screen_x, corner.1 + screen_y)
@@ -29,6 +35,26 @@ pub fn draw(edit frame: tui.Frame, colony: Colony, corner: (Int, Int), cursor: S
   }
 
   draw_cursor(edit frame, tiles[cursor], column(cursor) - corner.0, row(cursor) - corner.1)
+  draw_legend(edit frame, shown)
+}
+
+fn draw_legend(edit frame: tui.Frame, shown: Overlay) {
+  if shown is :plain { return }
+  frame.put(0, 0, " {shown.title} ", tui.Style { bold: true })
+  for (label, color) in shown.legend() { frame.append(" {label} ", Tile { paper: color }.style()) }
+}
+
+fn map_tiles(colony: Colony, shown: Overlay) -> List<Tile> {
+  places = colony.places()
+  arrows = overlay.draughts(colony.climate.openings(places, colony.weather()))
+  List.filled_by(cell_count, spot => {
+    shown.tint(
+      terrain_tile(colony, places, spot),
+      places[spot],
+      colony.climate.at(spot),
+      arrows[spot],
+    )
+  })
 }
 
 fn draw_cursor(edit frame: tui.Frame, under: Tile, x: Int, y: Int) {

@@ -3,6 +3,8 @@ import extra/term_ui as ui
 import extra/tui
 import ./app { App }
 import ./grid { Side }
+import ./look
+import ./overlay { Overlay }
 import ./picture
 
 // Shift with a direction moves the cursor this far.
@@ -14,10 +16,16 @@ pub fn show(edit app: App) {
   show_calendar(app)
   ui.with_size((columns, rows) => {
     corner = app.scroll(columns, rows)
-    ui.canvas((edit frame) => picture.draw(edit frame, app.colony, corner, app.cursor))
+    ui.canvas((edit frame) => picture.draw(edit frame, app.colony, app.overlay, corner, app.cursor))
   })
 
-  ui.label(" {app.colony.ground[app.cursor].title}")
+  ui.label(" {look.describe(app.colony, app.cursor)}")
+  for shown in Overlay.all {
+    if ui.is_pressed(:char(shown.key)) {
+      app.overlay = if app.overlay == shown { :plain } else { shown }
+    }
+  }
+
   handle_cursor_keys(edit app)
   handle_time(edit app)
   if ui.is_pressed(:char('q')) { ui.quit() }

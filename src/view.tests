@@ -47,3 +47,11 @@ test "time runs at the chosen speed, and stops in a pause" {
   expect player.press("+++++").contains("speed 16x")
     and player.press("-------").contains("speed 1x")
 }
+
+test "a number key shows its overlay, and hides it again" {
+  var player = Player.new()
+  expect player.press("").contains("Air: 28°C, 75% damp, 0% stale")
+  expect player.press("2").contains(" heat  10° ")
+  expect player.press("4").contains(" stale air  0% ")
+  expect not player.press("4").contains(" stale air  0% ")
+}

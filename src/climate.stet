@@ -1,0 +1,100 @@
+// The heat, moisture and stale air in every cell.
+import ./air { Field, Forces, Level, Opening, Pressures, Share, percent, toward }
+import ./grid { Spot, cell_count, column, width }
+import ./ground { Place, Places }
+import ./land { Land }
+import ./weather { Weather }
+
+pub data Climate { heat: Field, damp: Field, stale: Field, pressures: Pressures }
+
+// What one cell is like, in whole degrees and percentages.
+pub data Reading { celsius: Int, damp: Int, stale: Int }
+
+// The deep soil stays like this in any weather.
+const deep_heat = 29 * percent
+const deep_damp = 92 * percent
+
+// Air is carried this many times in a tick, and soil seeps once in this many ticks.
+const puffs_per_tick = 3
+pub const seep_period = 4
+
+pub fn Climate.new() -> Climate {
+  Climate {
+    heat: List.filled(cell_count, 28 * percent),
+    damp: List.filled(cell_count, 75 * percent),
+    stale: List.filled(cell_count, 0),
+    pressures: List.filled(cell_count, 0),
+  }
+}
+
+pub fn Climate.at(self, spot: Spot) -> Reading {
+  Reading { celsius: whole(@heat[spot]), damp: whole(@damp[spot]), stale: whole(@stale[spot]) }
+}
+
+fn whole(level: Level) -> Int { (level + percent / 2) / percent }
+
+fn forces(now: Weather) -> Forces {
+  heat = (now.celsius * F64(percent)).to_int(0, 100 * percent)
+    else panic("the weather is from 0 to 100°C")
+  Forces { wind: now.wind, outside_heat: heat }
+}
+
+pub fn Climate.openings(self, places: Places, now: Weather) -> List<Opening> {
+  air.openings(@pressures, places, @heat, forces(now))
+}
+
+// Moves the air for one tick.
+pub fn Climate.ventilate(edit self, places: Places, now: Weather) {
+  outside = forces(now)
+  humidity: Level = now.humidity * percent
+  for spot, place in places {
+    if place.is_outdoors {
+      (@heat[spot], @damp[spot], @stale[spot]) = (outside.outside_heat, humidity, 0)
+    }
+  }
+
+  air.settle(edit @pressures, places, @heat, outside)
+  through = @openings(places, now)
+  for _ in 0..puffs_per_tick {
+    air.carry(edit @heat, through, places, outside.outside_heat)
+    air.carry(edit @damp, through, places, humidity)
+    air.carry(edit @stale, through, places, 0)
+  }
+}
+
+// Lets heat and moisture pass slowly through soil, and between soil and air. Stale air doesn't.
+pub fn Climate.seep(edit self, places: Places, place: Land) {
+  conduct(edit @heat, places)
+  conduct(edit @damp, places)
+  for spot in (land.ground_y + place.water_table) * width..cell_count {
+    if places[spot] is :solid { (@heat[spot], @damp[spot]) = (deep_heat, deep_damp) }
+  }
+}
+
+fn conduct(edit field: Field, places: Places) {
+  for spot in 0..cell_count {
+    if column(spot) < width - 1 { touch(edit field, places, spot, spot + 1) }
+    if spot < cell_count - width { touch(edit field, places, spot, spot + width) }
+  }
+}
+
+inline fn touch(edit field: Field, places: Places, a: Spot, b: Spot) {
+  if places[a].holds_air and places[b].holds_air { return }
+  (at_a, at_b) = (field[a], field[b])
+  field[a] = toward(at_a, at_b, uptake(places[a], places[b]))
+  field[b] = toward(at_b, at_a, uptake(places[b], places[a]))
+}
+
+// How much of the difference a cell takes from the one beside it. Soil holds far more than air.
+table uptake(cell: Place, other: Place) -> Share {
+  :surface or :sky | _        => 0
+  :indoors         | _        => 50
+  _                | :indoors => 12
+  _                | _        => 70
+}
+
+// Something alive fouls and warms its cell. A worker's breath is 1.
+pub fn Climate.breathe(edit self, spot: Spot, breaths: Size) {
+  @stale[spot] = min(@stale[spot] + breaths * 900, 100 * percent)
+  @heat[spot] = min(@heat[spot] + breaths * 120, 100 * percent)
+}

@@ -3,6 +3,7 @@ import ./air { Field, Forces, Level, Opening, Pressures, Share, percent, toward 
 import ./grid { Spot, cell_count, column, width }
 import ./ground { Place, Places }
 import ./land { Land }
+import ./water { Water }
 import ./weather { Weather }
 
 pub data Climate { heat: Field, damp: Field, stale: Field, pressures: Pressures }
@@ -63,7 +64,11 @@ pub fn Climate.ventilate(edit self, places: Places, now: Weather) {
 }
 
 // Lets heat and moisture pass slowly through soil, and between soil and air. Stale air doesn't.
-pub fn Climate.seep(edit self, places: Places, place: Land) {
+pub fn Climate.seep(edit self, places: Places, place: Land, puddles: Water) {
+  for spot, depth in puddles {
+    if depth > 0 { @damp[spot] = 100 * percent }
+  }
+
   conduct(edit @heat, places)
   conduct(edit @damp, places)
   for spot in (land.ground_y + place.water_table) * width..cell_count {

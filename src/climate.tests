@@ -8,7 +8,7 @@ fn after_a_day(take climate: Climate, soil: Ground, now: Weather) -> Climate {
   places = ground.survey(soil)
   for tick in 0..weather.day_ticks {
     climate.ventilate(places, now)
-    if tick % seep_period == 0 { climate.seep(places, :savanna) }
+    if tick % seep_period == 0 { climate.seep(places, :savanna, water.dry()) }
   }
 
   climate

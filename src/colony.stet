@@ -3,6 +3,7 @@ import random
 import ./climate { Climate }
 import ./ground { Ground, Places }
 import ./land { Land }
+import ./water { Water }
 import ./weather { Calendar, Weather }
 
 pub type Colony {
@@ -10,6 +11,7 @@ pub type Colony {
   pub readonly calendar: Calendar = Calendar {},
   pub readonly ground: Ground,
   pub readonly climate: Climate = Climate.new(),
+  pub readonly water: Water = water.dry(),
   rng: random.Rng,
 }
 
@@ -21,11 +23,21 @@ pub fn Colony.new(place: Land, seed: Int) -> Colony {
 
 pub fn Colony.weather(self) -> Weather { weather.weather_at(@calendar, @land) }
 
-pub fn Colony.places(self) -> Places { ground.survey(@ground) }
+pub fn Colony.places(self) -> Places {
+  var places: Places = ground.survey(@ground)
+  water.mark_flooded(edit places, @water)
+  places
+}
 
 pub fn Colony.tick(edit self) {
   @calendar.advance()
-  places = @places()
-  @climate.ventilate(places, @weather())
-  if @calendar.tick % climate.seep_period == 0 { @climate.seep(places, @land) }
+  @run_weather(@places())
+}
+
+fn Colony.run_weather(edit self, places: Places) {
+  now = @weather()
+  if now.is_raining { water.rain(edit @water, @ground, places, edit @rng) }
+  water.flow(edit @water, places, edit @rng)
+  @climate.ventilate(places, now)
+  if @calendar.tick % climate.seep_period == 0 { @climate.seep(places, @land, @water) }
 }

@@ -16,6 +16,7 @@ pub type Ground = List<Material> where it.size == cell_count
 pub table Place | is_walkable: Bool | is_outdoors: Bool | holds_air: Bool {
   solid         | false             | false             | false
   indoors       | true              | false             | true
+  flooded       | true              | false             | false
   surface       | true              | true              | true
   sky           | false             | true              | true
 }

@@ -7,6 +7,7 @@ import ./land { Land, ground_y }
 import ./overlay { Overlay }
 import ./paint { Rgb, Tile, blend, darker, speckle }
 import ./sky
+import ./water
 
 const tunnel_color = 0x1A110C
 
@@ -68,12 +69,18 @@ fn terrain_tile(colony: Colony, places: ground.Places, spot: Spot) -> Tile {
   soil = earth_color(colony.land)
   match colony.ground[spot] {
     :air if places[spot].is_outdoors => sky_tile(colony, x, y)
+    :air if colony.water[spot] > 0 => puddle_tile(colony.water[spot])
     :air => Tile { paper: tunnel_color }
     :earth => textured("░", darker(soil, F64((y - ground_y) / 3) * 0.055), x, y)
     :heap => textured("▒", blend(soil, 0xD9A066, 0.45), x, y)
     :wall => textured("▓", blend(soil, 0xF0C890, 0.7), x, y)
     :rock => textured("#", 0x55565C, x, y)
   }
+}
+
+fn puddle_tile(depth: water.Depth) -> Tile {
+  if depth == water.full { return Tile { glyph: "≈", ink: 0x6FA8E8, paper: 0x2A5FB0 } }
+  Tile { glyph: ["▁", "▂", "▃", "▄", "▅", "▆", "▇"][depth - 1], ink: 0x2A5FB0, paper: tunnel_color }
 }
 
 fn textured(glyph: Str, base: Rgb, x: Int, y: Int) -> Tile {

@@ -1,0 +1,43 @@
+import ./grid { spot_at }
+import ./ground { flat_with }
+
+fn after_storm(soil: Ground) -> Water {
+  var water: Water = dry(), rng = random.new(1)
+  places = ground.survey(soil)
+  for _ in 0..200 {
+    rain(edit water, soil, places, edit rng)
+    flow(edit water, places, edit rng)
+  }
+
+  water
+}
+
+fn with_walls(take soil: Ground, walls: [(Int, Int)]) -> Ground {
+  for (x, y) in walls { soil[spot_at(x, y)] = :wall }
+  soil
+}
+
+test "a rim keeps most of the rain out of a shaft, and a roof keeps all of it out" {
+  bare = flat_with([(50, 20, 1, 5), (48, 25, 5, 2)])
+  open = after_storm(bare).sum()
+  rimmed = after_storm(with_walls(bare, [(49, 19), (51, 19)])).sum()
+  expect 0 < rimmed < open / 3
+  expect after_storm(with_walls(bare, [(49, 19), (49, 18), (50, 18)])).sum() == 0
+}
+
+test "water fills a pit before the floor beside it, and a full pit blocks the air" {
+  soil = flat_with([(50, 20, 1, 5), (50, 25, 8, 2), (50, 27, 2, 6)])
+  water = after_storm(soil)
+  expect water[spot_at(51, 31)] == full and water[spot_at(56, 26)] == 0
+  var places: Places = ground.survey(soil)
+  mark_flooded(edit places, water)
+  expect not places[spot_at(51, 31)].holds_air
+}
+
+test "a puddle soaks away once the rain stops" {
+  soil = flat_with([(50, 20, 1, 5), (48, 25, 5, 2)])
+  var water: Water = after_storm(soil), rng = random.new(1)
+  places = ground.survey(soil)
+  for _ in 0..2000 { flow(edit water, places, edit rng) }
+  expect water.sum() == 0
+}

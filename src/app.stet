@@ -2,6 +2,7 @@
 import ./colony { Colony }
 import ./grid { Side, Spot, beside, column, height, row, spot_at, width }
 import ./land
+import ./marks { Mark }
 import ./overlay { Overlay }
 
 // The ticks that pass in each beat.
@@ -9,11 +10,18 @@ const speeds = [1, 2, 4, 8, 16]
 
 pub type SpeedSetting = Int where 0 <= it < speeds.size
 
+// What a key does at the cursor.
+pub type Tool = lay(Mark) | wipe
+
 pub data App {
   colony: Colony,
   cursor: Spot = spot_at(land.shaft_x, land.ground_y + 2),
   // The map's column and row at the top left of the screen. It's none until the first frame.
   corner: (Int, Int)? = none,
+  // The tool that's used on each cell that the cursor moves to.
+  trail: Tool? = none,
+  // Why the last key did nothing.
+  notice: Text = "",
   overlay: Overlay = :plain,
   speed: SpeedSetting = 0,
   is_paused: Bool = false,
@@ -33,7 +41,30 @@ pub fn App.beat(edit self) {
 
 // The cursor stops at the edge of the map.
 pub fn App.move_cursor(edit self, side: Side, steps: Int) {
-  for _ in 0..steps { @cursor = beside(@cursor, side) else @cursor }
+  @notice.clear()
+  for _ in 0..steps {
+    @cursor = beside(@cursor, side) else return
+    if @trail is some(tool) { @apply(tool) }
+  }
+}
+
+fn App.apply(edit self, tool: Tool) {
+  @notice.clear()
+  match tool {
+    :lay(mark) => @colony.lay(mark, @cursor) catch refusal { @notice = refusal.message }
+    :wipe => @colony.wipe(@cursor)
+  }
+}
+
+// Uses a tool once. If it's being trailed, this just ends the trail.
+pub fn App.dab(edit self, tool: Tool) {
+  if @trail.take() != tool { @apply(tool) }
+}
+
+pub fn App.toggle_trail(edit self, tool: Tool) {
+  if @trail.take() == tool { return }
+  @trail = tool
+  @apply(tool)
 }
 
 // Scrolls as little as it can to keep the cursor in a view of this size, and returns the corner.

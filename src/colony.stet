@@ -1,8 +1,10 @@
 // The whole simulated world. Other modules can look at it, but only this one can change it.
 import random
 import ./climate { Climate }
+import ./grid { Spot }
 import ./ground { Ground, Places }
 import ./land { Land }
+import ./marks { Mark, Marks }
 import ./water { Water }
 import ./weather { Calendar, Weather }
 
@@ -12,6 +14,7 @@ pub type Colony {
   pub readonly ground: Ground,
   pub readonly climate: Climate = Climate.new(),
   pub readonly water: Water = water.dry(),
+  pub readonly marks: Marks = Map(),
   rng: random.Rng,
 }
 
@@ -29,8 +32,23 @@ pub fn Colony.places(self) -> Places {
   places
 }
 
+// This and `wipe` are all that the player can do to a colony.
+pub fn Colony.lay(edit self, mark: Mark, aim: Spot) {
+  claim identical(self, Colony { ..old self, marks: @marks })
+
+  spot = marks.target(mark, aim, @ground, @places())
+  @marks[spot] = marks.fresh(mark)
+}
+
+pub fn Colony.wipe(edit self, spot: Spot) {
+  claim identical(self, Colony { ..old self, marks: @marks })
+
+  _ = @marks.swap_remove(spot)
+}
+
 pub fn Colony.tick(edit self) {
   @calendar.advance()
+  marks.fade(edit @marks)
   @run_weather(@places())
 }
 

@@ -16,6 +16,9 @@ pub const ground_y = 17
 
 pub const queen_spot: Spot = spot_at(shaft_x + 9, ground_y + 7)
 
+// The queen is three cells long, and never moves.
+pub fn is_throne(spot: Spot) -> Bool { queen_spot - 1 <= spot <= queen_spot + 1 }
+
 // Each is (x, y, columns, rows), measured from the top of the shaft.
 const founders_digging: List<(Int, Int, Int, Int)> = [
   (0, 0, 1, 8),  // the shaft

@@ -4,6 +4,7 @@ import ./colony { Colony }
 import ./grid { Spot, cell_count, column, height, row, spot_at, width }
 import ./ground
 import ./land { Land, ground_y }
+import ./marks { Mark }
 import ./overlay { Overlay }
 import ./paint { Rgb, Tile, blend, darker, speckle }
 import ./sky
@@ -48,7 +49,7 @@ fn draw_legend(edit frame: tui.Frame, shown: Overlay) {
 fn map_tiles(colony: Colony, shown: Overlay) -> List<Tile> {
   places = colony.places()
   arrows = overlay.draughts(colony.climate.openings(places, colony.weather()))
-  List.filled_by(cell_count, spot => {
+  var tiles = List.filled_by(cell_count, spot => {
     shown.tint(
       terrain_tile(colony, places, spot),
       places[spot],
@@ -56,6 +57,24 @@ fn map_tiles(colony: Colony, shown: Overlay) -> List<Tile> {
       arrows[spot],
     )
   })
+
+  for spot, laid in colony.marks {
+    ink = mark_color(laid.mark)
+    tiles[spot] = Tile {
+      glyph: "{laid.mark.key}",
+      ink,
+      paper: blend(tiles[spot].paper, darker(ink, 0.55), 0.75),
+    }
+  }
+
+  tiles
+}
+
+table mark_color(mark: Mark) -> Rgb {
+  :dig    => 0xFFD84A
+  :build  => 0x7FE8F0
+  :forage => 0x9CF56A
+  :alarm  => 0xFF6A8A
 }
 
 fn draw_cursor(edit frame: tui.Frame, under: Tile, x: Int, y: Int) {

@@ -4,13 +4,16 @@ import extra/tui
 import ./app { App }
 import ./grid { Side }
 import ./look
+import ./marks { Mark }
 import ./overlay { Overlay }
 import ./picture
 
 // Shift with a direction moves the cursor this far.
 const leap = 6
 
-const beat = 100ms
+const beat = 150ms
+
+const key_line = " d dig  b build  f forage  a alarm  x wipe  1-4 views  +/- speed  q quit"
 
 pub fn show(edit app: App) {
   show_calendar(app)
@@ -19,7 +22,9 @@ pub fn show(edit app: App) {
     ui.canvas((edit frame) => picture.draw(edit frame, app.colony, app.overlay, corner, app.cursor))
   })
 
-  ui.label(" {look.describe(app.colony, app.cursor)}")
+  show_cursor_line(app)
+  ui.label(key_line, style: tui.Style { dim: true })
+  handle_scent_keys(edit app)
   for shown in Overlay.all {
     if ui.is_pressed(:char(shown.key)) {
       app.overlay = if app.overlay == shown { :plain } else { shown }
@@ -41,6 +46,31 @@ fn show_calendar(app: App) {
     ui.spacer()
     ui.label(speed, style: tui.Style { color: :yellow })
   })
+}
+
+fn show_cursor_line(app: App) {
+  ui.row(gap: 1, padding: (1, 0), () => {
+    if app.trail is some(tool) {
+      name = if tool is :lay(mark) { mark.name } else { "wipe" }
+      ui.label("[{name} trail, Esc ends]", style: tui.Style { color: :yellow, bold: true })
+    }
+
+    ui.label(
+      if app.notice.is_empty() { look.describe(app.colony, app.cursor) } else { app.notice },
+      width: :fill,
+    )
+  })
+}
+
+fn handle_scent_keys(edit app: App) {
+  for mark in Mark.all {
+    if ui.is_pressed(:char(mark.key)) { app.dab(:lay(mark)) }
+    if ui.is_pressed(:char(mark.trail_key)) { app.toggle_trail(:lay(mark)) }
+  }
+
+  if ui.is_pressed(:char('x')) { app.dab(:wipe) }
+  if ui.is_pressed(:char('X')) { app.toggle_trail(:wipe) }
+  if ui.is_pressed(:escape) { app.trail = none }
 }
 
 fn handle_time(edit app: App) {

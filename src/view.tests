@@ -55,3 +55,29 @@ test "a number key shows its overlay, and hides it again" {
   expect player.press("4").contains(" stale air  0% ")
   expect not player.press("4").contains(" stale air  0% ")
 }
+
+test "a small letter lays one scent, and a capital lays a trail" {
+  var player = Player.new()
+  expect player.press(" hd").contains("dig scent") and player.app.colony.marks.size == 1
+  expect player.press("DH").contains("[dig trail") and player.app.colony.marks.size == 7
+  _ = player.press("\x1b")
+  _ = player.press("hh")
+  expect player.app.colony.marks.size == 7
+  _ = player.press("XLLX")
+  expect player.app.colony.marks.is_empty()
+}
+
+test "a scent that can't go there says why" {
+  expect Player.new().press("d").contains("Dig scent goes on earth or mud.")
+  expect Player.new().press("hb").contains("needs an open space")
+  expect Player.new().press("LlllJd").contains("disturb the queen")
+}
+
+test "alarm scent fades in six hours" {
+  var player = Player.new()
+  _ = player.press("a+++")
+  player.wait(14)
+  expect player.app.colony.marks.size == 1
+  player.wait(1)
+  expect player.app.colony.marks.is_empty()
+}

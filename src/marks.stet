@@ -1,0 +1,63 @@
+// The scents that the player lays.
+import ./grid { Spot, beside, column }
+import ./ground { Ground, Places }
+import ./land
+import ./weather { hour_ticks }
+
+pub table Mark | key: Char | trail_key: Char | hours: Int {
+  dig          | 'd'       | 'D'             | 96
+  build        | 'b'       | 'B'             | 96
+  forage       | 'f'       | 'F'             | 48
+  alarm        | 'a'       | 'A'             | 6
+}
+
+pub data Laid { mark: Mark, ticks_left: Int }
+pub type Marks = Map<Spot, Laid>
+
+pub table Refusal | message: Str {
+  nothing_to_dig  | "Dig scent goes on earth or mud."
+  too_hard        | "Termites can't dig through rock."
+  not_open        | "That scent needs an open space."
+  royal           | "Nobody will disturb the queen, or the floor under her."
+  too_high        | "The wind is too strong to build any higher."
+}
+
+// Nothing is built above this row, so the sky is never cut in two.
+pub const highest_row = 2
+
+pub fn fresh(mark: Mark) -> Laid { Laid { mark, ticks_left: mark.hours * hour_ticks } }
+
+// Returns where a scent that's aimed at this cell ends up. Forage scent settles on the ground in
+// its column, and alarm scent falls until it meets somewhere that a termite can stand.
+pub fn target(mark: Mark, aim: Spot, soil: Ground, places: Places) -> Spot fails Refusal {
+  match mark {
+    :dig => {
+      if soil[aim] is :rock { fail Refusal.too_hard }
+      if not soil[aim].is_soil { fail Refusal.nothing_to_dig }
+      if beside(aim, :up) is some(above) and land.is_throne(above) { fail Refusal.royal }
+      aim
+    }
+    :build => {
+      if soil[aim] is not :air { fail Refusal.not_open }
+      if land.is_throne(aim) { fail Refusal.royal }
+      if grid.row(aim) < highest_row { fail Refusal.too_high }
+      aim
+    }
+    :forage => ground.landing(soil, column(aim))
+    :alarm => {
+      if soil[aim] is not :air { fail Refusal.not_open }
+      var spot = aim
+      while places[spot] is :sky and beside(spot, :down) is some(below) { spot = below }
+      spot
+    }
+  }
+}
+
+pub fn is_marked(marks: Marks, spot: Spot?, mark: Mark) -> Bool {
+  spot is some(at) and marks.get(at) is some(laid) and laid.mark == mark
+}
+
+pub fn fade(edit marks: Marks) {
+  for _, edit laid in marks { laid.ticks_left -= 1 }
+  marks.retain((_, laid) => laid.ticks_left > 0)
+}

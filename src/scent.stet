@@ -1,0 +1,64 @@
+// How a scent spreads from its sources.
+import ./grid { Side, Spot, beside, cell_count }
+import ./ground { Places }
+
+// The first four are the player's, and the colony makes the rest. A scent carries for as many steps
+// as its strength.
+pub table Scent | title: Str  | strength: u8 {
+  dig           | "dig"       | 150
+  build         | "build"     | 150
+  forage        | "forage"    | 170
+  alarm         | "alarm"     | 70
+  queen         | "queen"     | 250
+  loose_mud     | "loose mud" | 250
+  open_air      | "open air"  | 250
+}
+
+pub data Source { scent: Scent, spot: Spot, strength: u8 }
+
+pub fn source(scent: Scent, spot: Spot) -> Source {
+  Source { scent, spot, strength: scent.strength }
+}
+
+// How strong each scent is in one cell.
+pub data Whiff { strengths: [u8; Scent.all.size] = [0; Scent.all.size] }
+
+pub fn Whiff.of(self, scent: Scent) -> Int { @strengths[Int(scent)] }
+pub fn Whiff.has(self, scent: Scent) -> Bool { @of(scent) > 0 }
+
+pub type Smells = List<Whiff> where it.size == cell_count
+
+// A scent goes only where a termite could walk, and loses 1 with each step. Its source may be in a
+// wall, and is then smelled from the cells beside it.
+pub fn spread(sources: [Source], places: Places) -> Smells {
+  var smells: Smells = List.filled(cell_count, Whiff {}), queue = List<Spot>()
+  for scent in Scent.all {
+    at = Int(scent)
+    queue.clear()
+    for each_source in sources {
+      if each_source.scent != scent
+          or each_source.strength <= smells[each_source.spot].strengths[at] {
+        continue
+      }
+
+      smells[each_source.spot].strengths[at] = each_source.strength
+      queue.push(each_source.spot)
+    }
+
+    var done = 0
+    while done < queue.size {
+      spot = queue[done]
+      done += 1
+      weaker = smells[spot].strengths[at] - 1
+      for side in Side.all {
+        next = beside(spot, side) else continue
+        if places[next].is_walkable and smells[next].strengths[at] < weaker {
+          smells[next].strengths[at] = weaker
+          queue.push(next)
+        }
+      }
+    }
+  }
+
+  smells
+}

@@ -1,0 +1,84 @@
+// How a termite chooses what to do. It's given its own needs and one cell's scents, and this module
+// can't see the map or the colony.
+import ./scent { Scent, Whiff }
+
+pub table Load | title: Str {
+  nothing      | "nothing"
+  mud          | "mud"
+}
+
+// The kind of work that a termite is keenest on.
+pub type Bent = mason | forager | nurse
+
+pub data Needs {
+  bent: Bent,
+  load: Load = :nothing,
+  // This rises in scorching or bitter air, and falls in mild air.
+  exposure: Exposure = 0,
+}
+
+pub type Exposure = Int where 0 <= it <= unbearable
+pub const unbearable = 60
+
+// A reason is also the order that the termite's body follows, so the two can't disagree.
+pub table Reason | follows: Scent? | suits: Bent? | text: Str {
+  wandering      | none            | none         | "Wandering: it smells no work that it can do."
+  going_home     | :queen          | none         | "Going home: it smells no work, and the queen's scent is faint."
+  sheltering     | :queen          | none         | "Sheltering by the queen: it got too hot or too cold."
+  digging        | :dig            | :mason       | "Digging: it smells dig scent, and its jaws are free."
+  fetching_mud   | :loose_mud      | :mason       | "Fetching loose mud: it smells build scent, and has none."
+  building       | :build          | none         | "Building: it has mud, and smells build scent."
+  tipping        | :open_air       | none         | "Hauling mud out: it smells open air, and no build scent."
+  stuck          | none            | none         | "Stuck with its load: it can't smell anywhere to put it."
+}
+
+// A choice, with everything that it was made from.
+pub type Thought {
+  pub readonly needs: Needs,
+  pub readonly whiff: Whiff,
+  pub readonly reason: Reason,
+}
+
+// An idle termite goes home if the queen's scent is weaker than this.
+pub const faint_queen = 225
+
+// A termite leans toward the work that suits it, and toward finishing what it has begun.
+const keenness = 70
+const persistence = 45
+
+// Picks the reason with the most pull. `before` is what it was doing a moment ago.
+pub fn decide(needs: Needs, whiff: Whiff, before: Reason) -> Thought {
+  var best = Reason.wandering, most = 0
+  for reason in Reason.all {
+    var pull = urge(reason, needs, whiff, before) else continue
+    if reason.suits == needs.bent { pull += keenness }
+    if reason.suits is not none and reason == before { pull += persistence }
+    if pull > most { (best, most) = (reason, pull) }
+  }
+
+  Thought { needs, whiff, reason: best }
+}
+
+// Returns none if the reason doesn't apply. A job pulls as hard as its scent, which is at most 255.
+// Delivering a load comes before any job, and the termite's own body comes before that.
+fn urge(reason: Reason, needs: Needs, whiff: Whiff, before: Reason) -> Int? {
+  if reason.follows is some(scent) and not whiff.has(scent) { return none }
+  is_free = needs.load is :nothing
+  match reason {
+    :wandering => 1
+    :going_home => given(whiff.of(:queen) < faint_queen, 2)
+    :stuck => given(not is_free, 3)
+    :digging => given(is_free, job(whiff, :dig))
+    :fetching_mud => given(is_free and whiff.has(:build), job(whiff, :build))
+    :tipping => given(needs.load is :mud, 500)
+    :building => given(needs.load is :mud, 600)
+    :sheltering => given(needs.exposure >= if before is :sheltering { 1 } else { unbearable }, 1000)
+  }
+}
+
+fn given(applies: Bool, pull: Int) -> Int? {
+  if applies { pull } else { none }
+}
+
+// Even the faintest job pulls harder than idling.
+fn job(whiff: Whiff, scent: Scent) -> Int { 10 + whiff.of(scent) }

@@ -1,0 +1,38 @@
+fn smelling(scents: [(Scent, u8)]) -> Whiff {
+  var whiff = Whiff {}
+  for (scent, strength) in scents { whiff.strengths[Int(scent)] = strength }
+  whiff
+}
+
+fn choice(needs: Needs, scents: [(Scent, u8)], before: Reason = :wandering) -> Reason {
+  decide(needs, smelling(scents), before).reason
+}
+
+const mason = Needs { bent: :mason }
+
+test "with no work, a termite stays near the queen" {
+  expect choice(mason, [(:queen, 240)]) == :wandering
+  expect choice(mason, [(:queen, 100)]) == :going_home
+}
+
+test "the stronger scent wins, unless it has begun the other job" {
+  scents: List<(Scent, u8)> = [(:dig, 100), (:build, 120), (:loose_mud, 200)]
+  expect choice(mason, scents) == :fetching_mud
+  expect choice(mason, scents, before: :digging) == :digging
+}
+
+test "build scent does nothing without mud" { expect choice(mason, [(:build, 150)]) == :wandering }
+
+test "mud goes to build scent if there's any, and otherwise outside" {
+  hauler = Needs { ..mason, load: :mud }
+  expect choice(hauler, [(:open_air, 250), (:build, 1), (:dig, 150)]) == :building
+  expect choice(hauler, [(:open_air, 250), (:dig, 150)]) == :tipping
+  expect choice(hauler, [(:dig, 150)]) == :stuck
+}
+
+test "a scorched termite shelters until it has fully recovered" {
+  scents: List<(Scent, u8)> = [(:dig, 150), (:queen, 200)]
+  expect choice(Needs { ..mason, exposure: unbearable }, scents) == :sheltering
+  expect choice(Needs { ..mason, exposure: 1 }, scents, before: :sheltering) == :sheltering
+  expect choice(Needs { ..mason, exposure: 1 }, scents) == :digging
+}

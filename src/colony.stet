@@ -1,10 +1,14 @@
 // The whole simulated world. Other modules can look at it, but only this one can change it.
+part masonry, workers
+
 import random
 import ./climate { Climate }
-import ./grid { Spot }
-import ./ground { Ground, Places }
+import ./grid { Side, Spot, beside, distance, row, shifted }
+import ./ground { Ground, Material, Places }
 import ./land { Land }
 import ./marks { Mark, Marks }
+import ./mind { Bent, Needs, Reason, Thought }
+import ./scent { Scent, Smells, Source, source }
 import ./water { Water }
 import ./weather { Calendar, Weather }
 
@@ -15,13 +19,20 @@ pub type Colony {
   pub readonly climate: Climate = Climate.new(),
   pub readonly water: Water = water.dry(),
   pub readonly marks: Marks = Map(),
+  pub readonly termites: List<Termite> = [],
+  // How many termites there have ever been.
+  pub readonly born: Size = 0,
   rng: random.Rng,
 }
+
+const founders = 21
 
 pub fn Colony.new(place: Land, seed: Int) -> Colony {
   var rng = random.new(seed)
   shaped = land.shape(place, edit rng)
-  Colony { land: place, ground: shaped, rng }
+  var colony = Colony { land: place, ground: shaped, rng }
+  for n in 0..founders { colony.add_worker(land.queen_spot - 2 - n % 8) }
+  colony
 }
 
 pub fn Colony.weather(self) -> Weather { weather.weather_at(@calendar, @land) }
@@ -49,7 +60,15 @@ pub fn Colony.wipe(edit self, spot: Spot) {
 pub fn Colony.tick(edit self) {
   @calendar.advance()
   marks.fade(edit @marks)
-  @run_weather(@places())
+  places = @places()
+  @run_weather(places)
+  @run_termites(places, @smells(places))
+}
+
+pub fn Colony.smells(self, places: Places) -> Smells {
+  var sources: List<Source> = [source(:queen, land.queen_spot)]
+  @add_masonry_sources(edit sources, places)
+  scent.spread(sources, places)
 }
 
 fn Colony.run_weather(edit self, places: Places) {

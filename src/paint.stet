@@ -21,6 +21,10 @@ pub fn blend(from: Rgb, to: Rgb, share: F64) -> Rgb {
 
 pub fn darker(color: Rgb, share: F64) -> Rgb { blend(color, 0, share) }
 
+pub fn is_bright(rgb: Rgb) -> Bool {
+  3 * (rgb >> 16) + 6 * ((rgb >> 8) & 255) + (rgb & 255) > 1150
+}
+
 pub fn color(rgb: Rgb) -> tui.Color { :rgb(u8.wrap(rgb >> 16), u8.wrap(rgb >> 8), u8.wrap(rgb)) }
 
 pub fn Tile.style(self) -> tui.Style {

@@ -1,6 +1,7 @@
 // Draws the cutaway of soil and sky.
 import extra/tui
 import ./colony { Colony }
+import ./figures
 import ./grid { Spot, cell_count, column, height, row, spot_at, width }
 import ./ground
 import ./land { Land, ground_y }
@@ -67,6 +68,7 @@ fn map_tiles(colony: Colony, shown: Overlay) -> List<Tile> {
     }
   }
 
+  figures.add(edit tiles, colony)
   tiles
 }
 

@@ -1,0 +1,69 @@
+import ./grid { spot_at }
+
+// Tests count cells from the top of the founders' shaft, which is at ground level.
+pub fn nest(x: Int, y: Int) -> Spot { spot_at(land.shaft_x + x, land.ground_y + y) }
+
+// Lays a scent on each cell of a rectangle that will take it.
+pub fn cover(edit colony: Colony, mark: Mark, x: Int, y: Int, columns: Int, rows: Int) {
+  for dy in 0..rows {
+    for dx in 0..columns {
+      colony.lay(mark, nest(x + dx, y + dy)) catch _ {}
+    }
+  }
+}
+
+pub fn run(edit colony: Colony, ticks: Int) {
+  for _ in 0..ticks { colony.tick() }
+}
+
+fn Colony.count(self, material: Material) -> Int { @ground.count(cell => cell == material) }
+
+fn Colony.doing(self, reason: Reason) -> Int {
+  @termites.count(termite => termite.reason() == reason)
+}
+
+test "with no scent, nobody digs or builds" {
+  var colony = Colony.new(:savanna, 1)
+  run(edit colony, 200)
+  expect colony.ground == Colony.new(:savanna, 1).ground
+}
+
+test "what's dug out is heaped on the mound, and leaves the shaft open" {
+  var colony = Colony.new(:savanna, 1)
+  cover(edit colony, :dig, -12, 7, 12, 2)
+  run(edit colony, 500)
+  expect colony.marks.is_empty() and colony.ground[nest(-12, 8)] is :air
+  expect colony.count(:heap) == 42 + 24 and colony.count(:wall) == 0
+  expect ground.landing(colony.ground, land.shaft_x) == nest(0, 7)
+}
+
+test "dig scent that's buried in the soil isn't smelled" {
+  var colony = Colony.new(:savanna, 1)
+  cover(edit colony, :dig, -12, 9, 4, 2)
+  run(edit colony, 100)
+  expect colony.marks.size == 8 and colony.doing(:digging) == 0
+}
+
+test "a chimney is built with mud from the heap" {
+  var colony = Colony.new(:savanna, 1)
+  for x in [-1, 1] { cover(edit colony, :build, x, -8, 1, 4) }
+  run(edit colony, 400)
+  expect colony.count(:wall) == 8 and colony.ground[nest(1, -8)] is :wall
+  expect colony.count(:heap) == 42 - 8
+  expect colony.places()[nest(0, -8)] is :indoors
+}
+
+test "nothing is built in mid-air" {
+  var colony = Colony.new(:savanna, 1)
+  cover(edit colony, :build, 15, -4, 3, 1)
+  run(edit colony, 100)
+  expect colony.count(:wall) == 0
+}
+
+test "a second opening freshens the queen's air" {
+  var closed = Colony.new(:savanna, 1), vented = Colony.new(:savanna, 1)
+  cover(edit vented, :dig, 11, -2, 1, 9)
+  run(edit closed, 900)
+  run(edit vented, 900)
+  expect vented.climate.at(land.queen_spot).stale * 3 < closed.climate.at(land.queen_spot).stale
+}

@@ -1,0 +1,99 @@
+// What each termite does in a tick: it sniffs, decides, and then acts on its reason.
+part of colony
+
+pub data Termite {
+  id: Int,
+  spot: Spot,
+  needs: Needs,
+  // Its latest choice, which is what it acted on. It's none until the termite has had a turn.
+  thought: Thought? = none,
+}
+
+pub fn Termite.reason(self) -> Reason { @thought?.reason else :wandering }
+
+// A termite's exposure rises in air that's outside this range.
+const coldest_bearable = 11
+const hottest_bearable = 39
+
+// Termites pause now and then, which keeps a crowd from walking as one.
+const step_chance = 0.85
+
+fn Colony.add_worker(edit self, spot: Spot) {
+  bent = [Bent.mason, Bent.forager, Bent.nurse][@born % 3]
+  @born += 1
+  @termites.push(Termite { id: @born, spot, needs: Needs { bent } })
+}
+
+fn Colony.run_termites(edit self, places: Places, smells: Smells) {
+  for at in 0..@termites.size {
+    var termite = @termites[at]
+    @feel(edit termite)
+    thought = mind.decide(termite.needs, smells[termite.spot], termite.reason())
+    termite.thought = thought
+    if places[termite.spot] is :sky {
+      termite.spot = @fallen(termite.spot)
+    } else if not @work(edit termite, thought.reason, places) {
+      termite.spot = @step(termite.spot, thought.reason.follows, places, smells)
+    }
+
+    @termites[at] = termite
+  }
+}
+
+fn Colony.feel(edit self, edit termite: Termite) {
+  @climate.breathe(termite.spot, 1)
+  is_bearable = coldest_bearable <= @climate.at(termite.spot).celsius <= hottest_bearable
+  change = if is_bearable { -1 } else { 1 }
+  termite.needs.exposure = (termite.needs.exposure + change).clamp(0, mind.unbearable)
+}
+
+// Does the job that this reason calls for. Returns false if there's none within reach.
+fn Colony.work(edit self, edit termite: Termite, reason: Reason, places: Places) -> Bool {
+  match reason {
+    :digging => @dig(edit termite)
+    :fetching_mud => @fetch_mud(edit termite, places)
+    :building => @build(edit termite)
+    :tipping => @tip(edit termite, places)
+    :wandering | :stuck => @rng.chance(0.7)
+    :going_home | :sheltering => false
+  }
+}
+
+// Returns the first cell that passes the test, of this one and the four beside it.
+fn within_reach(spot: Spot, test: fn(Spot) -> Bool) -> Spot? {
+  if test(spot) { return spot }
+  for side in Side.all {
+    if beside(spot, side) is some(next) and test(next) { return next }
+  }
+
+  none
+}
+
+// Returns the next cell on the way up a scent, or any cell if none smells stronger than this one.
+fn Colony.step(edit self, from: Spot, follows: Scent?, places: Places, smells: Smells) -> Spot {
+  claim result == from or (distance(from, result) == 1 and @ground[result] is :air)
+
+  if not @rng.chance(step_chance) { return from }
+  var best = from, strongest = -1
+  first = @rng.below(4)
+  for turn in 0..4 {
+    next = beside(from, Side.all[(first + turn) % 4]) else continue
+
+    // The places were surveyed before this tick's building, so the ground has the last word.
+    if not places[next].is_walkable or @ground[next] is not :air { continue }
+    strength = if follows is some(scent) and smells[next].of(scent) > smells[from].of(scent) {
+      smells[next].of(scent)
+    } else {
+      0
+    }
+
+    if strength > strongest { (best, strongest) = (next, strength) }
+  }
+
+  best
+}
+
+// Something whose foothold has been carried off drops by a cell in each tick.
+fn Colony.fallen(self, spot: Spot) -> Spot {
+  if beside(spot, :down) is some(below) and @ground[below] is :air { below } else { spot }
+}

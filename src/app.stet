@@ -1,5 +1,5 @@
 // What the player is doing: where the cursor is, and what part of the map is in view.
-import ./colony { Colony }
+import ./colony { Colony, Termite }
 import ./grid { Side, Spot, beside, column, height, row, spot_at, width }
 import ./land
 import ./marks { Mark }
@@ -20,6 +20,8 @@ pub data App {
   corner: (Int, Int)? = none,
   // The tool that's used on each cell that the cursor moves to.
   trail: Tool? = none,
+  // The id of the termite that the cursor is following.
+  inspected: Int? = none,
   // Why the last key did nothing.
   notice: Text = "",
   overlay: Overlay = :plain,
@@ -35,13 +37,36 @@ pub fn App.change_speed(edit self, by: Int) {
   @is_paused = false
 }
 
-pub fn App.beat(edit self) {
-  for _ in 0..@ticks_per_beat() { @colony.tick() }
+pub fn App.advance(edit self, ticks: Int) {
+  for _ in 0..ticks { @colony.tick() }
+  if @inspected is none { return }
+  if @inspected_termite() is some(termite) {
+    @cursor = termite.spot
+  } else {
+    (@inspected, @notice) = (none, "That termite is gone.")
+  }
+}
+
+pub fn App.inspected_termite(self) -> Termite? {
+  @colony.termites.first_where(termite => termite.id == @inspected)
+}
+
+// Follows the termite that's nearest to the cursor, or the next one if it's following one already.
+pub fn App.inspect(edit self) {
+  chosen = if @inspected is some(id) {
+    @colony.termites.first_where(termite => termite.id > id) else @colony.termites.first()
+  } else {
+    @colony.termites.min_by(termite => grid.distance(termite.spot, @cursor))
+  }
+
+  termite = chosen else return
+  (@inspected, @cursor, @trail) = (termite.id, termite.spot, none)
 }
 
 // The cursor stops at the edge of the map.
 pub fn App.move_cursor(edit self, side: Side, steps: Int) {
   @notice.clear()
+  @inspected = none
   for _ in 0..steps {
     @cursor = beside(@cursor, side) else return
     if @trail is some(tool) { @apply(tool) }

@@ -3,6 +3,7 @@ import extra/term_ui as ui
 import extra/tui
 import ./app { App }
 import ./grid { Side }
+import ./inspector
 import ./look
 import ./marks { Mark }
 import ./overlay { Overlay }
@@ -13,7 +14,8 @@ const leap = 6
 
 const beat = 150ms
 
-const key_line = " d dig  b build  f forage  a alarm  x wipe  1-4 views  +/- speed  q quit"
+const key_line =
+  " d dig  b build  f forage  a alarm  x wipe  i inspect  1-4 views  +/- speed  q quit"
 
 pub fn show(edit app: App) {
   show_calendar(app)
@@ -22,7 +24,12 @@ pub fn show(edit app: App) {
     ui.canvas((edit frame) => picture.draw(edit frame, app.colony, app.overlay, corner, app.cursor))
   })
 
-  show_cursor_line(app)
+  if app.inspected_termite() is some(termite) {
+    inspector.show(termite)
+  } else {
+    show_cursor_line(app)
+  }
+
   ui.label(key_line, style: tui.Style { dim: true })
   handle_scent_keys(edit app)
   for shown in Overlay.all {
@@ -70,14 +77,19 @@ fn handle_scent_keys(edit app: App) {
 
   if ui.is_pressed(:char('x')) { app.dab(:wipe) }
   if ui.is_pressed(:char('X')) { app.toggle_trail(:wipe) }
-  if ui.is_pressed(:escape) { app.trail = none }
+  if ui.is_pressed(:char('i')) { app.inspect() }
+  if ui.is_pressed(:escape) { (app.trail, app.inspected) = (none, none) }
 }
 
 fn handle_time(edit app: App) {
   if ui.is_pressed(:char(' ')) { app.is_paused = not app.is_paused }
   if ui.is_pressed(:char('+')) or ui.is_pressed(:char('=')) { app.change_speed(1) }
   if ui.is_pressed(:char('-')) { app.change_speed(-1) }
-  if not app.is_paused and ui.every("beat", beat) { app.beat() }
+  if not app.is_paused and ui.every("beat", beat) { app.advance(app.ticks_per_beat()) }
+  if ui.is_pressed(:char('.')) {
+    app.is_paused = true
+    app.advance(1)
+  }
 }
 
 fn handle_cursor_keys(edit app: App) {

@@ -1,13 +1,15 @@
 // The whole simulated world. Other modules can look at it, but only this one can change it.
-part masonry, workers
+part gardens, masonry, workers
 
 import random
 import ./climate { Climate }
-import ./grid { Side, Spot, beside, distance, row, shifted }
+import ./comfort
+import ./grid { Side, Spot, beside, column, distance, row, shifted, spot_at }
 import ./ground { Ground, Material, Places }
 import ./land { Land }
 import ./marks { Mark, Marks }
 import ./mind { Bent, Needs, Reason, Thought }
+import ./plants { Plants }
 import ./scent { Scent, Smells, Source, source }
 import ./water { Water }
 import ./weather { Calendar, Weather }
@@ -19,6 +21,8 @@ pub type Colony {
   pub readonly climate: Climate = Climate.new(),
   pub readonly water: Water = water.dry(),
   pub readonly marks: Marks = Map(),
+  pub readonly plants: Plants = Map(),
+  pub readonly gardens: Map<Spot, Garden> = Map(),
   pub readonly termites: List<Termite> = [],
   // How many termites there have ever been.
   pub readonly born: Size = 0,
@@ -31,6 +35,11 @@ pub fn Colony.new(place: Land, seed: Int) -> Colony {
   var rng = random.new(seed)
   shaped = land.shape(place, edit rng)
   var colony = Colony { land: place, ground: shaped, rng }
+  plants.renew(edit colony.plants, shaped, plants.Kind.grass.most_loads)
+  for x in -9..-3 {
+    colony.gardens[spot_at(land.shaft_x + x, land.ground_y + 4)] = Garden { mulch: 2, meals: 7 }
+  }
+
   for n in 0..founders { colony.add_worker(land.queen_spot - 2 - n % 8) }
   colony
 }
@@ -62,12 +71,16 @@ pub fn Colony.tick(edit self) {
   marks.fade(edit @marks)
   places = @places()
   @run_weather(places)
+  if @calendar.day == 0 and @calendar.tick == 0 { plants.renew(edit @plants, @ground, 0) }
+  plants.grow(edit @plants, @ground, @calendar.season(), @land, edit @rng)
+  @run_gardens()
   @run_termites(places, @smells(places))
 }
 
 pub fn Colony.smells(self, places: Places) -> Smells {
   var sources: List<Source> = [source(:queen, land.queen_spot)]
   @add_masonry_sources(edit sources, places)
+  @add_garden_sources(edit sources, places)
   scent.spread(sources, places)
 }
 

@@ -1,5 +1,3 @@
-import ./grid { spot_at }
-
 // Tests count cells from the top of the founders' shaft, which is at ground level.
 pub fn nest(x: Int, y: Int) -> Spot { spot_at(land.shaft_x + x, land.ground_y + y) }
 
@@ -66,4 +64,40 @@ test "a second opening freshens the queen's air" {
   run(edit closed, 900)
   run(edit vented, 900)
   expect vented.climate.at(land.queen_spot).stale * 3 < closed.climate.at(land.queen_spot).stale
+}
+
+fn Colony.mulch_left(self) -> Int { @gardens.values().sum(garden => garden.mulch) }
+
+test "leaves come home only if there's forage scent near a plant" {
+  var colony = Colony.new(:savanna, 1)
+  colony.lay(:forage, nest(14, -3))
+  run(edit colony, 400)
+  expect colony.plants == Colony.new(:savanna, 1).plants and colony.marks.is_empty()
+  colony.lay(:forage, nest(-23, -3))
+  run(edit colony, 300)
+  expect colony.mulch_left() > 12
+}
+
+test "a new chamber away from the queen is planted, and a tunnel isn't" {
+  var colony = Colony.new(:savanna, 1)
+  cover(edit colony, :dig, -4, 7, 4, 1)
+  cover(edit colony, :dig, -9, 6, 5, 2)
+  colony.lay(:forage, nest(-23, -3))
+  run(edit colony, 800)
+  expect colony.gardens.has(nest(each(-9..-4), 7)) and not colony.gardens.has(nest(-3, 7))
+}
+
+test "workers weed the gardens before mold chokes them" {
+  var colony = Colony.new(:savanna, 1)
+  for _, edit garden in colony.gardens { garden.mold = smelly_mold }
+  run(edit colony, 100)
+  expect colony.gardens.all((_, garden) => garden.mold < 100)
+}
+
+test "a garden is lost if it's flooded, or its floor is dug away" {
+  var colony = Colony.new(:savanna, 1)
+  colony.water[nest(-9, 4)] = water.full
+  colony.lay(:dig, nest(-5, 5))
+  run(edit colony, 100)
+  expect not colony.gardens.has(nest(-9, 4)) and not colony.gardens.has(nest(-5, 4))
 }

@@ -1,11 +1,22 @@
 // Draws the living things over the map.
-import ./colony { Colony }
+import ./colony { Colony, Garden }
 import ./grid { Spot }
 import ./land
 import ./mind { Load }
 import ./paint { Rgb, Tile }
+import ./plants { Plant }
+import ./weather { Season }
 
 pub fn add(edit tiles: List<Tile>, colony: Colony) {
+  for spot, plant in colony.plants {
+    (glyph, color) = plant_figure(plant, colony.calendar.season())
+    put(edit tiles, spot, glyph, color)
+  }
+
+  for spot, garden in colony.gardens {
+    put(edit tiles, spot, if garden.meals > 0 { "♣" } else { "∴" }, garden_color(garden))
+  }
+
   for termite in colony.termites {
     put(edit tiles, termite.spot, "ж", load_color(termite.needs.load))
   }
@@ -23,4 +34,24 @@ fn put(edit tiles: List<Tile>, spot: Spot, glyph: Str, color: Rgb) {
 table load_color(load: Load) -> Rgb {
   :nothing => 0xF6EBD2
   :mud     => 0xF0903C
+  :leaves  => 0x7BE05A
+}
+
+fn plant_figure(plant: Plant, season: Season) -> (Str, Rgb) {
+  if plant.kind is :wood {
+    return (if plant.loads > 8 { "▄" } else { "▂" }, 0xB98550)
+  }
+
+  glyph = if plant.loads == 0 { "." } else if plant.loads < 4 { "v" } else { "Ψ" }
+  (glyph, if season is :drought { 0xE0C860 } else { 0x58E048 })
+}
+
+fn garden_color(garden: Garden) -> Rgb {
+  if garden.mold >= colony.smelly_mold {
+    0x8E9AA8
+  } else if garden.mulch > 0 {
+    0x9BE8A0
+  } else {
+    0xC8B890
+  }
 }

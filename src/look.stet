@@ -1,11 +1,44 @@
 // Says in words what's in one cell.
-import ./colony { Colony }
+import ./colony { Colony, choking_mold }
+import ./comfort { Comfort }
 import ./grid { Spot }
 
 pub fn describe(colony: Colony, spot: Spot) -> Text {
   reading = colony.climate.at(spot)
-  material = colony.ground[spot]
-  stale = if material is :air { ", {reading.stale}% stale" } else { "" }
+  stale = if colony.ground[spot] is :air { ", {reading.stale}% stale" } else { "" }
   scent = if colony.marks.get(spot) is some(laid) { ", {laid.mark.name} scent" } else { "" }
-  "{material.title}: {reading.celsius}°C, {reading.damp}% damp{stale}{scent}"
+  "{contents(colony, spot)}: {reading.celsius}°C, {reading.damp}% damp{stale}{scent}"
+}
+
+fn contents(colony: Colony, spot: Spot) -> Text {
+  if colony.gardens.get(spot) is some(garden) {
+    state = if garden.mold == choking_mold {
+      "moldy"
+    } else if garden.mulch == 0 {
+      "needs leaves"
+    } else {
+      health(comfort.of_fungus(colony.climate.at(spot)))
+    }
+
+    return "Fungus, {garden.meals.with_noun("meal", "meals")}, {state}"
+  }
+
+  if colony.plants.get(spot) is some(plant) {
+    return "{plant.kind.title}, {plant.loads.with_noun("load", "loads")}"
+  }
+
+  if colony.water[spot] > 0 { return "Water" }
+  match colony.floor_at(spot, colony.places()) {
+    some(:nursery) => "Nursery floor"
+    some(:garden) => "Garden floor"
+    none => colony.ground[spot].title
+  }
+}
+
+fn health(state: Comfort) -> Text {
+  if state.trouble is some(trouble) {
+    "{trouble.title} ({state.percent}% growth)"
+  } else {
+    "thriving"
+  }
 }

@@ -58,6 +58,7 @@ fn Colony.is_site(self, spot: Spot) -> Bool {
   @ground[spot] is :air
     and marks.is_marked(@marks, spot, :build)
     and ground.touches_solid(@ground, spot)
+    and not @is_furnished(spot)
 }
 
 fn Colony.is_occupied(self, spot: Spot) -> Bool { @termites.any(termite => termite.spot == spot) }
@@ -82,6 +83,8 @@ fn Colony.is_tip(self, spot: Spot, places: Places) -> Bool {
     and not @marks.has(spot)
     and not @marks.has(below)
     and not land.is_throne(spot)
+    and not @plants.has(spot)
+    and not @is_furnished(spot)
     and is_banked(below, -1, places)
     and is_banked(below, 1, places)
 }

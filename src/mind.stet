@@ -5,6 +5,7 @@ import ./scent { Scent, Whiff }
 pub table Load | title: Str {
   nothing      | "nothing"
   mud          | "mud"
+  leaves       | "leaves"
 }
 
 // The kind of work that a termite is keenest on.
@@ -29,6 +30,10 @@ pub table Reason | follows: Scent? | suits: Bent? | text: Str {
   fetching_mud   | :loose_mud      | :mason       | "Fetching loose mud: it smells build scent, and has none."
   building       | :build          | none         | "Building: it has mud, and smells build scent."
   tipping        | :open_air       | none         | "Hauling mud out: it smells open air, and no build scent."
+  foraging       | :forage         | :forager     | "Foraging: it smells forage scent, and a garden with room."
+  mulching       | :garden         | none         | "Taking leaves in: it smells a garden with room for them."
+  discarding     | none            | none         | "Dropping its leaves: it smells no garden with room."
+  weeding        | :mold           | :nurse       | "Weeding: it smells mold on the fungus."
   stuck          | none            | none         | "Stuck with its load: it can't smell anywhere to put it."
 }
 
@@ -72,6 +77,10 @@ fn urge(reason: Reason, needs: Needs, whiff: Whiff, before: Reason) -> Int? {
     :fetching_mud => given(is_free and whiff.has(:build), job(whiff, :build))
     :tipping => given(needs.load is :mud, 500)
     :building => given(needs.load is :mud, 600)
+    :foraging => given(is_free and whiff.has(:garden), job(whiff, :forage))
+    :mulching => given(needs.load is :leaves, 600)
+    :discarding => given(needs.load is :leaves, 500)
+    :weeding => given(is_free, job(whiff, :mold))
     :sheltering => given(needs.exposure >= if before is :sheltering { 1 } else { unbearable }, 1000)
   }
 }

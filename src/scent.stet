@@ -12,6 +12,8 @@ pub table Scent | title: Str  | strength: u8 {
   queen         | "queen"     | 250
   loose_mud     | "loose mud" | 250
   open_air      | "open air"  | 250
+  garden        | "garden"    | 250
+  mold          | "mold"      | 120
 }
 
 pub data Source { scent: Scent, spot: Spot, strength: u8 }

@@ -54,6 +54,13 @@ fn Colony.work(edit self, edit termite: Termite, reason: Reason, places: Places)
     :fetching_mud => @fetch_mud(edit termite, places)
     :building => @build(edit termite)
     :tipping => @tip(edit termite, places)
+    :foraging => @harvest(edit termite)
+    :mulching => @mulch(edit termite, places)
+    :weeding => @weed(termite.spot)
+    :discarding => {
+      termite.needs.load = :nothing
+      true
+    }
     :wandering | :stuck => @rng.chance(0.7)
     :going_home | :sheltering => false
   }

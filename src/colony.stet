@@ -1,5 +1,5 @@
 // The whole simulated world. Other modules can look at it, but only this one can change it.
-part gardens, masonry, workers
+part feeding, gardens, masonry, workers
 
 import random
 import ./climate { Climate }
@@ -12,7 +12,7 @@ import ./mind { Bent, Needs, Reason, Thought }
 import ./plants { Plants }
 import ./scent { Scent, Smells, Source, source }
 import ./water { Water }
-import ./weather { Calendar, Weather }
+import ./weather { Calendar, Weather, day_ticks }
 
 pub type Colony {
   pub readonly land: Land,
@@ -23,6 +23,9 @@ pub type Colony {
   pub readonly marks: Marks = Map(),
   pub readonly plants: Plants = Map(),
   pub readonly gardens: Map<Spot, Garden> = Map(),
+  // Loads of mud that were let fall. They're too small to block anything, and can be picked up.
+  pub readonly pellets: List<Spot> = [],
+  pub readonly queen: Queen = Queen {},
   pub readonly termites: List<Termite> = [],
   // How many termites there have ever been.
   pub readonly born: Size = 0,
@@ -40,7 +43,13 @@ pub fn Colony.new(place: Land, seed: Int) -> Colony {
     colony.gardens[spot_at(land.shaft_x + x, land.ground_y + 4)] = Garden { mulch: 2, meals: 7 }
   }
 
-  for n in 0..founders { colony.add_worker(land.queen_spot - 2 - n % 8) }
+  // The founders are of different ages, so that they don't all eat or die at once.
+  for n in 0..founders {
+    colony.add_worker(land.queen_spot - 2 - n % 8)
+    colony.termites[n].age = n * lifespan / (2 * founders)
+    colony.termites[n].needs.hunger = n * mind.hungry / founders
+  }
+
   colony
 }
 
@@ -74,13 +83,16 @@ pub fn Colony.tick(edit self) {
   if @calendar.day == 0 and @calendar.tick == 0 { plants.renew(edit @plants, @ground, 0) }
   plants.grow(edit @plants, @ground, @calendar.season(), @land, edit @rng)
   @run_gardens()
+  @run_queen()
   @run_termites(places, @smells(places))
+  @remove_dead()
 }
 
 pub fn Colony.smells(self, places: Places) -> Smells {
   var sources: List<Source> = [source(:queen, land.queen_spot)]
   @add_masonry_sources(edit sources, places)
   @add_garden_sources(edit sources, places)
+  @add_feeding_sources(edit sources)
   scent.spread(sources, places)
 }
 

@@ -101,3 +101,31 @@ test "a garden is lost if it's flooded, or its floor is dug away" {
   run(edit colony, 100)
   expect not colony.gardens.has(nest(-9, 4)) and not colony.gardens.has(nest(-5, 4))
 }
+
+test "workers feed themselves and the queen from the gardens" {
+  var colony = Colony.new(:savanna, 1)
+  for _ in 0..700 {
+    colony.tick()
+    expect colony.queen.hunger < 200 and colony.termites.all(termite => termite.needs.hunger < 700)
+  }
+
+  expect colony.meals() < 42
+}
+
+test "with no food, the queen sickens" {
+  var colony = Colony.new(:savanna, 1)
+  colony.gardens.clear()
+  run(edit colony, queen_starving + 99)
+  expect colony.queen.health == full_health - 100
+}
+
+test "mud that a dying worker drops can be built with" {
+  var colony = Colony.new(:savanna, 1)
+  colony.termites[0].needs.load = :mud
+  colony.termites[0].age = lifespan
+  colony.tick()
+  expect colony.termites.size == founders - 1 and colony.pellets.size == 1
+  colony.lay(:build, nest(10, 6))
+  run(edit colony, 60)
+  expect colony.pellets.is_empty() and colony.ground[nest(10, 6)] is :wall
+}

@@ -8,6 +8,10 @@ import ./plants { Plant }
 import ./weather { Season }
 
 pub fn add(edit tiles: List<Tile>, colony: Colony) {
+  for pellet in colony.pellets {
+    if colony.ground[pellet] is :air { put(edit tiles, pellet, ",", load_color(:mud)) }
+  }
+
   for spot, plant in colony.plants {
     (glyph, color) = plant_figure(plant, colony.calendar.season())
     put(edit tiles, spot, glyph, color)
@@ -35,6 +39,7 @@ table load_color(load: Load) -> Rgb {
   :nothing => 0xF6EBD2
   :mud     => 0xF0903C
   :leaves  => 0x7BE05A
+  :fungus  => 0xD9A8FF
 }
 
 fn plant_figure(plant: Plant, season: Season) -> (Str, Rgb) {

@@ -19,8 +19,9 @@ pub fn show(termite: Termite) {
 }
 
 fn describe_needs(needs: mind.Needs) -> Text {
+  hunger = needs.hunger * 100 / mind.hungry
   exposure = needs.exposure * 100 / mind.unbearable
-  "a {needs.bent.name} holding {needs.load.title}. Exposure {exposure}%."
+  "a {needs.bent.name} holding {needs.load.title}. Hunger {hunger}%, exposure {exposure}%."
 }
 
 // The scent that it's following comes first.

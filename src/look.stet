@@ -2,6 +2,7 @@
 import ./colony { Colony, choking_mold }
 import ./comfort { Comfort }
 import ./grid { Spot }
+import ./land
 
 pub fn describe(colony: Colony, spot: Spot) -> Text {
   reading = colony.climate.at(spot)
@@ -11,6 +12,7 @@ pub fn describe(colony: Colony, spot: Spot) -> Text {
 }
 
 fn contents(colony: Colony, spot: Spot) -> Text {
+  if land.is_throne(spot) { return "The queen, {colony.queen.health / 10}% healthy" }
   if colony.gardens.get(spot) is some(garden) {
     state = if garden.mold == choking_mold {
       "moldy"

@@ -48,6 +48,12 @@ fn borders_indoors(spot: Spot, places: Places) -> Bool {
 }
 
 fn Colony.fetch_mud(edit self, edit termite: Termite, places: Places) -> Bool {
+  if @pellets.find_where(pellet => distance(pellet, termite.spot) <= 1) is some(at) {
+    _ = @pellets.swap_remove(at)
+    termite.needs.load = :mud
+    return true
+  }
+
   spot = within_reach(termite.spot, spot => @is_spare_mud(spot, places)) else return false
   @lift_mud(edit termite, spot)
   true
@@ -111,6 +117,7 @@ fn Colony.add_masonry_sources(self, edit sources: List<Source>, places: Places) 
     if @is_site(spot) { sources.push(source(:build, spot)) }
   }
 
+  for pellet in @pellets { sources.push(source(:loose_mud, pellet)) }
   for x in 0..grid.width {
     top = ground.landing(@ground, x)
     if @is_tip(top, places) { sources.push(source(:open_air, top)) }

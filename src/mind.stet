@@ -6,6 +6,7 @@ pub table Load | title: Str {
   nothing      | "nothing"
   mud          | "mud"
   leaves       | "leaves"
+  fungus       | "fungus"
 }
 
 // The kind of work that a termite is keenest on.
@@ -14,12 +15,18 @@ pub type Bent = mason | forager | nurse
 pub data Needs {
   bent: Bent,
   load: Load = :nothing,
+  // The ticks since it ate.
+  hunger: Size = 0,
   // This rises in scorching or bitter air, and falls in mild air.
   exposure: Exposure = 0,
 }
 
 pub type Exposure = Int where 0 <= it <= unbearable
 pub const unbearable = 60
+
+// A termite looks for a meal at the first of these, and dies at the second.
+pub const hungry = 600
+pub const starved = 2000
 
 // A reason is also the order that the termite's body follows, so the two can't disagree.
 pub table Reason | follows: Scent? | suits: Bent? | text: Str {
@@ -34,6 +41,11 @@ pub table Reason | follows: Scent? | suits: Bent? | text: Str {
   mulching       | :garden         | none         | "Taking leaves in: it smells a garden with room for them."
   discarding     | none            | none         | "Dropping its leaves: it smells no garden with room."
   weeding        | :mold           | :nurse       | "Weeding: it smells mold on the fungus."
+  eating         | :fungus         | none         | "Going to eat: it's hungry, and smells ripe fungus."
+  snacking       | none            | none         | "Eating what it carries: it's hungry itself."
+  fetching_meal  | :fungus         | :nurse       | "Fetching fungus: it smells a mouth to feed."
+  feeding_queen  | :hungry_queen   | none         | "Feeding the queen: it has fungus, and smells her hunger."
+  returning_meal | :fungus         | none         | "Putting fungus back: it smells nobody to feed."
   stuck          | none            | none         | "Stuck with its load: it can't smell anywhere to put it."
 }
 
@@ -81,6 +93,11 @@ fn urge(reason: Reason, needs: Needs, whiff: Whiff, before: Reason) -> Int? {
     :mulching => given(needs.load is :leaves, 600)
     :discarding => given(needs.load is :leaves, 500)
     :weeding => given(is_free, job(whiff, :mold))
+    :fetching_meal => given(is_free and whiff.has(:hungry_queen), job(whiff, :hungry_queen))
+    :feeding_queen => given(needs.load is :fungus, 600 + whiff.of(:hungry_queen))
+    :returning_meal => given(needs.load is :fungus, 500)
+    :eating => given(needs.hunger >= hungry, 1100)
+    :snacking => given(needs.hunger >= hungry and needs.load is :fungus, 1200)
     :sheltering => given(needs.exposure >= if before is :sheltering { 1 } else { unbearable }, 1000)
   }
 }

@@ -36,3 +36,15 @@ test "a scorched termite shelters until it has fully recovered" {
   expect choice(Needs { ..mason, exposure: 1 }, scents, before: :sheltering) == :sheltering
   expect choice(Needs { ..mason, exposure: 1 }, scents) == :digging
 }
+
+test "hunger comes before work, but only if it smells food" {
+  peckish = Needs { ..mason, hunger: hungry }
+  expect choice(peckish, [(:dig, 150), (:fungus, 1)]) == :eating
+  expect choice(peckish, [(:dig, 150)]) == :digging
+}
+
+test "a nurse answers the queen where a mason would dig" {
+  scents: List<(Scent, u8)> = [(:dig, 140), (:hungry_queen, 120), (:fungus, 200)]
+  expect choice(Needs { bent: :nurse }, scents) == :fetching_meal
+    and choice(mason, scents) == :digging
+}

@@ -4,16 +4,18 @@ import ./ground { Places }
 
 // The first four are the player's, and the colony makes the rest. A scent carries for as many steps
 // as its strength.
-pub table Scent | title: Str  | strength: u8 {
-  dig           | "dig"       | 150
-  build         | "build"     | 150
-  forage        | "forage"    | 170
-  alarm         | "alarm"     | 70
-  queen         | "queen"     | 250
-  loose_mud     | "loose mud" | 250
-  open_air      | "open air"  | 250
-  garden        | "garden"    | 250
-  mold          | "mold"      | 120
+pub table Scent | title: Str     | strength: u8 {
+  dig           | "dig"          | 150
+  build         | "build"        | 150
+  forage        | "forage"       | 170
+  alarm         | "alarm"        | 70
+  queen         | "queen"        | 250
+  loose_mud     | "loose mud"    | 250
+  open_air      | "open air"     | 250
+  garden        | "garden"       | 250
+  mold          | "mold"         | 120
+  fungus        | "fungus"       | 250
+  hungry_queen  | "hungry queen" | 240
 }
 
 pub data Source { scent: Scent, spot: Spot, strength: u8 }

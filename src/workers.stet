@@ -5,11 +5,14 @@ pub data Termite {
   id: Int,
   spot: Spot,
   needs: Needs,
+  age: Size = 0,
   // Its latest choice, which is what it acted on. It's none until the termite has had a turn.
   thought: Thought? = none,
 }
 
 pub fn Termite.reason(self) -> Reason { @thought?.reason else :wandering }
+
+pub const lifespan = 16 * day_ticks
 
 // A termite's exposure rises in air that's outside this range.
 const coldest_bearable = 11
@@ -41,10 +44,28 @@ fn Colony.run_termites(edit self, places: Places, smells: Smells) {
 }
 
 fn Colony.feel(edit self, edit termite: Termite) {
+  termite.age += 1
+  termite.needs.hunger += 1
   @climate.breathe(termite.spot, 1)
   is_bearable = coldest_bearable <= @climate.at(termite.spot).celsius <= hottest_bearable
   change = if is_bearable { -1 } else { 1 }
   termite.needs.exposure = (termite.needs.exposure + change).clamp(0, mind.unbearable)
+}
+
+fn Termite.is_dead(self) -> Bool { @age >= lifespan or @needs.hunger >= mind.starved }
+
+// Mud that a termite was carrying stays where it died.
+fn Colony.remove_dead(edit self) {
+  var living = List<Termite>()
+  for termite in @termites {
+    if not termite.is_dead() {
+      living.push(termite)
+    } else if termite.needs.load is :mud {
+      @pellets.push(termite.spot)
+    }
+  }
+
+  @termites = living
 }
 
 // Does the job that this reason calls for. Returns false if there's none within reach.
@@ -61,6 +82,14 @@ fn Colony.work(edit self, edit termite: Termite, reason: Reason, places: Places)
       termite.needs.load = :nothing
       true
     }
+    :eating => @eat(edit termite)
+    :snacking => {
+      termite.needs = Needs { ..termite.needs, load: :nothing, hunger: 0 }
+      true
+    }
+    :fetching_meal => @fetch_meal(edit termite)
+    :feeding_queen => @feed_queen(edit termite)
+    :returning_meal => @return_meal(edit termite)
     :wandering | :stuck => @rng.chance(0.7)
     :going_home | :sheltering => false
   }

@@ -1,5 +1,5 @@
 // The whole simulated world. Other modules can look at it, but only this one can change it.
-part feeding, gardens, masonry, workers
+part feeding, gardens, masonry, nursery, workers
 
 import random
 import ./climate { Climate }
@@ -26,6 +26,7 @@ pub type Colony {
   // Loads of mud that were let fall. They're too small to block anything, and can be picked up.
   pub readonly pellets: List<Spot> = [],
   pub readonly queen: Queen = Queen {},
+  pub readonly young: Map<Spot, Young> = Map(),
   pub readonly termites: List<Termite> = [],
   // How many termites there have ever been.
   pub readonly born: Size = 0,
@@ -84,6 +85,7 @@ pub fn Colony.tick(edit self) {
   plants.grow(edit @plants, @ground, @calendar.season(), @land, edit @rng)
   @run_gardens()
   @run_queen()
+  @run_nursery()
   @run_termites(places, @smells(places))
   @remove_dead()
 }
@@ -93,6 +95,7 @@ pub fn Colony.smells(self, places: Places) -> Smells {
   @add_masonry_sources(edit sources, places)
   @add_garden_sources(edit sources, places)
   @add_feeding_sources(edit sources)
+  @add_nursery_sources(edit sources, places)
   scent.spread(sources, places)
 }
 

@@ -129,3 +129,23 @@ test "mud that a dying worker drops can be built with" {
   run(edit colony, 60)
   expect colony.pellets.is_empty() and colony.ground[nest(10, 6)] is :wall
 }
+
+test "eggs are carried to the nursery, fed, and grow into workers" {
+  var colony = Colony.new(:savanna, 1)
+  colony.lay(:forage, nest(-23, -3))
+  run(edit colony, 600)
+  expect colony.young.size == 5 and colony.young.all((spot, _) => row(spot) == row(land.queen_spot))
+  expect colony.born == founders
+  run(edit colony, 1000)
+  expect colony.born > founders
+}
+
+test "a larva that's never fed dies" {
+  var colony = Colony.new(:savanna, 1)
+  colony.gardens.clear()
+  colony.young[nest(4, 7)] = Young { growth: growth_per_stage }
+  run(edit colony, fatal_neglect - 1)
+  expect colony.young.size == 1
+  colony.tick()
+  expect colony.young.is_empty() and colony.born == founders
+}

@@ -7,6 +7,8 @@ pub data Queen {
   health: Health = full_health,
   // The meals that she has eaten and not yet turned into eggs.
   reserves: Size = 0,
+  // The eggs beside her that are waiting to be carried to the nursery.
+  eggs: Size = 0,
 }
 
 pub const full_health = 1000

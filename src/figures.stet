@@ -21,6 +21,15 @@ pub fn add(edit tiles: List<Tile>, colony: Colony) {
     put(edit tiles, spot, if garden.meals > 0 { "♣" } else { "∴" }, garden_color(garden))
   }
 
+  for spot, young in colony.young {
+    put(
+      edit tiles,
+      spot,
+      if young.is_egg() { "o" } else { "c" },
+      if young.neglect > 100 { 0xE07070 } else { 0xCFEFFF },
+    )
+  }
+
   for termite in colony.termites {
     put(edit tiles, termite.spot, "ж", load_color(termite.needs.load))
   }
@@ -40,6 +49,7 @@ table load_color(load: Load) -> Rgb {
   :mud     => 0xF0903C
   :leaves  => 0x7BE05A
   :fungus  => 0xD9A8FF
+  :egg     => 0x9FDCFF
 }
 
 fn plant_figure(plant: Plant, season: Season) -> (Str, Rgb) {

@@ -55,7 +55,7 @@ fn Colony.is_free_floor(self, spot: Spot, floor: Floor, places: Places) -> Bool 
     and not marks.is_marked(@marks, spot, :build)
 }
 
-fn Colony.is_furnished(self, spot: Spot) -> Bool { @gardens.has(spot) }
+fn Colony.is_furnished(self, spot: Spot) -> Bool { @gardens.has(spot) or @young.has(spot) }
 
 pub fn Colony.meals(self) -> Int { @gardens.values().sum(garden => garden.meals) }
 

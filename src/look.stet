@@ -3,6 +3,7 @@ import ./colony { Colony, choking_mold }
 import ./comfort { Comfort }
 import ./grid { Spot }
 import ./land
+import ./water
 
 pub fn describe(colony: Colony, spot: Spot) -> Text {
   reading = colony.climate.at(spot)
@@ -13,6 +14,18 @@ pub fn describe(colony: Colony, spot: Spot) -> Text {
 
 fn contents(colony: Colony, spot: Spot) -> Text {
   if land.is_throne(spot) { return "The queen, {colony.queen.health / 10}% healthy" }
+  if colony.young.get(spot) is some(young) {
+    state = if young.is_hungry() {
+      "hungry"
+    } else if colony.water[spot] >= water.harmful {
+      "drowning"
+    } else {
+      health(comfort.of_young(colony.climate.at(spot)))
+    }
+
+    return "{if young.is_egg() { "Egg" } else { "Larva" }}, {young.percent_grown()}% grown, {state}"
+  }
+
   if colony.gardens.get(spot) is some(garden) {
     state = if garden.mold == choking_mold {
       "moldy"

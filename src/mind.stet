@@ -7,6 +7,7 @@ pub table Load | title: Str {
   mud          | "mud"
   leaves       | "leaves"
   fungus       | "fungus"
+  egg          | "an egg"
 }
 
 // The kind of work that a termite is keenest on.
@@ -45,7 +46,11 @@ pub table Reason | follows: Scent? | suits: Bent? | text: Str {
   snacking       | none            | none         | "Eating what it carries: it's hungry itself."
   fetching_meal  | :fungus         | :nurse       | "Fetching fungus: it smells a mouth to feed."
   feeding_queen  | :hungry_queen   | none         | "Feeding the queen: it has fungus, and smells her hunger."
+  feeding_young  | :hungry_young   | none         | "Feeding a larva: it has fungus, and smells hungry young."
   returning_meal | :fungus         | none         | "Putting fungus back: it smells nobody to feed."
+  fetching_egg   | :eggs           | :nurse       | "Fetching an egg: it smells eggs, and room in the nursery."
+  bedding_egg    | :nursery        | none         | "Carrying an egg: it smells room in the nursery."
+  returning_egg  | :queen          | none         | "Taking an egg back to the queen: it smells no room for it."
   stuck          | none            | none         | "Stuck with its load: it can't smell anywhere to put it."
 }
 
@@ -93,9 +98,21 @@ fn urge(reason: Reason, needs: Needs, whiff: Whiff, before: Reason) -> Int? {
     :mulching => given(needs.load is :leaves, 600)
     :discarding => given(needs.load is :leaves, 500)
     :weeding => given(is_free, job(whiff, :mold))
-    :fetching_meal => given(is_free and whiff.has(:hungry_queen), job(whiff, :hungry_queen))
+    :fetching_meal => {
+      loudest: Scent = if whiff.of(:hungry_queen) > whiff.of(:hungry_young) {
+        :hungry_queen
+      } else {
+        :hungry_young
+      }
+
+      given(is_free and whiff.has(loudest), job(whiff, loudest))
+    }
+    :feeding_young => given(needs.load is :fungus, 600 + whiff.of(:hungry_young))
     :feeding_queen => given(needs.load is :fungus, 600 + whiff.of(:hungry_queen))
     :returning_meal => given(needs.load is :fungus, 500)
+    :fetching_egg => given(is_free and whiff.has(:nursery), job(whiff, :eggs))
+    :bedding_egg => given(needs.load is :egg, 600)
+    :returning_egg => given(needs.load is :egg, 500)
     :eating => given(needs.hunger >= hungry, 1100)
     :snacking => given(needs.hunger >= hungry and needs.load is :fungus, 1200)
     :sheltering => given(needs.exposure >= if before is :sheltering { 1 } else { unbearable }, 1000)

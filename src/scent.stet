@@ -16,6 +16,9 @@ pub table Scent | title: Str     | strength: u8 {
   mold          | "mold"         | 120
   fungus        | "fungus"       | 250
   hungry_queen  | "hungry queen" | 240
+  hungry_young  | "hungry young" | 135
+  eggs          | "eggs"         | 135
+  nursery       | "nursery"      | 250
 }
 
 pub data Source { scent: Scent, spot: Spot, strength: u8 }

@@ -2,8 +2,11 @@
 import extra/term_ui as ui
 import extra/tui
 import ./app { App }
+import ./colony { Colony }
+import ./comfort
 import ./grid { Side }
 import ./inspector
+import ./land
 import ./look
 import ./marks { Mark }
 import ./overlay { Overlay }
@@ -19,6 +22,7 @@ const key_line =
 
 pub fn show(edit app: App) {
   show_calendar(app)
+  show_census(app.colony)
   ui.with_size((columns, rows) => {
     corner = app.scroll(columns, rows)
     ui.canvas((edit frame) => picture.draw(edit frame, app.colony, app.overlay, corner, app.cursor))
@@ -53,6 +57,26 @@ fn show_calendar(app: App) {
     ui.spacer()
     ui.label(speed, style: tui.Style { color: :yellow })
   })
+}
+
+fn show_census(colony: Colony) {
+  reading = colony.climate.at(land.queen_spot)
+  ui.row(gap: 2, padding: (1, 0), () => {
+    ui.label("Workers {colony.termites.size}  Young {colony.young.size}")
+    ui.label(
+      "Meals {colony.meals()}",
+      style: gauge_style(colony.meals() * 200 / max(colony.termites.size, 1)),
+    )
+    ui.label("Queen {colony.queen.health / 10}%", style: gauge_style(colony.queen.health / 10))
+    ui.label(
+      "{reading.celsius}°C {reading.stale}% stale",
+      style: gauge_style(comfort.of_young(reading).percent),
+    )
+  })
+}
+
+fn gauge_style(percent: Int) -> tui.Style {
+  tui.Style { color: if percent >= 80 { :green } else if percent >= 35 { :yellow } else { :red } }
 }
 
 fn show_cursor_line(app: App) {

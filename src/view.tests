@@ -1,5 +1,4 @@
 // A Session runs the view with no terminal.
-import ./colony { Colony }
 
 type Player { app: App, session: ui.Session }
 

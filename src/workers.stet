@@ -90,6 +90,10 @@ fn Colony.work(edit self, edit termite: Termite, reason: Reason, places: Places)
     :fetching_meal => @fetch_meal(edit termite)
     :feeding_queen => @feed_queen(edit termite)
     :returning_meal => @return_meal(edit termite)
+    :feeding_young => @feed_young(edit termite)
+    :fetching_egg => @fetch_egg(edit termite)
+    :bedding_egg => @bed_egg(edit termite, places)
+    :returning_egg => @return_egg(edit termite)
     :wandering | :stuck => @rng.chance(0.7)
     :going_home | :sheltering => false
   }

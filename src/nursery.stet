@@ -1,0 +1,94 @@
+// The colony's life cycle. The queen lays, a nurse carries the egg to the nursery floor, and there
+// it hatches into a larva that needs three meals to grow up.
+part of colony
+
+pub data Young {
+  growth: Size = 0,
+  meals: Size = 0,
+  // This rises while it's hungry or can't grow at all, and falls otherwise.
+  neglect: Size = 0,
+}
+
+// There are four stages, each of which takes 220 ticks at 100%. The first is the egg, and each of
+// the others begins with a meal.
+const growth_per_stage = 220 * 100
+const stages = 4
+const fatal_neglect = day_ticks
+
+const laying_period = 60
+const most_eggs = 3
+
+pub fn Young.is_egg(self) -> Bool { @growth < growth_per_stage }
+pub fn Young.is_hungry(self) -> Bool { @growth / growth_per_stage > @meals }
+pub fn Young.percent_grown(self) -> Int { @growth * 100 / (stages * growth_per_stage) }
+
+fn Colony.run_nursery(edit self) {
+  if @calendar.tick % laying_period == 0 and @queen.reserves > 0 and @queen.eggs < most_eggs {
+    @queen.reserves -= 1
+    @queen.eggs += 1
+  }
+
+  var grown = List<Spot>()
+  for spot, edit young in @young {
+    @climate.breathe(spot, 2)
+    pace = if young.is_hungry() or @water[spot] >= water.harmful {
+      0
+    } else {
+      comfort.of_young(@climate.at(spot)).percent
+    }
+
+    young.growth += pace
+    young.neglect = if pace == 0 { young.neglect + 1 } else { max(young.neglect - 1, 0) }
+    if young.growth >= stages * growth_per_stage { grown.push(spot) }
+  }
+
+  for spot in grown {
+    _ = @young.swap_remove(spot)
+    @add_worker(spot)
+  }
+
+  @young.retain((_, young) => young.neglect < fatal_neglect)
+}
+
+fn Colony.fetch_egg(edit self, edit termite: Termite) -> Bool {
+  if @queen.eggs == 0 or within_reach(termite.spot, land.is_throne) is none { return false }
+  @queen.eggs -= 1
+  termite.needs.load = :egg
+  true
+}
+
+fn Colony.bed_egg(edit self, edit termite: Termite, places: Places) -> Bool {
+  spot =
+    within_reach(termite.spot, spot => @is_free_floor(spot, :nursery, places)) else return false
+  @young[spot] = Young {}
+  termite.needs.load = :nothing
+  true
+}
+
+fn Colony.return_egg(edit self, edit termite: Termite) -> Bool {
+  if within_reach(termite.spot, land.is_throne) is none { return false }
+  @queen.eggs += 1
+  termite.needs.load = :nothing
+  true
+}
+
+fn Colony.feed_young(edit self, edit termite: Termite) -> Bool {
+  spot = within_reach(termite.spot, spot => @young.get(spot) is some(young) and young.is_hungry())
+    else return false
+  if edit @young.get(spot) is some(young) { young.meals += 1 }
+  termite.needs.load = :nothing
+  true
+}
+
+fn Colony.add_nursery_sources(self, edit sources: List<Source>, places: Places) {
+  if @queen.eggs > 0 { sources.push(source(:eggs, land.queen_spot)) }
+  for spot, young in @young {
+    if young.is_hungry() { sources.push(source(:hungry_young, spot)) }
+  }
+
+  for spot, place in places {
+    if place is :indoors and @is_free_floor(spot, :nursery, places) {
+      sources.push(source(:nursery, spot))
+    }
+  }
+}

@@ -38,7 +38,17 @@ pub fn App.change_speed(edit self, by: Int) {
 }
 
 pub fn App.advance(edit self, ticks: Int) {
-  for _ in 0..ticks { @colony.tick() }
+  for _ in 0..ticks {
+    was_peaceful = @colony.ants.is_empty()
+    @colony.tick()
+
+    // A raid would be over in a blink at full speed.
+    if was_peaceful and not @colony.ants.is_empty() {
+      @speed = 0
+      break
+    }
+  }
+
   if @inspected is none { return }
   if @inspected_termite() is some(termite) {
     @cursor = termite.spot

@@ -1,5 +1,5 @@
 // The whole simulated world. Other modules can look at it, but only this one can change it.
-part feeding, gardens, masonry, nursery, workers
+part feeding, gardens, masonry, nursery, raids, workers
 
 import random
 import ./climate { Climate }
@@ -28,6 +28,9 @@ pub type Colony {
   pub readonly queen: Queen = Queen {},
   pub readonly young: Map<Spot, Young> = Map(),
   pub readonly termites: List<Termite> = [],
+  pub readonly ants: List<Ant> = [],
+  // How many of the young ants have ever carried off.
+  pub readonly stolen: Size = 0,
   // How many termites there have ever been.
   pub readonly born: Size = 0,
   rng: random.Rng,
@@ -86,7 +89,9 @@ pub fn Colony.tick(edit self) {
   @run_gardens()
   @run_queen()
   @run_nursery()
-  @run_termites(places, @smells(places))
+  smells = @smells(places)
+  @run_termites(places, smells)
+  @run_ants(places, smells)
   @remove_dead()
 }
 
@@ -96,6 +101,7 @@ pub fn Colony.smells(self, places: Places) -> Smells {
   @add_garden_sources(edit sources, places)
   @add_feeding_sources(edit sources)
   @add_nursery_sources(edit sources, places)
+  @add_raid_sources(edit sources)
   scent.spread(sources, places)
 }
 

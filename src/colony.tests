@@ -149,3 +149,38 @@ test "a larva that's never fed dies" {
   colony.tick()
   expect colony.young.is_empty() and colony.born == founders
 }
+
+// A colony with a full nursery, a moment before the first real raid.
+pub fn before_raid(seed: Int) -> Colony {
+  var colony = Colony.new(:savanna, seed)
+  colony.calendar = Calendar { seasons_past: 1, day: 1, tick: weather.dusk - 1 }
+  for x in 3..8 { colony.young[nest(x, 7)] = Young {} }
+  colony
+}
+
+test "a new opening draws more ants" {
+  var plain = before_raid(1), vented = before_raid(1)
+  for y in 0..7 { vented.ground[nest(11, y)] = :air }
+  expect plain.openings(plain.places()) == 1 and vented.openings(vented.places()) == 2
+  plain.tick()
+  vented.tick()
+  expect plain.ants.size == 4 and vented.ants.size == 7
+}
+
+test "ants steal young unless the alarm is raised at the door" {
+  seed = each(1, 2, 3)
+  var idle = before_raid(seed), alarmed = before_raid(seed)
+  run(edit idle, 400)
+  run(edit alarmed, 50)
+  alarmed.lay(:alarm, nest(0, -3))
+  run(edit alarmed, 350)
+  expect idle.stolen > 0 and alarmed.stolen == 0 and alarmed.ants.is_empty()
+}
+
+test "a wall keeps out ants that are already on their way" {
+  var colony = before_raid(1)
+  colony.tick()
+  colony.lay(:build, nest(0, -1))
+  run(edit colony, 400)
+  expect colony.openings(colony.places()) == 0 and colony.stolen == 0
+}

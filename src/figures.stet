@@ -35,6 +35,14 @@ pub fn add(edit tiles: List<Tile>, colony: Colony) {
   }
 
   for at, glyph in ["Q", "Ξ", "Ξ"] { put(edit tiles, land.queen_spot - 1 + at, glyph, 0xFFC9A0) }
+  for ant in colony.ants {
+    tiles[ant.spot] = Tile {
+      glyph: "X",
+      ink: if ant.has_prey { 0xCFEFFF } else { 0x200000 },
+      paper: 0xE02818,
+      is_bold: true,
+    }
+  }
 }
 
 // Against a bright sky, a pale figure is drawn darker so that it stands out.

@@ -4,11 +4,22 @@ import ./grid { Spot, cell_count, column, height, row, shifted, spot_at, width }
 import ./ground { Ground }
 
 // The water table is that many rows below the ground.
-pub table Land | title: Str | hills: F64 | boulders: Int | wind: Int | water_table: Int
-    | lushness: F64 {
-  savanna    | "Red Savanna" | 1.2 | 8  | 100 | 14 | 1.0
-  ridge      | "Stony Ridge" | 3.4 | 46 | 150 | 21 | 0.7
-  floodplain | "Reed Flats"  | 0.4 | 2  | 55  | 11 | 1.4
+pub table Land | title: Str    | hills: F64 | boulders: Int | wind: Int | water_table: Int {
+  savanna      | "Red Savanna" | 1.2        | 8             | 100       | 14
+  ridge        | "Stony Ridge" | 3.4        | 46            | 150       | 21
+  floodplain   | "Reed Flats"  | 0.4        | 2             | 55        | 11
+}
+
+// How fast grass grows there.
+pub table lushness(land: Land) -> F64 {
+  :savanna    => 1.0
+  :ridge      => 0.7
+  :floodplain => 1.4
+}
+
+pub table ants_per_opening(land: Land) -> Size {
+  :savanna or :ridge => 3
+  :floodplain        => 4
 }
 
 // The founders' shaft starts here, at the level of the ground.

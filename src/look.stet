@@ -13,6 +13,7 @@ pub fn describe(colony: Colony, spot: Spot) -> Text {
 }
 
 fn contents(colony: Colony, spot: Spot) -> Text {
+  if colony.ants.any(ant => ant.spot == spot) { return "A raiding ant" }
   if land.is_throne(spot) { return "The queen, {colony.queen.health / 10}% healthy" }
   if colony.young.get(spot) is some(young) {
     state = if young.is_hungry() {

@@ -67,7 +67,9 @@ fn Colony.is_site(self, spot: Spot) -> Bool {
     and not @is_furnished(spot)
 }
 
-fn Colony.is_occupied(self, spot: Spot) -> Bool { @termites.any(termite => termite.spot == spot) }
+fn Colony.is_occupied(self, spot: Spot) -> Bool {
+  @termites.any(termite => termite.spot == spot) or @ants.any(ant => ant.spot == spot)
+}
 
 fn Colony.build(edit self, edit termite: Termite) -> Bool {
   site =

@@ -51,6 +51,8 @@ pub table Reason | follows: Scent? | suits: Bent? | text: Str {
   fetching_egg   | :eggs           | :nurse       | "Fetching an egg: it smells eggs, and room in the nursery."
   bedding_egg    | :nursery        | none         | "Carrying an egg: it smells room in the nursery."
   returning_egg  | :queen          | none         | "Taking an egg back to the queen: it smells no room for it."
+  rallying       | :alarm          | none         | "Rallying: it smells alarm scent."
+  biting         | :ant            | none         | "Attacking: it smells an ant, and it's alarmed or a nurse."
   stuck          | none            | none         | "Stuck with its load: it can't smell anywhere to put it."
 }
 
@@ -63,6 +65,9 @@ pub type Thought {
 
 // An idle termite goes home if the queen's scent is weaker than this.
 pub const faint_queen = 225
+
+// Without an alarm, only a nurse fights, and only an ant that smells this close.
+const touching_ant = Scent.ant.strength - 1
 
 // A termite leans toward the work that suits it, and toward finishing what it has begun.
 const keenness = 70
@@ -83,6 +88,7 @@ pub fn decide(needs: Needs, whiff: Whiff, before: Reason) -> Thought {
 
 // Returns none if the reason doesn't apply. A job pulls as hard as its scent, which is at most 255.
 // Delivering a load comes before any job, and the termite's own body comes before that.
+// An alarm comes first of all, unless the termite is halfway to starving.
 fn urge(reason: Reason, needs: Needs, whiff: Whiff, before: Reason) -> Int? {
   if reason.follows is some(scent) and not whiff.has(scent) { return none }
   is_free = needs.load is :nothing
@@ -113,6 +119,9 @@ fn urge(reason: Reason, needs: Needs, whiff: Whiff, before: Reason) -> Int? {
     :fetching_egg => given(is_free and whiff.has(:nursery), job(whiff, :eggs))
     :bedding_egg => given(needs.load is :egg, 600)
     :returning_egg => given(needs.load is :egg, 500)
+    :rallying => given(needs.hunger < starved / 2, 1300)
+    :biting =>
+      given(whiff.has(:alarm) or (needs.bent is :nurse and whiff.of(:ant) >= touching_ant), 1400)
     :eating => given(needs.hunger >= hungry, 1100)
     :snacking => given(needs.hunger >= hungry and needs.load is :fungus, 1200)
     :sheltering => given(needs.exposure >= if before is :sheltering { 1 } else { unbearable }, 1000)

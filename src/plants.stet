@@ -49,7 +49,7 @@ pub fn grow(edit plants: Plants, soil: Ground, season: Season, place: Land, edit
 
   for _, edit plant in plants {
     can_grow = plant.kind is :grass and plant.loads < Kind.grass.most_loads
-    if can_grow and rng.chance(regrowth(season) * place.lushness) { plant.loads += 1 }
+    if can_grow and rng.chance(regrowth(season) * land.lushness(place)) { plant.loads += 1 }
   }
 }
 

@@ -19,6 +19,9 @@ pub table Scent | title: Str     | strength: u8 {
   hungry_young  | "hungry young" | 135
   eggs          | "eggs"         | 135
   nursery       | "nursery"      | 250
+  ant           | "ant"          | 7
+  prey          | "young"        | 250
+  ant_trail     | "ant trail"    | 250
 }
 
 pub data Source { scent: Scent, spot: Spot, strength: u8 }

@@ -1,4 +1,5 @@
 // A Session runs the view with no terminal.
+import ./colony { before_raid }
 
 type Player { app: App, session: ui.Session }
 
@@ -105,4 +106,12 @@ test "i goes through every termite, and moving the cursor lets go" {
 
   expect seen.size == player.app.colony.termites.size
   expect not player.press("h").contains("Termite")
+}
+
+test "time slows down when ants appear" {
+  var player = Player.new()
+  player.app.colony = before_raid(1)
+  _ = player.press("++++")
+  player.wait(1)
+  expect player.press("").contains("speed 1x")
 }

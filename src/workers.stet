@@ -6,6 +6,7 @@ pub data Termite {
   spot: Spot,
   needs: Needs,
   age: Size = 0,
+  is_slain: Bool = false,
   // Its latest choice, which is what it acted on. It's none until the termite has had a turn.
   thought: Thought? = none,
 }
@@ -52,7 +53,9 @@ fn Colony.feel(edit self, edit termite: Termite) {
   termite.needs.exposure = (termite.needs.exposure + change).clamp(0, mind.unbearable)
 }
 
-fn Termite.is_dead(self) -> Bool { @age >= lifespan or @needs.hunger >= mind.starved }
+fn Termite.is_dead(self) -> Bool {
+  @is_slain or @age >= lifespan or @needs.hunger >= mind.starved
+}
 
 // Mud that a termite was carrying stays where it died.
 fn Colony.remove_dead(edit self) {
@@ -94,8 +97,9 @@ fn Colony.work(edit self, edit termite: Termite, reason: Reason, places: Places)
     :fetching_egg => @fetch_egg(edit termite)
     :bedding_egg => @bed_egg(edit termite, places)
     :returning_egg => @return_egg(edit termite)
+    :biting => @bite(termite.spot)
     :wandering | :stuck => @rng.chance(0.7)
-    :going_home | :sheltering => false
+    :going_home | :sheltering | :rallying => false
   }
 }
 

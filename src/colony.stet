@@ -1,5 +1,5 @@
 // The whole simulated world. Other modules can look at it, but only this one can change it.
-part feeding, gardens, masonry, nursery, raids, workers
+part feeding, gardens, masonry, nursery, raids, swarm, workers
 
 import random
 import ./climate { Climate }
@@ -31,6 +31,10 @@ pub type Colony {
   pub readonly ants: List<Ant> = [],
   // How many of the young ants have ever carried off.
   pub readonly stolen: Size = 0,
+  pub readonly is_swarming: Bool = false,
+  // The winged termites that are still in sight, and how many have ever taken off.
+  pub readonly fliers: List<Spot> = [],
+  pub readonly flown: Size = 0,
   // How many termites there have ever been.
   pub readonly born: Size = 0,
   rng: random.Rng,
@@ -49,7 +53,7 @@ pub fn Colony.new(place: Land, seed: Int) -> Colony {
 
   // The founders are of different ages, so that they don't all eat or die at once.
   for n in 0..founders {
-    colony.add_worker(land.queen_spot - 2 - n % 8)
+    colony.add_termite(land.queen_spot - 2 - n % 8, is_winged: false)
     colony.termites[n].age = n * lifespan / (2 * founders)
     colony.termites[n].needs.hunger = n * mind.hungry / founders
   }
@@ -79,7 +83,9 @@ pub fn Colony.wipe(edit self, spot: Spot) {
   _ = @marks.swap_remove(spot)
 }
 
+// Time stops for a colony that has fallen.
 pub fn Colony.tick(edit self) {
+  if @has_fallen() { return }
   @calendar.advance()
   marks.fade(edit @marks)
   places = @places()
@@ -89,10 +95,11 @@ pub fn Colony.tick(edit self) {
   @run_gardens()
   @run_queen()
   @run_nursery()
+  @run_swarm()
   smells = @smells(places)
   @run_termites(places, smells)
   @run_ants(places, smells)
-  @remove_dead()
+  @remove_departed()
 }
 
 pub fn Colony.smells(self, places: Places) -> Smells {
@@ -102,6 +109,7 @@ pub fn Colony.smells(self, places: Places) -> Smells {
   @add_feeding_sources(edit sources)
   @add_nursery_sources(edit sources, places)
   @add_raid_sources(edit sources)
+  @add_swarm_sources(edit sources, places)
   scent.spread(sources, places)
 }
 

@@ -184,3 +184,27 @@ test "a wall keeps out ants that are already on their way" {
   run(edit colony, 400)
   expect colony.openings(colony.places()) == 0 and colony.stolen == 0
 }
+
+// A colony with this many winged termites, a moment before dusk.
+pub fn with_wings(count: Int, seasons_past: u32) -> Colony {
+  var colony = Colony.new(:savanna, 1)
+  colony.calendar = Calendar { seasons_past, tick: weather.dusk - 1 }
+  for _ in 0..count { colony.add_termite(nest(5, 7), is_winged: true) }
+  colony
+}
+
+test "a swarm needs twenty wings and a wet season" {
+  (count, season, flown) =
+    each((20, 3, 20), (22, 4, 22), (19, 3, 0), (20, 1, 0), (20, 2, 0), (20, 0, 0))
+  var colony = with_wings(count, u32(season))
+  run(edit colony, 100)
+  expect colony.flown == flown and colony.winged() == count - flown
+  expect colony.has_swarmed() == (flown > 0)
+}
+
+test "a swarm can't leave a sealed nest" {
+  var colony = with_wings(20, 3)
+  colony.ground[nest(0, 0)] = :wall
+  run(edit colony, 100)
+  expect colony.flown == 0
+}

@@ -7,6 +7,8 @@ import ./paint { Rgb, Tile }
 import ./plants { Plant }
 import ./weather { Season }
 
+const wing_color = 0xFFE45A
+
 pub fn add(edit tiles: List<Tile>, colony: Colony) {
   for pellet in colony.pellets {
     if colony.ground[pellet] is :air { put(edit tiles, pellet, ",", load_color(:mud)) }
@@ -31,7 +33,22 @@ pub fn add(edit tiles: List<Tile>, colony: Colony) {
   }
 
   for termite in colony.termites {
-    put(edit tiles, termite.spot, "ж", load_color(termite.needs.load))
+    (glyph, color) = if termite.needs.is_winged {
+      ("Y", wing_color)
+    } else {
+      ("ж", load_color(termite.needs.load))
+    }
+
+    put(edit tiles, termite.spot, glyph, color)
+  }
+
+  for flier in colony.fliers {
+    put(
+      edit tiles,
+      flier,
+      if (flier + colony.calendar.tick) % 2 == 0 { "Y" } else { "T" },
+      wing_color,
+    )
   }
 
   for at, glyph in ["Q", "Ξ", "Ξ"] { put(edit tiles, land.queen_spot - 1 + at, glyph, 0xFFC9A0) }

@@ -21,7 +21,8 @@ pub fn show(termite: Termite) {
 fn describe_needs(needs: mind.Needs) -> Text {
   hunger = needs.hunger * 100 / mind.hungry
   exposure = needs.exposure * 100 / mind.unbearable
-  "a {needs.bent.name} holding {needs.load.title}. Hunger {hunger}%, exposure {exposure}%."
+  role = if needs.is_winged { "winged" } else { "a {needs.bent.name} holding {needs.load.title}" }
+  "{role}. Hunger {hunger}%, exposure {exposure}%."
 }
 
 // The scent that it's following comes first.

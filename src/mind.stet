@@ -15,6 +15,8 @@ pub type Bent = mason | forager | nurse
 
 pub data Needs {
   bent: Bent,
+  // A winged termite does no work.
+  is_winged: Bool = false,
   load: Load = :nothing,
   // The ticks since it ate.
   hunger: Size = 0,
@@ -53,6 +55,8 @@ pub table Reason | follows: Scent? | suits: Bent? | text: Str {
   returning_egg  | :queen          | none         | "Taking an egg back to the queen: it smells no room for it."
   rallying       | :alarm          | none         | "Rallying: it smells alarm scent."
   biting         | :ant            | none         | "Attacking: it smells an ant, and it's alarmed or a nurse."
+  waiting        | none            | none         | "Waiting for the swarm: it has wings, and does no work."
+  flying         | :wet_earth      | none         | "Leaving with the swarm: it has wings, and smells wet earth."
   stuck          | none            | none         | "Stuck with its load: it can't smell anywhere to put it."
 }
 
@@ -91,11 +95,14 @@ pub fn decide(needs: Needs, whiff: Whiff, before: Reason) -> Thought {
 // An alarm comes first of all, unless the termite is halfway to starving.
 fn urge(reason: Reason, needs: Needs, whiff: Whiff, before: Reason) -> Int? {
   if reason.follows is some(scent) and not whiff.has(scent) { return none }
-  is_free = needs.load is :nothing
+  is_worker = not needs.is_winged
+  is_free = is_worker and needs.load is :nothing
   match reason {
-    :wandering => 1
+    :wandering => given(is_worker, 1)
+    :waiting => given(needs.is_winged, 1)
+    :flying => given(needs.is_winged, 1500)
     :going_home => given(whiff.of(:queen) < faint_queen, 2)
-    :stuck => given(not is_free, 3)
+    :stuck => given(needs.load is not :nothing, 3)
     :digging => given(is_free, job(whiff, :dig))
     :fetching_mud => given(is_free and whiff.has(:build), job(whiff, :build))
     :tipping => given(needs.load is :mud, 500)
@@ -119,9 +126,11 @@ fn urge(reason: Reason, needs: Needs, whiff: Whiff, before: Reason) -> Int? {
     :fetching_egg => given(is_free and whiff.has(:nursery), job(whiff, :eggs))
     :bedding_egg => given(needs.load is :egg, 600)
     :returning_egg => given(needs.load is :egg, 500)
-    :rallying => given(needs.hunger < starved / 2, 1300)
-    :biting =>
-      given(whiff.has(:alarm) or (needs.bent is :nurse and whiff.of(:ant) >= touching_ant), 1400)
+    :rallying => given(is_worker and needs.hunger < starved / 2, 1300)
+    :biting => {
+      is_cornered = needs.bent is :nurse and whiff.of(:ant) >= touching_ant
+      given(is_worker and (whiff.has(:alarm) or is_cornered), 1400)
+    }
     :eating => given(needs.hunger >= hungry, 1100)
     :snacking => given(needs.hunger >= hungry and needs.load is :fungus, 1200)
     :sheltering => given(needs.exposure >= if before is :sheltering { 1 } else { unbearable }, 1000)

@@ -3,6 +3,7 @@
 part of colony
 
 pub data Young {
+  is_winged: Bool = false,
   growth: Size = 0,
   meals: Size = 0,
   // This rises while it's hungry or can't grow at all, and falls otherwise.
@@ -28,7 +29,7 @@ fn Colony.run_nursery(edit self) {
     @queen.eggs += 1
   }
 
-  var grown = List<Spot>()
+  var grown = List<(Spot, Bool)>()
   for spot, edit young in @young {
     @climate.breathe(spot, 2)
     pace = if young.is_hungry() or @water[spot] >= water.harmful {
@@ -39,12 +40,12 @@ fn Colony.run_nursery(edit self) {
 
     young.growth += pace
     young.neglect = if pace == 0 { young.neglect + 1 } else { max(young.neglect - 1, 0) }
-    if young.growth >= stages * growth_per_stage { grown.push(spot) }
+    if young.growth >= stages * growth_per_stage { grown.push((spot, young.is_winged)) }
   }
 
-  for spot in grown {
+  for (spot, is_winged) in grown {
     _ = @young.swap_remove(spot)
-    @add_worker(spot)
+    @add_termite(spot, is_winged)
   }
 
   @young.retain((_, young) => young.neglect < fatal_neglect)
@@ -60,7 +61,8 @@ fn Colony.fetch_egg(edit self, edit termite: Termite) -> Bool {
 fn Colony.bed_egg(edit self, edit termite: Termite, places: Places) -> Bool {
   spot =
     within_reach(termite.spot, spot => @is_free_floor(spot, :nursery, places)) else return false
-  @young[spot] = Young {}
+  is_winged = @raises_wings()
+  @young[spot] = Young { is_winged }
   termite.needs.load = :nothing
   true
 }

@@ -87,7 +87,7 @@ fn Colony.fight(edit self, spot: Spot) -> Bool {
   var has_struck = false, holders = 0
   for edit termite in @termites {
     if termite.reason() is not :biting or distance(termite.spot, spot) > 1 { continue }
-    if not has_struck and @rng.chance(0.03) { termite.is_slain = true }
+    if not has_struck and @rng.chance(0.03) { termite.is_gone = true }
     has_struck = true
     if termite.thought is some(thought) and thought.whiff.has(:alarm) { holders += 1 }
   }

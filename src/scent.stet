@@ -22,6 +22,7 @@ pub table Scent | title: Str     | strength: u8 {
   ant           | "ant"          | 7
   prey          | "young"        | 250
   ant_trail     | "ant trail"    | 250
+  wet_earth     | "wet earth"    | 250
 }
 
 pub data Source { scent: Scent, spot: Spot, strength: u8 }

@@ -2,7 +2,7 @@
 import extra/term_ui as ui
 import extra/tui
 import ./app { App }
-import ./colony { Colony }
+import ./colony { Colony, swarm_size }
 import ./comfort
 import ./grid { Side }
 import ./inspector
@@ -62,7 +62,9 @@ fn show_calendar(app: App) {
 fn show_census(colony: Colony) {
   reading = colony.climate.at(land.queen_spot)
   ui.row(gap: 2, padding: (1, 0), () => {
-    ui.label("Workers {colony.termites.size}  Young {colony.young.size}")
+    ui.label(
+      "Workers {colony.workers()}  Young {colony.young.size}  Winged {colony.winged()}/{swarm_size}"
+    )
     ui.label(
       "Meals {colony.meals()}",
       style: gauge_style(colony.meals() * 200 / max(colony.termites.size, 1)),

@@ -6,7 +6,8 @@ pub data Termite {
   spot: Spot,
   needs: Needs,
   age: Size = 0,
-  is_slain: Bool = false,
+  // It was killed or flew off in this tick.
+  is_gone: Bool = false,
   // Its latest choice, which is what it acted on. It's none until the termite has had a turn.
   thought: Thought? = none,
 }
@@ -22,10 +23,10 @@ const hottest_bearable = 39
 // Termites pause now and then, which keeps a crowd from walking as one.
 const step_chance = 0.85
 
-fn Colony.add_worker(edit self, spot: Spot) {
+fn Colony.add_termite(edit self, spot: Spot, is_winged: Bool) {
   bent = [Bent.mason, Bent.forager, Bent.nurse][@born % 3]
   @born += 1
-  @termites.push(Termite { id: @born, spot, needs: Needs { bent } })
+  @termites.push(Termite { id: @born, spot, needs: Needs { bent, is_winged } })
 }
 
 fn Colony.run_termites(edit self, places: Places, smells: Smells) {
@@ -45,7 +46,7 @@ fn Colony.run_termites(edit self, places: Places, smells: Smells) {
 }
 
 fn Colony.feel(edit self, edit termite: Termite) {
-  termite.age += 1
+  if not termite.needs.is_winged { termite.age += 1 }
   termite.needs.hunger += 1
   @climate.breathe(termite.spot, 1)
   is_bearable = coldest_bearable <= @climate.at(termite.spot).celsius <= hottest_bearable
@@ -53,15 +54,15 @@ fn Colony.feel(edit self, edit termite: Termite) {
   termite.needs.exposure = (termite.needs.exposure + change).clamp(0, mind.unbearable)
 }
 
-fn Termite.is_dead(self) -> Bool {
-  @is_slain or @age >= lifespan or @needs.hunger >= mind.starved
+fn Termite.has_departed(self) -> Bool {
+  @is_gone or @age >= lifespan or @needs.hunger >= mind.starved
 }
 
 // Mud that a termite was carrying stays where it died.
-fn Colony.remove_dead(edit self) {
+fn Colony.remove_departed(edit self) {
   var living = List<Termite>()
   for termite in @termites {
-    if not termite.is_dead() {
+    if not termite.has_departed() {
       living.push(termite)
     } else if termite.needs.load is :mud {
       @pellets.push(termite.spot)
@@ -98,7 +99,8 @@ fn Colony.work(edit self, edit termite: Termite, reason: Reason, places: Places)
     :bedding_egg => @bed_egg(edit termite, places)
     :returning_egg => @return_egg(edit termite)
     :biting => @bite(termite.spot)
-    :wandering | :stuck => @rng.chance(0.7)
+    :flying => @take_off(edit termite, places)
+    :wandering | :waiting | :stuck => @rng.chance(0.7)
     :going_home | :sheltering | :rallying => false
   }
 }

@@ -1,0 +1,57 @@
+// How a colony's story ends: with a winged swarm, or with the death of its queen.
+part of colony
+
+// With this many workers, half of the eggs are raised to have wings.
+pub const strong_colony = 60
+
+// This many winged termites make a swarm. A colony raises a few spares, and then stops.
+pub const swarm_size = 20
+const most_winged = swarm_size + 4
+
+pub fn Colony.winged(self) -> Int { @termites.count(termite => termite.needs.is_winged) }
+pub fn Colony.workers(self) -> Int { @termites.size - @winged() }
+
+pub fn Colony.has_swarmed(self) -> Bool { @flown >= swarm_size }
+pub fn Colony.has_fallen(self) -> Bool { @queen.health == 0 or @workers() == 0 }
+
+fn Colony.raises_wings(edit self) -> Bool {
+  coming = @young.count((_, young) => young.is_winged)
+  @workers() >= strong_colony and @winged() + coming < most_winged and @rng.chance(0.5)
+}
+
+// A swarm leaves at dusk after rain, and never before the colony has seen a drought.
+pub fn is_swarming_weather(calendar: Calendar) -> Bool {
+  calendar.seasons_past > 0 and calendar.season().rain_hours > 0
+}
+
+fn Colony.run_swarm(edit self) {
+  if @calendar.tick == weather.dusk {
+    @is_swarming = is_swarming_weather(@calendar) and @winged() >= swarm_size
+  }
+
+  if @calendar.tick == 0 { @is_swarming = false }
+
+  // Those in the air flutter up and away on the wind.
+  var airborne = List<Spot>()
+  for flier in @fliers {
+    next = shifted(flier, @rng.between(-1, 1), if @rng.chance(0.2) { -1 } else { 0 }) else continue
+    airborne.push(if @ground[next] is :air { next } else { flier })
+  }
+
+  @fliers = airborne
+}
+
+fn Colony.take_off(edit self, edit termite: Termite, places: Places) -> Bool {
+  if not places[termite.spot].is_outdoors { return false }
+  termite.is_gone = true
+  @fliers.push(termite.spot)
+  @flown += 1
+  true
+}
+
+fn Colony.add_swarm_sources(self, edit sources: List<Source>, places: Places) {
+  if not @is_swarming { return }
+  for spot, place in places {
+    if place is :surface { sources.push(source(:wet_earth, spot)) }
+  }
+}

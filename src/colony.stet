@@ -5,7 +5,7 @@ import random
 import ./climate { Climate }
 import ./comfort
 import ./grid { Side, Spot, beside, column, distance, row, shifted, spot_at }
-import ./ground { Ground, Material, Places }
+import ./ground { Ground, Material, Nest, Places, any_beside }
 import ./land { Land }
 import ./marks { Mark, Marks }
 import ./mind { Bent, Needs, Reason, Thought }
@@ -96,15 +96,16 @@ pub fn Colony.tick(edit self) {
   @run_queen()
   @run_nursery()
   @run_swarm()
-  smells = @smells(places)
-  @run_termites(places, smells)
+  nest = ground.nest_around(land.queen_spot, places)
+  smells = @smells(places, nest)
+  @run_termites(places, nest, smells)
   @run_ants(places, smells)
   @remove_departed()
 }
 
-pub fn Colony.smells(self, places: Places) -> Smells {
+pub fn Colony.smells(self, places: Places, nest: Nest) -> Smells {
   var sources: List<Source> = [source(:queen, land.queen_spot)]
-  @add_masonry_sources(edit sources, places)
+  @add_masonry_sources(edit sources, places, nest)
   @add_garden_sources(edit sources, places)
   @add_feeding_sources(edit sources)
   @add_nursery_sources(edit sources, places)

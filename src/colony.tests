@@ -1,11 +1,11 @@
 // Tests count cells from the top of the founders' shaft, which is at ground level.
-pub fn nest(x: Int, y: Int) -> Spot { spot_at(land.shaft_x + x, land.ground_y + y) }
+pub fn cell(x: Int, y: Int) -> Spot { spot_at(land.shaft_x + x, land.ground_y + y) }
 
 // Lays a scent on each cell of a rectangle that will take it.
 pub fn cover(edit colony: Colony, mark: Mark, x: Int, y: Int, columns: Int, rows: Int) {
   for dy in 0..rows {
     for dx in 0..columns {
-      colony.lay(mark, nest(x + dx, y + dy)) catch _ {}
+      colony.lay(mark, cell(x + dx, y + dy)) catch _ {}
     }
   }
 }
@@ -14,7 +14,7 @@ pub fn run(edit colony: Colony, ticks: Int) {
   for _ in 0..ticks { colony.tick() }
 }
 
-fn Colony.count(self, material: Material) -> Int { @ground.count(cell => cell == material) }
+fn Colony.count(self, material: Material) -> Int { @ground.count(found => found == material) }
 
 fn Colony.doing(self, reason: Reason) -> Int {
   @termites.count(termite => termite.reason() == reason)
@@ -30,9 +30,9 @@ test "what's dug out is heaped on the mound, and leaves the shaft open" {
   var colony = Colony.new(:savanna, 1)
   cover(edit colony, :dig, -12, 7, 12, 2)
   run(edit colony, 500)
-  expect colony.marks.is_empty() and colony.ground[nest(-12, 8)] is :air
+  expect colony.marks.is_empty() and colony.ground[cell(-12, 8)] is :air
   expect colony.count(:heap) == 42 + 24 and colony.count(:wall) == 0
-  expect ground.landing(colony.ground, land.shaft_x) == nest(0, 7)
+  expect ground.landing(colony.ground, land.shaft_x) == cell(0, 7)
 }
 
 test "dig scent that's buried in the soil isn't smelled" {
@@ -46,9 +46,9 @@ test "a chimney is built with mud from the heap" {
   var colony = Colony.new(:savanna, 1)
   for x in [-1, 1] { cover(edit colony, :build, x, -8, 1, 4) }
   run(edit colony, 400)
-  expect colony.count(:wall) == 8 and colony.ground[nest(1, -8)] is :wall
+  expect colony.count(:wall) == 8 and colony.ground[cell(1, -8)] is :wall
   expect colony.count(:heap) == 42 - 8
-  expect colony.places()[nest(0, -8)] is :indoors
+  expect colony.places()[cell(0, -8)] is :indoors
 }
 
 test "nothing is built in mid-air" {
@@ -70,10 +70,10 @@ fn Colony.mulch_left(self) -> Int { @gardens.values().sum(garden => garden.mulch
 
 test "leaves come home only if there's forage scent near a plant" {
   var colony = Colony.new(:savanna, 1)
-  colony.lay(:forage, nest(14, -3))
+  colony.lay(:forage, cell(14, -3))
   run(edit colony, 400)
   expect colony.plants == Colony.new(:savanna, 1).plants and colony.marks.is_empty()
-  colony.lay(:forage, nest(-23, -3))
+  colony.lay(:forage, cell(-23, -3))
   run(edit colony, 300)
   expect colony.mulch_left() > 12
 }
@@ -82,9 +82,9 @@ test "a new chamber away from the queen is planted, and a tunnel isn't" {
   var colony = Colony.new(:savanna, 1)
   cover(edit colony, :dig, -4, 7, 4, 1)
   cover(edit colony, :dig, -9, 6, 5, 2)
-  colony.lay(:forage, nest(-23, -3))
+  colony.lay(:forage, cell(-23, -3))
   run(edit colony, 800)
-  expect colony.gardens.has(nest(each(-9..-4), 7)) and not colony.gardens.has(nest(-3, 7))
+  expect colony.gardens.has(cell(each(-9..-4), 7)) and not colony.gardens.has(cell(-3, 7))
 }
 
 test "workers weed the gardens before mold chokes them" {
@@ -96,10 +96,10 @@ test "workers weed the gardens before mold chokes them" {
 
 test "a garden is lost if it's flooded, or its floor is dug away" {
   var colony = Colony.new(:savanna, 1)
-  colony.water[nest(-9, 4)] = water.full
-  colony.lay(:dig, nest(-5, 5))
+  colony.water[cell(-9, 4)] = water.full
+  colony.lay(:dig, cell(-5, 5))
   run(edit colony, 100)
-  expect not colony.gardens.has(nest(-9, 4)) and not colony.gardens.has(nest(-5, 4))
+  expect not colony.gardens.has(cell(-9, 4)) and not colony.gardens.has(cell(-5, 4))
 }
 
 test "workers feed themselves and the queen from the gardens" {
@@ -125,14 +125,14 @@ test "mud that a dying worker drops can be built with" {
   colony.termites[0].age = lifespan
   colony.tick()
   expect colony.termites.size == founders - 1 and colony.pellets.size == 1
-  colony.lay(:build, nest(10, 6))
+  colony.lay(:build, cell(10, 6))
   run(edit colony, 60)
-  expect colony.pellets.is_empty() and colony.ground[nest(10, 6)] is :wall
+  expect colony.pellets.is_empty() and colony.ground[cell(10, 6)] is :wall
 }
 
 test "eggs are carried to the nursery, fed, and grow into workers" {
   var colony = Colony.new(:savanna, 1)
-  colony.lay(:forage, nest(-23, -3))
+  colony.lay(:forage, cell(-23, -3))
   run(edit colony, 600)
   expect colony.young.size == 5 and colony.young.all((spot, _) => row(spot) == row(land.queen_spot))
   expect colony.born == founders
@@ -143,7 +143,7 @@ test "eggs are carried to the nursery, fed, and grow into workers" {
 test "a larva that's never fed dies" {
   var colony = Colony.new(:savanna, 1)
   colony.gardens.clear()
-  colony.young[nest(4, 7)] = Young { growth: growth_per_stage }
+  colony.young[cell(4, 7)] = Young { growth: growth_per_stage }
   run(edit colony, fatal_neglect - 1)
   expect colony.young.size == 1
   colony.tick()
@@ -154,13 +154,13 @@ test "a larva that's never fed dies" {
 pub fn before_raid(seed: Int) -> Colony {
   var colony = Colony.new(:savanna, seed)
   colony.calendar = Calendar { seasons_past: 1, day: 1, tick: weather.dusk - 1 }
-  for x in 3..8 { colony.young[nest(x, 7)] = Young {} }
+  for x in 3..8 { colony.young[cell(x, 7)] = Young {} }
   colony
 }
 
 test "a new opening draws more ants" {
   var plain = before_raid(1), vented = before_raid(1)
-  for y in 0..7 { vented.ground[nest(11, y)] = :air }
+  for y in 0..7 { vented.ground[cell(11, y)] = :air }
   expect plain.openings(plain.places()) == 1 and vented.openings(vented.places()) == 2
   plain.tick()
   vented.tick()
@@ -172,7 +172,7 @@ test "ants steal young unless the alarm is raised at the door" {
   var idle = before_raid(seed), alarmed = before_raid(seed)
   run(edit idle, 400)
   run(edit alarmed, 50)
-  alarmed.lay(:alarm, nest(0, -3))
+  alarmed.lay(:alarm, cell(0, -3))
   run(edit alarmed, 350)
   expect idle.stolen > 0 and alarmed.stolen == 0 and alarmed.ants.is_empty()
 }
@@ -180,7 +180,7 @@ test "ants steal young unless the alarm is raised at the door" {
 test "a wall keeps out ants that are already on their way" {
   var colony = before_raid(1)
   colony.tick()
-  colony.lay(:build, nest(0, -1))
+  colony.lay(:build, cell(0, -1))
   run(edit colony, 400)
   expect colony.openings(colony.places()) == 0 and colony.stolen == 0
 }
@@ -189,7 +189,7 @@ test "a wall keeps out ants that are already on their way" {
 pub fn with_wings(count: Int, seasons_past: u32) -> Colony {
   var colony = Colony.new(:savanna, 1)
   colony.calendar = Calendar { seasons_past, tick: weather.dusk - 1 }
-  for _ in 0..count { colony.add_termite(nest(5, 7), is_winged: true) }
+  for _ in 0..count { colony.add_termite(cell(5, 7), is_winged: true) }
   colony
 }
 
@@ -204,7 +204,19 @@ test "a swarm needs twenty wings and a wet season" {
 
 test "a swarm can't leave a sealed nest" {
   var colony = with_wings(20, 3)
-  colony.ground[nest(0, 0)] = :wall
+  colony.ground[cell(0, 0)] = :wall
   run(edit colony, 100)
   expect colony.flown == 0
+}
+
+test "a large heap has no slits in it, and its shaft stays one cell wide" {
+  var colony = Colony.new(:savanna, each(1, 2, 3))
+  cover(edit colony, :dig, 0, 8, 1, 2)
+  cover(edit colony, :dig, -15, 10, 30, 3)
+  run(edit colony, 1400)
+  places = colony.places()
+  expect colony.count(:heap) > 120 and colony.openings(places) == 1
+  for y in 0..land.ground_y - 2 {
+    expect places[y * grid.width..(y + 1) * grid.width].count(place => place is :indoors) <= 3
+  }
 }

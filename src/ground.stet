@@ -73,3 +73,26 @@ pub fn landing(ground: Ground, x: Int) -> Spot {
   while beside(spot, :down) is some(below) and ground[below] is :air { spot = below }
   spot
 }
+
+// Which cells can be reached from the queen without going outdoors.
+pub type Nest = List<Bool> where it.size == cell_count
+
+pub fn nest_around(queen: Spot, places: Places) -> Nest {
+  var nest: Nest = List.filled(cell_count, false), frontier: List<Spot> = [queen]
+  nest[queen] = true
+  while frontier.pop() is some(spot) {
+    for side in Side.all {
+      next = beside(spot, side) else continue
+      if places[next] is :indoors | :flooded and not nest[next] {
+        nest[next] = true
+        frontier.push(next)
+      }
+    }
+  }
+
+  nest
+}
+
+pub fn any_beside(spot: Spot, test: fn(Spot) -> Bool) -> Bool {
+  Side.all.any(side => beside(spot, side) is some(next) and test(next))
+}

@@ -39,12 +39,8 @@ fn Colony.is_spare_mud(self, spot: Spot, places: Places) -> Bool {
     and places[above].is_outdoors
     and @ground[above] is :air
     and not marks.is_marked(@marks, above, :build)
-    and not borders_indoors(spot, places)
+    and not any_beside(spot, next => places[next] is :indoors | :flooded)
     and not land.is_throne(above)
-}
-
-fn borders_indoors(spot: Spot, places: Places) -> Bool {
-  Side.all.any(side => beside(spot, side) is some(next) and places[next] is :indoors | :flooded)
 }
 
 fn Colony.fetch_mud(edit self, edit termite: Termite, places: Places) -> Bool {
@@ -71,49 +67,59 @@ fn Colony.is_occupied(self, spot: Spot) -> Bool {
   @termites.any(termite => termite.spot == spot) or @ants.any(ant => ant.spot == spot)
 }
 
+// A termite waits beside a site that someone is standing on, and steps off one that it's on itself.
+// If it walked on instead, a crowd would never leave the site clear.
 fn Colony.build(edit self, edit termite: Termite) -> Bool {
-  site =
-    within_reach(termite.spot, spot => @is_site(spot) and not @is_occupied(spot)) else return false
+  site = within_reach(termite.spot, spot => @is_site(spot) and not @is_occupied(spot))
+    else return is_next_to(termite.spot, spot => @is_site(spot))
   @set_mud(edit termite, site, :wall)
   _ = @marks.swap_remove(site)
   true
 }
 
-// Loose mud lies outdoors at a gentle slope, or banked against the lip of a shaft. So it piles up
-// into a mound by itself, and never covers an opening.
-fn Colony.is_tip(self, spot: Spot, places: Places) -> Bool {
-  below = beside(spot, :down) else return false
-  places[spot] is :surface
-    and @ground[spot] is :air
-    and @ground[below] is not :air
-    and row(spot) >= marks.highest_row
-    and not borders_indoors(spot, places)
-    and not @marks.has(spot)
-    and not @marks.has(below)
-    and not land.is_throne(spot)
-    and not @plants.has(spot)
-    and not @is_furnished(spot)
-    and is_banked(below, -1, places)
-    and is_banked(below, 1, places)
+fn is_next_to(spot: Spot, test: fn(Spot) -> Bool) -> Bool {
+  not test(spot) and any_beside(spot, test)
 }
 
-fn is_banked(base: Spot, direction: Int, places: Places) -> Bool {
-  for reach in 1..3 {
-    next = shifted(base, direction * reach, 0) else return false
-    if places[next] is not :solid { return not places[next].is_outdoors }
+// Loose mud lies outdoors at a gentle slope, or banked against the lip of a shaft. So it piles up
+// into a mound by itself, and never covers an opening or buries what the player has planned or
+// built.
+fn Colony.is_tip(self, spot: Spot, nest: Nest) -> Bool {
+  below = beside(spot, :down) else return false
+  @ground[spot] is :air
+    and @ground[below] is not :air
+    and ground.landing(@ground, column(spot)) == spot
+    and row(spot) >= marks.highest_row
+    and not nest[spot]
+    and not any_beside(spot, next => nest[next] or @ground[next] is :wall or @marks.has(next))
+    and not (@marks.has(spot) or @plants.has(spot) or @is_furnished(spot))
+    and @is_banked(spot, -1, nest)
+    and @is_banked(spot, 1, nest)
+}
+
+// Near a shaft, each layer is laid from the lip outward, so that the shaft stays as narrow as it
+// is.
+fn Colony.is_banked(self, spot: Spot, direction: Int, nest: Nest) -> Bool {
+  for reach in 1..5 {
+    base = shifted(spot, direction * reach, 1) else return false
+    if nest[base] {
+      return reach == 1 or ground.is_solid(@ground, shifted(spot, direction, 0))
+    }
+
+    if @ground[base] is :air { return reach > 2 }
   }
 
   true
 }
 
-fn Colony.tip(edit self, edit termite: Termite, places: Places) -> Bool {
-  spot = within_reach(termite.spot, spot => @is_tip(spot, places) and not @is_occupied(spot))
-    else return false
+fn Colony.tip(edit self, edit termite: Termite, nest: Nest) -> Bool {
+  spot = within_reach(termite.spot, spot => @is_tip(spot, nest) and not @is_occupied(spot))
+    else return is_next_to(termite.spot, spot => @is_tip(spot, nest))
   @set_mud(edit termite, spot, :heap)
   true
 }
 
-fn Colony.add_masonry_sources(self, edit sources: List<Source>, places: Places) {
+fn Colony.add_masonry_sources(self, edit sources: List<Source>, places: Places, nest: Nest) {
   for spot, _ in @marks {
     if @can_dig(spot) { sources.push(source(:dig, spot)) }
     if @is_site(spot) { sources.push(source(:build, spot)) }
@@ -122,7 +128,7 @@ fn Colony.add_masonry_sources(self, edit sources: List<Source>, places: Places) 
   for pellet in @pellets { sources.push(source(:loose_mud, pellet)) }
   for x in 0..grid.width {
     top = ground.landing(@ground, x)
-    if @is_tip(top, places) { sources.push(source(:open_air, top)) }
+    if @is_tip(top, nest) { sources.push(source(:open_air, top)) }
     if beside(top, :down) is some(below) and @is_spare_mud(below, places) {
       sources.push(source(:loose_mud, below))
     }

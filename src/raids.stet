@@ -20,27 +20,13 @@ const pinning_crowd = 3
 
 // Counts the separate ways from the queen's chamber to the open air.
 pub fn Colony.openings(self, places: Places) -> Size {
-  var inside = Set.of([land.queen_spot])
-  var frontier: List<Spot> = [land.queen_spot]
-  var mouths = Set<Spot>()
-  while frontier.pop() is some(spot) {
-    for side in Side.all {
-      next = beside(spot, side) else continue
-      if places[next].is_outdoors {
-        mouths.add(spot)
-      } else if places[next].is_walkable and not inside.has(next) {
-        inside.add(next)
-        frontier.push(next)
-      }
-    }
+  var mouths = List<Spot>()
+  for spot, is_inside in ground.nest_around(land.queen_spot, places) {
+    if is_inside and any_beside(spot, next => places[next].is_outdoors) { mouths.push(spot) }
   }
 
   // A wide mouth is counted at its first cell.
-  mouths.count(
-    spot => not [Side.left, Side.up].any(
-      side => beside(spot, side) is some(next) and mouths.has(next)
-    )
-  )
+  mouths.count(spot => not any_beside(spot, next => next < spot and mouths.has(next)))
 }
 
 // How many ants come at dusk on this day. The first season has only a lone scout.

@@ -2,7 +2,7 @@
 part of colony
 
 // With this many workers, half of the eggs are raised to have wings.
-pub const strong_colony = 60
+pub const strong_colony = 55
 
 // This many winged termites make a swarm. A colony raises a few spares, and then stops.
 pub const swarm_size = 20

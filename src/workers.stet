@@ -14,7 +14,7 @@ pub data Termite {
 
 pub fn Termite.reason(self) -> Reason { @thought?.reason else :wandering }
 
-pub const lifespan = 16 * day_ticks
+pub const lifespan = 20 * day_ticks
 
 // A termite's exposure rises in air that's outside this range.
 const coldest_bearable = 11
@@ -29,7 +29,7 @@ fn Colony.add_termite(edit self, spot: Spot, is_winged: Bool) {
   @termites.push(Termite { id: @born, spot, needs: Needs { bent, is_winged } })
 }
 
-fn Colony.run_termites(edit self, places: Places, smells: Smells) {
+fn Colony.run_termites(edit self, places: Places, nest: Nest, smells: Smells) {
   for at in 0..@termites.size {
     var termite = @termites[at]
     @feel(edit termite)
@@ -37,7 +37,7 @@ fn Colony.run_termites(edit self, places: Places, smells: Smells) {
     termite.thought = thought
     if places[termite.spot] is :sky {
       termite.spot = @fallen(termite.spot)
-    } else if not @work(edit termite, thought.reason, places) {
+    } else if not @work(edit termite, thought.reason, places, nest) {
       termite.spot = @step(termite.spot, thought.reason.follows, places, smells)
     }
 
@@ -73,12 +73,18 @@ fn Colony.remove_departed(edit self) {
 }
 
 // Does the job that this reason calls for. Returns false if there's none within reach.
-fn Colony.work(edit self, edit termite: Termite, reason: Reason, places: Places) -> Bool {
+fn Colony.work(
+  edit self,
+  edit termite: Termite,
+  reason: Reason,
+  places: Places,
+  nest: Nest,
+) -> Bool {
   match reason {
     :digging => @dig(edit termite)
     :fetching_mud => @fetch_mud(edit termite, places)
     :building => @build(edit termite)
-    :tipping => @tip(edit termite, places)
+    :tipping => @tip(edit termite, nest)
     :foraging => @harvest(edit termite)
     :mulching => @mulch(edit termite, places)
     :weeding => @weed(termite.spot)

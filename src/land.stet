@@ -74,7 +74,7 @@ fn add_boulder(edit ground: Ground, edit rng: random.Rng) {
 }
 
 fn is_near_nest(spot: Spot) -> Bool {
-  (column(spot) - shaft_x).abs() <= 18 and row(spot) <= ground_y + 8
+  (column(spot) - shaft_x).abs() <= 18 and row(spot) <= ground_y + 10
 }
 
 // The founders' soil is all still there, in a low mound around the shaft.

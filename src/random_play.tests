@@ -1,0 +1,72 @@
+// Lays scents at random, and checks each tick against the rules in NOTES.md.
+import ./colony { Colony, before_raid, cover }
+import ./grid { cell_count, distance }
+import ./ground { Material }
+import ./land
+import ./marks { Mark }
+import ./mind
+
+// A rectangle of scent in or around the nest, and how many ticks pass after it's laid.
+type Stroke { mark: Mark, x: u8, y: u8, columns: u8, rows: u8, ticks: u8 }
+type Strokes = List<Stroke> where it.size <= 6
+
+fn soil(colony: Colony) -> Int {
+  colony.ground.count(material => material is :earth | :heap | :wall)
+    + colony.termites.count(termite => termite.needs.load is :mud)
+    + colony.pellets.size
+}
+
+// Every cell that changed has a termite beside it whose shown reason accounts for the change.
+fn check_ground(before: Colony, after: Colony) {
+  for spot in 0..cell_count {
+    (was, now) = (before.ground[spot], after.ground[spot])
+    if was == now { continue }
+    expect was is not :rock and now is not :rock | :earth
+    expect after.termites.size < before.termites.size or after.termites.any(termite => {
+      distance(termite.spot, spot) == 1 and explains(termite.reason(), now)
+    })
+  }
+}
+
+table explains(reason: mind.Reason, now: Material) -> Bool {
+  :digging or :fetching_mud | :air  => true
+  :building                 | :wall => true
+  :tipping                  | :heap => true
+  _                         | _     => false
+}
+
+fn check_moves(before: Colony, after: Colony) {
+  for termite in after.termites {
+    expect after.ground[termite.spot] is :air
+    if before.termites.first_where(earlier => earlier.id == termite.id) is some(earlier) {
+      expect distance(earlier.spot, termite.spot) <= 1
+    }
+  }
+
+  expect after.ants.all(ant => after.ground[ant.spot] is :air)
+  expect after.young.all((spot, _) => after.ground[spot] is :air)
+  expect after.gardens.all((spot, _) => after.ground[spot] is :air)
+  expect after.ground[land.queen_spot] is :air
+}
+
+test "no scent can make soil appear, or put anyone inside it" (seed: u8, strokes: Strokes) {
+  set_time_limit(240s)
+  var colony = before_raid(seed)
+  for stroke in strokes {
+    cover(
+      edit colony,
+      stroke.mark,
+      Int(stroke.x) % 24 - 12,
+      Int(stroke.y) % 14 - 6,
+      stroke.columns % 9 + 1,
+      stroke.rows % 5 + 1,
+    )
+    for _ in 0..stroke.ticks % 40 + 10 {
+      before = copy colony
+      colony.tick()
+      expect soil(colony) == soil(before)
+      check_ground(before, colony)
+      check_moves(before, colony)
+    }
+  }
+}

@@ -4,6 +4,7 @@ import ./grid { Side, Spot, beside, column, height, row, spot_at, width }
 import ./land
 import ./marks { Mark }
 import ./overlay { Overlay }
+import ./saves { Game }
 
 // The ticks that pass in each beat.
 const speeds = [1, 2, 4, 8, 16]
@@ -28,6 +29,11 @@ pub data App {
   speed: SpeedSetting = 0,
   is_paused: Bool = false,
 }
+
+// A game begins paused, so that the player can look around.
+pub fn App.resume(game: Game) -> App { App { colony: game.colony, is_paused: true } }
+
+pub fn App.game(self) -> Game { Game { colony: @colony } }
 
 pub fn App.ticks_per_beat(self) -> Int { speeds[@speed] }
 

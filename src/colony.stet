@@ -1,6 +1,7 @@
 // The whole simulated world. Other modules can look at it, but only this one can change it.
 part feeding, gardens, masonry, nursery, raids, swarm, workers
 
+import bytes { Bytes }
 import random
 import ./climate { Climate }
 import ./comfort
@@ -39,6 +40,8 @@ pub type Colony {
   pub readonly born: Size = 0,
   rng: random.Rng,
 }
+
+pub Colony is Bytes
 
 const founders = 21
 

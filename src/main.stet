@@ -4,27 +4,115 @@
 import cli
 import io
 import screen_io { ScreenIo }
+import settings
+import system
 import terminal
 import extra/term_ui as ui
 import ./app { App }
 import ./colony { Colony }
+import ./land { Land }
+import ./menu { Menu }
+import ./saves { Game }
 import ./view
 
-// Guide a termite colony by scent alone.
-data Options is cli.Cli {}
+// Guide a termite colony by scent alone. Press ? in the game for its keys.
+data Options {
+  saves: cli.File?,  // keep saved games in this folder
+  seed: u32?,        // grow each new landscape from this number
+}
+
+Options is cli.Cli { saves as "--saves FOLDER" }
 
 // How long the program has to finish after a signal such as SIGTERM.
 const time_to_stop = 5s
 
-// Takes over the terminal, runs the view until it ends, and then puts the terminal back.
-fn run_on_screen(edit app: App) -> ui.Ending {
-  (ending, received) = terminal.full_screen(time_to_stop, screen => with ScreenIo = screen.io() {
-    ui.run(
-      edit app,
-      ui.Options { uses_mouse: false, uses_alt: false },
-      (edit draft, edit provider) => with ui.View = edit provider { view.show(edit draft) },
+const save_period = 20s
+
+type Failure { message: LogLine }
+
+// `games` has the saved game of each landscape, if there is one.
+type Sitting { folder: Path, seed: u32?, games: List<Game?> }
+
+fn load_games(folder: Path) -> List<Game?> {
+  var games = List<Game?>()
+  for place in Land.all {
+    games.push(saves.load(folder, place) catch e {
+      fail Failure {
+        message: match e {
+          saves.Unreadable(_) => "{place.name}.save in {folder.display()} is damaged, or from a newer version. Move it away to start afresh."
+          io.Error(reason) => "can't read a saved game: {reason}"
+        },
+      }
+    })
+  }
+
+  games
+}
+
+fn screen_options() -> ui.Options { ui.Options { uses_mouse: false, uses_alt: false } }
+
+// Goes between the title screen and a game, until the player quits or is interrupted.
+fn play(edit sitting: Sitting) -> ui.Ending {
+  var selected: Size = 0
+  loop {
+    var title = Menu {
+      saved: sitting.games.map(game => game.map(found => menu.summary(found.colony))),
+      selected,
+    }
+
+    ending = ui.run(
+      edit title,
+      screen_options(),
+      (edit draft, edit provider) => with ui.View = edit provider { menu.show(edit draft) },
     )
-  })
+    choice = title.choice else return ending
+    selected = title.selected
+    var app = App.resume(
+      if not choice.is_new and sitting.games[selected] is some(game) {
+        game
+      } else {
+        new_game(choice.land, sitting.seed)
+      }
+    )
+    folder = sitting.folder
+    played = ui.run(
+      edit app,
+      screen_options(),
+      (edit draft, edit provider) => with ui.View = edit provider {
+        view.show(edit draft)
+        autosave(folder, edit draft)
+      },
+    )
+
+    sitting.games[selected] = app.game()
+    as_cleanup(() => saves.save(folder, app.game()))
+    if played is :interrupted { return played }
+  }
+}
+
+fn new_game(place: Land, seed: u32?) -> Game {
+  Game { colony: Colony.new(place, if seed is some(n) { n } else { Random.below(1 << 32) }) }
+}
+
+// The game goes on after a failure, and the save is tried again.
+fn autosave(folder: Path, edit app: App) {
+  if ui.every("save", save_period) {
+    saves.save(folder, app.game()) catch e { app.notice = "Not saved: {e}" }
+  }
+}
+
+fn run(options: Options) -> ui.Ending {
+  folder = options.saves?.path() else saves.default_folder()
+  io.make_folders(folder)
+
+  // Two games in one folder would overwrite each other's colonies.
+  _lock = io.lock("{folder}/", wait: 100ms) catch io.Error { reason: :busy, .. } {
+    fail Failure { message: "another game is using the saves in {folder.display()}" }
+  }
+
+  var sitting = Sitting { folder, seed: options.seed, games: load_games(folder) }
+  (ending, received) =
+    terminal.full_screen(time_to_stop, screen => with ScreenIo = screen.io() { play(edit sitting) })
 
   // If a signal stopped the program, it exits by that signal once main has returned.
   if received is some(signal) { Signals.exit_with_signal(signal) }
@@ -32,10 +120,15 @@ fn run_on_screen(edit app: App) -> ui.Ending {
 }
 
 fn main() -> u8 {
-  _ = cli.read<Options>("mound") catch e { return cli.report(e) }
-  var app = App { colony: Colony.new(:savanna, Random.below(1 << 32)) }
-  ending = run_on_screen(edit app) catch e {
-    return io.report(1, "mound: can't use the terminal: {e}")
+  options = cli.read<Options>("mound") catch e { return cli.report(e) }
+  ending = run(options) catch e {
+    return match e {
+      Failure(failure) => io.report(1, "mound: {failure.message}")
+      io.Error(reason) => io.report(1, "mound: can't save: {reason}")
+      settings.Invalid(reason) => io.report(1, "mound: {reason}")
+      terminal.NoTerminal(reason) => io.report(1, "mound: can't use the terminal: {reason}")
+      system.FsError(reason) => io.report(1, "mound: can't use the terminal: {reason}")
+    }
   }
 
   match ending {

@@ -1,35 +1,70 @@
 // These tests run the real main on a fake terminal. Time is simulated, so waiting takes no time.
 import sockets { FakeSignals }
-import system { FakeEnv, FakeLog, FakeStdin, FakeStdout }
+import system { FakeDisk, FakeEnv, FakeLog, FakeStdin, FakeStdout }
 import unix { FakeTerminal }
 
-with Env = FakeEnv.new(),
+with Env = FakeEnv { vars: Map(), arguments: ["--saves", "saves", "--seed", "1"] },
+  Fs, Disk, FileInfo, FileControl = FakeDisk.new(),
   Log = FakeLog.new(),
   Signals = FakeSignals.new(),
   Stdin = FakeStdin { input: [], stays_open: true },
   Stdout, Console = FakeStdout.new(),
   Terminal = FakeTerminal.new()
 
-test "q quits, and the terminal is put back" {
-  // If the q were lost, the program would rightly keep running.
+// Types each of these a second after the last, and returns the exit code.
+fn sit(keys: [Str]) -> u8 {
+  // If a key were lost, the program would rightly keep running.
   run_as_written()
-  Stdin.after(1s, "+")
-  Stdin.after(2s, "q")
-  expect main() == 0 and Terminal.mode is :normal
-  expect Stdout.out.contains("Savanna")
+  for at, typed in keys { Stdin.after(1s * (at + 1), typed) }
+  main()
 }
 
-test "Ctrl-C isn't a success" {
-  run_as_written()
-  Stdin.after(1s, "\x03")
-  expect main() == 130
+fn saved_marks(place: Land = :savanna) -> Int? {
+  saves.load("saves", place).map(game => game.colony.marks.size)
 }
 
-test "the terminal is put back after SIGTERM" {
-  run_as_written()  // If the signal were lost, the program would rightly keep running.
-  Signals.after(1s, :term)
-  _ = main()
-  expect Terminal.mode is :normal and Signals.exit_signal == :term
+test "q saves and goes back to the title, and q there puts the terminal back" {
+  expect sit(["\r", "hd", "q", "q"]) == 0 and Terminal.mode is :normal
+  expect Stdout.out.contains("Savanna") and saved_marks() == 1 and saved_marks(:ridge) is none
+}
+
+test "each landscape carries on from its own save" {
+  expect sit(["\r", "hd", "q", "j\r", "q", "q"]) == 0
+  expect sit(["\r", "hhd", "q", "q"]) == 0
+  expect saved_marks() == 2 and saved_marks(:ridge) == 0
+}
+
+test "a new colony replaces a saved one only after a y" {
+  expect sit(["\r", "hd", "q", "n\r", "\x1b", "q"]) == 0 and saved_marks() == 1
+  expect sit(["ny", "q", "q"]) == 0 and saved_marks() == 0
+}
+
+test "Ctrl-C saves, but isn't a success" {
+  expect sit(["\r", "hd", "\x03"]) == 130 and saved_marks() == 1
+}
+
+test "the game is saved and the terminal is put back after SIGTERM" {
+  Signals.after(3s, :term)
+  _ = sit(["\r", "hd"])
+  expect Terminal.mode is :normal and Signals.exit_signal == :term and saved_marks() == 1
+}
+
+test "a damaged save is reported and left alone" {
+  expect sit(["\r", "q", "q"]) == 0
+  whole = copy Fs.files["saves/savanna.save"]
+  damaged = copy whole[..each(0, 10, whole.size - 1)]
+  Fs.files["saves/savanna.save"] = damaged
+  expect sit(["\r", "q", "q"]) == 1 and Fs.files["saves/savanna.save"] == damaged
+  expect Log.lines.any(line => line.contains("is damaged"))
+}
+
+test "a full disk is reported, during the game and at its end" {
+  run_as_written()
+  Fs.free_bytes = 0
+  Stdin.after(1s, "\r")
+  Stdin.after(30s, "q")
+  expect main() == 1 and Stdout.out.contains("saved:")
+  expect Log.lines.any(line => line.contains("can't save"))
 }
 
 test "it says so if there's no terminal" {

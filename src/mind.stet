@@ -1,5 +1,6 @@
 // How a termite chooses what to do. It's given its own needs and one cell's scents, and this module
 // can't see the map or the colony.
+import bytes { Bytes }
 import ./scent { Scent, Whiff }
 
 pub table Load | title: Str {
@@ -66,6 +67,8 @@ pub type Thought {
   pub readonly whiff: Whiff,
   pub readonly reason: Reason,
 }
+
+pub Thought is Bytes
 
 // An idle termite goes home if the queen's scent is weaker than this.
 pub const faint_queen = 225

@@ -22,16 +22,22 @@ fn main() {
     output: :terminal,
     rows: 24,
     columns: 80,
+    settings: [exec.EnvVar { name: "XDG_STATE_HOME", value: "state" }],
     input_permit: exec.any_input(),
   }
 
-  // To pass arguments, write "{program} ARG" in place of `program`.
   :started(child) = exec.start(program, options) else panic("it didn't start")
   terminal = Exec.stream(child, :input) else panic("it has no terminal")
   var screen = tui.Pane.new(80, 24, 0)
-  wait_for(terminal, edit screen, "Red Savanna")
+  wait_for(terminal, edit screen, "no colony yet")
+  terminal.add("\r".bytes)
+  wait_for(terminal, edit screen, "PAUSED")
   terminal.add("h".bytes)
   wait_for(terminal, edit screen, "Earth")
+  terminal.add(" +++".bytes)
+  wait_for(terminal, edit screen, "speed 8x")
+  terminal.add("q".bytes)
+  wait_for(terminal, edit screen, "year 1, Soft rains, 21 workers")
   terminal.add("q".bytes)
 
   // Read to the end, since it can't end while the terminal's buffer is full.

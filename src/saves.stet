@@ -1,0 +1,46 @@
+// Saved games. Each landscape has one, in a file of its own.
+import bytes { Bytes }
+import io
+import settings
+import ./colony { Colony }
+import ./land { Land }
+
+pub data Game { colony: Colony }
+pub Game is Bytes { is_saved = true }
+
+pub data Unreadable { land: Land }
+
+pub fn default_folder() -> Path {
+  settings.path("XDG_STATE_HOME/termite-mound")
+    else settings.path("HOME/.local/state/termite-mound")
+    else fail settings.invalid("HOME", "it isn't set")
+}
+
+// Returns none if no colony has been saved there.
+pub fn load(folder: Path, place: Land) -> Game? {
+  saved = io.read("{folder}/{place.name}.save") catch io.Error { reason: :missing, .. } {
+    return none
+  }
+
+  game = bytes.try_decode<Game>(saved) else fail Unreadable { land: place }
+  if game.colony.land != place { fail Unreadable { land: place } }
+  game
+}
+
+pub fn save(folder: Path, game: Game) {
+  io.save("{folder}/{game.colony.land.name}.save", bytes.encode(game))
+}
+
+test "a game that's read back carries on exactly as the original does" {
+  var game = Game { colony: Colony.new(:ridge, 5) }
+  game.colony.lay(:dig, land.queen_spot + 2)
+  game.colony.lay(:forage, 37)
+  for _ in 0..250 { game.colony.tick() }
+  var restored = bytes.try_decode<Game>(bytes.encode(game)) else panic("it can't be read")
+  for _ in 0..250 {
+    game.colony.tick()
+    restored.colony.tick()
+  }
+
+  expect bytes.encode(restored) == bytes.encode(game)
+}

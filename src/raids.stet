@@ -10,7 +10,7 @@ pub data Ant {
   has_prey: Bool = false,
 }
 
-fn Ant.is_leaving(self) -> Bool { @has_prey or @patience <= 0 }
+pub fn Ant.is_leaving(self) -> Bool { @has_prey or @patience <= 0 }
 
 // An ant that can't get home dies this long after it gave up.
 const ant_endurance = day_ticks

@@ -1,6 +1,7 @@
 // What the screen shows, and what each key does.
 import extra/term_ui as ui
 import extra/tui
+import ./advice
 import ./app { App }
 import ./colony { Colony, swarm_size }
 import ./comfort
@@ -32,6 +33,7 @@ pub fn show(edit app: App) {
     inspector.show(termite)
   } else {
     show_cursor_line(app)
+    show_guidance(app)
   }
 
   ui.label(key_line, style: tui.Style { dim: true })
@@ -92,6 +94,16 @@ fn show_cursor_line(app: App) {
       if app.notice.is_empty() { look.describe(app.colony, app.cursor) } else { app.notice },
       width: :fill,
     )
+  })
+}
+
+fn show_guidance(app: App) {
+  ui.column(height: :fixed(2), padding: (1, 0), () => {
+    if advice.emergency(app.colony) is some(text) {
+      ui.text(text, style: tui.Style { color: :red, bold: true })
+    } else {
+      ui.text(advice.advise(app.colony), style: tui.Style { color: :cyan })
+    }
   })
 }
 

@@ -1,0 +1,31 @@
+import ./colony { before_raid, cell, cover, run }
+
+test "it says why a scent is being ignored" {
+  (mark, y, expected) =
+    each((Mark.dig, 9, "Nobody can smell"), (Mark.build, -9, "Nobody can build"))
+  var colony = Colony.new(:savanna, 1)
+  cover(edit colony, mark, -14, y, 2, 1)
+  run(edit colony, 1)
+  expect advise(colony).contains(expected)
+}
+
+test "it notices a sealed nest" {
+  var colony = Colony.new(:savanna, 1)
+  colony.lay(:build, cell(0, -1))
+  run(edit colony, 200)
+  expect advise(colony).contains("sealed")
+}
+
+test "a neglected nest runs short of air and food" {
+  var colony = Colony.new(:savanna, 1)
+  expect emergency(colony) is none
+  run(edit colony, 1100)
+  expect advise(colony).contains("short of air")
+  expect emergency(colony) is some(text) and text.contains("gardens are bare")
+}
+
+test "a raid is an emergency" {
+  var colony = before_raid(1)
+  run(edit colony, 1)
+  expect emergency(colony) is some(text) and text.starts_with("Ants")
+}

@@ -1,4 +1,5 @@
 // What the player is doing: where the cursor is, and what part of the map is in view.
+import ./cards { Card }
 import ./colony { Colony, Termite }
 import ./grid { Side, Spot, beside, column, height, row, spot_at, width }
 import ./land
@@ -25,6 +26,7 @@ pub data App {
   inspected: Int? = none,
   // Why the last key did nothing.
   notice: Text = "",
+  card: Card? = none,
   overlay: Overlay = :plain,
   speed: SpeedSetting = 0,
   is_paused: Bool = false,
@@ -43,18 +45,41 @@ pub fn App.change_speed(edit self, by: Int) {
   @is_paused = false
 }
 
+// The things that the player shouldn't miss when they change.
+data Situation { is_eventful: Bool, seasons_past: u32, has_swarmed: Bool, has_fallen: Bool }
+
+fn situation(colony: Colony) -> Situation {
+  Situation {
+    is_eventful: not colony.ants.is_empty() or colony.is_swarming,
+    seasons_past: colony.calendar.seasons_past,
+    has_swarmed: colony.has_swarmed() and colony.fliers.is_empty(),
+    has_fallen: colony.has_fallen(),
+  }
+}
+
+fn card_for(before: Situation, after: Situation) -> Card? {
+  if after.has_fallen and not before.has_fallen { return :fallen }
+  if after.has_swarmed and not before.has_swarmed { return :swarmed }
+  if after.seasons_past != before.seasons_past { :new_season } else { none }
+}
+
 pub fn App.advance(edit self, ticks: Int) {
   for _ in 0..ticks {
-    was_peaceful = @colony.ants.is_empty()
+    before = situation(@colony)
     @colony.tick()
+    after = situation(@colony)
+    @card = card_for(before, after)
 
-    // A raid would be over in a blink at full speed.
-    if was_peaceful and not @colony.ants.is_empty() {
-      @speed = 0
-      break
-    }
+    // A raid or a swarm would be over in a blink at full speed.
+    is_sudden = after.is_eventful and not before.is_eventful
+    if is_sudden { @speed = 0 }
+    if is_sudden or @card is not none { break }
   }
 
+  @follow_inspected()
+}
+
+fn App.follow_inspected(edit self) {
   if @inspected is none { return }
   if @inspected_termite() is some(termite) {
     @cursor = termite.spot

@@ -3,6 +3,7 @@ import extra/term_ui as ui
 import extra/tui
 import ./advice
 import ./app { App }
+import ./cards
 import ./colony { Colony, swarm_size }
 import ./comfort
 import ./grid { Side }
@@ -18,8 +19,7 @@ const leap = 6
 
 const beat = 150ms
 
-const key_line =
-  " d dig  b build  f forage  a alarm  x wipe  i inspect  1-4 views  +/- speed  q quit"
+const key_line = " d dig  b build  f forage  a alarm  i inspect  1-5 views  +/- speed  ? help"
 
 pub fn show(edit app: App) {
   show_calendar(app)
@@ -37,6 +37,14 @@ pub fn show(edit app: App) {
   }
 
   ui.label(key_line, style: tui.Style { dim: true })
+  if app.card is some(card) {
+    if cards.show(card, app.colony) { app.card = none }
+  } else {
+    handle_keys(edit app)
+  }
+}
+
+fn handle_keys(edit app: App) {
   handle_scent_keys(edit app)
   for shown in Overlay.all {
     if ui.is_pressed(:char(shown.key)) {
@@ -46,6 +54,7 @@ pub fn show(edit app: App) {
 
   handle_cursor_keys(edit app)
   handle_time(edit app)
+  if ui.is_pressed(:char('?')) { app.card = :help }
   if ui.is_pressed(:char('q')) { ui.quit() }
 }
 

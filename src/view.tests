@@ -1,5 +1,5 @@
 // A Session runs the view with no terminal.
-import ./colony { before_raid }
+import ./colony { before_raid, with_wings }
 
 type Player { app: App, session: ui.Session }
 
@@ -114,4 +114,32 @@ test "time slows down when ants appear" {
   _ = player.press("++++")
   player.wait(1)
   expect player.press("").contains("speed 1x")
+}
+
+test "the help stops time, and fits on a small screen" {
+  var player = Player.new()
+  screen = player.press("?")
+  expect screen.contains("move the cursor") and screen.contains("Enter to go on")
+  player.wait(5)
+  expect player.app.colony.calendar.tick == 0 and not player.press("\r").contains("Enter to go on")
+}
+
+// Runs the game as fast as it goes until a card is shown, and returns the screen.
+fn Player.next_card(edit self) -> Text {
+  while @app.card is none { @app.advance(16) }
+  @press("")
+}
+
+test "an ignored colony hears of the drought, and then falls" {
+  var player = Player.new()
+  expect player.next_card().contains("Drought, year 1")
+  _ = player.press("\r")
+  expect player.next_card().contains("The mound falls silent")
+  expect player.press("\r").contains("The colony has fallen")
+}
+
+test "a swarm is celebrated once it's out of sight" {
+  var player = Player.new()
+  player.app.colony = with_wings(20, 4)
+  expect player.next_card().contains("20 winged termites have risen")
 }

@@ -1,0 +1,66 @@
+// The cards that stop time to tell the player something.
+import extra/term_ui as ui
+import extra/tui
+import ./colony { Colony }
+import ./weather { Season }
+
+pub type Card = help | new_season | swarmed | fallen
+
+const help_lines = """
+  arrows, h j k l  move the cursor, six cells at a time with Shift
+  d b f a          lay dig, build, forage or alarm scent; x wipes
+  D B F A X        keep doing so as the cursor moves, until Esc
+  i                follow the nearest termite; again for the next
+  1 2 3 4 5        plain, heat, moisture, stale air, scents
+  Space + - .      pause, faster, slower, one moment
+  q                save, and go to the title screen
+
+  ж worker   Q queen   o egg    c larva   Y winged   X ant
+  ♣ fungus   ∴ bare garden      Ψ grass   ▄ dead wood
+  ░ earth    ▒ loose mud        ▓ wall    # rock
+
+  A worker takes the color of its load: orange mud, green leaves,
+  violet fungus or a blue egg. In views 2 to 4, arrows are draughts
+  and digits are tens of degrees or percent.
+  """
+
+table forecast(season: Season) -> Str {
+  :rains    => "Mild days and evening showers, and the grass grows again. It's a good time to dig, and a swarm can fly."
+  :drought  => "Scorching afternoons and no rain. The grass won't grow back, so look for dead wood. Shallow gardens will dry out, and ants will raid at dusk."
+  :cold     => "Bitter nights. A warm nest draws hard then, and a draught through the nursery will chill the young. You can plug a vent, but watch the air."
+  :downpour => "Hours of heavy rain each day. It pours into any bare hole and pools at the lowest point, so rim your vents or dig a pit for it. A swarm can fly."
+}
+
+// Returns whether the player has dismissed it.
+pub fn show(card: Card, colony: Colony) -> Bool {
+  (title, body) = wording(card, colony)
+  var is_dismissed = false
+  ui.dialog("card", title, width: :fixed(72), () => ui.column(gap: 1, padding: (1, 0), () => {
+    ui.text(body)
+    ui.label("Enter to go on", style: tui.Style { dim: true }, align: :right)
+    for key in [tui.Key.enter, tui.Key.escape, tui.Key.char('?'), tui.Key.char('q')] {
+      if ui.is_pressed(key) { is_dismissed = true }
+    }
+  }))
+
+  is_dismissed
+}
+
+fn wording(card: Card, colony: Colony) -> (Text, Text) {
+  season = colony.calendar.season()
+  history =
+    "The colony has had {colony.born} termites in all, and lost {colony.stolen} young to ants."
+  match card {
+    :help => ("Keys", help_lines)
+    :new_season =>
+      ("{season.title}, year {colony.calendar.year()}", "{forecast(season)}\n\n{history}")
+    :swarmed => (
+      "The swarm has flown!",
+      "\\Y/   \\Y/  \\Y/     \\Y/\n\n{colony.flown} winged termites have risen into the dusk, to found mounds of their own. You did it without giving one order.\n\n{history} You can carry on, and raise another swarm.",
+    )
+    :fallen => {
+      cause = if colony.queen.health == 0 { "The queen is dead" } else { "The last worker is dead" }
+      ("The mound falls silent", "{cause}, and the scents fade from the tunnels.\n\n{history}")
+    }
+  }
+}

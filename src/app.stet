@@ -3,6 +3,7 @@ import ./cards { Card }
 import ./colony { Colony, Termite }
 import ./grid { Side, Spot, beside, column, height, row, spot_at, width }
 import ./land
+import ./lessons { Lesson }
 import ./marks { Mark }
 import ./overlay { Overlay }
 import ./saves { Game }
@@ -17,6 +18,9 @@ pub type Tool = lay(Mark) | wipe
 
 pub data App {
   colony: Colony,
+  // The gentle first season lasts for as long as there's a lesson.
+  lesson: Lesson? = none,
+  has_inspected: Bool = false,
   cursor: Spot = spot_at(land.shaft_x, land.ground_y + 2),
   // The map's column and row at the top left of the screen. It's none until the first frame.
   corner: (Int, Int)? = none,
@@ -33,9 +37,18 @@ pub data App {
 }
 
 // A game begins paused, so that the player can look around.
-pub fn App.resume(game: Game) -> App { App { colony: game.colony, is_paused: true } }
+pub fn App.resume(game: Game) -> App {
+  App { colony: game.colony, lesson: game.lesson, is_paused: true }
+}
 
-pub fn App.game(self) -> Game { Game { colony: @colony } }
+pub fn App.game(self) -> Game { Game { colony: @colony, lesson: @lesson } }
+
+pub fn App.check_lesson(edit self) {
+  if @lesson is some(lesson)
+      and lesson.is_learned(@colony, @overlay, @has_inspected and @inspected is none) {
+    @lesson = lesson.next()
+  }
+}
 
 pub fn App.ticks_per_beat(self) -> Int { speeds[@speed] }
 
@@ -66,7 +79,7 @@ fn card_for(before: Situation, after: Situation) -> Card? {
 pub fn App.advance(edit self, ticks: Int) {
   for _ in 0..ticks {
     before = situation(@colony)
-    @colony.tick()
+    @colony.tick(holds_season: @lesson is not none)
     after = situation(@colony)
     @card = card_for(before, after)
 
@@ -101,6 +114,7 @@ pub fn App.inspect(edit self) {
   }
 
   termite = chosen else return
+  @has_inspected = true
   (@inspected, @cursor, @trail) = (termite.id, termite.spot, none)
 }
 

@@ -87,9 +87,9 @@ pub fn Colony.wipe(edit self, spot: Spot) {
 }
 
 // Time stops for a colony that has fallen.
-pub fn Colony.tick(edit self) {
+pub fn Colony.tick(edit self, holds_season: Bool = false) {
   if @has_fallen() { return }
-  @calendar.advance()
+  @calendar.advance(holds_season)
   marks.fade(edit @marks)
   places = @places()
   @run_weather(places)

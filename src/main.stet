@@ -9,7 +9,6 @@ import system
 import terminal
 import extra/term_ui as ui
 import ./app { App }
-import ./colony { Colony }
 import ./land { Land }
 import ./menu { Menu }
 import ./saves { Game }
@@ -91,7 +90,7 @@ fn play(edit sitting: Sitting) -> ui.Ending {
 }
 
 fn new_game(place: Land, seed: u32?) -> Game {
-  Game { colony: Colony.new(place, if seed is some(n) { n } else { Random.below(1 << 32) }) }
+  Game.new(place, seed else u32(Random.below(1 << 32)))
 }
 
 // The game goes on after a failure, and the save is tried again.

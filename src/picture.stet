@@ -1,5 +1,6 @@
 // Draws the cutaway of soil and sky.
 import extra/tui
+import ./app { App }
 import ./colony { Colony }
 import ./figures
 import ./grid { Spot, cell_count, column, height, row, spot_at, width }
@@ -20,25 +21,35 @@ table earth_color(place: Land) -> Rgb {
 }
 
 // `corner` is the map's column and row at the top left of the frame.
-pub fn draw(
-  edit frame: tui.Frame,
-  colony: Colony,
-  shown: Overlay,
-  corner: (Int, Int),
-  cursor: Spot,
-) {
-  tiles = map_tiles(colony, shown)
+pub fn draw(edit frame: tui.Frame, app: App, corner: (Int, Int)) {
+  var tiles = map_tiles(app.colony, app.overlay)
+  if app.lesson is some(lesson) {
+    for spot in lesson.hints(app.colony) {
+      tiles[spot] = Tile {
+        glyph: "◇",
+        ink: 0xFFFFFF,
+        paper: darker(tiles[spot].paper, 0.3),
+        is_bold: true,
+      }
+    }
+  }
+
   for screen_y in 0..frame.rows {
     for screen_x in 0..frame.columns {
       (x, y) = (corner.0 + screen_x, corner.1 + screen_y)
       is_on_map = 0 <= x < width and 0 <= y < height
-      tile = if is_on_map { tiles[spot_at(x, y)] } else { distant_tile(colony, x, y) }
+      tile = if is_on_map { tiles[spot_at(x, y)] } else { distant_tile(app.colony, x, y) }
       frame.put(screen_x, screen_y, tile.glyph, tile.style())
     }
   }
 
-  draw_cursor(edit frame, tiles[cursor], column(cursor) - corner.0, row(cursor) - corner.1)
-  draw_legend(edit frame, shown)
+  draw_cursor(
+    edit frame,
+    tiles[app.cursor],
+    column(app.cursor) - corner.0,
+    row(app.cursor) - corner.1,
+  )
+  draw_legend(edit frame, app.overlay)
 }
 
 fn draw_legend(edit frame: tui.Frame, shown: Overlay) {

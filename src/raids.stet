@@ -19,14 +19,16 @@ const ant_endurance = day_ticks
 const pinning_crowd = 3
 
 // Counts the separate ways from the queen's chamber to the open air.
-pub fn Colony.openings(self, places: Places) -> Size {
-  var mouths = List<Spot>()
+pub fn Colony.openings(self, places: Places) -> Size { @mouths(places).size }
+
+// Returns the first cell of each of those openings.
+pub fn Colony.mouths(self, places: Places) -> List<Spot> {
+  var cells = List<Spot>()
   for spot, is_inside in ground.nest_around(land.queen_spot, places) {
-    if is_inside and any_beside(spot, next => places[next].is_outdoors) { mouths.push(spot) }
+    if is_inside and any_beside(spot, next => places[next].is_outdoors) { cells.push(spot) }
   }
 
-  // A wide mouth is counted at its first cell.
-  mouths.count(spot => not any_beside(spot, next => next < spot and mouths.has(next)))
+  cells.filter(spot => not any_beside(spot, next => next < spot and cells.has(next)))
 }
 
 // How many ants come at dusk on this day. The first season has only a lone scout.

@@ -4,9 +4,15 @@ import io
 import settings
 import ./colony { Colony }
 import ./land { Land }
+import ./lessons { Lesson }
 
-pub data Game { colony: Colony }
+pub data Game { colony: Colony, lesson: Lesson? = none }
 pub Game is Bytes { is_saved = true }
+
+// The savanna is where the lessons are.
+pub fn Game.new(place: Land, seed: Int) -> Game {
+  Game { colony: Colony.new(place, seed), lesson: if place is :savanna { :forage } else { none } }
+}
 
 pub data Unreadable { land: Land }
 

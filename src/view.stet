@@ -9,6 +9,7 @@ import ./comfort
 import ./grid { Side }
 import ./inspector
 import ./land
+import ./lessons
 import ./look
 import ./marks { Mark }
 import ./overlay { Overlay }
@@ -26,7 +27,7 @@ pub fn show(edit app: App) {
   show_census(app.colony)
   ui.with_size((columns, rows) => {
     corner = app.scroll(columns, rows)
-    ui.canvas((edit frame) => picture.draw(edit frame, app.colony, app.overlay, corner, app.cursor))
+    ui.canvas((edit frame) => picture.draw(edit frame, app, corner))
   })
 
   if app.inspected_termite() is some(termite) {
@@ -55,7 +56,9 @@ fn handle_keys(edit app: App) {
   handle_cursor_keys(edit app)
   handle_time(edit app)
   if ui.is_pressed(:char('?')) { app.card = :help }
+  if ui.is_pressed(:char('s')) { app.lesson = none }
   if ui.is_pressed(:char('q')) { ui.quit() }
+  if app.lesson is not none and ui.every("lesson", beat) { app.check_lesson() }
 }
 
 fn show_calendar(app: App) {
@@ -110,6 +113,11 @@ fn show_guidance(app: App) {
   ui.column(height: :fixed(2), padding: (1, 0), () => {
     if advice.emergency(app.colony) is some(text) {
       ui.text(text, style: tui.Style { color: :red, bold: true })
+    } else if app.lesson is some(lesson) {
+      ui.text(
+        "{Int(lesson) + 1}/{lessons.Lesson.all.size} {lessons.text(lesson)}",
+        style: tui.Style { color: :yellow },
+      )
     } else {
       ui.text(advice.advise(app.colony), style: tui.Style { color: :cyan })
     }

@@ -27,11 +27,12 @@ pub fn Calendar.year(self) -> Int { @seasons_past / 4 + 1 }
 pub fn Calendar.hour(self) -> Int { (6 + @tick / hour_ticks) % 24 }
 pub fn Calendar.is_night(self) -> Bool { @tick >= dusk }
 
-pub fn Calendar.advance(edit self) {
+// If `holds_season` is true, the season runs on past its last day.
+pub fn Calendar.advance(edit self, holds_season: Bool = false) {
   @tick = (@tick + 1) % day_ticks
   if @tick != 0 { return }
   @day += 1
-  if @day >= season_days { (@seasons_past, @day) = (@seasons_past + 1, 0) }
+  if @day >= season_days and not holds_season { (@seasons_past, @day) = (@seasons_past + 1, 0) }
 }
 
 pub data Weather {

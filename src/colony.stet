@@ -3,6 +3,7 @@ part feeding, gardens, masonry, nursery, raids, swarm, workers
 
 import bytes { Bytes }
 import random
+import ./air
 import ./climate { Climate }
 import ./comfort
 import ./grid { Side, Spot, beside, column, distance, row, shifted, spot_at }
@@ -52,6 +53,11 @@ pub fn Colony.new(place: Land, seed: Int) -> Colony {
   plants.renew(edit colony.plants, shaped, plants.Kind.grass.most_loads)
   for x in -9..-3 {
     colony.gardens[spot_at(land.shaft_x + x, land.ground_y + 4)] = Garden { mulch: 2, meals: 7 }
+  }
+
+  // One shaft hasn't been enough to keep their air fresh.
+  for spot, is_inside in ground.nest_around(land.queen_spot, colony.places()) {
+    if is_inside { colony.climate.stale[spot] = 25 * air.percent }
   }
 
   // The founders are of different ages, so that they don't all eat or die at once.

@@ -1,72 +1,87 @@
 // Draws the living things over the map.
 import ./colony { Colony, Garden }
 import ./grid { Spot }
+import ./ground { Places }
 import ./land
 import ./mind { Load }
-import ./paint { Rgb, Tile }
+import ./paint { Rgb, Tile, darker }
 import ./plants { Plant }
 import ./weather { Season }
 
+const young_color = 0xCFEFFF
 const wing_color = 0xFFE45A
 
-pub fn add(edit tiles: List<Tile>, colony: Colony) {
-  for pellet in colony.pellets {
-    if colony.ground[pellet] is :air { put(edit tiles, pellet, ",", load_color(:mud)) }
+type Figure { spot: Spot, glyph: Str, color: Rgb }
+
+pub fn add(edit tiles: List<Tile>, colony: Colony, places: Places) {
+  for figure in fixtures(colony) + termites(colony) {
+    tiles[figure.spot] = figure.on(tiles[figure.spot].paper, places[figure.spot].is_outdoors)
+  }
+
+  for ant in colony.ants {
+    ink = if ant.has_prey { young_color } else { 0x200000 }
+    tiles[ant.spot] = Tile { glyph: "X", ink, paper: 0xE02818, is_bold: true }
+  }
+}
+
+// To stand out, a figure is drawn darker against a bright sky, and has a shadow in an overlay.
+fn Figure.on(self, paper: Rgb, is_outdoors: Bool) -> Tile {
+  if not is_outdoors {
+    return Tile { glyph: @glyph, ink: @color, paper: darker(paper, 0.55), is_bold: true }
+  }
+
+  ink = if paint.is_bright(paper) { darker(@color, 0.62) } else { @color }
+  Tile { glyph: @glyph, ink, paper, is_bold: true }
+}
+
+fn fixtures(colony: Colony) -> List<Figure> {
+  var figures = List<Figure>()
+  for spot in colony.pellets {
+    if colony.ground[spot] is :air {
+      figures.push(Figure { spot, glyph: ",", color: load_color(:mud) })
+    }
   }
 
   for spot, plant in colony.plants {
     (glyph, color) = plant_figure(plant, colony.calendar.season())
-    put(edit tiles, spot, glyph, color)
+    figures.push(Figure { spot, glyph, color })
   }
 
   for spot, garden in colony.gardens {
-    put(edit tiles, spot, if garden.meals > 0 { "♣" } else { "∴" }, garden_color(garden))
+    glyph: Str = if garden.meals > 0 { "♣" } else { "∴" }
+    figures.push(Figure { spot, glyph, color: garden_color(garden) })
   }
 
   for spot, young in colony.young {
-    put(
-      edit tiles,
-      spot,
-      if young.is_egg() { "o" } else { "c" },
-      if young.neglect > 100 { 0xE07070 } else { 0xCFEFFF },
-    )
+    color = if young.neglect > 100 { 0xE07070 } else { young_color }
+    figures.push(Figure { spot, glyph: if young.is_egg() { "o" } else { "c" }, color })
   }
 
-  for termite in colony.termites {
-    (glyph, color) = if termite.needs.is_winged {
-      ("Y", wing_color)
-    } else {
-      ("ж", load_color(termite.needs.load))
-    }
-
-    put(edit tiles, termite.spot, glyph, color)
-  }
-
-  for flier in colony.fliers {
-    put(
-      edit tiles,
-      flier,
-      if (flier + colony.calendar.tick) % 2 == 0 { "Y" } else { "T" },
-      wing_color,
-    )
-  }
-
-  for at, glyph in ["Q", "Ξ", "Ξ"] { put(edit tiles, land.queen_spot - 1 + at, glyph, 0xFFC9A0) }
-  for ant in colony.ants {
-    tiles[ant.spot] = Tile {
-      glyph: "X",
-      ink: if ant.has_prey { 0xCFEFFF } else { 0x200000 },
-      paper: 0xE02818,
-      is_bold: true,
-    }
-  }
+  figures
 }
 
-// Against a bright sky, a pale figure is drawn darker so that it stands out.
-fn put(edit tiles: List<Tile>, spot: Spot, glyph: Str, color: Rgb) {
-  paper = tiles[spot].paper
-  ink = if paint.is_bright(paper) { paint.darker(color, 0.62) } else { color }
-  tiles[spot] = Tile { glyph, ink, paper, is_bold: true }
+fn termites(colony: Colony) -> List<Figure> {
+  var figures = List<Figure>()
+  for termite in colony.termites {
+    figures.push(
+      if termite.needs.is_winged {
+        Figure { spot: termite.spot, glyph: "Y", color: wing_color }
+      } else {
+        Figure { spot: termite.spot, glyph: "ж", color: load_color(termite.needs.load) }
+      }
+    )
+  }
+
+  for spot in colony.fliers {
+    is_upstroke = (spot + colony.calendar.tick) % 2 == 0
+    figures.push(Figure { spot, glyph: if is_upstroke { "Y" } else { "T" }, color: wing_color })
+  }
+
+  for at, glyph in ["Q", "Ξ", "Ξ"] {
+    figures.push(Figure { spot: land.queen_spot - 1 + at, glyph, color: 0xFFC9A0 })
+  }
+
+  figures
 }
 
 table load_color(load: Load) -> Rgb {

@@ -23,32 +23,35 @@ pub table Place | is_walkable: Bool | is_outdoors: Bool | holds_air: Bool {
 
 pub type Places = List<Place> where it.size == cell_count
 
-// The weather reaches down into a gap that's at least this wide. A narrower one is a shaft.
+// The weather reaches down into a gap that's at least this wide. A narrower one is a shaft,
+// though the weather still reaches one row into it if it's more than a crack.
 const open_gap = 5
 
 pub fn survey(ground: Ground) -> Places {
   var places: Places =
     List.filled_by(cell_count, i => if ground[i] is :air { :indoors } else { :solid })
+
+  // Whether the weather comes down this column as far as the row that's being surveyed.
+  var is_exposed = [true; width]
   for y in 0..height {
     var start = 0
     for x in 0..=width {
-      if x < width and is_under_weather(places, spot_at(x, y)) { continue }
-      if x - start >= open_gap or start == 0 or x == width {
-        for inside in start..x {
-          spot = spot_at(inside, y)
+      if x < width and is_exposed[x] and ground[spot_at(x, y)] is :air { continue }
+      is_wide = x - start >= open_gap or start == 0 or x == width
+      for inside in start..x {
+        spot = spot_at(inside, y)
+        is_exposed[inside] = is_wide
+        if is_wide or x - start > 1 {
           places[spot] = if has_foothold(ground, spot) { :surface } else { :sky }
         }
       }
 
+      if x < width { is_exposed[x] = false }
       start = x + 1
     }
   }
 
   places
-}
-
-fn is_under_weather(places: Places, spot: Spot) -> Bool {
-  places[spot] is not :solid and (spot < width or places[spot - width].is_outdoors)
 }
 
 fn has_foothold(ground: Ground, spot: Spot) -> Bool {

@@ -25,3 +25,7 @@ test "a wide pit is outdoors, and a narrow one isn't" {
 test "rain lands at the bottom of a shaft" {
   expect landing(flat_with([(50, 20, 1, 5)]), 50) == spot_at(50, 24)
 }
+
+test "a shallow dip is outdoors" {
+  expect survey(flat_with([(50, 20, 3, 1)]))[spot_at(51, 20)] is :surface
+}

@@ -36,7 +36,7 @@ fn smelled(thought: Thought) -> List<tui.Run> {
       tui.Style { dim: true }
     }
 
-    runs.push(tui.Run { text: " {scent.title} {thought.whiff.of(scent)} ", style })
+    runs.push(tui.Run { text: " {scent.title.replace(" ", "-")}:{thought.whiff.of(scent)}", style })
   }
 
   if present.is_empty() { runs.push(tui.Run { text: " nothing" }) }

@@ -2,13 +2,14 @@
 import ./grid { Spot, beside, column }
 import ./ground { Ground, Places }
 import ./land
+import ./scent { Scent }
 import ./weather { hour_ticks }
 
-pub table Mark | key: Char | trail_key: Char | hours: Int {
-  dig          | 'd'       | 'D'             | 96
-  build        | 'b'       | 'B'             | 96
-  forage       | 'f'       | 'F'             | 48
-  alarm        | 'a'       | 'A'             | 6
+pub table Mark | key: Char | trail_key: Char | hours: Int | scent: Scent {
+  dig          | 'd'       | 'D'             | 96         | :dig
+  build        | 'b'       | 'B'             | 96         | :build
+  forage       | 'f'       | 'F'             | 48         | :forage
+  alarm        | 'a'       | 'A'             | 6          | :alarm
 }
 
 pub data Laid { mark: Mark, ticks_left: Int }

@@ -1,15 +1,18 @@
-// The overlays that reveal heat, moisture and stale air.
+// The overlays that reveal heat, moisture stale air and the reach of the player's scents.
 import ./air { Opening }
 import ./climate { Reading }
 import ./grid { cell_count, column, row }
 import ./ground { Place }
+import ./marks { Mark }
 import ./paint { Rgb, Tile, blend, darker }
+import ./scent { Whiff }
 
 pub table Overlay | key: Char | title: Str {
   plain           | '1'       | "plain"
   heat            | '2'       | "heat"
   damp            | '3'       | "moisture"
   stale           | '4'       | "stale air"
+  scents          | '5'       | "scents"
 }
 
 // The color that stands for each of some values, from lowest to highest.
@@ -37,6 +40,7 @@ fn shade(scale: Scale, value: Int) -> Rgb {
 pub fn Overlay.legend(self) -> List<(Text, Rgb)> {
   match self {
     :plain => []
+    :scents => Mark.all.map(mark => ("{mark.name}", mark_color(mark)))
     :heat => heat_scale.map(((value, color)) => ("{value}°", color))
     :damp => damp_scale.map(((value, color)) => ("{value}%", color))
     :stale => stale_scale.map(((value, color)) => ("{value}%", color))
@@ -46,7 +50,7 @@ pub fn Overlay.legend(self) -> List<(Text, Rgb)> {
 // A cell indoors shows its draught, or else the tens digit of its value.
 pub fn Overlay.tint(self, base: Tile, place: Place, reading: Reading, draught: Str?) -> Tile {
   (value, color) = match self {
-    :plain => return base
+    :plain | :scents => return base
     :heat => (reading.celsius, shade(heat_scale, reading.celsius))
     :damp => (reading.damp, shade(damp_scale, reading.damp))
     :stale => (reading.stale, shade(stale_scale, reading.stale))
@@ -66,6 +70,26 @@ pub fn Overlay.tint(self, base: Tile, place: Place, reading: Reading, draught: S
   }
 
   Tile { glyph: "{min(value / 10, 9)}", ink: darker(color, 0.3), paper: color }
+}
+
+pub table mark_color(mark: Mark) -> Rgb {
+  :dig    => 0xFFD84A
+  :build  => 0x7FE8F0
+  :forage => 0x9CF56A
+  :alarm  => 0xFF6A8A
+}
+
+// Colors a cell by whichever of the player's scents has come the fewest steps to reach it.
+pub fn tint_by_scent(base: Tile, whiff: Whiff) -> Tile {
+  dimmed = Tile { ..base, ink: darker(base.ink, 0.55), paper: darker(base.paper, 0.55) }
+  present = Mark.all.filter(mark => whiff.has(mark.scent))
+  mark = present.min_by(mark => Int(mark.scent.strength) - whiff.of(mark.scent)) else return dimmed
+  share = F64(whiff.of(mark.scent)) / F64(mark.scent.strength)
+  Tile {
+    glyph: "·",
+    ink: mark_color(mark),
+    paper: darker(mark_color(mark), 0.85 - 0.5 * share * share * share),
+  }
 }
 
 // A slower flow than this isn't worth an arrow.

@@ -6,9 +6,9 @@ import ./figures
 import ./grid { Spot, cell_count, column, height, row, spot_at, width }
 import ./ground
 import ./land { Land, ground_y }
-import ./marks { Mark }
-import ./overlay { Overlay }
+import ./overlay { Overlay, mark_color }
 import ./paint { Rgb, Tile, blend, darker, speckle }
+import ./plants
 import ./sky
 import ./water
 
@@ -70,6 +70,14 @@ fn map_tiles(colony: Colony, shown: Overlay) -> List<Tile> {
     )
   })
 
+  if shown is :plain { add_trees(edit tiles, colony, places) }
+  if shown is :scents {
+    smells = colony.smells(places, ground.nest_around(land.queen_spot, places))
+    for spot in 0..cell_count {
+      tiles[spot] = overlay.tint_by_scent(tiles[spot], smells[spot])
+    }
+  }
+
   for spot, laid in colony.marks {
     ink = mark_color(laid.mark)
     tiles[spot] = Tile {
@@ -79,15 +87,35 @@ fn map_tiles(colony: Colony, shown: Overlay) -> List<Tile> {
     }
   }
 
-  figures.add(edit tiles, colony)
+  figures.add(edit tiles, colony, places)
   tiles
 }
 
-table mark_color(mark: Mark) -> Rgb {
-  :dig    => 0xFFD84A
-  :build  => 0x7FE8F0
-  :forage => 0x9CF56A
-  :alarm  => 0xFF6A8A
+// The trunk is at the middle of the bottom row.
+const acacia = [
+  "   ▄▄███▄▄▄  ",
+  "▄███████████▄",
+  "   ╰─╮│╭─╯   ",
+  "     ╰┼╯     ",
+  "      │      ",
+  "      │      ",
+]
+
+// Trees are only scenery, which stands behind everything else.
+fn add_trees(edit tiles: List<Tile>, colony: Colony, places: ground.Places) {
+  shadow = 0.6 * (1.0 - sky.daylight(colony.calendar))
+  leaves = if colony.calendar.season() is :drought { 0x8C8A42 } else { 0x3F7A3A }
+  for trunk in plants.trees {
+    foot = ground.landing(colony.ground, trunk)
+    for y, line in acacia {
+      for x, glyph in line.char_list() {
+        spot = grid.shifted(foot, x - 6, y + 1 - acacia.size) else continue
+        if glyph == ' ' or not places[spot].is_outdoors { continue }
+        ink = darker(if y < 2 { leaves } else { 0x5A3E28 }, shadow)
+        tiles[spot] = Tile { glyph: "{glyph}", ink, paper: tiles[spot].paper }
+      }
+    }
+  }
 }
 
 fn draw_cursor(edit frame: tui.Frame, under: Tile, x: Int, y: Int) {

@@ -51,7 +51,7 @@ test "time runs at the chosen speed, and stops in a pause" {
 
 test "a number key shows its overlay, and hides it again" {
   var player = Player.new()
-  expect player.press("").contains("Air: 28°C, 75% damp, 0% stale")
+  expect player.press("").contains("Air: 28°C, 75% damp, 25% stale")
   expect player.press("2").contains(" heat  10° ")
   expect player.press("4").contains(" stale air  0% ")
   expect not player.press("4").contains(" stale air  0% ")
@@ -91,7 +91,7 @@ test "the inspector follows a termite, and gives the reason that it's acting on"
     screen = player.press(".")
     termite = player.app.inspected_termite() else panic("nobody dies this soon")
     expect player.app.cursor == termite.spot and screen.contains(termite.reason().text)
-    if termite.reason() is :digging { expect screen.contains("Smells: dig ") }
+    if termite.reason() is :digging { expect screen.contains("Smells: dig:") }
     seen.add(termite.reason().name)
   }
 
@@ -199,4 +199,10 @@ test "each lesson fits on a small screen" {
   var player = Player.new()
   player.app.lesson = each(lessons.Lesson.all)
   expect not player.press("").contains("…")
+}
+
+test "the scent view shows how far a scent has spread" {
+  var player = Player.new()
+  expect not player.press("5").contains("·")
+  expect player.press("a").count("·") > 40
 }

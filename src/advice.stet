@@ -84,7 +84,7 @@ fn about_nest(colony: Colony, places: Places) -> Text? {
     return "The nest is sealed. No ants get in, but no air or food does either."
   }
 
-  if colony.water.count(depth => depth >= water.harmful) >= 4 {
+  if is_flooding(colony) {
     return "Water is pooling, and ruins what it covers. Rim or roof the openings (b), or dig a pit below them for it."
   }
 
@@ -95,6 +95,13 @@ fn about_nest(colony: Colony, places: Places) -> Text? {
     :hot => "The young are too hot (2). Plug a vent (b), or give them a deeper nursery."
     :dry => "The young are too dry (3). Plug a vent (b), or give them a deeper nursery."
   }
+}
+
+// Water in a pit of its own does no harm, so this looks only beside the gardens and the young.
+fn is_flooding(colony: Colony) -> Bool {
+  (colony.gardens.keys() + colony.young.keys()).any(
+    spot => ground.any_beside(spot, next => colony.water[next] >= water.harmful - 1)
+  )
 }
 
 // Returns the trouble of the worst off, if they're doing badly on the whole.

@@ -24,7 +24,7 @@ pub table Place | is_walkable: Bool | is_outdoors: Bool | holds_air: Bool {
 pub type Places = List<Place> where it.size == cell_count
 
 // The weather reaches down into a gap that's at least this wide. A narrower one is a shaft,
-// though the weather still reaches one row into it if it's more than a crack.
+// though the weather still reaches one row into it unless it's a deep crack.
 const open_gap = 5
 
 pub fn survey(ground: Ground) -> Places {
@@ -41,7 +41,7 @@ pub fn survey(ground: Ground) -> Places {
       for inside in start..x {
         spot = spot_at(inside, y)
         is_exposed[inside] = is_wide
-        if is_wide or x - start > 1 {
+        if is_wide or x - start > 1 or is_solid(ground, beside(spot, :down)) {
           places[spot] = if has_foothold(ground, spot) { :surface } else { :sky }
         }
       }

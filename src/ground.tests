@@ -27,5 +27,5 @@ test "rain lands at the bottom of a shaft" {
 }
 
 test "a shallow dip is outdoors" {
-  expect survey(flat_with([(50, 20, 3, 1)]))[spot_at(51, 20)] is :surface
+  expect survey(flat_with([(50, 20, each(1, 3), 1)]))[spot_at(50, 20)] is :surface
 }

@@ -35,7 +35,7 @@ pub const starved = 2000
 // A reason is also the order that the termite's body follows, so the two can't disagree.
 pub table Reason | follows: Scent? | suits: Bent? | text: Str {
   wandering      | none            | none         | "Wandering: it smells no work that it can do."
-  going_home     | :queen          | none         | "Going home: it smells no work, and the queen's scent is faint."
+  going_home     | :queen          | none         | "Going home: it has nothing to do, and the queen's scent is faint."
   sheltering     | :queen          | none         | "Sheltering by the queen: it got too hot or too cold."
   digging        | :dig            | :mason       | "Digging: it smells dig scent, and its jaws are free."
   fetching_mud   | :loose_mud      | :mason       | "Fetching loose mud: it smells build scent, and has none."
@@ -67,8 +67,55 @@ pub type Thought {
   pub readonly whiff: Whiff,
   pub readonly reason: Reason,
 }
+  claim is_true(@reason, @needs, @whiff)
 
 pub Thought is Bytes
+
+// What each reason's text says, written out from those words and not from the code that chooses.
+pub spec fn is_true(reason: Reason, needs: Needs, whiff: Whiff) -> Bool {
+  load = needs.load
+  can_work = not needs.is_winged and load is :nothing
+  smells_mouth = whiff.has(:hungry_queen) or whiff.has(:hungry_young)
+  smells_job = whiff.has(:dig)
+    or whiff.has(:mold)
+    or (whiff.has(:build) and whiff.has(:loose_mud))
+    or (whiff.has(:forage) and whiff.has(:garden))
+    or (whiff.has(:eggs) and whiff.has(:nursery))
+    or (smells_mouth and whiff.has(:fungus))
+  match reason {
+    :wandering => can_work and not smells_job
+    :going_home =>
+      load is :nothing and not (can_work and smells_job) and 0 < whiff.of(:queen) < faint_queen
+    :sheltering => needs.exposure > 0 and whiff.has(:queen)
+    :digging => can_work and whiff.has(:dig)
+    :fetching_mud => can_work and whiff.has(:build) and whiff.has(:loose_mud)
+    :building => load is :mud and whiff.has(:build)
+    :tipping => load is :mud and whiff.has(:open_air) and not whiff.has(:build)
+    :foraging => can_work and whiff.has(:forage) and whiff.has(:garden)
+    :mulching => load is :leaves and whiff.has(:garden)
+    :discarding => load is :leaves and not whiff.has(:garden)
+    :weeding => can_work and whiff.has(:mold)
+    :eating => needs.hunger >= hungry and whiff.has(:fungus)
+    :snacking => needs.hunger >= hungry and load is :fungus
+    :fetching_meal => can_work and smells_mouth and whiff.has(:fungus)
+    :feeding_queen => load is :fungus and whiff.has(:hungry_queen)
+    :feeding_young => load is :fungus and whiff.has(:hungry_young)
+    :returning_meal => load is :fungus and whiff.has(:fungus) and not smells_mouth
+    :fetching_egg => can_work and whiff.has(:eggs) and whiff.has(:nursery)
+    :bedding_egg => load is :egg and whiff.has(:nursery)
+    :returning_egg => load is :egg and whiff.has(:queen) and not whiff.has(:nursery)
+    :rallying => whiff.has(:alarm)
+    :biting => whiff.has(:ant) and (whiff.has(:alarm) or needs.bent is :nurse)
+    :waiting => needs.is_winged
+    :flying => needs.is_winged and whiff.has(:wet_earth)
+    :stuck => match load {
+      :nothing | :leaves => false
+      :mud => not whiff.has(:build) and not whiff.has(:open_air)
+      :fungus => not smells_mouth and not whiff.has(:fungus)
+      :egg => not whiff.has(:nursery) and not whiff.has(:queen)
+    }
+  }
+}
 
 // An idle termite goes home if the queen's scent is weaker than this.
 pub const faint_queen = 225
@@ -82,15 +129,27 @@ const persistence = 45
 
 // Picks the reason with the most pull. `before` is what it was doing a moment ago.
 pub fn decide(needs: Needs, whiff: Whiff, before: Reason) -> Thought {
-  var best = Reason.wandering, most = 0
-  for reason in Reason.all {
-    var pull = urge(reason, needs, whiff, before) else continue
-    if reason.suits == needs.bent { pull += keenness }
-    if reason.suits is not none and reason == before { pull += persistence }
-    if pull > most { (best, most) = (reason, pull) }
+  claim result.needs == needs and result.whiff == whiff
+
+  // No scent of the player's can keep a starving termite from food that it smells.
+  claim if needs.hunger >= starved / 2
+      and whiff.has(:fungus)
+      and not whiff.has(:ant)
+      and not needs.is_winged {
+    result.reason is :eating | :snacking
   }
 
-  Thought { needs, whiff, reason: best }
+  reason =
+    Reason.all.max_by(option => pull(option, needs, whiff, before)) else panic("there are reasons")
+  Thought { needs, whiff, reason }
+}
+
+// This is 0 if the reason doesn't apply. One of wandering and waiting always does.
+fn pull(reason: Reason, needs: Needs, whiff: Whiff, before: Reason) -> Int {
+  var total = urge(reason, needs, whiff, before) else return 0
+  if reason.suits == needs.bent { total += keenness }
+  if reason.suits is not none and reason == before { total += persistence }
+  total
 }
 
 // Returns none if the reason doesn't apply. A job pulls as hard as its scent, which is at most 255.

@@ -94,6 +94,10 @@ pub fn Colony.wipe(edit self, spot: Spot) {
 
 // Time stops for a colony that has fallen.
 pub fn Colony.tick(edit self, holds_season: Bool = false) {
+  // Soil never appears or vanishes. No earth is ever put back, so every heap and wall was dug.
+  claim @soil() == (old self).soil()
+  claim is_only_worked(old @ground, @ground)
+
   if @has_fallen() { return }
   @calendar.advance(holds_season)
   marks.fade(edit @marks)

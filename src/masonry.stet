@@ -4,6 +4,27 @@ part of colony
 // The chance in each tick that a digger works a load of earth free.
 const dig_chance = 0.15
 
+// All of the soil that there is: in the ground, lying in pellets, and in termites' jaws.
+pub spec fn Colony.soil(self) -> Int {
+  @soil_at_rest() + @termites.count(termite => termite.needs.load is :mud)
+}
+
+spec fn Colony.soil_at_rest(self) -> Int {
+  @ground.count(material => material is :earth | :heap | :wall) + @pellets.size
+}
+
+spec fn mud_held(termite: Termite) -> Int {
+  if termite.needs.load is :mud { 1 } else { 0 }
+}
+
+// Rock stays as it was, and there's no new earth or rock.
+pub spec fn is_only_worked(before: Ground, after: Ground) -> Bool {
+  every spot in 0..grid.cell_count {
+    after[spot] == before[spot]
+      or (before[spot] is not :rock and after[spot] is :air | :heap | :wall)
+  }
+}
+
 fn Colony.lift_mud(edit self, edit termite: Termite, spot: Spot) {
   require termite.needs.load is :nothing and @ground[spot].is_soil
 

@@ -24,6 +24,8 @@ pub fn Young.is_hungry(self) -> Bool { @growth / growth_per_stage > @meals }
 pub fn Young.percent_grown(self) -> Int { @growth * 100 / (stages * growth_per_stage) }
 
 fn Colony.run_nursery(edit self) {
+  claim @soil() == (old self).soil()
+
   if @calendar.tick % laying_period == 0 and @queen.reserves > 0 and @queen.eggs < most_eggs {
     @queen.reserves -= 1
     @queen.eggs += 1
@@ -44,6 +46,8 @@ fn Colony.run_nursery(edit self) {
   }
 
   for (spot, is_winged) in grown {
+    invariant @soil() == (old self).soil()
+
     _ = @young.swap_remove(spot)
     @add_termite(spot, is_winged)
   }

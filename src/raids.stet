@@ -45,12 +45,16 @@ pub fn raid_size(calendar: Calendar, place: Land, openings: Size) -> Int {
 }
 
 fn Colony.run_ants(edit self, places: Places, smells: Smells) {
+  claim @soil() == (old self).soil()
+
   if @calendar.tick == weather.dusk {
     edge = ground.landing(@ground, if @rng.chance(0.5) { 0 } else { grid.width - 1 })
     for _ in 0..raid_size(@calendar, @land, @openings(places)) { @ants.push(Ant { spot: edge }) }
   }
 
   for at in 0..@ants.size {
+    invariant @soil() == (old self).soil()
+
     var ant = @ants[at]
     ant.patience -= 1
     if ant.health > 0 and not @fight(ant.spot) and not @plunder(edit ant) and @rng.chance(0.7) {
@@ -72,6 +76,8 @@ fn Colony.run_ants(edit self, places: Places, smells: Smells) {
 
 // An ant strikes back at those that are biting it. Returns whether they're holding it there.
 fn Colony.fight(edit self, spot: Spot) -> Bool {
+  claim @soil() == (old self).soil()
+
   var has_struck = false, holders = 0
   for edit termite in @termites {
     if termite.reason() is not :biting or distance(termite.spot, spot) > 1 { continue }

@@ -30,14 +30,19 @@ fn Colony.add_termite(edit self, spot: Spot, is_winged: Bool) {
 }
 
 fn Colony.run_termites(edit self, places: Places, nest: Nest, smells: Smells) {
+  claim @soil() == (old self).soil()
+  claim is_only_worked(old @ground, @ground)
+
   for at in 0..@termites.size {
+    invariant @soil() == (old self).soil() and is_only_worked(old @ground, @ground)
+
     var termite = @termites[at]
     @feel(edit termite)
     thought = mind.decide(termite.needs, smells[termite.spot], termite.reason())
     termite.thought = thought
     if places[termite.spot] is :sky {
       termite.spot = @fallen(termite.spot)
-    } else if not @work(edit termite, thought.reason, places, nest) {
+    } else if not @work(edit termite, thought, places, nest) {
       termite.spot = @step(termite.spot, thought.reason.follows, places, smells)
     }
 
@@ -60,8 +65,13 @@ fn Termite.has_departed(self) -> Bool {
 
 // Mud that a termite was carrying stays where it died.
 fn Colony.remove_departed(edit self) {
+  claim @soil() == (old self).soil()
+
   var living = List<Termite>()
-  for termite in @termites {
+  for at, termite in @termites {
+    invariant @pellets.size + living.count(kept => kept.needs.load is :mud)
+      == (old @pellets).size + @termites[..at].count(seen => seen.needs.load is :mud)
+
     if not termite.has_departed() {
       living.push(termite)
     } else if termite.needs.load is :mud {
@@ -72,15 +82,33 @@ fn Colony.remove_departed(edit self) {
   @termites = living
 }
 
-// Does the job that this reason calls for. Returns false if there's none within reach.
+// Does the job that this thought calls for. Returns false if there's none within reach.
 fn Colony.work(
   edit self,
   edit termite: Termite,
-  reason: Reason,
+  thought: Thought,
   places: Places,
   nest: Nest,
 ) -> Bool {
-  match reason {
+  proved require thought.needs == termite.needs
+  claim @soil_at_rest() + mud_held(termite) == (old self).soil_at_rest() + mud_held(old termite)
+  claim identical(@termites, old @termites)
+  claim is_only_worked(old @ground, @ground)
+
+  // A cell changes only within this termite's reach, and for the reason that it gives.
+  claim every spot in 0..grid.cell_count {
+    if @ground[spot] != (old @ground)[spot] {
+      distance(spot, termite.spot) <= 1 and match @ground[spot] {
+        :air => (thought.reason is :digging and marks.is_marked(old @marks, spot, :dig))
+          or (thought.reason is :fetching_mud and (old @ground)[spot] is :heap)
+        :wall => thought.reason is :building and marks.is_marked(old @marks, spot, :build)
+        :heap => thought.reason is :tipping
+        :earth | :rock => false
+      }
+    }
+  }
+
+  match thought.reason {
     :digging => @dig(edit termite)
     :fetching_mud => @fetch_mud(edit termite, places)
     :building => @build(edit termite)

@@ -35,6 +35,25 @@ const resistance = 64
 // The pressures are kept from one tick to the next, so a few sweeps keep up with the weather.
 const sweeps = 12
 
+// A room is sealed if it's all indoors, and air can't get from it to any cell outside it.
+pub spec fn is_sealed(room: Set<Spot>, places: Places) -> Bool {
+  every spot in room {
+    places[spot] is :indoors and every next in 0..cell_count {
+      if distance(spot, next) == 1 and places[next].holds_air { room.has(next) }
+    }
+  }
+}
+
+pub spec fn is_between(field: Field, room: Set<Spot>, low: Int, high: Int) -> Bool {
+  every spot in room { low <= field[spot] <= high }
+}
+
+spec fn is_real(opening: Opening, places: Places) -> Bool {
+  distance(opening.near, opening.far) == 1
+    and places[opening.near].holds_air
+    and places[opening.far].holds_air
+}
+
 // Returns how hard warm air pushes from `spot` toward the cell on this side of it.
 fn lift(heat: Field, forces: Forces, spot: Spot, next: Spot) -> Int {
   (row(spot) - row(next)) * ((heat[spot] + heat[next]) / 2 - forces.outside_heat) / 8
@@ -90,6 +109,8 @@ pub fn openings(
   heat: Field,
   forces: Forces,
 ) -> List<Opening> {
+  claim every opening in result { is_real(opening, places) }
+
   var found = List<Opening>()
   for near, place in places {
     if place is not :indoors { continue }
@@ -114,7 +135,20 @@ pub fn toward(from: Level, to: Level, share: Share) -> Level {
 
 // Moves what the air carries through each opening, and then renews the air outdoors.
 pub fn carry(edit field: Field, through: [Opening], places: Places, outside: Level) {
+  proved require every opening in through { is_real(opening, places) }
+  claim every room: Set<Spot>, low: Int, high: Int {
+    if is_sealed(room, places) and is_between(old field, room, low, high) {
+      is_between(field, room, low, high)
+    }
+  }
+
   for opening in through {
+    invariant every room: Set<Spot>, low: Int, high: Int {
+      if is_sealed(room, places) and is_between(old field, room, low, high) {
+        is_between(field, room, low, high)
+      }
+    }
+
     (near, far) = (field[opening.near], field[opening.far])
     field[opening.near] = toward(near, far, mixing + max(-opening.flow, 0))
     field[opening.far] = if places[opening.far].is_outdoors {

@@ -1,5 +1,7 @@
 // The heat, moisture and stale air in every cell.
-import ./air { Field, Forces, Level, Opening, Pressures, Share, percent, toward }
+import ./air {
+  Field, Forces, Level, Opening, Pressures, Share, is_between, is_sealed, percent, toward,
+}
 import ./grid { Spot, cell_count, column, width }
 import ./ground { Place, Places }
 import ./land { Land }
@@ -46,9 +48,21 @@ pub fn Climate.openings(self, places: Places, now: Weather) -> List<Opening> {
 
 // Moves the air for one tick.
 pub fn Climate.ventilate(edit self, places: Places, now: Weather) {
+  // The air in a sealed room only mixes. None of it gets fresher than the room's freshest, or
+  // staler than its stalest, whatever the weather and the rest of the mound are doing.
+  claim every room: Set<Spot>, low: Int, high: Int {
+    if is_sealed(room, places) and is_between(old @stale, room, low, high) {
+      is_between(@stale, room, low, high)
+    }
+  }
+
   outside = forces(now)
   humidity: Level = now.humidity * percent
   for spot, place in places {
+    invariant every other in 0..cell_count {
+      places[other].is_outdoors or @stale[other] == (old @stale)[other]
+    }
+
     if place.is_outdoors {
       (@heat[spot], @damp[spot], @stale[spot]) = (outside.outside_heat, humidity, 0)
     }
@@ -57,6 +71,12 @@ pub fn Climate.ventilate(edit self, places: Places, now: Weather) {
   air.settle(edit @pressures, places, @heat, outside)
   through = @openings(places, now)
   for _ in 0..puffs_per_tick {
+    invariant every room: Set<Spot>, low: Int, high: Int {
+      if is_sealed(room, places) and is_between(old @stale, room, low, high) {
+        is_between(@stale, room, low, high)
+      }
+    }
+
     air.carry(edit @heat, through, places, outside.outside_heat)
     air.carry(edit @damp, through, places, humidity)
     air.carry(edit @stale, through, places, 0)
@@ -65,6 +85,8 @@ pub fn Climate.ventilate(edit self, places: Places, now: Weather) {
 
 // Lets heat and moisture pass slowly through soil, and between soil and air. Stale air doesn't.
 pub fn Climate.seep(edit self, places: Places, place: Land, puddles: Water) {
+  claim @stale == old @stale
+
   for spot, depth in puddles {
     if depth > 0 { @damp[spot] = 100 * percent }
   }

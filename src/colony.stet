@@ -73,6 +73,10 @@ pub fn Colony.new(place: Land, seed: Int) -> Colony {
 pub fn Colony.weather(self) -> Weather { weather.weather_at(@calendar, @land) }
 
 pub fn Colony.places(self) -> Places {
+  claim every spot in 0..grid.cell_count {
+    if result[spot].holds_air { @ground[spot] is :air }
+  }
+
   var places: Places = ground.survey(@ground)
   water.mark_flooded(edit places, @water)
   places

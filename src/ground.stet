@@ -27,18 +27,54 @@ pub type Places = List<Place> where it.size == cell_count
 // though the weather still reaches one row into it unless it's a deep crack.
 const open_gap = 5
 
+// Air is only where the ground is open, and a cell is outdoors only if all of those above it are.
+spec fn is_faithful(places: Places, ground: Ground) -> Bool {
+  every spot in 0..cell_count {
+    places[spot].holds_air == (ground[spot] is :air)
+      and if places[spot].is_outdoors { spot < width or places[spot - width].is_outdoors }
+  }
+}
+
+spec fn is_open_to_sky(places: Places, x: Int, y: Int) -> Bool {
+  y == 0 or places[(y - 1) * width + x].is_outdoors
+}
+
 pub fn survey(ground: Ground) -> Places {
+  claim is_faithful(result, ground)
+
   var places: Places =
     List.filled_by(cell_count, i => if ground[i] is :air { :indoors } else { :solid })
 
   // Whether the weather comes down this column as far as the row that's being surveyed.
   var is_exposed = [true; width]
   for y in 0..height {
+    invariant is_faithful(places, ground)
+    invariant every i in 0..width {
+      if is_exposed[i] { is_open_to_sky(places, i, y) }
+    }
+
     var start = 0
-    for x in 0..=width {
+    for x in 0..width + 1 {
+      invariant is_faithful(places, ground) and 0 <= start <= x
+      invariant if x > width { start == x }
+      invariant every i in start..min(x, width) { is_exposed[i] and ground[y * width + i] is :air }
+      invariant every i in 0..width {
+        if is_exposed[i] {
+          is_open_to_sky(places, i, if i < start { y + 1 } else { y })
+        }
+      }
+
       if x < width and is_exposed[x] and ground[spot_at(x, y)] is :air { continue }
       is_wide = x - start >= open_gap or start == 0 or x == width
       for inside in start..x {
+        invariant is_faithful(places, ground)
+        invariant every i in inside..x { is_exposed[i] }
+        invariant every i in 0..width {
+          if is_exposed[i] {
+            is_open_to_sky(places, i, if i < inside { y + 1 } else { y })
+          }
+        }
+
         spot = spot_at(inside, y)
         is_exposed[inside] = is_wide
         if is_wide or x - start > 1 or is_solid(ground, beside(spot, :down)) {

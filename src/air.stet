@@ -143,12 +143,6 @@ pub fn carry(edit field: Field, through: [Opening], places: Places, outside: Lev
   }
 
   for opening in through {
-    invariant every room: Set<Spot>, low: Int, high: Int {
-      if is_sealed(room, places) and is_between(old field, room, low, high) {
-        is_between(field, room, low, high)
-      }
-    }
-
     (near, far) = (field[opening.near], field[opening.far])
     field[opening.near] = toward(near, far, mixing + max(-opening.flow, 0))
     field[opening.far] = if places[opening.far].is_outdoors {

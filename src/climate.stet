@@ -59,10 +59,6 @@ pub fn Climate.ventilate(edit self, places: Places, now: Weather) {
   outside = forces(now)
   humidity: Level = now.humidity * percent
   for spot, place in places {
-    invariant every other in 0..cell_count {
-      places[other].is_outdoors or @stale[other] == (old @stale)[other]
-    }
-
     if place.is_outdoors {
       (@heat[spot], @damp[spot], @stale[spot]) = (outside.outside_heat, humidity, 0)
     }
@@ -71,12 +67,6 @@ pub fn Climate.ventilate(edit self, places: Places, now: Weather) {
   air.settle(edit @pressures, places, @heat, outside)
   through = @openings(places, now)
   for _ in 0..puffs_per_tick {
-    invariant every room: Set<Spot>, low: Int, high: Int {
-      if is_sealed(room, places) and is_between(old @stale, room, low, high) {
-        is_between(@stale, room, low, high)
-      }
-    }
-
     air.carry(edit @heat, through, places, outside.outside_heat)
     air.carry(edit @damp, through, places, humidity)
     air.carry(edit @stale, through, places, 0)

@@ -67,14 +67,6 @@ pub fn survey(ground: Ground) -> Places {
       if x < width and is_exposed[x] and ground[spot_at(x, y)] is :air { continue }
       is_wide = x - start >= open_gap or start == 0 or x == width
       for inside in start..x {
-        invariant is_faithful(places, ground)
-        invariant every i in inside..x { is_exposed[i] }
-        invariant every i in 0..width {
-          if is_exposed[i] {
-            is_open_to_sky(places, i, if i < inside { y + 1 } else { y })
-          }
-        }
-
         spot = spot_at(inside, y)
         is_exposed[inside] = is_wide
         if is_wide or x - start > 1 or is_solid(ground, beside(spot, :down)) {

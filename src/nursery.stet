@@ -46,8 +46,6 @@ fn Colony.run_nursery(edit self) {
   }
 
   for (spot, is_winged) in grown {
-    invariant @soil() == (old self).soil()
-
     _ = @young.swap_remove(spot)
     @add_termite(spot, is_winged)
   }

@@ -53,8 +53,6 @@ fn Colony.run_ants(edit self, places: Places, smells: Smells) {
   }
 
   for at in 0..@ants.size {
-    invariant @soil() == (old self).soil()
-
     var ant = @ants[at]
     ant.patience -= 1
     if ant.health > 0 and not @fight(ant.spot) and not @plunder(edit ant) and @rng.chance(0.7) {

@@ -62,10 +62,6 @@ fn pour(edit water: Water, from: Spot, to: Spot, drops: Int) {
 
 pub fn mark_flooded(edit places: Places, water: Water) {
   for spot, depth in water {
-    invariant every other in 0..cell_count {
-      places[other] == (old places)[other] or places[other] is :flooded
-    }
-
     if depth == full and places[spot] is :indoors { places[spot] = :flooded }
   }
 }

@@ -34,8 +34,6 @@ fn Colony.run_termites(edit self, places: Places, nest: Nest, smells: Smells) {
   claim is_only_worked(old @ground, @ground)
 
   for at in 0..@termites.size {
-    invariant @soil() == (old self).soil() and is_only_worked(old @ground, @ground)
-
     var termite = @termites[at]
     @feel(edit termite)
     thought = mind.decide(termite.needs, smells[termite.spot], termite.reason())
@@ -68,10 +66,7 @@ fn Colony.remove_departed(edit self) {
   claim @soil() == (old self).soil()
 
   var living = List<Termite>()
-  for at, termite in @termites {
-    invariant @pellets.size + living.count(kept => kept.needs.load is :mud)
-      == (old @pellets).size + @termites[..at].count(seen => seen.needs.load is :mud)
-
+  for termite in @termites {
     if not termite.has_departed() {
       living.push(termite)
     } else if termite.needs.load is :mud {

@@ -223,3 +223,22 @@ test "a large heap has no slits in it, and its shaft stays one cell wide" {
     expect places[y * grid.width..(y + 1) * grid.width].count(place => place is :indoors) <= 3
   }
 }
+
+test "builders leave mud that's marked for digging to the diggers, so its scent is used up" {
+  var colony = Colony.new(:savanna, 1)
+  places = colony.places()
+  expect colony.is_spare_mud(cell(-4, -3), places)
+  colony.lay(:dig, cell(-4, -3))
+  expect not colony.is_spare_mud(cell(-4, -3), places)
+}
+
+test "a termite that's following a scent steps toward its source" (seed: u8) {
+  var colony = Colony.new(:savanna, seed), spot = cell(-9, 3)
+  places = colony.places()
+  smells = scent.spread([source(:dig, cell(11, 7))], places)
+  while smells[spot].of(:dig) < 149 {
+    next = colony.step(spot, :dig, places, smells)
+    expect next == spot or smells[next].of(:dig) == smells[spot].of(:dig) + 1
+    spot = next
+  }
+}

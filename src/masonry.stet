@@ -53,13 +53,14 @@ fn Colony.dig(edit self, edit termite: Termite) -> Bool {
   true
 }
 
-// Mud is taken from the outside of a heap, but not from the lining of a shaft or from under a site.
+// Mud is taken from the outside of a heap, but not from the lining of a shaft, from under a site,
+// or from a cell that's waiting to be dug.
 fn Colony.is_spare_mud(self, spot: Spot, places: Places) -> Bool {
   above = beside(spot, :up) else return false
   @ground[spot] is :heap
     and places[above].is_outdoors
     and @ground[above] is :air
-    and not marks.is_marked(@marks, above, :build)
+    and not (marks.is_marked(@marks, above, :build) or @marks.has(spot))
     and not any_beside(spot, next => places[next] is :indoors | :flooded)
     and not land.is_throne(above)
 }

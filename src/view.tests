@@ -206,3 +206,24 @@ test "the scent view shows how far a scent has spread" {
   expect not player.press("5").contains("·")
   expect player.press("a").count("·") > 40
 }
+
+const every_key = "hjklHJKLdbfaxDBFAXi12345 +-.?s\r\x1b"
+
+type Keys = List<u8> where it.size <= 25
+
+test "keys never change anything but scent while time stands still, on any screen" (
+  keys: Keys,
+  size: u8,
+) {
+  set_time_limit(120s)
+  var player = Player.new([(0, 0), (1, 1), (9, 7), (40, 12), (80, 24)][size % 5])
+  player.app.lesson = :build
+  for key in keys {
+    typed = Char(every_key[key % every_key.size])
+    if typed != '.' { _ = player.press("{typed}") }
+  }
+
+  (played, untouched) = (player.app.colony, Colony.new(:savanna, 1))
+  expect played.ground == untouched.ground and played.termites == untouched.termites
+  expect played.gardens == untouched.gardens and played.calendar == untouched.calendar
+}

@@ -13,7 +13,7 @@ const help_lines = """
   i                follow the nearest termite; again for the next
   1 2 3 4 5        plain, heat, moisture, stale air, scents
   Space + - .      pause, faster, slower, one moment
-  s                skip the first season's lessons
+  S                skip the first season's lessons
   q                save, and go to the title screen
 
   ж worker   Q queen   o egg    c larva   Y winged   X ant

@@ -56,7 +56,7 @@ fn handle_keys(edit app: App) {
   handle_cursor_keys(edit app)
   handle_time(edit app)
   if ui.is_pressed(:char('?')) { app.card = :help }
-  if ui.is_pressed(:char('s')) { app.lesson = none }
+  if ui.is_pressed(:char('S')) { app.lesson = none }
   if ui.is_pressed(:char('q')) { ui.quit() }
   if app.lesson is not none and ui.every("lesson", beat) { app.check_lesson() }
 }

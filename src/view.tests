@@ -191,7 +191,7 @@ test "the first season waits for the lessons, unless they're skipped" {
   player.app.colony.lay(:forage, colony.cell(27, -1))
   while player.app.colony.calendar.day < 6 { player.app.advance(16) }
   expect player.app.colony.calendar.seasons_past == 0
-  _ = player.press("s")
+  _ = player.press("S")
   expect player.next_card().contains("Drought")
 }
 
@@ -207,7 +207,7 @@ test "the scent view shows how far a scent has spread" {
   expect player.press("a").count("·") > 40
 }
 
-const every_key = "hjklHJKLdbfaxDBFAXi12345 +-.?s\r\x1b"
+const every_key = "hjklHJKLdbfaxDBFAXi12345 +-.?S\r\x1b"
 
 type Keys = List<u8> where it.size <= 25
 

@@ -1,5 +1,7 @@
 // Points out the colony's most pressing problem, and what might help.
-import ./colony { Colony, Floor, nursery_reach, strong_colony, suffocating, swarm_size }
+import ./colony {
+  Colony, Floor, choking_mold, nursery_reach, strong_colony, suffocating, swarm_size,
+}
 import ./comfort { Comfort }
 import ./grid { column }
 import ./ground { Places }
@@ -113,6 +115,10 @@ fn shared_trouble(states: [Comfort]) -> comfort.Trouble? {
 fn about_food(colony: Colony) -> Text? {
   if not has_mark(colony, :forage) and colony.gardens.any((_, garden) => garden.mulch == 0) {
     return "The gardens need leaves. Lay forage scent (f) on grass or dead wood."
+  }
+
+  if colony.gardens.count((_, garden) => garden.mold == choking_mold) * 3 > colony.gardens.size {
+    return "Mold is choking the gardens, and nobody is weeding them. Wipe some scent (x) to free the workers."
   }
 
   trouble = try shared_trouble(

@@ -1,4 +1,4 @@
-import ./colony { before_raid, cell, cover, run }
+import ./colony { before_raid, cell, cover, gone_to_mold, run }
 
 test "it says why a scent is being ignored" {
   (mark, y, expected) =
@@ -29,3 +29,5 @@ test "a raid is an emergency" {
   run(edit colony, 1)
   expect emergency(colony) is some(text) and text.starts_with("Ants")
 }
+
+expect advise(gone_to_mold()).starts_with("Mold is choking")

@@ -242,3 +242,9 @@ test "a termite that's following a scent steps toward its source" (seed: u8) {
     spot = next
   }
 }
+
+pub fn gone_to_mold() -> Colony {
+  var colony = Colony.new(:savanna, 1)
+  for _, edit garden in colony.gardens { garden.mold = choking_mold }
+  colony
+}

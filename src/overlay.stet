@@ -61,7 +61,7 @@ pub fn Overlay.tint(self, base: Tile, place: Place, reading: Reading, draught: S
   }
 
   if place is :solid {
-    paper = if self is :stale { darker(base.paper, 0.6) } else { darker(color, 0.55) }
+    paper = if self is :stale { darker(base.paper, 0.6) } else { darker(color, 0.4) }
     return Tile { ..base, ink: darker(paper, 0.25), paper }
   }
 

@@ -1,7 +1,7 @@
 // How a colony's story ends: with a winged swarm, or with the death of its queen.
 part of colony
 
-// With this many workers, half of the eggs are raised to have wings.
+// With this many workers, two eggs in three are raised to have wings.
 pub const strong_colony = 55
 
 // This many winged termites make a swarm. A colony raises a few spares, and then stops.
@@ -16,7 +16,7 @@ pub fn Colony.has_fallen(self) -> Bool { @queen.health == 0 or @workers() == 0 }
 
 fn Colony.raises_wings(edit self) -> Bool {
   coming = @young.count((_, young) => young.is_winged)
-  @workers() >= strong_colony and @winged() + coming < most_winged and @rng.chance(0.5)
+  @workers() >= strong_colony and @winged() + coming < most_winged and @rng.below(3) < 2
 }
 
 // A swarm leaves at dusk after rain, and never before the colony has seen a drought.

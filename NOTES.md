@@ -18,3 +18,28 @@
 6. A saved colony carries on exactly where I left it, and a save that can't be read is left alone.
 7. A colony that's well looked after can release a swarm in every landscape, and one that's ignored
    can't.
+
+## Other rules
+
+- A season has five days. They go soft rains, drought, cold nights, downpour, and round again.
+- The first season runs on until its lessons are done or skipped, and no swarm flies in it.
+- Dig and build scent last four days, forage two, and alarm six hours. A harvest renews forage scent,
+  and a fight renews alarm. A cell holds one scent.
+- Forage scent settles on the ground in its column, and covers the plants within five columns.
+- Spoil goes to build scent if there's any, and otherwise onto the mound. Builders also take loose
+  mud from the mound, but never dig earth that isn't marked.
+- A wall has to touch something solid. Nothing needs support once it's built.
+- The queen's cells, her floor and the top two rows of sky can't be dug or built on.
+- Builders don't look out for anyone who's left on the wrong side of a wall.
+- A garden is lost if it floods or its floor is dug away. A cell that's full of water blocks air,
+  but termites and ants wade through it.
+- Grass doesn't grow in a drought. Each tree drops dead wood at the start of a season.
+- A worker lives for 20 days, or about four without food. A larva dies after a day of not growing.
+- The queen sickens after two days unfed, or in air that's 85% stale. Ants bite her only when there
+  are no young to steal.
+- Ants raid at dusk on a season's second and fourth days, unless the nest is sealed then. There are
+  more each year. The first season has only a lone scout, each dusk from its third day.
+- Without an alarm, only nurses fight, and only an ant that touches them.
+- Time drops to its slowest speed when a raid or a swarm begins, and stops for a card.
+- A colony can carry on after it has swarmed.
+- The game won't start if a save can't be read, or while another game is using the same saves.

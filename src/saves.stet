@@ -14,7 +14,7 @@ pub fn Game.new(place: Land, seed: Int) -> Game {
   Game { colony: Colony.new(place, seed), lesson: if place is :savanna { :forage } else { none } }
 }
 
-pub data Unreadable { land: Land }
+pub data Unreadable {}
 
 pub fn default_folder() -> Path {
   settings.path("XDG_STATE_HOME/termite-mound")
@@ -28,8 +28,8 @@ pub fn load(folder: Path, place: Land) -> Game? {
     return none
   }
 
-  game = bytes.try_decode<Game>(saved) else fail Unreadable { land: place }
-  if game.colony.land != place { fail Unreadable { land: place } }
+  game = bytes.try_decode<Game>(saved) else fail Unreadable {}
+  if game.colony.land != place { fail Unreadable {} }
   game
 }
 

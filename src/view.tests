@@ -2,9 +2,9 @@
 import ./colony { before_raid, with_wings }
 import ./saves
 
-type Player { app: App, session: ui.Session }
+pub data Player { app: App, session: ui.Session }
 
-fn Player.new(size: (Int, Int) = (80, 24)) -> Player {
+pub fn Player.new(size: (Int, Int) = (80, 24)) -> Player {
   Player { app: App { colony: Colony.new(:savanna, 1) }, session: ui.Session.new(size) }
 }
 
@@ -14,7 +14,7 @@ fn Player.frame_after(edit self, keys: Str) -> tui.Frame {
   @session.render((edit provider) => with ui.View = edit provider { show(edit @app) })
 }
 
-fn Player.press(edit self, keys: Str) -> Text { @frame_after(keys).text() }
+pub fn Player.press(edit self, keys: Str) -> Text { @frame_after(keys).text() }
 
 test "the cursor moves by arrows or letters, and the screen says what's under it" {
   var player = Player.new()

@@ -139,6 +139,9 @@ pub fn decide(needs: Needs, whiff: Whiff, before: Reason) -> Thought {
     result.reason is :eating | :snacking
   }
 
+  // Mud never leaves a termite idle, wherever it is. With its jaws full, it couldn't dig a way out.
+  claim if needs.load is :mud { result.reason is not :stuck | :wandering | :going_home | :waiting }
+
   reason =
     Reason.all.max_by(option => pull(option, needs, whiff, before)) else panic("there are reasons")
   Thought { needs, whiff, reason }

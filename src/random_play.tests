@@ -1,10 +1,11 @@
 // Lays scents at random, and checks each tick against the rules in NOTES.md.
-import ./colony { Colony, before_raid, cover }
-import ./grid { cell_count, distance }
+import ./colony { Colony, before_raid, cell, cover, run }
+import ./grid { Spot, cell_count, distance }
 import ./ground { Material }
 import ./land
 import ./marks { Mark }
 import ./mind
+import ./weather { day_ticks }
 
 // A rectangle of scent in or around the nest, and how many ticks pass after it's laid.
 type Stroke { mark: Mark, x: u8, y: u8, columns: u8, rows: u8, ticks: u8 }
@@ -69,4 +70,32 @@ test "no scent can make soil appear, or put anyone inside it" (seed: u8, strokes
       check_moves(before, colony)
     }
   }
+}
+
+// Runs until this cell is made of that, and returns false if it isn't within half a day.
+fn becomes(edit colony: Colony, spot: Spot, material: Material) -> Bool {
+  for _ in 0..day_ticks / 2 {
+    if colony.ground[spot] == material { return true }
+    colony.tick()
+  }
+
+  false
+}
+
+test "a plug at any depth, and at any point in a dig, can be dug out" (
+  seed: u8,
+  depth: u8,
+  columns: u8,
+  ticks: u8,
+) {
+  set_time_limit(240s)
+  var colony = Colony.new(:savanna, seed)
+  plug = cell(0, depth % 8 - 1)
+  cover(edit colony, :dig, 11, 5, 12 - columns % 12, 3)
+  run(edit colony, ticks % 30)
+  colony.lay(:build, plug)
+  expect becomes(edit colony, plug, :wall)
+  run(edit colony, 60)
+  colony.lay(:dig, plug)
+  expect becomes(edit colony, plug, :air)
 }

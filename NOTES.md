@@ -28,6 +28,11 @@
 - Forage scent settles on the ground in its column, and covers the plants within five columns.
 - Spoil goes to build scent if there's any, and otherwise onto the mound. Builders also take loose
   mud from the mound, but never dig earth that isn't marked.
+- A worker with mud that smells neither build scent nor open air lets it fall where it stands, unless
+  it's going to eat, shelter or fight. So a sealed nest can dig, and can dig itself out.
+- A fallen load, like a dead worker's, shows as a comma, blocks nothing, and lies there until a
+  builder takes it. It's hidden under anything else in its cell.
+- A termite whose foothold is carried off keeps its load, and gives falling as its reason.
 - A wall has to touch something solid. Nothing needs support once it's built.
 - The queen's cells, her floor and the top two rows of sky can't be dug or built on.
 - Builders don't look out for anyone who's left on the wrong side of a wall.

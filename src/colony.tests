@@ -130,6 +130,20 @@ test "mud that a dying worker drops can be built with" {
   expect colony.pellets.is_empty() and colony.ground[cell(10, 6)] is :wall
 }
 
+test "a worker that loses its foothold says so, and keeps its load" {
+  var colony = Colony.new(:savanna, 1)
+  load = each(mind.Load.mud, mind.Load.leaves)
+  colony.termites[0].needs.load = load
+  colony.termites[0].spot = cell(14, -4)
+  for y in -3..0 {
+    colony.tick()
+    expect colony.termites[0].reason() is :falling and colony.termites[0].spot == cell(14, y)
+  }
+
+  colony.tick()
+  expect colony.termites[0].reason() is :tipping | :mulching and colony.pellets.is_empty()
+}
+
 test "eggs are carried to the nursery, fed, and grow into workers" {
   var colony = Colony.new(:savanna, 1)
   colony.lay(:forage, cell(-23, -3))

@@ -77,6 +77,12 @@ fn Colony.fetch_mud(edit self, edit termite: Termite, places: Places) -> Bool {
   true
 }
 
+fn Colony.drop_mud(edit self, edit termite: Termite) -> Bool {
+  @pellets.push(termite.spot)
+  termite.needs.load = :nothing
+  true
+}
+
 // A new piece of wall has to join something solid.
 fn Colony.is_site(self, spot: Spot) -> Bool {
   @ground[spot] is :air

@@ -23,6 +23,8 @@ pub data Needs {
   hunger: Size = 0,
   // This rises in scorching or bitter air, and falls in mild air.
   exposure: Exposure = 0,
+  // Its foothold was carried off. No scent reaches it until it lands.
+  is_falling: Bool = false,
 }
 
 pub type Exposure = Int where 0 <= it <= unbearable
@@ -59,6 +61,8 @@ pub table Reason | follows: Scent? | suits: Bent? | text: Str {
   waiting        | none            | none         | "Waiting for the swarm: it has wings, and does no work."
   flying         | :wet_earth      | none         | "Leaving with the swarm: it has wings, and smells wet earth."
   stuck          | none            | none         | "Stuck with its load: it can't smell anywhere to put it."
+  dropping_mud   | none            | none         | "Letting its mud fall: it smells no build scent, and no open air."
+  falling        | none            | none         | "Falling: it has nothing to cling to."
 }
 
 // A choice, with everything that it was made from.
@@ -91,6 +95,7 @@ pub spec fn is_true(reason: Reason, needs: Needs, whiff: Whiff) -> Bool {
     :fetching_mud => can_work and whiff.has(:build) and whiff.has(:loose_mud)
     :building => load is :mud and whiff.has(:build)
     :tipping => load is :mud and whiff.has(:open_air) and not whiff.has(:build)
+    :dropping_mud => load is :mud and not whiff.has(:build) and not whiff.has(:open_air)
     :foraging => can_work and whiff.has(:forage) and whiff.has(:garden)
     :mulching => load is :leaves and whiff.has(:garden)
     :discarding => load is :leaves and not whiff.has(:garden)
@@ -106,10 +111,12 @@ pub spec fn is_true(reason: Reason, needs: Needs, whiff: Whiff) -> Bool {
     :returning_egg => load is :egg and whiff.has(:queen) and not whiff.has(:nursery)
     :rallying => whiff.has(:alarm)
     :biting => whiff.has(:ant) and (whiff.has(:alarm) or needs.bent is :nurse)
+    :falling => needs.is_falling
     :waiting => needs.is_winged
     :flying => needs.is_winged and whiff.has(:wet_earth)
     :stuck => match load {
       :nothing | :leaves => false
+      // Nobody chooses this now, but an older save can hold it, and saves are tested against this.
       :mud => not whiff.has(:build) and not whiff.has(:open_air)
       :fungus => not smells_mouth and not whiff.has(:fungus)
       :egg => not whiff.has(:nursery) and not whiff.has(:queen)
@@ -140,7 +147,9 @@ pub fn decide(needs: Needs, whiff: Whiff, before: Reason) -> Thought {
   }
 
   // Mud never leaves a termite idle, wherever it is. With its jaws full, it couldn't dig a way out.
-  claim if needs.load is :mud { result.reason is not :stuck | :wandering | :going_home | :waiting }
+  claim if needs.load is :mud {
+    result.reason is not :stuck | :wandering | :going_home | :waiting
+  }
 
   reason =
     Reason.all.max_by(option => pull(option, needs, whiff, before)) else panic("there are reasons")
@@ -170,6 +179,7 @@ fn urge(reason: Reason, needs: Needs, whiff: Whiff, before: Reason) -> Int? {
     :stuck => given(needs.load is not :nothing, 3)
     :digging => given(is_free, job(whiff, :dig))
     :fetching_mud => given(is_free and whiff.has(:build), job(whiff, :build))
+    :dropping_mud => given(needs.load is :mud, 400)
     :tipping => given(needs.load is :mud, 500)
     :building => given(needs.load is :mud, 600)
     :foraging => given(is_free and whiff.has(:garden), job(whiff, :forage))
@@ -198,6 +208,7 @@ fn urge(reason: Reason, needs: Needs, whiff: Whiff, before: Reason) -> Int? {
     }
     :eating => given(needs.hunger >= hungry, 1100)
     :snacking => given(needs.hunger >= hungry and needs.load is :fungus, 1200)
+    :falling => given(needs.is_falling, 1050)
     :sheltering => given(needs.exposure >= if before is :sheltering { 1 } else { unbearable }, 1000)
   }
 }

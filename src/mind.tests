@@ -23,11 +23,20 @@ test "the stronger scent wins, unless it has begun the other job" {
 
 test "build scent does nothing without mud" { expect choice(mason, [(:build, 150)]) == :wandering }
 
-test "mud goes to build scent if there's any, and otherwise outside" {
+test "mud goes to build scent if there's any, or else outside, or else on the floor" {
   hauler = Needs { ..mason, load: :mud }
   expect choice(hauler, [(:open_air, 250), (:build, 1), (:dig, 150)]) == :building
   expect choice(hauler, [(:open_air, 250), (:dig, 150)]) == :tipping
-  expect choice(hauler, [(:dig, 150)]) == :stuck
+  expect choice(hauler, [(:dig, 150)]) == :dropping_mud
+  expect choice(hauler, [(:open_air, 1), (:queen, 1)], before: :dropping_mud) == :tipping
+}
+
+test "a worker keeps hold of its mud while it has something more urgent to do" {
+  hauler = Needs { ..mason, load: :mud }
+  expect choice(Needs { ..hauler, hunger: hungry }, [(:fungus, 1)]) == :eating
+  expect choice(Needs { ..hauler, exposure: unbearable }, [(:queen, 1)]) == :sheltering
+  expect choice(hauler, [(:alarm, 1)]) == :rallying
+  expect choice(Needs { ..hauler, is_falling: true }, []) == :falling
 }
 
 test "a scorched termite shelters until it has fully recovered" {

@@ -11,7 +11,7 @@ import ./weather { day_ticks }
 type Stroke { mark: Mark, x: u8, y: u8, columns: u8, rows: u8, ticks: u8 }
 type Strokes = List<Stroke> where it.size <= 6
 
-fn soil(colony: Colony) -> Int {
+pub fn soil(colony: Colony) -> Int {
   colony.ground.count(material => material is :earth | :heap | :wall)
     + colony.termites.count(termite => termite.needs.load is :mud)
     + colony.pellets.size

@@ -33,12 +33,18 @@ fn Colony.run_termites(edit self, places: Places, nest: Nest, smells: Smells) {
   claim @soil() == (old self).soil()
   claim is_only_worked(old @ground, @ground)
 
+  // A termite that says it's letting its mud fall has done so.
+  claim every termite in @termites {
+    if termite.reason() is :dropping_mud { termite.needs.load is :nothing }
+  }
+
   for at in 0..@termites.size {
     var termite = @termites[at]
     @feel(edit termite)
+    termite.needs.is_falling = places[termite.spot] is :sky
     thought = mind.decide(termite.needs, smells[termite.spot], termite.reason())
     termite.thought = thought
-    if places[termite.spot] is :sky {
+    if termite.needs.is_falling {
       termite.spot = @fallen(termite.spot)
     } else if not @work(edit termite, thought, places, nest) {
       termite.spot = @step(termite.spot, thought.reason.follows, places, smells)
@@ -108,6 +114,7 @@ fn Colony.work(
     :fetching_mud => @fetch_mud(edit termite, places)
     :building => @build(edit termite)
     :tipping => @tip(edit termite, nest)
+    :dropping_mud => @drop_mud(edit termite)
     :foraging => @harvest(edit termite)
     :mulching => @mulch(edit termite, places)
     :weeding => @weed(termite.spot)
@@ -130,7 +137,7 @@ fn Colony.work(
     :biting => @bite(termite.spot)
     :flying => @take_off(edit termite, places)
     :wandering | :waiting | :stuck => @rng.chance(0.7)
-    :going_home | :sheltering | :rallying => false
+    :going_home | :sheltering | :rallying | :falling => false
   }
 }
 

@@ -2,12 +2,14 @@
 import bytes
 import gzip
 import ./app { App }
-import ./colony { Colony, cell, run }
+import ./colony { Colony, cell, cover, run }
+import ./grid { Side, Spot, beside, cell_count }
 import ./ground
 import ./land
 import ./random_play { soil }
 import ./saves { Game }
 import ./view { Player }
+import ./weather { day_ticks }
 
 const plug = cell(0, 2)
 
@@ -114,4 +116,62 @@ test "a colony that was saved with every worker stuck digs itself out" {
   colony.lay(:dig, plug)
   run(edit colony, 240)
   expect is_open(colony)
+}
+
+// Checks that this cell's air is within the range of the open cells beside it, give or take 1%.
+fn check_air_is_like_its_neighbors(colony: Colony, spot: Spot) {
+  around = Side.all
+    .filter_map(side => beside(spot, side))
+    .filter(next => colony.ground[next] is :air)
+    .map(next => colony.climate.at(next).stale)
+  stale = colony.climate.at(spot).stale
+  expect around.any(other => other - 1 <= stale) and around.any(other => stale <= other + 1)
+}
+
+fn freshest(colony: Colony) -> Int {
+  nest = ground.nest_around(land.queen_spot, colony.places())
+  cells = List.filled_by(cell_count, spot => spot).filter(spot => nest[spot])
+  cells.map(spot => colony.climate.stale[spot]).min() else panic("the queen has a cell")
+}
+
+test "digging in a sealed nest doesn't freshen its air" {
+  var player = new_player(7)
+  _ = player.press("bjjjjLllllld")
+  player.app.advance(480)
+  _ = player.press("ld")
+  var colony = player.app.colony
+  face = player.app.cursor
+  expect not is_open(colony) and colony.climate.at(land.queen_spot).stale > 40
+  expect colony.ground[face] is :earth
+  for _ in 0..60 {
+    before = copy colony
+    colony.tick()
+    expect freshest(colony) >= freshest(before)
+    if colony.ground[face] != before.ground[face] { check_air_is_like_its_neighbors(colony, face) }
+  }
+
+  expect colony.ground[face] is :air
+}
+
+test "a wall doesn't keep the air that it was built in" {
+  var colony = Colony.new(:savanna, 7)
+  wall = cell(5, 6)
+  colony.lay(:forage, cell(-23, -3))
+  run_until(edit colony, now => now.climate.at(wall).stale >= 50)
+  colony.lay(:build, wall)
+  run_until(edit colony, now => now.ground[wall] is :wall)
+  cover(edit colony, :dig, 11, -2, 1, 9)
+  run_until(edit colony, now => now.climate.at(wall + 1).stale <= 10)
+  colony.lay(:dig, wall)
+  run_until(edit colony, now => now.ground[wall] is :air)
+  check_air_is_like_its_neighbors(colony, wall)
+}
+
+fn run_until(edit colony: Colony, is_done: fn(Colony) -> Bool) {
+  for _ in 0..3 * day_ticks {
+    if is_done(colony) { return }
+    colony.tick()
+  }
+
+  panic("it didn't happen in three days")
 }

@@ -4,7 +4,7 @@
 // rises. Those two forces set a pressure in each cell, and air flows from high pressure to low. So
 // there's a draught only where air has both a way in and a way out. Elsewhere it just mixes.
 import ./grid { Side, Spot, beside, cell_count, distance, row }
-import ./ground { Places }
+import ./ground { Ground, Places }
 import ./land { ground_y }
 
 // An amount of something that air carries. For heat, each percent is a degree Celsius.
@@ -46,6 +46,33 @@ pub spec fn is_sealed(room: Set<Spot>, places: Places) -> Bool {
 
 pub spec fn is_between(field: Field, room: Set<Spot>, low: Int, high: Int) -> Bool {
   every spot in room { low <= field[spot] <= high }
+}
+
+// A cell is part of a room, or soil that would become part of it if it were dug, if it's beside
+// nothing but the room and more soil. So a cell that's beside water isn't.
+pub spec fn is_enclosed(spot: Spot, room: Set<Spot>, places: Places) -> Bool {
+  (room.has(spot) or places[spot] is :solid) and every next in 0..cell_count {
+    if distance(spot, next) == 1 and places[next] is not :solid { room.has(next) }
+  }
+}
+
+// A cell's air is no fresher than the freshest open cell beside it, and no staler than the stalest.
+// Only those count that were open in `places` and are still open in `soil`.
+pub spec fn is_like_its_neighbors(spot: Spot, stale: Field, places: Places, soil: Ground) -> Bool {
+  (any next in 0..cell_count {
+    is_open_beside(spot, next, places, soil) and staleness(next, stale, places) <= stale[spot]
+  })
+    and (any next in 0..cell_count {
+      is_open_beside(spot, next, places, soil) and staleness(next, stale, places) >= stale[spot]
+    })
+}
+
+spec fn is_open_beside(spot: Spot, next: Spot, places: Places, soil: Ground) -> Bool {
+  distance(spot, next) == 1 and places[next] is not :solid and soil[next] is :air
+}
+
+spec fn staleness(spot: Spot, stale: Field, places: Places) -> Int {
+  if places[spot].is_outdoors { 0 } else { stale[spot] }
 }
 
 spec fn is_real(opening: Opening, places: Places) -> Bool {

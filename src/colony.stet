@@ -102,6 +102,23 @@ pub fn Colony.tick(edit self, holds_season: Bool = false) {
   claim @soil() == (old self).soil()
   claim is_only_worked(old @ground, @ground)
 
+  // A cell that's dug out has air like that of the cells beside it.
+  claim every spot in 0..grid.cell_count {
+    if (old @ground)[spot] is not :air and @ground[spot] is :air {
+      air.is_like_its_neighbors(spot, @climate.stale, (old self).places(), @ground)
+    }
+  }
+
+  // No air in a sealed room gets fresher than its freshest was, whatever is dug or built in it.
+  claim every room: Set<Spot>, low: Int, spot: Spot {
+    if air.is_sealed(room, (old self).places())
+        and air.is_between(old @climate.stale, room, low, 100 * air.percent)
+        and air.is_enclosed(spot, room, (old self).places())
+        and @ground[spot] is :air {
+      @climate.stale[spot] >= low
+    }
+  }
+
   if @has_fallen() { return }
   @calendar.advance(holds_season)
   marks.fade(edit @marks)

@@ -1,6 +1,6 @@
 // Lays scents at random, and checks each tick against the rules in NOTES.md.
 import ./colony { Colony, before_raid, cell, cover, run }
-import ./grid { Spot, cell_count, distance }
+import ./grid { Side, Spot, beside, cell_count, distance }
 import ./ground { Material }
 import ./land
 import ./marks { Mark }
@@ -36,6 +36,43 @@ table explains(reason: mind.Reason, now: Material) -> Bool {
   _                         | _     => false
 }
 
+// Each cell that was dug has air within the range of the open cells beside it.
+fn check_dug_air(before: Colony, after: Colony) {
+  for spot in 0..cell_count {
+    if before.ground[spot] is :air or after.ground[spot] is not :air { continue }
+    places = before.places()
+    around = Side.all
+      .filter_map(side => beside(spot, side))
+      .filter(next => before.ground[next] is :air and after.ground[next] is :air)
+      .map(next => if places[next].is_outdoors { 0 } else { after.climate.stale[next] })
+    stale = after.climate.stale[spot]
+    expect around.any(other => other <= stale) and around.any(other => other >= stale)
+  }
+}
+
+// A sealed nest gets no fresher, unless it's flooded or is dug through to another room.
+fn check_sealed_air(before: Colony, after: Colony) {
+  places = before.places()
+  if before.openings(places) > 0 or places.has(:flooded) { return }
+  (was, now) = (nest_cells(before), nest_cells(after))
+  if now.any(spot => before.ground[spot] is :air and not was.has(spot)) { return }
+  if after.openings(after.places()) == 0 { expect freshest(after) >= freshest(before) }
+}
+
+fn nest_cells(colony: Colony) -> List<Spot> {
+  var cells = List<Spot>()
+  for spot, is_inside in ground.nest_around(land.queen_spot, colony.places()) {
+    if is_inside { cells.push(spot) }
+  }
+
+  cells
+}
+
+pub fn freshest(colony: Colony) -> Int {
+  nest_cells(colony).map(spot => colony.climate.stale[spot]).min()
+    else panic("the queen has a cell")
+}
+
 fn check_moves(before: Colony, after: Colony) {
   for termite in after.termites {
     expect after.ground[termite.spot] is :air
@@ -50,9 +87,7 @@ fn check_moves(before: Colony, after: Colony) {
   expect after.ground[land.queen_spot] is :air
 }
 
-test "no scent can make soil appear, or put anyone inside it" (seed: u8, strokes: Strokes) {
-  set_time_limit(240s)
-  var colony = before_raid(seed)
+fn play(edit colony: Colony, strokes: [Stroke]) {
   for stroke in strokes {
     cover(
       edit colony,
@@ -68,8 +103,30 @@ test "no scent can make soil appear, or put anyone inside it" (seed: u8, strokes
       expect soil(colony) == soil(before)
       check_ground(before, colony)
       check_moves(before, colony)
+      check_dug_air(before, colony)
+      check_sealed_air(before, colony)
     }
   }
+}
+
+test "no scent can make soil or air appear, or put anyone inside soil" (
+  seed: u8,
+  strokes: Strokes,
+) {
+  set_time_limit(240s)
+  var colony = before_raid(seed)
+  play(edit colony, strokes)
+}
+
+test "no digging or building freshens a sealed nest" (seed: u8, strokes: Strokes) {
+  set_time_limit(240s)
+  var colony = Colony.new(:savanna, seed)
+  colony.lay(:build, cell(0, 0))
+  expect becomes(edit colony, cell(0, 0), :wall)
+  play(edit colony, strokes)
+
+  // Those strokes may not have dug anything, so this one digs around the foot of the shaft.
+  play(edit colony, [Stroke { mark: :dig, x: 11, y: 11, columns: 8, rows: 3, ticks: 39 }])
 }
 
 // Runs until this cell is made of that, and returns false if it isn't within half a day.

@@ -3,10 +3,10 @@ import bytes
 import gzip
 import ./app { App }
 import ./colony { Colony, cell, cover, run }
-import ./grid { Side, Spot, beside, cell_count }
+import ./grid { Side, Spot, beside }
 import ./ground
 import ./land
-import ./random_play { soil }
+import ./random_play { freshest, soil }
 import ./saves { Game }
 import ./view { Player }
 import ./weather { day_ticks }
@@ -126,12 +126,6 @@ fn check_air_is_like_its_neighbors(colony: Colony, spot: Spot) {
     .map(next => colony.climate.at(next).stale)
   stale = colony.climate.at(spot).stale
   expect around.any(other => other - 1 <= stale) and around.any(other => stale <= other + 1)
-}
-
-fn freshest(colony: Colony) -> Int {
-  nest = ground.nest_around(land.queen_spot, colony.places())
-  cells = List.filled_by(cell_count, spot => spot).filter(spot => nest[spot])
-  cells.map(spot => colony.climate.stale[spot]).min() else panic("the queen has a cell")
 }
 
 test "digging in a sealed nest doesn't freshen its air" {

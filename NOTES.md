@@ -11,6 +11,8 @@
 
 1. Every bit of wall is soil that a worker dug and carried. Soil never appears or vanishes.
 2. Air moves only through real openings. If I seal a room, nothing outside freshens or fouls it.
+   While it stays sealed and no water floods it, its air never gets fresher than its freshest cell
+   was, whatever is dug or built in it.
 3. A worker chooses from its own needs and what it smells where it stands, and the reason that I'm
    shown is the true one.
 4. Scent is my only tool. No key digs, builds, feeds or moves anything.
@@ -34,6 +36,9 @@
   builder takes it. It's hidden under anything else in its cell.
 - A termite whose foothold is carried off keeps its load, and gives falling as its reason.
 - A wall has to touch something solid. Nothing needs support once it's built.
+- When earth, loose mud or wall is taken out of a cell, the cell keeps its heat and moisture, and gets
+  the air of an open cell beside it. The open sky counts as 0% stale, and a flooded cell counts only
+  if there's no other.
 - The queen's cells, her floor and the top two rows of sky can't be dug or built on.
 - Builders don't look out for anyone who's left on the wrong side of a wall.
 - A garden is lost if it floods or its floor is dug away. A cell that's full of water blocks air,

@@ -48,10 +48,14 @@ pub spec fn is_between(field: Field, room: Set<Spot>, low: Int, high: Int) -> Bo
   every spot in room { low <= field[spot] <= high }
 }
 
-// A cell is part of a room, or soil that would become part of it if it were dug, if it's beside
-// nothing but the room and more soil. So a cell that's beside water isn't.
+pub spec fn is_no_fresher(before: Field, after: Field) -> Bool {
+  every spot in 0..cell_count { after[spot] >= before[spot] }
+}
+
+// This cell is soil that's beside nothing but the room and more soil, so digging it only widens the
+// room.
 pub spec fn is_enclosed(spot: Spot, room: Set<Spot>, places: Places) -> Bool {
-  (room.has(spot) or places[spot] is :solid) and every next in 0..cell_count {
+  places[spot] is :solid and every next in 0..cell_count {
     if distance(spot, next) == 1 and places[next] is not :solid { room.has(next) }
   }
 }

@@ -3,7 +3,7 @@ import ./air {
   Field, Forces, Level, Opening, Pressures, Share, is_between, is_sealed, percent, toward,
 }
 import ./grid { Spot, cell_count, column, width }
-import ./ground { Place, Places }
+import ./ground { Ground, Place, Places }
 import ./land { Land }
 import ./water { Water }
 import ./weather { Weather }
@@ -70,6 +70,30 @@ pub fn Climate.ventilate(edit self, places: Places, now: Weather) {
     air.carry(edit @heat, through, places, outside.outside_heat)
     air.carry(edit @damp, through, places, humidity)
     air.carry(edit @stale, through, places, 0)
+  }
+}
+
+// Fills each cell that has been dug out since `places` was surveyed with air from beside it. It
+// keeps its own heat and moisture. This comes after a tick's breathing, since a crowd at the face
+// would otherwise leave the new cell fresher than the one that they're in.
+pub fn Climate.fill_dug(edit self, places: Places, soil: Ground) {
+  claim @heat == old @heat and @damp == old @damp
+  claim every spot in 0..cell_count {
+    if places[spot] is :solid and soil[spot] is :air {
+      air.is_like_its_neighbors(spot, @stale, places, soil)
+    } else {
+      @stale[spot] == (old @stale)[spot]
+    }
+  }
+
+  for spot, place in places {
+    if place is not :solid or soil[spot] is not :air { continue }
+
+    // The air in a flooded cell is as old as the flood, so it's used only if there's no other.
+    from = ground.find_beside(spot, next => soil[next] is :air and places[next].holds_air)
+      else ground.find_beside(spot, next => soil[next] is :air and places[next] is :flooded)
+      else panic("its digger is beside it")
+    @stale[spot] = if places[from].is_outdoors { 0 } else { @stale[from] }
   }
 }
 

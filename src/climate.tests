@@ -1,5 +1,5 @@
 import ./grid { spot_at }
-import ./ground { Ground, flat_with }
+import ./ground { flat_with }
 import ./weather
 
 const parched = Weather { celsius: 45.0, humidity: 5, wind: 100, is_raining: false }
@@ -27,4 +27,33 @@ test "stale air doesn't seep through one cell of soil, though heat does" {
   climate = after_a_day(before, flat_with([(20, 21, 1, 1), (22, 21, 1, 1)]), parched)
   expect climate.at(spot_at(20, 21)).stale == 45 and climate.at(spot_at(22, 21)).stale == 0
   expect climate.at(spot_at(20, 21)).celsius > 34
+}
+
+// Digs the cell between two rooms of one cell each, which are 10% and 60% stale.
+fn dug_between(flooded: [Spot]) -> Reading {
+  (left, face, right) = (spot_at(20, 25), spot_at(21, 25), spot_at(22, 25))
+  var soil = flat_with([(20, 25, 1, 1), (22, 25, 1, 1)]), climate = Climate.new()
+  var places = ground.survey(soil)
+  for spot in flooded { places[spot] = :flooded }
+  (climate.stale[left], climate.stale[right]) = (10 * percent, 60 * percent)
+  (climate.heat[face], climate.damp[face]) = (20 * percent, 92 * percent)
+  soil[face] = :air
+  climate.fill_dug(places, soil)
+  climate.at(face)
+}
+
+test "a dug cell keeps its heat and moisture, and takes air from under water only if it has to" {
+  (left, right) = (spot_at(20, 25), spot_at(22, 25))
+  expect dug_between([left]) == Reading { celsius: 20, damp: 92, stale: 60 }
+  expect dug_between([right]).stale == 10 and 10 <= dug_between([left, right]).stale <= 60
+}
+
+test "a cell that's dug from the open air is fresh, however many are breathing there" {
+  var soil = flat_with([]), climate = Climate.new()
+  places = ground.survey(soil)
+  climate.breathe(spot_at(20, 19), 100)
+  climate.stale[spot_at(20, 20)] = 50 * percent
+  soil[spot_at(20, 20)] = :air
+  climate.fill_dug(places, soil)
+  expect climate.stale[spot_at(20, 20)] == 0
 }

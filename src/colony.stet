@@ -73,9 +73,7 @@ pub fn Colony.new(place: Land, seed: Int) -> Colony {
 pub fn Colony.weather(self) -> Weather { weather.weather_at(@calendar, @land) }
 
 pub fn Colony.places(self) -> Places {
-  claim every spot in 0..grid.cell_count {
-    if result[spot].holds_air { @ground[spot] is :air }
-  }
+  claim every spot in 0..grid.cell_count { (result[spot] is :solid) == (@ground[spot] is not :air) }
 
   var places: Places = ground.survey(@ground)
   water.mark_flooded(edit places, @water)
@@ -113,7 +111,7 @@ pub fn Colony.tick(edit self, holds_season: Bool = false) {
   claim every room: Set<Spot>, low: Int, spot: Spot {
     if air.is_sealed(room, (old self).places())
         and air.is_between(old @climate.stale, room, low, 100 * air.percent)
-        and air.is_enclosed(spot, room, (old self).places())
+        and (room.has(spot) or air.is_enclosed(spot, room, (old self).places()))
         and @ground[spot] is :air {
       @climate.stale[spot] >= low
     }
@@ -133,6 +131,7 @@ pub fn Colony.tick(edit self, holds_season: Bool = false) {
   nest = ground.nest_around(land.queen_spot, places)
   smells = @smells(places, nest)
   @run_termites(places, nest, smells)
+  @climate.fill_dug(places, @ground)
   @run_ants(places, smells)
   @remove_departed()
 }
@@ -149,6 +148,12 @@ pub fn Colony.smells(self, places: Places, nest: Nest) -> Smells {
 }
 
 fn Colony.run_weather(edit self, places: Places) {
+  claim every room: Set<Spot>, low: Int, high: Int {
+    if air.is_sealed(room, places) and air.is_between(old @climate.stale, room, low, high) {
+      air.is_between(@climate.stale, room, low, high)
+    }
+  }
+
   now = @weather()
   if now.is_raining { water.rain(edit @water, @ground, places, edit @rng) }
   water.flow(edit @water, places, edit @rng)

@@ -60,6 +60,8 @@ fn Colony.is_furnished(self, spot: Spot) -> Bool { @gardens.has(spot) or @young.
 pub fn Colony.meals(self) -> Int { @gardens.values().sum(garden => garden.meals) }
 
 fn Colony.run_gardens(edit self) {
+  claim air.is_no_fresher(old @climate.stale, @climate.stale)
+
   @gardens.retain(
     (spot, _) => @water[spot] < water.harmful and ground.is_solid(@ground, beside(spot, :down))
   )

@@ -31,6 +31,7 @@ const open_gap = 5
 spec fn is_faithful(places: Places, ground: Ground) -> Bool {
   every spot in 0..cell_count {
     places[spot].holds_air == (ground[spot] is :air)
+      and places[spot] is not :flooded
       and if places[spot].is_outdoors { spot < width or places[spot - width].is_outdoors }
   }
 }
@@ -126,4 +127,12 @@ pub fn nest_around(queen: Spot, places: Places) -> Nest {
 
 pub fn any_beside(spot: Spot, test: fn(Spot) -> Bool) -> Bool {
   Side.all.any(side => beside(spot, side) is some(next) and test(next))
+}
+
+pub fn find_beside(spot: Spot, test: fn(Spot) -> Bool) -> Spot? {
+  for side in Side.all {
+    if beside(spot, side) is some(next) and test(next) { return next }
+  }
+
+  none
 }

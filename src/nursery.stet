@@ -25,6 +25,7 @@ pub fn Young.percent_grown(self) -> Int { @growth * 100 / (stages * growth_per_s
 
 fn Colony.run_nursery(edit self) {
   claim @soil() == (old self).soil()
+  claim air.is_no_fresher(old @climate.stale, @climate.stale)
 
   if @calendar.tick % laying_period == 0 and @queen.reserves > 0 and @queen.eggs < most_eggs {
     @queen.reserves -= 1

@@ -32,6 +32,7 @@ fn Colony.add_termite(edit self, spot: Spot, is_winged: Bool) {
 fn Colony.run_termites(edit self, places: Places, nest: Nest, smells: Smells) {
   claim @soil() == (old self).soil()
   claim is_only_worked(old @ground, @ground)
+  claim air.is_no_fresher(old @climate.stale, @climate.stale)
 
   // A termite that says it's letting its mud fall has done so.
   claim every termite in @termites {
@@ -143,12 +144,7 @@ fn Colony.work(
 
 // Returns the first cell that passes the test, of this one and the four beside it.
 fn within_reach(spot: Spot, test: fn(Spot) -> Bool) -> Spot? {
-  if test(spot) { return spot }
-  for side in Side.all {
-    if beside(spot, side) is some(next) and test(next) { return next }
-  }
-
-  none
+  if test(spot) { spot } else { ground.find_beside(spot, test) }
 }
 
 // Returns the next cell on the way up a scent, or any cell if none smells stronger than this one.

@@ -2,10 +2,7 @@
 
 ## Open questions about the spec
 
-- How near is "the scents nearby"? Here a scent spreads along tunnels and over the ground, and
-  weakens with each step. A worker smells only the cell that it's in and the four beside it.
-- Do heat and moisture count as air? Here they ride on the air, and also seep slowly through soil.
-  Stale air never does.
+None.
 
 ## Rules that must always hold
 
@@ -23,6 +20,9 @@
 
 ## Other rules
 
+- A scent spreads along tunnels and over the ground, and weakens with each step. A worker smells
+  only the cell that it's in and the four beside it.
+- Heat and moisture ride on the air, and also seep slowly through soil. Stale air never seeps.
 - A season has five days. They go soft rains, drought, cold nights, downpour, and round again.
 - The first season runs on until its lessons are done or skipped, and no swarm flies in it.
 - Dig and build scent last four days, forage two, and alarm six hours. A harvest renews forage scent,

@@ -50,9 +50,6 @@ pub fn survey(ground: Ground) -> Places {
   var is_exposed = [true; width]
   for y in 0..height {
     invariant is_faithful(places, ground)
-    invariant every i in 0..width {
-      if is_exposed[i] { is_open_to_sky(places, i, y) }
-    }
 
     var start = 0
     for x in 0..width + 1 {

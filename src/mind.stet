@@ -23,7 +23,7 @@ pub data Needs {
   hunger: Size = 0,
   // This rises in scorching or bitter air, and falls in mild air.
   exposure: Exposure = 0,
-  // Its foothold was carried off. No scent reaches it until it lands.
+  // Its foothold was carried off, and it can do nothing until it lands.
   is_falling: Bool = false,
 }
 
@@ -138,11 +138,14 @@ const persistence = 45
 pub fn decide(needs: Needs, whiff: Whiff, before: Reason) -> Thought {
   claim result.needs == needs and result.whiff == whiff
 
+  // A termite in mid-air can do nothing but fall, so it never gives any other reason.
+  claim (result.reason is :falling) == needs.is_falling
+
   // No scent of the player's can keep a starving termite from food that it smells.
   claim if needs.hunger >= starved / 2
       and whiff.has(:fungus)
       and not whiff.has(:ant)
-      and not needs.is_winged {
+      and not (needs.is_winged or needs.is_falling) {
     result.reason is :eating | :snacking
   }
 
@@ -166,7 +169,7 @@ fn pull(reason: Reason, needs: Needs, whiff: Whiff, before: Reason) -> Int {
 
 // Returns none if the reason doesn't apply. A job pulls as hard as its scent, which is at most 255.
 // Delivering a load comes before any job, and the termite's own body comes before that.
-// An alarm comes first of all, unless the termite is halfway to starving.
+// An alarm comes before that, unless the termite is halfway to starving. A fall comes first of all.
 fn urge(reason: Reason, needs: Needs, whiff: Whiff, before: Reason) -> Int? {
   if reason.follows is some(scent) and not whiff.has(scent) { return none }
   is_worker = not needs.is_winged
@@ -208,7 +211,7 @@ fn urge(reason: Reason, needs: Needs, whiff: Whiff, before: Reason) -> Int? {
     }
     :eating => given(needs.hunger >= hungry, 1100)
     :snacking => given(needs.hunger >= hungry and needs.load is :fungus, 1200)
-    :falling => given(needs.is_falling, 1050)
+    :falling => given(needs.is_falling, 2000)
     :sheltering => given(needs.exposure >= if before is :sheltering { 1 } else { unbearable }, 1000)
   }
 }

@@ -35,10 +35,11 @@ const resistance = 64
 // The pressures are kept from one tick to the next, so a few sweeps keep up with the weather.
 const sweeps = 12
 
-// A room is sealed if it's all indoors, and air can't get from it to any cell outside it.
+// A room is sealed if it's all indoors, flooded or not, and air can't get from it to any cell
+// outside it.
 pub spec fn is_sealed(room: Set<Spot>, places: Places) -> Bool {
   every spot in room {
-    places[spot] is :indoors and every next in 0..cell_count {
+    places[spot] is :indoors | :flooded and every next in 0..cell_count {
       if distance(spot, next) == 1 and places[next].holds_air { room.has(next) }
     }
   }

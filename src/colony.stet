@@ -75,8 +75,35 @@ pub fn Colony.weather(self) -> Weather { weather.weather_at(@calendar, @land) }
 pub fn Colony.places(self) -> Places {
   claim every spot in 0..grid.cell_count { (result[spot] is :solid) == (@ground[spot] is not :air) }
 
+  // The weather never reaches under a roof.
+  claim every spot in 0..grid.cell_count {
+    if ground.is_roofed(@ground, spot) { not result[spot].is_outdoors }
+  }
+
+  // A cell is flooded just when it's open, out of the weather and full of water.
+  claim every spot in 0..grid.cell_count {
+    (result[spot] is :flooded)
+      == (@ground[spot] is :air and not result[spot].is_outdoors and @water[spot] == water.full)
+  }
+
+  // The sky is the part of the outdoors that has nothing to cling to.
+  claim every spot in 0..grid.cell_count {
+    (result[spot] is :sky) == (result[spot].is_outdoors and not ground.can_cling(@ground, spot))
+  }
+
+  // Any room that soil, mud and rock shut off from the sky is one that the claims on air cover.
+  claim every room: Set<Spot> {
+    if ground.is_walled_in(room, @ground) { air.is_sealed(room, result) }
+  }
+
   var places: Places = ground.survey(@ground)
   water.mark_flooded(edit places, @water)
+  prove every room: Set<Spot>, spot: Spot {
+    if ground.is_walled_in(room, @ground) and room.has(spot) { ground.is_roofed(@ground, spot) }
+  } by {
+    ground.walls_make_a_roof(room, @ground, spot)
+  }
+
   places
 }
 
@@ -118,12 +145,8 @@ pub fn Colony.tick(edit self, holds_season: Bool = false) {
   }
 
   if @has_fallen() { return }
-  @calendar.advance(holds_season)
-  marks.fade(edit @marks)
   places = @places()
-  @run_weather(places)
-  if @calendar.day == 0 and @calendar.tick == 0 { plants.renew(edit @plants, @ground, 0) }
-  plants.grow(edit @plants, @ground, @calendar.season(), @land, edit @rng)
+  @run_surroundings(places, holds_season)
   @run_gardens()
   @run_queen()
   @run_nursery()
@@ -131,6 +154,13 @@ pub fn Colony.tick(edit self, holds_season: Bool = false) {
   nest = ground.nest_around(land.queen_spot, places)
   smells = @smells(places, nest)
   @run_termites(places, nest, smells)
+  prove every room: Set<Spot>, low: Int {
+    if air.is_sealed(room, places)
+        and air.is_between(old @climate.stale, room, low, 100 * air.percent) {
+      air.is_between(@climate.stale, room, low, 100 * air.percent)
+    }
+  }
+
   @climate.fill_dug(places, @ground)
   @run_ants(places, smells)
   @remove_departed()
@@ -147,16 +177,21 @@ pub fn Colony.smells(self, places: Places, nest: Nest) -> Smells {
   scent.spread(sources, places)
 }
 
-fn Colony.run_weather(edit self, places: Places) {
+// The part of a tick that would go on with no colony there: time, scent, weather and plants.
+fn Colony.run_surroundings(edit self, places: Places, holds_season: Bool) {
   claim every room: Set<Spot>, low: Int, high: Int {
     if air.is_sealed(room, places) and air.is_between(old @climate.stale, room, low, high) {
       air.is_between(@climate.stale, room, low, high)
     }
   }
 
+  @calendar.advance(holds_season)
+  marks.fade(edit @marks)
   now = @weather()
   if now.is_raining { water.rain(edit @water, @ground, places, edit @rng) }
   water.flow(edit @water, places, edit @rng)
   @climate.ventilate(places, now)
   if @calendar.tick % climate.seep_period == 0 { @climate.seep(places, @land, @water) }
+  if @calendar.day == 0 and @calendar.tick == 0 { plants.renew(edit @plants, @ground, 0) }
+  plants.grow(edit @plants, @ground, @calendar.season(), @land, edit @rng)
 }

@@ -1,5 +1,5 @@
 // What each cell is made of, and which open cells count as being indoors.
-import ./grid { Side, Spot, beside, cell_count, height, shifted, spot_at, width }
+import ./grid { Side, Spot, beside, cell_count, distance, height, shifted, spot_at, width }
 
 // A heap is loose mud that workers tipped outside, and a wall is mud that they built with.
 pub table Material | is_soil: Bool | title: Str {
@@ -27,6 +27,30 @@ pub type Places = List<Place> where it.size == cell_count
 // though the weather still reaches one row into it unless it's a deep crack.
 const open_gap = 5
 
+// There's soil or rock somewhere above this cell, in its column.
+pub spec fn is_roofed(ground: Ground, spot: Spot) -> Bool {
+  spot >= width and (ground[spot - width] is not :air or is_roofed(ground, spot - width))
+}
+
+// These cells are open, have nothing but each other and soil or rock beside them, and don't reach
+// the top of the sky.
+pub spec fn is_walled_in(room: Set<Spot>, ground: Ground) -> Bool {
+  every spot in room {
+    spot >= width and ground[spot] is :air and every next in 0..cell_count {
+      if distance(spot, next) == 1 and ground[next] is :air { room.has(next) }
+    }
+  }
+}
+
+// There's soil or rock in this cell or one of the eight around it.
+pub spec fn can_cling(ground: Ground, spot: Spot) -> Bool {
+  any dy in -1..2 {
+    any dx in -1..2 {
+      shifted(spot, dx, dy) is some(near) and ground[near] is not :air
+    }
+  }
+}
+
 // Air is only where the ground is open, and a cell is outdoors only if all of those above it are.
 spec fn is_faithful(places: Places, ground: Ground) -> Bool {
   every spot in 0..cell_count {
@@ -40,8 +64,25 @@ spec fn is_open_to_sky(places: Places, x: Int, y: Int) -> Bool {
   y == 0 or places[(y - 1) * width + x].is_outdoors
 }
 
+pub proof fn walls_make_a_roof(room: Set<Spot>, ground: Ground, spot: Spot) {
+  require is_walled_in(room, ground), room.has(spot)
+  claim is_roofed(ground, spot)
+  decreases spot
+
+  prove distance(spot, spot - width) == 1
+
+  if ground[spot - width] is :air { walls_make_a_roof(room, ground, spot - width) }
+}
+
 pub fn survey(ground: Ground) -> Places {
   claim is_faithful(result, ground)
+  claim every spot in 0..cell_count {
+    if result[spot].is_outdoors { not is_roofed(ground, spot) }
+  }
+
+  claim every spot in 0..cell_count {
+    if result[spot].is_outdoors { (result[spot] is :surface) == can_cling(ground, spot) }
+  }
 
   var places: Places =
     List.filled_by(cell_count, i => if ground[i] is :air { :indoors } else { :solid })
@@ -81,6 +122,8 @@ pub fn survey(ground: Ground) -> Places {
 }
 
 fn has_foothold(ground: Ground, spot: Spot) -> Bool {
+  claim result == can_cling(ground, spot)
+
   for dy in -1..2 {
     for dx in -1..2 {
       if is_solid(ground, shifted(spot, dx, dy)) { return true }

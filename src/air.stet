@@ -49,10 +49,6 @@ pub spec fn is_between(field: Field, room: Set<Spot>, low: Int, high: Int) -> Bo
   every spot in room { low <= field[spot] <= high }
 }
 
-pub spec fn is_no_fresher(before: Field, after: Field) -> Bool {
-  every spot in 0..cell_count { after[spot] >= before[spot] }
-}
-
 // This cell is soil that's beside nothing but the room and more soil, so digging it only widens the
 // room.
 pub spec fn is_enclosed(spot: Spot, room: Set<Spot>, places: Places) -> Bool {

@@ -134,8 +134,15 @@ table uptake(cell: Place, other: Place) -> Share {
   _                | _        => 70
 }
 
+pub const stale_per_breath = 900
+
+// This cell's air has been fouled by no more than so many breaths, and hasn't got any fresher.
+pub spec fn is_breathed(before: Field, after: Field, spot: Spot, breaths: Int) -> Bool {
+  before[spot] <= after[spot] <= before[spot] + breaths * stale_per_breath
+}
+
 // Something alive fouls and warms its cell. A worker's breath is 1.
 pub fn Climate.breathe(edit self, spot: Spot, breaths: Size) {
-  @stale[spot] = min(@stale[spot] + breaths * 900, 100 * percent)
+  @stale[spot] = min(@stale[spot] + breaths * stale_per_breath, 100 * percent)
   @heat[spot] = min(@heat[spot] + breaths * 120, 100 * percent)
 }

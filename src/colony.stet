@@ -144,9 +144,20 @@ pub fn Colony.tick(edit self, holds_season: Bool = false) {
     }
   }
 
+  // Nothing outside a sealed room fouls it. No cell of it gets staler than its stalest was, except
+  // by the breath of what's living in that cell.
+  claim every room: Set<Spot>, high: Int, spot: Spot {
+    if air.is_sealed(room, (old self).places())
+        and air.is_between(old @climate.stale, room, 0, high)
+        and room.has(spot) {
+      @climate.stale[spot] <= high + climate.stale_per_breath * (old self).most_breaths(spot)
+    }
+  }
+
   if @has_fallen() { return }
   places = @places()
   @run_surroundings(places, holds_season)
+  spec aired = @climate.stale
   @run_gardens()
   @run_queen()
   @run_nursery()
@@ -161,9 +172,26 @@ pub fn Colony.tick(edit self, holds_season: Bool = false) {
     }
   }
 
+  prove every spot in 0..grid.cell_count {
+    @climate.stale[spot] <= aired[spot] + climate.stale_per_breath * (old self).most_breaths(spot)
+  }
+
   @climate.fill_dug(places, @ground)
   @run_ants(places, smells)
   @remove_departed()
+}
+
+// The most breaths that can be taken in this cell in a tick. A larva takes two, and a worker's one
+// as well in the tick that it grows up.
+spec fn Colony.most_breaths(self, spot: Spot) -> Int {
+  (if spot == land.queen_spot { 6 } else { 0 })
+    + (if @gardens.has(spot) { 2 } else { 0 })
+    + (if @young.has(spot) { 3 } else { 0 })
+    + crowd(@termites, spot)
+}
+
+spec fn crowd(termites: [Termite], spot: Spot) -> Int {
+  termites.count(termite => termite.spot == spot)
 }
 
 pub fn Colony.smells(self, places: Places, nest: Nest) -> Smells {

@@ -60,12 +60,28 @@ fn Colony.is_furnished(self, spot: Spot) -> Bool { @gardens.has(spot) or @young.
 pub fn Colony.meals(self) -> Int { @gardens.values().sum(garden => garden.meals) }
 
 fn Colony.run_gardens(edit self) {
-  claim air.is_no_fresher(old @climate.stale, @climate.stale)
+  claim every spot in 0..grid.cell_count {
+    climate.is_breathed(
+      old @climate.stale,
+      @climate.stale,
+      spot,
+      if (old @gardens).has(spot) { 2 } else { 0 },
+    )
+  }
 
   @gardens.retain(
     (spot, _) => @water[spot] < water.harmful and ground.is_solid(@ground, beside(spot, :down))
   )
   for spot, edit garden in @gardens {
+    invariant every cell in 0..grid.cell_count {
+      climate.is_breathed(
+        old @climate.stale,
+        @climate.stale,
+        cell,
+        if (old @gardens).has(cell) and not _rest.has(cell) { 2 } else { 0 },
+      )
+    }
+
     reading = @climate.at(spot)
     garden.mold = min(garden.mold + if reading.damp > 90 { 3 } else { 1 }, choking_mold)
     if garden.mulch == 0 or garden.meals >= most_meals or garden.mold == choking_mold { continue }

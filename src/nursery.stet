@@ -25,7 +25,19 @@ pub fn Young.percent_grown(self) -> Int { @growth * 100 / (stages * growth_per_s
 
 fn Colony.run_nursery(edit self) {
   claim @soil() == (old self).soil()
-  claim air.is_no_fresher(old @climate.stale, @climate.stale)
+  claim every spot in 0..grid.cell_count {
+    climate.is_breathed(
+      old @climate.stale,
+      @climate.stale,
+      spot,
+      if (old @young).has(spot) { 2 } else { 0 },
+    )
+  }
+
+  claim every spot in 0..grid.cell_count {
+    crowd(@termites, spot)
+      <= crowd(old @termites, spot) + if (old @young).has(spot) { 1 } else { 0 }
+  }
 
   if @calendar.tick % laying_period == 0 and @queen.reserves > 0 and @queen.eggs < most_eggs {
     @queen.reserves -= 1
@@ -34,6 +46,20 @@ fn Colony.run_nursery(edit self) {
 
   var grown = List<(Spot, Bool)>()
   for spot, edit young in @young {
+    invariant every cell in 0..grid.cell_count {
+      climate.is_breathed(
+        old @climate.stale,
+        @climate.stale,
+        cell,
+        if (old @young).has(cell) and not _rest.has(cell) { 2 } else { 0 },
+      )
+    }
+
+    invariant every cell in 0..grid.cell_count {
+      grown.count(adult => adult.0 == cell)
+        <= if (old @young).has(cell) and not _rest.has(cell) { 1 } else { 0 }
+    }
+
     @climate.breathe(spot, 2)
     pace = if young.is_hungry() or @water[spot] >= water.harmful {
       0
@@ -46,7 +72,12 @@ fn Colony.run_nursery(edit self) {
     if young.growth >= stages * growth_per_stage { grown.push((spot, young.is_winged)) }
   }
 
-  for (spot, is_winged) in grown {
+  for at, (spot, is_winged) in grown {
+    invariant every cell in 0..grid.cell_count {
+      crowd(@termites, cell)
+        == crowd(old @termites, cell) + grown[..at].count(adult => adult.0 == cell)
+    }
+
     _ = @young.swap_remove(spot)
     @add_termite(spot, is_winged)
   }

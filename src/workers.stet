@@ -32,7 +32,9 @@ fn Colony.add_termite(edit self, spot: Spot, is_winged: Bool) {
 fn Colony.run_termites(edit self, places: Places, nest: Nest, smells: Smells) {
   claim @soil() == (old self).soil()
   claim is_only_worked(old @ground, @ground)
-  claim air.is_no_fresher(old @climate.stale, @climate.stale)
+  claim every spot in 0..grid.cell_count {
+    climate.is_breathed(old @climate.stale, @climate.stale, spot, crowd(old @termites, spot))
+  }
 
   // A termite that says it's letting its mud fall has done so.
   claim every termite in @termites {

@@ -51,5 +51,6 @@ None.
   more each year. The first season has only a lone scout, each dusk from its third day.
 - Without an alarm, only nurses fight, and only an ant that touches them.
 - Time drops to its slowest speed when a raid or a swarm begins, and stops for a card.
+- A winged termite that has taken off keeps to the open air. If it's roofed over, it's lost to sight.
 - A colony can carry on after it has swarmed.
 - The game won't start if a save can't be read, or while another game is using the same saves.

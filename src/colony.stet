@@ -161,7 +161,7 @@ pub fn Colony.tick(edit self, holds_season: Bool = false) {
   @run_gardens()
   @run_queen()
   @run_nursery()
-  @run_swarm()
+  @run_swarm(places)
   nest = ground.nest_around(land.queen_spot, places)
   smells = @smells(places, nest)
   @run_termites(places, nest, smells)

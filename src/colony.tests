@@ -251,6 +251,41 @@ test "a swarm can't leave a sealed nest" {
   expect colony.flown == 0
 }
 
+test "nobody builds on a flier" {
+  var colony = Colony.new(:savanna, each(1..9))
+  site = cell(14, -1)
+  colony.termites[0] = Termite { id: 1, spot: site + 1, needs: Needs { bent: :mason, load: :mud } }
+  colony.fliers.push(site)
+  colony.lay(:build, site)
+  colony.tick()
+  expect colony.fliers.all(flier => colony.ground[flier] is :air)
+  run(edit colony, 20)
+  expect colony.ground[site] is :wall
+}
+
+test "a flier doesn't slip between two walls that meet at a corner" {
+  var colony = Colony.new(:savanna, each(1..9))
+  pocket = cell(15, -2)
+  for side in Side.all {
+    colony.ground[beside(pocket, side) else panic("it's on the map")] = :wall
+  }
+
+  colony.fliers = List.filled(20, cell(14, -1))
+  for _ in 0..20 {
+    colony.tick()
+    expect not colony.fliers.has(pocket)
+  }
+}
+
+// The player isn't told of a swarm until its last flier has gone.
+test "a swarm gets out of sight, though there's a hood over the shaft" {
+  var colony = with_wings(20, 4)
+  for x in -3..4 { colony.ground[cell(x, -8)] = :wall }
+  for x in [-3, 3] { colony.ground[cell(x, -7)] = :wall }
+  run(edit colony, day_ticks)
+  expect colony.has_swarmed() and colony.fliers.is_empty()
+}
+
 test "a large heap has no slits in it, and its shaft stays one cell wide" {
   var colony = Colony.new(:savanna, each(1, 2, 3))
   cover(edit colony, :dig, 0, 8, 1, 2)

@@ -92,7 +92,9 @@ fn Colony.is_site(self, spot: Spot) -> Bool {
 }
 
 fn Colony.is_occupied(self, spot: Spot) -> Bool {
-  @termites.any(termite => termite.spot == spot) or @ants.any(ant => ant.spot == spot)
+  @termites.any(termite => termite.spot == spot)
+    or @ants.any(ant => ant.spot == spot)
+    or @fliers.has(spot)
 }
 
 // A termite waits beside a site that someone is standing on, and steps off one that it's on itself.

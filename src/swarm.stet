@@ -24,18 +24,22 @@ pub fn is_swarming_weather(calendar: Calendar) -> Bool {
   calendar.seasons_past > 0 and calendar.season().rain_hours > 0
 }
 
-fn Colony.run_swarm(edit self) {
+fn Colony.run_swarm(edit self, places: Places) {
+  // A flier can't go down, so it would never get out from under a hood.
+  claim every flier in @fliers { places[flier].is_outdoors }
+
   if @calendar.tick == weather.dusk {
     @is_swarming = is_swarming_weather(@calendar) and @winged() >= swarm_size
   }
 
   if @calendar.tick == 0 { @is_swarming = false }
 
-  // Those in the air flutter up and away on the wind.
+  // Those in the air flutter up and away on the wind. One that's been roofed over is lost to sight.
   var airborne = List<Spot>()
   for flier in @fliers {
+    if not places[flier].is_outdoors { continue }
     next = shifted(flier, @rng.between(-1, 1), if @rng.chance(0.2) { -1 } else { 0 }) else continue
-    airborne.push(if @ground[next] is :air { next } else { flier })
+    airborne.push(if places[next].is_outdoors { next } else { flier })
   }
 
   @fliers = airborne

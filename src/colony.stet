@@ -41,6 +41,21 @@ pub type Colony {
   pub readonly born: Size = 0,
   rng: random.Rng,
 }
+  // Nobody is ever inside soil or rock, and nor is a garden.
+  claim every termite in @termites { @ground[termite.spot] is :air }
+  claim every ant in @ants { @ground[ant.spot] is :air }
+  claim every spot, _ in @young { @ground[spot] is :air }
+  claim every spot, _ in @gardens { @ground[spot] is :air }
+  // The queen's cells and the top of the sky, where ants drop in from, are always open.
+  claim every spot in 0..grid.cell_count {
+    if land.is_kept_open(spot) { @ground[spot] is :air }
+  }
+  claim every spot, laid in @marks { marks.may_lie_on(laid.mark, spot) }
+  // No two termites share an id, so the inspector can't take one for another.
+  // allow(slow-guard): a colony has a few hundred termites at most
+  claim every at, termite in @termites {
+    termite.id <= @born and every earlier in 0..at { @termites[earlier].id < termite.id }
+  }
 
 pub Colony is Bytes
 

@@ -286,6 +286,19 @@ test "a swarm gets out of sight, though there's a hood over the shaft" {
   expect colony.has_swarmed() and colony.fliers.is_empty()
 }
 
+test "a colony that has someone inside soil, or two termites with one id, can't be read" {
+  var colony = Colony.new(:savanna, 1)
+  expect bytes.try_decode<Colony>(bytes.encode(colony)) is not none
+  match each(0..4) {
+    0 => colony.termites[3].spot = cell(1, 2)
+    1 => colony.ants.push(Ant { spot: cell(1, 2) })
+    2 => colony.ground[land.queen_spot] = :wall
+    else => colony.termites[3].id = colony.termites[4].id
+  }
+
+  expect bytes.try_decode<Colony>(bytes.encode(colony)) is none
+}
+
 test "a large heap has no slits in it, and its shaft stays one cell wide" {
   var colony = Colony.new(:savanna, each(1, 2, 3))
   cover(edit colony, :dig, 0, 8, 1, 2)

@@ -1,5 +1,5 @@
 // What each cell is made of, and which open cells count as being indoors.
-import ./grid { Side, Spot, beside, cell_count, distance, height, shifted, spot_at, width }
+import ./grid { Side, Spot, beside, cell_count, column, distance, height, shifted, spot_at, width }
 
 // A heap is loose mud that workers tipped outside, and a wall is mud that they built with.
 pub table Material | is_soil: Bool | title: Str {
@@ -141,6 +141,8 @@ pub fn touches_solid(ground: Ground, spot: Spot) -> Bool {
 
 // Returns where something that's dropped from the sky in this column would come to rest.
 pub fn landing(ground: Ground, x: Int) -> Spot {
+  claim column(result) == x and (result == x or ground[result] is :air)
+
   var spot = spot_at(x, 0)
   while beside(spot, :down) is some(below) and ground[below] is :air { spot = below }
   spot
@@ -150,6 +152,8 @@ pub fn landing(ground: Ground, x: Int) -> Spot {
 pub type Nest = List<Bool> where it.size == cell_count
 
 pub fn nest_around(queen: Spot, places: Places) -> Nest {
+  claim result[queen]
+
   var nest: Nest = List.filled(cell_count, false), frontier: List<Spot> = [queen]
   nest[queen] = true
   while frontier.pop() is some(spot) {

@@ -31,6 +31,24 @@ pub const queen_spot: Spot = spot_at(shaft_x + 9, ground_y + 7)
 // The queen is three cells long, and never moves.
 pub fn is_throne(spot: Spot) -> Bool { queen_spot - 1 <= spot <= queen_spot + 1 }
 
+// Nothing is built above this row, so the sky is never cut in two.
+pub const highest_row = 2
+
+pub spec fn is_kept_open(spot: Spot) -> Bool { is_throne(spot) or row(spot) < highest_row }
+
+pub spec fn is_under_throne(spot: Spot) -> Bool { spot >= width and is_throne(spot - width) }
+
+spec fn has_open_sky(ground: Ground) -> Bool {
+  every spot in 0..highest_row * width { ground[spot] is :air }
+}
+
+// The top of the sky is open, and so are the floors where the founders live and garden.
+spec fn is_habitable(ground: Ground) -> Bool {
+  has_open_sky(ground)
+    and (every x in 0..11 { ground[spot_at(shaft_x + x, ground_y + 7)] is :air })
+    and (every x in -9..0 { ground[spot_at(shaft_x + x, ground_y + 4)] is :air })
+}
+
 // Each is (x, y, columns, rows), measured from the top of the shaft.
 const founders_digging: List<(Int, Int, Int, Int)> = [
   (0, 0, 1, 8),  // the shaft
@@ -41,6 +59,8 @@ const founders_digging: List<(Int, Int, Int, Int)> = [
 ]
 
 pub fn shape(land: Land, edit rng: random.Rng) -> Ground {
+  claim is_habitable(result)
+
   var ground: Ground = List.filled(cell_count, :air)
   phase = rng.float() * 6.0
   for x in 0..width {
@@ -56,12 +76,16 @@ pub fn shape(land: Land, edit rng: random.Rng) -> Ground {
 
 // The ground is level around the nest, and rolls more the further it is from there.
 fn surface_row(land: Land, x: Int, phase: F64) -> Int {
+  claim result >= highest_row
+
   roughness = (F64((x - shaft_x).abs() - 18) / 16.0).clamp(0.0, 1.0)
   wave = (F64(x) / 9.0 + phase).sin() + 0.4 * (F64(x) / 4.0 + 2.0 * phase).sin()
-  ground_y + ((land.hills * roughness * wave).round().to_int() else panic("a wave is finite"))
+  ground_y + ((land.hills * roughness * wave).round().to_int(-5, 5) else panic("hills are low"))
 }
 
 fn add_boulder(edit ground: Ground, edit rng: random.Rng) {
+  claim if has_open_sky(old ground) { has_open_sky(ground) }
+
   center = spot_at(rng.below(width), rng.between(ground_y + 1, height - 1))
   radius = rng.between(1, 4)
   for dy in -1..2 {
@@ -79,17 +103,39 @@ fn is_near_nest(spot: Spot) -> Bool {
 
 // The founders' soil is all still there, in a low mound around the shaft.
 fn dig_first_nest(edit ground: Ground) {
+  claim if has_open_sky(old ground) { is_habitable(ground) }
+
   var loads = 0
   for (x, y, columns, rows) in founders_digging {
-    for dy in 0..rows {
-      for dx in 0..columns { ground[spot_at(shaft_x + x + dx, ground_y + y + dy)] = :air }
-    }
-
+    hollow(edit ground, shaft_x + x, ground_y + y, columns, rows)
     loads += columns * rows
   }
 
-  var reach = 1
+  pile_up(edit ground, loads)
+}
+
+fn hollow(edit ground: Ground, left: Int, top: Int, columns: Int, rows: Int) {
+  claim every spot in 0..cell_count {
+    if (old ground)[spot] is :air
+        or (left <= column(spot) < left + columns and top <= row(spot) < top + rows) {
+      ground[spot] is :air
+    }
+  }
+
+  for y in top..top + rows {
+    for x in left..left + columns { ground[spot_at(x, y)] = :air }
+  }
+}
+
+fn pile_up(edit ground: Ground, dug: Int) {
+  // With no limit, a mound could reach the top of the sky.
+  proved require dug <= 50
+  claim if is_habitable(old ground) { is_habitable(ground) }
+
+  var loads = dug, reach = 1
   while loads > 0 {
+    invariant reach >= 1 and loads + 2 * reach <= 52
+
     for level in 0..(reach + 1) / 2 {
       for direction in [-1, 1] {
         if loads == 0 { return }

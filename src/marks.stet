@@ -23,14 +23,22 @@ pub table Refusal | message: Str {
   too_high        | "The wind is too strong to build any higher."
 }
 
-// Nothing is built above this row, so the sky is never cut in two.
-pub const highest_row = 2
+// No scent ever asks for a cell to be filled that has to stay open, or for the queen's floor.
+pub spec fn may_lie_on(mark: Mark, spot: Spot) -> Bool {
+  match mark {
+    :build => not land.is_kept_open(spot)
+    :dig => not land.is_under_throne(spot)
+    :forage | :alarm => true
+  }
+}
 
 pub fn fresh(mark: Mark) -> Laid { Laid { mark, ticks_left: mark.hours * hour_ticks } }
 
 // Returns where a scent that's aimed at this cell ends up. Forage scent settles on the ground in
 // its column, and alarm scent falls until it meets somewhere that a termite can stand.
 pub fn target(mark: Mark, aim: Spot, soil: Ground, places: Places) -> Spot fails Refusal {
+  claim if succeeds { may_lie_on(mark, result) }
+
   match mark {
     :dig => {
       if soil[aim] is :rock { fail Refusal.too_hard }
@@ -41,7 +49,7 @@ pub fn target(mark: Mark, aim: Spot, soil: Ground, places: Places) -> Spot fails
     :build => {
       if soil[aim] is not :air { fail Refusal.not_open }
       if land.is_throne(aim) { fail Refusal.royal }
-      if grid.row(aim) < highest_row { fail Refusal.too_high }
+      if grid.row(aim) < land.highest_row { fail Refusal.too_high }
       aim
     }
     :forage => ground.landing(soil, column(aim))

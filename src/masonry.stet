@@ -34,6 +34,7 @@ fn Colony.lift_mud(edit self, edit termite: Termite, spot: Spot) {
 
 fn Colony.set_mud(edit self, edit termite: Termite, spot: Spot, material: Material) {
   require termite.needs.load is :mud and @ground[spot] is :air and material is :heap | :wall
+  proved require not (@is_occupied(spot) or @is_furnished(spot) or land.is_kept_open(spot))
 
   @ground[spot] = material
   termite.needs.load = :nothing
@@ -119,7 +120,7 @@ fn Colony.is_tip(self, spot: Spot, nest: Nest) -> Bool {
   @ground[spot] is :air
     and @ground[below] is not :air
     and ground.landing(@ground, column(spot)) == spot
-    and row(spot) >= marks.highest_row
+    and row(spot) >= land.highest_row
     and not nest[spot]
     and not any_beside(spot, next => nest[next] or @ground[next] is :wall or @marks.has(next))
     and not (@marks.has(spot) or @plants.has(spot) or @is_furnished(spot))
@@ -143,6 +144,8 @@ fn Colony.is_banked(self, spot: Spot, direction: Int, nest: Nest) -> Bool {
 }
 
 fn Colony.tip(edit self, edit termite: Termite, nest: Nest) -> Bool {
+  proved require nest[land.queen_spot]
+
   spot = within_reach(termite.spot, spot => @is_tip(spot, nest) and not @is_occupied(spot))
     else return is_next_to(termite.spot, spot => @is_tip(spot, nest))
   @set_mud(edit termite, spot, :heap)

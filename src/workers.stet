@@ -24,12 +24,15 @@ const hottest_bearable = 39
 const step_chance = 0.85
 
 fn Colony.add_termite(edit self, spot: Spot, is_winged: Bool) {
+  proved require @ground[spot] is :air
+
   bent = [Bent.mason, Bent.forager, Bent.nurse][@born % 3]
   @born += 1
   @termites.push(Termite { id: @born, spot, needs: Needs { bent, is_winged } })
 }
 
 fn Colony.run_termites(edit self, places: Places, nest: Nest, smells: Smells) {
+  proved require nest[land.queen_spot]
   claim @soil() == (old self).soil()
   claim is_only_worked(old @ground, @ground)
   claim every spot in 0..grid.cell_count {
@@ -94,7 +97,7 @@ fn Colony.work(
   places: Places,
   nest: Nest,
 ) -> Bool {
-  proved require thought.needs == termite.needs
+  proved require thought.needs == termite.needs and nest[land.queen_spot]
   claim @soil_at_rest() + mud_held(termite) == (old self).soil_at_rest() + mud_held(old termite)
   claim identical(@termites, old @termites)
   claim is_only_worked(old @ground, @ground)

@@ -1,5 +1,5 @@
 // The whole simulated world. Other modules can look at it, but only this one can change it.
-part feeding, gardens, masonry, nursery, raids, swarm, workers
+part feeding, gardens, masonry, nursery, raids, rules, swarm, workers
 
 import bytes { Bytes }
 import random
@@ -169,6 +169,18 @@ pub fn Colony.tick(edit self, holds_season: Bool = false) {
     }
   }
 
+  // Each termite chose from its own needs and this tick's scents in the cell where it stood, and
+  // has gone at most one step from there.
+  claim Colony.smells.calls.size <= 1
+  claim (old self).has_fallen()
+    or any Colony.smells(_, surveyed, _) returned scents {
+      surveyed == (old self).places() and every termite in @termites {
+        any earlier: Termite {
+          (old self).is_due_a_turn(earlier) and took_its_turn(earlier, termite, surveyed, scents)
+        }
+      }
+    }
+
   if @has_fallen() { return }
   places = @places()
   @run_surroundings(places, holds_season)
@@ -194,19 +206,6 @@ pub fn Colony.tick(edit self, holds_season: Bool = false) {
   @climate.fill_dug(places, @ground)
   @run_ants(places, smells)
   @remove_departed()
-}
-
-// The most breaths that can be taken in this cell in a tick. A larva takes two, and a worker's one
-// as well in the tick that it grows up.
-spec fn Colony.most_breaths(self, spot: Spot) -> Int {
-  (if spot == land.queen_spot { 6 } else { 0 })
-    + (if @gardens.has(spot) { 2 } else { 0 })
-    + (if @young.has(spot) { 3 } else { 0 })
-    + crowd(@termites, spot)
-}
-
-spec fn crowd(termites: [Termite], spot: Spot) -> Int {
-  termites.count(termite => termite.spot == spot)
 }
 
 pub fn Colony.smells(self, places: Places, nest: Nest) -> Smells {

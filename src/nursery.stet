@@ -39,6 +39,8 @@ fn Colony.run_nursery(edit self) {
       <= crowd(old @termites, spot) + if (old @young).has(spot) { 1 } else { 0 }
   }
 
+  claim every termite in @termites { (old self).is_due_a_turn(termite) }
+
   if @calendar.tick % laying_period == 0 and @queen.reserves > 0 and @queen.eggs < most_eggs {
     @queen.reserves -= 1
     @queen.eggs += 1
@@ -55,6 +57,8 @@ fn Colony.run_nursery(edit self) {
       )
     }
 
+    invariant every cell, larva in @young { (old @young).get(cell)?.is_winged == larva.is_winged }
+    invariant every adult in grown { (old @young).get(adult.0)?.is_winged == adult.1 }
     invariant every cell in 0..grid.cell_count {
       grown.count(adult => adult.0 == cell)
         <= if (old @young).has(cell) and not _rest.has(cell) { 1 } else { 0 }
@@ -73,6 +77,8 @@ fn Colony.run_nursery(edit self) {
   }
 
   for at, (spot, is_winged) in grown {
+    invariant @born >= old @born
+    invariant every termite in @termites { (old self).is_due_a_turn(termite) }
     invariant every cell in 0..grid.cell_count {
       crowd(@termites, cell)
         == crowd(old @termites, cell) + grown[..at].count(adult => adult.0 == cell)

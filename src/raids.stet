@@ -46,6 +46,7 @@ pub fn raid_size(calendar: Calendar, place: Land, openings: Size) -> Int {
 
 fn Colony.run_ants(edit self, places: Places, smells: Smells) {
   claim @soil() == (old self).soil()
+  claim are_unharmed_or_killed(old @termites, @termites)
 
   if @calendar.tick == weather.dusk {
     edge = ground.landing(@ground, if @rng.chance(0.5) { 0 } else { grid.width - 1 })
@@ -75,6 +76,7 @@ fn Colony.run_ants(edit self, places: Places, smells: Smells) {
 // An ant strikes back at those that are biting it. Returns whether they're holding it there.
 fn Colony.fight(edit self, spot: Spot) -> Bool {
   claim @soil() == (old self).soil()
+  claim are_unharmed_or_killed(old @termites, @termites)
 
   var has_struck = false, holders = 0
   for edit termite in @termites {

@@ -44,20 +44,60 @@ fn Colony.run_termites(edit self, places: Places, nest: Nest, smells: Smells) {
     if termite.reason() is :dropping_mud { termite.needs.load is :nothing }
   }
 
+  claim @termites.size == old @termites.size
+  claim every at, termite in @termites {
+    took_its_turn((old @termites)[at], termite, places, smells)
+  }
+
   for at in 0..@termites.size {
-    var termite = @termites[at]
-    @feel(edit termite)
-    termite.needs.is_falling = places[termite.spot] is :sky
-    thought = mind.decide(termite.needs, smells[termite.spot], termite.reason())
-    termite.thought = thought
-    if termite.needs.is_falling {
-      termite.spot = @fallen(termite.spot)
-    } else if not @work(edit termite, thought, places, nest) {
-      termite.spot = @step(termite.spot, thought.reason.follows, places, smells)
+    invariant @termites.size == old @termites.size
+    invariant every later in at..@termites.size { @termites[later] == (old @termites)[later] }
+    invariant every done in 0..at {
+      took_its_turn((old @termites)[done], @termites[done], places, smells)
     }
 
-    @termites[at] = termite
+    invariant every spot in 0..grid.cell_count {
+      climate.is_breathed(
+        old @climate.stale,
+        @climate.stale,
+        spot,
+        crowd((old @termites)[..at], spot),
+      )
+    }
+
+    @take_turn(at, places, nest, smells)
   }
+}
+
+fn Colony.take_turn(edit self, at: Size, places: Places, nest: Nest, smells: Smells) {
+  proved require at < @termites.size and nest[land.queen_spot]
+  claim @soil() == (old self).soil()
+  claim is_only_worked(old @ground, @ground)
+  claim every spot in 0..grid.cell_count {
+    climate.is_breathed(
+      old @climate.stale,
+      @climate.stale,
+      spot,
+      if spot == (old @termites)[at].spot { 1 } else { 0 },
+    )
+  }
+
+  claim @termites == (old @termites).with_item_at(at, @termites[at])
+  claim took_its_turn((old @termites)[at], @termites[at], places, smells)
+  claim if @termites[at].reason() is :dropping_mud { @termites[at].needs.load is :nothing }
+
+  var termite = @termites[at]
+  @feel(edit termite)
+  termite.needs.is_falling = places[termite.spot] is :sky
+  thought = mind.decide(termite.needs, smells[termite.spot], termite.reason())
+  termite.thought = thought
+  if termite.needs.is_falling {
+    termite.spot = @fallen(termite.spot)
+  } else if not @work(edit termite, thought, places, nest) {
+    termite.spot = @step(termite.spot, thought.reason.follows, places, smells)
+  }
+
+  @termites[at] = termite
 }
 
 fn Colony.feel(edit self, edit termite: Termite) {
@@ -76,6 +116,7 @@ fn Termite.has_departed(self) -> Bool {
 // Mud that a termite was carrying stays where it died.
 fn Colony.remove_departed(edit self) {
   claim @soil() == (old self).soil()
+  claim @termites == (old @termites).filter(termite => not termite.has_departed())
 
   var living = List<Termite>()
   for termite in @termites {

@@ -169,8 +169,8 @@ pub fn Colony.tick(edit self, holds_season: Bool = false) {
     }
   }
 
-  // Each termite chose from its own needs and this tick's scents in the cell where it stood, and
-  // has gone at most one step from there.
+  // Each termite chose from its own needs and this tick's scents in the cell where it stood. It
+  // has done as its reason says, and has gone at most one step.
   claim Colony.smells.calls.size <= 1
   claim (old self).has_fallen()
     or any Colony.smells(_, surveyed, _) returned scents {

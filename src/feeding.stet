@@ -37,8 +37,14 @@ fn Colony.has_meal(self, spot: Spot) -> Bool {
 
 // Returns false if there's no meal within reach.
 fn Colony.take_meal(edit self, from: Spot) -> Bool {
+  claim if result { is_done_within_reach(:eating, from, old self, self) }
+  claim every spot in 0..grid.cell_count {
+    if distance(spot, from) <= 1 and (old self).meals_at(spot) > 0 { result }
+  }
+
   spot = within_reach(from, spot => @has_meal(spot)) else return false
   if edit @gardens.get(spot) is some(garden) { garden.meals -= 1 }
+  prove shows_job_done(:eating, spot, old self, self)
   true
 }
 
@@ -55,19 +61,30 @@ fn Colony.fetch_meal(edit self, edit termite: Termite) -> Bool {
 }
 
 fn Colony.return_meal(edit self, edit termite: Termite) -> Bool {
+  claim if result {
+    is_done_within_reach(:returning_meal, termite.spot, old self, self)
+  }
+
   spot = within_reach(termite.spot, spot => @gardens.has(spot)) else return false
   if edit @gardens.get(spot) is some(garden) { garden.meals += 1 }
   termite.needs.load = :nothing
+  prove shows_job_done(:returning_meal, spot, old self, self)
   true
 }
 
 fn Colony.feed_queen(edit self, edit termite: Termite) -> Bool {
+  claim if result {
+    is_done_within_reach(:feeding_queen, termite.spot, old self, self)
+  }
+
   if @queen.hunger < queen_peckish or within_reach(termite.spot, land.is_throne) is none {
     return false
   }
 
   @queen = Queen { ..@queen, hunger: 0, reserves: min(@queen.reserves + 1, most_reserves) }
   termite.needs.load = :nothing
+  prove within_reach(termite.spot, land.is_throne) is some(throne)
+    and shows_job_done(:feeding_queen, throne, old self, self)
   true
 }
 

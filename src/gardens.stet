@@ -105,6 +105,10 @@ fn Colony.forage_mark_for(self, spot: Spot) -> Spot? {
 
 // A harvest renews the scent that led to it, and a wasted trip wears that scent away.
 fn Colony.harvest(edit self, edit termite: Termite) -> Bool {
+  claim if termite != old termite {
+    is_done_within_reach(:foraging, termite.spot, old self, self)
+  }
+
   spot = within_reach(termite.spot, spot => @forage_mark_for(spot) is not none) else {
     if edit @marks.get(termite.spot) is some(laid) and laid.mark is :forage {
       laid.ticks_left -= 10
@@ -117,6 +121,7 @@ fn Colony.harvest(edit self, edit termite: Termite) -> Bool {
   if @forage_mark_for(spot) is some(at) { @marks[at] = marks.fresh(:forage) }
   if edit @plants.get(spot) is some(plant) { plant.loads -= 1 }
   termite.needs.load = :leaves
+  prove shows_job_done(:foraging, spot, old self, self)
   true
 }
 
@@ -125,11 +130,16 @@ fn Colony.wants_leaves(self, spot: Spot) -> Bool {
 }
 
 fn Colony.mulch(edit self, edit termite: Termite, places: Places) -> Bool {
+  claim if result {
+    is_done_within_reach(:mulching, termite.spot, old self, self)
+  }
+
   spot = within_reach(termite.spot, spot => @wants_leaves(spot))
     else within_reach(termite.spot, spot => @is_free_floor(spot, :garden, places))
     else return false
   @gardens.get_or_insert(spot, Garden {}).mulch += meals_per_load
   termite.needs.load = :nothing
+  prove shows_job_done(:mulching, spot, old self, self)
   true
 }
 

@@ -45,6 +45,8 @@ fn Colony.can_dig(self, spot: Spot) -> Bool {
 }
 
 fn Colony.dig(edit self, edit termite: Termite) -> Bool {
+  claim if termite != old termite { is_done_within_reach(:digging, termite.spot, old self, self) }
+
   face = within_reach(termite.spot, spot => @can_dig(spot)) else return false
   if @rng.chance(dig_chance) {
     @lift_mud(edit termite, face)
@@ -67,6 +69,10 @@ fn Colony.is_spare_mud(self, spot: Spot, places: Places) -> Bool {
 }
 
 fn Colony.fetch_mud(edit self, edit termite: Termite, places: Places) -> Bool {
+  claim if result {
+    is_done_within_reach(:fetching_mud, termite.spot, old self, self)
+  }
+
   if @pellets.find_where(pellet => distance(pellet, termite.spot) <= 1) is some(at) {
     _ = @pellets.swap_remove(at)
     termite.needs.load = :mud
@@ -75,12 +81,18 @@ fn Colony.fetch_mud(edit self, edit termite: Termite, places: Places) -> Bool {
 
   spot = within_reach(termite.spot, spot => @is_spare_mud(spot, places)) else return false
   @lift_mud(edit termite, spot)
+  prove shows_job_done(:fetching_mud, spot, old self, self)
   true
 }
 
 fn Colony.drop_mud(edit self, edit termite: Termite) -> Bool {
+  claim if result {
+    is_done_within_reach(:dropping_mud, termite.spot, old self, self)
+  }
+
   @pellets.push(termite.spot)
   termite.needs.load = :nothing
+  prove shows_job_done(:dropping_mud, termite.spot, old self, self)
   true
 }
 
@@ -101,10 +113,15 @@ fn Colony.is_occupied(self, spot: Spot) -> Bool {
 // A termite waits beside a site that someone is standing on, and steps off one that it's on itself.
 // If it walked on instead, a crowd would never leave the site clear.
 fn Colony.build(edit self, edit termite: Termite) -> Bool {
+  claim if termite != old termite {
+    is_done_within_reach(:building, termite.spot, old self, self)
+  }
+
   site = within_reach(termite.spot, spot => @is_site(spot) and not @is_occupied(spot))
     else return is_next_to(termite.spot, spot => @is_site(spot))
   @set_mud(edit termite, site, :wall)
   _ = @marks.swap_remove(site)
+  prove shows_job_done(:building, site, old self, self)
   true
 }
 
@@ -145,10 +162,12 @@ fn Colony.is_banked(self, spot: Spot, direction: Int, nest: Nest) -> Bool {
 
 fn Colony.tip(edit self, edit termite: Termite, nest: Nest) -> Bool {
   proved require nest[land.queen_spot]
+  claim if termite != old termite { is_done_within_reach(:tipping, termite.spot, old self, self) }
 
   spot = within_reach(termite.spot, spot => @is_tip(spot, nest) and not @is_occupied(spot))
     else return is_next_to(termite.spot, spot => @is_tip(spot, nest))
   @set_mud(edit termite, spot, :heap)
+  prove shows_job_done(:tipping, spot, old self, self)
   true
 }
 

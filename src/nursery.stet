@@ -92,33 +92,55 @@ fn Colony.run_nursery(edit self) {
 }
 
 fn Colony.fetch_egg(edit self, edit termite: Termite) -> Bool {
+  claim if result {
+    is_done_within_reach(:fetching_egg, termite.spot, old self, self)
+  }
+
   if @queen.eggs == 0 or within_reach(termite.spot, land.is_throne) is none { return false }
   @queen.eggs -= 1
   termite.needs.load = :egg
+  prove within_reach(termite.spot, land.is_throne) is some(throne)
+    and shows_job_done(:fetching_egg, throne, old self, self)
   true
 }
 
 fn Colony.bed_egg(edit self, edit termite: Termite, places: Places) -> Bool {
+  claim if result {
+    is_done_within_reach(:bedding_egg, termite.spot, old self, self)
+  }
+
   spot =
     within_reach(termite.spot, spot => @is_free_floor(spot, :nursery, places)) else return false
   is_winged = @raises_wings()
   @young[spot] = Young { is_winged }
   termite.needs.load = :nothing
+  prove shows_job_done(:bedding_egg, spot, old self, self)
   true
 }
 
 fn Colony.return_egg(edit self, edit termite: Termite) -> Bool {
+  claim if result {
+    is_done_within_reach(:returning_egg, termite.spot, old self, self)
+  }
+
   if within_reach(termite.spot, land.is_throne) is none { return false }
   @queen.eggs += 1
   termite.needs.load = :nothing
+  prove within_reach(termite.spot, land.is_throne) is some(throne)
+    and shows_job_done(:returning_egg, throne, old self, self)
   true
 }
 
 fn Colony.feed_young(edit self, edit termite: Termite) -> Bool {
+  claim if result {
+    is_done_within_reach(:feeding_young, termite.spot, old self, self)
+  }
+
   spot = within_reach(termite.spot, spot => @young.get(spot) is some(young) and young.is_hungry())
     else return false
   if edit @young.get(spot) is some(young) { young.meals += 1 }
   termite.needs.load = :nothing
+  prove shows_job_done(:feeding_young, spot, old self, self)
   true
 }
 

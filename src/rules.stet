@@ -27,8 +27,99 @@ spec fn chose_for_itself(before: Termite, after: Termite, places: Places, smells
     and thought.needs.is_falling == (places[before.spot] is :sky)
 }
 
+// What finishing the job that a reason names does to a termite, written out from the reason's
+// words.
+spec fn needs_when_done(reason: Reason, needs: Needs) -> Needs {
+  match reason {
+    :digging | :fetching_mud => Needs { ..needs, load: :mud }
+    :foraging => Needs { ..needs, load: :leaves }
+    :fetching_meal => Needs { ..needs, load: :fungus }
+    :fetching_egg => Needs { ..needs, load: :egg }
+    :building | :tipping | :dropping_mud | :mulching | :discarding => Needs {
+      ..needs,
+      load: :nothing,
+    }
+    :feeding_queen | :feeding_young | :returning_meal => Needs { ..needs, load: :nothing }
+    :bedding_egg | :returning_egg => Needs { ..needs, load: :nothing }
+    :eating => Needs { ..needs, hunger: 0 }
+    :snacking => Needs { ..needs, load: :nothing, hunger: 0 }
+    :wandering | :going_home | :sheltering | :waiting | :stuck | :falling => needs
+    :weeding | :rallying | :biting | :flying => needs
+  }
+}
+
+// A termite has finished the job that it names without moving, or else is as it was when it chose.
+// A job that needs nothing but its load is always finished, and a fall is straight down.
+spec fn did_as_it_says(before: Termite, after: Termite) -> Bool {
+  after.thought is some(thought) and {
+    is_done =
+      after.spot == before.spot and after.needs == needs_when_done(thought.reason, thought.needs)
+    is_on_its_way = after.needs == thought.needs
+    (thought.reason is :falling) == thought.needs.is_falling and match thought.reason {
+      :snacking | :discarding | :dropping_mud => is_done
+      :falling =>
+        is_on_its_way and (after.spot == before.spot or after.spot == before.spot + grid.width)
+      else => is_done or is_on_its_way
+    }
+  }
+}
+
 spec fn took_its_turn(before: Termite, after: Termite, places: Places, smells: Smells) -> Bool {
-  chose_for_itself(before, after, places, smells) and distance(before.spot, after.spot) <= 1
+  chose_for_itself(before, after, places, smells)
+    and did_as_it_says(before, after)
+    and distance(before.spot, after.spot) <= 1
+}
+
+// What finishing that job does to the cell that it's done in. A load comes from somewhere and goes
+// somewhere, unless the reason says that it's eaten or dropped.
+spec fn shows_job_done(reason: Reason, spot: Spot, before: Colony, after: Colony) -> Bool {
+  match reason {
+    :digging => before.ground[spot].is_soil and after.ground[spot] is :air
+    :fetching_mud => (before.ground[spot] is :heap and after.ground[spot] is :air)
+      or (before.pellets.has(spot) and after.pellets.size == before.pellets.size - 1)
+    :building => before.ground[spot] is :air and after.ground[spot] is :wall
+    :tipping => before.ground[spot] is :air and after.ground[spot] is :heap
+    :dropping_mud => after.pellets == before.pellets + [spot]
+    :foraging => after.loads_at(spot) == before.loads_at(spot) - 1
+    :mulching => after.mulch_at(spot) > before.mulch_at(spot)
+    :eating | :fetching_meal => after.meals_at(spot) == before.meals_at(spot) - 1
+    :returning_meal => after.meals_at(spot) == before.meals_at(spot) + 1
+    :feeding_queen => land.is_throne(spot) and before.queen.hunger > 0 and after.queen.hunger == 0
+    :feeding_young => before.young.get(spot) is some(larva)
+      and larva.is_hungry()
+      and after.young.get(spot) is some(fed)
+      and fed.meals == larva.meals + 1
+    :fetching_egg => land.is_throne(spot) and after.queen.eggs == before.queen.eggs - 1
+    :returning_egg => land.is_throne(spot) and after.queen.eggs == before.queen.eggs + 1
+    :bedding_egg => not before.young.has(spot) and after.young.has(spot)
+    else => false
+  }
+}
+
+spec fn is_done_within_reach(reason: Reason, from: Spot, before: Colony, after: Colony) -> Bool {
+  reason is :snacking | :discarding or any spot in 0..grid.cell_count {
+    distance(spot, from) <= 1 and shows_job_done(reason, spot, before, after)
+  }
+}
+
+spec fn Colony.loads_at(self, spot: Spot) -> Int { @plants.get(spot)?.loads else 0 }
+spec fn Colony.mulch_at(self, spot: Spot) -> Int { @gardens.get(spot)?.mulch else 0 }
+spec fn Colony.meals_at(self, spot: Spot) -> Int { @gardens.get(spot)?.meals else 0 }
+
+// No open cell beside `from` smells more of this scent than both `from` and `to` do.
+spec fn is_best_step(
+  from: Spot,
+  to: Spot,
+  scent: Scent,
+  smells: Smells,
+  places: Places,
+  soil: Ground,
+) -> Bool {
+  every side: Side {
+    if beside(from, side) is some(next) and places[next].is_walkable and soil[next] is :air {
+      smells[next].of(scent) <= max(smells[from].of(scent), smells[to].of(scent))
+    }
+  }
 }
 
 // The most breaths that can be taken in this cell in a tick. A larva takes two, and a worker's one

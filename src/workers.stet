@@ -84,7 +84,32 @@ fn Colony.take_turn(edit self, at: Size, places: Places, nest: Nest, smells: Sme
 
   claim @termites == (old @termites).with_item_at(at, @termites[at])
   claim took_its_turn((old @termites)[at], @termites[at], places, smells)
-  claim if @termites[at].reason() is :dropping_mud { @termites[at].needs.load is :nothing }
+
+  // If its load or its hunger has changed, the job that it names was done within its reach.
+  claim if @termites[at].thought is some(chosen) and @termites[at].needs != chosen.needs {
+    is_done_within_reach(chosen.reason, @termites[at].spot, old self, self)
+  }
+
+  // One that's going to eat never walks past a meal.
+  claim every spot in 0..grid.cell_count {
+    if @termites[at].reason() is :eating
+        and distance(spot, (old @termites)[at].spot) <= 1
+        and (old self).meals_at(spot) > 0 {
+      @termites[at].needs.hunger == 0
+    }
+  }
+
+  // A termite that walks takes the best step toward the scent that its reason names.
+  claim if @termites[at].reason().follows is some(scent)
+      and @termites[at].spot != (old @termites)[at].spot {
+    is_best_step((old @termites)[at].spot, @termites[at].spot, scent, smells, places, @ground)
+  }
+
+  // One that says it's falling has dropped, unless something has just been put under it.
+  claim if @termites[at].reason() is :falling
+      and beside((old @termites)[at].spot, :down) is some(below) {
+    @termites[at].spot == below or @ground[below] is not :air
+  }
 
   var termite = @termites[at]
   @feel(edit termite)
@@ -141,7 +166,21 @@ fn Colony.work(
   proved require thought.needs == termite.needs and nest[land.queen_spot]
   claim @soil_at_rest() + mud_held(termite) == (old self).soil_at_rest() + mud_held(old termite)
   claim identical(@termites, old @termites)
+  claim termite.needs == thought.needs
+    or (result and termite.needs == needs_when_done(thought.reason, thought.needs))
   claim is_only_worked(old @ground, @ground)
+
+  claim if termite.needs != thought.needs {
+    is_done_within_reach(thought.reason, termite.spot, old self, self)
+  }
+
+  claim every spot in 0..grid.cell_count {
+    if thought.reason is :eating
+        and distance(spot, termite.spot) <= 1
+        and (old self).meals_at(spot) > 0 {
+      termite.needs.hunger == 0
+    }
+  }
 
   // A cell changes only within this termite's reach, and for the reason that it gives.
   claim every spot in 0..grid.cell_count {
@@ -196,6 +235,9 @@ fn within_reach(spot: Spot, test: fn(Spot) -> Bool) -> Spot? {
 // Returns the next cell on the way up a scent, or any cell if none smells stronger than this one.
 fn Colony.step(edit self, from: Spot, follows: Scent?, places: Places, smells: Smells) -> Spot {
   claim result == from or (distance(from, result) == 1 and @ground[result] is :air)
+  claim if result != from and follows is some(scent) {
+    is_best_step(from, result, scent, smells, places, @ground)
+  }
 
   if not @rng.chance(step_chance) { return from }
   var best = from, strongest = -1

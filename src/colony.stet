@@ -142,6 +142,30 @@ pub fn Colony.tick(edit self, holds_season: Bool = false) {
   claim @soil() == (old self).soil()
   claim is_only_worked(old @ground, @ground)
 
+  // Earth and wall go only from where there was dig scent, and wall appears only on build scent.
+  claim every spot in 0..grid.cell_count {
+    if @ground[spot] != (old @ground)[spot] {
+      ((old @ground)[spot] is :air | :heap or marks.is_marked(old @marks, spot, :dig))
+        and (@ground[spot] is not :wall or marks.is_marked(old @marks, spot, :build))
+    }
+  }
+
+  // Whatever soil leaves a cell or arrives in one, its carrier is beside that cell and says so. A
+  // carrier that dies in this very tick, of age or hunger, is no longer there to ask.
+  claim every spot in 0..grid.cell_count {
+    if was_lifted(spot, old @ground, @ground) {
+      (any termite in @termites { has_lifted(termite, spot, (old @ground)[spot], old @marks) })
+        or is_dying_beside(old @termites, spot, :nothing)
+    }
+  }
+
+  claim every spot in 0..grid.cell_count {
+    if was_set(spot, old @ground, @ground) {
+      (any termite in @termites { has_set(termite, spot, @ground[spot], old @marks) })
+        or is_dying_beside(old @termites, spot, :mud)
+    }
+  }
+
   // A cell that's dug out has air like that of the cells beside it.
   claim every spot in 0..grid.cell_count {
     if (old @ground)[spot] is not :air and @ground[spot] is :air {
@@ -221,6 +245,7 @@ pub fn Colony.smells(self, places: Places, nest: Nest) -> Smells {
 
 // The part of a tick that would go on with no colony there: time, scent, weather and plants.
 fn Colony.run_surroundings(edit self, places: Places, holds_season: Bool) {
+  claim marks.has_no_new_orders(old @marks, @marks)
   claim every room: Set<Spot>, low: Int, high: Int {
     if air.is_sealed(room, places) and air.is_between(old @climate.stale, room, low, high) {
       air.is_between(@climate.stale, room, low, high)

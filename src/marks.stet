@@ -66,7 +66,16 @@ pub fn is_marked(marks: Marks, spot: Spot?, mark: Mark) -> Bool {
   spot is some(at) and marks.get(at) is some(laid) and laid.mark == mark
 }
 
+// Dig and build scent may have gone, but only the player lays any.
+pub spec fn has_no_new_orders(before: Marks, after: Marks) -> Bool {
+  every spot, laid in after {
+    laid.mark is :forage | :alarm or is_marked(before, spot, laid.mark)
+  }
+}
+
 pub fn fade(edit marks: Marks) {
+  claim has_no_new_orders(old marks, marks)
+
   for _, edit laid in marks { laid.ticks_left -= 1 }
   marks.retain((_, laid) => laid.ticks_left > 0)
 }

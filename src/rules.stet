@@ -68,6 +68,8 @@ spec fn took_its_turn(before: Termite, after: Termite, places: Places, smells: S
   chose_for_itself(before, after, places, smells)
     and did_as_it_says(before, after)
     and distance(before.spot, after.spot) <= 1
+    and after.age <= before.age + 1
+    and (after.is_gone == before.is_gone or after.reason() is :flying | :biting)
 }
 
 // What finishing that job does to the cell that it's done in. A load comes from somewhere and goes
@@ -133,6 +135,60 @@ spec fn Colony.most_breaths(self, spot: Spot) -> Int {
 
 spec fn crowd(termites: [Termite], spot: Spot) -> Int {
   termites.count(termite => termite.spot == spot)
+}
+
+// Soil has been taken out of this cell, or put into it. In one tick, both can happen.
+spec fn was_lifted(spot: Spot, before: Ground, after: Ground) -> Bool {
+  after[spot] != before[spot] and before[spot] is not :air
+}
+
+spec fn was_set(spot: Spot, before: Ground, after: Ground) -> Bool {
+  after[spot] != before[spot] and after[spot] is not :air
+}
+
+// This termite is beside the cell and holds a new load of mud, for a reason that fits what was
+// there.
+spec fn has_lifted(termite: Termite, spot: Spot, was: Material, orders: Marks) -> Bool {
+  distance(termite.spot, spot) == 1 and termite.needs.load is :mud and match termite.reason() {
+    :digging => marks.is_marked(orders, spot, :dig)
+    :fetching_mud => was is :heap
+    else => false
+  }
+}
+
+// This termite is beside the cell and has put its mud down, for a reason that fits what's there
+// now.
+spec fn has_set(termite: Termite, spot: Spot, now: Material, orders: Marks) -> Bool {
+  distance(termite.spot, spot) == 1 and termite.needs.load is :nothing and match termite.reason() {
+    :building => now is :wall and marks.is_marked(orders, spot, :build)
+    :tipping => now is :heap
+    else => false
+  }
+}
+
+// Each change to the ground is the work of one of these termites, who have had their turns.
+spec fn is_work_of(termites: [Termite], before: Ground, after: Ground, orders: Marks) -> Bool {
+  (every spot in 0..grid.cell_count {
+    if was_lifted(spot, before, after) {
+      any termite in termites { has_lifted(termite, spot, before[spot], orders) }
+    }
+  })
+    and (every spot in 0..grid.cell_count {
+      if was_set(spot, before, after) {
+        any termite in termites { has_set(termite, spot, after[spot], orders) }
+      }
+    })
+}
+
+// One of these termites is beside the cell with this load, and its next turn will be its last.
+spec fn is_dying_beside(termites: [Termite], spot: Spot, load: mind.Load) -> Bool {
+  any termite in termites {
+    distance(termite.spot, spot) == 1
+      and termite.needs.load == load
+      and (termite.is_gone
+        or termite.age + 1 >= lifespan
+        or termite.needs.hunger + 1 >= mind.starved)
+  }
 }
 
 // Nothing has happened to any termite, except that one which was attacking may have been killed.

@@ -45,12 +45,28 @@ fn Colony.run_termites(edit self, places: Places, nest: Nest, smells: Smells) {
   }
 
   claim @termites.size == old @termites.size
+  claim is_work_of(@termites, old @ground, @ground, old @marks)
   claim every at, termite in @termites {
     took_its_turn((old @termites)[at], termite, places, smells)
   }
 
   for at in 0..@termites.size {
     invariant @termites.size == old @termites.size
+    invariant marks.has_no_new_orders(old @marks, @marks)
+    invariant every spot in 0..grid.cell_count {
+      if was_lifted(spot, old @ground, @ground) {
+        any done in 0..at {
+          has_lifted(@termites[done], spot, (old @ground)[spot], old @marks)
+        }
+      }
+    }
+
+    invariant every spot in 0..grid.cell_count {
+      if was_set(spot, old @ground, @ground) {
+        any done in 0..at { has_set(@termites[done], spot, @ground[spot], old @marks) }
+      }
+    }
+
     invariant every later in at..@termites.size { @termites[later] == (old @termites)[later] }
     invariant every done in 0..at {
       took_its_turn((old @termites)[done], @termites[done], places, smells)
@@ -84,6 +100,20 @@ fn Colony.take_turn(edit self, at: Size, places: Places, nest: Nest, smells: Sme
 
   claim @termites == (old @termites).with_item_at(at, @termites[at])
   claim took_its_turn((old @termites)[at], @termites[at], places, smells)
+
+  claim marks.has_no_new_orders(old @marks, @marks)
+
+  // It changes the ground in one cell at most, by lifting a load out of it or setting one into it.
+  claim every spot in 0..grid.cell_count {
+    if @ground[spot] != (old @ground)[spot] {
+      @ground == (old @ground).with_item_at(spot, @ground[spot])
+        and if @ground[spot] is :air {
+          has_lifted(@termites[at], spot, (old @ground)[spot], old @marks)
+        } else {
+          (old @ground)[spot] is :air and has_set(@termites[at], spot, @ground[spot], old @marks)
+        }
+    }
+  }
 
   // If its load or its hunger has changed, the job that it names was done within its reach.
   claim if @termites[at].thought is some(chosen) and @termites[at].needs != chosen.needs {
@@ -166,6 +196,7 @@ fn Colony.work(
   proved require thought.needs == termite.needs and nest[land.queen_spot]
   claim @soil_at_rest() + mud_held(termite) == (old self).soil_at_rest() + mud_held(old termite)
   claim identical(@termites, old @termites)
+  claim marks.has_no_new_orders(old @marks, @marks)
   claim termite.needs == thought.needs
     or (result and termite.needs == needs_when_done(thought.reason, thought.needs))
   claim is_only_worked(old @ground, @ground)

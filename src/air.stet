@@ -68,7 +68,7 @@ pub spec fn is_like_its_neighbors(spot: Spot, stale: Field, places: Places, soil
     })
 }
 
-spec fn is_open_beside(spot: Spot, next: Spot, places: Places, soil: Ground) -> Bool {
+pub spec fn is_open_beside(spot: Spot, next: Spot, places: Places, soil: Ground) -> Bool {
   distance(spot, next) == 1 and places[next] is not :solid and soil[next] is :air
 }
 

@@ -77,6 +77,13 @@ pub fn Climate.ventilate(edit self, places: Places, now: Weather) {
 // keeps its own heat and moisture. This comes after a tick's breathing, since a crowd at the face
 // would otherwise leave the new cell fresher than the one that they're in.
 pub fn Climate.fill_dug(edit self, places: Places, soil: Ground) {
+  proved require every spot in 0..cell_count {
+    if places[spot] is :solid and soil[spot] is :air {
+      any next in 0..cell_count { air.is_open_beside(spot, next, places, soil) }
+    }
+  }
+
+  claim never panics
   claim @heat == old @heat and @damp == old @damp
   claim every spot in 0..cell_count {
     if places[spot] is :solid and soil[spot] is :air {

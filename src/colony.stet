@@ -150,6 +150,11 @@ pub fn Colony.tick(edit self, holds_season: Bool = false) {
     }
   }
 
+  // The earth under the queen is never dug.
+  claim every spot in 0..grid.cell_count {
+    if land.is_under_throne(spot) and (old @ground)[spot] is :earth { @ground[spot] is :earth }
+  }
+
   // Whatever soil leaves a cell or arrives in one, its carrier is beside that cell and says so. A
   // carrier that dies in this very tick, of age or hunger, is no longer there to ask.
   claim every spot in 0..grid.cell_count {

@@ -1,5 +1,5 @@
 // How a scent spreads from its sources.
-import ./grid { Side, Spot, beside, cell_count }
+import ./grid { Side, Spot, beside, cell_count, distance }
 import ./ground { Places }
 
 // The first four are the player's, and the colony makes the rest. A scent carries for as many steps
@@ -39,14 +39,37 @@ pub fn Whiff.has(self, scent: Scent) -> Bool { @of(scent) > 0 }
 
 pub type Smells = List<Whiff> where it.size == cell_count
 
+spec fn is_traceable(smells: Smells, sources: [Source], places: Places) -> Bool {
+  every spot in 0..cell_count {
+    every scent: Scent {
+      strength = smells[spot].of(scent)
+      strength == 0
+        or sources.any(
+          origin => origin.scent == scent and origin.spot == spot and origin.strength == strength
+        )
+        or (places[spot].is_walkable and any next in 0..cell_count {
+          distance(spot, next) == 1 and smells[next].of(scent) > strength
+        })
+    }
+  }
+}
+
 // A scent goes only where a termite could walk, and loses 1 with each step. Its source may be in a
 // wall, and is then smelled from the cells beside it.
 pub fn spread(sources: [Source], places: Places) -> Smells {
+  // A scent that isn't at its source has come from a cell beside it, where it's stronger. So it
+  // never passes through soil, and there's always a way up it.
+  claim is_traceable(result, sources, places)
+
   var smells: Smells = List.filled(cell_count, Whiff {}), queue = List<Spot>()
   for scent in Scent.all {
+    invariant is_traceable(smells, sources, places)
+
     at = Int(scent)
     queue.clear()
     for each_source in sources {
+      invariant is_traceable(smells, sources, places)
+
       if each_source.scent != scent
           or each_source.strength <= smells[each_source.spot].strengths[at] {
         continue
@@ -58,10 +81,14 @@ pub fn spread(sources: [Source], places: Places) -> Smells {
 
     var done = 0
     while done < queue.size {
+      invariant is_traceable(smells, sources, places)
+
       spot = queue[done]
       done += 1
       weaker = smells[spot].strengths[at] - 1
       for side in Side.all {
+        invariant is_traceable(smells, sources, places) and smells[spot].of(scent) > weaker
+
         next = beside(spot, side) else continue
         if places[next].is_walkable and smells[next].strengths[at] < weaker {
           smells[next].strengths[at] = weaker

@@ -56,6 +56,8 @@ pub type Colony {
   claim every at, termite in @termites {
     termite.id <= @born and every earlier in 0..at { @termites[earlier].id < termite.id }
   }
+  // Scent is the player's only tool. Apart from time passing, nothing else changes a colony.
+  claim every pub method except [tick] { identical(self, Colony { ..old self, marks: @marks }) }
 
 pub Colony is Bytes
 
@@ -124,17 +126,11 @@ pub fn Colony.places(self) -> Places {
 
 // This and `wipe` are all that the player can do to a colony.
 pub fn Colony.lay(edit self, mark: Mark, aim: Spot) {
-  claim identical(self, Colony { ..old self, marks: @marks })
-
   spot = marks.target(mark, aim, @ground, @places())
   @marks[spot] = marks.fresh(mark)
 }
 
-pub fn Colony.wipe(edit self, spot: Spot) {
-  claim identical(self, Colony { ..old self, marks: @marks })
-
-  _ = @marks.swap_remove(spot)
-}
+pub fn Colony.wipe(edit self, spot: Spot) { _ = @marks.swap_remove(spot) }
 
 // Time stops for a colony that has fallen.
 pub fn Colony.tick(edit self, holds_season: Bool = false) {

@@ -1,4 +1,5 @@
 // A Session runs the view with no terminal.
+import bytes
 import ./colony { before_raid, with_wings }
 import ./saves
 
@@ -223,7 +224,7 @@ test "keys never change anything but scent while time stands still, on any scree
     if typed != '.' { _ = player.press("{typed}") }
   }
 
-  (played, untouched) = (player.app.colony, Colony.new(:savanna, 1))
-  expect played.ground == untouched.ground and played.termites == untouched.termites
-  expect played.gardens == untouched.gardens and played.calendar == untouched.calendar
+  var played = copy player.app.colony
+  for spot in player.app.colony.marks.keys() { played.wipe(spot) }
+  expect bytes.encode(played) == bytes.encode(Colony.new(:savanna, 1))
 }

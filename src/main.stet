@@ -14,6 +14,10 @@ import ./menu { Menu }
 import ./saves { Game }
 import ./view
 
+// No file is written until every save has been read, so one that can't be read is left alone.
+claim before saves.save(_, _) { load_games returned _ and saves.load never failed }
+claim never uses files except [files.read, io.make_folders, io.lock, saves.save]
+
 // Guide a termite colony by scent alone. Press ? in the game for its keys.
 data Options {
   saves: cli.File?,  // keep saved games in this folder

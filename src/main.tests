@@ -58,6 +58,31 @@ test "a damaged save is reported and left alone" {
   expect Log.lines.any(line => line.contains("is damaged"))
 }
 
+test "a save that's from another landscape, or is a folder, stops the game and changes no file" {
+  expect sit(["\r", "q", "q"]) == 0
+  if each(true, false) {
+    Fs.files["saves/ridge.save"] = copy Fs.files["saves/savanna.save"]
+  } else {
+    io.make_folders("saves/ridge.save")
+  }
+
+  before = copy Fs.files
+  expect sit(["\r", "hd", "q", "q"]) == 1 and Fs.files == before
+}
+
+test "two sittings leave the same save as one with the same keys" {
+  // The first lesson is skipped or not, a cell is marked, and then time passes a moment at a time.
+  opening = each("hd", "Shd")
+  moments = List.filled(15, ".")
+  expect sit(["\r", opening] + moments + moments + ["q", "q"]) == 0
+  in_one = Fs.files.swap_remove("saves/savanna.save")
+  expect sit(["\r", opening] + moments + ["q", "q"]) == 0
+  expect sit(["\r"] + moments + ["q", "q"]) == 0
+  expect Fs.files.get("saves/savanna.save") == in_one
+  game = saves.load("saves", :savanna) else panic("it wasn't saved")
+  expect game.colony.calendar.tick == 30 and (game.lesson is none) == (opening == "Shd")
+}
+
 test "a full disk is reported, during the game and at its end" {
   run_as_written()
   Fs.free_bytes = 0

@@ -24,6 +24,15 @@ pub fn default_folder() -> Path {
 
 // Returns none if no colony has been saved there.
 pub fn load(folder: Path, place: Land) -> Game? {
+  claim if succeeds and result is some(found) {
+    found.colony.land == place and any io.read(_, _) returned contents {
+      bytes.try_decode<Game>(contents) is some(read) and identical(read, found)
+    }
+  }
+
+  // A file that's there is never taken for a missing one, which a new colony would replace.
+  claim if succeeds and result is none { io.read failed io.Error { reason: :missing, .. } }
+
   saved = io.read("{folder}/{place.name}.save") catch io.Error { reason: :missing, .. } {
     return none
   }
@@ -34,6 +43,11 @@ pub fn load(folder: Path, place: Land) -> Game? {
 }
 
 pub fn save(folder: Path, game: Game) {
+  claim never uses files except [io.save]
+  claim if succeeds {
+    any io.save(_, contents, _) returned _ { contents == bytes.encode(game) }
+  }
+
   io.save("{folder}/{game.colony.land.name}.save", bytes.encode(game))
 }
 

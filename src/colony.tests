@@ -235,6 +235,55 @@ pub fn with_wings(count: Int, seasons_past: u32) -> Colony {
   colony
 }
 
+// A colony in a rainy season with young, some wings, and workers who are about to die of age or
+// hunger. A raid comes in a moment, and the swarm leaves too if there are wings enough.
+pub fn eventful(place: Land, seed: Int, wings: Int) -> Colony {
+  var colony = Colony.new(place, seed)
+  colony.calendar = Calendar { seasons_past: 3, day: 1, tick: weather.dusk - 1 }
+  for x in 3..8 {
+    colony.young[cell(x, 7)] = Young { growth: stages * growth_per_stage - 300 * x, meals: 3 }
+  }
+
+  for n in 0..12 { colony.termites[n].age = lifespan - 5 * (n + 1) }
+  colony.termites[12].needs.hunger = mind.starved - 3
+  for n in 0..wings { colony.add_termite(cell(n % 8, 7), is_winged: true) }
+  colony
+}
+
+// Fills the foot of the shaft with water, up to the garden's door.
+pub fn flood(edit colony: Colony) {
+  for y in 5..8 { colony.water[cell(0, y)] = water.full }
+  for x in 1..11 {
+    for y in 6..8 {
+      if colony.ground[cell(x, y)] is :air { colony.water[cell(x, y)] = water.full }
+    }
+  }
+}
+
+// A colony whose first worker is out on the plain with mud, and has one tick to live.
+pub fn dying_builder() -> Colony {
+  var colony = Colony.new(:savanna, 1)
+  colony.termites[0] = Termite {
+    id: 1,
+    spot: cell(15, -1),
+    needs: Needs { bent: :mason, load: :mud },
+    age: lifespan - 1,
+  }
+
+  colony
+}
+
+// The same colony, except that nobody will die of age or hunger in the next tick. No choice depends
+// on that, so the same work is done, and all who did it are there to be asked.
+pub fn reprieved(take colony: Colony) -> Colony {
+  for edit termite in colony.termites {
+    termite.age = 0
+    termite.needs.hunger = min(termite.needs.hunger, mind.starved - 2)
+  }
+
+  colony
+}
+
 test "a swarm needs twenty wings and a wet season" {
   (count, season, flown) =
     each((20, 3, 20), (22, 4, 22), (19, 3, 0), (20, 1, 0), (20, 2, 0), (20, 0, 0))

@@ -1,8 +1,8 @@
 // Lays scents at random, and checks each tick against the rules in NOTES.md.
-import ./colony { Colony, before_raid, cell, cover, run }
+import ./colony { Colony, before_raid, cell, cover, dying_builder, eventful, flood, reprieved, run }
 import ./grid { Side, Spot, beside, cell_count, distance }
 import ./ground { Material }
-import ./land
+import ./land { Land }
 import ./marks { Mark }
 import ./mind
 import ./weather { day_ticks }
@@ -19,11 +19,15 @@ pub fn soil(colony: Colony) -> Int {
 
 // Every cell that changed has a termite beside it whose shown reason accounts for the change.
 fn check_ground(before: Colony, after: Colony) {
+  if after.ground == before.ground { return }
+  var witness = reprieved(before)
+  witness.tick()
+  expect witness.ground == after.ground
   for spot in 0..cell_count {
     (was, now) = (before.ground[spot], after.ground[spot])
     if was == now { continue }
     expect was is not :rock and now is not :rock | :earth
-    expect after.termites.size < before.termites.size or after.termites.any(termite => {
+    expect witness.termites.any(termite => {
       distance(termite.spot, spot) == 1 and explains(termite.reason(), now)
     })
   }
@@ -82,6 +86,7 @@ fn check_moves(before: Colony, after: Colony) {
   }
 
   expect after.ants.all(ant => after.ground[ant.spot] is :air)
+  expect after.fliers.all(flier => after.ground[flier] is :air)
   expect after.young.all((spot, _) => after.ground[spot] is :air)
   expect after.gardens.all((spot, _) => after.ground[spot] is :air)
   expect after.ground[land.queen_spot] is :air
@@ -97,17 +102,25 @@ fn play(edit colony: Colony, strokes: [Stroke]) {
       stroke.columns % 9 + 1,
       stroke.rows % 5 + 1,
     )
-    for _ in 0..stroke.ticks % 40 + 10 {
-      before = copy colony
-      colony.tick()
-      expect soil(colony) == soil(before)
-      check_ground(before, colony)
-      check_moves(before, colony)
-      check_dug_air(before, colony)
-      check_sealed_air(before, colony)
-    }
+    for _ in 0..stroke.ticks % 40 + 10 { checked_tick(edit colony) }
   }
 }
+
+pub fn checked_tick(edit colony: Colony) {
+  before = copy colony
+  colony.tick()
+  expect soil(colony) == soil(before)
+  check_ground(before, colony)
+  check_moves(before, colony)
+  check_dug_air(before, colony)
+  check_sealed_air(before, colony)
+}
+
+// Digs around the foot of the shaft.
+const digging = Stroke { mark: :dig, x: 11, y: 11, columns: 8, rows: 3, ticks: 39 }
+
+// Builds over the top of the mound.
+const roofing = Stroke { mark: :build, x: 8, y: 0, columns: 8, rows: 2, ticks: 39 }
 
 test "no scent can make soil or air appear, or put anyone inside soil" (
   seed: u8,
@@ -125,8 +138,40 @@ test "no digging or building freshens a sealed nest" (seed: u8, strokes: Strokes
   expect becomes(edit colony, cell(0, 0), :wall)
   play(edit colony, strokes)
 
-  // Those strokes may not have dug anything, so this one digs around the foot of the shaft.
-  play(edit colony, [Stroke { mark: :dig, x: 11, y: 11, columns: 8, rows: 3, ticks: 39 }])
+  // Those strokes may not have dug anything, so this one does.
+  play(edit colony, [digging])
+}
+
+test "the rules hold in a flooded nest during a downpour and a raid, in any landscape" (
+  place: Land,
+  seed: u8,
+  strokes: Strokes,
+) {
+  set_time_limit(240s)
+  var colony = eventful(place, seed, wings: 3)
+  flood(edit colony)
+  play(edit colony, [digging])
+  expect colony.weather().is_raining and colony.places().has(:flooded) and colony.ants.size > 0
+  play(edit colony, strokes)
+}
+
+test "the rules hold while a swarm leaves through the builders, in any landscape" (
+  place: Land,
+  seed: u8,
+  strokes: Strokes,
+) {
+  set_time_limit(240s)
+  var colony = eventful(place, seed, wings: 24)
+  play(edit colony, [Stroke { ..digging, ticks: 10 }])
+  expect colony.fliers.size > 0
+  play(edit colony, [roofing] + strokes)
+}
+
+test "a worker that dies as it builds is still found to be the carrier" {
+  var colony = dying_builder()
+  colony.lay(:build, cell(14, -1))
+  checked_tick(edit colony)
+  expect colony.ground[cell(14, -1)] is :wall and colony.termites.all(termite => termite.id != 1)
 }
 
 // Runs until this cell is made of that, and returns false if it isn't within half a day.

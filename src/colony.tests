@@ -250,6 +250,12 @@ pub fn eventful(place: Land, seed: Int, wings: Int) -> Colony {
   colony
 }
 
+pub fn end_of_first_season() -> Colony {
+  var colony = Colony.new(:savanna, 1)
+  colony.calendar = Calendar { day: weather.season_days - 1, tick: day_ticks - 1 }
+  colony
+}
+
 // Fills the foot of the shaft with water, up to the garden's door.
 pub fn flood(edit colony: Colony) {
   for y in 5..8 { colony.water[cell(0, y)] = water.full }

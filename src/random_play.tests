@@ -5,6 +5,7 @@ import ./ground { Material }
 import ./land { Land }
 import ./marks { Mark }
 import ./mind
+import ./saves { Game, check_carries_on }
 import ./weather { day_ticks }
 
 // A rectangle of scent in or around the nest, and how many ticks pass after it's laid.
@@ -104,6 +105,8 @@ fn play(edit colony: Colony, strokes: [Stroke]) {
     )
     for _ in 0..stroke.ticks % 40 + 10 { checked_tick(edit colony) }
   }
+
+  check_carries_on(Game { colony }, 5)
 }
 
 pub fn checked_tick(edit colony: Colony) {

@@ -50,17 +50,3 @@ pub fn save(folder: Path, game: Game) {
 
   io.save("{folder}/{game.colony.land.name}.save", bytes.encode(game))
 }
-
-test "a game that's read back carries on exactly as the original does" {
-  var game = Game { colony: Colony.new(:ridge, 5) }
-  game.colony.lay(:dig, land.queen_spot + 2)
-  game.colony.lay(:forage, 37)
-  for _ in 0..250 { game.colony.tick() }
-  var restored = bytes.try_decode<Game>(bytes.encode(game)) else panic("it can't be read")
-  for _ in 0..250 {
-    game.colony.tick()
-    restored.colony.tick()
-  }
-
-  expect bytes.encode(restored) == bytes.encode(game)
-}

@@ -1,0 +1,48 @@
+import ./colony { cell, end_of_first_season, eventful, flood }
+import ./land
+
+// Saves the game and reads it back, and then plays both for so many ticks.
+pub fn check_carries_on(take game: Game, ticks: Int) {
+  var restored = bytes.try_decode<Game>(bytes.encode(game)) else panic("it can't be read")
+  check_alike(restored, game)
+  for _ in 0..ticks {
+    game.colony.tick(holds_season: game.lesson is not none)
+    restored.colony.tick(holds_season: restored.lesson is not none)
+  }
+
+  check_alike(restored, game)
+}
+
+// The bytes show the random generator and the order of each Map, but not a field that isn't saved.
+fn check_alike(restored: Game, game: Game) {
+  expect bytes.encode(restored) == bytes.encode(game) and restored.lesson == game.lesson
+  (a, b) = (restored.colony, game.colony)
+  expect (a.land, a.calendar, a.queen) == (b.land, b.calendar, b.queen)
+  expect a.ground == b.ground and a.climate == b.climate and a.water == b.water
+  expect a.marks == b.marks and a.plants == b.plants and a.gardens == b.gardens
+  expect a.termites == b.termites and a.young == b.young and a.ants == b.ants
+  expect a.pellets == b.pellets and a.fliers == b.fliers and a.is_swarming == b.is_swarming
+  expect (a.stolen, a.flown, a.born) == (b.stolen, b.flown, b.born)
+}
+
+test "a game that's read back carries on exactly as the original does" {
+  var game = Game { colony: Colony.new(:ridge, 5) }
+  game.colony.lay(:dig, land.queen_spot + 2)
+  game.colony.lay(:forage, 37)
+  for _ in 0..250 { game.colony.tick() }
+  check_carries_on(game, 250)
+}
+
+test "so does one that's saved in a flood, a raid and a swarm" {
+  var colony = eventful(each(Land.all), 1, wings: 24)
+  flood(edit colony)
+  colony.lay(:alarm, cell(3, -8))
+  for _ in 0..20 { colony.tick() }
+  expect colony.ants.size > 0 and colony.winged() > 0 and colony.fliers.size > 0
+  expect colony.places().has(:flooded)
+  check_carries_on(Game { colony }, 150)
+}
+
+test "so does one that's saved at any lesson, while that holds the season back" {
+  check_carries_on(Game { colony: end_of_first_season(), lesson: each(Lesson.all) }, 10)
+}

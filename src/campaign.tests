@@ -2,7 +2,12 @@
 import ./colony { Colony, cell, cover, run }
 import ./grid { column, spot_at }
 import ./land { Land }
-import ./weather { hour_ticks }
+import ./mind { Reason }
+import ./overlay { Overlay }
+import ./random_play { checked_tick }
+import ./saves { Game, check_carries_on }
+import ./view { Player }
+import ./weather { Season, hour_ticks }
 
 // Keeps forage scent on the plants that have most to give.
 fn forage(edit colony: Colony) {
@@ -66,6 +71,10 @@ fn expand(edit colony: Colony, day: Int) {
 type Care = ignored | fed | full
 
 fn play(place: Land, seed: Int, care: Care, days: Int) -> Colony {
+  play_with(place, seed, care, days, (edit colony) => run(edit colony, hour_ticks))
+}
+
+fn play_with(place: Land, seed: Int, care: Care, days: Int, pass_hour: fn(edit Colony)) -> Colony {
   var colony = Colony.new(place, seed)
   for day in 0..days {
     if care is :full { expand(edit colony, day) }
@@ -76,7 +85,7 @@ fn play(place: Land, seed: Int, care: Care, days: Int) -> Colony {
         if care is :full and day > 3 { regulate(edit colony) }
       }
 
-      run(edit colony, hour_ticks)
+      pass_hour(edit colony)
       if colony.has_swarmed() or colony.has_fallen() { return colony }
     }
   }
@@ -84,24 +93,70 @@ fn play(place: Land, seed: Int, care: Care, days: Int) -> Colony {
   colony
 }
 
+// Inspects a termite for each reason that any has, and finds its words on the screen.
+fn check_inspector(colony: Colony) {
+  var player = Player.new(), shown = Set<Reason>()
+  player.app.colony = colony
+  expect player.press("").contains("Workers {colony.workers()} ")
+  for at, termite in colony.termites {
+    if shown.has(termite.reason()) { continue }
+    shown.add(termite.reason())
+    player.app.inspected = termite.id
+    player.app.overlay = Overlay.all[at % Overlay.all.size]
+    screen = player.press("")
+    expect screen.contains(termite.reason().text) and screen.contains("Termite {termite.id}, ")
+  }
+}
+
+// Plays to a swarm. Every tick is checked against the rules, and the game is saved and drawn at
+// hours that move round the clock.
+fn check_whole_game(place: Land) {
+  var hours = 0, reasons = Set<Reason>(), seasons = Set<Season>()
+  won = play_with(place, 1, :full, 40, (edit colony) => {
+    for _ in 0..hour_ticks {
+      checked_tick(edit colony)
+      for termite in colony.termites { reasons.add(termite.reason()) }
+    }
+
+    seasons.add(colony.calendar.season())
+    hours += 1
+    if hours % 11 == 0 or colony.is_swarming {
+      check_carries_on(Game { colony }, hour_ticks)
+      check_inspector(colony)
+    }
+  })
+
+  expect won.has_swarmed() and seasons.size == Season.all.size
+
+  // Those three are for a nest that has gone wrong, and have tests of their own.
+  expect Reason.all.all(
+    reason => reasons.has(reason) or reason is :returning_egg | :stuck | :dropping_mud
+  )
+}
+
 test "a colony that's looked after swarms in the savanna" {
   set_time_limit(240s)
-  expect play(:savanna, 1, :full, 40).has_swarmed()
+  check_whole_game(:savanna)
 }
 
 test "a colony that's looked after swarms in the ridge" {
   set_time_limit(240s)
-  expect play(:ridge, 1, :full, 40).has_swarmed()
+  check_whole_game(:ridge)
 }
 
 test "a colony that's looked after swarms in the floodplain" {
   set_time_limit(240s)
-  expect play(:floodplain, 1, :full, 40).has_swarmed()
+  check_whole_game(:floodplain)
+}
+
+test "a colony that's looked after swarms from other seeds too" {
+  set_time_limit(240s)
+  expect play(each(Land.all), each(2, 3), :full, 40).has_swarmed()
 }
 
 test "an ignored colony falls" {
   set_time_limit(240s)
-  colony = play(each(Land.all), 1, :ignored, 10)
+  colony = play(each(Land.all), each(1, 2, 3), :ignored, 10)
   expect colony.has_fallen() and not colony.has_swarmed()
 }
 

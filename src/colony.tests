@@ -182,6 +182,16 @@ test "eggs are carried to the nursery, fed, and grow into workers" {
   expect colony.born > founders
 }
 
+test "an egg that there's no room for is taken back to the queen" {
+  var colony = Colony.new(:savanna, 1)
+  for x in 3..8 { colony.young[cell(x, 7)] = Young {} }
+  colony.termites[5].needs.load = :egg
+  colony.tick()
+  expect colony.termites[5].reason() is :returning_egg
+  run(edit colony, 20)
+  expect colony.termites[5].needs.load is not :egg and colony.queen.eggs == 1
+}
+
 test "a larva that's never fed dies" {
   var colony = Colony.new(:savanna, 1)
   colony.gardens.clear()

@@ -206,6 +206,10 @@ pub fn Colony.tick(edit self, holds_season: Bool = false) {
       }
     }
 
+  // No ant jumps over a wall, and no flier is in one.
+  claim every ant in @ants { has_walked(ant, old @ants) }
+  claim (old self).has_fallen() or @has_clear_fliers()
+
   if @has_fallen() { return }
   places = @places()
   @run_surroundings(places, holds_season)

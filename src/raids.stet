@@ -47,13 +47,19 @@ pub fn raid_size(calendar: Calendar, place: Land, openings: Size) -> Int {
 fn Colony.run_ants(edit self, places: Places, smells: Smells) {
   claim @soil() == (old self).soil()
   claim are_unharmed_or_killed(old @termites, @termites)
+  claim every ant in @ants { has_walked(ant, old @ants) }
 
   if @calendar.tick == weather.dusk {
     edge = ground.landing(@ground, if @rng.chance(0.5) { 0 } else { grid.width - 1 })
     for _ in 0..raid_size(@calendar, @land, @openings(places)) { @ants.push(Ant { spot: edge }) }
   }
 
+  spec arrived = @ants
   for at in 0..@ants.size {
+    invariant @ants.size == arrived.size
+    invariant every later in at..@ants.size { @ants[later] == arrived[later] }
+    invariant every done in 0..at { distance(arrived[done].spot, @ants[done].spot) <= 1 }
+
     var ant = @ants[at]
     ant.patience -= 1
     if ant.health > 0 and not @fight(ant.spot) and not @plunder(edit ant) and @rng.chance(0.7) {

@@ -198,3 +198,15 @@ spec fn are_unharmed_or_killed(before: [Termite], after: [Termite]) -> Bool {
       or (termite.reason() is :biting and after[at] == Termite { ..termite, is_gone: true })
   }
 }
+
+// This isn't a claim on the type, since an older save can have a flier that was built over.
+spec fn Colony.has_clear_fliers(self) -> Bool {
+  every flier in @fliers { @ground[flier] is :air }
+}
+
+// This ant is at most a step from where one of these was, or from the edge that raids come from.
+spec fn has_walked(ant: Ant, before: [Ant]) -> Bool {
+  column(ant.spot) <= 1
+    or column(ant.spot) >= grid.width - 2
+    or any earlier in before { distance(earlier.spot, ant.spot) <= 1 }
+}

@@ -35,6 +35,7 @@ fn Colony.run_termites(edit self, places: Places, nest: Nest, smells: Smells) {
   proved require nest[land.queen_spot]
   claim @soil() == (old self).soil()
   claim is_only_worked(old @ground, @ground)
+  claim if (old self).has_clear_fliers() { @has_clear_fliers() }
   claim every spot in 0..grid.cell_count {
     climate.is_breathed(old @climate.stale, @climate.stale, spot, crowd(old @termites, spot))
   }
@@ -89,6 +90,7 @@ fn Colony.take_turn(edit self, at: Size, places: Places, nest: Nest, smells: Sme
   proved require at < @termites.size and nest[land.queen_spot]
   claim @soil() == (old self).soil()
   claim is_only_worked(old @ground, @ground)
+  claim if (old self).has_clear_fliers() { @has_clear_fliers() }
   claim every spot in 0..grid.cell_count {
     climate.is_breathed(
       old @climate.stale,
@@ -196,6 +198,10 @@ fn Colony.work(
   proved require thought.needs == termite.needs and nest[land.queen_spot]
   claim @soil_at_rest() + mud_held(termite) == (old self).soil_at_rest() + mud_held(old termite)
   claim identical(@termites, old @termites)
+  claim if (old self).has_clear_fliers() and (old @ground)[termite.spot] is :air {
+    @has_clear_fliers()
+  }
+
   claim marks.has_no_new_orders(old @marks, @marks)
   claim termite.needs == thought.needs
     or (result and termite.needs == needs_when_done(thought.reason, thought.needs))

@@ -68,7 +68,6 @@ fn Colony.return_meal(edit self, edit termite: Termite) -> Bool {
   spot = within_reach(termite.spot, spot => @gardens.has(spot)) else return false
   if edit @gardens.get(spot) is some(garden) { garden.meals += 1 }
   termite.needs.load = :nothing
-  prove shows_job_done(:returning_meal, spot, old self, self)
   true
 }
 

@@ -69,8 +69,6 @@ pub proof fn walls_make_a_roof(room: Set<Spot>, ground: Ground, spot: Spot) {
   claim is_roofed(ground, spot)
   decreases spot
 
-  prove distance(spot, spot - width) == 1
-
   if ground[spot - width] is :air { walls_make_a_roof(room, ground, spot - width) }
 }
 

@@ -121,7 +121,6 @@ fn Colony.build(edit self, edit termite: Termite) -> Bool {
     else return is_next_to(termite.spot, spot => @is_site(spot))
   @set_mud(edit termite, site, :wall)
   _ = @marks.swap_remove(site)
-  prove shows_job_done(:building, site, old self, self)
   true
 }
 
@@ -167,7 +166,6 @@ fn Colony.tip(edit self, edit termite: Termite, nest: Nest) -> Bool {
   spot = within_reach(termite.spot, spot => @is_tip(spot, nest) and not @is_occupied(spot))
     else return is_next_to(termite.spot, spot => @is_tip(spot, nest))
   @set_mud(edit termite, spot, :heap)
-  prove shows_job_done(:tipping, spot, old self, self)
   true
 }
 

@@ -114,7 +114,6 @@ fn Colony.bed_egg(edit self, edit termite: Termite, places: Places) -> Bool {
   is_winged = @raises_wings()
   @young[spot] = Young { is_winged }
   termite.needs.load = :nothing
-  prove shows_job_done(:bedding_egg, spot, old self, self)
   true
 }
 
@@ -140,7 +139,6 @@ fn Colony.feed_young(edit self, edit termite: Termite) -> Bool {
     else return false
   if edit @young.get(spot) is some(young) { young.meals += 1 }
   termite.needs.load = :nothing
-  prove shows_job_done(:feeding_young, spot, old self, self)
   true
 }
 

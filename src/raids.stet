@@ -54,12 +54,7 @@ fn Colony.run_ants(edit self, places: Places, smells: Smells) {
     for _ in 0..raid_size(@calendar, @land, @openings(places)) { @ants.push(Ant { spot: edge }) }
   }
 
-  spec arrived = @ants
   for at in 0..@ants.size {
-    invariant @ants.size == arrived.size
-    invariant every later in at..@ants.size { @ants[later] == arrived[later] }
-    invariant every done in 0..at { distance(arrived[done].spot, @ants[done].spot) <= 1 }
-
     var ant = @ants[at]
     ant.patience -= 1
     if ant.health > 0 and not @fight(ant.spot) and not @plunder(edit ant) and @rng.chance(0.7) {

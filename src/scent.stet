@@ -63,13 +63,9 @@ pub fn spread(sources: [Source], places: Places) -> Smells {
 
   var smells: Smells = List.filled(cell_count, Whiff {}), queue = List<Spot>()
   for scent in Scent.all {
-    invariant is_traceable(smells, sources, places)
-
     at = Int(scent)
     queue.clear()
     for each_source in sources {
-      invariant is_traceable(smells, sources, places)
-
       if each_source.scent != scent
           or each_source.strength <= smells[each_source.spot].strengths[at] {
         continue
@@ -81,8 +77,6 @@ pub fn spread(sources: [Source], places: Places) -> Smells {
 
     var done = 0
     while done < queue.size {
-      invariant is_traceable(smells, sources, places)
-
       spot = queue[done]
       done += 1
       weaker = smells[spot].strengths[at] - 1

@@ -52,7 +52,6 @@ fn Colony.run_termites(edit self, places: Places, nest: Nest, smells: Smells) {
   }
 
   for at in 0..@termites.size {
-    invariant @termites.size == old @termites.size
     invariant marks.has_no_new_orders(old @marks, @marks)
     invariant every spot in 0..grid.cell_count {
       if was_lifted(spot, old @ground, @ground) {

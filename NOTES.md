@@ -34,7 +34,8 @@ None.
   it's going to eat, shelter or fight. So a sealed nest can dig, and can dig itself out.
 - A fallen load, like a dead worker's, shows as a comma, blocks nothing, and lies there until a
   builder takes it. It's hidden under anything else in its cell.
-- A termite whose foothold is carried off keeps its load, and gives falling as its reason.
+- A termite whose foothold is carried off keeps its load, and gives falling as its reason, however
+  hungry or alarmed it is.
 - A wall has to touch something solid. Nothing needs support once it's built.
 - When earth, loose mud or wall is taken out of a cell, the cell keeps its heat and moisture, and gets
   the air of an open cell beside it. The open sky counts as 0% stale, and a flooded cell counts only
@@ -51,6 +52,6 @@ None.
   more each year. The first season has only a lone scout, each dusk from its third day.
 - Without an alarm, only nurses fight, and only an ant that touches them.
 - Time drops to its slowest speed when a raid or a swarm begins, and stops for a card.
-- A winged termite that has taken off keeps to the open air. If it's roofed over, it's lost to sight.
+- A winged termite that has taken off keeps outdoors. If it's roofed over, it's lost to sight.
 - A colony can carry on after it has swarmed.
 - The game won't start if a save can't be read, or while another game is using the same saves.

@@ -41,7 +41,7 @@ pub type Colony {
   pub readonly born: Size = 0,
   rng: random.Rng,
 }
-  // Nobody is ever inside soil or rock, and nor is a garden.
+  // Nobody is ever inside soil or rock, and nor is a garden. `tick` claims that of fliers.
   claim every termite in @termites { @ground[termite.spot] is :air }
   claim every ant in @ants { @ground[ant.spot] is :air }
   claim every spot, _ in @young { @ground[spot] is :air }

@@ -14,7 +14,7 @@ import ./menu { Menu }
 import ./saves { Game }
 import ./view
 
-// No file is written until every save has been read, so one that can't be read is left alone.
+// No save is written before they've been loaded, or once one has failed to load.
 claim before saves.save(_, _) { load_games returned _ and saves.load never failed }
 claim never uses files except [files.read, io.make_folders, io.lock, saves.save]
 

@@ -35,6 +35,15 @@ test "what's dug out is heaped on the mound, and leaves the shaft open" {
   expect ground.landing(colony.ground, land.shaft_x) == cell(0, 7)
 }
 
+test "spoil isn't tipped down a shaft that was dug from the surface" {
+  var colony = Colony.new(:savanna, each(1, 2, 3))
+  cover(edit colony, :dig, 15, 0, 1, 4)
+  cover(edit colony, :dig, 16, 3, 8, 1)
+  run(edit colony, 600)
+  expect ground.landing(colony.ground, land.shaft_x + 15) == cell(15, 3)
+  expect colony.marks.is_empty() and colony.pellets.is_empty()
+}
+
 test "dig scent that's buried in the soil isn't smelled" {
   var colony = Colony.new(:savanna, 1)
   cover(edit colony, :dig, -12, 9, 4, 2)

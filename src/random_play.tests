@@ -1,7 +1,7 @@
 // Lays scents at random, and checks each tick against the rules in NOTES.md.
 import ./colony { Colony, before_raid, cell, cover, dying_builder, eventful, flood, reprieved, run }
 import ./grid { Side, Spot, beside, cell_count, distance }
-import ./ground { Material }
+import ./ground { Ground, Material }
 import ./land { Land }
 import ./marks { Mark }
 import ./mind
@@ -39,6 +39,33 @@ table explains(reason: mind.Reason, now: Material) -> Bool {
   :building                 | :wall => true
   :tipping                  | :heap => true
   _                         | _     => false
+}
+
+// Only a wall, which the player asks for, ever shuts an open cell off from the sky.
+fn check_ways_out(before: Colony, after: Colony) {
+  if after.ground == before.ground { return }
+  (had, has) = (ways_out(before.ground), ways_out(without_new_walls(before.ground, after.ground)))
+  for spot in 0..cell_count {
+    if had[spot] and after.ground[spot] is :air { expect has[spot] }
+  }
+}
+
+fn without_new_walls(before: Ground, after: Ground) -> Ground {
+  List.filled_by(cell_count, i => if after[i] is :wall { before[i] } else { after[i] })
+}
+
+// Which cells have a way to the top of the sky.
+pub fn ways_out(soil: Ground) -> List<Bool> {
+  var reached = List.filled(cell_count, false), frontier: List<Spot> = [0]
+  while frontier.pop() is some(spot) {
+    if reached[spot] or soil[spot] is not :air { continue }
+    reached[spot] = true
+    for side in Side.all {
+      if beside(spot, side) is some(next) { frontier.push(next) }
+    }
+  }
+
+  reached
 }
 
 // Each cell that was dug has air within the range of the open cells beside it.
@@ -114,6 +141,7 @@ pub fn checked_tick(edit colony: Colony) {
   colony.tick()
   expect soil(colony) == soil(before)
   check_ground(before, colony)
+  check_ways_out(before, colony)
   check_moves(before, colony)
   check_dug_air(before, colony)
   check_sealed_air(before, colony)
@@ -168,6 +196,30 @@ test "the rules hold while a swarm leaves through the builders, in any landscape
   play(edit colony, [Stroke { ..digging, ticks: 10 }])
   expect colony.fliers.size > 0
   play(edit colony, [roofing] + strokes)
+}
+
+// A shaft that's sunk from the surface to one side of the nest, with a tunnel from its foot.
+data Burrow { is_left: Bool, away: u8, columns: u8, depth: u8, length: u8, headroom: u8 }
+
+test "a burrow that's dug apart from the nest stays open" (place: Land, seed: u8, burrow: Burrow) {
+  set_time_limit(240s)
+  var colony = Colony.new(place, seed)
+  (columns, depth) = (Int(burrow.columns) % 2 + 1, Int(burrow.depth) % 4 + 3)
+  (length, headroom) = (Int(burrow.length) % 8, Int(burrow.headroom) % 2 + 1)
+  x = if burrow.is_left { -14 - Int(burrow.away) % 2 } else { 12 + Int(burrow.away) % 2 }
+  cover(edit colony, :dig, x, 0, columns, depth)
+  tunnel_x = if burrow.is_left { x - length } else { x + columns }
+  cover(edit colony, :dig, tunnel_x, depth - headroom, length, headroom)
+  planned = colony.marks.keys()
+
+  // Spoil from the other side of the nest keeps coming after the burrow is done.
+  cover(edit colony, :dig, if burrow.is_left { 12 } else { -17 }, 0, 6, 1)
+  for _ in 0..200 {
+    before = copy colony
+    colony.tick()
+    check_ways_out(before, colony)
+    expect planned.all(spot => colony.ground[spot] is not :heap)
+  }
 }
 
 test "a worker that dies as it builds is still found to be the carrier" {

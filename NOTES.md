@@ -28,8 +28,9 @@ None.
 - Dig and build scent last four days, forage two, and alarm six hours. A harvest renews forage scent,
   and a fight renews alarm. A cell holds one scent.
 - Forage scent settles on the ground in its column, and covers the plants within five columns.
-- Spoil goes to build scent if there's any, and otherwise onto the mound. Builders also take loose
-  mud from the mound, but never dig earth that isn't marked.
+- Spoil goes to build scent if there's any, and otherwise onto the mound. It's never tipped into a
+  shaft or a room, even one that's apart from the nest. Builders also take loose mud from the mound,
+  but never dig earth that isn't marked.
 - A worker with mud that smells neither build scent nor open air lets it fall where it stands, unless
   it's going to eat, shelter or fight. So a sealed nest can dig, and can dig itself out.
 - A fallen load, like a dead worker's, shows as a comma, blocks nothing, and lies there until a

@@ -7,7 +7,7 @@ import ./air
 import ./climate { Climate }
 import ./comfort
 import ./grid { Side, Spot, beside, column, distance, row, shifted, spot_at }
-import ./ground { Ground, Material, Nest, Places, any_beside }
+import ./ground { Ground, Material, Places, Region, any_beside }
 import ./land { Land }
 import ./marks { Mark, Marks }
 import ./mind { Bent, Needs, Reason, Thought }
@@ -218,9 +218,9 @@ pub fn Colony.tick(edit self, holds_season: Bool = false) {
   @run_queen()
   @run_nursery()
   @run_swarm(places)
-  nest = ground.nest_around(land.queen_spot, places)
-  smells = @smells(places, nest)
-  @run_termites(places, nest, smells)
+  burrows = ground.burrows(land.queen_spot, @ground, places)
+  smells = @smells(places, burrows)
+  @run_termites(places, burrows, smells)
   prove every room: Set<Spot>, low: Int {
     if air.is_sealed(room, places)
         and air.is_between(old @climate.stale, room, low, 100 * air.percent) {
@@ -237,9 +237,15 @@ pub fn Colony.tick(edit self, holds_season: Bool = false) {
   @remove_departed()
 }
 
-pub fn Colony.smells(self, places: Places, nest: Nest) -> Smells {
+// The scents in every cell as things stand, with any that the player has just laid.
+pub fn Colony.smells_now(self) -> Smells {
+  places = @places()
+  @smells(places, ground.burrows(land.queen_spot, @ground, places))
+}
+
+fn Colony.smells(self, places: Places, burrows: Region) -> Smells {
   var sources: List<Source> = [source(:queen, land.queen_spot)]
-  @add_masonry_sources(edit sources, places, nest)
+  @add_masonry_sources(edit sources, places, burrows)
   @add_garden_sources(edit sources, places)
   @add_feeding_sources(edit sources)
   @add_nursery_sources(edit sources, places)

@@ -146,25 +146,45 @@ pub fn landing(ground: Ground, x: Int) -> Spot {
   spot
 }
 
-// Which cells can be reached from the queen without going outdoors.
-pub type Nest = List<Bool> where it.size == cell_count
+// Whether each cell is in some part of the map.
+pub type Region = List<Bool> where it.size == cell_count
 
-pub fn nest_around(queen: Spot, places: Places) -> Nest {
+// The cells that can be reached from the queen without going outdoors.
+pub fn nest_around(queen: Spot, places: Places) -> Region { indoors_around([queen], places) }
+
+// The nest, and every other shaft or room. A gap between two heaps isn't one, since it has no roof
+// and no earth beside it.
+pub fn burrows(queen: Spot, ground: Ground, places: Places) -> Region {
   claim result[queen]
 
-  var nest: Nest = List.filled(cell_count, false), frontier: List<Spot> = [queen]
-  nest[queen] = true
+  var starts: List<Spot> = [queen]
+  for spot, place in places {
+    if place is not :indoors | :flooded { continue }
+    is_in_earth = [Side.left, Side.right].any(
+      side => beside(spot, side) is some(next) and ground[next] is :earth | :rock
+    )
+    if is_in_earth or is_solid(ground, beside(spot, :up)) { starts.push(spot) }
+  }
+
+  indoors_around(starts, places)
+}
+
+fn indoors_around(starts: [Spot], places: Places) -> Region {
+  claim every start in starts { result[start] }
+
+  var region: Region = List.filled(cell_count, false), frontier = copy starts
+  for start in starts { region[start] = true }
   while frontier.pop() is some(spot) {
     for side in Side.all {
       next = beside(spot, side) else continue
-      if places[next] is :indoors | :flooded and not nest[next] {
-        nest[next] = true
+      if places[next] is :indoors | :flooded and not region[next] {
+        region[next] = true
         frontier.push(next)
       }
     }
   }
 
-  nest
+  region
 }
 
 pub fn any_beside(spot: Spot, test: fn(Spot) -> Bool) -> Bool {

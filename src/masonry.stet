@@ -131,25 +131,25 @@ fn is_next_to(spot: Spot, test: fn(Spot) -> Bool) -> Bool {
 // Loose mud lies outdoors at a gentle slope, or banked against the lip of a shaft. So it piles up
 // into a mound by itself, and never covers an opening or buries what the player has planned or
 // built.
-fn Colony.is_tip(self, spot: Spot, nest: Nest) -> Bool {
+fn Colony.is_tip(self, spot: Spot, burrows: Region) -> Bool {
   below = beside(spot, :down) else return false
   @ground[spot] is :air
     and @ground[below] is not :air
     and ground.landing(@ground, column(spot)) == spot
     and row(spot) >= land.highest_row
-    and not nest[spot]
-    and not any_beside(spot, next => nest[next] or @ground[next] is :wall or @marks.has(next))
+    and not burrows[spot]
+    and not any_beside(spot, next => burrows[next] or @ground[next] is :wall or @marks.has(next))
     and not (@marks.has(spot) or @plants.has(spot) or @is_furnished(spot))
-    and @is_banked(spot, -1, nest)
-    and @is_banked(spot, 1, nest)
+    and @is_banked(spot, -1, burrows)
+    and @is_banked(spot, 1, burrows)
 }
 
 // Near a shaft, each layer is laid from the lip outward, so that the shaft stays as narrow as it
 // is.
-fn Colony.is_banked(self, spot: Spot, direction: Int, nest: Nest) -> Bool {
+fn Colony.is_banked(self, spot: Spot, direction: Int, burrows: Region) -> Bool {
   for reach in 1..5 {
     base = shifted(spot, direction * reach, 1) else return false
-    if nest[base] {
+    if burrows[base] {
       return reach == 1 or ground.is_solid(@ground, shifted(spot, direction, 0))
     }
 
@@ -159,17 +159,17 @@ fn Colony.is_banked(self, spot: Spot, direction: Int, nest: Nest) -> Bool {
   true
 }
 
-fn Colony.tip(edit self, edit termite: Termite, nest: Nest) -> Bool {
-  proved require nest[land.queen_spot]
+fn Colony.tip(edit self, edit termite: Termite, burrows: Region) -> Bool {
+  proved require burrows[land.queen_spot]
   claim if termite != old termite { is_done_within_reach(:tipping, termite.spot, old self, self) }
 
-  spot = within_reach(termite.spot, spot => @is_tip(spot, nest) and not @is_occupied(spot))
-    else return is_next_to(termite.spot, spot => @is_tip(spot, nest))
+  spot = within_reach(termite.spot, spot => @is_tip(spot, burrows) and not @is_occupied(spot))
+    else return is_next_to(termite.spot, spot => @is_tip(spot, burrows))
   @set_mud(edit termite, spot, :heap)
   true
 }
 
-fn Colony.add_masonry_sources(self, edit sources: List<Source>, places: Places, nest: Nest) {
+fn Colony.add_masonry_sources(self, edit sources: List<Source>, places: Places, burrows: Region) {
   for spot, _ in @marks {
     if @can_dig(spot) { sources.push(source(:dig, spot)) }
     if @is_site(spot) { sources.push(source(:build, spot)) }
@@ -178,7 +178,7 @@ fn Colony.add_masonry_sources(self, edit sources: List<Source>, places: Places, 
   for pellet in @pellets { sources.push(source(:loose_mud, pellet)) }
   for x in 0..grid.width {
     top = ground.landing(@ground, x)
-    if @is_tip(top, nest) { sources.push(source(:open_air, top)) }
+    if @is_tip(top, burrows) { sources.push(source(:open_air, top)) }
     if beside(top, :down) is some(below) and @is_spare_mud(below, places) {
       sources.push(source(:loose_mud, below))
     }

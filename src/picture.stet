@@ -72,7 +72,7 @@ fn map_tiles(colony: Colony, shown: Overlay) -> List<Tile> {
 
   if shown is :plain { add_trees(edit tiles, colony, places) }
   if shown is :scents {
-    smells = colony.smells(places, ground.nest_around(land.queen_spot, places))
+    smells = colony.smells_now()
     for spot in 0..cell_count {
       tiles[spot] = overlay.tint_by_scent(tiles[spot], smells[spot])
     }

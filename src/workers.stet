@@ -31,8 +31,8 @@ fn Colony.add_termite(edit self, spot: Spot, is_winged: Bool) {
   @termites.push(Termite { id: @born, spot, needs: Needs { bent, is_winged } })
 }
 
-fn Colony.run_termites(edit self, places: Places, nest: Nest, smells: Smells) {
-  proved require nest[land.queen_spot]
+fn Colony.run_termites(edit self, places: Places, burrows: Region, smells: Smells) {
+  proved require burrows[land.queen_spot]
   claim @soil() == (old self).soil()
   claim is_only_worked(old @ground, @ground)
   claim if (old self).has_clear_fliers() { @has_clear_fliers() }
@@ -81,12 +81,12 @@ fn Colony.run_termites(edit self, places: Places, nest: Nest, smells: Smells) {
       )
     }
 
-    @take_turn(at, places, nest, smells)
+    @take_turn(at, places, burrows, smells)
   }
 }
 
-fn Colony.take_turn(edit self, at: Size, places: Places, nest: Nest, smells: Smells) {
-  proved require at < @termites.size and nest[land.queen_spot]
+fn Colony.take_turn(edit self, at: Size, places: Places, burrows: Region, smells: Smells) {
+  proved require at < @termites.size and burrows[land.queen_spot]
   claim @soil() == (old self).soil()
   claim is_only_worked(old @ground, @ground)
   claim if (old self).has_clear_fliers() { @has_clear_fliers() }
@@ -149,7 +149,7 @@ fn Colony.take_turn(edit self, at: Size, places: Places, nest: Nest, smells: Sme
   termite.thought = thought
   if termite.needs.is_falling {
     termite.spot = @fallen(termite.spot)
-  } else if not @work(edit termite, thought, places, nest) {
+  } else if not @work(edit termite, thought, places, burrows) {
     termite.spot = @step(termite.spot, thought.reason.follows, places, smells)
   }
 
@@ -192,9 +192,9 @@ fn Colony.work(
   edit termite: Termite,
   thought: Thought,
   places: Places,
-  nest: Nest,
+  burrows: Region,
 ) -> Bool {
-  proved require thought.needs == termite.needs and nest[land.queen_spot]
+  proved require thought.needs == termite.needs and burrows[land.queen_spot]
   claim @soil_at_rest() + mud_held(termite) == (old self).soil_at_rest() + mud_held(old termite)
   claim identical(@termites, old @termites)
   claim if (old self).has_clear_fliers() and (old @ground)[termite.spot] is :air {
@@ -235,7 +235,7 @@ fn Colony.work(
     :digging => @dig(edit termite)
     :fetching_mud => @fetch_mud(edit termite, places)
     :building => @build(edit termite)
-    :tipping => @tip(edit termite, nest)
+    :tipping => @tip(edit termite, burrows)
     :dropping_mud => @drop_mud(edit termite)
     :foraging => @harvest(edit termite)
     :mulching => @mulch(edit termite, places)

@@ -36,6 +36,17 @@ fn aired(soil: Ground, wind: Int = 100, outside_celsius: Int = 30) -> (Int, Int)
   (stale[middle] / percent, flow)
 }
 
+// The fastest that air flows anywhere, once a breeze has settled. It's as warm inside as out.
+fn fastest_flow(soil: Ground) -> Int {
+  places = ground.survey(soil)
+  heat: Field = List.filled(cell_count, 30 * percent)
+  forces = Forces { wind: 100, outside_heat: 30 * percent }
+  var pressures: Pressures = List.filled(cell_count, 0)
+  for _ in 0..100 { settle(edit pressures, places, heat, forces) }
+  openings(pressures, places, heat, forces).map(opening => opening.flow.abs()).max()
+    else panic("there's a room")
+}
+
 test "a sealed room keeps its air in a gale" {
   expect aired(flat_with([room]), wind: 400, outside_celsius: 5) == (100, 0)
 }
@@ -51,6 +62,15 @@ test "a single shaft lets air mix, but has no draught however tall it is" {
   (stale, flow) =
     aired(with_chimney(flat_with([room, left_shaft]), 40, each(0, 8)), outside_celsius: 10)
   expect flow == 0 and 70 < stale < 100
+}
+
+test "a single chimney that's three cells wide has no draught either" {
+  var soil = flat_with([room, (40, 20, 3, 6)])
+  for y in 12..20 {
+    for x in [39, 43] { soil[spot_at(x, y)] = :wall }
+  }
+
+  expect fastest_flow(soil) == 0
 }
 
 test "two openings at one height have no draught" {

@@ -92,6 +92,15 @@ type Junction { spot: Spot, neighbors: [Spot; 4], count: Int = 0, push: Int = 0 
 
 // Adjusts the pressures until as much air leaves each indoor cell as enters it.
 pub fn settle(edit pressures: Pressures, places: Places, heat: Field, forces: Forces) {
+  // The wind pulls alike on all the open air at one height, whatever the pressures were before.
+  claim every a in 0..cell_count {
+    every b in 0..cell_count {
+      if places[a].is_outdoors and places[b].is_outdoors and row(a) == row(b) {
+        pressures[a] == pressures[b]
+      }
+    }
+  }
+
   var junctions = List<Junction>()
   for spot, place in places {
     if place is :surface {

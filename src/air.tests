@@ -73,6 +73,24 @@ test "a single chimney that's three cells wide has no draught either" {
   expect fastest_flow(soil) == 0
 }
 
+test "level openings have no draught, whatever their widths and however high they are" (
+  left: u8,
+  right: u8,
+  rows: u8,
+) {
+  // A width of 0 leaves the right one out.
+  shafts = [(40, Int(left) % 4 + 1), (51, Int(right) % 5)].filter(((_, columns)) => columns > 0)
+  var soil = flat_with([room] + shafts.map(((x, columns)) => (x, 20, columns, 6)))
+  for (x, columns) in shafts {
+    // The weather reaches one row into a wide shaft, so that needs one more row to be level.
+    for y in 20 - Int(rows) % 12 - min(columns - 1, 1)..20 {
+      for side in [x - 1, x + columns] { soil[spot_at(side, y)] = :wall }
+    }
+  }
+
+  expect fastest_flow(soil) == 0
+}
+
 test "two openings at one height have no draught" {
   expect aired(flat_with([room, left_shaft, right_shaft])).1 == 0
 }

@@ -1,7 +1,9 @@
 // These tests run the real main on a fake terminal. Time is simulated, so waiting takes no time.
 import sockets { FakeSignals }
 import system { FakeDisk, FakeEnv, FakeLog, FakeStdin, FakeStdout }
+import tasks
 import unix { FakeTerminal }
+import extra/tui
 
 with Env = FakeEnv { vars: Map(), arguments: ["--saves", "saves", "--seed", "1"] },
   Fs, Disk, FileInfo, FileControl = FakeDisk.new(),
@@ -90,6 +92,30 @@ test "a full disk is reported, during the game and at its end" {
   Stdin.after(30s, "q")
   expect main() == 1 and Stdout.out.contains("saved:")
   expect Log.lines.any(line => line.contains("can't save"))
+}
+
+// What a terminal would show after all that's been written so far.
+fn screen() -> Text {
+  var pane = tui.Pane.new(80, 24, 0)
+  _ = pane.push(Stdout.out)
+  pane.frame(0).text()
+}
+
+// Starts a colony on a full disk, runs `watch` beside it, and then presses Ctrl-C.
+fn on_a_full_disk(watch: fn()) {
+  run_as_written()
+  Fs.free_bytes = 0
+  Stdin.after(1s, "\r")
+  Stdin.after(50s, "\x03")
+  _ = tasks.all(watch, () => main())
+}
+
+test "a failed save is shown while I'm following a termite" {
+  Stdin.after(2s, "i")
+  on_a_full_disk(() => {
+    _ = tasks.sleep(25s)
+    expect screen().contains("Termite") and screen().contains("Not saved")
+  })
 }
 
 test "it says so if there's no terminal" {

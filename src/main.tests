@@ -118,6 +118,17 @@ test "a failed save is shown while I'm following a termite" {
   })
 }
 
+test "the screen says that a save has failed until one succeeds, whatever keys are pressed" {
+  Stdin.after(each(2s, 23s), each("", "i", "h", "d", "Dhh", "x", "4", "?", "i\x1b"))
+  on_a_full_disk(() => {
+    _ = tasks.sleep(25s)
+    expect screen().contains("Not saved")
+    Fs.free_bytes = 1_000_000
+    _ = tasks.sleep(20s)
+    expect saved_marks() is not none and not screen().contains("Not saved")
+  })
+}
+
 test "it says so if there's no terminal" {
   Terminal.attached = false
   expect main() == 1 and Log.lines.any(line => line.contains("can't use the terminal"))

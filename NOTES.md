@@ -55,4 +55,5 @@ None.
 - Time drops to its slowest speed when a raid or a swarm begins, and stops for a card.
 - A winged termite that has taken off keeps outdoors. If it's roofed over, it's lost to sight.
 - A colony can carry on after it has swarmed.
+- If a save fails during play, the bottom line says so until one succeeds.
 - The game won't start if a save can't be read, or while another game is using the same saves.

@@ -30,6 +30,8 @@ pub data App {
   inspected: Int? = none,
   // Why the last key did nothing.
   notice: Text = "",
+  // Why the latest save failed, if it did.
+  save_failure: Text? = none,
   card: Card? = none,
   overlay: Overlay = :plain,
   speed: SpeedSetting = 0,

@@ -100,7 +100,8 @@ fn new_game(place: Land, seed: u32?) -> Game {
 // The game goes on after a failure, and the save is tried again.
 fn autosave(folder: Path, edit app: App) {
   if ui.every("save", save_period) {
-    saves.save(folder, app.game()) catch e { app.notice = "Not saved: {e}" }
+    app.save_failure = none
+    saves.save(folder, app.game()) catch e { app.save_failure = "{e}" }
   }
 }
 

@@ -37,7 +37,12 @@ pub fn show(edit app: App) {
     show_guidance(app)
   }
 
-  ui.label(key_line, style: tui.Style { dim: true })
+  if app.save_failure is some(failure) {
+    ui.label(" Not saved: {failure}", style: tui.Style { color: :red, bold: true })
+  } else {
+    ui.label(key_line, style: tui.Style { dim: true })
+  }
+
   if app.card is some(card) {
     if cards.show(card, app.colony) { app.card = none }
   } else {

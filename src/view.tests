@@ -75,6 +75,10 @@ test "a scent that can't go there says why" {
   expect Player.new().press("LlllJd").contains("disturb the queen")
 }
 
+test "a good scent that's laid in a pause isn't said to be out of reach" {
+  expect not Player.new().press(each(".hd", ".b")).contains("Nobody can")
+}
+
 test "alarm scent fades in six hours" {
   var player = Player.new()
   _ = player.press("a+++")

@@ -9,6 +9,25 @@ test "it says why a scent is being ignored" {
   expect advise(colony).contains(expected)
 }
 
+test "it says that nobody smells a new scent just when nobody is about to" (
+  is_dig: Bool,
+  x: u8,
+  y: u8,
+  ticks: u8,
+) {
+  var colony = Colony.new(:savanna, 1)
+  run(edit colony, ticks % 3)
+  mark: Mark = if is_dig { :dig } else { :build }
+  cover(edit colony, mark, Int(x) % 24 - 12, Int(y) % 18 - 9, 2, 2)
+  has_warned = advise(colony).starts_with("Nobody can")
+  is_laid = not colony.marks.is_empty()
+  colony.tick()
+  is_noticed = colony.termites.any(
+    termite => termite.thought is some(thought) and thought.whiff.has(mark.scent)
+  )
+  expect has_warned == (is_laid and not is_noticed)
+}
+
 test "it notices a sealed nest" {
   var colony = Colony.new(:savanna, 1)
   colony.lay(:build, cell(0, -1))

@@ -7,7 +7,7 @@ import ./grid { column }
 import ./ground { Places }
 import ./land
 import ./marks { Mark }
-import ./scent { Scent }
+import ./scent { Scent, Smells }
 import ./water
 
 // The young or the fungus are worth a word when they grow more slowly than this.
@@ -57,23 +57,24 @@ pub fn floor_count(colony: Colony, places: Places, floor: Floor) -> Int {
   count
 }
 
-fn is_smelled(colony: Colony, scent: Scent) -> Bool {
-  colony.termites.any(termite => termite.thought.map(thought => thought.whiff.has(scent)) else true)
+fn is_smelled(colony: Colony, smells: Smells, scent: Scent) -> Bool {
+  colony.termites.any(termite => smells[termite.spot].has(scent))
 }
 
 // Explains a scent that nobody can act on.
 fn idle_scent(colony: Colony) -> Text? {
-  if has_mark(colony, :dig) and not is_smelled(colony, :dig) {
+  smells = colony.smells_now()
+  if has_mark(colony, :dig) and not is_smelled(colony, smells, :dig) {
     return "Nobody can smell your dig scent. It has to touch a tunnel or the open air, side to side."
   }
 
   if not has_mark(colony, :build) { return none }
-  if not is_smelled(colony, :build) {
+  if not is_smelled(colony, smells, :build) {
     return "Nobody can build on your scent. It needs a clear cell that touches something solid."
   }
 
-  has_mud =
-    is_smelled(colony, :loose_mud) or colony.termites.any(termite => termite.needs.load is :mud)
+  has_mud = is_smelled(colony, smells, :loose_mud)
+    or colony.termites.any(termite => termite.needs.load is :mud)
   if has_mud { none } else { "There's no loose mud to build with. Have some dug (d)." }
 }
 

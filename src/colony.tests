@@ -228,6 +228,13 @@ test "a new opening draws more ants" {
   expect plain.ants.size == 4 and vented.ants.size == 7
 }
 
+test "a wide shaft with a roof over half of it is still one opening" {
+  var colony = Colony.new(:savanna, 1)
+  for y in -4..7 { colony.ground[cell(1, y)] = :air }
+  for (x, y) in [(2, -5), (2, -6), (1, -6)] { colony.ground[cell(x, y)] = :wall }
+  expect colony.openings(colony.places()) == 1
+}
+
 test "ants steal young unless the alarm is raised at the door" {
   seed = each(1, 2, 3)
   var idle = before_raid(seed), alarmed = before_raid(seed)

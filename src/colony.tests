@@ -1,3 +1,5 @@
+import ./random_play
+
 // Tests count cells from the top of the founders' shaft, which is at ground level.
 pub fn cell(x: Int, y: Int) -> Spot { spot_at(land.shaft_x + x, land.ground_y + y) }
 
@@ -233,6 +235,30 @@ test "a wide shaft with a roof over half of it is still one opening" {
   for y in -4..7 { colony.ground[cell(1, y)] = :air }
   for (x, y) in [(2, -5), (2, -6), (1, -6)] { colony.ground[cell(x, y)] = :wall }
   expect colony.openings(colony.places()) == 1
+}
+
+// A wall beside the shaft, with a roof that reaches from its top toward the other side.
+data Rim { rows: u8, roof: u8 }
+
+test "one shaft is one opening however it's rimmed and roofed, unless that seals it" (
+  columns: u8,
+  left: Rim,
+  right: Rim,
+) {
+  var colony = Colony.new(:savanna, 1)
+  wide = Int(columns) % 4 + 1
+  for x in 0..wide {
+    for y in -4..7 { colony.ground[cell(x, y)] = :air }
+  }
+
+  for (rim, x, inward) in [(left, -1, 1), (right, wide, -1)] {
+    top = -3 - Int(rim.rows) % 6
+    for y in top..0 { colony.ground[cell(x, y)] = :wall }
+    for reach in 0..=Int(rim.roof) % 5 { colony.ground[cell(x + inward * reach, top)] = :wall }
+  }
+
+  is_open = random_play.ways_out(colony.ground)[land.queen_spot]
+  expect colony.openings(colony.places()) == if is_open { 1 } else { 0 }
 }
 
 test "ants steal young unless the alarm is raised at the door" {

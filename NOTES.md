@@ -51,6 +51,7 @@ None.
   are no young to steal.
 - Ants raid at dusk on a season's second and fourth days, unless the nest is sealed then. There are
   more each year. The first season has only a lone scout, each dusk from its third day.
+- Two holes count as two openings only if there's soil or rock between them.
 - Without an alarm, only nurses fight, and only an ant that touches them.
 - Time drops to its slowest speed when a raid or a swarm begins, and stops for a card.
 - A winged termite that has taken off keeps outdoors. If it's roofed over, it's lost to sight.

@@ -25,6 +25,11 @@ test "a rim keeps most of the rain out of a shaft, and a roof keeps all of it ou
   expect after_storm(with_walls(bare, [(49, 19), (49, 18), (50, 18)])).sum() == 0
 }
 
+test "a rim keeps most of the rain out of a shaft that's two cells wide" {
+  bare = flat_with([(50, 20, 2, 5), (44, 25, 14, 2)])
+  expect after_storm(with_walls(bare, [(49, 19), (52, 19)])).sum() < after_storm(bare).sum() / 2
+}
+
 test "water fills a pit before the floor beside it, and a full pit blocks the air" {
   soil = flat_with([(50, 20, 1, 5), (50, 25, 8, 2), (50, 27, 2, 6)])
   water = after_storm(soil)

@@ -30,6 +30,30 @@ test "a rim keeps most of the rain out of a shaft that's two cells wide" {
   expect after_storm(with_walls(bare, [(49, 19), (52, 19)])).sum() < after_storm(bare).sum() / 2
 }
 
+// How many drops get in during 400 ticks of rain, if each is taken away as it comes.
+fn drops_let_in(soil: Ground) -> Int {
+  var rng = random.new(1), drops = 0
+  places = ground.survey(soil)
+  for _ in 0..400 {
+    var water: Water = dry()
+    rain(edit water, soil, places, edit rng)
+    drops += water.sum()
+  }
+
+  drops
+}
+
+test "each side's rim keeps out its share of the rain, whatever the shaft's width" {
+  (columns, rows) = (each(1..5), each(1, 2))
+  bare = flat_with([(50, 20, columns, 5)])
+  one_side = with_walls(bare, List.filled_by(rows, up => (49, 19 - up)))
+  both_sides = with_walls(one_side, [(50 + columns, 19)])
+
+  // A bare side lets in about 100 drops in that time.
+  expect drops_let_in(bare) - drops_let_in(one_side) > 50
+  expect drops_let_in(one_side) - drops_let_in(both_sides) > 50
+}
+
 test "water fills a pit before the floor beside it, and a full pit blocks the air" {
   soil = flat_with([(50, 20, 1, 5), (50, 25, 8, 2), (50, 27, 2, 6)])
   water = after_storm(soil)

@@ -43,6 +43,7 @@ None.
   if there's no other.
 - The queen's cells, her floor and the top two rows of sky can't be dug or built on.
 - Builders don't look out for anyone who's left on the wrong side of a wall.
+- Rain falls down any shaft without a roof, and more runs in from each side that has no mud on top.
 - A garden is lost if it floods or its floor is dug away. A cell that's full of water blocks air,
   but termites and ants wade through it.
 - Grass doesn't grow in a drought. Each tree drops dead wood at the start of a season.

@@ -25,12 +25,21 @@ pub fn rain(edit water: Water, soil: Ground, places: Places, edit rng: random.Rn
   for spot in width..cell_count {
     if places[spot] is not :indoors or not places[spot - width].is_outdoors { continue }
     bare_sides = [Side.left, Side.right].count(
-      side => beside(spot, side) is some(rim) and soil[rim] is :earth | :rock
+      side => beside(spot, side) is some(bank) and is_bare(soil, bank)
     )
     if rng.chance(drop_chance + runoff_chance * F64(bare_sides)) and water[spot] < full {
       water[spot] += 1
     }
   }
+}
+
+// Whether this cell is part of a bank that has no mud on top. The top may be well above the mouth,
+// since the weather reaches down into a wide shaft or past a lower rim.
+fn is_bare(soil: Ground, bank: Spot) -> Bool {
+  if soil[bank] is :air { return false }
+  var top = bank
+  while beside(top, :up) is some(above) and soil[above] is not :air { top = above }
+  soil[top] is :earth | :rock
 }
 
 pub fn flow(edit water: Water, places: Places, edit rng: random.Rng) {

@@ -1,4 +1,4 @@
-import ./colony { before_raid, cell, cover, gone_to_mold, run }
+import ./colony { before_raid, cell, cover, flood, gone_to_mold, run }
 
 test "it says why a scent is being ignored" {
   (mark, y, expected) =
@@ -41,6 +41,17 @@ test "a neglected nest runs short of air and food" {
   run(edit colony, 1100)
   expect advise(colony).contains("short of air")
   expect emergency(colony) is some(text) and text.contains("gardens are bare")
+}
+
+test "a queen who's under water isn't said to need another opening" {
+  var colony = Colony.new(:savanna, 1)
+  for _ in 0..200 {
+    flood(edit colony)
+    colony.tick()
+  }
+
+  flood(edit colony)
+  expect emergency(colony) is some(text) and text.contains("under water")
 }
 
 test "a raid is an emergency" {

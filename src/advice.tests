@@ -1,4 +1,5 @@
-import ./colony { before_raid, cell, cover, flood, gone_to_mold, run }
+import ./colony { before_raid, cell, cover, flood, gone_to_mold, run, with_bare_vent }
+import ./weather
 
 test "it says why a scent is being ignored" {
   (mark, y, expected) =
@@ -52,6 +53,20 @@ test "a queen who's under water isn't said to need another opening" {
 
   flood(edit colony)
   expect emergency(colony) is some(text) and text.contains("under water")
+}
+
+test "whenever rain has filled the queen's cell, the advice is about water" {
+  var colony = with_bare_vent(each(3, 4)), hours_under = 0
+  for _ in 0..72 {
+    for x in [-23, 27] { colony.lay(:forage, cell(x, -3)) }
+    run(edit colony, weather.hour_ticks)
+    text = emergency(colony) else advise(colony)
+    if colony.water[land.queen_spot] < water.full or text.starts_with("Ants") { continue }
+    hours_under += 1
+    expect text.lower_ascii().contains("water") or colony.has_fallen()
+  }
+
+  expect hours_under > 0
 }
 
 test "a raid is an emergency" {

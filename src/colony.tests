@@ -308,6 +308,17 @@ pub fn end_of_first_season() -> Colony {
   colony
 }
 
+// A colony at the start of a downpour, with a vent of this width beside the queen and no rim on it.
+pub fn with_bare_vent(columns: Int) -> Colony {
+  var colony = Colony.new(:savanna, 1)
+  colony.calendar = Calendar { seasons_past: 3 }
+  for x in 11..11 + columns {
+    for y in 0..7 { colony.ground[cell(x, y)] = :air }
+  }
+
+  colony
+}
+
 // Fills the foot of the shaft with water, up to the garden's door.
 pub fn flood(edit colony: Colony) {
   for y in 5..8 { colony.water[cell(0, y)] = water.full }

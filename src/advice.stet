@@ -28,7 +28,11 @@ pub fn emergency(colony: Colony) -> Text? {
   }
 
   if colony.climate.at(land.queen_spot).stale >= suffocating {
-    return "The queen is suffocating! Dig (d) a way from her chamber to the open air."
+    return if colony.water[land.queen_spot] == water.full {
+      "The queen is under water! Dig (d) a pit beside her to drain it, and rim or roof the openings (b)."
+    } else {
+      "The queen is suffocating! Dig (d) a way from her chamber to the open air."
+    }
   }
 
   if colony.meals() == 0 and not has_mark(colony, :forage) {
@@ -100,9 +104,9 @@ fn about_nest(colony: Colony, places: Places) -> Text? {
   }
 }
 
-// Water in a pit of its own does no harm, so this looks only beside the gardens and the young.
+// Water in a pit of its own does no harm, so this looks only beside what's alive.
 fn is_flooding(colony: Colony) -> Bool {
-  (colony.gardens.keys() + colony.young.keys()).any(
+  (colony.gardens.keys() + colony.young.keys() + [land.queen_spot]).any(
     spot => ground.any_beside(spot, next => colony.water[next] >= water.harmful - 1)
   )
 }

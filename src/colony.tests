@@ -287,6 +287,12 @@ pub fn with_wings(count: Int, seasons_past: u32) -> Colony {
   colony
 }
 
+// Adds an ant from yesterday's raid, which has given up and isn't home yet.
+pub fn with_stray_ant(take colony: Colony) -> Colony {
+  colony.ants.push(Ant { spot: cell(-14, -1), patience: -150 })
+  colony
+}
+
 // A colony in a rainy season with young, some wings, and workers who are about to die of age or
 // hunger. A raid comes in a moment, and the swarm leaves too if there are wings enough.
 pub fn eventful(place: Land, seed: Int, wings: Int) -> Colony {

@@ -1,6 +1,6 @@
 // A Session runs the view with no terminal.
 import bytes
-import ./colony { before_raid, with_wings }
+import ./colony { before_raid, with_stray_ant, with_wings }
 import ./saves
 
 pub data Player { app: App, session: ui.Session }
@@ -120,6 +120,14 @@ test "time slows down when ants appear" {
   _ = player.press("++++")
   player.wait(1)
   expect player.press("").contains("speed 1x")
+}
+
+test "time slows down for a swarm, though an ant is still about" {
+  var player = Player.new()
+  player.app.colony = with_stray_ant(with_wings(20, 4))
+  _ = player.press("++++")
+  player.wait(1)
+  expect player.app.colony.is_swarming and player.press("").contains("speed 1x")
 }
 
 test "the help stops time, and fits on a small screen" {

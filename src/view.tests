@@ -1,6 +1,6 @@
 // A Session runs the view with no terminal.
 import bytes
-import ./colony { before_raid, with_stray_ant, with_wings }
+import ./colony { before_raid, eventful, with_stray_ant, with_wings }
 import ./saves
 
 pub data Player { app: App, session: ui.Session }
@@ -128,6 +128,21 @@ test "time slows down for a swarm, though an ant is still about" {
   _ = player.press("++++")
   player.wait(1)
   expect player.app.colony.is_swarming and player.press("").contains("speed 1x")
+}
+
+test "time slows as each raid or swarm begins, and at no other time" {
+  (colony, is_sudden) = each(
+    (before_raid(1), true),
+    (with_wings(20, 4), true),
+    (eventful(:savanna, 1, wings: 24), true),
+    (with_wings(19, 4), false),
+  )
+  var app = App { colony: if each(false, true) { with_stray_ant(colony) } else { colony } }
+  for should_slow in [is_sudden, false] {
+    app.speed = 4
+    app.advance(16)
+    expect (app.speed == 0) == should_slow
+  }
 }
 
 test "the help stops time, and fits on a small screen" {

@@ -61,11 +61,11 @@ pub fn App.change_speed(edit self, by: Int) {
 }
 
 // The things that the player shouldn't miss when they change.
-data Situation { is_eventful: Bool, seasons_past: u32, has_swarmed: Bool, has_fallen: Bool }
+data Situation { is_swarming: Bool, seasons_past: u32, has_swarmed: Bool, has_fallen: Bool }
 
 fn situation(colony: Colony) -> Situation {
   Situation {
-    is_eventful: not colony.ants.is_empty() or colony.is_swarming,
+    is_swarming: colony.is_swarming,
     seasons_past: colony.calendar.seasons_past,
     has_swarmed: colony.has_swarmed() and colony.fliers.is_empty(),
     has_fallen: colony.has_fallen(),
@@ -86,7 +86,7 @@ pub fn App.advance(edit self, ticks: Int) {
     @card = card_for(before, after)
 
     // A raid or a swarm would be over in a blink at full speed.
-    is_sudden = after.is_eventful and not before.is_eventful
+    is_sudden = @colony.ants.any(ant => ant.has_just_come()) or (after.is_swarming and not before.is_swarming)
     if is_sudden { @speed = 0 }
     if is_sudden or @card is not none { break }
   }

@@ -6,10 +6,13 @@ pub data Ant {
   spot: Spot,
   health: Int = 16,
   // It turns for home when this runs out, or once it has prey.
-  patience: Int = 330,
+  patience: Int = ant_patience,
   has_prey: Bool = false,
 }
 
+const ant_patience = 330
+
+pub fn Ant.has_just_come(self) -> Bool { @patience == ant_patience - 1 }
 pub fn Ant.is_leaving(self) -> Bool { @has_prey or @patience <= 0 }
 
 // An ant that can't get home dies this long after it gave up.

@@ -57,7 +57,7 @@ test "a damaged save is reported and left alone" {
   damaged = copy whole[..each(0, 10, whole.size - 1)]
   Fs.files["saves/savanna.save"] = damaged
   expect sit(["\r", "q", "q"]) == 1 and Fs.files["saves/savanna.save"] == damaged
-  expect Log.lines.any(line => line.contains("is damaged"))
+  expect Log.lines.any(line => line.contains("savanna.save in saves is damaged"))
 }
 
 test "a save that's from another landscape, or is a folder, stops the game and changes no file" {

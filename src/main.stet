@@ -42,7 +42,7 @@ fn load_games(folder: Path) -> List<Game?> {
     games.push(saves.load(folder, place) catch e {
       fail Failure {
         message: match e {
-          saves.Unreadable(_) => "{place.name}.save in {folder.display()} is damaged, or from a newer version. Move it away to start afresh."
+          saves.Unreadable(_) => "the file {place.name}.save in {folder.display()} is damaged, or from a newer version. Move it away to start afresh."
           io.Error(reason) => "can't read a saved game: {reason}"
         },
       }

@@ -244,6 +244,9 @@ pub fn Colony.smells_now(self) -> Smells {
 }
 
 fn Colony.smells(self, places: Places, burrows: Region) -> Smells {
+  // What's claimed of how a scent spreads is true of the scents that termites are given.
+  claim any scent.spread(_, through) returned found { through == places and found == result }
+
   var sources: List<Source> = [source(:queen, land.queen_spot)]
   @add_masonry_sources(edit sources, places, burrows)
   @add_garden_sources(edit sources, places)

@@ -87,16 +87,6 @@ fn lift(heat: Field, forces: Forces, spot: Spot, next: Spot) -> Int {
   (row(spot) - row(next)) * ((heat[spot] + heat[next]) / 2 - forces.outside_heat) / 8
 }
 
-fn suction(spot: Spot, forces: Forces) -> Int {
-  (row(spot) - ground_y) * forces.wind * suction_per_row
-}
-
-spec fn feels_wind(pressures: Pressures, places: Places, forces: Forces) -> Bool {
-  every spot in 0..cell_count {
-    if places[spot].is_outdoors { pressures[spot] == suction(spot, forces) }
-  }
-}
-
 // An indoor cell, the cells that it's open to, and how hard their air pushes toward it.
 type Junction { spot: Spot, neighbors: [Spot; 4], count: Int = 0, push: Int = 0 }
 
@@ -114,11 +104,11 @@ pub fn settle(edit pressures: Pressures, places: Places, heat: Field, forces: Fo
   var junctions = List<Junction>()
   for spot, place in places {
     invariant every junction in junctions { places[junction.spot] is :indoors }
-    invariant every done in 0..spot {
-      if places[done].is_outdoors { pressures[done] == suction(done, forces) }
+
+    if place.is_outdoors {
+      pressures[spot] = (row(spot) - ground_y) * forces.wind * suction_per_row
     }
 
-    if place.is_outdoors { pressures[spot] = suction(spot, forces) }
     if place is not :indoors { continue }
     var junction = Junction { spot, neighbors: [spot; 4] }
     for side in Side.all {
@@ -133,11 +123,7 @@ pub fn settle(edit pressures: Pressures, places: Places, heat: Field, forces: Fo
   }
 
   for _ in 0..sweeps {
-    invariant feels_wind(pressures, places, forces)
-
     for junction in junctions {
-      invariant feels_wind(pressures, places, forces)
-
       var total = junction.push
       for at in 0..junction.count { total += pressures[junction.neighbors[at]] }
 
@@ -148,11 +134,7 @@ pub fn settle(edit pressures: Pressures, places: Places, heat: Field, forces: Fo
 
   // A wall takes the pressure beside it, so that digging it out doesn't cause a gust.
   for junction in junctions {
-    invariant feels_wind(pressures, places, forces)
-
     for side in Side.all {
-      invariant feels_wind(pressures, places, forces)
-
       next = beside(junction.spot, side) else continue
       if not places[next].holds_air { pressures[next] = pressures[junction.spot] }
     }

@@ -2,7 +2,14 @@
 
 ## Open questions about the spec
 
-None.
+1. Should spoil be kept out of a wide pit? One that's five or more cells wide is open ground, so
+   workers fill it again with what they dug from it. They could instead carry it all to the mound.
+2. Should builders wait for those who are outside before they close the last opening? They don't,
+   and one plug has left all 21 workers on the wrong side of it, until the player had it dug out.
+3. Should `q` stay in the game if the save fails? It now ends the program with an error, and all
+   play since the last good save is lost.
+4. Should a save have a checksum? It has none, so damage that leaves a possible colony isn't
+   noticed, and is then saved over. That was so for half of 300 saves with one bit changed.
 
 ## Rules that must always hold
 
@@ -28,9 +35,12 @@ None.
 - Dig and build scent last four days, forage two, and alarm six hours. A harvest renews forage scent,
   and a fight renews alarm. A cell holds one scent.
 - Forage scent settles on the ground in its column, and covers the plants within five columns.
+  Foragers who find nothing there soon wear it away.
+- All the air under a roof is indoors, down to the ground, and termites can walk anywhere in it.
 - Spoil goes to build scent if there's any, and otherwise onto the mound. It's never tipped into a
   shaft or a room, even one that's apart from the nest. Builders also take loose mud from the mound,
   but never dig earth that isn't marked.
+- The scent of open air comes from places where spoil can be tipped, and goes once they're all full.
 - A worker with mud that smells neither build scent nor open air lets it fall where it stands, unless
   it's going to eat, shelter or fight. So a sealed nest can dig, and can dig itself out.
 - A fallen load, like a dead worker's, shows as a comma, blocks nothing, and lies there until a

@@ -86,7 +86,8 @@ pub fn App.advance(edit self, ticks: Int) {
     @card = card_for(before, after)
 
     // A raid or a swarm would be over in a blink at full speed.
-    is_sudden = @colony.ants.any(ant => ant.has_just_come()) or (after.is_swarming and not before.is_swarming)
+    is_sudden =
+      @colony.ants.any(ant => ant.has_just_come()) or (after.is_swarming and not before.is_swarming)
     if is_sudden { @speed = 0 }
     if is_sudden or @card is not none { break }
   }

@@ -335,6 +335,53 @@ pub fn flood(edit colony: Colony) {
   }
 }
 
+pub const side_door = cell(11, 7)
+
+// A colony of so many workers, some of whom are in a room beside the queen's with its door walled
+// up.
+pub fn with_side_room(walled_in: Size, workers: Size) -> Colony {
+  var colony = Colony.new(:savanna, 1)
+  colony.ground[side_door] = :wall
+  colony.ground[side_door + 1] = :air
+  colony.termites.clear()
+  for n in 0..workers {
+    colony.add_termite(if n < walled_in { side_door + 1 } else { cell(5, 7) }, is_winged: false)
+  }
+
+  colony
+}
+
+pub type Trouble = fallen | ants | no_air | under_water | no_food
+
+pub fn troubled(take colony: Colony, trouble: Trouble) -> Colony {
+  match trouble {
+    :fallen => colony.queen.health = 0
+    :ants => colony.ants.push(Ant { spot: cell(-14, -1) })
+    :no_air | :under_water => colony.climate.stale[land.queen_spot] = suffocating * air.percent
+    :no_food => colony.gardens.clear()
+  }
+
+  if trouble is :under_water { flood(edit colony) }
+  colony
+}
+
+// The same colony on an afternoon of soft rain, when the calendar is at its widest.
+pub fn in_soft_rain(take colony: Colony, year: Int, day: Int) -> Colony {
+  colony.calendar = Calendar { seasons_past: u32(4 * (year - 1)), day: u32(day - 1), tick: 200 }
+  colony
+}
+
+// Makes a cell of any material, unless something is in it.
+pub fn remake(edit colony: Colony, spot: Spot, material: Material) {
+  if not (colony.is_occupied(spot) or colony.is_furnished(spot)) { colony.ground[spot] = material }
+}
+
+// Adds a termite, and opens its cell if need be.
+pub fn strand(edit colony: Colony, spot: Spot, is_winged: Bool) {
+  colony.ground[spot] = :air
+  colony.add_termite(spot, is_winged)
+}
+
 // A colony whose first worker is out on the plain with mud, and has one tick to live.
 pub fn dying_builder() -> Colony {
   var colony = Colony.new(:savanna, 1)

@@ -55,8 +55,10 @@ fn without_new_walls(before: Ground, after: Ground) -> Ground {
 }
 
 // Which cells have a way to the top of the sky.
-pub fn ways_out(soil: Ground) -> List<Bool> {
-  var reached = List.filled(cell_count, false), frontier: List<Spot> = [0]
+pub fn ways_out(soil: Ground) -> List<Bool> { ways_to(0, soil) }
+
+pub fn ways_to(goal: Spot, soil: Ground) -> List<Bool> {
+  var reached = List.filled(cell_count, false), frontier: List<Spot> = [goal]
   while frontier.pop() is some(spot) {
     if reached[spot] or soil[spot] is not :air { continue }
     reached[spot] = true

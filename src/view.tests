@@ -20,7 +20,10 @@ pub fn Player.press(edit self, keys: Str) -> Text { @frame_after(keys).text() }
 // All that's written in red below the map.
 pub fn Player.red_text(edit self) -> Text {
   rows = @frame_after("").runs()
-  rows.last_items(3).flat_map(runs => runs.filter(run => run.style.color == :red)).map(run => run.text).join(" ")
+  rows.last_items(3)
+    .flat_map(runs => runs.filter(run => run.style.color == :red))
+    .map(run => run.text)
+    .join(" ")
 }
 
 test "the cursor moves by arrows or letters, and the screen says what's under it" {

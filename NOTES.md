@@ -4,11 +4,9 @@
 
 1. Should spoil be kept out of a wide pit? One that's five or more cells wide is open ground, so
    workers fill it again with what they dug from it. They could instead carry it all to the mound.
-2. Should builders wait for those who are outside before they close the last opening? They don't,
-   and one plug has left all 21 workers on the wrong side of it, until the player had it dug out.
-3. Should `q` stay in the game if the save fails? It now ends the program with an error, and all
+2. Should `q` stay in the game if the save fails? It now ends the program with an error, and all
    play since the last good save is lost.
-4. Should a save have a checksum? It has none, so damage that leaves a possible colony isn't
+3. Should a save have a checksum? It has none, so damage that leaves a possible colony isn't
    noticed, and is then saved over. That was so for half of 300 saves with one bit changed.
 
 ## Rules that must always hold
@@ -24,6 +22,7 @@
 6. A saved colony carries on exactly where I left it, and a save that can't be read is left alone.
 7. A colony that's well looked after can release a swarm in every landscape, and one that's ignored
    can't.
+8. The number shown as cut off is the true one, and showing it changes nothing that a termite does.
 
 ## Other rules
 
@@ -53,6 +52,10 @@
   if there's no other.
 - The queen's cells, her floor and the top two rows of sky can't be dug or built on.
 - Builders don't look out for anyone who's left on the wrong side of a wall.
+- A worker is cut off when no chain of open cells, side by side, joins it to the queen. Sky and water
+  are open, and winged termites aren't counted.
+- The warning that half or more of the workers are cut off comes before a lesson and all other advice,
+  except on a fallen colony, ants, and a queen who's suffocating or under water.
 - Rain falls down any shaft without a roof, and more runs in from each side that has no mud on top.
 - A garden is lost if it floods or its floor is dug away. A cell that's full of water blocks air,
   but termites and ants wade through it.

@@ -35,6 +35,11 @@ pub fn emergency(colony: Colony) -> Text? {
     }
   }
 
+  cut_off = colony.cut_off()
+  if cut_off * 2 >= colony.workers() {
+    return "{cut_off.with_noun("worker is", "workers are")} cut off from the queen! Dig (d) them a way back."
+  }
+
   if colony.meals() == 0 and not has_mark(colony, :forage) {
     return "The gardens are bare! Lay forage scent (f) on grass or dead wood."
   }

@@ -187,6 +187,23 @@ fn indoors_around(starts: [Spot], places: Places) -> Region {
   region
 }
 
+// The cells that a chain of open cells, side by side, joins to this one. Sky and water are open.
+pub fn joined_to(start: Spot, ground: Ground) -> Region {
+  var region: Region = List.filled(cell_count, false), frontier: List<Spot> = [start]
+  region[start] = true
+  while frontier.pop() is some(spot) {
+    for side in Side.all {
+      next = beside(spot, side) else continue
+      if ground[next] is :air and not region[next] {
+        region[next] = true
+        frontier.push(next)
+      }
+    }
+  }
+
+  region
+}
+
 pub fn any_beside(spot: Spot, test: fn(Spot) -> Bool) -> Bool {
   Side.all.any(side => beside(spot, side) is some(next) and test(next))
 }

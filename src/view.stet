@@ -20,10 +20,13 @@ const leap = 6
 
 const beat = 150ms
 
+// The columns between the margins of the smallest screen.
+const narrowest_line = 78
+
 const key_line = " d dig  b build  f forage  a alarm  i inspect  1-5 views  +/- speed  ? help"
 
 pub fn show(edit app: App) {
-  show_calendar(app)
+  show_top_line(app)
   show_census(app.colony)
   ui.with_size((columns, rows) => {
     corner = app.scroll(columns, rows)
@@ -66,16 +69,26 @@ fn handle_keys(edit app: App) {
   if app.lesson is not none and ui.every("lesson", beat) { app.check_lesson() }
 }
 
-fn show_calendar(app: App) {
-  (calendar, now) = (app.colony.calendar, app.colony.weather())
+// Nothing covers the top line, and it has room to spare, so the cut-off workers are counted there.
+fn show_top_line(app: App) {
   speed = if app.is_paused { "PAUSED" } else { "speed {app.ticks_per_beat()}x" }
+  cut_off = app.colony.cut_off()
+  count = if cut_off > 0 { " {cut_off} cut off " } else { "" }
+  date = describe_date(app.colony)
+  is_crowded = cut_off > 0 and "{date}{count}{speed}".char_count() > narrowest_line
   ui.row(padding: (1, 0), style: tui.Style { bold: true }, () => {
-    ui.label("{app.colony.land.title}  Year {calendar.year()}  {calendar.season().title}, ")
-    ui.label("day {calendar.day + 1}  {calendar.hour().zero_pad(2)}:00  ")
-    ui.label("{now.celsius.to_fixed(0)}°C{if now.is_raining { " rain" } else { "" }}")
+    ui.label(if is_crowded { date.replace("  ", " ") } else { date })
     ui.spacer()
+    ui.label(count, style: tui.Style { color: :red })
     ui.label(speed, style: tui.Style { color: :yellow })
   })
+}
+
+fn describe_date(colony: Colony) -> Text {
+  (calendar, now) = (colony.calendar, colony.weather())
+  "{colony.land.title}  Year {calendar.year()}  {calendar.season().title}, "
+    + "day {calendar.day + 1}  {calendar.hour().zero_pad(2)}:00  "
+    + "{now.celsius.to_fixed(0)}°C{if now.is_raining { " rain" } else { "" }}"
 }
 
 fn show_census(colony: Colony) {

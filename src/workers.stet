@@ -31,6 +31,12 @@ fn Colony.add_termite(edit self, spot: Spot, is_winged: Bool) {
   @termites.push(Termite { id: @born, spot, needs: Needs { bent, is_winged } })
 }
 
+// How many workers have no way to the queen. This is for the player, and no termite knows it.
+pub fn Colony.cut_off(self) -> Size {
+  joined = ground.joined_to(land.queen_spot, @ground)
+  @termites.count(termite => not termite.needs.is_winged and not joined[termite.spot])
+}
+
 fn Colony.run_termites(edit self, places: Places, burrows: Region, smells: Smells) {
   proved require burrows[land.queen_spot]
   claim @soil() == (old self).soil()

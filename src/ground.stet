@@ -187,18 +187,91 @@ fn indoors_around(starts: [Spot], places: Places) -> Region {
   region
 }
 
-// The cells that a chain of open cells, side by side, joins to this one. Sky and water are open.
+spec data Steps { count: Int }
+
+// A chain of open cells, side by side, leads from `start` to this cell. Sky and water are open.
+pub spec fn is_joined(start: Spot, spot: Spot, ground: Ground) -> Bool {
+  any steps: Steps { is_within(steps.count, start, spot, ground) }
+}
+
+spec fn is_within(steps: Int, start: Spot, spot: Spot, ground: Ground) -> Bool {
+  decreases steps
+
+  spot == start
+    or (steps > 0 and ground[spot] is :air and any last in 0..cell_count {
+      distance(last, spot) == 1 and is_within(steps - 1, start, last, ground)
+    })
+}
+
+// Each open cell beside this one is in the region.
+spec fn is_explored(spot: Spot, region: Region, ground: Ground) -> Bool {
+  every next in 0..cell_count {
+    if distance(spot, next) == 1 and ground[next] is :air { region[next] }
+  }
+}
+
+proof fn chain_grows(start: Spot, last: Spot, spot: Spot, ground: Ground) {
+  require is_joined(start, last, ground), distance(last, spot) == 1, ground[spot] is :air
+  claim is_joined(start, spot, ground)
+
+  prove every steps: Steps {
+    if is_within(steps.count, start, last, ground) { is_joined(start, spot, ground) }
+  } by {
+    longer = Steps { count: max(steps.count, 0) + 1 }
+    prove is_within(longer.count, start, spot, ground)
+    has_chain(longer, start, spot, ground)
+  }
+}
+
+proof fn has_chain(steps: Steps, start: Spot, spot: Spot, ground: Ground) {
+  require is_within(steps.count, start, spot, ground)
+  claim is_joined(start, spot, ground)
+}
+
+proof fn chains_stay_inside(steps: Int, start: Spot, region: Region, ground: Ground) {
+  require region[start]
+  require every spot in 0..cell_count {
+    if region[spot] { is_explored(spot, region, ground) }
+  }
+
+  claim every spot in 0..cell_count {
+    if is_within(steps, start, spot, ground) { region[spot] }
+  }
+
+  decreases steps
+
+  if steps > 0 { chains_stay_inside(steps - 1, start, region, ground) }
+}
+
 pub fn joined_to(start: Spot, ground: Ground) -> Region {
+  claim every spot in 0..cell_count { result[spot] == is_joined(start, spot, ground) }
+
   var region: Region = List.filled(cell_count, false), frontier: List<Spot> = [start]
   region[start] = true
+  proof has_chain(Steps { count: 0 }, start, start, ground)
   while frontier.pop() is some(spot) {
+    invariant region[start] and every waiting in frontier { region[waiting] }
+    invariant every found in 0..cell_count {
+      if region[found] {
+        is_joined(start, found, ground)
+          and (frontier.has(found) or is_explored(found, region, ground))
+      }
+    }
+
     for side in Side.all {
       next = beside(spot, side) else continue
       if ground[next] is :air and not region[next] {
+        proof chain_grows(start, spot, next, ground)
         region[next] = true
         frontier.push(next)
       }
     }
+  }
+
+  prove every steps: Steps, spot: Spot {
+    if is_within(steps.count, start, spot, ground) { region[spot] }
+  } by {
+    chains_stay_inside(steps.count, start, region, ground)
   }
 
   region

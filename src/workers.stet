@@ -33,6 +33,10 @@ fn Colony.add_termite(edit self, spot: Spot, is_winged: Bool) {
 
 // How many workers have no way to the queen. This is for the player, and no termite knows it.
 pub fn Colony.cut_off(self) -> Size {
+  claim result == @termites.count(termite => {
+    not termite.needs.is_winged and not ground.is_joined(land.queen_spot, termite.spot, @ground)
+  })
+
   joined = ground.joined_to(land.queen_spot, @ground)
   @termites.count(termite => not termite.needs.is_winged and not joined[termite.spot])
 }

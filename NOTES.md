@@ -4,9 +4,7 @@
 
 1. Should spoil be kept out of a wide pit? One that's five or more cells wide is open ground, so
    workers fill it again with what they dug from it. They could instead carry it all to the mound.
-2. Should `q` stay in the game if the save fails? It now ends the program with an error, and all
-   play since the last good save is lost.
-3. Should a save have a checksum? It has none, so damage that leaves a possible colony isn't
+2. Should a save have a checksum? It has none, so damage that leaves a possible colony isn't
    noticed, and is then saved over. That was so for half of 300 saves with one bit changed.
 
 ## Rules that must always hold
@@ -23,6 +21,7 @@
 7. A colony that's well looked after can release a swarm in every landscape, and one that's ignored
    can't.
 8. The number shown as cut off is the true one, and showing it changes nothing that a termite does.
+9. `q` never loses my play unless I then press `y`.
 
 ## Other rules
 
@@ -71,4 +70,6 @@
 - A winged termite that has taken off keeps outdoors. If it's roofed over, it's lost to sight.
 - A colony can carry on after it has swarmed.
 - If a save fails during play, the bottom line says so until one succeeds.
+- The card that says the colony isn't saved goes by itself if an autosave succeeds, and the game stays
+  paused. `y` on it doesn't try to save again.
 - The game won't start if a save can't be read, or while another game is using the same saves.

@@ -1,4 +1,5 @@
 // What the player is doing: where the cursor is, and what part of the map is in view.
+import io
 import ./cards { Card }
 import ./colony { Colony, Termite }
 import ./grid { Side, Spot, beside, column, height, row, spot_at, width }
@@ -31,7 +32,9 @@ pub data App {
   // Why the last key did nothing.
   notice: Text = "",
   // Why the latest save failed, if it did.
-  save_failure: Text? = none,
+  save_failure: io.Error? = none,
+  // The player has pressed q, and the save hasn't been tried yet.
+  is_leaving: Bool = false,
   card: Card? = none,
   overlay: Overlay = :plain,
   speed: SpeedSetting = 0,
@@ -44,6 +47,18 @@ pub fn App.resume(game: Game) -> App {
 }
 
 pub fn App.game(self) -> Game { Game { colony: @colony, lesson: @lesson } }
+
+// A card that says the colony isn't saved goes as soon as it is.
+pub fn App.note_saved(edit self) {
+  (@save_failure, @is_leaving) = (none, false)
+  if @card is some(:unsaved(_)) { @card = none }
+}
+
+// A player who was leaving is kept in the game, and told why.
+pub fn App.note_unsaved(edit self, failure: io.Error) {
+  if @is_leaving or @card is some(:unsaved(_)) { (@card, @is_paused) = (:unsaved(failure), true) }
+  (@save_failure, @is_leaving) = (failure, false)
+}
 
 pub fn App.check_lesson(edit self) {
   if @lesson is some(lesson)

@@ -1,10 +1,13 @@
 // The cards that stop time to tell the player something.
+import io
 import extra/term_ui as ui
 import extra/tui
 import ./colony { Colony }
 import ./weather { Season }
 
-pub type Card = help | new_season | swarmed | fallen
+pub type Card = help | new_season | swarmed | fallen | unsaved(io.Error)
+
+pub type Answer = go_on | give_up
 
 const help_lines = """
   arrows, h j k l  move the cursor, six cells at a time with Shift
@@ -32,19 +35,29 @@ table forecast(season: Season) -> Str {
   :downpour => "Hours of heavy rain each day. It pours into any bare hole and pools at the lowest point, so rim your vents or dig a pit for it. A swarm can fly."
 }
 
-// Returns whether the player has dismissed it.
-pub fn show(card: Card, colony: Colony) -> Bool {
+// Returns none until the player answers it.
+pub fn show(card: Card, colony: Colony) -> Answer? {
   (title, body) = wording(card, colony)
-  var is_dismissed = false
+  is_unsaved = card is :unsaved(_)
+  keys = if is_unsaved {
+    "Enter, Esc or q to stay   y to give up and exit"
+  } else {
+    "Enter to go on"
+  }
+
+  var answer: Answer? = none
   ui.dialog("card", title, width: :fixed(72), () => ui.column(gap: 1, padding: (1, 0), () => {
     ui.text(body)
-    ui.label("Enter to go on", style: tui.Style { dim: true }, align: :right)
-    for key in [tui.Key.enter, tui.Key.escape, tui.Key.char('?'), tui.Key.char('q')] {
-      if ui.is_pressed(key) { is_dismissed = true }
+    ui.label(keys, style: tui.Style { dim: true }, align: :right)
+    for key in [tui.Key.enter, tui.Key.escape, tui.Key.char('q')] {
+      if ui.is_pressed(key) { answer = :go_on }
     }
+
+    if not is_unsaved and ui.is_pressed(:char('?')) { answer = :go_on }
+    if is_unsaved and ui.is_pressed(:char('y')) { answer = :give_up }
   }))
 
-  is_dismissed
+  answer
 }
 
 fn wording(card: Card, colony: Colony) -> (Text, Text) {
@@ -63,5 +76,9 @@ fn wording(card: Card, colony: Colony) -> (Text, Text) {
       cause = if colony.queen.health == 0 { "The queen is dead" } else { "The last worker is dead" }
       ("The mound falls silent", "{cause}, and the scents fade from the tunnels.\n\n{history}")
     }
+    :unsaved(failure) => (
+      "The colony isn't saved",
+      "{failure}\n\nYou can stay in the game, put that right, and press q to try again. If you give up, all play since the last save is lost.",
+    )
   }
 }

@@ -82,14 +82,17 @@ fn play(edit sitting: Sitting) -> ui.Ending {
       edit app,
       screen_options(),
       (edit draft, edit provider) => with ui.View = edit provider {
-        view.show(edit draft)
-        autosave(folder, edit draft)
+        show_and_save(folder, edit draft)
       },
     )
+    if played is :interrupted {
+      as_cleanup(() => saves.save(folder, app.game()))
+      return played
+    }
 
+    // The game ends unsaved only if the player has given up.
+    if app.save_failure is some(failure) { fail failure }
     sitting.games[selected] = app.game()
-    as_cleanup(() => saves.save(folder, app.game()))
-    if played is :interrupted { return played }
   }
 }
 
@@ -97,11 +100,13 @@ fn new_game(place: Land, seed: u32?) -> Game {
   Game.new(place, seed else u32(Random.below(1 << 32)))
 }
 
-// The game goes on after a failure, and the save is tried again.
-fn autosave(folder: Path, edit app: App) {
-  if ui.every("save", save_period) {
-    app.save_failure = none
-    saves.save(folder, app.game()) catch e { app.save_failure = "{e}" }
+// Saves now and then, and when the player asks to leave. The game goes on after a failure.
+fn show_and_save(folder: Path, edit app: App) {
+  view.show(edit app)
+  if ui.every("save", save_period) or app.is_leaving {
+    saves.save(folder, app.game()) catch e { return app.note_unsaved(e) }
+    if app.is_leaving { ui.quit() }
+    app.note_saved()
   }
 }
 

@@ -90,6 +90,7 @@ test "a full disk is reported, during the game and at its end" {
   Fs.free_bytes = 0
   Stdin.after(1s, "\r")
   Stdin.after(30s, "q")
+  Stdin.after(31s, "y")
   expect main() == 1 and Stdout.out.contains("saved:")
   expect Log.lines.any(line => line.contains("can't save"))
 }

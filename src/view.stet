@@ -47,7 +47,11 @@ pub fn show(edit app: App) {
   }
 
   if app.card is some(card) {
-    if cards.show(card, app.colony) { app.card = none }
+    match cards.show(card, app.colony) {
+      some(:go_on) => app.card = none
+      some(:give_up) => ui.quit()
+      none => {}
+    }
   } else {
     handle_keys(edit app)
   }
@@ -65,7 +69,7 @@ fn handle_keys(edit app: App) {
   handle_time(edit app)
   if ui.is_pressed(:char('?')) { app.card = :help }
   if ui.is_pressed(:char('S')) { app.lesson = none }
-  if ui.is_pressed(:char('q')) { ui.quit() }
+  if ui.is_pressed(:char('q')) { app.is_leaving = true }
   if app.lesson is not none and ui.every("lesson", beat) { app.check_lesson() }
 }
 

@@ -8,6 +8,7 @@ import settings
 import system
 import terminal
 import extra/term_ui as ui
+import extra/tui
 import ./app { App }
 import ./land { Land }
 import ./menu { Menu }
@@ -102,6 +103,11 @@ fn new_game(place: Land, seed: u32?) -> Game {
 
 // Saves now and then, and when the player asks to leave. The game goes on after a failure.
 fn show_and_save(folder: Path, edit app: App) {
+  // The game's screen closes only once the game has been saved just as it stands, or after a y.
+  claim not ui.quit called
+    or ui.is_pressed(tui.Key.char('y')) returned true
+    or any saves.save(_, game) returned _ { identical(game, app.game()) }
+
   view.show(edit app)
   if ui.every("save", save_period) or app.is_leaving {
     saves.save(folder, app.game()) catch e { return app.note_unsaved(e) }

@@ -1,7 +1,6 @@
 // Workers who have no way back to the queen, and what the screen says of them.
 import bytes
 import ./advice
-import ./app { App }
 import ./colony {
   Colony, Trouble, cell, flood, troubled, in_soft_rain, remake, side_door, strand, with_side_room,
 }
@@ -9,19 +8,10 @@ import ./grid
 import ./ground { Material }
 import ./land
 import ./random_play { ways_to }
-import ./saves { Game }
-import ./view { Player }
-
-// A new colony in the savanna, from seed 7, after these keys.
-fn after_keys(keys: Str, size: (Int, Int) = (80, 24)) -> Player {
-  var player = Player.new(size)
-  player.app = App.resume(Game.new(:savanna, 7))
-  _ = player.press(keys)
-  player
-}
+import ./view { Player, after_keys }
 
 test "I'm warned when a plug has shut all the workers out, even in a lesson" {
-  var player = after_keys(each("Sb", "b"), each((120, 50), (80, 24)))
+  var player = after_keys(each("Sb", "b"), size: each((120, 50), (80, 24)))
   player.app.advance(60)
   expect player.app.colony.ground[cell(0, 2)] is :wall
   screen = player.press("")

@@ -17,6 +17,14 @@ fn Player.frame_after(edit self, keys: Str) -> tui.Frame {
 
 pub fn Player.press(edit self, keys: Str) -> Text { @frame_after(keys).text() }
 
+// A new game in the savanna, after these keys.
+pub fn after_keys(keys: Str, seed: Int = 7, size: (Int, Int) = (80, 24)) -> Player {
+  var player = Player.new(size)
+  player.app = App.resume(saves.Game.new(:savanna, seed))
+  _ = player.press(keys)
+  player
+}
+
 // All that's written in red below the map.
 pub fn Player.red_text(edit self) -> Text {
   rows = @frame_after("").runs()

@@ -1,8 +1,10 @@
 // Holes that are open to the sky, and which of them may take spoil.
 import bytes
 import ./app { App }
-import ./colony { Colony, cell, cover, run }
-import ./grid { Spot }
+import ./colony { Colony, cell, cover, run, troubled }
+import ./grid { Spot, cell_count, column, row }
+import ./ground
+import ./land { Land }
 import ./saves { Game }
 import ./view { Player, after_keys }
 
@@ -42,4 +44,62 @@ test "after a restart, a pit can be built in, and takes no spoil from the nest" 
   run(edit colony, 480)
   expect colony.ground.count(material => material is :heap) == heaped + 14
   expect pit.all(spot => spot == site or colony.ground[spot] is :air)
+}
+
+// A rectangle that's dug from the surface, and how long the workers are left to it.
+data Hole { x: u8, columns: u8, rows: u8, ticks: u8, is_then_saved: Bool }
+type Holes = List<Hole> where it.size <= 2
+
+test "spoil never lands where there was earth, whatever holes are dug in any landscape" (
+  place: Land,
+  seed: u8,
+  first: Hole,
+  more: Holes,
+) {
+  set_time_limit(240s)
+  var player = Player.new()
+  player.app.colony = Colony.new(place, seed)
+  untouched = copy player.app.colony.ground
+  for hole in [first] + more {
+    x = Int(hole.x) % 80 - 45
+    top = row(ground.landing(untouched, land.shaft_x + x)) - land.ground_y
+    cover(edit player.app.colony, :dig, x, top, 12 - hole.columns % 12, hole.rows % 4 + 2)
+    for _ in 0..150 + hole.ticks % 100 {
+      player.app.colony.tick()
+      for spot in 0..cell_count {
+        if untouched[spot] is :earth { expect player.app.colony.ground[spot] is not :heap }
+      }
+    }
+
+    if hole.is_then_saved { restart(edit player) }
+  }
+}
+
+test "the founders' garden takes no spoil once it's bare, and its roof is dug away" {
+  var colony = troubled(Colony.new(:savanna, each(1, 2, 3)), :no_food)
+  cover(edit colony, :dig, -16, -4, 14, 9)
+  run(edit colony, 900)
+  expect colony.places()[cell(-7, 4)].is_outdoors
+  for x in -9..-2 { expect colony.ground[cell(x, 4)] is :air }
+}
+
+test "a gap that's dug in the mound takes spoil again" {
+  var colony = Colony.new(:savanna, 1)
+  gap = cell(-4, -3)
+  colony.lay(:dig, gap)
+  while colony.ground[gap] is :heap { colony.tick() }
+  cover(edit colony, :dig, 11, 6, 7, 2)
+  run(edit colony, 480)
+  expect colony.ground[gap] is :heap
+}
+
+test "a natural hollow takes spoil" {
+  var colony = Colony.new(:ridge, 1)
+  floor = List.filled_by(grid.width, x => ground.landing(colony.ground, x))
+  hollow =
+    floor.filter(spot => (column(spot) - land.shaft_x).abs() > 18 and row(spot) > land.ground_y)
+  lowest = hollow.max_by(row) else panic("the ridge is hilly")
+  cover(edit colony, :dig, column(lowest) - land.shaft_x - 9, -5, 5, 11)
+  run(edit colony, 480)
+  expect hollow.any(spot => colony.ground[spot] is :heap)
 }

@@ -2,9 +2,7 @@
 
 ## Open questions about the spec
 
-1. Should spoil be kept out of a wide pit? One that's five or more cells wide is open ground, so
-   workers fill it again with what they dug from it. They could instead carry it all to the mound.
-2. Should a save have a checksum? It has none, so damage that leaves a possible colony isn't
+1. Should a save have a checksum? It has none, so damage that leaves a possible colony isn't
    noticed, and is then saved over. That was so for half of 300 saves with one bit changed.
 
 ## Rules that must always hold
@@ -22,6 +20,7 @@
    can't.
 8. The number shown as cut off is the true one, and showing it changes nothing that a termite does.
 9. `q` never loses my play unless I then press `y`.
+10. Spoil is never tipped where I have earth dug, however wide the hole, and also after loading.
 
 ## Other rules
 
@@ -38,6 +37,8 @@
 - Spoil goes to build scent if there's any, and otherwise onto the mound. It's never tipped into a
   shaft or a room, even one that's apart from the nest. Builders also take loose mud from the mound,
   but never dig earth that isn't marked.
+- The founders' nest counts as dug earth, so it takes no spoil even with its roof off. Natural
+  hollows and gaps in the mound still can. A pit can be built in.
 - The scent of open air comes from places where spoil can be tipped, and goes once they're all full.
 - A worker with mud that smells neither build scent nor open air lets it fall where it stands, unless
   it's going to eat, shelter or fight. So a sealed nest can dig, and can dig itself out.

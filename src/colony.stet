@@ -40,6 +40,8 @@ pub type Colony {
   // How many termites there have ever been.
   pub readonly born: Size = 0,
   rng: random.Rng,
+  // The cells that earth has been dug from. An older save has only those since it was first loaded.
+  pub readonly dug: Set<Spot> = Set(),
 }
   // Nobody is ever inside soil or rock, and nor is a garden. `tick` claims that of fliers.
   claim every termite in @termites { @ground[termite.spot] is :air }
@@ -66,7 +68,7 @@ const founders = 21
 pub fn Colony.new(place: Land, seed: Int) -> Colony {
   var rng = random.new(seed)
   shaped = land.shape(place, edit rng)
-  var colony = Colony { land: place, ground: shaped, rng }
+  var colony = Colony { land: place, ground: shaped, rng, dug: land.first_nest(shaped) }
   plants.renew(edit colony.plants, shaped, plants.Kind.grass.most_loads)
   for x in -9..-3 {
     colony.gardens[spot_at(land.shaft_x + x, land.ground_y + 4)] = Garden { mulch: 2, meals: 7 }

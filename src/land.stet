@@ -101,6 +101,16 @@ fn is_near_nest(spot: Spot) -> Bool {
   (column(spot) - shaft_x).abs() <= 18 and row(spot) <= ground_y + 10
 }
 
+// The cells that the founders dug, in ground that has just been shaped.
+pub fn first_nest(ground: Ground) -> Set<Spot> {
+  var cells = Set<Spot>()
+  for spot in ground_y * width..cell_count {
+    if ground[spot] is :air and is_near_nest(spot) { cells.add(spot) }
+  }
+
+  cells
+}
+
 // The founders' soil is all still there, in a low mound around the shaft.
 fn dig_first_nest(edit ground: Ground) {
   claim if has_open_sky(old ground) { is_habitable(ground) }
@@ -151,11 +161,7 @@ fn pile_up(edit ground: Ground, dug: Int) {
 test "the first mound is exactly the soil that came out of the nest" (land: Land, seed: u32) {
   var rng = random.new(seed)
   shaped = shape(land, edit rng)
-  var dug = 0
-  for spot in ground_y * width..cell_count {
-    if shaped[spot] is :air and is_near_nest(spot) { dug += 1 }
-  }
-
+  dug = first_nest(shaped).size
   expect dug == 42 and shaped.count(material => material is :heap) == dug
   expect shaped[queen_spot] is :air
 }

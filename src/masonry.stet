@@ -28,6 +28,7 @@ pub spec fn is_only_worked(before: Ground, after: Ground) -> Bool {
 fn Colony.lift_mud(edit self, edit termite: Termite, spot: Spot) {
   require termite.needs.load is :nothing and @ground[spot].is_soil
 
+  if @ground[spot] is :earth { @dug.add(spot) }
   @ground[spot] = :air
   termite.needs.load = :mud
 }
@@ -129,15 +130,15 @@ fn is_next_to(spot: Spot, test: fn(Spot) -> Bool) -> Bool {
 }
 
 // Loose mud lies outdoors at a gentle slope, or banked against the lip of a shaft. So it piles up
-// into a mound by itself, and never covers an opening or buries what the player has planned or
-// built.
+// into a mound by itself, and never covers an opening, refills a hole in the earth, or buries what
+// the player has planned or built.
 fn Colony.is_tip(self, spot: Spot, burrows: Region) -> Bool {
   below = beside(spot, :down) else return false
   @ground[spot] is :air
     and @ground[below] is not :air
     and ground.landing(@ground, column(spot)) == spot
     and row(spot) >= land.highest_row
-    and not burrows[spot]
+    and not (burrows[spot] or @dug.has(spot))
     and not any_beside(spot, next => burrows[next] or @ground[next] is :wall or @marks.has(next))
     and not (@marks.has(spot) or @plants.has(spot) or @is_furnished(spot))
     and @is_banked(spot, -1, burrows)

@@ -18,7 +18,7 @@ fn check_alike(restored: Game, game: Game) {
   expect bytes.encode(restored) == bytes.encode(game) and restored.lesson == game.lesson
   (a, b) = (restored.colony, game.colony)
   expect (a.land, a.calendar, a.queen) == (b.land, b.calendar, b.queen)
-  expect a.ground == b.ground and a.climate == b.climate and a.water == b.water
+  expect a.ground == b.ground and a.dug == b.dug and a.climate == b.climate and a.water == b.water
   expect a.marks == b.marks and a.plants == b.plants and a.gardens == b.gardens
   expect a.termites == b.termites and a.young == b.young and a.ants == b.ants
   expect a.pellets == b.pellets and a.fliers == b.fliers and a.is_swarming == b.is_swarming

@@ -118,6 +118,17 @@ test "a colony that was saved with every worker stuck digs itself out" {
   expect is_open(colony)
 }
 
+test "in a colony from an older save, a new pit stays open" {
+  game = bytes.try_decode<Game>(gzip.decompress(stuck_save)) else panic("it can't be read")
+  var colony = game.colony
+  colony.lay(:dig, plug)
+  cover(edit colony, :dig, -20, 0, 6, 3)
+  run(edit colony, 720)
+  for y in 0..3 {
+    for x in -20..-14 { expect colony.ground[cell(x, y)] is :air }
+  }
+}
+
 // Checks that this cell's air is within the range of the open cells beside it, give or take 1%.
 fn check_air_is_like_its_neighbors(colony: Colony, spot: Spot) {
   around = Side.all

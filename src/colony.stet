@@ -53,6 +53,8 @@ pub type Colony {
     if land.is_kept_open(spot) { @ground[spot] is :air }
   }
   claim every spot, laid in @marks { marks.may_lie_on(laid.mark, spot) }
+  // No spoil ever lies where earth was dug. `tick` claims that all such cells are remembered.
+  claim every spot in @dug { @ground[spot] is :air | :wall }
   // No two termites share an id, so the inspector can't take one for another.
   // allow(slow-guard): a colony has a few hundred termites at most
   claim every at, termite in @termites {
@@ -139,6 +141,9 @@ pub fn Colony.tick(edit self, holds_season: Bool = false) {
   // Soil never appears or vanishes. No earth is ever put back, so every heap and wall was dug.
   claim @soil() == (old self).soil()
   claim is_only_worked(old @ground, @ground)
+
+  // A cell counts as dug from the moment that its earth goes, and for ever. No other cell does.
+  claim remembers_digging(old self, self)
 
   // Earth and wall go only from where there was dig scent, and wall appears only on build scent.
   claim every spot in 0..grid.cell_count {

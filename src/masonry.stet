@@ -36,6 +36,7 @@ fn Colony.lift_mud(edit self, edit termite: Termite, spot: Spot) {
 fn Colony.set_mud(edit self, edit termite: Termite, spot: Spot, material: Material) {
   require termite.needs.load is :mud and @ground[spot] is :air and material is :heap | :wall
   proved require not (@is_occupied(spot) or @is_furnished(spot) or land.is_kept_open(spot))
+  proved require material is :wall or not @dug.has(spot)
 
   @ground[spot] = material
   termite.needs.load = :nothing

@@ -146,6 +146,15 @@ spec fn was_set(spot: Spot, before: Ground, after: Ground) -> Bool {
   after[spot] != before[spot] and after[spot] is not :air
 }
 
+// The dug cells are those that were already, and those whose earth has gone since.
+spec fn remembers_digging(before: Colony, after: Colony) -> Bool {
+  every spot in 0..grid.cell_count {
+    after.dug.has(spot)
+      == (before.dug.has(spot)
+        or (before.ground[spot] is :earth and after.ground[spot] is not :earth))
+  }
+}
+
 // This termite is beside the cell and holds a new load of mud, for a reason that fits what was
 // there.
 spec fn has_lifted(termite: Termite, spot: Spot, was: Material, orders: Marks) -> Bool {

@@ -45,6 +45,7 @@ fn Colony.run_termites(edit self, places: Places, burrows: Region, smells: Smell
   proved require burrows[land.queen_spot]
   claim @soil() == (old self).soil()
   claim is_only_worked(old @ground, @ground)
+  claim remembers_digging(old self, self)
   claim if (old self).has_clear_fliers() { @has_clear_fliers() }
   claim every spot in 0..grid.cell_count {
     climate.is_breathed(old @climate.stale, @climate.stale, spot, crowd(old @termites, spot))
@@ -99,6 +100,7 @@ fn Colony.take_turn(edit self, at: Size, places: Places, burrows: Region, smells
   proved require at < @termites.size and burrows[land.queen_spot]
   claim @soil() == (old self).soil()
   claim is_only_worked(old @ground, @ground)
+  claim remembers_digging(old self, self)
   claim if (old self).has_clear_fliers() { @has_clear_fliers() }
   claim every spot in 0..grid.cell_count {
     climate.is_breathed(
@@ -215,6 +217,7 @@ fn Colony.work(
   claim termite.needs == thought.needs
     or (result and termite.needs == needs_when_done(thought.reason, thought.needs))
   claim is_only_worked(old @ground, @ground)
+  claim remembers_digging(old self, self)
 
   claim if termite.needs != thought.needs {
     is_done_within_reach(thought.reason, termite.spot, old self, self)

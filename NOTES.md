@@ -2,8 +2,7 @@
 
 ## Open questions about the spec
 
-1. Should a save have a checksum? It has none, so damage that leaves a possible colony isn't
-   noticed, and is then saved over. That was so for half of 300 saves with one bit changed.
+None.
 
 ## Rules that must always hold
 

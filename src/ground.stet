@@ -248,7 +248,6 @@ pub fn joined_to(start: Spot, ground: Ground) -> Region {
 
   var region: Region = List.filled(cell_count, false), frontier: List<Spot> = [start]
   region[start] = true
-  proof has_chain(Steps { count: 0 }, start, start, ground)
   while frontier.pop() is some(spot) {
     invariant region[start] and every waiting in frontier { region[waiting] }
     invariant every found in 0..cell_count {

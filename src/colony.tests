@@ -371,9 +371,10 @@ pub fn in_soft_rain(take colony: Colony, year: Int, day: Int) -> Colony {
   colony
 }
 
-// Makes a cell of any material, unless something is in it.
+// Makes a cell of any material, unless something is in it, such as the queen.
 pub fn remake(edit colony: Colony, spot: Spot, material: Material) {
-  if not (colony.is_occupied(spot) or colony.is_furnished(spot)) { colony.ground[spot] = material }
+  if colony.is_occupied(spot) or colony.is_furnished(spot) or land.is_throne(spot) { return }
+  colony.ground[spot] = material
 }
 
 // Adds a termite, and opens its cell if need be.

@@ -20,6 +20,10 @@ None.
 8. The number shown as cut off is the true one, and showing it changes nothing that a termite does.
 9. `q` never loses my play unless I then press `y`.
 10. Spoil is never tipped where I have earth dug, however wide the hole, and also after loading.
+11. Shutting a vent never seals the nest or cuts a termite off from the queen, even when several
+    vents are worked in the same moment.
+12. A vent's wall is soil that a worker carried, and is never built on anyone.
+13. Saving and loading never changes what a vent calls for.
 
 ## Other rules
 
@@ -29,18 +33,18 @@ None.
 - A season has five days. They go soft rains, drought, cold nights, downpour, and round again.
 - The first season runs on until its lessons are done or skipped, and no swarm flies in it.
 - Dig and build scent last four days, forage two, and alarm six hours. A harvest renews forage scent,
-  and a fight renews alarm. A cell holds one scent.
+  and a fight renews alarm. Vent scent never fades. A cell holds one scent.
 - Forage scent settles on the ground in its column, and covers the plants within five columns.
   Foragers who find nothing there soon wear it away.
 - All the air under a roof is indoors, down to the ground, and termites can walk anywhere in it.
-- Spoil goes to build scent if there's any, and otherwise onto the mound. It's never tipped into a
-  shaft or a room, even one that's apart from the nest. Builders also take loose mud from the mound,
-  but never dig earth that isn't marked.
+- Spoil goes to build scent or a vent that needs shutting, whichever is nearer, and otherwise onto
+  the mound. It's never tipped into a shaft or a room, even one that's apart from the nest. Builders
+  also take loose mud from the mound, but never dig earth that isn't marked.
 - The founders' nest counts as dug earth, so it takes no spoil even with its roof off. Natural
   hollows and gaps in the mound still can. A pit can be built in.
 - The scent of open air comes from places where spoil can be tipped, and goes once they're all full.
-- A worker with mud that smells neither build scent nor open air lets it fall where it stands, unless
-  it's going to eat, shelter or fight. So a sealed nest can dig, and can dig itself out.
+- A worker with mud that smells no build scent, vent to shut or open air lets it fall where it
+  stands, unless it's going to eat, shelter or fight. So a sealed nest can dig, and dig itself out.
 - A fallen load, like a dead worker's, shows as a comma, blocks nothing, and lies there until a
   builder takes it. It's hidden under anything else in its cell.
 - A termite whose foothold is carried off keeps its load, and gives falling as its reason, however
@@ -55,6 +59,28 @@ None.
   are open, and winged termites aren't counted.
 - The warning that half or more of the workers are cut off comes before a lesson and all other advice,
   except on a fallen colony, ants, and a queen who's suffocating or under water.
+- Vent scent goes wherever build scent may, or on a wall. A vent is shut when its cell is wall, and
+  wiping it leaves the cell alone.
+- `d` replaces a shut vent and `b` an open one. The other way round, they're refused as on any such
+  cell, and the vent stays. Forage or alarm scent that would land on a vent is refused.
+- All vents call for the same thing, and the first of these decides: open while the queen has no
+  chain of open cells to the sky; open from when her air reaches 45% stale until it's down to 30%;
+  shut while it's under 16°C outside or an ant has yet to turn for home; and otherwise open.
+- Workers act on what the vents called for as the moment began, which is what the screen showed. If
+  it's cold and there are ants too, the reason that's shown is the cold.
+- The queen's air counts from before a vent was laid. An older save doesn't record whether it had
+  reached 45%, so there it counts from when the save is loaded.
+- An open vent that calls to be shut holds back, and calls nobody, if shutting it would part the
+  queen from the sky or from a termite that's joined to her. That includes the winged, the fliers
+  and the worker with the mud, but not eggs or larvae. Anyone standing in it is just waited for.
+- A vent gives off scent only while it needs shutting or opening. Like build scent, it calls nobody
+  to a cell that touches nothing solid, or that has a garden or young in it.
+- Only masons fetch mud for a vent, but any worker that's holding mud may shut one. Any worker with
+  free jaws may open one, from either side. Alarm, hunger and shelter come first.
+- No garden is planted and no egg is bedded in a vent or on top of one, and no loose mud is taken
+  from under one.
+- If a vent needs shutting and there's no loose mud, that's the first advice after a warning or a
+  lesson.
 - Rain falls down any shaft without a roof, and more runs in from each side that has no mud on top.
 - A garden is lost if it floods or its floor is dug away. A cell that's full of water blocks air,
   but termites and ants wade through it.

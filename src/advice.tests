@@ -18,14 +18,13 @@ test "it says that nobody smells a new scent just when nobody is about to" (
 ) {
   var colony = Colony.new(:savanna, 1)
   run(edit colony, ticks % 3)
-  mark: Mark = if is_dig { :dig } else { :build }
+  (mark, scent): (Mark, Scent) = if is_dig { (:dig, :dig) } else { (:build, :build) }
   cover(edit colony, mark, Int(x) % 24 - 12, Int(y) % 18 - 9, 2, 2)
   has_warned = advise(colony).starts_with("Nobody can")
   is_laid = not colony.marks.is_empty()
   colony.tick()
-  is_noticed = colony.termites.any(
-    termite => termite.thought is some(thought) and thought.whiff.has(mark.scent)
-  )
+  is_noticed =
+    colony.termites.any(termite => termite.thought is some(thought) and thought.whiff.has(scent))
   expect has_warned == (is_laid and not is_noticed)
 }
 

@@ -11,7 +11,7 @@ import ./view { Player }
 import ./weather { Season, hour_ticks }
 
 // Keeps forage scent on the plants that have most to give.
-fn forage(edit colony: Colony) {
+pub fn forage(edit colony: Colony) {
   for spot in colony.plants.filter_map((spot, plant) => if plant.loads >= 3 {
     spot
   } else {

@@ -12,7 +12,8 @@ pub type Answer = go_on | give_up
 const help_lines = """
   arrows, h j k l  move the cursor, six cells at a time with Shift
   d b f a          lay dig, build, forage or alarm scent; x wipes
-  D B F A X        keep doing so as the cursor moves, until Esc
+  v                lay vent scent, where workers will mind a vent
+  D B F A V X      keep doing so as the cursor moves, until Esc
   i                follow the nearest termite; again for the next
   1 2 3 4 5        plain, heat, moisture, stale air, scents
   Space + - .      pause, faster, slower, one moment
@@ -20,8 +21,8 @@ const help_lines = """
   q                save, and go to the title screen
 
   ж worker   Q queen   o egg    c larva   Y winged   X ant
-  ♣ fungus   ∴ bare garden      Ψ grass   ▄ dead wood
-  ░ earth    ▒ loose mud        ▓ wall    # rock
+  ♣ fungus   ∴ bare garden      Ψ grass   ▄ dead wood   □ open vent
+  ░ earth    ▒ loose mud        ▓ wall    # rock        ■ shut vent
 
   A worker takes the color of its load: orange mud, green leaves,
   violet fungus or a blue egg. In views 2 to 4, arrows are draughts

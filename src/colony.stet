@@ -1,5 +1,5 @@
 // The whole simulated world. Other modules can look at it, but only this one can change it.
-part feeding, gardens, masonry, nursery, raids, rules, swarm, workers
+part feeding, gardens, masonry, nursery, raids, rules, swarm, vents, workers
 
 import bytes { Bytes }
 import random
@@ -131,6 +131,7 @@ pub fn Colony.places(self) -> Places {
 // This and `wipe` are all that the player can do to a colony.
 pub fn Colony.lay(edit self, mark: Mark, aim: Spot) {
   spot = marks.target(mark, aim, @ground, @places())
+  if mark is :forage | :alarm and @is_vent(spot) { fail marks.Refusal.on_vent }
   @marks[spot] = marks.fresh(mark)
 }
 

@@ -377,6 +377,8 @@ pub fn remake(edit colony: Colony, spot: Spot, material: Material) {
   colony.ground[spot] = material
 }
 
+pub fn drop_load(edit colony: Colony, spot: Spot) { colony.pellets.push(spot) }
+
 // Adds a termite, and opens its cell if need be.
 pub fn strand(edit colony: Colony, spot: Spot, is_winged: Bool) {
   colony.ground[spot] = :air

@@ -8,7 +8,7 @@ import ./grid
 import ./ground { Material }
 import ./land
 import ./random_play { ways_to }
-import ./view { Player, after_keys }
+import ./view { Player, after_keys, watching }
 
 test "I'm warned when a plug has shut all the workers out, even in a lesson" {
   var player = after_keys(each("Sb", "b"), size: each((120, 50), (80, 24)))
@@ -37,12 +37,6 @@ test "a few workers outside a plug are counted, and the advice is about the seal
   player.app.advance(120)
   screen = player.press("")
   expect screen.contains(" 5 cut off") and screen.contains("The nest is sealed.")
-}
-
-fn watching(colony: Colony) -> Player {
-  var player = Player.new()
-  player.app.colony = colony
-  player
 }
 
 // The number before the words "cut off" on the top line, which no card or inspector covers.

@@ -37,7 +37,7 @@ fn Figure.on(self, paper: Rgb, is_outdoors: Bool) -> Tile {
 fn fixtures(colony: Colony) -> List<Figure> {
   var figures = List<Figure>()
   for spot in colony.pellets {
-    if colony.ground[spot] is :air {
+    if colony.ground[spot] is :air and not colony.is_vent(spot) {
       figures.push(Figure { spot, glyph: ",", color: load_color(:mud) })
     }
   }

@@ -5,34 +5,38 @@ import ./land
 import ./scent { Scent }
 import ./weather { hour_ticks }
 
-pub table Mark | key: Char | trail_key: Char | hours: Int | scent: Scent {
-  dig          | 'd'       | 'D'             | 96         | :dig
-  build        | 'b'       | 'B'             | 96         | :build
-  forage       | 'f'       | 'F'             | 48         | :forage
-  alarm        | 'a'       | 'A'             | 6          | :alarm
+// A mark that has no hours never fades.
+pub table Mark | key: Char | trail_key: Char | hours: Int? | scents: [Scent] {
+  dig          | 'd'       | 'D'             | 96          | [:dig]
+  build        | 'b'       | 'B'             | 96          | [:build]
+  forage       | 'f'       | 'F'             | 48          | [:forage]
+  alarm        | 'a'       | 'A'             | 6           | [:alarm]
+  vent         | 'v'       | 'V'             | none        | []
 }
 
 pub data Laid { mark: Mark, ticks_left: Int }
 pub type Marks = Map<Spot, Laid>
 
-pub table Refusal | message: Str {
-  nothing_to_dig  | "Dig scent goes on earth or mud."
-  too_hard        | "Termites can't dig through rock."
-  not_open        | "That scent needs an open space."
-  royal           | "Nobody will disturb the queen, or the floor under her."
-  too_high        | "The wind is too strong to build any higher."
+pub table Refusal   | message: Str {
+  nothing_to_dig    | "Dig scent goes on earth or mud."
+  too_hard          | "Termites can't dig through rock."
+  not_open          | "That scent needs an open space."
+  royal             | "Nobody will disturb the queen, or the floor under her."
+  too_high          | "The wind is too strong to build any higher."
+  no_place_for_vent | "Vent scent goes in an open space, or on a wall."
+  on_vent           | "That would land on a vent. Wipe it first (x)."
 }
 
 // No scent ever asks for a cell to be filled that has to stay open, or for the queen's floor.
 pub spec fn may_lie_on(mark: Mark, spot: Spot) -> Bool {
   match mark {
-    :build => not land.is_kept_open(spot)
+    :build | :vent => not land.is_kept_open(spot)
     :dig => not land.is_under_throne(spot)
     :forage | :alarm => true
   }
 }
 
-pub fn fresh(mark: Mark) -> Laid { Laid { mark, ticks_left: mark.hours * hour_ticks } }
+pub fn fresh(mark: Mark) -> Laid { Laid { mark, ticks_left: (mark.hours else 0) * hour_ticks } }
 
 // Returns where a scent that's aimed at this cell ends up. Forage scent settles on the ground in
 // its column, and alarm scent falls until it meets somewhere that a termite can stand.
@@ -46,8 +50,9 @@ pub fn target(mark: Mark, aim: Spot, soil: Ground, places: Places) -> Spot fails
       if beside(aim, :up) is some(above) and land.is_throne(above) { fail Refusal.royal }
       aim
     }
-    :build => {
-      if soil[aim] is not :air { fail Refusal.not_open }
+    :build | :vent => {
+      if mark is :build and soil[aim] is not :air { fail Refusal.not_open }
+      if soil[aim] is not :air | :wall { fail Refusal.no_place_for_vent }
       if land.is_throne(aim) { fail Refusal.royal }
       if grid.row(aim) < land.highest_row { fail Refusal.too_high }
       aim
@@ -76,6 +81,9 @@ pub spec fn has_no_new_orders(before: Marks, after: Marks) -> Bool {
 pub fn fade(edit marks: Marks) {
   claim has_no_new_orders(old marks, marks)
 
-  for _, edit laid in marks { laid.ticks_left -= 1 }
-  marks.retain((_, laid) => laid.ticks_left > 0)
+  for _, edit laid in marks {
+    if laid.mark.hours is not none { laid.ticks_left -= 1 }
+  }
+
+  marks.retain((_, laid) => laid.mark.hours is none or laid.ticks_left > 0)
 }

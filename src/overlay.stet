@@ -77,14 +77,18 @@ pub table mark_color(mark: Mark) -> Rgb {
   :build  => 0x7FE8F0
   :forage => 0x9CF56A
   :alarm  => 0xFF6A8A
+  :vent   => 0xC8A0FF
 }
 
 // Colors a cell by whichever of the player's scents has come the fewest steps to reach it.
 pub fn tint_by_scent(base: Tile, whiff: Whiff) -> Tile {
   dimmed = Tile { ..base, ink: darker(base.ink, 0.55), paper: darker(base.paper, 0.55) }
-  present = Mark.all.filter(mark => whiff.has(mark.scent))
-  mark = present.min_by(mark => Int(mark.scent.strength) - whiff.of(mark.scent)) else return dimmed
-  share = F64(whiff.of(mark.scent)) / F64(mark.scent.strength)
+  present = Mark.all.flat_map(
+    mark => mark.scents.filter(scent => whiff.has(scent)).map(scent => (mark, scent))
+  )
+  (mark, scent) =
+    present.min_by(((_, scent)) => Int(scent.strength) - whiff.of(scent)) else return dimmed
+  share = F64(whiff.of(scent)) / F64(scent.strength)
   Tile {
     glyph: "·",
     ink: mark_color(mark),

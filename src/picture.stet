@@ -6,6 +6,7 @@ import ./figures
 import ./grid { Spot, cell_count, column, height, row, spot_at, width }
 import ./ground
 import ./land { Land, ground_y }
+import ./marks { Mark }
 import ./overlay { Overlay, mark_color }
 import ./paint { Rgb, Tile, blend, darker, speckle }
 import ./plants
@@ -81,7 +82,7 @@ fn map_tiles(colony: Colony, shown: Overlay) -> List<Tile> {
   for spot, laid in colony.marks {
     ink = mark_color(laid.mark)
     tiles[spot] = Tile {
-      glyph: "{laid.mark.key}",
+      glyph: mark_glyph(laid.mark, colony.ground[spot]),
       ink,
       paper: blend(tiles[spot].paper, darker(ink, 0.55), 0.75),
     }
@@ -89,6 +90,11 @@ fn map_tiles(colony: Colony, shown: Overlay) -> List<Tile> {
 
   figures.add(edit tiles, colony, places)
   tiles
+}
+
+fn mark_glyph(mark: Mark, under: ground.Material) -> Text {
+  if mark is not :vent { return "{mark.key}" }
+  if under is :wall { "■" } else { "□" }
 }
 
 // The trunk is at the middle of the bottom row.

@@ -23,7 +23,7 @@ const beat = 150ms
 // The columns between the margins of the smallest screen.
 const narrowest_line = 78
 
-const key_line = " d dig  b build  f forage  a alarm  i inspect  1-5 views  +/- speed  ? help"
+const key_line = " d dig b build f forage a alarm v vent  i inspect  1-5 views  +/- speed  ? help"
 
 pub fn show(edit app: App) {
   show_top_line(app)

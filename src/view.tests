@@ -25,6 +25,12 @@ pub fn after_keys(keys: Str, seed: Int = 7, size: (Int, Int) = (80, 24)) -> Play
   player
 }
 
+pub fn watching(colony: Colony) -> Player {
+  var player = Player.new()
+  player.app.colony = colony
+  player
+}
+
 // All that's written in red below the map.
 pub fn Player.red_text(edit self) -> Text {
   rows = @frame_after("").runs()
@@ -252,7 +258,7 @@ test "the scent view shows how far a scent has spread" {
   expect player.press("a").count("·") > 40
 }
 
-const every_key = "hjklHJKLdbfaxDBFAXi12345 +-.?S\r\x1b"
+const every_key = "hjklHJKLdbfavxDBFAVXi12345 +-.?S\r\x1b"
 
 type Keys = List<u8> where it.size <= 25
 

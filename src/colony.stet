@@ -42,6 +42,8 @@ pub type Colony {
   rng: random.Rng,
   // The cells that earth has been dug from. An older save has only those since it was first loaded.
   pub readonly dug: Set<Spot> = Set(),
+  // Whether the nest needed airing a moment ago, which it goes on doing until its air is fresh.
+  was_airing: Bool = false,
 }
   // Nobody is ever inside soil or rock, and nor is a garden. `tick` claims that of fliers.
   claim every termite in @termites { @ground[termite.spot] is :air }
@@ -219,6 +221,7 @@ pub fn Colony.tick(edit self, holds_season: Bool = false) {
   claim (old self).has_fallen() or @has_clear_fliers()
 
   if @has_fallen() { return }
+  @was_airing = @needs_airing()
   places = @places()
   @run_surroundings(places, holds_season)
   spec aired = @climate.stale

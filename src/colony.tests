@@ -377,6 +377,17 @@ pub fn remake(edit colony: Colony, spot: Spot, material: Material) {
   colony.ground[spot] = material
 }
 
+pub const cold_night = Calendar { seasons_past: 2, tick: 15 * weather.hour_ticks }
+
+pub fn set_time(edit colony: Colony, calendar: Calendar) { colony.calendar = calendar }
+
+// Makes all the air this stale, in hundredths of a percent.
+pub fn set_stale(edit colony: Colony, hundredths: Int) {
+  colony.climate.stale = List.filled(grid.cell_count, hundredths * air.percent / 100)
+}
+
+pub fn add_ant(edit colony: Colony, ant: Ant) { colony.ants.push(ant) }
+
 pub fn drop_load(edit colony: Colony, spot: Spot) { colony.pellets.push(spot) }
 
 // Adds a termite, and opens its cell if need be.

@@ -8,8 +8,18 @@ import ./water
 pub fn describe(colony: Colony, spot: Spot) -> Text {
   reading = colony.climate.at(spot)
   stale = if colony.ground[spot] is :air { ", {reading.stale}% stale" } else { "" }
+  figures = "{reading.celsius}°C, {reading.damp}% damp{stale}"
+  if describe_vent(colony, spot) is some(vent) { return "{vent}. {figures}" }
   scent = if colony.marks.get(spot) is some(laid) { ", {laid.mark.name} scent" } else { "" }
-  "{contents(colony, spot)}: {reading.celsius}°C, {reading.damp}% damp{stale}{scent}"
+  "{contents(colony, spot)}: {figures}{scent}"
+}
+
+// Returns none if there's no vent there.
+pub fn describe_vent(colony: Colony, spot: Spot) -> Text? {
+  if not colony.is_vent(spot) { return none }
+  state = if colony.ground[spot] is :wall { "Shut" } else { "Open" }
+  call = colony.vent_call()
+  "{state} vent, calls to be {if call.is_to_shut { "shut" } else { "open" }}: {call.why}"
 }
 
 fn contents(colony: Colony, spot: Spot) -> Text {

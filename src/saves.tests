@@ -1,9 +1,13 @@
 import ./colony { cell, end_of_first_season, eventful, flood }
 import ./land
 
+pub fn reloaded(game: Game) -> Game {
+  bytes.try_decode<Game>(bytes.encode(game)) else panic("it can't be read")
+}
+
 // Saves the game and reads it back, and then plays both for so many ticks.
 pub fn check_carries_on(take game: Game, ticks: Int) {
-  var restored = bytes.try_decode<Game>(bytes.encode(game)) else panic("it can't be read")
+  var restored = reloaded(game)
   check_alike(restored, game)
   for _ in 0..ticks {
     game.colony.tick(holds_season: game.lesson is not none)
@@ -23,6 +27,7 @@ fn check_alike(restored: Game, game: Game) {
   expect a.termites == b.termites and a.young == b.young and a.ants == b.ants
   expect a.pellets == b.pellets and a.fliers == b.fliers and a.is_swarming == b.is_swarming
   expect (a.stolen, a.flown, a.born) == (b.stolen, b.flown, b.born)
+  expect a.vent_call() == b.vent_call()
 }
 
 test "a game that's read back carries on exactly as the original does" {

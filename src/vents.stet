@@ -1,4 +1,36 @@
 // Vents: cells that workers wall up and open again by themselves, as the air and the weather ask.
 part of colony
 
+// Why the vents call to be open or shut.
+pub table Call | is_to_shut: Bool | why: Str {
+  sealed       | false            | "the nest is sealed"
+  stale        | false            | "the air is stale"
+  cold         | true             | "it's cold"
+  ants         | true             | "ants are raiding"
+  warm         | false            | "it's warm enough"
+}
+
+// The nest is aired from when the queen's air is this stale, until it's down to the second figure.
+const stale_air = 45
+const fresh_air = 30
+
+// Vents shut when it's colder than this outside, in whole degrees.
+const mild_weather = 16.0
+
+// The top of the sky is always open, so this cell stands for all of it.
+const open_sky: Spot = 0
+
 pub fn Colony.is_vent(self, spot: Spot?) -> Bool { marks.is_marked(@marks, spot, :vent) }
+
+fn Colony.needs_airing(self) -> Bool {
+  stale = @climate.at(land.queen_spot).stale
+  stale >= stale_air or (@was_airing and stale > fresh_air)
+}
+
+// What every vent calls for, as things stand.
+pub fn Colony.vent_call(self) -> Call {
+  if not ground.joined_to(land.queen_spot, @ground)[open_sky] { return :sealed }
+  if @needs_airing() { return :stale }
+  if @weather().celsius.round() < mild_weather { return :cold }
+  if @ants.any(ant => not ant.is_leaving()) { :ants } else { :warm }
+}

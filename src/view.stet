@@ -124,11 +124,19 @@ fn show_cursor_line(app: App) {
       ui.label("[{name} trail, Esc ends]", style: tui.Style { color: :yellow, bold: true })
     }
 
-    ui.label(
-      if app.notice.is_empty() { look.describe(app.colony, app.cursor) } else { app.notice },
-      width: :fill,
-    )
+    ui.label(describe_cursor(app), width: :fill)
   })
+}
+
+fn describe_cursor(app: App) -> Text {
+  if not app.notice.is_empty() { return app.notice }
+
+  // Beside a trail's name, there's no room for a vent's air as well.
+  if app.trail is not none and look.describe_vent(app.colony, app.cursor) is some(vent) {
+    return vent
+  }
+
+  look.describe(app.colony, app.cursor)
 }
 
 fn show_guidance(app: App) {

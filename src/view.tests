@@ -31,6 +31,13 @@ pub fn watching(colony: Colony) -> Player {
   player
 }
 
+// The line that says what's under the cursor, with the cursor on this cell.
+pub fn line_at(colony: Colony, spot: grid.Spot, keys: Str = "") -> Text {
+  var player = watching(colony)
+  player.app.cursor = spot
+  player.press(keys).lines()[20].trim()
+}
+
 // All that's written in red below the map.
 pub fn Player.red_text(edit self) -> Text {
   rows = @frame_after("").runs()

@@ -1,0 +1,100 @@
+// What a vent calls for, and what the cursor's line says of it.
+import ./colony { Ant, Call, Colony, add_ant, cell, cold_night, flood, remake, set_stale, set_time }
+import ./saves { Game, reloaded }
+import ./view { after_keys, line_at, watching }
+import ./weather { Calendar, day_ticks }
+
+// This is out on the plain, where shutting it would be in nobody's way.
+const vent = cell(14, -1)
+
+fn with_vent(calendar: Calendar) -> Colony {
+  var colony = Colony.new(:savanna, 7)
+  set_time(edit colony, calendar)
+  colony.lay(:vent, vent) catch _ { panic("it's open air") }
+  colony
+}
+
+test "a new vent says that it's open, and that it's warm enough" {
+  expect after_keys("Sv")
+    .press("")
+    .contains("Open vent, calls to be open: it's warm enough. 28°C, 75% damp, 25% stale")
+}
+
+test "the first rule that applies decides, and the line says which, even beside a trail" {
+  (is_sealed, is_stale, is_cold, has_ants) =
+    (each(true, false), each(true, false), each(true, false), each(true, false))
+  var colony = with_vent(if is_cold { cold_night } else { Calendar {} })
+  if is_sealed { remake(edit colony, cell(0, 2), :wall) }
+  if is_stale { set_stale(edit colony, 10_000) }
+  if has_ants { add_ant(edit colony, Ant { spot: cell(20, -1) }) }
+  is_shut = each(true, false)
+  if is_shut { remake(edit colony, vent, :wall) }
+  (_, call) = [
+    (is_sealed, "open: the nest is sealed"),
+    (is_stale, "open: the air is stale"),
+    (is_cold, "shut: it's cold"),
+    (has_ants, "shut: ants are raiding"),
+    (true, "open: it's warm enough"),
+  ].first_where(((applies, _)) => applies) else panic("the last always applies")
+  line = line_at(colony, vent, each("", "V"))
+  expect line.contains("{if is_shut { "Shut" } else { "Open" }} vent, calls to be {call}")
+  expect not line.contains("…")
+}
+
+test "it's cold just when the top line shows less than 16°C" {
+  var colony = with_vent(Calendar {})
+  for tick in 0..day_ticks {
+    set_time(edit colony, Calendar { seasons_past: 2, tick })
+    if (colony.weather().celsius - 16.0).abs() > 2.0 { continue }
+    (before, _) = watching(colony).press("").lines()[0].cut_text("°C")
+    shown = before.words().last()?.to_int() else panic("it shows the temperature")
+    expect (colony.vent_call() is :cold) == (shown < 16)
+  }
+}
+
+test "an ant that has prey, or has given up, has turned for home" {
+  var colony = with_vent(Calendar {})
+  add_ant(edit colony, Ant { spot: cell(20, -1), has_prey: true })
+  add_ant(edit colony, Ant { spot: cell(20, -1), patience: 0 })
+  expect colony.vent_call() is :warm
+  add_ant(edit colony, Ant { spot: vent, patience: 1 })
+  expect line_at(colony, vent).contains("calls to be shut: ants")
+}
+
+test "a flooded shaft doesn't seal the nest" {
+  var colony = with_vent(cold_night)
+  flood(edit colony)
+  expect colony.vent_call() is :cold
+}
+
+// Lets a moment pass, and then makes the air this stale, in hundredths of a percent.
+fn call_at(edit colony: Colony, hundredths: Int) -> Call {
+  colony.tick()
+  set_stale(edit colony, hundredths)
+  colony.vent_call()
+}
+
+test "it calls to be open from when the air shows 45% stale until it shows 30%, across saves" {
+  var colony = with_vent(cold_night)
+  is_saved = each(false, true)
+  for (hundredths, call) in [
+    (3800, Call.cold),
+    (4449, Call.cold),
+    (4450, Call.stale),
+    (3800, Call.stale),
+    (3050, Call.stale),
+    (3049, Call.cold),
+    (3800, Call.cold),
+  ] {
+    expect call_at(edit colony, hundredths) == call
+    if is_saved { colony = reloaded(Game { colony }).colony }
+    expect colony.vent_call() == call
+  }
+}
+
+test "stale air counts from before the vent was laid" {
+  var colony = Colony.new(:savanna, 7)
+  for hundredths in [4500, 3800] { _ = call_at(edit colony, hundredths) }
+  colony.lay(:vent, vent)
+  expect line_at(colony, vent).contains("the air is stale")
+}

@@ -388,6 +388,8 @@ pub fn set_stale(edit colony: Colony, hundredths: Int) {
 
 pub fn add_ant(edit colony: Colony, ant: Ant) { colony.ants.push(ant) }
 
+pub fn add_flier(edit colony: Colony, spot: Spot) { colony.fliers.push(spot) }
+
 pub fn drop_load(edit colony: Colony, spot: Spot) { colony.pellets.push(spot) }
 
 // Adds a termite, and opens its cell if need be.

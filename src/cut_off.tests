@@ -93,9 +93,9 @@ test "the count hides nothing on a small screen, however full its top line is" {
 }
 
 // A cell in or around the nest.
-data Near { x: u8, y: u8 }
+pub data Near { x: u8, y: u8 }
 
-fn Near.spot(self) -> grid.Spot { cell(Int(@x) % 16 - 4, Int(@y) % 14 - 5) }
+pub fn Near.spot(self) -> grid.Spot { cell(Int(@x) % 16 - 4, Int(@y) % 14 - 5) }
 
 test "wherever the walls and the termites are, the screen has the true count and changes nothing" (
   changes: List<(Near, Material)>,

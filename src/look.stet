@@ -17,8 +17,12 @@ pub fn describe(colony: Colony, spot: Spot) -> Text {
 // Returns none if there's no vent there.
 pub fn describe_vent(colony: Colony, spot: Spot) -> Text? {
   if not colony.is_vent(spot) { return none }
-  state = if colony.ground[spot] is :wall { "Shut" } else { "Open" }
-  call = colony.vent_call()
+  (is_open, call) = (colony.ground[spot] is :air, colony.vent_call())
+  if is_open and call.is_to_shut and colony.hold_at(spot) is some(hold) {
+    return "Open vent, holding back: {hold.why}"
+  }
+
+  state = if is_open { "Open" } else { "Shut" }
   "{state} vent, calls to be {if call.is_to_shut { "shut" } else { "open" }}: {call.why}"
 }
 

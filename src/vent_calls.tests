@@ -1,8 +1,16 @@
 // What a vent calls for, and what the cursor's line says of it.
-import ./colony { Ant, Call, Colony, add_ant, cell, cold_night, flood, remake, set_stale, set_time }
+import ./colony {
+  Ant, Call, Colony, add_ant, add_flier, cell, cold_night, flood, remake, set_stale, set_time,
+  side_door, strand, with_side_room,
+}
+import ./cut_off { Near }
+import ./ground { Material }
+import ./land
+import ./random_play { ways_to }
 import ./saves { Game, reloaded }
 import ./view { after_keys, line_at, watching }
 import ./weather { Calendar, day_ticks }
+import ./grid
 
 // This is out on the plain, where shutting it would be in nobody's way.
 const vent = cell(14, -1)
@@ -97,4 +105,60 @@ test "stale air counts from before the vent was laid" {
   for hundredths in [4500, 3800] { _ = call_at(edit colony, hundredths) }
   colony.lay(:vent, vent)
   expect line_at(colony, vent).contains("the air is stale")
+}
+
+test "a vent in the only shaft holds back as the last way out, but only when it calls to be shut" {
+  var colony = with_vent(cold_night)
+  colony.lay(:vent, cell(0, 2))
+  set_stale(edit colony, 2000)
+  line = line_at(colony, cell(0, 2), each("", "V"))
+  expect line.contains("Open vent, holding back: it's the last way out") and not line.contains("…")
+  set_time(edit colony, Calendar {})
+  expect line_at(colony, cell(0, 2)).contains("warm enough")
+}
+
+test "a vent holds back for a termite beyond it, but not for one that's in it or already cut off" {
+  var colony = with_side_room(0, 3)
+  set_time(edit colony, cold_night)
+  remake(edit colony, side_door, :air)
+  colony.lay(:vent, side_door)
+  is_winged = each(false, true)
+  for spot in [side_door, cell(-12, 9)] { strand(edit colony, spot, is_winged) }
+  expect line_at(colony, side_door).contains("Open vent, calls to be shut: it's cold")
+  strand(edit colony, side_door + 1, is_winged)
+  line = line_at(colony, side_door, each("", "V"))
+  expect line.contains("Open vent, holding back: a termite is beyond it") and not line.contains("…")
+}
+
+test "a vent doesn't put a lid on a flier" {
+  var colony = with_vent(cold_night)
+  remake(edit colony, cell(14, 0), :air)
+  expect colony.hold_at(vent) is none
+  add_flier(edit colony, cell(14, 0))
+  expect colony.hold_at(vent) == :termite
+}
+
+test "wherever the walls and the termites are, a vent holds back just when a plain search says to" (
+  changes: List<(Near, Material)>,
+  strays: List<(Near, Bool)>,
+) {
+  var colony = with_side_room(0, 1)
+  for (near, is_winged) in strays { strand(edit colony, near.spot(), is_winged) }
+  for (near, material) in changes { remake(edit colony, near.spot(), material) }
+  before = ways_to(land.queen_spot, colony.ground)
+  expect (colony.vent_call() is :sealed) == not before[grid.width - 1]
+  if not before[grid.width - 1] { return }
+  for spot in [cell(0, 0), cell(0, 5), cell(-1, 4), cell(2, 7)]
+      + changes.first_items(4).map(change => change.0.spot()) {
+    if colony.ground[spot] is not :air or land.is_throne(spot) { continue }
+    var shut = copy colony.ground
+    shut[spot] = :wall
+    after = ways_to(land.queen_spot, shut)
+    parted = colony.termites.count(one => one.spot != spot and before[one.spot] != after[one.spot])
+    expect match colony.hold_at(spot) {
+      some(:last_way_out) => not after[grid.width - 1]
+      some(:termite) => after[grid.width - 1] and parted > 0
+      none => after[grid.width - 1] and parted == 0
+    }
+  }
 }

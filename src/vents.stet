@@ -10,6 +10,12 @@ pub table Call | is_to_shut: Bool | why: Str {
   warm         | false            | "it's warm enough"
 }
 
+// Why an open vent can't be shut.
+pub table Hold | why: Str {
+  last_way_out | "it's the last way out"
+  termite      | "a termite is beyond it"
+}
+
 // The nest is aired from when the queen's air is this stale, until it's down to the second figure.
 const stale_air = 45
 const fresh_air = 30
@@ -33,4 +39,16 @@ pub fn Colony.vent_call(self) -> Call {
   if @needs_airing() { return :stale }
   if @weather().celsius.round() < mild_weather { return :cold }
   if @ants.any(ant => not ant.is_leaving()) { :ants } else { :warm }
+}
+
+// Returns none if a wall in this cell would leave the queen her way to the sky, and to every
+// termite that she's joined to. One that's standing in the cell is just waited for.
+pub fn Colony.hold_at(self, vent: Spot) -> Hold? {
+  var shut = copy @ground
+  shut[vent] = :wall
+  after = ground.joined_to(land.queen_spot, shut)
+  if not after[open_sky] { return :last_way_out }
+  before = ground.joined_to(land.queen_spot, @ground)
+  spots = @termites.map(termite => termite.spot) + @fliers
+  if spots.any(spot => spot != vent and before[spot] and not after[spot]) { :termite } else { none }
 }

@@ -129,9 +129,12 @@ fn check_whole_game(place: Land) {
 
   expect won.has_swarmed() and seasons.size == Season.all.size
 
-  // Those three are for a nest that has gone wrong, and have tests of their own.
+  // Those three are for a nest that has gone wrong, and this game has no vent scent. All of them
+  // have tests of their own.
   expect Reason.all.all(
-    reason => reasons.has(reason) or reason is :returning_egg | :stuck | :dropping_mud
+    reason => reasons.has(reason)
+      or reason is :returning_egg | :stuck | :dropping_mud
+      or reason is :opening_vent
   )
 }
 

@@ -148,10 +148,13 @@ pub fn Colony.tick(edit self, holds_season: Bool = false) {
   // A cell counts as dug from the moment that its earth goes, and for ever. No other cell does.
   claim remembers_digging(old self, self)
 
-  // Earth and wall go only from where there was dig scent, and wall appears only on build scent.
+  // Earth goes only from where there was dig scent, and wall from there or from a vent. Wall
+  // appears only on build scent.
   claim every spot in 0..grid.cell_count {
     if @ground[spot] != (old @ground)[spot] {
-      ((old @ground)[spot] is :air | :heap or marks.is_marked(old @marks, spot, :dig))
+      ((old @ground)[spot] is :air | :heap
+          or marks.is_marked(old @marks, spot, :dig)
+          or (old self).is_shut_vent(spot))
         and (@ground[spot] is not :wall or marks.is_marked(old @marks, spot, :build))
     }
   }
@@ -208,7 +211,7 @@ pub fn Colony.tick(edit self, holds_season: Bool = false) {
   // has done as its reason says, and has gone at most one step.
   claim Colony.smells.calls.size <= 1
   claim (old self).has_fallen()
-    or any Colony.smells(_, surveyed, _) returned scents {
+    or any Colony.smells(_, surveyed, _, _) returned scents {
       surveyed == (old self).places() and every termite in @termites {
         any earlier: Termite {
           (old self).is_due_a_turn(earlier) and took_its_turn(earlier, termite, surveyed, scents)
@@ -221,6 +224,9 @@ pub fn Colony.tick(edit self, holds_season: Bool = false) {
   claim (old self).has_fallen() or @has_clear_fliers()
 
   if @has_fallen() { return }
+
+  // Workers answer the call that the player was last shown, before the air and the clock move on.
+  from_vents = @vent_sources()
   @was_airing = @needs_airing()
   places = @places()
   @run_surroundings(places, holds_season)
@@ -230,7 +236,7 @@ pub fn Colony.tick(edit self, holds_season: Bool = false) {
   @run_nursery()
   @run_swarm(places)
   burrows = ground.burrows(land.queen_spot, @ground, places)
-  smells = @smells(places, burrows)
+  smells = @smells(places, burrows, from_vents)
   @run_termites(places, burrows, smells)
   prove every room: Set<Spot>, low: Int {
     if air.is_sealed(room, places)
@@ -251,10 +257,10 @@ pub fn Colony.tick(edit self, holds_season: Bool = false) {
 // The scents in every cell as things stand, with any that the player has just laid.
 pub fn Colony.smells_now(self) -> Smells {
   places = @places()
-  @smells(places, ground.burrows(land.queen_spot, @ground, places))
+  @smells(places, ground.burrows(land.queen_spot, @ground, places), @vent_sources())
 }
 
-fn Colony.smells(self, places: Places, burrows: Region) -> Smells {
+fn Colony.smells(self, places: Places, burrows: Region, from_vents: [Source]) -> Smells {
   // What's claimed of how a scent spreads is true of the scents that termites are given.
   claim any scent.spread(_, through) returned found { through == places and found == result }
 
@@ -265,6 +271,7 @@ fn Colony.smells(self, places: Places, burrows: Region) -> Smells {
   @add_nursery_sources(edit sources, places)
   @add_raid_sources(edit sources)
   @add_swarm_sources(edit sources, places)
+  sources.extend(from_vents)
   scent.spread(sources, places)
 }
 

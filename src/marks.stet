@@ -11,7 +11,7 @@ pub table Mark | key: Char | trail_key: Char | hours: Int? | scents: [Scent] {
   build        | 'b'       | 'B'             | 96          | [:build]
   forage       | 'f'       | 'F'             | 48          | [:forage]
   alarm        | 'a'       | 'A'             | 6           | [:alarm]
-  vent         | 'v'       | 'V'             | none        | []
+  vent         | 'v'       | 'V'             | none        | [:vent_to_open, :vent_to_shut]
 }
 
 pub data Laid { mark: Mark, ticks_left: Int }

@@ -63,6 +63,7 @@ pub table Reason | follows: Scent? | suits: Bent? | text: Str {
   stuck          | none            | none         | "Stuck with its load: it can't smell anywhere to put it."
   dropping_mud   | none            | none         | "Letting its mud fall: it smells no build scent, and no open air."
   falling        | none            | none         | "Falling: it has nothing to cling to."
+  opening_vent   | :vent_to_open   | :mason       | "Opening a vent: it smells one that needs opening, and its jaws are free."
 }
 
 // A choice, with everything that it was made from.
@@ -82,6 +83,7 @@ pub spec fn is_true(reason: Reason, needs: Needs, whiff: Whiff) -> Bool {
   smells_mouth = whiff.has(:hungry_queen) or whiff.has(:hungry_young)
   smells_job = whiff.has(:dig)
     or whiff.has(:mold)
+    or whiff.has(:vent_to_open)
     or (whiff.has(:build) and whiff.has(:loose_mud))
     or (whiff.has(:forage) and whiff.has(:garden))
     or (whiff.has(:eggs) and whiff.has(:nursery))
@@ -96,6 +98,7 @@ pub spec fn is_true(reason: Reason, needs: Needs, whiff: Whiff) -> Bool {
     :building => load is :mud and whiff.has(:build)
     :tipping => load is :mud and whiff.has(:open_air) and not whiff.has(:build)
     :dropping_mud => load is :mud and not whiff.has(:build) and not whiff.has(:open_air)
+    :opening_vent => can_work and whiff.has(:vent_to_open)
     :foraging => can_work and whiff.has(:forage) and whiff.has(:garden)
     :mulching => load is :leaves and whiff.has(:garden)
     :discarding => load is :leaves and not whiff.has(:garden)
@@ -185,6 +188,7 @@ fn urge(reason: Reason, needs: Needs, whiff: Whiff, before: Reason) -> Int? {
     :dropping_mud => given(needs.load is :mud, 400)
     :tipping => given(needs.load is :mud, 500)
     :building => given(needs.load is :mud, 600)
+    :opening_vent => given(is_free, job(whiff, :vent_to_open))
     :foraging => given(is_free and whiff.has(:garden), job(whiff, :forage))
     :mulching => given(needs.load is :leaves, 600)
     :discarding => given(needs.load is :leaves, 500)

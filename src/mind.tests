@@ -57,3 +57,10 @@ test "a nurse answers the queen where a mason would dig" {
   expect choice(Needs { bent: :nurse }, scents) == :fetching_meal
     and choice(mason, scents) == :digging
 }
+
+test "any worker with free jaws opens a vent" {
+  worker = Needs { bent: each(Bent.all) }
+  expect choice(worker, [(:vent_to_open, 1)]) == :opening_vent
+  expect choice(Needs { ..worker, load: :leaves }, [(:vent_to_open, 150)]) == :discarding
+  expect choice(Needs { ..worker, is_winged: true }, [(:vent_to_open, 150)]) == :waiting
+}

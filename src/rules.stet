@@ -31,7 +31,7 @@ spec fn chose_for_itself(before: Termite, after: Termite, places: Places, smells
 // words.
 spec fn needs_when_done(reason: Reason, needs: Needs) -> Needs {
   match reason {
-    :digging | :fetching_mud => Needs { ..needs, load: :mud }
+    :digging | :fetching_mud | :opening_vent => Needs { ..needs, load: :mud }
     :foraging => Needs { ..needs, load: :leaves }
     :fetching_meal => Needs { ..needs, load: :fungus }
     :fetching_egg => Needs { ..needs, load: :egg }
@@ -80,6 +80,7 @@ spec fn shows_job_done(reason: Reason, spot: Spot, before: Colony, after: Colony
     :fetching_mud => (before.ground[spot] is :heap and after.ground[spot] is :air)
       or (before.pellets.has(spot) and after.pellets.size == before.pellets.size - 1)
     :building => before.ground[spot] is :air and after.ground[spot] is :wall
+    :opening_vent => before.ground[spot] is :wall and after.ground[spot] is :air
     :tipping => before.ground[spot] is :air and after.ground[spot] is :heap
     :dropping_mud => after.pellets == before.pellets + [spot]
     :foraging => after.loads_at(spot) == before.loads_at(spot) - 1
@@ -161,6 +162,7 @@ spec fn has_lifted(termite: Termite, spot: Spot, was: Material, orders: Marks) -
   distance(termite.spot, spot) == 1 and termite.needs.load is :mud and match termite.reason() {
     :digging => marks.is_marked(orders, spot, :dig)
     :fetching_mud => was is :heap
+    :opening_vent => was is :wall and marks.is_marked(orders, spot, :vent)
     else => false
   }
 }

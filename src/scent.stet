@@ -1,9 +1,11 @@
 // How a scent spreads from its sources.
+import arrays
+import bytes { Bytes }
 import ./grid { Side, Spot, beside, cell_count, distance }
 import ./ground { Places }
 
-// The first four are the player's, and the colony makes the rest. A scent carries for as many steps
-// as its strength.
+// The first four and the last two are the player's, and the colony makes the rest. A scent carries
+// for as many steps as its strength. Saves hold them by position, so a new one needs a new Whiff.
 pub table Scent | title: Str     | strength: u8 {
   dig           | "dig"          | 150
   build         | "build"        | 150
@@ -23,6 +25,8 @@ pub table Scent | title: Str     | strength: u8 {
   prey          | "young"        | 250
   ant_trail     | "ant trail"    | 250
   wet_earth     | "wet earth"    | 250
+  vent_to_open  | "vent to open" | 150
+  vent_to_shut  | "vent to shut" | 150
 }
 
 pub data Source { scent: Scent, spot: Spot, strength: u8 }
@@ -33,6 +37,17 @@ pub fn source(scent: Scent, spot: Spot) -> Source {
 
 // How strong each scent is in one cell.
 pub data Whiff { strengths: [u8; Scent.all.size] = [0; Scent.all.size] }
+
+pub Whiff is Bytes {
+  version = 2
+  fn upgrade(take old: WhiffV1) -> Whiff {
+    Whiff { strengths: arrays.filled_by(at => old.strengths.get(at) else 0) }
+  }
+}
+
+// A whiff as it was saved before there were vents.
+data WhiffV1 { strengths: [u8; 18] = [0; 18] }
+pub WhiffV1 is Bytes
 
 pub fn Whiff.of(self, scent: Scent) -> Int { @strengths[Int(scent)] }
 pub fn Whiff.has(self, scent: Scent) -> Bool { @of(scent) > 0 }

@@ -118,6 +118,15 @@ test "a colony that was saved with every worker stuck digs itself out" {
   expect is_open(colony)
 }
 
+test "a save from before there were vents keeps what each worker smelled" {
+  game = bytes.try_decode<Game>(gzip.decompress(stuck_save)) else panic("it can't be read")
+  for termite in game.colony.termites {
+    whiff = termite.thought?.whiff else panic("it has had a turn")
+    expect whiff.has(:queen) and whiff.has(:fungus) and not whiff.has(:open_air)
+    expect not whiff.has(:vent_to_open) and not whiff.has(:vent_to_shut)
+  }
+}
+
 test "in a colony from an older save, a new pit stays open" {
   game = bytes.try_decode<Game>(gzip.decompress(stuck_save)) else panic("it can't be read")
   var colony = game.colony
@@ -172,7 +181,7 @@ test "a wall doesn't keep the air that it was built in" {
   check_air_is_like_its_neighbors(colony, wall)
 }
 
-fn run_until(edit colony: Colony, is_done: fn(Colony) -> Bool) {
+pub fn run_until(edit colony: Colony, is_done: fn(Colony) -> Bool) {
   for _ in 0..3 * day_ticks {
     if is_done(colony) { return }
     colony.tick()

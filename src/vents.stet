@@ -28,6 +28,8 @@ const open_sky: Spot = 0
 
 pub fn Colony.is_vent(self, spot: Spot?) -> Bool { marks.is_marked(@marks, spot, :vent) }
 
+fn Colony.is_shut_vent(self, spot: Spot) -> Bool { @ground[spot] is :wall and @is_vent(spot) }
+
 fn Colony.needs_airing(self) -> Bool {
   stale = @climate.at(land.queen_spot).stale
   stale >= stale_air or (@was_airing and stale > fresh_air)
@@ -51,4 +53,21 @@ pub fn Colony.hold_at(self, vent: Spot) -> Hold? {
   before = ground.joined_to(land.queen_spot, @ground)
   spots = @termites.map(termite => termite.spot) + @fliers
   if spots.any(spot => spot != vent and before[spot] and not after[spot]) { :termite } else { none }
+}
+
+// Each vent that needs work gives off a scent that says which.
+pub fn Colony.vent_sources(self) -> List<Source> {
+  vents = @marks.filter_map((spot, laid) => if laid.mark is :vent { spot } else { none })
+  if vents.is_empty() or @vent_call().is_to_shut { return [] }
+  vents.filter(spot => @is_shut_vent(spot)).map(spot => source(:vent_to_open, spot))
+}
+
+fn Colony.open_vent(edit self, edit termite: Termite) -> Bool {
+  claim if termite != old termite {
+    is_done_within_reach(:opening_vent, termite.spot, old self, self)
+  }
+
+  vent = within_reach(termite.spot, spot => @is_shut_vent(spot)) else return false
+  if @rng.chance(dig_chance) { @lift_mud(edit termite, vent) }
+  true
 }

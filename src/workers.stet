@@ -237,6 +237,7 @@ fn Colony.work(
       distance(spot, termite.spot) <= 1 and match @ground[spot] {
         :air => (thought.reason is :digging and marks.is_marked(old @marks, spot, :dig))
           or (thought.reason is :fetching_mud and (old @ground)[spot] is :heap)
+          or (thought.reason is :opening_vent and (old self).is_shut_vent(spot))
         :wall => thought.reason is :building and marks.is_marked(old @marks, spot, :build)
         :heap => thought.reason is :tipping
         :earth | :rock => false
@@ -250,6 +251,7 @@ fn Colony.work(
     :building => @build(edit termite)
     :tipping => @tip(edit termite, burrows)
     :dropping_mud => @drop_mud(edit termite)
+    :opening_vent => @open_vent(edit termite)
     :foraging => @harvest(edit termite)
     :mulching => @mulch(edit termite, places)
     :weeding => @weed(termite.spot)

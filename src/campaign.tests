@@ -134,7 +134,7 @@ fn check_whole_game(place: Land) {
   expect Reason.all.all(
     reason => reasons.has(reason)
       or reason is :returning_egg | :stuck | :dropping_mud
-      or reason is :opening_vent
+      or reason is :opening_vent | :fetching_vent_mud | :shutting_vent
   )
 }
 

@@ -149,13 +149,15 @@ pub fn Colony.tick(edit self, holds_season: Bool = false) {
   claim remembers_digging(old self, self)
 
   // Earth goes only from where there was dig scent, and wall from there or from a vent. Wall
-  // appears only on build scent.
+  // appears only on build scent or in a vent.
   claim every spot in 0..grid.cell_count {
     if @ground[spot] != (old @ground)[spot] {
       ((old @ground)[spot] is :air | :heap
           or marks.is_marked(old @marks, spot, :dig)
           or (old self).is_shut_vent(spot))
-        and (@ground[spot] is not :wall or marks.is_marked(old @marks, spot, :build))
+        and (@ground[spot] is not :wall
+          or marks.is_marked(old @marks, spot, :build)
+          or (old self).is_vent(spot))
     }
   }
 

@@ -390,6 +390,17 @@ pub fn add_ant(edit colony: Colony, ant: Ant) { colony.ants.push(ant) }
 
 pub fn add_flier(edit colony: Colony, spot: Spot) { colony.fliers.push(spot) }
 
+// Puts one of the termites in this cell, holding mud.
+pub fn hand_mud(edit colony: Colony, at: Size, spot: Spot) {
+  colony.termites[at].spot = spot
+  colony.termites[at].needs = Needs {
+    ..colony.termites[at].needs,
+    load: :mud,
+    hunger: 0,
+    exposure: 0,
+  }
+}
+
 pub fn drop_load(edit colony: Colony, spot: Spot) { colony.pellets.push(spot) }
 
 // Adds a termite, and opens its cell if need be.
@@ -521,4 +532,15 @@ pub fn gone_to_mold() -> Colony {
   var colony = Colony.new(:savanna, 1)
   for _, edit garden in colony.gardens { garden.mold = choking_mold }
   colony
+}
+
+test "nothing is planted or bedded in a vent or on top of one, and its footing isn't taken" {
+  var colony = Colony.new(:savanna, 1)
+  places = colony.places()
+  expect colony.is_free_floor(cell(5, 7), :nursery, places)
+  colony.ground[cell(5, 8)] = :wall
+  colony.lay(:vent, cell(5, each(7, 8)))
+  expect not colony.is_free_floor(cell(5, 7), :nursery, places)
+  colony.lay(:vent, cell(-4, -4))
+  expect not colony.is_spare_mud(cell(-4, -3), places)
 }

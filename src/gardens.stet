@@ -53,6 +53,7 @@ fn Colony.is_free_floor(self, spot: Spot, floor: Floor, places: Places) -> Bool 
     and @water[spot] == 0
     and not marks.is_marked(@marks, beside(spot, :down), :dig)
     and not marks.is_marked(@marks, spot, :build)
+    and not (@is_vent(spot) or @is_vent(beside(spot, :down)))
 }
 
 fn Colony.is_furnished(self, spot: Spot) -> Bool { @gardens.has(spot) or @young.has(spot) }

@@ -58,14 +58,14 @@ fn Colony.dig(edit self, edit termite: Termite) -> Bool {
   true
 }
 
-// Mud is taken from the outside of a heap, but not from the lining of a shaft, from under a site,
-// or from a cell that's waiting to be dug.
+// Mud is taken from the outside of a heap, but not from the lining of a shaft, from under a site
+// or a vent, or from a cell that's waiting to be dug.
 fn Colony.is_spare_mud(self, spot: Spot, places: Places) -> Bool {
   above = beside(spot, :up) else return false
   @ground[spot] is :heap
     and places[above].is_outdoors
     and @ground[above] is :air
-    and not (marks.is_marked(@marks, above, :build) or @marks.has(spot))
+    and not (marks.is_marked(@marks, above, :build) or @is_vent(above) or @marks.has(spot))
     and not any_beside(spot, next => places[next] is :indoors | :flooded)
     and not land.is_throne(above)
 }
@@ -99,11 +99,12 @@ fn Colony.drop_mud(edit self, edit termite: Termite) -> Bool {
 }
 
 // A new piece of wall has to join something solid.
+fn Colony.can_take_wall(self, spot: Spot) -> Bool {
+  @ground[spot] is :air and ground.touches_solid(@ground, spot) and not @is_furnished(spot)
+}
+
 fn Colony.is_site(self, spot: Spot) -> Bool {
-  @ground[spot] is :air
-    and marks.is_marked(@marks, spot, :build)
-    and ground.touches_solid(@ground, spot)
-    and not @is_furnished(spot)
+  marks.is_marked(@marks, spot, :build) and @can_take_wall(spot)
 }
 
 fn Colony.is_occupied(self, spot: Spot) -> Bool {

@@ -35,35 +35,37 @@ pub const hungry = 600
 pub const starved = 2000
 
 // A reason is also the order that the termite's body follows, so the two can't disagree.
-pub table Reason | follows: Scent? | suits: Bent? | text: Str {
-  wandering      | none            | none         | "Wandering: it smells no work that it can do."
-  going_home     | :queen          | none         | "Going home: it has nothing to do, and the queen's scent is faint."
-  sheltering     | :queen          | none         | "Sheltering by the queen: it got too hot or too cold."
-  digging        | :dig            | :mason       | "Digging: it smells dig scent, and its jaws are free."
-  fetching_mud   | :loose_mud      | :mason       | "Fetching loose mud: it smells build scent, and has none."
-  building       | :build          | none         | "Building: it has mud, and smells build scent."
-  tipping        | :open_air       | none         | "Hauling mud out: it smells open air, and no build scent."
-  foraging       | :forage         | :forager     | "Foraging: it smells forage scent, and a garden with room."
-  mulching       | :garden         | none         | "Taking leaves in: it smells a garden with room for them."
-  discarding     | none            | none         | "Dropping its leaves: it smells no garden with room."
-  weeding        | :mold           | :nurse       | "Weeding: it smells mold on the fungus."
-  eating         | :fungus         | none         | "Going to eat: it's hungry, and smells ripe fungus."
-  snacking       | none            | none         | "Eating what it carries: it's hungry itself."
-  fetching_meal  | :fungus         | :nurse       | "Fetching fungus: it smells a mouth to feed."
-  feeding_queen  | :hungry_queen   | none         | "Feeding the queen: it has fungus, and smells her hunger."
-  feeding_young  | :hungry_young   | none         | "Feeding a larva: it has fungus, and smells hungry young."
-  returning_meal | :fungus         | none         | "Putting fungus back: it smells nobody to feed."
-  fetching_egg   | :eggs           | :nurse       | "Fetching an egg: it smells eggs, and room in the nursery."
-  bedding_egg    | :nursery        | none         | "Carrying an egg: it smells room in the nursery."
-  returning_egg  | :queen          | none         | "Taking an egg back to the queen: it smells no room for it."
-  rallying       | :alarm          | none         | "Rallying: it smells alarm scent."
-  biting         | :ant            | none         | "Attacking: it smells an ant, and it's alarmed or a nurse."
-  waiting        | none            | none         | "Waiting for the swarm: it has wings, and does no work."
-  flying         | :wet_earth      | none         | "Leaving with the swarm: it has wings, and smells wet earth."
-  stuck          | none            | none         | "Stuck with its load: it can't smell anywhere to put it."
-  dropping_mud   | none            | none         | "Letting its mud fall: it smells no build scent, and no open air."
-  falling        | none            | none         | "Falling: it has nothing to cling to."
-  opening_vent   | :vent_to_open   | :mason       | "Opening a vent: it smells one that needs opening, and its jaws are free."
+pub table Reason    | follows: Scent? | suits: Bent? | text: Str {
+  wandering         | none            | none         | "Wandering: it smells no work that it can do."
+  going_home        | :queen          | none         | "Going home: it has nothing to do, and the queen's scent is faint."
+  sheltering        | :queen          | none         | "Sheltering by the queen: it got too hot or too cold."
+  digging           | :dig            | :mason       | "Digging: it smells dig scent, and its jaws are free."
+  fetching_mud      | :loose_mud      | :mason       | "Fetching loose mud: it smells build scent, and has none."
+  building          | :build          | none         | "Building: it has mud, and smells build scent."
+  tipping           | :open_air       | none         | "Hauling mud out: it smells open air, and no build scent."
+  foraging          | :forage         | :forager     | "Foraging: it smells forage scent, and a garden with room."
+  mulching          | :garden         | none         | "Taking leaves in: it smells a garden with room for them."
+  discarding        | none            | none         | "Dropping its leaves: it smells no garden with room."
+  weeding           | :mold           | :nurse       | "Weeding: it smells mold on the fungus."
+  eating            | :fungus         | none         | "Going to eat: it's hungry, and smells ripe fungus."
+  snacking          | none            | none         | "Eating what it carries: it's hungry itself."
+  fetching_meal     | :fungus         | :nurse       | "Fetching fungus: it smells a mouth to feed."
+  feeding_queen     | :hungry_queen   | none         | "Feeding the queen: it has fungus, and smells her hunger."
+  feeding_young     | :hungry_young   | none         | "Feeding a larva: it has fungus, and smells hungry young."
+  returning_meal    | :fungus         | none         | "Putting fungus back: it smells nobody to feed."
+  fetching_egg      | :eggs           | :nurse       | "Fetching an egg: it smells eggs, and room in the nursery."
+  bedding_egg       | :nursery        | none         | "Carrying an egg: it smells room in the nursery."
+  returning_egg     | :queen          | none         | "Taking an egg back to the queen: it smells no room for it."
+  rallying          | :alarm          | none         | "Rallying: it smells alarm scent."
+  biting            | :ant            | none         | "Attacking: it smells an ant, and it's alarmed or a nurse."
+  waiting           | none            | none         | "Waiting for the swarm: it has wings, and does no work."
+  flying            | :wet_earth      | none         | "Leaving with the swarm: it has wings, and smells wet earth."
+  stuck             | none            | none         | "Stuck with its load: it can't smell anywhere to put it."
+  dropping_mud      | none            | none         | "Letting its mud fall: it smells no build scent, and no open air."
+  falling           | none            | none         | "Falling: it has nothing to cling to."
+  opening_vent      | :vent_to_open   | :mason       | "Opening a vent: it smells one that needs opening, and its jaws are free."
+  fetching_vent_mud | :loose_mud      | :mason       | "Fetching loose mud: it's a mason, and smells a vent that needs shutting."
+  shutting_vent     | :vent_to_shut   | none         | "Shutting a vent: it has mud, and smells one that needs shutting."
 }
 
 // A choice, with everything that it was made from.
@@ -85,6 +87,7 @@ pub spec fn is_true(reason: Reason, needs: Needs, whiff: Whiff) -> Bool {
     or whiff.has(:mold)
     or whiff.has(:vent_to_open)
     or (whiff.has(:build) and whiff.has(:loose_mud))
+    or (needs.bent is :mason and whiff.has(:vent_to_shut) and whiff.has(:loose_mud))
     or (whiff.has(:forage) and whiff.has(:garden))
     or (whiff.has(:eggs) and whiff.has(:nursery))
     or (smells_mouth and whiff.has(:fungus))
@@ -99,6 +102,9 @@ pub spec fn is_true(reason: Reason, needs: Needs, whiff: Whiff) -> Bool {
     :tipping => load is :mud and whiff.has(:open_air) and not whiff.has(:build)
     :dropping_mud => load is :mud and not whiff.has(:build) and not whiff.has(:open_air)
     :opening_vent => can_work and whiff.has(:vent_to_open)
+    :fetching_vent_mud =>
+      can_work and needs.bent is :mason and whiff.has(:vent_to_shut) and whiff.has(:loose_mud)
+    :shutting_vent => load is :mud and whiff.has(:vent_to_shut)
     :foraging => can_work and whiff.has(:forage) and whiff.has(:garden)
     :mulching => load is :leaves and whiff.has(:garden)
     :discarding => load is :leaves and not whiff.has(:garden)
@@ -187,7 +193,12 @@ fn urge(reason: Reason, needs: Needs, whiff: Whiff, before: Reason) -> Int? {
     :fetching_mud => given(is_free and whiff.has(:build), job(whiff, :build))
     :dropping_mud => given(needs.load is :mud, 400)
     :tipping => given(needs.load is :mud, 500)
-    :building => given(needs.load is :mud, 600)
+    :building => given(needs.load is :mud, 600 + whiff.of(:build))
+    :shutting_vent => given(needs.load is :mud, 600 + whiff.of(:vent_to_shut))
+    :fetching_vent_mud => given(
+      is_free and needs.bent is :mason and whiff.has(:vent_to_shut),
+      job(whiff, :vent_to_shut),
+    )
     :opening_vent => given(is_free, job(whiff, :vent_to_open))
     :foraging => given(is_free and whiff.has(:garden), job(whiff, :forage))
     :mulching => given(needs.load is :leaves, 600)

@@ -64,3 +64,25 @@ test "any worker with free jaws opens a vent" {
   expect choice(Needs { ..worker, load: :leaves }, [(:vent_to_open, 150)]) == :discarding
   expect choice(Needs { ..worker, is_winged: true }, [(:vent_to_open, 150)]) == :waiting
 }
+
+test "only a mason fetches mud for a vent, but anyone who has some shuts it" {
+  bent = each(Bent.all)
+  scents: List<(Scent, u8)> = [(:vent_to_shut, 150), (:loose_mud, 200), (:open_air, 250)]
+  expect choice(Needs { bent }, scents)
+    == if bent is :mason { :fetching_vent_mud } else { :wandering }
+  expect choice(Needs { bent, load: :mud }, scents) == :shutting_vent
+}
+
+test "mud goes to the nearer of a vent and build scent" {
+  hauler = Needs { ..mason, load: :mud }
+  expect choice(hauler, [(:vent_to_shut, 140), (:build, 120)]) == :shutting_vent
+  expect choice(hauler, [(:vent_to_shut, 120), (:build, 140)]) == :building
+}
+
+test "alarm, hunger and shelter come before a vent" {
+  worker = Needs { ..mason, load: each(Load.nothing, Load.mud) }
+  scents: List<(Scent, u8)> = [(:vent_to_open, 255), (:vent_to_shut, 255), (:loose_mud, 255)]
+  expect choice(worker, scents + [(:alarm, 1)]) == :rallying
+  expect choice(Needs { ..worker, hunger: hungry }, scents + [(:fungus, 1)]) == :eating
+  expect choice(Needs { ..worker, exposure: unbearable }, scents + [(:queen, 1)]) == :sheltering
+}

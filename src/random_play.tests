@@ -35,10 +35,11 @@ fn check_ground(before: Colony, after: Colony) {
 }
 
 table explains(reason: mind.Reason, now: Material) -> Bool {
-  :digging or :fetching_mud or :opening_vent | :air => true
-  :building | :wall                                 => true
-  :tipping  | :heap                                 => true
-  _         | _                                     => false
+  :digging or :opening_vent           | :air  => true
+  :fetching_mud or :fetching_vent_mud | :air  => true
+  :building or :shutting_vent         | :wall => true
+  :tipping                            | :heap => true
+  _                                   | _     => false
 }
 
 // Only a wall, which the player asks for, ever shuts an open cell off from the sky.

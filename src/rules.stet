@@ -31,7 +31,7 @@ spec fn chose_for_itself(before: Termite, after: Termite, places: Places, smells
 // words.
 spec fn needs_when_done(reason: Reason, needs: Needs) -> Needs {
   match reason {
-    :digging | :fetching_mud | :opening_vent => Needs { ..needs, load: :mud }
+    :digging | :fetching_mud | :opening_vent | :fetching_vent_mud => Needs { ..needs, load: :mud }
     :foraging => Needs { ..needs, load: :leaves }
     :fetching_meal => Needs { ..needs, load: :fungus }
     :fetching_egg => Needs { ..needs, load: :egg }
@@ -40,7 +40,7 @@ spec fn needs_when_done(reason: Reason, needs: Needs) -> Needs {
       load: :nothing,
     }
     :feeding_queen | :feeding_young | :returning_meal => Needs { ..needs, load: :nothing }
-    :bedding_egg | :returning_egg => Needs { ..needs, load: :nothing }
+    :bedding_egg | :returning_egg | :shutting_vent => Needs { ..needs, load: :nothing }
     :eating => Needs { ..needs, hunger: 0 }
     :snacking => Needs { ..needs, load: :nothing, hunger: 0 }
     :wandering | :going_home | :sheltering | :waiting | :stuck | :falling => needs
@@ -77,9 +77,10 @@ spec fn took_its_turn(before: Termite, after: Termite, places: Places, smells: S
 spec fn shows_job_done(reason: Reason, spot: Spot, before: Colony, after: Colony) -> Bool {
   match reason {
     :digging => before.ground[spot].is_soil and after.ground[spot] is :air
-    :fetching_mud => (before.ground[spot] is :heap and after.ground[spot] is :air)
+    :fetching_mud | :fetching_vent_mud => (before.ground[spot] is :heap
+        and after.ground[spot] is :air)
       or (before.pellets.has(spot) and after.pellets.size == before.pellets.size - 1)
-    :building => before.ground[spot] is :air and after.ground[spot] is :wall
+    :building | :shutting_vent => before.ground[spot] is :air and after.ground[spot] is :wall
     :opening_vent => before.ground[spot] is :wall and after.ground[spot] is :air
     :tipping => before.ground[spot] is :air and after.ground[spot] is :heap
     :dropping_mud => after.pellets == before.pellets + [spot]
@@ -161,7 +162,7 @@ spec fn remembers_digging(before: Colony, after: Colony) -> Bool {
 spec fn has_lifted(termite: Termite, spot: Spot, was: Material, orders: Marks) -> Bool {
   distance(termite.spot, spot) == 1 and termite.needs.load is :mud and match termite.reason() {
     :digging => marks.is_marked(orders, spot, :dig)
-    :fetching_mud => was is :heap
+    :fetching_mud | :fetching_vent_mud => was is :heap
     :opening_vent => was is :wall and marks.is_marked(orders, spot, :vent)
     else => false
   }
@@ -172,6 +173,7 @@ spec fn has_lifted(termite: Termite, spot: Spot, was: Material, orders: Marks) -
 spec fn has_set(termite: Termite, spot: Spot, now: Material, orders: Marks) -> Bool {
   distance(termite.spot, spot) == 1 and termite.needs.load is :nothing and match termite.reason() {
     :building => now is :wall and marks.is_marked(orders, spot, :build)
+    :shutting_vent => now is :wall and marks.is_marked(orders, spot, :vent)
     :tipping => now is :heap
     else => false
   }

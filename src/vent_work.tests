@@ -1,8 +1,14 @@
 // How workers open and shut a vent.
-import ./colony { Colony, cell, cold_night, remake, run, set_time, side_door, with_side_room }
-import ./random_play { soil }
+import ./campaign { forage }
+import ./colony {
+  Ant, Colony, add_ant, cell, cold_night, hand_mud, remake, run, set_stale, set_time, side_door,
+  strand, with_side_room,
+}
+import ./random_play { checked_tick, soil }
 import ./sealed_nest { run_until }
-import ./view { watching }
+import ./view { line_at, watching }
+import ./weather { Calendar, day_ticks, hour_ticks }
+import ./look
 
 test "a shut vent is opened from either side, and its load goes onto the mound" {
   var colony = with_side_room(walled_in: each(0, 3), workers: 3)
@@ -30,4 +36,75 @@ test "view 5 shows a shut vent's scent only while it needs opening" {
   expect screen.count("·") > 40 and screen.lines()[2].ends_with(" alarm  vent")
   set_time(edit colony, cold_night)
   expect not watching(colony).press("5").contains("·")
+}
+
+test "a vent in the only shaft stays open through a cold night and a raid, and calls nobody" {
+  var colony = Colony.new(:savanna, 7), moments_held = 0, has_had_ants = false
+  set_time(edit colony, Calendar { seasons_past: 2, day: 1, tick: weather.dusk - 1 })
+  colony.lay(:vent, cell(0, 2))
+  for _ in 0..day_ticks / 2 {
+    set_stale(edit colony, 2000)
+    colony.tick()
+    expect colony.ground[cell(0, 2)] is :air and colony.vent_sources().is_empty()
+    expect colony.termites.all(
+      termite => termite.needs.load is not :mud and termite.reason() is not :fetching_vent_mud
+    )
+    if colony.vent_call() is :ants { has_had_ants = true }
+    if look.describe(colony, cell(0, 2)).contains("holding back: it's the last way out") {
+      moments_held += 1
+    }
+  }
+
+  expect has_had_ants and moments_held == day_ticks / 2
+}
+
+test "a worker with mud waits for an ant or a termite to leave a vent, and then shuts it" {
+  var colony = Colony.new(:savanna, each(1..6))
+  vent = cell(14, -1)
+  set_time(edit colony, cold_night)
+  colony.lay(:vent, vent)
+  hand_mud(edit colony, 0, vent + 1)
+  if each(true, false) {
+    add_ant(edit colony, Ant { spot: vent })
+  } else {
+    strand(edit colony, vent, is_winged: true)
+  }
+
+  colony.tick()
+  expect colony.ground[vent] is :air
+  expect colony.termites[0].reason() is :shutting_vent and colony.termites[0].spot == vent + 1
+  for _ in 0..hour_ticks { checked_tick(edit colony) }
+  expect colony.ground[vent] is :wall and colony.is_vent(vent)
+}
+
+test "a side room's vent holds back until the room is empty, and stays a wall once it's wiped" {
+  var colony = Colony.new(:savanna, each(1..6))
+  room = [cell(12, 7), cell(13, 7), cell(12, 6), cell(13, 6)]
+  for spot in room[..] + [side_door] { remake(edit colony, spot, :air) }
+
+  // A second shaft keeps the air fresh.
+  for y in 0..6 { remake(edit colony, cell(10, y), :air) }
+  strand(edit colony, cell(13, 7), is_winged: true)
+  set_time(edit colony, cold_night)
+  forage(edit colony)
+  colony.lay(:vent, side_door)
+  expect line_at(colony, side_door).contains("holding back: a termite")
+
+  // A winged termite only ambles, and may stay for days. So the night lasts for as long as it does.
+  while colony.ground[side_door] is :air {
+    expect not colony.has_fallen()
+    set_time(edit colony, cold_night)
+    is_in_use = colony.termites.any(termite => room.has(termite.spot))
+    expect colony.vent_call() is :cold and colony.vent_sources().is_empty() == is_in_use
+    colony.tick()
+  }
+
+  expect colony.termites.all(termite => not room.has(termite.spot)) and colony.winged() == 1
+  colony.wipe(side_door)
+  forage(edit colony)
+  run_until(edit colony, now => now.calendar.hour() == 15)
+  expect colony.ground[side_door] is :wall
+  colony.lay(:vent, side_door)
+  run(edit colony, 3 * hour_ticks)
+  expect colony.ground[side_door] is :air
 }

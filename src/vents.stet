@@ -55,11 +55,19 @@ pub fn Colony.hold_at(self, vent: Spot) -> Hold? {
   if spots.any(spot => spot != vent and before[spot] and not after[spot]) { :termite } else { none }
 }
 
+fn Colony.can_shut(self, spot: Spot) -> Bool {
+  @is_vent(spot) and @can_take_wall(spot) and @hold_at(spot) is none
+}
+
 // Each vent that needs work gives off a scent that says which.
 pub fn Colony.vent_sources(self) -> List<Source> {
   vents = @marks.filter_map((spot, laid) => if laid.mark is :vent { spot } else { none })
-  if vents.is_empty() or @vent_call().is_to_shut { return [] }
-  vents.filter(spot => @is_shut_vent(spot)).map(spot => source(:vent_to_open, spot))
+  if vents.is_empty() { return [] }
+  if @vent_call().is_to_shut {
+    vents.filter(spot => @can_shut(spot)).map(spot => source(:vent_to_shut, spot))
+  } else {
+    vents.filter(spot => @is_shut_vent(spot)).map(spot => source(:vent_to_open, spot))
+  }
 }
 
 fn Colony.open_vent(edit self, edit termite: Termite) -> Bool {
@@ -69,5 +77,18 @@ fn Colony.open_vent(edit self, edit termite: Termite) -> Bool {
 
   vent = within_reach(termite.spot, spot => @is_shut_vent(spot)) else return false
   if @rng.chance(dig_chance) { @lift_mud(edit termite, vent) }
+  true
+}
+
+// Others may have walked or built since the vent gave off its scent, so this asks again whether it
+// holds back. A worker waits for it to be clear, as for any wall.
+fn Colony.shut_vent(edit self, edit termite: Termite) -> Bool {
+  claim if termite != old termite {
+    is_done_within_reach(:shutting_vent, termite.spot, old self, self)
+  }
+
+  vent = within_reach(termite.spot, spot => not @is_occupied(spot) and @can_shut(spot))
+    else return is_next_to(termite.spot, spot => @can_shut(spot))
+  @set_mud(edit termite, vent, :wall)
   true
 }

@@ -236,9 +236,10 @@ fn Colony.work(
     if @ground[spot] != (old @ground)[spot] {
       distance(spot, termite.spot) <= 1 and match @ground[spot] {
         :air => (thought.reason is :digging and marks.is_marked(old @marks, spot, :dig))
-          or (thought.reason is :fetching_mud and (old @ground)[spot] is :heap)
+          or (thought.reason is :fetching_mud | :fetching_vent_mud and (old @ground)[spot] is :heap)
           or (thought.reason is :opening_vent and (old self).is_shut_vent(spot))
-        :wall => thought.reason is :building and marks.is_marked(old @marks, spot, :build)
+        :wall => (thought.reason is :building and marks.is_marked(old @marks, spot, :build))
+          or (thought.reason is :shutting_vent and (old self).is_vent(spot))
         :heap => thought.reason is :tipping
         :earth | :rock => false
       }
@@ -247,11 +248,12 @@ fn Colony.work(
 
   match thought.reason {
     :digging => @dig(edit termite)
-    :fetching_mud => @fetch_mud(edit termite, places)
+    :fetching_mud | :fetching_vent_mud => @fetch_mud(edit termite, places)
     :building => @build(edit termite)
     :tipping => @tip(edit termite, burrows)
     :dropping_mud => @drop_mud(edit termite)
     :opening_vent => @open_vent(edit termite)
+    :shutting_vent => @shut_vent(edit termite)
     :foraging => @harvest(edit termite)
     :mulching => @mulch(edit termite, places)
     :weeding => @weed(termite.spot)

@@ -37,9 +37,9 @@ None.
 - Forage scent settles on the ground in its column, and covers the plants within five columns.
   Foragers who find nothing there soon wear it away.
 - All the air under a roof is indoors, down to the ground, and termites can walk anywhere in it.
-- Spoil goes to build scent or a vent that needs shutting, whichever is nearer, and otherwise onto
-  the mound. It's never tipped into a shaft or a room, even one that's apart from the nest. Builders
-  also take loose mud from the mound, but never dig earth that isn't marked.
+- Spoil goes to a vent that needs shutting, or else to build scent, and otherwise onto the mound.
+  It's never tipped into a shaft or a room, even one that's apart from the nest. Builders also take
+  loose mud from the mound, but never dig earth that isn't marked.
 - The founders' nest counts as dug earth, so it takes no spoil even with its roof off. Natural
   hollows and gaps in the mound still can. A pit can be built in.
 - The scent of open air comes from places where spoil can be tipped, and goes once they're all full.
@@ -75,6 +75,7 @@ None.
   and the worker with the mud, but not eggs or larvae. Anyone standing in it is just waited for.
 - A vent gives off scent only while it needs shutting or opening. Like build scent, it calls nobody
   to a cell that touches nothing solid, or that has a garden or young in it.
+- A vent's scent is stronger than dig, build or forage scent, so masons leave those jobs for it.
 - Only masons fetch mud for a vent, but any worker that's holding mud may shut one. Any worker with
   free jaws may open one, from either side. Alarm, hunger and shelter come first.
 - No garden is planted and no egg is bedded in a vent or on top of one, and no loose mud is taken

@@ -390,6 +390,8 @@ pub fn add_ant(edit colony: Colony, ant: Ant) { colony.ants.push(ant) }
 
 pub fn add_flier(edit colony: Colony, spot: Spot) { colony.fliers.push(spot) }
 
+pub fn move_to(edit colony: Colony, at: Size, spot: Spot) { colony.termites[at].spot = spot }
+
 // Puts one of the termites in this cell, holding mud.
 pub fn hand_mud(edit colony: Colony, at: Size, spot: Spot) {
   colony.termites[at].spot = spot

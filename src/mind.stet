@@ -193,8 +193,8 @@ fn urge(reason: Reason, needs: Needs, whiff: Whiff, before: Reason) -> Int? {
     :fetching_mud => given(is_free and whiff.has(:build), job(whiff, :build))
     :dropping_mud => given(needs.load is :mud, 400)
     :tipping => given(needs.load is :mud, 500)
-    :building => given(needs.load is :mud, 600 + whiff.of(:build))
-    :shutting_vent => given(needs.load is :mud, 600 + whiff.of(:vent_to_shut))
+    :building => given(needs.load is :mud, 600)
+    :shutting_vent => given(needs.load is :mud, 700)
     :fetching_vent_mud => given(
       is_free and needs.bent is :mason and whiff.has(:vent_to_shut),
       job(whiff, :vent_to_shut),

@@ -73,10 +73,20 @@ test "only a mason fetches mud for a vent, but anyone who has some shuts it" {
   expect choice(Needs { bent, load: :mud }, scents) == :shutting_vent
 }
 
-test "mud goes to the nearer of a vent and build scent" {
-  hauler = Needs { ..mason, load: :mud }
-  expect choice(hauler, [(:vent_to_shut, 140), (:build, 120)]) == :shutting_vent
-  expect choice(hauler, [(:vent_to_shut, 120), (:build, 140)]) == :building
+test "mud goes to a vent before build scent" {
+  expect choice(Needs { ..mason, load: :mud }, [(:vent_to_shut, 1), (:build, 150)])
+    == :shutting_vent
+}
+
+test "a mason that's foraging far from home comes back to shut a vent" {
+  afar = Scent.vent_to_shut.strength - 80
+  scents: List<(Scent, u8)> = [
+    (:forage, 170),
+    (:garden, 170),
+    (:loose_mud, 200),
+    (:vent_to_shut, afar),
+  ]
+  expect choice(mason, scents, before: :foraging) == :fetching_vent_mud
 }
 
 test "alarm, hunger and shelter come before a vent" {

@@ -25,8 +25,8 @@ pub table Scent | title: Str     | strength: u8 {
   prey          | "young"        | 250
   ant_trail     | "ant trail"    | 250
   wet_earth     | "wet earth"    | 250
-  vent_to_open  | "vent to open" | 150
-  vent_to_shut  | "vent to shut" | 150
+  vent_to_open  | "vent to open" | 200
+  vent_to_shut  | "vent to shut" | 250
 }
 
 pub data Source { scent: Scent, spot: Spot, strength: u8 }

@@ -1,0 +1,189 @@
+// A vent in the nest that the lessons show, through cold nights and raids.
+import ./campaign { forage }
+import ./colony { Colony, cell, cold_night, hand_mud, move_to, run, set_stale, set_time }
+import ./comfort
+import ./land { Land }
+import ./lessons { Lesson }
+import ./look
+import ./marks { Mark }
+import ./mind { Reason }
+import ./random_play { checked_tick, soil }
+import ./saves { Game, reloaded }
+import ./view { after_keys, line_at, watching }
+import ./weather { Calendar, day_ticks, hour_ticks, season_days }
+import ./grid
+
+const vent = cell(18, 3)
+const first_shaft = cell(0, 2)
+
+expect after_keys("SLLLj").app.cursor == vent
+
+fn feed(edit colony: Colony) {
+  if colony.calendar.tick % (day_ticks / 2) == 0 { forage(edit colony) }
+}
+
+fn run_fed_until(edit colony: Colony, is_done: fn(Colony) -> Bool) {
+  for _ in 0..2 * season_days * day_ticks {
+    if is_done(colony) { return }
+    feed(edit colony)
+    colony.tick()
+  }
+
+  panic("it didn't happen in two seasons")
+}
+
+// The longer nursery, the second shaft with its chimney, and the deep garden.
+fn lessons_nest(place: Land, seed: Int) -> Colony {
+  var colony = Colony.new(place, seed)
+  for (lesson, mark) in [
+    (Lesson.dig, Mark.dig),
+    (Lesson.vent, Mark.dig),
+    (Lesson.build, Mark.build),
+    (Lesson.garden, Mark.dig),
+  ] {
+    for spot in lesson.hints(colony) {
+      colony.lay(mark, spot) catch _ { panic("a hint takes its scent") }
+    }
+
+    run_fed_until(edit colony, now => now.marks.all((_, laid) => laid.mark != mark))
+  }
+
+  expect colony.openings(colony.places()) == 2 and colony.ground[vent] is :air
+  colony
+}
+
+fn at_cold_nights(place: Land, seed: Int) -> Colony {
+  var colony = lessons_nest(place, seed)
+  run_fed_until(edit colony, now => now.calendar.season() is :cold)
+  colony
+}
+
+test "the vent is shut by midnight and open again by 11:00, for true reasons that name it" {
+  set_time_limit(240s)
+  var colony = at_cold_nights(:savanna, each(7, 1)), shown = Set<Reason>()
+  colony.lay(:vent, vent)
+  loads = soil(colony)
+  for _ in 0..3 * day_ticks + 5 * hour_ticks {
+    feed(edit colony)
+    colony.tick()
+    expect soil(colony) == loads
+    (day, tick) = (colony.calendar.day, colony.calendar.tick)
+    if day is 0 | 2 and tick == 18 * hour_ticks { expect colony.ground[vent] is :wall }
+    if day is 1 | 3 and tick == 5 * hour_ticks { expect colony.ground[vent] is :air }
+    for termite in colony.termites {
+      reason = termite.reason()
+      if reason is :fetching_mud | :fetching_vent_mud { expect termite.needs.bent is :mason }
+      if reason is not :fetching_vent_mud | :shutting_vent | :opening_vent or shown.has(reason) {
+        continue
+      }
+
+      shown.add(reason)
+      var player = watching(colony)
+      player.app.inspected = termite.id
+      expect player.press("").contains(reason.text) and reason.text.contains(" vent")
+    }
+  }
+
+  expect shown.size == 3
+}
+
+// The young's average pace of growth in the queen's air, taken each hour for a season.
+fn average_pace(take colony: Colony) -> F64 {
+  var total = 0
+  for _ in 0..24 * season_days {
+    feed(edit colony)
+    run(edit colony, hour_ticks)
+    total += comfort.of_young(colony.climate.at(land.queen_spot)).percent
+  }
+
+  F64(total) / F64(24 * season_days)
+}
+
+test "vent scent speeds the young by ten points over the cold nights, in each landscape" {
+  set_time_limit(240s)
+  plain = at_cold_nights(each(Land.all), 7)
+  var minded = copy plain
+  minded.lay(:vent, vent)
+  expect average_pace(minded) >= average_pace(plain) + 10.0
+}
+
+fn on_a_cold_night() -> Colony {
+  var colony = lessons_nest(:savanna, 7)
+  set_time(edit colony, cold_night)
+  colony.lay(:vent, vent) catch _ { panic("it's open air") }
+  colony
+}
+
+fn with_vent_shut() -> Colony {
+  var colony = on_a_cold_night()
+  run_fed_until(edit colony, now => now.ground[vent] is :wall)
+  expect colony.calendar.day == 0 and line_at(colony, vent).contains("Shut vent, calls to be shut")
+  colony
+}
+
+test "of two vents that are worked in the same moment, just one is shut" {
+  set_time_limit(120s)
+  var colony = on_a_cold_night()
+  colony.lay(:vent, first_shaft)
+  for at in 0..colony.termites.size { move_to(edit colony, at, cell(5, 7)) }
+  hand_mud(edit colony, 0, first_shaft + each(-1, 1) * grid.width)
+  hand_mud(edit colony, 1, vent + each(-1, 1) * grid.width)
+  checked_tick(edit colony)
+  expect colony.termites[..2].all(termite => termite.reason() is :shutting_vent)
+  for _ in 0..2 * hour_ticks {
+    expect [vent, first_shaft].count(spot => colony.ground[spot] is :wall) == 1
+    expect colony.cut_off() == 0 and colony.openings(colony.places()) == 1
+    checked_tick(edit colony)
+  }
+}
+
+fn queens_air(colony: Colony) -> Int { colony.climate.at(land.queen_spot).stale }
+
+test "stale air opens the vent on a cold night until it's fresh, though I leave and come back" {
+  set_time_limit(120s)
+  var colony = with_vent_shut()
+  set_stale(edit colony, 3700)
+  colony.tick()
+  expect queens_air(colony) == 38 and colony.vent_call() is :cold
+  set_stale(edit colony, 4500)
+  expect line_at(colony, vent).contains("Shut vent, calls to be open: the air is stale")
+  run_fed_until(edit colony, now => queens_air(now) <= 38)
+  expect colony.ground[vent] is :air and colony.weather().celsius < 15.0
+  colony = reloaded(Game { colony }).colony
+  while queens_air(colony) > 30 {
+    expect look.describe(colony, vent).contains("calls to be open: the air is stale")
+    colony.tick()
+  }
+
+  expect line_at(colony, vent).contains("Open vent, calls to be shut: it's cold")
+}
+
+test "ants in a drought shut the vent, until all are dead or have turned for home" {
+  set_time_limit(120s)
+  var colony = lessons_nest(:savanna, 7), has_shut = false
+  set_time(edit colony, Calendar { seasons_past: 1, day: 1, tick: weather.dusk - 1 })
+  colony.lay(:vent, vent)
+  colony.tick()
+  expect line_at(colony, vent).contains("Open vent, calls to be shut: ants")
+  while colony.ants.any(ant => not ant.has_prey and ant.patience > 0) {
+    expect colony.vent_call() is :ants | :stale
+    checked_tick(edit colony)
+    if colony.ground[vent] is :wall { has_shut = true }
+  }
+
+  expect has_shut and line_at(colony, vent).contains("calls to be open")
+}
+
+test "walling up the other shaft opens the vent, which is then the last way out" {
+  set_time_limit(120s)
+  var colony = with_vent_shut()
+  colony.lay(:build, first_shaft)
+  run_fed_until(edit colony, now => now.ground[first_shaft] is :wall)
+  expect line_at(colony, vent).contains("Shut vent, calls to be open: the nest is sealed")
+  run_fed_until(edit colony, now => now.ground[vent] is :air)
+  expect line_at(colony, vent).contains("Open vent, holding back: it's the last way out")
+  for _ in 0..hour_ticks {
+    expect colony.cut_off() == 0 and colony.ground[vent] is :air
+    checked_tick(edit colony)
+  }
+}

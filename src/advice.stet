@@ -73,6 +73,12 @@ fn is_smelled(colony: Colony, smells: Smells, scent: Scent) -> Bool {
 // Explains a scent that nobody can act on.
 fn idle_scent(colony: Colony) -> Text? {
   smells = colony.smells_now()
+  has_mud = is_smelled(colony, smells, :loose_mud)
+    or colony.termites.any(termite => termite.needs.load is :mud)
+  if not has_mud and colony.vent_sources().any(source => source.scent is :vent_to_shut) {
+    return "A vent needs shutting, but there's no loose mud. Have some dug (d)."
+  }
+
   if has_mark(colony, :dig) and not is_smelled(colony, smells, :dig) {
     return "Nobody can smell your dig scent. It has to touch a tunnel or the open air, side to side."
   }
@@ -82,8 +88,6 @@ fn idle_scent(colony: Colony) -> Text? {
     return "Nobody can build on your scent. It needs a clear cell that touches something solid."
   }
 
-  has_mud = is_smelled(colony, smells, :loose_mud)
-    or colony.termites.any(termite => termite.needs.load is :mud)
   if has_mud { none } else { "There's no loose mud to build with. Have some dug (d)." }
 }
 
@@ -103,7 +107,9 @@ fn about_nest(colony: Colony, places: Places) -> Text? {
   young = shared_trouble(colony.young.keys().map(spot => comfort.of_young(colony.climate.at(spot))))
   match try young {
     :stale => "The young are short of air (4). A draught needs two openings at different heights, and a taller chimney draws harder."
-    :cold => "The young are too cold (2). Plug a vent (b) for a while, or make its air take a longer way in."
+    :cold if has_mark(colony, :vent) =>
+      "The young are too cold (2). Make the draught take a longer way in."
+    :cold => "The young are too cold (2). Lay vent scent (v) in a second shaft, and workers will shut it on cold nights. Or make the draught take a longer way in."
     :hot => "The young are too hot (2). Plug a vent (b), or give them a deeper nursery."
     :dry => "The young are too dry (3). Plug a vent (b), or give them a deeper nursery."
   }

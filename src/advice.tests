@@ -1,4 +1,8 @@
-import ./colony { before_raid, cell, cover, flood, gone_to_mold, run, with_bare_vent }
+import ./colony {
+  before_raid, cell, cold_night, cover, drop_load, flood, gone_to_mold, hand_mud, remake, run,
+  set_time, with_bare_vent, with_cold_young,
+}
+import ./view { watching }
 import ./weather
 
 test "it says why a scent is being ignored" {
@@ -75,3 +79,37 @@ test "a raid is an emergency" {
 }
 
 expect advise(gone_to_mold()).starts_with("Mold is choking")
+
+test "the advice on cold young suggests vent scent, until there's a vent" {
+  var player = watching(with_cold_young())
+  screen = player.press("")
+  expect screen.contains("too cold (2). Lay vent scent (v)") and screen.contains("way in.")
+  _ = player.press("v")
+  advice = advise(player.app.colony)
+  expect advice.contains("too cold") and not advice.contains("vent")
+}
+
+test "it says when a vent needs shutting and there's no loose mud" {
+  var colony = Colony.new(:savanna, 1)
+  for spot in 0..grid.cell_count {
+    if colony.ground[spot] is :heap { remake(edit colony, spot, :air) }
+  }
+
+  // One vent holds back, and the other has nothing to do until it's cold.
+  colony.lay(:vent, cell(0, 2))
+  set_time(edit colony, cold_night)
+  expect not advise(colony).contains("mud")
+  set_time(edit colony, weather.Calendar {})
+  colony.lay(:vent, cell(14, -1))
+  expect not advise(colony).contains("mud")
+
+  set_time(edit colony, cold_night)
+  expect watching(colony).press("").contains("A vent needs shutting, but there's no loose mud.")
+  if each(true, false) {
+    drop_load(edit colony, cell(2, 7))
+  } else {
+    hand_mud(edit colony, 0, cell(2, 7))
+  }
+
+  expect not advise(colony).contains("mud")
+}

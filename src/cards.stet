@@ -32,7 +32,7 @@ const help_lines = """
 table forecast(season: Season) -> Str {
   :rains    => "Mild days and evening showers, and the grass grows again. It's a good time to dig, and a swarm can fly."
   :drought  => "Scorching afternoons and no rain. The grass won't grow back, so look for dead wood. Shallow gardens will dry out, and ants will raid at dusk."
-  :cold     => "Bitter nights. A warm nest draws hard then, and a draught through the nursery will chill the young. You can plug a vent, but watch the air."
+  :cold     => "Bitter nights. A warm nest draws hard then, and a draught through the nursery will chill the young. Lay vent scent (v) in a second shaft, and workers will shut it against the cold and open it for air."
   :downpour => "Hours of heavy rain each day. It pours into any bare hole and pools at the lowest point, so rim your vents or dig a pit for it. A swarm can fly."
 }
 

@@ -530,6 +530,13 @@ test "a termite that's following a scent steps toward its source" (seed: u8) {
   }
 }
 
+pub fn with_cold_young() -> Colony {
+  var colony = Colony.new(:savanna, 1)
+  colony.young[cell(4, 7)] = Young {}
+  colony.climate.heat[cell(4, 7)] = 18 * air.percent
+  colony
+}
+
 pub fn gone_to_mold() -> Colony {
   var colony = Colony.new(:savanna, 1)
   for _, edit garden in colony.gardens { garden.mold = choking_mold }

@@ -1,6 +1,6 @@
 // Laying vent scent, and how it looks.
 import ./campaign { forage }
-import ./colony { Colony, cell, drop_load, remake, run }
+import ./colony { Colony, cell, cold_night, drop_load, remake, run, set_time }
 import ./grid { Spot }
 import ./land
 import ./marks { Mark }
@@ -97,4 +97,13 @@ test "the line of keys and the help give v, and fit on a small screen" {
   }
 
   expect help.lines()[0].contains("Red Savanna  Year 1  Soft rains, day 1  06:00")
+}
+
+test "the Cold nights card suggests vent scent, and not a plug" {
+  var player = after_keys("S")
+  set_time(edit player.app.colony, cold_night)
+  player.app.card = :new_season
+  screen = player.press("")
+  expect screen.contains("Cold nights, year 1") and screen.contains("vent scent (v)")
+  expect screen.contains("Enter to go on") and not screen.contains("plug")
 }

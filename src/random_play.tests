@@ -1,5 +1,8 @@
 // Lays scents at random, and checks each tick against the rules in NOTES.md.
-import ./colony { Colony, before_raid, cell, cover, dying_builder, eventful, flood, reprieved, run }
+import ./colony {
+  Colony, before_raid, cell, cold_night, cover, dying_builder, eventful, flood, hand_mud, remake,
+  reprieved, run, set_time,
+}
 import ./grid { Side, Spot, beside, cell_count, distance }
 import ./ground { Ground, Material }
 import ./land { Land }
@@ -48,6 +51,25 @@ fn check_ways_out(before: Colony, after: Colony) {
   (had, has) = (ways_out(before.ground), ways_out(without_new_walls(before.ground, after.ground)))
   for spot in 0..cell_count {
     if had[spot] and after.ground[spot] is :air { expect has[spot] }
+  }
+}
+
+// The walls that are new in vents leave the queen her way to the sky, and to every termite.
+fn check_vents(before: Colony, after: Colony) {
+  if after.ground == before.ground { return }
+  shut: Ground = List.filled_by(cell_count, spot => {
+    if after.ground[spot] is :air or before.is_vent(spot) {
+      after.ground[spot]
+    } else {
+      before.ground[spot]
+    }
+  })
+
+  (had, has) = (ways_to(land.queen_spot, before.ground), ways_to(land.queen_spot, shut))
+  if had[0] { expect has[0] }
+  for termite in after.termites {
+    earlier = before.termites.first_where(earlier => earlier.id == termite.id) else continue
+    if had[earlier.spot] { expect has[termite.spot] }
   }
 }
 
@@ -145,6 +167,7 @@ pub fn checked_tick(edit colony: Colony) {
   expect soil(colony) == soil(before)
   check_ground(before, colony)
   check_ways_out(before, colony)
+  check_vents(before, colony)
   check_moves(before, colony)
   check_dug_air(before, colony)
   check_sealed_air(before, colony)
@@ -199,6 +222,32 @@ test "the rules hold while a swarm leaves through the builders, in any landscape
   play(edit colony, [Stroke { ..digging, ticks: 10 }])
   expect colony.fliers.size > 0
   play(edit colony, [roofing] + strokes)
+}
+
+// Vent scent in the garden, the first shaft and the queen's chamber.
+const venting = [
+  Stroke { mark: :vent, x: 4, y: 9, columns: 8, rows: 4, ticks: 0 },
+  Stroke { mark: :vent, x: 13, y: 8, columns: 8, rows: 4, ticks: 0 },
+]
+
+test "the rules hold while a crowd with mud shuts vents all over the nest, and opens them again" (
+  place: Land,
+  seed: u8,
+  strokes: Strokes,
+) {
+  set_time_limit(240s)
+  var colony = Colony.new(place, seed)
+  for y in 0..6 { remake(edit colony, cell(7, y), :air) }
+  for at in 0..colony.termites.size {
+    hand_mud(edit colony, at, if at % 2 == 0 { cell(0, at % 7) } else { cell(7, at % 7) })
+  }
+
+  set_time(edit colony, cold_night)
+  play(edit colony, venting)
+  expect colony.ground.count(material => material is :wall) > 1
+  play(edit colony, strokes)
+  set_time(edit colony, weather.Calendar {})
+  play(edit colony, venting)
 }
 
 // A shaft that's sunk from the surface to one side of the nest, with a tunnel from its foot.

@@ -137,6 +137,21 @@ pub fn touches_solid(ground: Ground, spot: Spot) -> Bool {
   Side.all.any(side => is_solid(ground, beside(spot, side)))
 }
 
+// The open cells beside this one are all joined to each other by the eight cells around it.
+pub fn has_way_round(ground: Ground, spot: Spot) -> Bool {
+  // Going round, a run of open cells ends at a side unless the corner and the next side are open.
+  ends = Side.all.count(side => {
+    (dx, dy) = (side.dx, side.dy)
+    is_open(ground, shifted(spot, dx, dy))
+      and not (is_open(ground, shifted(spot, dx - dy, dy + dx))
+        and is_open(ground, shifted(spot, -dy, dx)))
+  })
+
+  ends <= 1
+}
+
+fn is_open(ground: Ground, spot: Spot?) -> Bool { spot is some(at) and ground[at] is :air }
+
 // Returns where something that's dropped from the sky in this column would come to rest.
 pub fn landing(ground: Ground, x: Int) -> Spot {
   claim column(result) == x and (result == x or ground[result] is :air)

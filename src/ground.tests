@@ -29,3 +29,18 @@ test "rain lands at the bottom of a shaft" {
 test "a shallow dip is outdoors" {
   expect survey(flat_with([(50, 20, each(1, 3), 1)]))[spot_at(50, 20)] is :surface
 }
+
+test "there's a way round a cell just when a wall in it would part none of the cells beside it" {
+  middle = spot_at(each(0, 50), 30)
+  var ground = flat_with([])
+  for dy in -1..2 {
+    for dx in -1..2 {
+      if (dx, dy) != (0, 0) and shifted(middle, dx, dy) is some(near) and each(true, false) {
+        ground[near] = :air
+      }
+    }
+  }
+
+  open = Side.all.filter_map(side => beside(middle, side)).filter(next => ground[next] is :air)
+  expect has_way_round(ground, middle) == open.all(next => joined_to(open[0], ground)[next])
+}

@@ -143,6 +143,7 @@ test "wherever the walls and the termites are, a vent holds back just when a pla
   strays: List<(Near, Bool)>,
 ) {
   var colony = with_side_room(0, 1)
+  set_time(edit colony, cold_night)
   for (near, is_winged) in strays { strand(edit colony, near.spot(), is_winged) }
   for (near, material) in changes { remake(edit colony, near.spot(), material) }
   before = ways_to(land.queen_spot, colony.ground)
@@ -160,5 +161,10 @@ test "wherever the walls and the termites are, a vent holds back just when a pla
       some(:termite) => after[grid.width - 1] and parted > 0
       none => after[grid.width - 1] and parted == 0
     }
+
+    colony.lay(:vent, spot)
+    has_footing = ground.touches_solid(colony.ground, spot) and not colony.gardens.has(spot)
+    expect colony.vent_sources().any(source => source.spot == spot)
+      == (has_footing and after[grid.width - 1] and parted == 0)
   }
 }

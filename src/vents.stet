@@ -50,8 +50,9 @@ pub fn Colony.hold_at(self, vent: Spot) -> Hold? {
   shut[vent] = :wall
   after = ground.joined_to(land.queen_spot, shut)
   if not after[open_sky] { return :last_way_out }
-  before = ground.joined_to(land.queen_spot, @ground)
   spots = @termites.map(termite => termite.spot) + @fliers
+  if spots.all(spot => spot == vent or after[spot]) { return none }
+  before = ground.joined_to(land.queen_spot, @ground)
   if spots.any(spot => spot != vent and before[spot] and not after[spot]) { :termite } else { none }
 }
 
@@ -64,7 +65,12 @@ pub fn Colony.vent_sources(self) -> List<Source> {
   vents = @marks.filter_map((spot, laid) => if laid.mark is :vent { spot } else { none })
   if vents.is_empty() { return [] }
   if @vent_call().is_to_shut {
-    vents.filter(spot => @can_shut(spot)).map(spot => source(:vent_to_shut, spot))
+    // A vent that there's a way round can't hold back, which saves a search for most of a long
+    // trail.
+    vents
+      .filter(spot => @can_take_wall(spot))
+      .filter(spot => ground.has_way_round(@ground, spot) or @hold_at(spot) is none)
+      .map(spot => source(:vent_to_shut, spot))
   } else {
     vents.filter(spot => @is_shut_vent(spot)).map(spot => source(:vent_to_open, spot))
   }

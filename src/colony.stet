@@ -161,6 +161,13 @@ pub fn Colony.tick(edit self, holds_season: Bool = false) {
     }
   }
 
+  // The nest needs airing from when the queen's air shows 45% stale until it shows 30%.
+  claim (old self).has_fallen()
+    or @was_airing == {
+      stale = (old @climate).at(land.queen_spot).stale
+      stale >= 45 or (old @was_airing and stale > 30)
+    }
+
   // The earth under the queen is never dug.
   claim every spot in 0..grid.cell_count {
     if land.is_under_throne(spot) and (old @ground)[spot] is :earth { @ground[spot] is :earth }

@@ -223,3 +223,39 @@ spec fn has_walked(ant: Ant, before: [Ant]) -> Bool {
     or column(ant.spot) >= grid.width - 2
     or any earlier in before { distance(earlier.spot, ant.spot) <= 1 }
 }
+
+// A chain of open cells joins the queen to the top of the sky.
+spec fn reaches_sky(soil: Ground) -> Bool { ground.is_joined(land.queen_spot, 0, soil) }
+
+// The rules for a vent, written out from NOTES.md.
+spec fn call_by_the_rules(colony: Colony) -> Call {
+  stale = colony.climate.at(land.queen_spot).stale
+  if not reaches_sky(colony.ground) { return :sealed }
+  if stale >= 45 or (stale > 30 and colony.was_airing) { return :stale }
+  if colony.weather().celsius.round() < 16.0 { return :cold }
+  if any ant in colony.ants { not ant.has_prey and ant.patience > 0 } { :ants } else { :warm }
+}
+
+// Each termite that's joined to the queen would still be in this ground, unless it's in the vent.
+spec fn Colony.keeps_termites_joined(self, soil: Ground, vent: Spot) -> Bool {
+  (every termite in @termites {
+    termite.spot == vent or stays_joined(termite.spot, @ground, soil)
+  }) and every flier in @fliers { flier == vent or stays_joined(flier, @ground, soil) }
+}
+
+spec fn stays_joined(spot: Spot, before: Ground, after: Ground) -> Bool {
+  if ground.is_joined(land.queen_spot, spot, before) {
+    ground.is_joined(land.queen_spot, spot, after)
+  }
+}
+
+// If a vent has been filled, the nest isn't sealed and no termite at all has lost its way home.
+spec fn shuts_vents_safely(before: Colony, after: Ground) -> Bool {
+  every vent in 0..grid.cell_count {
+    if before.is_vent(vent) and before.ground[vent] is :air and after[vent] is not :air {
+      reaches_sky(after)
+        and (every termite in before.termites { stays_joined(termite.spot, before.ground, after) })
+        and every flier in before.fliers { stays_joined(flier, before.ground, after) }
+    }
+  }
+}

@@ -37,6 +37,13 @@ fn Colony.needs_airing(self) -> Bool {
 
 // What every vent calls for, as things stand.
 pub fn Colony.vent_call(self) -> Call {
+  claim result == call_by_the_rules(self)
+
+  // Whatever the weather and the ants do, no vent calls to shut in a queen who needs air.
+  claim if result.is_to_shut {
+    reaches_sky(@ground) and @climate.at(land.queen_spot).stale < suffocating
+  }
+
   if not ground.joined_to(land.queen_spot, @ground)[open_sky] { return :sealed }
   if @needs_airing() { return :stale }
   if @weather().celsius.round() < mild_weather { return :cold }
@@ -46,6 +53,10 @@ pub fn Colony.vent_call(self) -> Call {
 // Returns none if a wall in this cell would leave the queen her way to the sky, and to every
 // termite that she's joined to. One that's standing in the cell is just waited for.
 pub fn Colony.hold_at(self, vent: Spot) -> Hold? {
+  spec walled = @ground.with_item_at(vent, :wall)
+  claim (result == :last_way_out) == not reaches_sky(walled)
+  claim (result is none) == (reaches_sky(walled) and @keeps_termites_joined(walled, vent))
+
   var shut = copy @ground
   shut[vent] = :wall
   after = ground.joined_to(land.queen_spot, shut)
@@ -92,6 +103,8 @@ fn Colony.shut_vent(edit self, edit termite: Termite) -> Bool {
   claim if termite != old termite {
     is_done_within_reach(:shutting_vent, termite.spot, old self, self)
   }
+
+  claim shuts_vents_safely(old self, @ground)
 
   vent = within_reach(termite.spot, spot => not @is_occupied(spot) and @can_shut(spot))
     else return is_next_to(termite.spot, spot => @can_shut(spot))

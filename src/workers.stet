@@ -116,6 +116,10 @@ fn Colony.take_turn(edit self, at: Size, places: Places, burrows: Region, smells
 
   claim marks.has_no_new_orders(old @marks, @marks)
 
+  // This is of the ground and the termites as the last turn left them, so it holds however many
+  // vents are worked in one tick.
+  claim shuts_vents_safely(old self, @ground)
+
   // It changes the ground in one cell at most, by lifting a load out of it or setting one into it.
   claim every spot in 0..grid.cell_count {
     if @ground[spot] != (old @ground)[spot] {
@@ -218,6 +222,8 @@ fn Colony.work(
     or (result and termite.needs == needs_when_done(thought.reason, thought.needs))
   claim is_only_worked(old @ground, @ground)
   claim remembers_digging(old self, self)
+
+  claim shuts_vents_safely(old self, @ground)
 
   claim if termite.needs != thought.needs {
     is_done_within_reach(thought.reason, termite.spot, old self, self)

@@ -161,6 +161,9 @@ pub fn Colony.tick(edit self, holds_season: Bool = false) {
     }
   }
 
+  // Vent scent never fades, and no work uses it up.
+  claim marks.keeps_vents(old @marks, @marks)
+
   // The nest needs airing from when the queen's air shows 45% stale until it shows 30%.
   claim (old self).has_fallen()
     or @was_airing == {
@@ -286,7 +289,7 @@ fn Colony.smells(self, places: Places, burrows: Region, from_vents: [Source]) ->
 
 // The part of a tick that would go on with no colony there: time, scent, weather and plants.
 fn Colony.run_surroundings(edit self, places: Places, holds_season: Bool) {
-  claim marks.has_no_new_orders(old @marks, @marks)
+  claim marks.has_no_new_orders(old @marks, @marks) and marks.keeps_vents(old @marks, @marks)
   claim every room: Set<Spot>, low: Int, high: Int {
     if air.is_sealed(room, places) and air.is_between(old @climate.stale, room, low, high) {
       air.is_between(@climate.stale, room, low, high)

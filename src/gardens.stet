@@ -106,6 +106,7 @@ fn Colony.forage_mark_for(self, spot: Spot) -> Spot? {
 
 // A harvest renews the scent that led to it, and a wasted trip wears that scent away.
 fn Colony.harvest(edit self, edit termite: Termite) -> Bool {
+  claim marks.keeps_vents(old @marks, @marks)
   claim if termite != old termite {
     is_done_within_reach(:foraging, termite.spot, old self, self)
   }

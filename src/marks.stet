@@ -78,8 +78,14 @@ pub spec fn has_no_new_orders(before: Marks, after: Marks) -> Bool {
   }
 }
 
+pub spec fn keeps_vents(before: Marks, after: Marks) -> Bool {
+  every spot, laid in before {
+    if laid.mark is :vent { is_marked(after, spot, :vent) }
+  }
+}
+
 pub fn fade(edit marks: Marks) {
-  claim has_no_new_orders(old marks, marks)
+  claim has_no_new_orders(old marks, marks) and keeps_vents(old marks, marks)
 
   for _, edit laid in marks {
     if laid.mark.hours is not none { laid.ticks_left -= 1 }

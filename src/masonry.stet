@@ -37,6 +37,7 @@ fn Colony.set_mud(edit self, edit termite: Termite, spot: Spot, material: Materi
   require termite.needs.load is :mud and @ground[spot] is :air and material is :heap | :wall
   proved require not (@is_occupied(spot) or @is_furnished(spot) or land.is_kept_open(spot))
   proved require material is :wall or not @dug.has(spot)
+  claim if (old self).has_clear_fliers() { @has_clear_fliers() }
 
   @ground[spot] = material
   termite.needs.load = :nothing
@@ -47,6 +48,7 @@ fn Colony.can_dig(self, spot: Spot) -> Bool {
 }
 
 fn Colony.dig(edit self, edit termite: Termite) -> Bool {
+  claim marks.keeps_vents(old @marks, @marks)
   claim if termite != old termite { is_done_within_reach(:digging, termite.spot, old self, self) }
 
   face = within_reach(termite.spot, spot => @can_dig(spot)) else return false
@@ -116,6 +118,7 @@ fn Colony.is_occupied(self, spot: Spot) -> Bool {
 // A termite waits beside a site that someone is standing on, and steps off one that it's on itself.
 // If it walked on instead, a crowd would never leave the site clear.
 fn Colony.build(edit self, edit termite: Termite) -> Bool {
+  claim marks.keeps_vents(old @marks, @marks)
   claim if termite != old termite {
     is_done_within_reach(:building, termite.spot, old self, self)
   }

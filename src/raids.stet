@@ -128,6 +128,8 @@ fn Colony.plunder(edit self, edit ant: Ant) -> Bool {
 
 // A fight keeps the alarm scent around it fresh.
 fn Colony.bite(edit self, from: Spot) -> Bool {
+  claim marks.keeps_vents(old @marks, @marks)
+
   at = @ants.find_where(ant => distance(ant.spot, from) <= 1) else return false
   if @rng.chance(0.3) { @ants[at].health -= 1 }
   for spot, edit laid in @marks {

@@ -56,6 +56,7 @@ fn Colony.run_termites(edit self, places: Places, burrows: Region, smells: Smell
     if termite.reason() is :dropping_mud { termite.needs.load is :nothing }
   }
 
+  claim marks.keeps_vents(old @marks, @marks)
   claim @termites.size == old @termites.size
   claim is_work_of(@termites, old @ground, @ground, old @marks)
   claim every at, termite in @termites {
@@ -63,7 +64,7 @@ fn Colony.run_termites(edit self, places: Places, burrows: Region, smells: Smell
   }
 
   for at in 0..@termites.size {
-    invariant marks.has_no_new_orders(old @marks, @marks)
+    invariant marks.has_no_new_orders(old @marks, @marks) and marks.keeps_vents(old @marks, @marks)
     invariant every spot in 0..grid.cell_count {
       if was_lifted(spot, old @ground, @ground) {
         any done in 0..at {
@@ -114,7 +115,7 @@ fn Colony.take_turn(edit self, at: Size, places: Places, burrows: Region, smells
   claim @termites == (old @termites).with_item_at(at, @termites[at])
   claim took_its_turn((old @termites)[at], @termites[at], places, smells)
 
-  claim marks.has_no_new_orders(old @marks, @marks)
+  claim marks.has_no_new_orders(old @marks, @marks) and marks.keeps_vents(old @marks, @marks)
 
   // This is of the ground and the termites as the last turn left them, so it holds however many
   // vents are worked in one tick.
@@ -217,7 +218,7 @@ fn Colony.work(
     @has_clear_fliers()
   }
 
-  claim marks.has_no_new_orders(old @marks, @marks)
+  claim marks.has_no_new_orders(old @marks, @marks) and marks.keeps_vents(old @marks, @marks)
   claim termite.needs == thought.needs
     or (result and termite.needs == needs_when_done(thought.reason, thought.needs))
   claim is_only_worked(old @ground, @ground)

@@ -1,5 +1,4 @@
 // How a scent spreads from its sources.
-import arrays
 import bytes { Bytes }
 import ./grid { Side, Spot, beside, cell_count, distance }
 import ./ground { Places }
@@ -41,7 +40,9 @@ pub data Whiff { strengths: [u8; Scent.all.size] = [0; Scent.all.size] }
 pub Whiff is Bytes {
   version = 2
   fn upgrade(take old: WhiffV1) -> Whiff {
-    Whiff { strengths: arrays.filled_by(at => old.strengths.get(at) else 0) }
+    var whiff = Whiff {}
+    for at, strength in old.strengths { whiff.strengths[at] = strength }
+    whiff
   }
 }
 

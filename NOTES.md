@@ -2,7 +2,10 @@
 
 ## Open questions about the spec
 
-None.
+- May more than three open a vent when they stand in one cell? The vent ticket asks for the three
+  nearest, and is silent on ties. Workers in one cell smell the same, so by rule 3 one of them can't
+  be called and another not. I kept rule 3: if the third place falls in such a cell, all who count
+  there answer, until they draw apart. For a strict three, rule 3 would need an exception.
 
 ## Rules that must always hold
 
@@ -24,6 +27,9 @@ None.
     vents are worked in the same moment.
 12. A vent's wall is soil that a worker carried, and is never built on anyone.
 13. Saving and loading never changes what a vent calls for.
+14. A vent that needs opening is never left waiting while a worker that would count is within its
+    call.
+15. A colony that never has vent scent plays exactly as it did before there were vents.
 
 ## Other rules
 
@@ -75,9 +81,21 @@ None.
   and the worker with the mud, but not eggs or larvae. Anyone standing in it is just waited for.
 - A vent gives off scent only while it needs shutting or opening. Like build scent, it calls nobody
   to a cell that touches nothing solid, or that has a garden or young in it.
-- A vent's scent is stronger than dig, build or forage scent, so masons leave those jobs for it.
-- Only masons fetch mud for a vent, but any worker that's holding mud may shut one. Any worker with
-  free jaws may open one, from either side. Alarm, hunger and shelter come first.
+- The scent of a vent to shut is stronger than dig, build or forage scent, so masons leave those jobs
+  for it.
+- Only masons fetch mud for a vent, but any worker that's holding mud may shut one. Alarm, hunger and
+  shelter come first.
+- A vent that needs opening calls the three nearest workers that count, or as many as can get beside
+  it in 198 steps. Nearest is by the steps to walk to either side of it, afresh at each moment. They
+  put it before any other job. Each vent has its own three, and one that's among them for two vents
+  may go to either.
+- A worker counts if its jaws are free, whatever its bent, unless in that moment it's falling,
+  rallying, attacking, going to eat or sheltering. So a hungry one that smells no fungus counts.
+- A vent calls its three by scent, which runs out before the next worker that counts. So the
+  inspector shows it as faint, and the others don't smell it. View 5 shows all of the ground that a
+  vent could call from.
+- Of workers that are equally near a vent in different cells, it calls those that make just three,
+  if any do.
 - No garden is planted and no egg is bedded in a vent or on top of one, and no loose mud is taken
   from under one.
 - If a vent needs shutting and there's no loose mud, that's the first advice after a warning or a

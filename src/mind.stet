@@ -63,7 +63,7 @@ pub table Reason    | follows: Scent? | suits: Bent? | text: Str {
   stuck             | none            | none         | "Stuck with its load: it can't smell anywhere to put it."
   dropping_mud      | none            | none         | "Letting its mud fall: it smells no build scent, and no open air."
   falling           | none            | none         | "Falling: it has nothing to cling to."
-  opening_vent      | :vent_to_open   | :mason       | "Opening a vent: it smells one that needs opening, and its jaws are free."
+  opening_vent      | :vent_to_open   | none         | "Opening a vent: it smells one that needs opening, and its jaws are free."
   fetching_vent_mud | :loose_mud      | :mason       | "Fetching loose mud: it's a mason, and smells a vent that needs shutting."
   shutting_vent     | :vent_to_shut   | none         | "Shutting a vent: it has mud, and smells one that needs shutting."
 }
@@ -168,6 +168,15 @@ pub fn decide(needs: Needs, whiff: Whiff, before: Reason) -> Thought {
   Thought { needs, whiff, reason }
 }
 
+// Whether a termite would go to open a vent, if it smelled one as well as all this.
+pub fn would_open_vent(needs: Needs, whiff: Whiff, before: Reason) -> Bool {
+  not needs.is_winged
+    and needs.load is :nothing
+    and [Reason.falling, Reason.rallying, Reason.biting, Reason.eating, Reason.sheltering].all(
+      reason => urge(reason, needs, whiff, before) is none
+    )
+}
+
 // This is 0 if the reason doesn't apply. One of wandering and waiting always does.
 fn pull(reason: Reason, needs: Needs, whiff: Whiff, before: Reason) -> Int {
   var total = urge(reason, needs, whiff, before) else return 0
@@ -177,8 +186,9 @@ fn pull(reason: Reason, needs: Needs, whiff: Whiff, before: Reason) -> Int {
 }
 
 // Returns none if the reason doesn't apply. A job pulls as hard as its scent, which is at most 255.
-// Delivering a load comes before any job, and the termite's own body comes before that.
-// An alarm comes before that, unless the termite is halfway to starving. A fall comes first of all.
+// Opening a vent or delivering a load comes before any job, and the termite's own body comes before
+// that. An alarm comes before that, unless the termite is halfway to starving. A fall comes first
+// of all.
 fn urge(reason: Reason, needs: Needs, whiff: Whiff, before: Reason) -> Int? {
   if reason.follows is some(scent) and not whiff.has(scent) { return none }
   is_worker = not needs.is_winged
@@ -199,7 +209,7 @@ fn urge(reason: Reason, needs: Needs, whiff: Whiff, before: Reason) -> Int? {
       is_free and needs.bent is :mason and whiff.has(:vent_to_shut),
       job(whiff, :vent_to_shut),
     )
-    :opening_vent => given(is_free, job(whiff, :vent_to_open))
+    :opening_vent => given(is_free, 800)
     :foraging => given(is_free and whiff.has(:garden), job(whiff, :forage))
     :mulching => given(needs.load is :leaves, 600)
     :discarding => given(needs.load is :leaves, 500)

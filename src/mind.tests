@@ -65,6 +65,21 @@ test "any worker with free jaws opens a vent" {
   expect choice(Needs { ..worker, is_winged: true }, [(:vent_to_open, 150)]) == :waiting
 }
 
+test "the faintest vent to open comes before the strongest job, even one that's begun" {
+  jobs = Scent.all.filter(scent => scent is not :alarm | :ant).map(scent => (scent, u8(255)))
+  expect choice(Needs { bent: each(Bent.all) }, jobs + [(:vent_to_open, 1)], each(Reason.all))
+    == :opening_vent
+}
+
+test "it can be told beforehand whether a termite would open a vent" (
+  needs: Needs,
+  scents: List<(Scent, u8)>,
+  before: Reason,
+) {
+  expect would_open_vent(needs, smelling(scents), before)
+    == (choice(needs, scents + [(:vent_to_open, 1)], before) is :opening_vent)
+}
+
 test "only a mason fetches mud for a vent, but anyone who has some shuts it" {
   bent = each(Bent.all)
   scents: List<(Scent, u8)> = [(:vent_to_shut, 150), (:loose_mud, 200), (:open_air, 250)]

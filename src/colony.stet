@@ -6,6 +6,7 @@ import random
 import ./air
 import ./climate { Climate }
 import ./comfort
+import ./crew
 import ./grid { Side, Spot, beside, column, distance, row, shifted, spot_at }
 import ./ground { Ground, Material, Places, Region, any_beside }
 import ./land { Land }
@@ -266,16 +267,30 @@ pub fn Colony.tick(edit self, holds_season: Bool = false) {
   @remove_departed()
 }
 
-// The scents in every cell as things stand, with any that the player has just laid.
+// The scents in every cell as things stand, with any that the player has just laid. A vent's is
+// given as far as it could call, and not just as far as its three workers.
 pub fn Colony.smells_now(self) -> Smells {
   places = @places()
-  @smells(places, ground.burrows(land.queen_spot, @ground, places), @vent_sources())
+  burrows = ground.burrows(land.queen_spot, @ground, places)
+  scent.spread(@sources(places, burrows) + @vent_sources(), places)
 }
 
 fn Colony.smells(self, places: Places, burrows: Region, from_vents: [Source]) -> Smells {
   // What's claimed of how a scent spreads is true of the scents that termites are given.
   claim any scent.spread(_, through) returned found { through == places and found == result }
 
+  sources = @sources(places, burrows)
+  if not from_vents.any(call => call.scent is :vent_to_open) {
+    return scent.spread(sources + from_vents, places)
+  }
+
+  // Who's free to open a vent depends on what else they smell.
+  free = @free_workers(places, scent.spread(sources, places))
+  scent.spread(sources + from_vents.map(call => crew.narrow(call, free, places)), places)
+}
+
+// All that gives off a scent, apart from vents.
+fn Colony.sources(self, places: Places, burrows: Region) -> List<Source> {
   var sources: List<Source> = [source(:queen, land.queen_spot)]
   @add_masonry_sources(edit sources, places, burrows)
   @add_garden_sources(edit sources, places)
@@ -283,8 +298,7 @@ fn Colony.smells(self, places: Places, burrows: Region, from_vents: [Source]) ->
   @add_nursery_sources(edit sources, places)
   @add_raid_sources(edit sources)
   @add_swarm_sources(edit sources, places)
-  sources.extend(from_vents)
-  scent.spread(sources, places)
+  sources
 }
 
 // The part of a tick that would go on with no colony there: time, scent, weather and plants.

@@ -403,6 +403,27 @@ pub fn hand_mud(edit colony: Colony, at: Size, spot: Spot) {
   }
 }
 
+// The founders' nest with none of the founders in it.
+pub fn deserted(seed: Int) -> Colony {
+  var colony = Colony.new(:savanna, seed)
+  colony.termites.clear()
+  colony
+}
+
+// Adds a termite with these needs, and opens its cell if need be.
+pub fn add_worker(edit colony: Colony, spot: Spot, needs: Needs) {
+  strand(edit colony, spot, needs.is_winged)
+  colony.termites[colony.termites.size - 1].needs = needs
+}
+
+pub fn add_ripe_garden(edit colony: Colony, spot: Spot) {
+  colony.gardens[spot] = Garden { mulch: 2, meals: 7 }
+}
+
+pub fn add_hungry_larva(edit colony: Colony, spot: Spot) {
+  colony.young[spot] = Young { growth: growth_per_stage }
+}
+
 pub fn drop_load(edit colony: Colony, spot: Spot) { colony.pellets.push(spot) }
 
 // Adds a termite, and opens its cell if need be.

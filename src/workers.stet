@@ -160,8 +160,7 @@ fn Colony.take_turn(edit self, at: Size, places: Places, burrows: Region, smells
   }
 
   var termite = @termites[at]
-  @feel(edit termite)
-  termite.needs.is_falling = places[termite.spot] is :sky
+  termite.feel(edit @climate, places)
   thought = mind.decide(termite.needs, smells[termite.spot], termite.reason())
   termite.thought = thought
   if termite.needs.is_falling {
@@ -173,13 +172,14 @@ fn Colony.take_turn(edit self, at: Size, places: Places, burrows: Region, smells
   @termites[at] = termite
 }
 
-fn Colony.feel(edit self, edit termite: Termite) {
-  if not termite.needs.is_winged { termite.age += 1 }
-  termite.needs.hunger += 1
-  @climate.breathe(termite.spot, 1)
-  is_bearable = coldest_bearable <= @climate.at(termite.spot).celsius <= hottest_bearable
+fn Termite.feel(edit self, edit around: Climate, places: Places) {
+  if not @needs.is_winged { @age += 1 }
+  @needs.hunger += 1
+  around.breathe(@spot, 1)
+  is_bearable = coldest_bearable <= around.at(@spot).celsius <= hottest_bearable
   change = if is_bearable { -1 } else { 1 }
-  termite.needs.exposure = (termite.needs.exposure + change).clamp(0, mind.unbearable)
+  @needs.exposure = (@needs.exposure + change).clamp(0, mind.unbearable)
+  @needs.is_falling = places[@spot] is :sky
 }
 
 fn Termite.has_departed(self) -> Bool {

@@ -277,7 +277,7 @@ pub fn Colony.smells_now(self) -> Smells {
 
 fn Colony.smells(self, places: Places, burrows: Region, from_vents: [Source]) -> Smells {
   // What's claimed of how a scent spreads is true of the scents that termites are given.
-  claim any scent.spread(_, through) returned found { through == places and found == result }
+  claim any scent.spread(_, through, _) returned found { through == places and found == result }
 
   sources = @sources(places, burrows)
   if not from_vents.any(call => call.scent is :vent_to_open) {
@@ -286,7 +286,8 @@ fn Colony.smells(self, places: Places, burrows: Region, from_vents: [Source]) ->
 
   // Who's free to open a vent depends on what else they smell.
   free = @free_workers(places, scent.spread(sources, places))
-  scent.spread(sources + from_vents.map(call => crew.narrow(call, free, places)), places)
+  calls = crew.narrow(from_vents, free, places)
+  scent.spread(sources + calls.sources, places, calls.missed)
 }
 
 // All that gives off a scent, apart from vents.

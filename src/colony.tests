@@ -424,6 +424,11 @@ pub fn add_hungry_larva(edit colony: Colony, spot: Spot) {
   colony.young[spot] = Young { growth: growth_per_stage }
 }
 
+// Makes every cell this hot, in tenths of a degree.
+pub fn set_heat(edit colony: Colony, tenths: Int) {
+  colony.climate.heat = List.filled(grid.cell_count, tenths * air.percent / 10)
+}
+
 pub fn drop_load(edit colony: Colony, spot: Spot) { colony.pellets.push(spot) }
 
 // Adds a termite, and opens its cell if need be.

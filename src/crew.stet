@@ -2,7 +2,7 @@
 // giving off only as much scent as will reach them.
 import ./grid { Spot }
 import ./ground { Places }
-import ./scent { Source }
+import ./scent { Scent, Source }
 
 const crew_size = 3
 
@@ -12,20 +12,25 @@ pub type FreeWorkers = Map<Spot, Int>
 // The free workers in one cell, and how many steps a vent's scent takes to get there.
 data Crowd { spot: Spot, steps: Int, workers: Int }
 
-// Weakens a vent's call so that it runs out before the first worker that isn't needed. It's left as
-// strong as it can be, so that a lone worker between two vents can tell which is nearer.
-pub fn narrow(call: Source, free: FreeWorkers, places: Places) -> Source {
-  var wanted = crew_size, farthest = 0
-  for crowd in within_call(call, free, places).sorted_by(crowd => crowd.steps) {
-    if wanted <= 0 and crowd.steps > farthest {
-      return Source { ..call, strength: u8(crowd.steps) }
+// The scent that the vents give off, and the cells with free workers that none of it is meant for.
+pub data Calls { sources: List<Source>, missed: List<(Scent, Spot)> }
+
+// Weakens each vent's call so that it runs out before the first worker that isn't needed. It's left
+// as strong as it can be, so that a lone worker between two vents can tell which is nearer.
+pub fn narrow(from_vents: [Source], free: FreeWorkers, places: Places) -> Calls {
+  var sources = List<Source>(), unneeded = copy free
+  for call in from_vents {
+    var crowds = within_call(call, free, places), reach = 0
+    for crowd in take_crew(edit crowds) {
+      _ = unneeded.swap_remove(crowd.spot)
+      reach = crowd.steps + 1
     }
 
-    wanted -= crowd.workers
-    farthest = crowd.steps
+    next = crowds.map(crowd => crowd.steps).min() else Int(call.strength)
+    sources.push(Source { ..call, strength: u8(max(reach, next)) })
   }
 
-  call
+  Calls { sources, missed: unneeded.map((spot, _) => (Scent.vent_to_open, spot)) }
 }
 
 fn within_call(call: Source, free: FreeWorkers, places: Places) -> List<Crowd> {
@@ -35,4 +40,20 @@ fn within_call(call: Source, free: FreeWorkers, places: Places) -> List<Crowd> {
   } else {
     none
   })
+}
+
+// Takes out the crowds that a vent calls, nearest first. Workers in one cell smell the same, so a
+// crowd can't be split. Of those that are equally near, it takes the largest that isn't too many,
+// or else the smallest.
+fn take_crew(edit crowds: List<Crowd>) -> List<Crowd> {
+  var crew = List<Crowd>(), wanted = crew_size
+  while wanted > 0 {
+    at = crowds.find_min_by(
+      crowd => (crowd.steps, crowd.workers > wanted, (crowd.workers - wanted).abs())
+    ) else break
+    wanted -= crowds[at].workers
+    crew.push(crowds.remove(at))
+  }
+
+  crew
 }

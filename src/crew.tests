@@ -1,7 +1,9 @@
 // Which workers answer a vent that needs opening.
 import ./colony {
   Ant, Colony, add_ant, add_hungry_larva, add_ripe_garden, add_worker, cell, deserted, remake, run,
+  set_heat,
 }
+import ./grid { Side, beside }
 import ./mind { Bent, Needs, Reason }
 import ./random_play { checked_tick }
 import ./view { watching }
@@ -109,6 +111,16 @@ test "a worker that gets hungry in this very moment isn't counted, unless it sme
   expect next_openers(edit colony) == if has_fungus { [0, 1, 2] } else { [0, 1, 3] }
 }
 
+test "nor is one that's falling" {
+  var colony = deserted(1)
+  shut_vent_at(edit colony, cell(14, -1))
+  for spot in [cell(14, -4), cell(18, -1), cell(19, -1), cell(20, -1), cell(21, -1)] {
+    add_worker(edit colony, spot, mason)
+  }
+
+  expect next_openers(edit colony) == [1, 2, 3] and colony.termites[0].reason() is :falling
+}
+
 test "nor is one that has wings, is rallying, or is biting an ant" {
   var colony = with_masons([76, 78, 80, 82])
   reason = each(Reason.waiting, Reason.rallying, Reason.biting)
@@ -163,6 +175,45 @@ test "the three are taken afresh at each moment" {
   expect next_openers(edit colony) == [0, 1, 4]
 }
 
+test "a tie for third place is broken, so as to make just three" {
+  (inside, outside, expected) = each<(List<Int>, List<Int>, List<Int>)>(
+    ([4, 8, 12], [12], [0, 1, 2]),
+    ([4, 8, 12, 12], [12], [0, 1, 4]),
+    ([4, 12], [12, 12], [0, 2, 3]),
+    ([0, 0], [0, 0, 0], [2, 3, 4]),
+  )
+  var colony = with_masons(inside)
+  for steps in outside { add_worker(edit colony, vent - 1 - steps, mason) }
+  expect next_openers(edit colony) == expected
+}
+
+test "workers who share a cell smell the same, so they all answer until they draw apart" {
+  var colony = with_masons([30, 40, 50, 50, 50, 51], each(1..6))
+  expect next_openers(edit colony) == [0, 1, 2, 3, 4]
+  run(edit colony, 25)
+  expect colony.ground[vent] is :wall and openers(colony).size < 5
+}
+
+test "a worker that its neighbors' breath drives to shelter in this very moment isn't counted" {
+  var sheltered = 0
+  for tenths in 380..420 {
+    var colony = with_masons([8, 12, 16])
+    dig_out(edit colony, 0, 8, 1, 3)
+    for _ in 0..9 {
+      add_worker(edit colony, away(4), Needs { ..mason, is_winged: true })
+    }
+
+    add_worker(edit colony, away(4), Needs { ..mason, exposure: mind.unbearable - 1 })
+    set_heat(edit colony, tenths)
+    colony.tick()
+    is_sheltering = colony.termites[12].reason() is :sheltering
+    if is_sheltering { sheltered += 1 }
+    expect openers(colony) == if is_sheltering { [0, 1, 2] } else { [0, 1, 12] }
+  }
+
+  expect 0 < sheltered < 40
+}
+
 const far_vent = vent + 62
 
 test "each of two vents has its own three" {
@@ -198,4 +249,100 @@ test "workers halfway between two vents don't dither" {
 test "view 5 shows all the ground that a vent could call from" {
   colony = with_masons([1, 2, 3, 4])
   expect colony.smells_now()[away(60)].of(:vent_to_open) == 199 - 60
+}
+
+// The fewest steps from each cell to one that's beside this vent, found without any scent.
+fn walks_to(goal: Spot, places: Places) -> Map<Spot, Int> {
+  var walks = Map<Spot, Int>(), ring: List<Spot> = [goal], steps = 0
+  while not ring.is_empty() {
+    var next_ring = List<Spot>()
+    for next in ring.flat_map(spot => Side.all.filter_map(side => beside(spot, side))) {
+      if places[next].is_walkable and not walks.has(next) {
+        walks[next] = steps
+        next_ring.push(next)
+      }
+    }
+
+    ring = next_ring
+    steps += 1
+  }
+
+  walks
+}
+
+// Checks who answered in the tick between these two, by the ticket's words. Whether a worker was
+// busy is read from what it then did.
+pub fn check_crews(before: Colony, after: Colony) {
+  vents = before.vent_sources().filter(call => call.scent is :vent_to_open).map(call => call.spot)
+  if vents.is_empty() {
+    expect openers(after).is_empty()
+    return
+  }
+
+  // The dead can't be asked, and the newborn stood nowhere before.
+  if after.born != before.born or after.termites.size != before.termites.size { return }
+  var counted = List<(Spot, Bool)>()
+  for at, termite in after.termites {
+    needs = before.termites[at].needs
+    is_busy = termite.reason() is :falling | :rallying | :biting | :eating | :sheltering
+    if needs.load is :nothing and not needs.is_winged and not is_busy {
+      counted.push((before.termites[at].spot, termite.reason() is :opening_vent))
+    }
+  }
+
+  var may_answer = Set<Spot>()
+  for goal in vents {
+    walks = walks_to(goal, before.places())
+    ranked = counted
+      .filter_map(((spot, answers)) => walks.get(spot).map(steps => (steps, not answers, spot)))
+      .filter(worker => worker.0 <= 198)
+      .sorted()
+    three = ranked.first_items(3)
+    expect three.all(((_, is_idle, _)) => not is_idle)
+    third = three.last() else continue
+    may_answer.extend(ranked.filter(worker => worker.0 <= third.0).map(worker => worker.2))
+
+    // There are more than three only if they can't be made three without splitting a cell.
+    if vents.size == 1 and openers(after).size > 3 {
+      tied = ranked.filter(worker => worker.0 == third.0).map(worker => worker.2)
+      sizes = Set.of(tied).map(spot => tied.count(other => other == spot))
+      var totals: List<Int> = [ranked.count(worker => worker.0 < third.0)]
+      for size in sizes { totals += totals.map(total => total + size) }
+      expect not totals.has(3)
+      expect openers(after).size < 3 + (sizes.max() else 0)
+    }
+  }
+
+  expect openers(after).size == counted.count(((spot, answers)) => answers and may_answer.has(spot))
+}
+
+type Plight = free | also_free | laden | peckish | winged
+data Member { x: u8, y: u8, bent: Bent, plight: Plight }
+
+test "whoever is where in a hall with vents in it, the nearest three answer each" (
+  seed: u8,
+  members: List<Member>,
+  walls: List<(u8, u8, Bool)>,
+) {
+  set_time_limit(120s)
+  var colony = deserted(seed)
+  dig_out(edit colony, -6, 8, 9, 4)
+  shut_vent_at(edit colony, cell(-2, 10))
+  for (x, y, is_vent) in walls.first_items(8) {
+    spot = cell(Int(x) % 9 - 6, Int(y) % 3 + 9)
+    if is_vent { shut_vent_at(edit colony, spot) } else { remake(edit colony, spot, :wall) }
+  }
+
+  for member in members {
+    spot = cell(Int(member.x) % 9 - 6, Int(member.y) % 4 + 8)
+    needs = Needs { bent: member.bent }
+    add_worker(edit colony, spot, match member.plight {
+      :free | :also_free => needs
+      :laden => Needs { ..needs, load: :leaves }
+      :peckish => Needs { ..needs, hunger: mind.hungry - 2 }
+      :winged => Needs { ..needs, is_winged: true }
+    })
+  }
+
+  for _ in 0..6 { checked_tick(edit colony) }
 }

@@ -3,6 +3,7 @@ import ./colony {
   Colony, before_raid, cell, cold_night, cover, dying_builder, eventful, flood, hand_mud, remake,
   reprieved, run, set_time,
 }
+import ./crew { check_crews }
 import ./grid { Side, Spot, beside, cell_count, distance }
 import ./ground { Ground, Material }
 import ./land { Land }
@@ -168,6 +169,7 @@ pub fn checked_tick(edit colony: Colony) {
   check_ground(before, colony)
   check_ways_out(before, colony)
   check_vents(before, colony)
+  check_crews(before, colony)
   check_moves(before, colony)
   check_dug_air(before, colony)
   check_sealed_air(before, colony)

@@ -71,8 +71,9 @@ spec fn is_traceable(smells: Smells, sources: [Source], places: Places) -> Bool 
 }
 
 // A scent goes only where a termite could walk, and loses 1 with each step. Its source may be in a
-// wall, and is then smelled from the cells beside it.
-pub fn spread(sources: [Source], places: Places) -> Smells {
+// wall, and is then smelled from the cells beside it. If its very last step would be into a cell
+// that's `missed`, it runs out before that.
+pub fn spread(sources: [Source], places: Places, missed: [(Scent, Spot)] = []) -> Smells {
   // A scent that isn't at its source has come from a cell beside it, where it's stronger. So it
   // never passes through soil, and there's always a way up it.
   claim is_traceable(result, sources, places)
@@ -106,6 +107,12 @@ pub fn spread(sources: [Source], places: Places) -> Smells {
         }
       }
     }
+  }
+
+  for (scent, spot) in missed {
+    invariant is_traceable(smells, sources, places)
+
+    if smells[spot].of(scent) == 1 { smells[spot].strengths[Int(scent)] = 0 }
   }
 
   smells

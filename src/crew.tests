@@ -6,6 +6,7 @@ import ./colony {
 import ./grid { Side, beside }
 import ./mind { Bent, Needs, Reason }
 import ./random_play { checked_tick }
+import ./saves { Game, check_carries_on }
 import ./view { watching }
 import ./weather { hour_ticks }
 
@@ -173,6 +174,12 @@ test "the three are taken afresh at each moment" {
   expect next_openers(edit colony) == [0, 1, 2]
   add_worker(edit colony, away(10), Needs { bent: each(Bent.all) })
   expect next_openers(edit colony) == [0, 1, 4]
+}
+
+test "a colony that's saved while three are on their way carries on exactly" {
+  var colony = with_masons([4, 8, 12, 12, 16, 20])
+  colony.tick()
+  check_carries_on(Game { colony }, hour_ticks)
 }
 
 test "a tie for third place is broken, so as to make just three" {

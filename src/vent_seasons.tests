@@ -2,6 +2,7 @@
 import ./campaign { forage }
 import ./colony { Colony, cell, cold_night, hand_mud, move_to, run, set_stale, set_time }
 import ./comfort
+import ./crew { check_crews }
 import ./land { Land }
 import ./lessons { Lesson }
 import ./look
@@ -58,14 +59,17 @@ fn at_cold_nights(place: Land, seed: Int) -> Colony {
   colony
 }
 
-test "the vent is shut by midnight and open again by 11:00, for true reasons that name it" {
+test "the vent is shut by midnight and opened by the nearest by 11:00, for true reasons that name it" {
   set_time_limit(240s)
-  var colony = at_cold_nights(:savanna, each(7, 1)), shown = Set<Reason>()
+  (place, seed) = each((Land.savanna, 7), (Land.savanna, 1), (Land.ridge, 7), (Land.floodplain, 7))
+  var colony = at_cold_nights(place, seed), shown = Set<Reason>()
   colony.lay(:vent, vent)
   loads = soil(colony)
   for _ in 0..3 * day_ticks + 5 * hour_ticks {
     feed(edit colony)
+    before = copy colony
     colony.tick()
+    check_crews(before, colony)
     expect soil(colony) == loads
     (day, tick) = (colony.calendar.day, colony.calendar.tick)
     if day is 0 | 2 and tick == 18 * hour_ticks { expect colony.ground[vent] is :wall }

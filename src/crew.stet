@@ -12,6 +12,8 @@ pub type FreeWorkers = Map<Spot, Int>
 // The free workers in one cell, and how many steps a vent's scent takes to get there.
 data Crowd { spot: Spot, steps: Int, workers: Int }
 
+spec fn head_count(crowds: [Crowd]) -> Int { crowds.sum(crowd => crowd.workers) }
+
 // The scent that the vents give off, and the cells with free workers that none of it is meant for.
 pub data Calls { sources: List<Source>, missed: List<(Scent, Spot)> }
 
@@ -46,8 +48,26 @@ fn within_call(call: Source, free: FreeWorkers, places: Places) -> List<Crowd> {
 // crowd can't be split. Of those that are equally near, it takes the largest that isn't too many,
 // or else the smallest.
 fn take_crew(edit crowds: List<Crowd>) -> List<Crowd> {
+  claim is_permutation(result + crowds, old crowds)
+
+  // Nobody is passed over for one that's farther, or while there are fewer than three.
+  claim every taken in result {
+    every left in crowds { taken.steps <= left.steps }
+  }
+
+  claim crowds.is_empty() or head_count(result) >= 3
+
+  // It stops as soon as it has three.
+  claim result.is_empty() or head_count(result[..result.size - 1]) < 3
+
   var crew = List<Crowd>(), wanted = crew_size
   while wanted > 0 {
+    invariant is_permutation(crew + crowds, old crowds) and wanted == 3 - head_count(crew)
+    invariant crew.is_empty() or head_count(crew[..crew.size - 1]) < 3
+    invariant every taken in crew {
+      every left in crowds { taken.steps <= left.steps }
+    }
+
     at = crowds.find_min_by(
       crowd => (crowd.steps, crowd.workers > wanted, (crowd.workers - wanted).abs())
     ) else break

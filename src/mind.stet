@@ -163,6 +163,15 @@ pub fn decide(needs: Needs, whiff: Whiff, before: Reason) -> Thought {
     result.reason is not :stuck | :wandering | :going_home | :waiting
   }
 
+  // No other job keeps a worker with free jaws from a vent that it smells needs opening.
+  claim if whiff.has(:vent_to_open) and needs.load is :nothing and not needs.is_winged {
+    result.reason is :opening_vent | :falling | :rallying | :biting | :eating | :sheltering
+  }
+
+  // Those that a vent counts on are just those that would answer it.
+  claim (result.reason is :opening_vent)
+    == (whiff.has(:vent_to_open) and would_open_vent(needs, whiff, before))
+
   reason =
     Reason.all.max_by(option => pull(option, needs, whiff, before)) else panic("there are reasons")
   Thought { needs, whiff, reason }

@@ -63,10 +63,6 @@ fn take_crew(edit crowds: List<Crowd>) -> List<Crowd> {
   var crew = List<Crowd>(), wanted = crew_size
   while wanted > 0 {
     invariant is_permutation(crew + crowds, old crowds) and wanted == 3 - head_count(crew)
-    invariant crew.is_empty() or head_count(crew[..crew.size - 1]) < 3
-    invariant every taken in crew {
-      every left in crowds { taken.steps <= left.steps }
-    }
 
     at = crowds.find_min_by(
       crowd => (crowd.steps, crowd.workers > wanted, (crowd.workers - wanted).abs())

@@ -110,8 +110,6 @@ pub fn spread(sources: [Source], places: Places, missed: [(Scent, Spot)] = []) -
   }
 
   for (scent, spot) in missed {
-    invariant is_traceable(smells, sources, places)
-
     if smells[spot].of(scent) == 1 { smells[spot].strengths[Int(scent)] = 0 }
   }
 

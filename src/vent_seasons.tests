@@ -3,6 +3,7 @@ import ./campaign { forage }
 import ./colony { Colony, cell, cold_night, hand_mud, move_to, run, set_stale, set_time }
 import ./comfort
 import ./crew { check_crews }
+import ./draughts { arrows, first_shaft_arrows }
 import ./land { Land }
 import ./lessons { Lesson }
 import ./look
@@ -109,6 +110,25 @@ test "vent scent speeds the young by ten points over the cold nights, in each la
   var minded = copy plain
   minded.lay(:vent, vent)
   expect average_pace(minded) >= average_pace(plain) + 10.0
+}
+
+test "the draught dies within an hour of the vent's shutting, and passes the queen while it's open" {
+  set_time_limit(240s)
+  var colony = at_cold_nights(each(Land.all), 7), shut_for = 0, still_ticks = 0, aired_ticks = 0
+  colony.lay(:vent, vent)
+  for _ in 0..season_days * day_ticks {
+    feed(edit colony)
+    colony.tick()
+    shut_for = if colony.ground[vent] is :wall { shut_for + 1 } else { 0 }
+    if shut_for >= hour_ticks {
+      expect first_shaft_arrows(colony) == []
+      still_ticks += 1
+    }
+
+    if shut_for == 0 and arrows(colony)[land.queen_spot] is not none { aired_ticks += 1 }
+  }
+
+  expect still_ticks > day_ticks / 2 and aired_ticks > 2 * day_ticks
 }
 
 fn on_a_cold_night() -> Colony {

@@ -1,10 +1,14 @@
 // Where there's a draught, as views 2 to 4 show it.
+import ./air { Opening, percent }
 import ./campaign { forage }
+import ./climate { Climate }
 import ./colony { Colony, cell, remake, set_time }
-import ./grid { column, row }
-import ./land
+import ./grid { Side, Spot, beside, cell_count, column, row, spot_at }
+import ./ground { Places, flat_with }
+import ./land { Land }
 import ./overlay
 import ./view { after_keys }
+import ./water
 import ./weather { Calendar, day_ticks }
 
 pub fn arrows(colony: Colony) -> List<Str?> {
@@ -46,5 +50,88 @@ test "nor does it through a day of cold nights, with two long galleries off its 
   for _ in 0..day_ticks {
     colony.tick()
     expect first_shaft_arrows(colony) == []
+  }
+}
+
+// As much air leaves each indoor cell as enters it.
+pub fn check_balance(through: [Opening], places: Places) {
+  var gained = List.filled(cell_count, 0)
+  for opening in through {
+    gained[opening.near] -= opening.flow
+    gained[opening.far] += opening.flow
+  }
+
+  for spot, place in places {
+    if place is :indoors { expect gained[spot] == 0 }
+  }
+}
+
+fn open_beside(spot: Spot, places: Places) -> List<Spot> {
+  Side.all.filter_map(side => beside(spot, side)).filter(next => places[next].holds_air)
+}
+
+// Whether a wall in this cell would leave its two open neighbors with no way to each other.
+fn is_only_way(spot: Spot, places: Places) -> Bool {
+  [from, to] = open_beside(spot, places) else return false
+  var seen = Set.of([spot, from]), frontier: List<Spot> = [from]
+  while frontier.pop() is some(last) {
+    for next in open_beside(last, places) {
+      if next == to { return false }
+      if not seen.has(next) {
+        seen.add(next)
+        frontier.push(next)
+      }
+    }
+  }
+
+  true
+}
+
+type Change = shaft | gallery | chamber | chimney | roof | flood | heat(u8)
+data Patch { change: Change, x: u8, y: u8, length: u8 }
+
+// The patches are on a coarse grid, so that they often join.
+fn cells_of(patch: Patch) -> List<Spot> {
+  (x, y, length) = (20 + Int(patch.x) % 8 * 4, Int(patch.y) % 4 * 3, Int(patch.length))
+  (left, top, columns, rows) = match patch.change {
+    :shaft => (x, 20, 1 + length % 4 / 3, y + 4)
+    :gallery => (x, 23 + y, 5 + length % 60, 1 + length % 2)
+    :chamber | :heat(_) => (x, 22 + y, 2 + length % 9, 2 + length % 4)
+    :chimney => (x - 1 + length % 2 * 2, 19 - y, 1, y + 1)
+    :roof => (x - 1, 19 - y, 1 + length % 6, 1)
+    :flood => (x, 23 + y, 1 + length % 2, 1)
+  }
+
+  List.filled_by(columns * rows, i => spot_at(left + i % columns, top + i / columns))
+}
+
+test "whatever is dug or built, in any weather, no air goes into a dead end or comes out of one" (
+  place: Land,
+  season: u8,
+  tick: weather.TickOfDay,
+  patches: List<Patch>,
+) {
+  set_time_limit(120s)
+  var soil = flat_with([(20, 20, 1, 10), (20, 29, 20, 2)]), climate = Climate.new()
+  var puddles = water.dry()
+  now = weather.weather_at(Calendar { seasons_past: season, tick }, place)
+  for patch in patches.first_items(16) {
+    for spot in cells_of(patch) {
+      match patch.change {
+        :shaft | :gallery | :chamber => soil[spot] = :air
+        :chimney | :roof => soil[spot] = :wall
+        :flood => puddles[spot] = water.full
+        :heat(degrees) => climate.heat[spot] = Int(degrees) % 101 * percent
+      }
+    }
+  }
+
+  var places: Places = ground.survey(soil)
+  water.mark_flooded(edit places, puddles)
+  climate.ventilate(places, now)
+  through = climate.openings(places, now)
+  check_balance(through, places)
+  for spot, arrow in overlay.draughts(through) {
+    if arrow is not none and places[spot] is :indoors { expect not is_only_way(spot, places) }
   }
 }

@@ -4,6 +4,7 @@ import ./colony {
   reprieved, run, set_time,
 }
 import ./crew { check_crews }
+import ./draughts { check_balance }
 import ./grid { Side, Spot, beside, cell_count, distance }
 import ./ground { Ground, Material }
 import ./land { Land }
@@ -173,6 +174,8 @@ pub fn checked_tick(edit colony: Colony) {
   check_moves(before, colony)
   check_dug_air(before, colony)
   check_sealed_air(before, colony)
+  places = colony.places()
+  check_balance(colony.climate.openings(places, colony.weather()), places)
 }
 
 // Digs around the foot of the shaft.

@@ -29,13 +29,16 @@
 13. Saving and loading never changes what a vent calls for.
 14. A vent that needs opening is never left waiting while a worker that would count is within its
     call.
-15. A colony that never has vent scent plays exactly as it did before there were vents.
+15. No draught blows into or out of a dead end.
 
 ## Other rules
 
 - A scent spreads along tunnels and over the ground, and weakens with each step. A worker smells
   only the cell that it's in and the four beside it.
 - Heat and moisture ride on the air, and also seep slowly through soil. Stale air never seeps.
+- As much air leaves each indoor cell as enters it. So a passage one cell wide that's the only way to
+  some part of the nest has no draught and no arrows, and a draught stops as soon as its second
+  opening is shut or flooded. Air still mixes there, and may circle in a chamber or a loop.
 - A season has five days. They go soft rains, drought, cold nights, downpour, and round again.
 - The first season runs on until its lessons are done or skipped, and no swarm flies in it.
 - Dig and build scent last four days, forage two, and alarm six hours. A harvest renews forage scent,

@@ -1,8 +1,10 @@
 // How air moves through the mound.
 //
 // Wind sucks harder at a high opening than at a low one, and air that's warmer than the weather
-// rises. Those two forces set a pressure in each cell, and air flows from high pressure to low. So
-// there's a draught only where air has both a way in and a way out. Elsewhere it just mixes.
+// rises. Air goes as nearly as it can where those two forces push it, but as much has to leave each
+// cell as enters it. So there's a draught only where air has both a way in and a way out. Elsewhere
+// it just mixes, or circles.
+import ./eddies { Push }
 import ./grid { Side, Spot, beside, cell_count, distance, row }
 import ./ground { Ground, Places }
 import ./land { ground_y }
@@ -12,14 +14,12 @@ pub type Level = Int where 0 <= it <= 100 * percent
 pub const percent = 10_000
 
 pub type Field = List<Level> where it.size == cell_count
-pub type Pressures = List<Int> where it.size == cell_count
 
 // A share of a cell's air, in thousandths.
 pub type Share = Int where 0 <= it <= 1000
-pub type Flow = Int where -max_flow <= it <= max_flow
 
 // A pair of cells between which air can pass. A positive flow is from `near` to `far`.
-pub data Opening { near: Spot, far: Spot, flow: Flow }
+pub data Opening { near: Spot, far: Spot, flow: Int }
 
 pub data Forces { wind: Int, outside_heat: Level }
 
@@ -30,10 +30,7 @@ const max_flow = 600
 // The pressure that an ordinary breeze takes away for each row of height, and that one unit of
 // flow needs.
 const suction_per_row = 300
-const resistance = 64
-
-// The pressures are kept from one tick to the next, so a few sweeps keep up with the weather.
-const sweeps = 12
+const resistance = 64.0
 
 // A room is sealed if it's all indoors, flooded or not, and air can't get from it to any cell
 // outside it.
@@ -87,79 +84,50 @@ fn lift(heat: Field, forces: Forces, spot: Spot, next: Spot) -> Int {
   (row(spot) - row(next)) * ((heat[spot] + heat[next]) / 2 - forces.outside_heat) / 8
 }
 
-// An indoor cell, the cells that it's open to, and how hard their air pushes toward it.
-type Junction { spot: Spot, neighbors: [Spot; 4], count: Int = 0, push: Int = 0 }
+// Returns how hard the wind draws air out into this cell.
+fn suction(places: Places, forces: Forces, spot: Spot) -> Int {
+  if places[spot].is_outdoors { (ground_y - row(spot)) * forces.wind * suction_per_row } else { 0 }
+}
 
-// Adjusts the pressures until as much air leaves each indoor cell as enters it.
-pub fn settle(edit pressures: Pressures, places: Places, heat: Field, forces: Forces) {
-  // The wind pulls alike on all the open air at one height, whatever the pressures were before.
-  claim every a in 0..cell_count {
-    every b in 0..cell_count {
-      if places[a].is_outdoors and places[b].is_outdoors and row(a) == row(b) {
-        pressures[a] == pressures[b]
-      }
-    }
-  }
-
-  var junctions = List<Junction>()
-  for spot, place in places {
-    invariant every junction in junctions { places[junction.spot] is :indoors }
-
-    if place.is_outdoors {
-      pressures[spot] = (row(spot) - ground_y) * forces.wind * suction_per_row
-    }
-
-    if place is not :indoors { continue }
-    var junction = Junction { spot, neighbors: [spot; 4] }
-    for side in Side.all {
-      next = beside(spot, side) else continue
-      if not places[next].holds_air { continue }
-      junction.neighbors[junction.count] = next
-      junction.count += 1
-      junction.push += lift(heat, forces, next, spot)
-    }
-
-    if junction.count > 0 { junctions.push(junction) }
-  }
-
-  for _ in 0..sweeps {
-    for junction in junctions {
-      var total = junction.push
-      for at in 0..junction.count { total += pressures[junction.neighbors[at]] }
-
-      // Overshooting the balance makes a long tunnel settle many times sooner.
-      pressures[junction.spot] += (total / junction.count - pressures[junction.spot]) * 15 / 8
-    }
-  }
-
-  // A wall takes the pressure beside it, so that digging it out doesn't cause a gust.
-  for junction in junctions {
-    for side in Side.all {
-      next = beside(junction.spot, side) else continue
-      if not places[next].holds_air { pressures[next] = pressures[junction.spot] }
-    }
+pub proof fn wind_is_level(places: Places, forces: Forces, a: Spot, b: Spot) {
+  // The wind pulls alike on all the open air at one height.
+  claim if places[a].is_outdoors and places[b].is_outdoors and row(a) == row(b) {
+    suction(places, forces, a) == suction(places, forces, b)
   }
 }
 
+// Returns the cell on this side if air can pass to it, unless that cell lists the opening itself.
+fn opens_to(places: Places, near: Spot, side: Side) -> Spot? {
+  far = try beside(near, side)
+  if not places[far].holds_air or (places[far] is :indoors and far < near) { none } else { far }
+}
+
+fn pushes(places: Places, heat: Field, forces: Forces) -> List<Push> {
+  var found = List<Push>()
+  for near, place in places {
+    if place is not :indoors { continue }
+    for side in Side.all {
+      far = opens_to(places, near, side) else continue
+      force = suction(places, forces, far) + lift(heat, forces, near, far)
+      (from, to) = eddies.ends(near, side)
+      found.push(Push { from, to, flow: F64(force) / resistance })
+    }
+  }
+
+  found
+}
+
 // Lists each opening of an indoor cell once.
-pub fn openings(
-  pressures: Pressures,
-  places: Places,
-  heat: Field,
-  forces: Forces,
-) -> List<Opening> {
+pub fn openings(places: Places, heat: Field, forces: Forces) -> List<Opening> {
   claim every opening in result { is_real(opening, places) }
 
+  settled = eddies.settle(places, pushes(places, heat, forces))
   var found = List<Opening>()
   for near, place in places {
     if place is not :indoors { continue }
     for side in Side.all {
-      far = beside(near, side) else continue
-      if not places[far].holds_air or (places[far] is :indoors and far < near) { continue }
-      force = pressures[near] - pressures[far] + lift(heat, forces, near, far)
-
-      // Air has a top speed, however tall the chimney is.
-      found.push(Opening { near, far, flow: (force / resistance).clamp(-max_flow, max_flow) })
+      far = opens_to(places, near, side) else continue
+      found.push(Opening { near, far, flow: eddies.flow_out(settled, near, side) })
     }
   }
 
@@ -172,6 +140,9 @@ pub fn toward(from: Level, to: Level, share: Share) -> Level {
   from + (to - from) * share / 1000
 }
 
+// The share of a cell's air that comes from the next. It has a limit, however tall the chimney is.
+fn share_brought(inflow: Int) -> Share { mixing + inflow.clamp(0, max_flow) }
+
 // Moves what the air carries through each opening, and then renews the air outdoors.
 pub fn carry(edit field: Field, through: [Opening], places: Places, outside: Level) {
   proved require every opening in through { is_real(opening, places) }
@@ -183,11 +154,11 @@ pub fn carry(edit field: Field, through: [Opening], places: Places, outside: Lev
 
   for opening in through {
     (near, far) = (field[opening.near], field[opening.far])
-    field[opening.near] = toward(near, far, mixing + max(-opening.flow, 0))
+    field[opening.near] = toward(near, far, share_brought(-opening.flow))
     field[opening.far] = if places[opening.far].is_outdoors {
       outside
     } else {
-      toward(far, near, mixing + max(opening.flow, 0))
+      toward(far, near, share_brought(opening.flow))
     }
   }
 }

@@ -21,29 +21,22 @@ fn aired(soil: Ground, wind: Int = 100, outside_celsius: Int = 30) -> (Int, Int)
   places = ground.survey(soil)
   heat: Field = List.filled(cell_count, 30 * percent)
   forces = Forces { wind, outside_heat: outside_celsius * percent }
-  var pressures: Pressures = List.filled(cell_count, 0), flow = 0
   var stale: Field =
     List.filled_by(cell_count, i => if places[i] is :indoors { 100 * percent } else { 0 })
-  for _ in 0..100 {
-    settle(edit pressures, places, heat, forces)
-    through = openings(pressures, places, heat, forces)
-    for _ in 0..3 { carry(edit stale, through, places, 0) }
-    flow = through
-      .filter(opening => opening.near == middle and opening.far == middle + 1)
-      .sum(opening => opening.flow)
-  }
-
+  through = openings(places, heat, forces)
+  for _ in 0..3 * 100 { carry(edit stale, through, places, 0) }
+  flow = through
+    .filter(opening => opening.near == middle and opening.far == middle + 1)
+    .sum(opening => opening.flow)
   (stale[middle] / percent, flow)
 }
 
-// The fastest that air flows anywhere, once a breeze has settled. It's as warm inside as out.
+// The fastest that air flows anywhere in a breeze. It's as warm inside as out.
 fn fastest_flow(soil: Ground) -> Int {
   places = ground.survey(soil)
   heat: Field = List.filled(cell_count, 30 * percent)
   forces = Forces { wind: 100, outside_heat: 30 * percent }
-  var pressures: Pressures = List.filled(cell_count, 0)
-  for _ in 0..100 { settle(edit pressures, places, heat, forces) }
-  openings(pressures, places, heat, forces).map(opening => opening.flow.abs()).max()
+  openings(places, heat, forces).map(opening => opening.flow.abs()).max()
     else panic("there's a room")
 }
 

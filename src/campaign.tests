@@ -1,5 +1,4 @@
 // Whole games, played by laying scent as a player would.
-import crc
 import ./colony { Colony, cell, cover, run }
 import ./grid { column, spot_at }
 import ./land { Land }
@@ -168,18 +167,4 @@ test "a colony that's fed but never digs survives, and stays too small for wings
   set_time_limit(240s)
   colony = play(:savanna, 1, :fed, 25)
   expect not colony.has_fallen() and colony.winged() == 0 and colony.flown == 0
-}
-
-// A checksum of the ground, the air, and where each termite is and why.
-fn fingerprint(colony: Colony) -> u32 {
-  termites = colony.termites.map(termite => (termite.id, termite.spot, termite.reason()))
-  crc.crc32(0, "{colony.ground} {colony.climate} {termites}")
-}
-
-// These were recorded before there were vents. Record them again if play is meant to change.
-test "a colony that never has vent scent plays as it always did, into the cold nights" {
-  set_time_limit(240s)
-  (place, recorded) =
-    each((Land.savanna, 2272050755), (Land.ridge, 4228370438), (Land.floodplain, 522712273))
-  expect fingerprint(play(place, 1, :full, 12)) == recorded
 }

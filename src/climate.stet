@@ -1,14 +1,14 @@
 // The heat, moisture and stale air in every cell.
-import ./air {
-  Field, Forces, Level, Opening, Pressures, Share, is_between, is_sealed, percent, toward,
-}
+import bytes { Bytes }
+import ./air { Field, Forces, Level, Opening, Share, is_between, is_sealed, percent, toward }
 import ./grid { Spot, cell_count, column, width }
 import ./ground { Ground, Place, Places }
 import ./land { Land }
 import ./water { Water }
 import ./weather { Weather }
 
-pub data Climate { heat: Field, damp: Field, stale: Field, pressures: Pressures }
+pub data Climate { heat: Field, damp: Field, stale: Field }
+pub Climate is Bytes { removed = ["pressures"] }
 
 // What one cell is like, in whole degrees and percentages.
 pub data Reading { celsius: Int, damp: Int, stale: Int }
@@ -26,7 +26,6 @@ pub fn Climate.new() -> Climate {
     heat: List.filled(cell_count, 28 * percent),
     damp: List.filled(cell_count, 75 * percent),
     stale: List.filled(cell_count, 0),
-    pressures: List.filled(cell_count, 0),
   }
 }
 
@@ -43,7 +42,7 @@ fn forces(now: Weather) -> Forces {
 }
 
 pub fn Climate.openings(self, places: Places, now: Weather) -> List<Opening> {
-  air.openings(@pressures, places, @heat, forces(now))
+  air.openings(places, @heat, forces(now))
 }
 
 // Moves the air for one tick.
@@ -64,7 +63,6 @@ pub fn Climate.ventilate(edit self, places: Places, now: Weather) {
     }
   }
 
-  air.settle(edit @pressures, places, @heat, outside)
   through = @openings(places, now)
   for _ in 0..puffs_per_tick {
     air.carry(edit @heat, through, places, outside.outside_heat)

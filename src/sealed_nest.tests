@@ -175,6 +175,7 @@ test "a wall doesn't keep the air that it was built in" {
   colony.lay(:build, wall)
   run_until(edit colony, now => now.ground[wall] is :wall)
   cover(edit colony, :dig, 11, -2, 1, 9)
+  for x in [-1, 1] { cover(edit colony, :build, x, -8, 1, 4) }
   run_until(edit colony, now => now.climate.at(wall + 1).stale <= 10)
   colony.lay(:dig, wall)
   run_until(edit colony, now => now.ground[wall] is :air)

@@ -4,7 +4,7 @@
 // rises. Air goes as nearly as it can where those two forces push it, but as much has to leave each
 // cell as enters it. So there's a draught only where air has both a way in and a way out. Elsewhere
 // it just mixes, or circles.
-import ./eddies { Push }
+import ./eddies { Eddies, Push }
 import ./grid { Side, Spot, beside, cell_count, distance, row }
 import ./ground { Ground, Places }
 import ./land { ground_y }
@@ -117,18 +117,100 @@ fn pushes(places: Places, heat: Field, forces: Forces) -> List<Push> {
   found
 }
 
+// As much air comes out of any set of indoor cells as goes in, so none blows into a dead end.
+spec fn is_balanced(through: [Opening], places: Places) -> Bool {
+  every room: Set<Spot> {
+    if (every spot in room { places[spot] is :indoors }) {
+      room_outflow(through, room, cell_count) == 0
+    }
+  }
+}
+
+// How much more air leaves this cell than enters it.
+spec fn outflow(through: [Opening], spot: Spot) -> Int {
+  through.sum(opening => {
+    (if opening.near == spot { opening.flow } else { 0 })
+      - (if opening.far == spot { opening.flow } else { 0 })
+  })
+}
+
+// The same for the cells of a room that come before `end`. Openings between two of them cancel out.
+spec fn room_outflow(through: [Opening], room: Set<Spot>, end: Int) -> Int {
+  through.sum(opening => {
+    (if room.has(opening.near) and opening.near < end { opening.flow } else { 0 })
+      - (if room.has(opening.far) and opening.far < end { opening.flow } else { 0 })
+  })
+}
+
+proof fn room_grows(through: [Opening], room: Set<Spot>, spot: Spot) {
+  claim room_outflow(through, room, spot + 1)
+    == room_outflow(through, room, spot) + (if room.has(spot) { outflow(through, spot) } else { 0 })
+  decreases through.size
+
+  if through.size > 0 { room_grows(through[..through.size - 1], room, spot) }
+}
+
+proof fn rooms_balance(through: [Opening], room: Set<Spot>, end: Int) {
+  require 0 <= end <= cell_count, every spot in room { outflow(through, spot) == 0 }
+  claim room_outflow(through, room, end) == 0
+  decreases end
+
+  if end > 0 {
+    rooms_balance(through, room, end - 1)
+    room_grows(through, room, end - 1)
+  }
+}
+
+// These are the flows across the first so many sides, counting four to a cell.
+spec fn is_listed(through: [Opening], places: Places, settled: Eddies, sides: Int) -> Bool {
+  every spot: Spot {
+    if places[spot] is :indoors {
+      outflow(through, spot)
+        == listed_flow(places, settled, spot, :up, sides)
+          + listed_flow(places, settled, spot, :left, sides)
+          + listed_flow(places, settled, spot, :right, sides)
+          + listed_flow(places, settled, spot, :down, sides)
+    }
+  }
+}
+
+spec fn listed_flow(places: Places, settled: Eddies, spot: Spot, side: Side, sides: Int) -> Int {
+  next = beside(spot, side) else return 0
+  position = if places[next] is :indoors and next < spot {
+    4 * next + 3 - Int(side)
+  } else {
+    4 * spot + Int(side)
+  }
+
+  (from, to) = eddies.ends(spot, side)
+  if places[next].holds_air and position < sides { settled[to] - settled[from] } else { 0 }
+}
+
 // Lists each opening of an indoor cell once.
 pub fn openings(places: Places, heat: Field, forces: Forces) -> List<Opening> {
   claim every opening in result { is_real(opening, places) }
+  claim is_balanced(result, places)
 
   settled = eddies.settle(places, pushes(places, heat, forces))
   var found = List<Opening>()
   for near, place in places {
+    invariant is_listed(found, places, settled, 4 * near)
+
     if place is not :indoors { continue }
-    for side in Side.all {
+    for at, side in Side.all {
+      invariant is_listed(found, places, settled, 4 * near + at)
+
       far = opens_to(places, near, side) else continue
       found.push(Opening { near, far, flow: eddies.flow_out(settled, near, side) })
     }
+  }
+
+  prove every room: Set<Spot> {
+    if (every spot in room { places[spot] is :indoors }) {
+      room_outflow(found, room, cell_count) == 0
+    }
+  } by {
+    rooms_balance(found, room, cell_count)
   }
 
   found
@@ -146,6 +228,7 @@ fn share_brought(inflow: Int) -> Share { mixing + inflow.clamp(0, max_flow) }
 // Moves what the air carries through each opening, and then renews the air outdoors.
 pub fn carry(edit field: Field, through: [Opening], places: Places, outside: Level) {
   proved require every opening in through { is_real(opening, places) }
+  proved require is_balanced(through, places)
   claim every room: Set<Spot>, low: Int, high: Int {
     if is_sealed(room, places) and is_between(old field, room, low, high) {
       is_between(field, room, low, high)

@@ -44,18 +44,53 @@ pub fn is_wall(places: Places, spot: Spot, side: Side) -> Bool {
 
 // Returns the eddies whose flows come closest to these pushes.
 pub fn settle(places: Places, pushes: [Push]) -> Eddies {
+  claim every spot: Spot, side: Side {
+    if places[spot] is :indoors and is_wall(places, spot, side) {
+      flow_out(result, spot, side) == 0
+    }
+  }
+
   leader = leaders(places)
   strengths =
     closest_fit(pushes.map(push => Push { ..push, from: leader[push.from], to: leader[push.to] }))
   leader.map(corner => strengths[corner])
 }
 
+// If this side of an indoor cell is a wall, its two ends are in one set.
+spec fn is_tied(walls: UnionFind, places: Places, spot: Spot, side: Side) -> Bool {
+  (from, to) = ends(spot, side)
+  if places[spot] is :indoors and is_wall(places, spot, side) {
+    walls.smallest_in_set(from) == walls.smallest_in_set(to)
+  } else {
+    true
+  }
+}
+
 // For each corner, the one that stands for all those along its wall, or itself if it's on none.
 fn leaders(places: Places) -> List<Size> {
+  claim result.size == corner_count
+  claim every spot: Spot, side: Side {
+    if places[spot] is :indoors and is_wall(places, spot, side) {
+      result[ends(spot, side).0] == result[ends(spot, side).1]
+    }
+  }
+
   var walls = UnionFind.new()
   for spot, place in places {
+    invariant every done in 0..spot {
+      every side: Side { is_tied(walls, places, done, side) }
+    }
+
     if place is not :indoors { continue }
-    for side in Side.all {
+    for at, side in Side.all {
+      invariant every done in 0..spot {
+        every other: Side { is_tied(walls, places, done, other) }
+      }
+
+      invariant every other: Side {
+        if Int(other) < at { is_tied(walls, places, spot, other) }
+      }
+
       (from, to) = ends(spot, side)
       if is_wall(places, spot, side) { _ = walls.union(from, to) }
     }

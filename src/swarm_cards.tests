@@ -1,0 +1,86 @@
+// The card that says a swarm has flown.
+import ./app { App }
+import ./colony { Colony, cell, set_time, strand }
+import ./saves { reloaded }
+import ./view { Player }
+import ./weather { Calendar, day_ticks, dusk }
+
+// A player, and the count on each card that they've been shown.
+type Watcher { player: Player = Player.new(), counts: List<Int> = [] }
+
+fn Watcher.wait(edit self, ticks: Int) {
+  for _ in 0..ticks {
+    @player.app.advance(1)
+    if @player.app.card is none { continue }
+    screen = @player.press("")
+    expect screen.contains("The swarm has flown!")
+    (before, _) = screen.cut_text(" winged termites have risen")
+    @counts.push(before.words().last()?.to_int() else panic("it has a count"))
+    _ = @player.press("\r")
+  }
+}
+
+fn Watcher.wait_for_empty_sky(edit self) {
+  while not @player.app.colony.fliers.is_empty() { @wait(1) }
+}
+
+fn Watcher.save_and_load(edit self) { @player.app = App.resume(reloaded(@player.app.game())) }
+
+// Sets the clock, on a day of soft rains that has no raid.
+fn Watcher.skip_to(edit self, tick: weather.TickOfDay) {
+  set_time(edit @player.app.colony, Calendar { seasons_past: 4, tick })
+}
+
+// Goes through a dawn and the next dusk. Those who are walled in make it a night for swarming.
+fn Watcher.begin_night(edit self) {
+  @skip_to(day_ticks - 1)
+  @wait(1)
+  while @player.app.colony.winged() < 20 {
+    strand(edit @player.app.colony, cell(-12, 9), is_winged: true)
+  }
+
+  @skip_to(dusk - 2)
+  @wait(2)
+}
+
+// This many take off together, from the plain.
+fn Watcher.release(edit self, count: Int) {
+  flown = @player.app.colony.flown
+  for _ in 0..count {
+    strand(edit @player.app.colony, cell(14, -1), is_winged: true)
+  }
+
+  @wait(1)
+  expect @player.app.colony.flown == flown + count
+}
+
+type SavePoint = unsaved | in_the_air | after_the_card
+
+test "stragglers bring no card, and the next swarm's card counts only its own" {
+  saved = each(SavePoint.all)
+  var watcher = Watcher {}
+  watcher.begin_night()
+  watcher.release(22)
+  if saved is :in_the_air { watcher.save_and_load() }
+  expect watcher.counts == []
+  watcher.wait_for_empty_sky()
+  expect watcher.counts == [22]
+  if saved is :after_the_card { watcher.save_and_load() }
+  watcher.release(2)
+  watcher.wait_for_empty_sky()
+  expect watcher.counts == [22]
+  watcher.begin_night()
+  watcher.release(24)
+  watcher.wait_for_empty_sky()
+  expect watcher.counts == [22, 24]
+}
+
+test "too few on one night count toward the next swarm" {
+  var watcher = Watcher {}
+  for (count, cards) in [(15, List<Int>()), (21, [36])] {
+    watcher.begin_night()
+    watcher.release(count)
+    watcher.wait_for_empty_sky()
+    expect watcher.counts == cards
+  }
+}

@@ -84,3 +84,40 @@ test "too few on one night count toward the next swarm" {
     expect watcher.counts == cards
   }
 }
+
+// Some take off, and more join them while they're in the air. All then get out of sight.
+data Wave { first: u8, joiners: u8, saved: SavePoint }
+
+// The last wave of a night may leave just before dawn.
+data Night { waves: List<Wave>, ends_late: Bool }
+
+test "however many fly and when, each swarm gets one card with its own count, across saves" (
+  nights: List<Night>,
+) {
+  set_time_limit(240s)
+  var watcher = Watcher {}, expected = List<Int>(), carried = 0
+  for night in nights.first_items(3) {
+    waves = night.waves.first_items(3)
+    watcher.begin_night()
+    var totals = List<Int>()
+    for at, wave in waves {
+      (first, joiners) = (Int(wave.first) % 25, Int(wave.joiners) % 12)
+      watcher.skip_to(if night.ends_late and at == waves.size - 1 { day_ticks - 3 } else { dusk })
+      watcher.release(first)
+      if wave.saved is :in_the_air { watcher.save_and_load() }
+      watcher.release(joiners)
+      watcher.wait_for_empty_sky()
+      if wave.saved is :after_the_card { watcher.save_and_load() }
+      totals.push((totals.last() else carried) + first + joiners)
+    }
+
+    if totals.first_where(total => total >= 20) is some(total) {
+      expected.push(total)
+      carried = 0
+    } else {
+      carried = totals.last() else carried
+    }
+
+    expect watcher.counts == expected
+  }
+}

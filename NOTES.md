@@ -30,6 +30,7 @@
 14. A vent that needs opening is never left waiting while a worker that would count is within its
     call.
 15. No draught blows into or out of a dead end.
+16. Each swarm gets one card with its own count, even if I save and load during it.
 
 ## Other rules
 
@@ -116,6 +117,13 @@
 - Without an alarm, only nurses fight, and only an ant that touches them.
 - Time drops to its slowest speed when a raid or a swarm begins, and stops for a card.
 - A winged termite that has taken off keeps outdoors. If it's roofed over, it's lost to sight.
+- A swarm is those who take off between one dusk and dawn. Its card comes when 20 or more have flown
+  and none is in sight. Its later stragglers bring no card, and are in no other card's count.
+- If a night sees fewer than 20 fly, they count toward the next swarm, and toward its 20.
+- A flier that's still in sight as the next dusk comes is lost to sight, so two swarms never share a
+  card. A colony that falls before a swarm's card has come gets only the card for its fall.
+- An older save with 20 or more flown gets no card until its next swarm, which is one that hasn't
+  begun to leave.
 - A colony can carry on after it has swarmed.
 - If a save fails during play, the bottom line says so until one succeeds.
 - The card that says the colony isn't saved goes by itself if an autosave succeeds, and the game stays

@@ -1,7 +1,7 @@
 // What the player is doing: where the cursor is, and what part of the map is in view.
 import io
 import ./cards { Card }
-import ./colony { Colony, Termite }
+import ./colony { Colony, Tally, Termite }
 import ./grid { Side, Spot, beside, column, height, row, spot_at, width }
 import ./land
 import ./lessons { Lesson }
@@ -76,20 +76,20 @@ pub fn App.change_speed(edit self, by: Int) {
 }
 
 // The things that the player shouldn't miss when they change.
-data Situation { is_swarming: Bool, seasons_past: u32, has_swarmed: Bool, has_fallen: Bool }
+data Situation { is_swarming: Bool, seasons_past: u32, tally: Tally, has_fallen: Bool }
 
 fn situation(colony: Colony) -> Situation {
   Situation {
     is_swarming: colony.is_swarming,
     seasons_past: colony.calendar.seasons_past,
-    has_swarmed: colony.has_swarmed() and colony.fliers.is_empty(),
+    tally: colony.tally(),
     has_fallen: colony.has_fallen(),
   }
 }
 
 fn card_for(before: Situation, after: Situation) -> Card? {
   if after.has_fallen and not before.has_fallen { return :fallen }
-  if after.has_swarmed and not before.has_swarmed { return :swarmed }
+  if before.tally is :counting(_) and after.tally is :complete(count) { return :swarmed(count) }
   if after.seasons_past != before.seasons_past { :new_season } else { none }
 }
 

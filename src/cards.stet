@@ -5,7 +5,7 @@ import extra/tui
 import ./colony { Colony }
 import ./weather { Season }
 
-pub type Card = help | new_season | swarmed | fallen | unsaved(io.Error)
+pub type Card = help | new_season | swarmed(Size) | fallen | unsaved(io.Error)
 
 pub type Answer = go_on | give_up
 
@@ -69,9 +69,9 @@ fn wording(card: Card, colony: Colony) -> (Text, Text) {
     :help => ("Keys", help_lines)
     :new_season =>
       ("{season.title}, year {colony.calendar.year()}", "{forecast(season)}\n\n{history}")
-    :swarmed => (
+    :swarmed(count) => (
       "The swarm has flown!",
-      "\\Y/   \\Y/  \\Y/     \\Y/\n\n{colony.flown} winged termites have risen into the dusk, to found mounds of their own. You did it without giving one order.\n\n{history} You can carry on, and raise another swarm.",
+      "\\Y/   \\Y/  \\Y/     \\Y/\n\n{count} winged termites have risen into the dusk, to found mounds of their own. You did it without giving one order.\n\n{history} You can carry on, and raise another swarm.",
     )
     :fallen => {
       cause = if colony.queen.health == 0 { "The queen is dead" } else { "The last worker is dead" }

@@ -45,6 +45,8 @@ pub type Colony {
   pub readonly dug: Set<Spot> = Set(),
   // Whether the nest needed airing a moment ago, which it goes on doing until its air is fresh.
   was_airing: Bool = false,
+  // This is none until time has passed in a new colony or an older save, so read it by `tally`.
+  last_tally: Tally? = none,
 }
   // Nobody is ever inside soil or rock, and nor is a garden. `tick` claims that of fliers.
   claim every termite in @termites { @ground[termite.spot] is :air }
@@ -241,6 +243,7 @@ pub fn Colony.tick(edit self, holds_season: Bool = false) {
   // Workers answer the call that the player was last shown, before the air and the clock move on.
   from_vents = @vent_sources()
   @was_airing = @needs_airing()
+  (tally, flown) = (@tally(), @flown)
   places = @places()
   @run_surroundings(places, holds_season)
   spec aired = @climate.stale
@@ -265,6 +268,7 @@ pub fn Colony.tick(edit self, holds_season: Bool = false) {
   @climate.fill_dug(places, @ground)
   @run_ants(places, smells)
   @remove_departed()
+  @last_tally = @next_tally(tally, @flown - flown)
 }
 
 // The scents in every cell as things stand, with any that the player has just laid. A vent's is

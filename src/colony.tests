@@ -390,6 +390,13 @@ pub fn add_ant(edit colony: Colony, ant: Ant) { colony.ants.push(ant) }
 
 pub fn add_flier(edit colony: Colony, spot: Spot) { colony.fliers.push(spot) }
 
+// Forgets what an older version didn't save about swarms.
+pub fn forget_tally(edit colony: Colony) { colony.last_tally = none }
+
+pub fn lose_wings(edit colony: Colony) {
+  colony.termites.retain(termite => not termite.needs.is_winged)
+}
+
 pub fn move_to(edit colony: Colony, at: Size, spot: Spot) { colony.termites[at].spot = spot }
 
 // Puts one of the termites in this cell, holding mud.

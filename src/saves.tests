@@ -27,7 +27,7 @@ fn check_alike(restored: Game, game: Game) {
   expect a.termites == b.termites and a.young == b.young and a.ants == b.ants
   expect a.pellets == b.pellets and a.fliers == b.fliers and a.is_swarming == b.is_swarming
   expect (a.stolen, a.flown, a.born) == (b.stolen, b.flown, b.born)
-  expect a.vent_call() == b.vent_call()
+  expect a.vent_call() == b.vent_call() and a.tally() == b.tally()
 }
 
 test "a game that's read back carries on exactly as the original does" {

@@ -14,6 +14,28 @@ pub fn Colony.workers(self) -> Int { @termites.size - @winged() }
 pub fn Colony.has_swarmed(self) -> Bool { @flown >= swarm_size }
 pub fn Colony.has_fallen(self) -> Bool { @queen.health == 0 or @workers() == 0 }
 
+// How many count toward the next swarm so far, or how many were in one that has flown since dusk.
+pub type Tally = counting(Size) | complete(Size)
+
+pub fn Colony.tally(self) -> Tally {
+  if @last_tally is some(tally) { return tally }
+  if not @has_swarmed() { return :counting(@flown) }
+
+  // An older save can't tell its swarms apart, so the count starts with one that has yet to leave.
+  if @fliers.is_empty() and @winged() >= swarm_size { :counting(0) } else { :complete(@flown) }
+}
+
+// Returns the tally at the end of a tick. Those who leave once a swarm is complete aren't counted.
+fn Colony.next_tally(self, before: Tally, taken_off: Size) -> Tally {
+  count = match before {
+    :counting(earlier) => earlier + taken_off
+    :complete(_) if @calendar.tick == weather.dusk => taken_off
+    :complete(_) => return before
+  }
+
+  if count >= swarm_size and @fliers.is_empty() { :complete(count) } else { :counting(count) }
+}
+
 fn Colony.raises_wings(edit self) -> Bool {
   coming = @young.count((_, young) => young.is_winged)
   @workers() >= strong_colony and @winged() + coming < most_winged and @rng.below(3) < 2
@@ -33,6 +55,9 @@ fn Colony.run_swarm(edit self, places: Places) {
   }
 
   if @calendar.tick == 0 { @is_swarming = false }
+
+  // One night's swarm is complete before the next can begin, however slowly it has risen.
+  if @calendar.tick == weather.dusk - 1 { @fliers.clear() }
 
   // Those in the air flutter up and away on the wind. One that's been roofed over is lost to sight.
   var airborne = List<Spot>()

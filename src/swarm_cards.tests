@@ -1,6 +1,6 @@
 // The card that says a swarm has flown.
 import ./app { App }
-import ./colony { Colony, cell, set_time, strand }
+import ./colony { Colony, cell, forget_tally, lose_wings, set_time, strand, with_wings }
 import ./saves { reloaded }
 import ./view { Player }
 import ./weather { Calendar, day_ticks, dusk }
@@ -83,6 +83,57 @@ test "too few on one night count toward the next swarm" {
     watcher.wait_for_empty_sky()
     expect watcher.counts == cards
   }
+}
+
+test "a swarm that's still in sight at the next dusk has a card of its own" {
+  var watcher = Watcher {}
+  watcher.begin_night()
+  watcher.release(22)
+  watcher.begin_night()
+  watcher.release(24)
+  watcher.wait_for_empty_sky()
+  expect watcher.counts == [22, 24]
+}
+
+// A colony in which this many have just taken off, and no others have wings.
+fn in_flight(flown: Int) -> Watcher {
+  var watcher = Watcher {}
+  watcher.player.app.colony = with_wings(20, 4)
+  watcher.wait(1)
+  lose_wings(edit watcher.player.app.colony)
+  watcher.release(flown)
+  watcher
+}
+
+fn Watcher.load_as_older_save(edit self) {
+  forget_tally(edit @player.app.colony)
+  @save_and_load()
+  @counts.clear()
+}
+
+test "an older save with twenty flown gets no card until its next swarm" {
+  var watcher = in_flight(22)
+  if each(false, true) { watcher.wait_for_empty_sky() }
+  watcher.load_as_older_save()
+  watcher.release(2)
+  watcher.wait_for_empty_sky()
+  expect watcher.counts == []
+  watcher.begin_night()
+
+  // It may also have been saved at the very dusk when that swarm was to leave.
+  if each(false, true) { watcher.load_as_older_save() }
+  watcher.release(24)
+  watcher.wait_for_empty_sky()
+  expect watcher.counts == [24]
+}
+
+test "in an older save with fewer flown, they count toward its first swarm" {
+  var watcher = in_flight(15)
+  watcher.load_as_older_save()
+  if each(false, true) { watcher.begin_night() }
+  watcher.release(21)
+  watcher.wait_for_empty_sky()
+  expect watcher.counts == [36]
 }
 
 // Some take off, and more join them while they're in the air. All then get out of sight.

@@ -1,7 +1,8 @@
 import ./colony {
-  before_raid, cell, cold_night, cover, drop_load, flood, gone_to_mold, hand_mud, remake, run,
-  set_time, with_bare_vent, with_cold_young,
+  add_worker, before_raid, cell, cold_night, cover, drop_load, flood, gone_to_mold, hand_mud,
+  remake, run, set_time, with_bare_vent, with_cold_young,
 }
+import ./mind { Needs }
 import ./view { watching }
 import ./weather
 
@@ -79,6 +80,23 @@ test "a raid is an emergency" {
 }
 
 expect advise(gone_to_mold()).starts_with("Mold is choking")
+
+test "the advice on mold says how many are weeding" {
+  (weeders, expected) = each(
+    (27, "Mold is choking the gardens. 27 workers are weeding them."),
+    (1, "Mold is choking the gardens. 1 worker is weeding them."),
+    (
+      0,
+      "Mold is choking the gardens, and nobody is weeding them. Wipe some scent (x) to free the workers.",
+    ),
+  )
+  var colony = gone_to_mold()
+  for at in 0..colony.termites.size { hand_mud(edit colony, at, cell(7, 7)) }
+  for _ in 0..weeders { add_worker(edit colony, cell(5, 7), Needs { bent: :nurse }) }
+  colony.tick()
+  expect colony.termites.count(termite => termite.reason() is :weeding) == weeders
+  expect advise(colony) == expected
+}
 
 test "the advice on cold young suggests vent scent, until there's a vent" {
   var player = watching(with_cold_young())

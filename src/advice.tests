@@ -2,7 +2,7 @@ import ./colony {
   add_worker, before_raid, cell, cold_night, cover, drop_load, flood, gone_to_mold, hand_mud,
   remake, run, set_time, with_bare_vent, with_cold_young,
 }
-import ./mind { Needs }
+import ./mind { Bent, Load, Needs }
 import ./view { watching }
 import ./weather
 
@@ -96,6 +96,38 @@ test "the advice on mold says how many are weeding" {
   colony.tick()
   expect colony.termites.count(termite => termite.reason() is :weeding) == weeders
   expect advise(colony) == expected
+}
+
+// Whatever the advice says of weeding agrees with the reasons that the inspector gives.
+pub fn check_weeding_advice(colony: Colony) {
+  advice = advise(colony)
+  if not advice.contains("weeding") { return }
+  weeders = colony.termites.count(termite => termite.reason().text.starts_with("Weeding"))
+  expect advice.contains("nobody") == (weeders == 0) and advice.contains("Wipe") == (weeders == 0)
+  expect advice.words().filter_map(word => word.to_int()) == [weeders].filter(count => count > 0)
+}
+
+test "whoever is doing what, the advice on mold agrees with the inspector" (
+  digging: u8,
+  busy: u8,
+  newcomers: List<(Bent, Load, Bool)>,
+) {
+  var colony = gone_to_mold()
+  cover(edit colony, :dig, 11, 6, Int(digging) % 3, 2)
+  for at in 0..Int(busy) % 22 { hand_mud(edit colony, at, cell(7, 7)) }
+  for (bent, load, is_winged) in newcomers.first_items(30) {
+    add_worker(edit colony, cell(5, 7), Needs {
+      bent,
+      load: if is_winged { :nothing } else { load },
+      is_winged,
+    })
+  }
+
+  expect advise(colony).contains("weeding")
+  for _ in 0..5 {
+    check_weeding_advice(colony)
+    colony.tick()
+  }
 }
 
 test "the advice on cold young suggests vent scent, until there's a vent" {

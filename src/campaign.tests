@@ -1,4 +1,5 @@
 // Whole games, played by laying scent as a player would.
+import ./advice { check_weeding_advice }
 import ./colony { Colony, cell, cover, run }
 import ./grid { column, spot_at }
 import ./land { Land }
@@ -119,6 +120,7 @@ fn check_whole_game(place: Land) {
     }
 
     seasons.add(colony.calendar.season())
+    check_weeding_advice(colony)
     hours += 1
     if hours % 11 == 0 or colony.is_swarming {
       check_carries_on(Game { colony }, hour_ticks)

@@ -107,6 +107,8 @@
 - Rain falls down any shaft without a roof, and more runs in from each side that has no mud on top.
 - A garden is lost if it floods or its floor is dug away. A cell that's full of water blocks air,
   but termites and ants wade through it.
+- When more than a third of the gardens are choked with mold, the advice says how many workers give
+  weeding as their reason. Only if none does, it says that nobody is, and to wipe some scent.
 - Grass doesn't grow in a drought. Each tree drops dead wood at the start of a season.
 - A worker lives for 20 days, or about four without food. A larva dies after a day of not growing.
 - The queen sickens after two days unfed, or in air that's 85% stale. Ants bite her only when there

@@ -134,7 +134,12 @@ fn about_food(colony: Colony) -> Text? {
   }
 
   if colony.gardens.count((_, garden) => garden.mold == choking_mold) * 3 > colony.gardens.size {
-    return "Mold is choking the gardens, and nobody is weeding them. Wipe some scent (x) to free the workers."
+    weeders = colony.termites.count(termite => termite.reason() is :weeding)
+    return if weeders == 0 {
+      "Mold is choking the gardens, and nobody is weeding them. Wipe some scent (x) to free the workers."
+    } else {
+      "Mold is choking the gardens. {weeders.with_noun("worker is", "workers are")} weeding them."
+    }
   }
 
   trouble = try shared_trouble(

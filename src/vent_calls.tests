@@ -1,7 +1,7 @@
 // What a vent calls for, and what the cursor's line says of it.
 import ./colony {
-  Ant, Call, Colony, add_ant, add_flier, cell, cold_night, flood, remake, set_stale, set_time,
-  side_door, strand, with_side_room,
+  Ant, Call, Colony, add_ant, add_flier, add_hungry_larva, cell, cold_night, flood, remake,
+  set_stale, set_time, side_door, strand, with_side_room,
 }
 import ./cut_off { Near }
 import ./ground { Material }
@@ -128,6 +128,19 @@ test "a vent holds back for a termite beyond it, but not for one that's in it or
   strand(edit colony, side_door + 1, is_winged)
   line = line_at(colony, side_door, each("", "V"))
   expect line.contains("Open vent, holding back: a termite is beyond it") and not line.contains("…")
+}
+
+test "a vent that can't be shut says why, by day and on a cold night, in a line that fits" {
+  (keys, why) = each(
+    ("SHjjv", "a garden is in it"),
+    ("SKKv", "it touches nothing solid"),
+    ("Sjjjjjllllv", "young are in it"),
+  )
+  var player = after_keys(keys)
+  add_hungry_larva(edit player.app.colony, cell(4, 7))
+  if each(false, true) { set_time(edit player.app.colony, cold_night) }
+  line = player.press(each("", "V")).lines()[20].trim().trim_prefix("[vent trail, Esc ends] ")
+  expect line.starts_with("Open vent, can't be shut: {why}") and not line.contains("…")
 }
 
 test "a vent doesn't put a lid on a flier" {

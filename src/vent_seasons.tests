@@ -1,6 +1,7 @@
 // A vent in the nest that the lessons show, through cold nights and raids.
+import ./advice { advise }
 import ./campaign { forage }
-import ./colony { Colony, cell, cold_night, hand_mud, move_to, run, set_stale, set_time }
+import ./colony { Colony, cell, cold_night, hand_mud, move_to, run, set_heat, set_stale, set_time }
 import ./comfort
 import ./crew { check_crews }
 import ./draughts { arrows, first_shaft_arrows }
@@ -143,6 +144,24 @@ fn with_vent_shut() -> Colony {
   run_fed_until(edit colony, now => now.ground[vent] is :wall)
   expect colony.calendar.day == 0 and line_at(colony, vent).contains("Shut vent, calls to be shut")
   colony
+}
+
+test "the advice on cold young ignores a vent on a garden, but not one that's been shut" {
+  set_time_limit(120s)
+  var colony = on_a_cold_night()
+  colony.wipe(vent)
+  colony.lay(:vent, cell(-6, 4))
+  set_heat(edit colony, 170)
+  expect advise(colony).contains("too cold (2). Lay vent scent (v) in a second shaft")
+  colony.lay(:vent, vent)
+  for _ in 0..6 * hour_ticks {
+    set_heat(edit colony, 170)
+    expect advise(colony) == "The young are too cold (2). Make the draught take a longer way in."
+    feed(edit colony)
+    colony.tick()
+  }
+
+  expect colony.ground[vent] is :wall
 }
 
 test "of two vents that are worked in the same moment, just one is shut" {

@@ -436,6 +436,10 @@ pub fn set_heat(edit colony: Colony, tenths: Int) {
   colony.climate.heat = List.filled(grid.cell_count, tenths * air.percent / 10)
 }
 
+pub fn set_damp(edit colony: Colony, percent: Int) {
+  colony.climate.damp = List.filled(grid.cell_count, percent * air.percent)
+}
+
 pub fn drop_load(edit colony: Colony, spot: Spot) { colony.pellets.push(spot) }
 
 // Adds a termite, and opens its cell if need be.

@@ -1,7 +1,9 @@
 // What a vent calls for, and what the cursor's line says of it.
+import ./advice { advise }
 import ./colony {
-  Ant, Call, Colony, add_ant, add_flier, add_hungry_larva, cell, cold_night, flood, remake,
-  set_stale, set_time, side_door, strand, with_side_room,
+  Ant, Call, Colony, add_ant, add_flier, add_hungry_larva, add_ripe_garden, cell, cold_night, flood,
+  remake, set_damp, set_heat, set_stale, set_time, side_door, strand, with_cold_young,
+  with_side_room,
 }
 import ./cut_off { Near }
 import ./ground { Material }
@@ -10,7 +12,7 @@ import ./random_play { ways_to }
 import ./saves { Game, reloaded }
 import ./view { after_keys, line_at, watching }
 import ./weather { Calendar, day_ticks }
-import ./grid
+import ./grid { Side, beside }
 
 // This is out on the plain, where shutting it would be in nobody's way.
 const vent = cell(14, -1)
@@ -179,5 +181,62 @@ test "wherever the walls and the termites are, a vent holds back just when a pla
     has_footing = ground.touches_solid(colony.ground, spot) and not colony.gardens.has(spot)
     expect colony.vent_sources().any(source => source.spot == spot)
       == (has_footing and after[grid.width - 1] and parted == 0)
+  }
+}
+
+// A vent, what's in its cell, and the cells beside it.
+data Site { at: Near, has_garden: Bool, has_young: Bool, is_shut: Bool, is_cleared: Bool }
+
+fn add_vent(edit colony: Colony, site: Site) {
+  spot = site.at.spot()
+  for side in Side.all {
+    if site.is_cleared and beside(spot, side) is some(next) { remake(edit colony, next, :air) }
+  }
+
+  remake(edit colony, spot, if site.is_shut { :wall } else { :air })
+  colony.lay(:vent, spot) catch _ { return }
+  if colony.ground[spot] is :wall { return }
+  if site.has_garden { add_ripe_garden(edit colony, spot) }
+  if site.has_young { add_hungry_larva(edit colony, spot) }
+}
+
+test "wherever a vent is, its line and the advice agree with what it asks of workers" (
+  sites: List<Site>,
+  is_muggy: Bool,
+) {
+  set_time_limit(120s)
+  var colony = with_cold_young(), has_working_vent = false
+  for site in sites.first_items(4) { add_vent(edit colony, site) }
+  set_time(edit colony, cold_night)
+  var by_day = copy colony
+  set_time(edit by_day, Calendar {})
+  if is_muggy {
+    set_damp(edit by_day, 100)
+    set_stale(edit by_day, 10_000)
+  }
+
+  for spot in colony.marks.keys() {
+    line = line_at(colony, spot)
+    is_calling =
+      colony.vent_sources().any(call => call.spot == spot and call.scent is :vent_to_shut)
+    expect line.starts_with("Open vent, calls to be shut") == is_calling
+    obstacle = [
+      (colony.gardens.has(spot), "a garden is in it"),
+      (colony.young.has(spot), "young are in it"),
+      (
+        colony.ground[spot] is :air and not ground.touches_solid(colony.ground, spot),
+        "it touches nothing solid",
+      ),
+    ].first_where(((applies, _)) => applies)
+    if obstacle is none { has_working_vent = true }
+    for shown in [line, line_at(by_day, spot)] {
+      expect shown.contains("can't") == (obstacle is not none) and not shown.contains("…")
+      if obstacle is some((_, why)) { expect shown.starts_with("Open vent, can't be shut: {why}") }
+    }
+  }
+
+  set_heat(edit colony, 170)
+  if colony.openings(colony.places()) > 0 {
+    expect advise(colony).contains("Lay vent scent") == not has_working_vent
   }
 }

@@ -85,6 +85,10 @@
   and the worker with the mud, but not eggs or larvae. Anyone standing in it is just waited for.
 - A vent gives off scent only while it needs shutting or opening. Like build scent, it calls nobody
   to a cell that touches nothing solid, or that has a garden or young in it.
+- At any hour, such a vent's line says that it can't be shut, in place of its call or its holding
+  back. It names the first that's true of a garden, young (which includes an egg) and touching
+  nothing solid. If all my vents are like that, the advice on cold young is as if I had none.
+- A vent's line leaves out its heat, moisture and stale air when they wouldn't fit in 80 columns.
 - The scent of a vent to shut is stronger than dig, build or forage scent, so masons leave those jobs
   for it.
 - Only masons fetch mud for a vent, but any worker that's holding mud may shut one. Alarm, hunger and

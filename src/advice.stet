@@ -107,12 +107,16 @@ fn about_nest(colony: Colony, places: Places) -> Text? {
   young = shared_trouble(colony.young.keys().map(spot => comfort.of_young(colony.climate.at(spot))))
   match try young {
     :stale => "The young are short of air (4). A draught needs two openings at different heights, and a taller chimney draws harder."
-    :cold if has_mark(colony, :vent) =>
+    :cold if has_working_vent(colony) =>
       "The young are too cold (2). Make the draught take a longer way in."
     :cold => "The young are too cold (2). Lay vent scent (v) in a second shaft, and workers will shut it on cold nights. Or make the draught take a longer way in."
     :hot => "The young are too hot (2). Plug a vent (b), or give them a deeper nursery."
     :dry => "The young are too dry (3). Plug a vent (b), or give them a deeper nursery."
   }
+}
+
+fn has_working_vent(colony: Colony) -> Bool {
+  colony.marks.any((spot, laid) => laid.mark is :vent and colony.obstacle_at(spot) is none)
 }
 
 // Water in a pit of its own does no harm, so this looks only beside what's alive.

@@ -17,6 +17,10 @@ pub fn describe(colony: Colony, spot: Spot) -> Text {
 // Returns none if there's no vent there.
 pub fn describe_vent(colony: Colony, spot: Spot) -> Text? {
   if not colony.is_vent(spot) { return none }
+  if colony.obstacle_at(spot) is some(obstacle) {
+    return "Open vent, can't be shut: {obstacle.why}"
+  }
+
   (is_open, call) = (colony.ground[spot] is :air, colony.vent_call())
   if is_open and call.is_to_shut and colony.hold_at(spot) is some(hold) {
     return "Open vent, holding back: {hold.why}"

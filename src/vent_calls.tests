@@ -145,6 +145,13 @@ test "a vent that can't be shut says why, by day and on a cold night, in a line 
   expect line.starts_with("Open vent, can't be shut: {why}") and not line.contains("…")
 }
 
+test "the longest of those lines fits with the widest figures" {
+  var player = after_keys("SKKv")
+  set_damp(edit player.app.colony, 100)
+  set_stale(edit player.app.colony, 10_000)
+  expect player.press("").lines()[20].trim() == "Open vent, can't be shut: it touches nothing solid"
+}
+
 test "a vent doesn't put a lid on a flier" {
   var colony = with_vent(cold_night)
   remake(edit colony, cell(14, 0), :air)

@@ -10,7 +10,14 @@ pub table Call | is_to_shut: Bool | why: Str {
   warm         | false            | "it's warm enough"
 }
 
-// Why an open vent can't be shut.
+// Why no wall can be built in an open vent, whatever it calls for.
+pub table Obstacle | why: Str {
+  garden           | "a garden is in it"
+  young            | "young are in it"
+  no_footing       | "it touches nothing solid"
+}
+
+// Why an open vent holds back from being shut.
 pub table Hold | why: Str {
   last_way_out | "it's the last way out"
   termite      | "a termite is beyond it"
@@ -65,6 +72,17 @@ pub fn Colony.hold_at(self, vent: Spot) -> Hold? {
   if spots.all(spot => spot == vent or after[spot]) { return none }
   before = ground.joined_to(land.queen_spot, @ground)
   if spots.any(spot => spot != vent and before[spot] and not after[spot]) { :termite } else { none }
+}
+
+// Returns none for a vent that's already shut.
+pub fn Colony.obstacle_at(self, vent: Spot) -> Obstacle? {
+  // The player is told of an obstacle just when workers would find one.
+  claim (result is not none) == (@ground[vent] is :air and not @can_take_wall(vent))
+
+  if @ground[vent] is not :air { return none }
+  if @gardens.has(vent) { return :garden }
+  if @young.has(vent) { return :young }
+  if ground.touches_solid(@ground, vent) { none } else { :no_footing }
 }
 
 fn Colony.can_shut(self, spot: Spot) -> Bool {

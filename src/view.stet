@@ -131,12 +131,10 @@ fn show_cursor_line(app: App) {
 fn describe_cursor(app: App) -> Text {
   if not app.notice.is_empty() { return app.notice }
 
-  // Beside a trail's name, there's no room for a vent's air as well.
-  if app.trail is not none and look.describe_vent(app.colony, app.cursor) is some(vent) {
-    return vent
-  }
-
-  look.describe(app.colony, app.cursor)
+  // Beside a trail's name, or with the widest figures, there's no room for a vent's air as well.
+  line = look.describe(app.colony, app.cursor)
+  is_crowded = app.trail is not none or line.char_count() > narrowest_line
+  if is_crowded and look.describe_vent(app.colony, app.cursor) is some(vent) { vent } else { line }
 }
 
 fn show_guidance(app: App) {

@@ -2,10 +2,7 @@
 
 ## Open questions about the spec
 
-- May more than three open a vent when they stand in one cell? The vent ticket asks for the three
-  nearest, and is silent on ties. Workers in one cell smell the same, so by rule 3 one of them can't
-  be called and another not. I kept rule 3: if the third place falls in such a cell, all who count
-  there answer, until they draw apart. For a strict three, rule 3 would need an exception.
+None.
 
 ## Rules that must always hold
 
@@ -102,6 +99,8 @@
 - A vent calls its three by scent, which runs out before the next worker that counts. So the
   inspector shows it as faint, and the others don't smell it. View 5 shows all of the ground that a
   vent could call from.
+- Rule 3 has no exception, and workers in one cell smell the same. So any that counts and shares a
+  cell with one of the three answers too, however many that is, until they draw apart.
 - Of workers that are equally near a vent in different cells, it calls those that make just three,
   if any do.
 - No garden is planted and no egg is bedded in a vent or on top of one, and no loose mud is taken

@@ -7,7 +7,7 @@ import ./grid { Side, beside }
 import ./mind { Bent, Needs, Reason }
 import ./random_play { checked_tick }
 import ./saves { Game, check_carries_on }
-import ./view { watching }
+import ./view { after_keys, watching }
 import ./weather { hour_ticks }
 
 const mason = Needs { bent: :mason }
@@ -199,6 +199,23 @@ test "workers who share a cell smell the same, so they all answer until they dra
   expect next_openers(edit colony) == [0, 1, 2, 3, 4]
   run(edit colony, 25)
   expect colony.ground[vent] is :wall and openers(colony).size < 5
+}
+
+test "just after an alarm, that can be a crowd" {
+  var player = after_keys("Sb")
+  for keys in ["LLLkkka", "jjjHHHv"] {
+    for _ in 0..60 { player.app.advance(1) }
+    _ = player.press(keys)
+  }
+
+  for _ in 0..59 { player.app.advance(1) }
+  before = copy player.app.colony
+  _ = player.press(".")
+  check_crews(before, player.app.colony)
+
+  // Ten shared a cell as they chose, and their first step has begun to part them.
+  cells = openers(player.app.colony).map(at => player.app.colony.termites[at].spot)
+  expect Set.of(cells).map(spot => cells.count(other => other == spot)).sorted() == [2, 8]
 }
 
 test "a worker that its neighbors' breath drives to shelter in this very moment isn't counted" {

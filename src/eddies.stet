@@ -77,10 +77,6 @@ fn leaders(places: Places) -> List<Size> {
 
   var walls = UnionFind.new()
   for spot, place in places {
-    invariant every done in 0..spot {
-      every side: Side { is_tied(walls, places, done, side) }
-    }
-
     if place is not :indoors { continue }
     for at, side in Side.all {
       invariant every done in 0..spot {

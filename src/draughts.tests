@@ -1,10 +1,11 @@
 // Where there's a draught, as views 2 to 4 show it.
+import random
 import ./air { Opening, percent }
 import ./campaign { forage }
 import ./climate { Climate }
 import ./colony { Colony, cell, remake, set_time }
 import ./grid { Side, Spot, beside, cell_count, column, row, spot_at }
-import ./ground { Places, flat_with }
+import ./ground { Ground, Places, flat_with }
 import ./land { Land }
 import ./overlay
 import ./view { after_keys }
@@ -134,4 +135,20 @@ test "whatever is dug or built, in any weather, no air goes into a dead end or c
   for spot, arrow in overlay.draughts(through) {
     if arrow is not none and places[spot] is :indoors { expect not is_only_way(spot, places) }
   }
+}
+
+test "the draughts settle and balance when the whole map is caves, out to its edges" {
+  set_time_limit(120s)
+  var rng = random.new(each(1, 2, 3)), climate = Climate.new()
+  solid_share = each(0.0, 0.1, 0.4)
+  soil: Ground = List.filled_by(cell_count, spot => {
+    is_roof = row(spot) == 6 and column(spot) % 30 > 3
+    if is_roof or (row(spot) >= 2 and rng.chance(solid_share)) { :earth } else { :air }
+  })
+
+  for edit heat in climate.heat { heat = rng.below(101) * percent }
+  places = ground.survey(soil)
+  through = climate.openings(places, weather.weather_at(Calendar {}, :ridge))
+  check_balance(through, places)
+  expect through.any(opening => opening.flow != 0)
 }

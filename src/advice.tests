@@ -1,8 +1,10 @@
 import ./colony {
-  add_worker, before_raid, cell, cold_night, cover, drop_load, flood, gone_to_mold, hand_mud,
-  remake, run, set_time, with_bare_vent, with_cold_young,
+  add_worker, before_raid, cold_night, drop_load, flood, gone_to_mold, hand_mud, remake, set_time,
+  with_bare_vent, with_cold_young,
 }
 import ./mind { Bent, Load, Needs }
+import ./testing/cells { cell }
+import ./testing/play { cover, run }
 import ./view { watching }
 import ./weather
 

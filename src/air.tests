@@ -1,5 +1,5 @@
 import ./grid { spot_at }
-import ./ground { Ground, flat_with }
+import ./testing/cells { flat_with }
 
 // A room at rows 26 and 27, with a shaft up from its left end and perhaps from its right end too.
 const room = (40, 26, 12, 2)

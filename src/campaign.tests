@@ -1,27 +1,16 @@
 // Whole games, played by laying scent as a player would.
 import ./advice { check_weeding_advice }
-import ./colony { Colony, cell, cover, run }
+import ./colony { Colony }
 import ./grid { column, spot_at }
 import ./land { Land }
 import ./mind { Reason }
 import ./overlay { Overlay }
 import ./random_play { checked_tick }
 import ./saves { Game, check_carries_on }
+import ./testing/cells { cell }
+import ./testing/play { cover, forage, run }
 import ./view { Player }
 import ./weather { Season, hour_ticks }
-
-// Keeps forage scent on the plants that have most to give.
-pub fn forage(edit colony: Colony) {
-  for spot in colony.plants.filter_map((spot, plant) => if plant.loads >= 3 {
-    spot
-  } else {
-    none
-  }) {
-    if column(spot) % 3 == 0 {
-      colony.lay(:forage, spot) catch _ {}
-    }
-  }
-}
 
 // Raises the alarm at the opening that the ants will reach first.
 fn defend(edit colony: Colony) {

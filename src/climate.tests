@@ -1,6 +1,5 @@
 import ./grid { spot_at }
-import ./ground { flat_with }
-import ./weather
+import ./testing/cells { flat_with }
 
 const parched = Weather { celsius: 45.0, humidity: 5, wind: 100, is_raining: false }
 

@@ -1,20 +1,6 @@
-import ./random_play
-
-// Tests count cells from the top of the founders' shaft, which is at ground level.
-pub fn cell(x: Int, y: Int) -> Spot { spot_at(land.shaft_x + x, land.ground_y + y) }
-
-// Lays a scent on each cell of a rectangle that will take it.
-pub fn cover(edit colony: Colony, mark: Mark, x: Int, y: Int, columns: Int, rows: Int) {
-  for dy in 0..rows {
-    for dx in 0..columns {
-      colony.lay(mark, cell(x + dx, y + dy)) catch _ {}
-    }
-  }
-}
-
-pub fn run(edit colony: Colony, ticks: Int) {
-  for _ in 0..ticks { colony.tick() }
-}
+import ./random_play { ways_out }
+import ./testing/cells { cell, side_door }
+import ./testing/play { cover, run }
 
 fn Colony.count(self, material: Material) -> Int { @ground.count(found => found == material) }
 
@@ -257,7 +243,7 @@ test "one shaft is one opening however it's rimmed and roofed, unless that seals
     for reach in 0..=Int(rim.roof) % 5 { colony.ground[cell(x + inward * reach, top)] = :wall }
   }
 
-  is_open = random_play.ways_out(colony.ground)[land.queen_spot]
+  is_open = ways_out(colony.ground)[land.queen_spot]
   expect colony.openings(colony.places()) == if is_open { 1 } else { 0 }
 }
 
@@ -334,8 +320,6 @@ pub fn flood(edit colony: Colony) {
     }
   }
 }
-
-pub const side_door = cell(11, 7)
 
 // A colony of so many workers, some of whom are in a room beside the queen's with its door walled
 // up.

@@ -1,12 +1,13 @@
 // Which workers answer a vent that needs opening.
 import ./colony {
-  Ant, Colony, add_ant, add_hungry_larva, add_ripe_garden, add_worker, cell, deserted, remake, run,
-  set_heat,
+  Ant, Colony, add_ant, add_hungry_larva, add_ripe_garden, add_worker, deserted, remake, set_heat,
 }
 import ./grid { Side, beside }
 import ./mind { Bent, Needs, Reason }
 import ./random_play { checked_tick }
 import ./saves { Game, check_carries_on }
+import ./testing/cells { cell }
+import ./testing/play { run }
 import ./view { after_keys, watching }
 import ./weather { hour_ticks }
 

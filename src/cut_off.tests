@@ -1,14 +1,12 @@
 // Workers who have no way back to the queen, and what the screen says of them.
 import bytes
 import ./advice
-import ./colony {
-  Colony, Trouble, cell, flood, troubled, in_soft_rain, remake, side_door, strand, with_side_room,
-}
-import ./grid
+import ./colony { Colony, Trouble, flood, in_soft_rain, remake, strand, troubled, with_side_room }
 import ./ground { Material }
 import ./land
 import ./random_play { ways_to }
-import ./view { Player, after_keys, watching }
+import ./testing/cells { Near, cell, side_door }
+import ./view { after_keys, watching }
 
 test "I'm warned when a plug has shut all the workers out, even in a lesson" {
   var player = after_keys(each("Sb", "b"), size: each((120, 50), (80, 24)))
@@ -91,11 +89,6 @@ test "the count hides nothing on a small screen, however full its top line is" {
   // The door is the only other thing that differs.
   expect with_count[1..].join("\n").replace("▓", " ") == without[1..].join("\n").replace("▓", " ")
 }
-
-// A cell in or around the nest.
-pub data Near { x: u8, y: u8 }
-
-pub fn Near.spot(self) -> grid.Spot { cell(Int(@x) % 16 - 4, Int(@y) % 14 - 5) }
 
 test "wherever the walls and the termites are, the screen has the true count and changes nothing" (
   changes: List<(Near, Material)>,

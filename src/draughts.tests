@@ -1,13 +1,14 @@
 // Where there's a draught, as views 2 to 4 show it.
 import random
 import ./air { Opening, percent }
-import ./campaign { forage }
 import ./climate { Climate }
-import ./colony { Colony, cell, remake, set_time }
+import ./colony { Colony, remake, set_time }
 import ./grid { Side, Spot, beside, cell_count, column, row, spot_at }
-import ./ground { Ground, Places, flat_with }
+import ./ground { Ground, Places }
 import ./land { Land }
 import ./overlay
+import ./testing/cells { cell, flat_with }
+import ./testing/play { forage }
 import ./view { after_keys }
 import ./water
 import ./weather { Calendar, day_ticks }

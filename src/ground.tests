@@ -1,14 +1,4 @@
-// Flat earth from row 20 down, with these rectangles (x, y, columns, rows) dug out of it.
-pub fn flat_with(holes: [(Int, Int, Int, Int)]) -> Ground {
-  var ground: Ground = List.filled_by(cell_count, i => if i / width < 20 { :air } else { :earth })
-  for (x, y, columns, rows) in holes {
-    for dy in 0..rows {
-      for dx in 0..columns { ground[spot_at(x + dx, y + dy)] = :air }
-    }
-  }
-
-  ground
-}
+import ./testing/cells { flat_with }
 
 test "a shaft, and the wide room below it, are indoors" {
   places = survey(flat_with([(50, 20, 1, 5), (45, 25, 12, 2)]))

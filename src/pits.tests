@@ -1,11 +1,13 @@
 // Holes that are open to the sky, and which of them may take spoil.
 import bytes
 import ./app { App }
-import ./colony { Colony, cell, cover, run, troubled }
+import ./colony { Colony, troubled }
 import ./grid { Spot, cell_count, column, row }
 import ./ground
 import ./land { Land }
 import ./saves { Game }
+import ./testing/cells { cell }
+import ./testing/play { cover, run }
 import ./view { Player, after_keys }
 
 // A pit of six cells by three is marked to the right of the mound.

@@ -1,7 +1,7 @@
 // Lays scents at random, and checks each tick against the rules in NOTES.md.
 import ./colony {
-  Colony, before_raid, cell, cold_night, cover, dying_builder, eventful, flood, hand_mud, remake,
-  reprieved, run, set_time,
+  Colony, before_raid, cold_night, dying_builder, eventful, flood, hand_mud, remake, reprieved,
+  set_time,
 }
 import ./crew { check_crews }
 import ./draughts { check_balance }
@@ -11,6 +11,8 @@ import ./land { Land }
 import ./marks { Mark }
 import ./mind
 import ./saves { Game, check_carries_on }
+import ./testing/cells { cell }
+import ./testing/play { cover, run, run_until }
 import ./weather { day_ticks }
 
 // A rectangle of scent in or around the nest, and how many ticks pass after it's laid.
@@ -197,7 +199,7 @@ test "no digging or building freshens a sealed nest" (seed: u8, strokes: Strokes
   set_time_limit(240s)
   var colony = Colony.new(:savanna, seed)
   colony.lay(:build, cell(0, 0))
-  expect becomes(edit colony, cell(0, 0), :wall)
+  run_until(edit colony, now => now.ground[cell(0, 0)] is :wall, most_ticks: day_ticks / 2)
   play(edit colony, strokes)
 
   // Those strokes may not have dug anything, so this one does.
@@ -286,16 +288,6 @@ test "a worker that dies as it builds is still found to be the carrier" {
   expect colony.ground[cell(14, -1)] is :wall and colony.termites.all(termite => termite.id != 1)
 }
 
-// Runs until this cell is made of that, and returns false if it isn't within half a day.
-fn becomes(edit colony: Colony, spot: Spot, material: Material) -> Bool {
-  for _ in 0..day_ticks / 2 {
-    if colony.ground[spot] == material { return true }
-    colony.tick()
-  }
-
-  false
-}
-
 test "a plug at any depth, and at any point in a dig, can be dug out" (
   seed: u8,
   depth: u8,
@@ -308,8 +300,8 @@ test "a plug at any depth, and at any point in a dig, can be dug out" (
   cover(edit colony, :dig, 11, 5, 12 - columns % 12, 3)
   run(edit colony, ticks % 30)
   colony.lay(:build, plug)
-  expect becomes(edit colony, plug, :wall)
+  run_until(edit colony, now => now.ground[plug] is :wall, most_ticks: day_ticks / 2)
   run(edit colony, 60)
   colony.lay(:dig, plug)
-  expect becomes(edit colony, plug, :air)
+  run_until(edit colony, now => now.ground[plug] is :air, most_ticks: day_ticks / 2)
 }

@@ -1,5 +1,5 @@
-import ./colony { cell, end_of_first_season, eventful, flood }
-import ./land
+import ./colony { end_of_first_season, eventful, flood }
+import ./testing/cells { cell }
 
 pub fn reloaded(game: Game) -> Game {
   bytes.try_decode<Game>(bytes.encode(game)) else panic("it can't be read")

@@ -1,5 +1,5 @@
 import ./grid { spot_at }
-import ./ground { flat_with }
+import ./testing/cells { flat_with }
 
 // Two tunnels with a thin floor between them, joined at the left, and a third that's cut off.
 fn dig_strength(sources: [Source], x: Int, y: Int) -> Int {

@@ -2,14 +2,15 @@
 import bytes
 import gzip
 import ./app { App }
-import ./colony { Colony, cell, cover, run }
+import ./colony { Colony }
 import ./grid { Side, Spot, beside }
 import ./ground
 import ./land
 import ./random_play { freshest, soil }
 import ./saves { Game }
+import ./testing/cells { cell }
+import ./testing/play { cover, run, run_until }
 import ./view { Player }
-import ./weather { day_ticks }
 
 const plug = cell(0, 2)
 
@@ -180,13 +181,4 @@ test "a wall doesn't keep the air that it was built in" {
   colony.lay(:dig, wall)
   run_until(edit colony, now => now.ground[wall] is :air)
   check_air_is_like_its_neighbors(colony, wall)
-}
-
-pub fn run_until(edit colony: Colony, is_done: fn(Colony) -> Bool) {
-  for _ in 0..3 * day_ticks {
-    if is_done(colony) { return }
-    colony.tick()
-  }
-
-  panic("it didn't happen in three days")
 }

@@ -1,7 +1,8 @@
 // The card that says a swarm has flown.
 import ./app { App }
-import ./colony { Colony, cell, forget_tally, lose_wings, set_time, strand, with_wings }
+import ./colony { forget_tally, lose_wings, set_time, strand, with_wings }
 import ./saves { reloaded }
+import ./testing/cells { cell }
 import ./view { Player }
 import ./weather { Calendar, day_ticks, dusk }
 

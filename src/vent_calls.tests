@@ -1,18 +1,17 @@
 // What a vent calls for, and what the cursor's line says of it.
 import ./advice { advise }
 import ./colony {
-  Ant, Call, Colony, add_ant, add_flier, add_hungry_larva, add_ripe_garden, cell, cold_night, flood,
-  remake, set_damp, set_heat, set_stale, set_time, side_door, strand, with_cold_young,
-  with_side_room,
+  Ant, Call, Colony, add_ant, add_flier, add_hungry_larva, add_ripe_garden, cold_night, flood,
+  remake, set_damp, set_heat, set_stale, set_time, strand, with_cold_young, with_side_room,
 }
-import ./cut_off { Near }
+import ./grid { Side, beside }
 import ./ground { Material }
 import ./land
 import ./random_play { ways_to }
 import ./saves { Game, reloaded }
+import ./testing/cells { Near, cell, side_door }
 import ./view { after_keys, line_at, watching }
 import ./weather { Calendar, day_ticks }
-import ./grid { Side, beside }
 
 // This is out on the plain, where shutting it would be in nobody's way.
 const vent = cell(14, -1)

@@ -1,9 +1,10 @@
 // Laying vent scent, and how it looks.
-import ./campaign { forage }
-import ./colony { Colony, cell, cold_night, drop_load, remake, run, set_time }
+import ./colony { Colony, cold_night, drop_load, remake, set_time }
 import ./grid { Spot }
 import ./land
 import ./marks { Mark }
+import ./testing/cells { cell }
+import ./testing/play { forage, run }
 import ./view { after_keys, watching }
 import ./weather { day_ticks }
 

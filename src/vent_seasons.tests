@@ -1,10 +1,10 @@
 // A vent in the nest that the lessons show, through cold nights and raids.
 import ./advice { advise }
-import ./campaign { forage }
-import ./colony { Colony, cell, cold_night, hand_mud, move_to, run, set_heat, set_stale, set_time }
+import ./colony { Colony, cold_night, hand_mud, move_to, set_heat, set_stale, set_time }
 import ./comfort
 import ./crew { check_crews }
 import ./draughts { arrows, first_shaft_arrows }
+import ./grid
 import ./land { Land }
 import ./lessons { Lesson }
 import ./look
@@ -12,28 +12,15 @@ import ./marks { Mark }
 import ./mind { Reason }
 import ./random_play { checked_tick, soil }
 import ./saves { Game, reloaded }
+import ./testing/cells { cell }
+import ./testing/play { feed, run, run_until }
 import ./view { after_keys, line_at, watching }
 import ./weather { Calendar, day_ticks, hour_ticks, season_days }
-import ./grid
 
 const vent = cell(18, 3)
 const first_shaft = cell(0, 2)
 
 expect after_keys("SLLLj").app.cursor == vent
-
-fn feed(edit colony: Colony) {
-  if colony.calendar.tick % (day_ticks / 2) == 0 { forage(edit colony) }
-}
-
-fn run_fed_until(edit colony: Colony, is_done: fn(Colony) -> Bool) {
-  for _ in 0..2 * season_days * day_ticks {
-    if is_done(colony) { return }
-    feed(edit colony)
-    colony.tick()
-  }
-
-  panic("it didn't happen in two seasons")
-}
 
 // The longer nursery, the second shaft with its chimney, and the deep garden.
 fn lessons_nest(place: Land, seed: Int) -> Colony {
@@ -48,7 +35,7 @@ fn lessons_nest(place: Land, seed: Int) -> Colony {
       colony.lay(mark, spot) catch _ { panic("a hint takes its scent") }
     }
 
-    run_fed_until(edit colony, now => now.marks.all((_, laid) => laid.mark != mark))
+    run_until(edit colony, now => now.marks.all((_, laid) => laid.mark != mark), is_fed: true)
   }
 
   expect colony.openings(colony.places()) == 2 and colony.ground[vent] is :air
@@ -57,7 +44,12 @@ fn lessons_nest(place: Land, seed: Int) -> Colony {
 
 fn at_cold_nights(place: Land, seed: Int) -> Colony {
   var colony = lessons_nest(place, seed)
-  run_fed_until(edit colony, now => now.calendar.season() is :cold)
+  run_until(
+    edit colony,
+    now => now.calendar.season() is :cold,
+    most_ticks: 2 * season_days * day_ticks,
+    is_fed: true,
+  )
   colony
 }
 
@@ -141,7 +133,7 @@ fn on_a_cold_night() -> Colony {
 
 fn with_vent_shut() -> Colony {
   var colony = on_a_cold_night()
-  run_fed_until(edit colony, now => now.ground[vent] is :wall)
+  run_until(edit colony, now => now.ground[vent] is :wall, is_fed: true)
   expect colony.calendar.day == 0 and line_at(colony, vent).contains("Shut vent, calls to be shut")
   colony
 }
@@ -190,7 +182,7 @@ test "stale air opens the vent on a cold night until it's fresh, though I leave 
   expect queens_air(colony) == 38 and colony.vent_call() is :cold
   set_stale(edit colony, 4500)
   expect line_at(colony, vent).contains("Shut vent, calls to be open: the air is stale")
-  run_fed_until(edit colony, now => queens_air(now) <= 38)
+  run_until(edit colony, now => queens_air(now) <= 38, is_fed: true)
   expect colony.ground[vent] is :air and colony.weather().celsius < 15.0
   colony = reloaded(Game { colony }).colony
   while queens_air(colony) > 30 {
@@ -221,9 +213,9 @@ test "walling up the other shaft opens the vent, which is then the last way out"
   set_time_limit(120s)
   var colony = with_vent_shut()
   colony.lay(:build, first_shaft)
-  run_fed_until(edit colony, now => now.ground[first_shaft] is :wall)
+  run_until(edit colony, now => now.ground[first_shaft] is :wall, is_fed: true)
   expect line_at(colony, vent).contains("Shut vent, calls to be open: the nest is sealed")
-  run_fed_until(edit colony, now => now.ground[vent] is :air)
+  run_until(edit colony, now => now.ground[vent] is :air, is_fed: true)
   expect line_at(colony, vent).contains("Open vent, holding back: it's the last way out")
   for _ in 0..hour_ticks {
     expect colony.cut_off() == 0 and colony.ground[vent] is :air

@@ -1,14 +1,13 @@
 // How workers open and shut a vent.
-import ./campaign { forage }
 import ./colony {
-  Ant, Colony, add_ant, cell, cold_night, hand_mud, remake, run, set_stale, set_time, side_door,
-  strand, with_side_room,
+  Ant, Colony, add_ant, cold_night, hand_mud, remake, set_stale, set_time, strand, with_side_room,
 }
+import ./look
 import ./random_play { checked_tick, soil }
-import ./sealed_nest { run_until }
+import ./testing/cells { cell, side_door }
+import ./testing/play { forage, run, run_until }
 import ./view { line_at, watching }
 import ./weather { Calendar, day_ticks, hour_ticks }
-import ./look
 
 test "a shut vent is opened from either side, and its load goes onto the mound" {
   var colony = with_side_room(walled_in: each(0, 3), workers: 3)

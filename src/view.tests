@@ -2,6 +2,7 @@
 import bytes
 import ./colony { before_raid, eventful, with_stray_ant, with_wings }
 import ./saves
+import ./testing/cells { cell }
 
 pub data Player { app: App, session: ui.Session }
 
@@ -234,7 +235,7 @@ test "doing as the lessons say gets through them all, with a healthy colony" {
   _ = player.press("4")
   player.wait(1)
   for key in ["d", "b", "d"] { player.follow_hints(key) }
-  player.app.cursor = colony.cell(0, 2)
+  player.app.cursor = cell(0, 2)
   _ = player.press("a")
   player.follow_hints("a")
   expect player.app.lesson is none and player.app.colony.calendar.seasons_past == 0
@@ -246,7 +247,7 @@ test "the first season waits for the lessons, unless they're skipped" {
   var player = Player.new()
   player.app = App.resume(saves.Game.new(:savanna, 1))
   player.follow_hints("f")
-  player.app.colony.lay(:forage, colony.cell(27, -1))
+  player.app.colony.lay(:forage, cell(27, -1))
   while player.app.colony.calendar.day < 6 { player.app.advance(16) }
   expect player.app.colony.calendar.seasons_past == 0
   _ = player.press("S")

@@ -1,5 +1,5 @@
 import ./grid { spot_at }
-import ./ground { flat_with }
+import ./testing/cells { flat_with }
 
 fn after_storm(soil: Ground) -> Water {
   var water: Water = dry(), rng = random.new(1)

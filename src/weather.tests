@@ -1,11 +1,11 @@
 // The calendar after this many ticks.
-pub fn after(ticks: Int) -> Calendar {
+fn after(ticks: Int) -> Calendar {
   var calendar = Calendar {}
   for _ in 0..ticks { calendar.advance() }
   calendar
 }
 
-pub const season_ticks = season_days * day_ticks
+const season_ticks = season_days * day_ticks
 
 test "the seasons come round in a year" {
   expect [0, 1, 2, 3, 4].map(n => after(n * season_ticks).season())

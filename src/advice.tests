@@ -5,7 +5,7 @@ import ./colony {
 import ./mind { Bent, Load, Needs }
 import ./testing/cells { cell }
 import ./testing/play { cover, run }
-import ./view { watching }
+import ./testing/player { watching }
 import ./weather
 
 test "it says why a scent is being ignored" {

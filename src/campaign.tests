@@ -6,10 +6,11 @@ import ./land { Land }
 import ./mind { Reason }
 import ./overlay { Overlay }
 import ./random_play { checked_tick }
-import ./saves { Game, check_carries_on }
+import ./saves { Game }
 import ./testing/cells { cell }
 import ./testing/play { cover, forage, run }
-import ./view { Player }
+import ./testing/player { watching }
+import ./testing/saving { check_carries_on }
 import ./weather { Season, hour_ticks }
 
 // Raises the alarm at the opening that the ants will reach first.
@@ -85,8 +86,7 @@ fn play_with(place: Land, seed: Int, care: Care, days: Int, pass_hour: fn(edit C
 
 // Inspects a termite for each reason that any has, and finds its words on the screen.
 fn check_inspector(colony: Colony) {
-  var player = Player.new(), shown = Set<Reason>()
-  player.app.colony = colony
+  var player = watching(colony), shown = Set<Reason>()
   expect player.press("").contains("Workers {colony.workers()} ")
   for at, termite in colony.termites {
     if shown.has(termite.reason()) { continue }

@@ -5,10 +5,11 @@ import ./colony {
 import ./grid { Side, beside }
 import ./mind { Bent, Needs, Reason }
 import ./random_play { checked_tick }
-import ./saves { Game, check_carries_on }
+import ./saves { Game }
 import ./testing/cells { cell }
 import ./testing/play { run }
-import ./view { after_keys, watching }
+import ./testing/player { after_keys, watching }
+import ./testing/saving { check_carries_on }
 import ./weather { hour_ticks }
 
 const mason = Needs { bent: :mason }

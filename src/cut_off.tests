@@ -6,7 +6,7 @@ import ./ground { Material }
 import ./land
 import ./random_play { ways_to }
 import ./testing/cells { Near, cell, side_door }
-import ./view { after_keys, watching }
+import ./testing/player { after_keys, watching }
 
 test "I'm warned when a plug has shut all the workers out, even in a lesson" {
   var player = after_keys(each("Sb", "b"), size: each((120, 50), (80, 24)))

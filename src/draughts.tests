@@ -9,7 +9,7 @@ import ./land { Land }
 import ./overlay
 import ./testing/cells { cell, flat_with }
 import ./testing/play { forage }
-import ./view { after_keys }
+import ./testing/player { after_keys }
 import ./water
 import ./weather { Calendar, day_ticks }
 

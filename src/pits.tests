@@ -1,31 +1,22 @@
 // Holes that are open to the sky, and which of them may take spoil.
-import bytes
-import ./app { App }
 import ./colony { Colony, troubled }
 import ./grid { Spot, cell_count, column, row }
 import ./ground
 import ./land { Land }
-import ./saves { Game }
 import ./testing/cells { cell }
 import ./testing/play { cover, run }
-import ./view { Player, after_keys }
+import ./testing/player { Player, after_keys, watching }
 
 // A pit of six cells by three is marked to the right of the mound.
 fn digging_a_pit(seed: Int) -> Player { after_keys("SLLDlllllkhhhhhklllll\x1b", seed) }
 
 const pit: List<Spot> = List.filled_by(18, i => cell(12 + i % 6, i / 6))
 
-// Saves the game and reads it back, as a restart does.
-fn restart(edit player: Player) {
-  game = bytes.try_decode<Game>(bytes.encode(player.app.game())) else panic("it can't be read")
-  player.app = App.resume(game)
-}
-
 test "a wide pit stays open, with or without a restart while it's being dug" {
   var player = digging_a_pit(each(7, 1, 2))
   expect player.app.colony.marks.keys().sorted() == pit
   run(edit player.app.colony, 40)
-  if each(false, true) { restart(edit player) }
+  if each(false, true) { player.save_and_load() }
   run(edit player.app.colony, 440)
   expect pit.count(spot => player.app.colony.ground[spot] is :air) == 18
   expect player.app.colony.pellets.is_empty()
@@ -34,7 +25,7 @@ test "a wide pit stays open, with or without a restart while it's being dug" {
 test "after a restart, a pit can be built in, and takes no spoil from the nest" {
   var player = digging_a_pit(each(7, 1, 2))
   run(edit player.app.colony, 480)
-  restart(edit player)
+  player.save_and_load()
   var colony = player.app.colony
   site = cell(14, 2)
   colony.lay(:build, site)
@@ -59,8 +50,7 @@ test "spoil never lands where there was earth, whatever holes are dug in any lan
   more: Holes,
 ) {
   set_time_limit(240s)
-  var player = Player.new()
-  player.app.colony = Colony.new(place, seed)
+  var player = watching(Colony.new(place, seed))
   untouched = copy player.app.colony.ground
   for hole in [first] + more {
     x = Int(hole.x) % 80 - 45
@@ -73,7 +63,7 @@ test "spoil never lands where there was earth, whatever holes are dug in any lan
       }
     }
 
-    if hole.is_then_saved { restart(edit player) }
+    if hole.is_then_saved { player.save_and_load() }
   }
 }
 

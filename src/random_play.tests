@@ -10,9 +10,10 @@ import ./ground { Ground, Material }
 import ./land { Land }
 import ./marks { Mark }
 import ./mind
-import ./saves { Game, check_carries_on }
+import ./saves { Game }
 import ./testing/cells { cell }
 import ./testing/play { cover, run, run_until }
+import ./testing/saving { check_carries_on }
 import ./weather { day_ticks }
 
 // A rectangle of scent in or around the nest, and how many ticks pass after it's laid.

@@ -1,7 +1,6 @@
 // Walling the nest up and opening it again, with the keys that a player would press.
 import bytes
 import gzip
-import ./app { App }
 import ./colony { Colony }
 import ./grid { Side, Spot, beside }
 import ./ground
@@ -10,25 +9,14 @@ import ./random_play { freshest, soil }
 import ./saves { Game }
 import ./testing/cells { cell }
 import ./testing/play { cover, run, run_until }
-import ./view { Player }
+import ./testing/player { Player, after_keys }
 
 const plug = cell(0, 2)
 
 fn is_open(colony: Colony) -> Bool { colony.openings(colony.places()) > 0 }
 
-fn new_player(seed: Int) -> Player {
-  var player = Player.new()
-  player.app = App.resume(Game.new(:savanna, seed))
-  _ = player.press("S")
-  player
-}
-
 // A chamber of 13 cells by 2 is marked to the right of the queen's, apart from any rock in it.
-fn digging_a_chamber(seed: Int) -> Player {
-  var player = new_player(seed)
-  _ = player.press("jjjjLlllllDLLjHH\x1b")
-  player
-}
+fn digging_a_chamber(seed: Int) -> Player { after_keys("SjjjjLlllllDLLjHH\x1b", seed) }
 
 // The shaft is marked for plugging after this many moments of digging, and the cursor is on it.
 fn plugging(seed: Int, moments: Int) -> Player {
@@ -150,8 +138,7 @@ fn check_air_is_like_its_neighbors(colony: Colony, spot: Spot) {
 }
 
 test "digging in a sealed nest doesn't freshen its air" {
-  var player = new_player(7)
-  _ = player.press("bjjjjLllllld")
+  var player = after_keys("SbjjjjLllllld")
   player.app.advance(480)
   _ = player.press("ld")
   var colony = player.app.colony

@@ -1,9 +1,7 @@
 // The card that says a swarm has flown.
-import ./app { App }
 import ./colony { forget_tally, lose_wings, set_time, strand, with_wings }
-import ./saves { reloaded }
 import ./testing/cells { cell }
-import ./view { Player }
+import ./testing/player { Player }
 import ./weather { Calendar, day_ticks, dusk }
 
 // A player, and the count on each card that they've been shown.
@@ -24,8 +22,6 @@ fn Watcher.wait(edit self, ticks: Int) {
 fn Watcher.wait_for_empty_sky(edit self) {
   while not @player.app.colony.fliers.is_empty() { @wait(1) }
 }
-
-fn Watcher.save_and_load(edit self) { @player.app = App.resume(reloaded(@player.app.game())) }
 
 // Sets the clock, on a day of soft rains that has no raid.
 fn Watcher.skip_to(edit self, tick: weather.TickOfDay) {
@@ -62,11 +58,11 @@ test "stragglers bring no card, and the next swarm's card counts only its own" {
   var watcher = Watcher {}
   watcher.begin_night()
   watcher.release(22)
-  if saved is :in_the_air { watcher.save_and_load() }
+  if saved is :in_the_air { watcher.player.save_and_load() }
   expect watcher.counts == []
   watcher.wait_for_empty_sky()
   expect watcher.counts == [22]
-  if saved is :after_the_card { watcher.save_and_load() }
+  if saved is :after_the_card { watcher.player.save_and_load() }
   watcher.release(2)
   watcher.wait_for_empty_sky()
   expect watcher.counts == [22]
@@ -108,7 +104,7 @@ fn in_flight(flown: Int) -> Watcher {
 
 fn Watcher.load_as_older_save(edit self) {
   forget_tally(edit @player.app.colony)
-  @save_and_load()
+  @player.save_and_load()
   @counts.clear()
 }
 
@@ -156,10 +152,10 @@ test "however many fly and when, each swarm gets one card with its own count, ac
       (first, joiners) = (Int(wave.first) % 25, Int(wave.joiners) % 12)
       watcher.skip_to(if night.ends_late and at == waves.size - 1 { day_ticks - 3 } else { dusk })
       watcher.release(first)
-      if wave.saved is :in_the_air { watcher.save_and_load() }
+      if wave.saved is :in_the_air { watcher.player.save_and_load() }
       watcher.release(joiners)
       watcher.wait_for_empty_sky()
-      if wave.saved is :after_the_card { watcher.save_and_load() }
+      if wave.saved is :after_the_card { watcher.player.save_and_load() }
       totals.push((totals.last() else carried) + first + joiners)
     }
 

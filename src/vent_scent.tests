@@ -5,7 +5,7 @@ import ./land
 import ./marks { Mark }
 import ./testing/cells { cell }
 import ./testing/play { forage, run }
-import ./view { after_keys, watching }
+import ./testing/player { after_keys, watching }
 import ./weather { day_ticks }
 
 // Where the cursor starts.

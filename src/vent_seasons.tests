@@ -11,10 +11,11 @@ import ./look
 import ./marks { Mark }
 import ./mind { Reason }
 import ./random_play { checked_tick, soil }
-import ./saves { Game, reloaded }
+import ./saves { Game }
 import ./testing/cells { cell }
 import ./testing/play { feed, run, run_until }
-import ./view { after_keys, line_at, watching }
+import ./testing/player { after_keys, line_at, watching }
+import ./testing/saving { reloaded }
 import ./weather { Calendar, day_ticks, hour_ticks, season_days }
 
 const vent = cell(18, 3)

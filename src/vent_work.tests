@@ -6,7 +6,7 @@ import ./look
 import ./random_play { checked_tick, soil }
 import ./testing/cells { cell, side_door }
 import ./testing/play { forage, run, run_until }
-import ./view { line_at, watching }
+import ./testing/player { line_at, watching }
 import ./weather { Calendar, day_ticks, hour_ticks }
 
 test "a shut vent is opened from either side, and its load goes onto the mound" {

@@ -18,7 +18,8 @@ import ./picture
 // Shift with a direction moves the cursor this far.
 const leap = 6
 
-const beat = 150ms
+// Time moves on once in each beat.
+pub const beat = 150ms
 
 // The columns between the margins of the smallest screen.
 const narrowest_line = 78

@@ -1,52 +1,7 @@
-// A Session runs the view with no terminal.
 import bytes
 import ./colony { before_raid, eventful, with_stray_ant, with_wings }
-import ./saves
 import ./testing/cells { cell }
-
-pub data Player { app: App, session: ui.Session }
-
-pub fn Player.new(size: (Int, Int) = (80, 24)) -> Player {
-  Player { app: App { colony: Colony.new(:savanna, 1) }, session: ui.Session.new(size) }
-}
-
-// Returns the frame after these keys are typed.
-fn Player.frame_after(edit self, keys: Str) -> tui.Frame {
-  @session.send_keys(keys, uses_alt: false)
-  @session.render((edit provider) => with ui.View = edit provider { show(edit @app) })
-}
-
-pub fn Player.press(edit self, keys: Str) -> Text { @frame_after(keys).text() }
-
-// A new game in the savanna, after these keys.
-pub fn after_keys(keys: Str, seed: Int = 7, size: (Int, Int) = (80, 24)) -> Player {
-  var player = Player.new(size)
-  player.app = App.resume(saves.Game.new(:savanna, seed))
-  _ = player.press(keys)
-  player
-}
-
-pub fn watching(colony: Colony) -> Player {
-  var player = Player.new()
-  player.app.colony = colony
-  player
-}
-
-// The line that says what's under the cursor, with the cursor on this cell.
-pub fn line_at(colony: Colony, spot: grid.Spot, keys: Str = "") -> Text {
-  var player = watching(colony)
-  player.app.cursor = spot
-  player.press(keys).lines()[20].trim()
-}
-
-// All that's written in red below the map.
-pub fn Player.red_text(edit self) -> Text {
-  rows = @frame_after("").runs()
-  rows.last_items(3)
-    .flat_map(runs => runs.filter(run => run.style.color == :red))
-    .map(run => run.text)
-    .join(" ")
-}
+import ./testing/player { Player, after_keys, watching }
 
 test "the cursor moves by arrows or letters, and the screen says what's under it" {
   var player = Player.new()
@@ -59,13 +14,6 @@ test "the cursor stays in view at every edge of the map" {
   var player = Player.new(each((80, 24), (200, 70), (20, 12)))
   frame = player.frame_after(each("H", "J", "K", "L").repeat(12))
   expect ui.highlighted_text(frame).trim().char_count() == 1
-}
-
-fn Player.wait(edit self, beats: Int) {
-  for _ in 0..beats {
-    @session.advance(beat)
-    _ = @frame_after("")
-  }
 }
 
 test "time runs at the chosen speed, and stops in a pause" {
@@ -146,16 +94,14 @@ test "i goes through every termite, and moving the cursor lets go" {
 }
 
 test "time slows down when ants appear" {
-  var player = Player.new()
-  player.app.colony = before_raid(1)
+  var player = watching(before_raid(1))
   _ = player.press("++++")
   player.wait(1)
   expect player.press("").contains("speed 1x")
 }
 
 test "time slows down for a swarm, though an ant is still about" {
-  var player = Player.new()
-  player.app.colony = with_stray_ant(with_wings(20, 4))
+  var player = watching(with_stray_ant(with_wings(20, 4)))
   _ = player.press("++++")
   player.wait(1)
   expect player.app.colony.is_swarming and player.press("").contains("speed 1x")
@@ -184,12 +130,6 @@ test "the help stops time, and fits on a small screen" {
   expect player.app.colony.calendar.tick == 0 and not player.press("\r").contains("Enter to go on")
 }
 
-// Runs the game as fast as it goes until a card is shown, and returns the screen.
-fn Player.next_card(edit self) -> Text {
-  while @app.card is none { @app.advance(16) }
-  @press("")
-}
-
 test "an ignored colony hears of the drought, and then falls" {
   var player = Player.new()
   expect player.next_card().contains("Drought, year 1")
@@ -199,8 +139,7 @@ test "an ignored colony hears of the drought, and then falls" {
 }
 
 test "a swarm is celebrated once it's out of sight" {
-  var player = Player.new()
-  player.app.colony = with_wings(20, 4)
+  var player = watching(with_wings(20, 4))
   expect player.next_card().contains("20 winged termites have risen")
 }
 
@@ -225,8 +164,7 @@ fn Player.follow_hints(edit self, key: Str) {
 }
 
 test "doing as the lessons say gets through them all, with a healthy colony" {
-  var player = Player.new()
-  player.app = App.resume(saves.Game.new(:savanna, each(1, 2, 3, 4)))
+  var player = after_keys("", seed: each(1, 2, 3, 4))
   expect player.press("").contains("1/8 Termites follow only scent")
   player.follow_hints("f")
   _ = player.press("i\x1b")
@@ -244,8 +182,7 @@ test "doing as the lessons say gets through them all, with a healthy colony" {
 }
 
 test "the first season waits for the lessons, unless they're skipped" {
-  var player = Player.new()
-  player.app = App.resume(saves.Game.new(:savanna, 1))
+  var player = after_keys("", seed: 1)
   player.follow_hints("f")
   player.app.colony.lay(:forage, cell(27, -1))
   while player.app.colony.calendar.day < 6 { player.app.advance(16) }

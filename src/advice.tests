@@ -4,6 +4,7 @@ import ./colony {
 }
 import ./mind { Bent, Load, Needs }
 import ./testing/cells { cell }
+import ./testing/checks { check_weeding_advice }
 import ./testing/play { cover, run }
 import ./testing/player { watching }
 import ./weather
@@ -98,15 +99,6 @@ test "the advice on mold says how many are weeding" {
   colony.tick()
   expect colony.termites.count(termite => termite.reason() is :weeding) == weeders
   expect advise(colony) == expected
-}
-
-// Whatever the advice says of weeding agrees with the reasons that the inspector gives.
-pub fn check_weeding_advice(colony: Colony) {
-  advice = advise(colony)
-  if not advice.contains("weeding") { return }
-  weeders = colony.termites.count(termite => termite.reason().text.starts_with("Weeding"))
-  expect advice.contains("nobody") == (weeders == 0) and advice.contains("Wipe") == (weeders == 0)
-  expect advice.words().filter_map(word => word.to_int()) == [weeders].filter(count => count > 0)
 }
 
 test "whoever is doing what, the advice on mold agrees with the inspector" (

@@ -1,13 +1,12 @@
 // Whole games, played by laying scent as a player would.
-import ./advice { check_weeding_advice }
 import ./colony { Colony }
 import ./grid { column, spot_at }
 import ./land { Land }
 import ./mind { Reason }
 import ./overlay { Overlay }
-import ./random_play { checked_tick }
 import ./saves { Game }
 import ./testing/cells { cell }
+import ./testing/checks { check_weeding_advice, checked_tick }
 import ./testing/play { cover, forage, run }
 import ./testing/player { watching }
 import ./testing/saving { check_carries_on }

@@ -1,6 +1,6 @@
-import ./random_play { ways_out }
 import ./testing/cells { cell, side_door }
 import ./testing/play { cover, run }
+import ./testing/searches { ways_out }
 
 fn Colony.count(self, material: Material) -> Int { @ground.count(found => found == material) }
 

@@ -2,14 +2,14 @@
 import ./colony {
   Ant, Colony, add_ant, add_hungry_larva, add_ripe_garden, add_worker, deserted, remake, set_heat,
 }
-import ./grid { Side, beside }
 import ./mind { Bent, Needs, Reason }
-import ./random_play { checked_tick }
 import ./saves { Game }
 import ./testing/cells { cell }
+import ./testing/checks { check_crews, checked_tick }
 import ./testing/play { run }
 import ./testing/player { after_keys, watching }
 import ./testing/saving { check_carries_on }
+import ./testing/searches { openers }
 import ./weather { hour_ticks }
 
 const mason = Needs { bent: :mason }
@@ -44,16 +44,6 @@ fn with_masons(distances: [Int], seed: Int = 1) -> Colony {
 }
 
 fn reasons(colony: Colony) -> List<Reason> { colony.termites.map(termite => termite.reason()) }
-
-// The places in the colony's list of those that are opening a vent.
-fn openers(colony: Colony) -> List<Int> {
-  var found = List<Int>()
-  for at, termite in colony.termites {
-    if termite.reason() is :opening_vent { found.push(at) }
-  }
-
-  found
-}
 
 fn next_openers(edit colony: Colony) -> List<Int> {
   checked_tick(edit colony)
@@ -275,71 +265,6 @@ test "workers halfway between two vents don't dither" {
 test "view 5 shows all the ground that a vent could call from" {
   colony = with_masons([1, 2, 3, 4])
   expect colony.smells_now()[away(60)].of(:vent_to_open) == 199 - 60
-}
-
-// The fewest steps from each cell to one that's beside this vent, found without any scent.
-fn walks_to(goal: Spot, places: Places) -> Map<Spot, Int> {
-  var walks = Map<Spot, Int>(), ring: List<Spot> = [goal], steps = 0
-  while not ring.is_empty() {
-    var next_ring = List<Spot>()
-    for next in ring.flat_map(spot => Side.all.filter_map(side => beside(spot, side))) {
-      if places[next].is_walkable and not walks.has(next) {
-        walks[next] = steps
-        next_ring.push(next)
-      }
-    }
-
-    ring = next_ring
-    steps += 1
-  }
-
-  walks
-}
-
-// Checks who answered in the tick between these two, by the ticket's words. Whether a worker was
-// busy is read from what it then did.
-pub fn check_crews(before: Colony, after: Colony) {
-  vents = before.vent_sources().filter(call => call.scent is :vent_to_open).map(call => call.spot)
-  if vents.is_empty() {
-    expect openers(after).is_empty()
-    return
-  }
-
-  // The dead can't be asked, and the newborn stood nowhere before.
-  if after.born != before.born or after.termites.size != before.termites.size { return }
-  var counted = List<(Spot, Bool)>()
-  for at, termite in after.termites {
-    needs = before.termites[at].needs
-    is_busy = termite.reason() is :falling | :rallying | :biting | :eating | :sheltering
-    if needs.load is :nothing and not needs.is_winged and not is_busy {
-      counted.push((before.termites[at].spot, termite.reason() is :opening_vent))
-    }
-  }
-
-  var may_answer = Set<Spot>()
-  for goal in vents {
-    walks = walks_to(goal, before.places())
-    ranked = counted
-      .filter_map(((spot, answers)) => walks.get(spot).map(steps => (steps, not answers, spot)))
-      .filter(worker => worker.0 <= 198)
-      .sorted()
-    three = ranked.first_items(3)
-    expect three.all(((_, is_idle, _)) => not is_idle)
-    third = three.last() else continue
-    may_answer.extend(ranked.filter(worker => worker.0 <= third.0).map(worker => worker.2))
-
-    // There are more than three only if they can't be made three without splitting a cell.
-    if vents.size == 1 and openers(after).size > 3 {
-      tied = ranked.filter(worker => worker.0 == third.0).map(worker => worker.2)
-      sizes = Set.of(tied).map(spot => tied.count(other => other == spot))
-      var totals: List<Int> = [ranked.count(worker => worker.0 < third.0)]
-      for size in sizes { totals += totals.map(total => total + size) }
-      expect not totals.has(3)
-      expect openers(after).size < 3 + (sizes.max() else 0)
-    }
-  }
-
-  expect openers(after).size == counted.count(((spot, answers)) => answers and may_answer.has(spot))
 }
 
 type Plight = free | also_free | laden | peckish | winged

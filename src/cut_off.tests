@@ -4,9 +4,9 @@ import ./advice
 import ./colony { Colony, Trouble, flood, in_soft_rain, remake, strand, troubled, with_side_room }
 import ./ground { Material }
 import ./land
-import ./random_play { ways_to }
 import ./testing/cells { Near, cell, side_door }
 import ./testing/player { after_keys, watching }
+import ./testing/searches { ways_to }
 
 test "I'm warned when a plug has shut all the workers out, even in a lesson" {
   var player = after_keys(each("Sb", "b"), size: each((120, 50), (80, 24)))

@@ -1,15 +1,17 @@
 // Where there's a draught, as views 2 to 4 show it.
 import random
-import ./air { Opening, percent }
+import ./air { percent }
 import ./climate { Climate }
 import ./colony { Colony, remake, set_time }
-import ./grid { Side, Spot, beside, cell_count, column, row, spot_at }
+import ./grid { Spot, cell_count, column, row, spot_at }
 import ./ground { Ground, Places }
 import ./land { Land }
 import ./overlay
 import ./testing/cells { cell, flat_with }
+import ./testing/checks { check_balance }
 import ./testing/play { forage }
 import ./testing/player { after_keys }
+import ./testing/searches { is_only_way }
 import ./water
 import ./weather { Calendar, day_ticks }
 
@@ -53,40 +55,6 @@ test "nor does it through a day of cold nights, with two long galleries off its 
     colony.tick()
     expect first_shaft_arrows(colony) == []
   }
-}
-
-// As much air leaves each indoor cell as enters it.
-pub fn check_balance(through: [Opening], places: Places) {
-  var gained = List.filled(cell_count, 0)
-  for opening in through {
-    gained[opening.near] -= opening.flow
-    gained[opening.far] += opening.flow
-  }
-
-  for spot, place in places {
-    if place is :indoors { expect gained[spot] == 0 }
-  }
-}
-
-fn open_beside(spot: Spot, places: Places) -> List<Spot> {
-  Side.all.filter_map(side => beside(spot, side)).filter(next => places[next].holds_air)
-}
-
-// Whether a wall in this cell would leave its two open neighbors with no way to each other.
-fn is_only_way(spot: Spot, places: Places) -> Bool {
-  [from, to] = open_beside(spot, places) else return false
-  var seen = Set.of([spot, from]), frontier: List<Spot> = [from]
-  while frontier.pop() is some(last) {
-    for next in open_beside(last, places) {
-      if next == to { return false }
-      if not seen.has(next) {
-        seen.add(next)
-        frontier.push(next)
-      }
-    }
-  }
-
-  true
 }
 
 type Change = shaft | gallery | chamber | chimney | roof | flood | heat(u8)

@@ -1,17 +1,12 @@
 // Lays scents at random, and checks each tick against the rules in NOTES.md.
 import ./colony {
-  Colony, before_raid, cold_night, dying_builder, eventful, flood, hand_mud, remake, reprieved,
-  set_time,
+  Colony, before_raid, cold_night, dying_builder, eventful, flood, hand_mud, remake, set_time,
 }
-import ./crew { check_crews }
-import ./draughts { check_balance }
-import ./grid { Side, Spot, beside, cell_count, distance }
-import ./ground { Ground, Material }
 import ./land { Land }
 import ./marks { Mark }
-import ./mind
 import ./saves { Game }
 import ./testing/cells { cell }
+import ./testing/checks { check_ways_out, checked_tick }
 import ./testing/play { cover, run, run_until }
 import ./testing/saving { check_carries_on }
 import ./weather { day_ticks }
@@ -19,136 +14,6 @@ import ./weather { day_ticks }
 // A rectangle of scent in or around the nest, and how many ticks pass after it's laid.
 type Stroke { mark: Mark, x: u8, y: u8, columns: u8, rows: u8, ticks: u8 }
 type Strokes = List<Stroke> where it.size <= 6
-
-pub fn soil(colony: Colony) -> Int {
-  colony.ground.count(material => material is :earth | :heap | :wall)
-    + colony.termites.count(termite => termite.needs.load is :mud)
-    + colony.pellets.size
-}
-
-// Every cell that changed has a termite beside it whose shown reason accounts for the change.
-fn check_ground(before: Colony, after: Colony) {
-  if after.ground == before.ground { return }
-  var witness = reprieved(before)
-  witness.tick()
-  expect witness.ground == after.ground
-  for spot in 0..cell_count {
-    (was, now) = (before.ground[spot], after.ground[spot])
-    if was == now { continue }
-    expect was is not :rock and now is not :rock | :earth
-    expect witness.termites.any(termite => {
-      distance(termite.spot, spot) == 1 and explains(termite.reason(), now)
-    })
-  }
-}
-
-table explains(reason: mind.Reason, now: Material) -> Bool {
-  :digging or :opening_vent           | :air  => true
-  :fetching_mud or :fetching_vent_mud | :air  => true
-  :building or :shutting_vent         | :wall => true
-  :tipping                            | :heap => true
-  _                                   | _     => false
-}
-
-// Only a wall, which the player asks for, ever shuts an open cell off from the sky.
-fn check_ways_out(before: Colony, after: Colony) {
-  if after.ground == before.ground { return }
-  (had, has) = (ways_out(before.ground), ways_out(without_new_walls(before.ground, after.ground)))
-  for spot in 0..cell_count {
-    if had[spot] and after.ground[spot] is :air { expect has[spot] }
-  }
-}
-
-// The walls that are new in vents leave the queen her way to the sky, and to every termite.
-fn check_vents(before: Colony, after: Colony) {
-  if after.ground == before.ground { return }
-  shut: Ground = List.filled_by(cell_count, spot => {
-    if after.ground[spot] is :air or before.is_vent(spot) {
-      after.ground[spot]
-    } else {
-      before.ground[spot]
-    }
-  })
-
-  (had, has) = (ways_to(land.queen_spot, before.ground), ways_to(land.queen_spot, shut))
-  if had[0] { expect has[0] }
-  for termite in after.termites {
-    earlier = before.termites.first_where(earlier => earlier.id == termite.id) else continue
-    if had[earlier.spot] { expect has[termite.spot] }
-  }
-}
-
-fn without_new_walls(before: Ground, after: Ground) -> Ground {
-  List.filled_by(cell_count, i => if after[i] is :wall { before[i] } else { after[i] })
-}
-
-// Which cells have a way to the top of the sky.
-pub fn ways_out(soil: Ground) -> List<Bool> { ways_to(0, soil) }
-
-pub fn ways_to(goal: Spot, soil: Ground) -> List<Bool> {
-  var reached = List.filled(cell_count, false), frontier: List<Spot> = [goal]
-  while frontier.pop() is some(spot) {
-    if reached[spot] or soil[spot] is not :air { continue }
-    reached[spot] = true
-    for side in Side.all {
-      if beside(spot, side) is some(next) { frontier.push(next) }
-    }
-  }
-
-  reached
-}
-
-// Each cell that was dug has air within the range of the open cells beside it.
-fn check_dug_air(before: Colony, after: Colony) {
-  for spot in 0..cell_count {
-    if before.ground[spot] is :air or after.ground[spot] is not :air { continue }
-    places = before.places()
-    around = Side.all
-      .filter_map(side => beside(spot, side))
-      .filter(next => before.ground[next] is :air and after.ground[next] is :air)
-      .map(next => if places[next].is_outdoors { 0 } else { after.climate.stale[next] })
-    stale = after.climate.stale[spot]
-    expect around.any(other => other <= stale) and around.any(other => other >= stale)
-  }
-}
-
-// A sealed nest gets no fresher, unless it's flooded or is dug through to another room.
-fn check_sealed_air(before: Colony, after: Colony) {
-  places = before.places()
-  if before.openings(places) > 0 or places.has(:flooded) { return }
-  (was, now) = (nest_cells(before), nest_cells(after))
-  if now.any(spot => before.ground[spot] is :air and not was.has(spot)) { return }
-  if after.openings(after.places()) == 0 { expect freshest(after) >= freshest(before) }
-}
-
-fn nest_cells(colony: Colony) -> List<Spot> {
-  var cells = List<Spot>()
-  for spot, is_inside in ground.nest_around(land.queen_spot, colony.places()) {
-    if is_inside { cells.push(spot) }
-  }
-
-  cells
-}
-
-pub fn freshest(colony: Colony) -> Int {
-  nest_cells(colony).map(spot => colony.climate.stale[spot]).min()
-    else panic("the queen has a cell")
-}
-
-fn check_moves(before: Colony, after: Colony) {
-  for termite in after.termites {
-    expect after.ground[termite.spot] is :air
-    if before.termites.first_where(earlier => earlier.id == termite.id) is some(earlier) {
-      expect distance(earlier.spot, termite.spot) <= 1
-    }
-  }
-
-  expect after.ants.all(ant => after.ground[ant.spot] is :air)
-  expect after.fliers.all(flier => after.ground[flier] is :air)
-  expect after.young.all((spot, _) => after.ground[spot] is :air)
-  expect after.gardens.all((spot, _) => after.ground[spot] is :air)
-  expect after.ground[land.queen_spot] is :air
-}
 
 fn play(edit colony: Colony, strokes: [Stroke]) {
   for stroke in strokes {
@@ -164,21 +29,6 @@ fn play(edit colony: Colony, strokes: [Stroke]) {
   }
 
   check_carries_on(Game { colony }, 5)
-}
-
-pub fn checked_tick(edit colony: Colony) {
-  before = copy colony
-  colony.tick()
-  expect soil(colony) == soil(before)
-  check_ground(before, colony)
-  check_ways_out(before, colony)
-  check_vents(before, colony)
-  check_crews(before, colony)
-  check_moves(before, colony)
-  check_dug_air(before, colony)
-  check_sealed_air(before, colony)
-  places = colony.places()
-  check_balance(colony.climate.openings(places, colony.weather()), places)
 }
 
 // Digs around the foot of the shaft.

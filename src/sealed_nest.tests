@@ -5,11 +5,11 @@ import ./colony { Colony }
 import ./grid { Side, Spot, beside }
 import ./ground
 import ./land
-import ./random_play { freshest, soil }
 import ./saves { Game }
 import ./testing/cells { cell }
 import ./testing/play { cover, run, run_until }
 import ./testing/player { Player, after_keys }
+import ./testing/searches { freshest, soil }
 
 const plug = cell(0, 2)
 

@@ -7,11 +7,11 @@ import ./colony {
 import ./grid { Side, beside }
 import ./ground { Material }
 import ./land
-import ./random_play { ways_to }
 import ./saves { Game }
 import ./testing/cells { Near, cell, side_door }
 import ./testing/player { after_keys, line_at, watching }
 import ./testing/saving { reloaded }
+import ./testing/searches { ways_to }
 import ./weather { Calendar, day_ticks }
 
 // This is out on the plain, where shutting it would be in nobody's way.

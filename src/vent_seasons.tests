@@ -2,7 +2,6 @@
 import ./advice { advise }
 import ./colony { Colony, cold_night, hand_mud, move_to, set_heat, set_stale, set_time }
 import ./comfort
-import ./crew { check_crews }
 import ./draughts { arrows, first_shaft_arrows }
 import ./grid
 import ./land { Land }
@@ -10,12 +9,13 @@ import ./lessons { Lesson }
 import ./look
 import ./marks { Mark }
 import ./mind { Reason }
-import ./random_play { checked_tick, soil }
 import ./saves { Game }
 import ./testing/cells { cell }
+import ./testing/checks { check_crews, checked_tick }
 import ./testing/play { feed, run, run_until }
 import ./testing/player { after_keys, line_at, watching }
 import ./testing/saving { reloaded }
+import ./testing/searches { soil }
 import ./weather { Calendar, day_ticks, hour_ticks, season_days }
 
 const vent = cell(18, 3)

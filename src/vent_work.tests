@@ -3,10 +3,11 @@ import ./colony {
   Ant, Colony, add_ant, cold_night, hand_mud, remake, set_stale, set_time, strand, with_side_room,
 }
 import ./look
-import ./random_play { checked_tick, soil }
 import ./testing/cells { cell, side_door }
+import ./testing/checks { checked_tick }
 import ./testing/play { forage, run, run_until }
 import ./testing/player { line_at, watching }
+import ./testing/searches { soil }
 import ./weather { Calendar, day_ticks, hour_ticks }
 
 test "a shut vent is opened from either side, and its load goes onto the mound" {

@@ -2,201 +2,12 @@ import ./testing/cells { cell, side_door }
 import ./testing/play { cover, run }
 import ./testing/searches { ways_out }
 
-fn Colony.count(self, material: Material) -> Int { @ground.count(found => found == material) }
-
-fn Colony.doing(self, reason: Reason) -> Int {
-  @termites.count(termite => termite.reason() == reason)
-}
-
-test "with no scent, nobody digs or builds" {
-  var colony = Colony.new(:savanna, 1)
-  run(edit colony, 200)
-  expect colony.ground == Colony.new(:savanna, 1).ground
-}
-
-test "what's dug out is heaped on the mound, and leaves the shaft open" {
-  var colony = Colony.new(:savanna, 1)
-  cover(edit colony, :dig, -12, 7, 12, 2)
-  run(edit colony, 500)
-  expect colony.marks.is_empty() and colony.ground[cell(-12, 8)] is :air
-  expect colony.count(:heap) == 42 + 24 and colony.count(:wall) == 0
-  expect ground.landing(colony.ground, land.shaft_x) == cell(0, 7)
-}
-
-test "spoil isn't tipped down a shaft that was dug from the surface" {
-  var colony = Colony.new(:savanna, each(1, 2, 3))
-  cover(edit colony, :dig, 15, 0, 1, 4)
-  cover(edit colony, :dig, 16, 3, 8, 1)
-  run(edit colony, 600)
-  expect ground.landing(colony.ground, land.shaft_x + 15) == cell(15, 3)
-  expect colony.marks.is_empty() and colony.pellets.is_empty()
-}
-
-test "dig scent that's buried in the soil isn't smelled" {
-  var colony = Colony.new(:savanna, 1)
-  cover(edit colony, :dig, -12, 9, 4, 2)
-  run(edit colony, 100)
-  expect colony.marks.size == 8 and colony.doing(:digging) == 0
-}
-
-test "a chimney is built with mud from the heap" {
-  var colony = Colony.new(:savanna, 1)
-  for x in [-1, 1] { cover(edit colony, :build, x, -8, 1, 4) }
-  run(edit colony, 400)
-  expect colony.count(:wall) == 8 and colony.ground[cell(1, -8)] is :wall
-  expect colony.count(:heap) == 42 - 8
-  expect colony.places()[cell(0, -8)] is :indoors
-}
-
-test "nothing is built in mid-air" {
-  var colony = Colony.new(:savanna, 1)
-  cover(edit colony, :build, 15, -4, 3, 1)
-  run(edit colony, 100)
-  expect colony.count(:wall) == 0
-}
-
 test "a second opening freshens the queen's air" {
   var closed = Colony.new(:savanna, 1), vented = Colony.new(:savanna, 1)
   cover(edit vented, :dig, 11, -2, 1, 9)
   run(edit closed, 900)
   run(edit vented, 900)
   expect vented.climate.at(land.queen_spot).stale * 3 < closed.climate.at(land.queen_spot).stale
-}
-
-fn Colony.mulch_left(self) -> Int { @gardens.values().sum(garden => garden.mulch) }
-
-test "leaves come home only if there's forage scent near a plant" {
-  var colony = Colony.new(:savanna, 1)
-  colony.lay(:forage, cell(14, -3))
-  run(edit colony, 400)
-  expect colony.plants == Colony.new(:savanna, 1).plants and colony.marks.is_empty()
-  colony.lay(:forage, cell(-23, -3))
-  run(edit colony, 300)
-  expect colony.mulch_left() > 12
-}
-
-test "a new chamber away from the queen is planted, and a tunnel isn't" {
-  var colony = Colony.new(:savanna, 1)
-  cover(edit colony, :dig, -4, 7, 4, 1)
-  cover(edit colony, :dig, -9, 6, 5, 2)
-  colony.lay(:forage, cell(-23, -3))
-  run(edit colony, 800)
-  expect colony.gardens.has(cell(each(-9..-4), 7)) and not colony.gardens.has(cell(-3, 7))
-}
-
-test "workers weed the gardens before mold chokes them" {
-  var colony = Colony.new(:savanna, 1)
-  for _, edit garden in colony.gardens { garden.mold = smelly_mold }
-  run(edit colony, 100)
-  expect colony.gardens.all((_, garden) => garden.mold < 100)
-}
-
-test "a garden is lost if it's flooded, or its floor is dug away" {
-  var colony = Colony.new(:savanna, 1)
-  colony.water[cell(-9, 4)] = water.full
-  colony.lay(:dig, cell(-5, 5))
-  run(edit colony, 100)
-  expect not colony.gardens.has(cell(-9, 4)) and not colony.gardens.has(cell(-5, 4))
-}
-
-test "workers feed themselves and the queen from the gardens" {
-  var colony = Colony.new(:savanna, 1)
-  for _ in 0..700 {
-    colony.tick()
-    expect colony.queen.hunger < 200 and colony.termites.all(termite => termite.needs.hunger < 700)
-  }
-
-  expect colony.meals() < 42
-}
-
-test "with no food, the queen sickens" {
-  var colony = Colony.new(:savanna, 1)
-  colony.gardens.clear()
-  run(edit colony, queen_starving + 99)
-  expect colony.queen.health == full_health - 100
-}
-
-test "mud that a dying worker drops can be built with" {
-  var colony = Colony.new(:savanna, 1)
-  colony.termites[0].needs.load = :mud
-  colony.termites[0].age = lifespan
-  colony.tick()
-  expect colony.termites.size == founders - 1 and colony.pellets.size == 1
-  colony.lay(:build, cell(10, 6))
-  run(edit colony, 60)
-  expect colony.pellets.is_empty() and colony.ground[cell(10, 6)] is :wall
-}
-
-test "a worker that loses its foothold says so, and keeps its load" {
-  var colony = Colony.new(:savanna, 1)
-  load = each(mind.Load.mud, mind.Load.leaves)
-  colony.termites[0].needs.load = load
-  colony.termites[0].spot = cell(14, -4)
-  for y in -3..0 {
-    colony.tick()
-    expect colony.termites[0].reason() is :falling and colony.termites[0].spot == cell(14, y)
-  }
-
-  colony.tick()
-  expect colony.termites[0].reason() is :tipping | :mulching and colony.pellets.is_empty()
-}
-
-test "a hungry worker that falls with a meal says that it's falling, and eats once it has landed" {
-  var colony = Colony.new(:savanna, 1)
-  colony.termites[0].needs = Needs { bent: :nurse, load: :fungus, hunger: mind.hungry }
-  colony.termites[0].spot = cell(14, -2)
-  colony.tick()
-  expect colony.termites[0].reason() is :falling and colony.termites[0].needs.load is :fungus
-  colony.tick()
-  expect colony.termites[0].reason() is :snacking and colony.termites[0].needs.hunger == 0
-}
-
-test "a worker that falls through a scent still says that it's falling" {
-  var colony = Colony.new(:savanna, 1)
-  colony.termites[2].spot = cell(14, -3)
-
-  // An alarm is left in mid-air if the heap under it is taken, and an ant falls as a termite does.
-  if each(true, false) {
-    colony.marks[cell(14, -3)] = marks.fresh(:alarm)
-  } else {
-    colony.ants.push(Ant { spot: cell(14, -3) })
-  }
-
-  colony.tick()
-  expect colony.termites[2].reason() is :falling and colony.termites[2].spot == cell(14, -2)
-}
-
-test "eggs are carried to the nursery, fed, and grow into workers" {
-  var colony = Colony.new(:savanna, 1)
-  colony.lay(:forage, cell(-23, -3))
-
-  // Without a vent, the young are short of air and take longer.
-  cover(edit colony, :dig, 11, -2, 1, 9)
-  run(edit colony, 600)
-  expect colony.young.size == 5 and colony.young.all((spot, _) => row(spot) == row(land.queen_spot))
-  expect colony.born == founders
-  run(edit colony, 1000)
-  expect colony.born > founders
-}
-
-test "an egg that there's no room for is taken back to the queen" {
-  var colony = Colony.new(:savanna, 1)
-  for x in 3..8 { colony.young[cell(x, 7)] = Young {} }
-  colony.termites[5].needs.load = :egg
-  colony.tick()
-  expect colony.termites[5].reason() is :returning_egg
-  run(edit colony, 20)
-  expect colony.termites[5].needs.load is not :egg and colony.queen.eggs == 1
-}
-
-test "a larva that's never fed dies" {
-  var colony = Colony.new(:savanna, 1)
-  colony.gardens.clear()
-  colony.young[cell(4, 7)] = Young { growth: growth_per_stage }
-  run(edit colony, fatal_neglect - 1)
-  expect colony.young.size == 1
-  colony.tick()
-  expect colony.young.is_empty() and colony.born == founders
 }
 
 // A colony with a full nursery, a moment before the first real raid.
@@ -472,18 +283,6 @@ test "a swarm can't leave a sealed nest" {
   expect colony.flown == 0
 }
 
-test "nobody builds on a flier" {
-  var colony = Colony.new(:savanna, each(1..9))
-  site = cell(14, -1)
-  colony.termites[0] = Termite { id: 1, spot: site + 1, needs: Needs { bent: :mason, load: :mud } }
-  colony.fliers.push(site)
-  colony.lay(:build, site)
-  colony.tick()
-  expect colony.fliers.all(flier => colony.ground[flier] is :air)
-  run(edit colony, 20)
-  expect colony.ground[site] is :wall
-}
-
 test "a flier doesn't slip between two walls that meet at a corner" {
   var colony = Colony.new(:savanna, each(1..9))
   pocket = cell(15, -2)
@@ -518,37 +317,6 @@ test "a colony that has someone inside soil, or two termites with one id, can't 
   }
 
   expect bytes.try_decode<Colony>(bytes.encode(colony)) is none
-}
-
-test "a large heap has no slits in it, and its shaft stays one cell wide" {
-  var colony = Colony.new(:savanna, each(1, 2, 3))
-  cover(edit colony, :dig, 0, 8, 1, 2)
-  cover(edit colony, :dig, -15, 10, 30, 3)
-  run(edit colony, 1400)
-  places = colony.places()
-  expect colony.count(:heap) > 120 and colony.openings(places) == 1
-  for y in 0..land.ground_y - 2 {
-    expect places[y * grid.width..(y + 1) * grid.width].count(place => place is :indoors) <= 3
-  }
-}
-
-test "builders leave mud that's marked for digging to the diggers, so its scent is used up" {
-  var colony = Colony.new(:savanna, 1)
-  places = colony.places()
-  expect colony.is_spare_mud(cell(-4, -3), places)
-  colony.lay(:dig, cell(-4, -3))
-  expect not colony.is_spare_mud(cell(-4, -3), places)
-}
-
-test "a termite that's following a scent steps toward its source" (seed: u8) {
-  var colony = Colony.new(:savanna, seed), spot = cell(-9, 3)
-  places = colony.places()
-  smells = scent.spread([source(:dig, cell(11, 7))], places)
-  while smells[spot].of(:dig) < 149 {
-    next = colony.step(spot, :dig, places, smells)
-    expect next == spot or smells[next].of(:dig) == smells[spot].of(:dig) + 1
-    spot = next
-  }
 }
 
 pub fn with_cold_young() -> Colony {

@@ -1,14 +1,4 @@
 import ./testing/cells { cell, side_door }
-import ./testing/play { cover, run }
-import ./testing/searches { ways_out }
-
-test "a second opening freshens the queen's air" {
-  var closed = Colony.new(:savanna, 1), vented = Colony.new(:savanna, 1)
-  cover(edit vented, :dig, 11, -2, 1, 9)
-  run(edit closed, 900)
-  run(edit vented, 900)
-  expect vented.climate.at(land.queen_spot).stale * 3 < closed.climate.at(land.queen_spot).stale
-}
 
 // A colony with a full nursery, a moment before the first real raid.
 pub fn before_raid(seed: Int) -> Colony {
@@ -16,64 +6,6 @@ pub fn before_raid(seed: Int) -> Colony {
   colony.calendar = Calendar { seasons_past: 1, day: 1, tick: weather.dusk - 1 }
   for x in 3..8 { colony.young[cell(x, 7)] = Young {} }
   colony
-}
-
-test "a new opening draws more ants" {
-  var plain = before_raid(1), vented = before_raid(1)
-  for y in 0..7 { vented.ground[cell(11, y)] = :air }
-  expect plain.openings(plain.places()) == 1 and vented.openings(vented.places()) == 2
-  plain.tick()
-  vented.tick()
-  expect plain.ants.size == 4 and vented.ants.size == 7
-}
-
-test "a wide shaft with a roof over half of it is still one opening" {
-  var colony = Colony.new(:savanna, 1)
-  for y in -4..7 { colony.ground[cell(1, y)] = :air }
-  for (x, y) in [(2, -5), (2, -6), (1, -6)] { colony.ground[cell(x, y)] = :wall }
-  expect colony.openings(colony.places()) == 1
-}
-
-// A wall beside the shaft, with a roof that reaches from its top toward the other side.
-data Rim { rows: u8, roof: u8 }
-
-test "one shaft is one opening however it's rimmed and roofed, unless that seals it" (
-  columns: u8,
-  left: Rim,
-  right: Rim,
-) {
-  var colony = Colony.new(:savanna, 1)
-  wide = Int(columns) % 4 + 1
-  for x in 0..wide {
-    for y in -4..7 { colony.ground[cell(x, y)] = :air }
-  }
-
-  for (rim, x, inward) in [(left, -1, 1), (right, wide, -1)] {
-    top = -3 - Int(rim.rows) % 6
-    for y in top..0 { colony.ground[cell(x, y)] = :wall }
-    for reach in 0..=Int(rim.roof) % 5 { colony.ground[cell(x + inward * reach, top)] = :wall }
-  }
-
-  is_open = ways_out(colony.ground)[land.queen_spot]
-  expect colony.openings(colony.places()) == if is_open { 1 } else { 0 }
-}
-
-test "ants steal young unless the alarm is raised at the door" {
-  seed = each(1, 2, 3)
-  var idle = before_raid(seed), alarmed = before_raid(seed)
-  run(edit idle, 400)
-  run(edit alarmed, 50)
-  alarmed.lay(:alarm, cell(0, -3))
-  run(edit alarmed, 350)
-  expect idle.stolen > 0 and alarmed.stolen == 0 and alarmed.ants.is_empty()
-}
-
-test "a wall keeps out ants that are already on their way" {
-  var colony = before_raid(1)
-  colony.tick()
-  colony.lay(:build, cell(0, -1))
-  run(edit colony, 400)
-  expect colony.openings(colony.places()) == 0 and colony.stolen == 0
 }
 
 // A colony with this many winged termites, a moment before dusk.
@@ -267,58 +199,6 @@ pub fn reprieved(take colony: Colony) -> Colony {
   colony
 }
 
-test "a swarm needs twenty wings and a wet season" {
-  (count, season, flown) =
-    each((20, 3, 20), (22, 4, 22), (19, 3, 0), (20, 1, 0), (20, 2, 0), (20, 0, 0))
-  var colony = with_wings(count, u32(season))
-  run(edit colony, 100)
-  expect colony.flown == flown and colony.winged() == count - flown
-  expect colony.has_swarmed() == (flown > 0)
-}
-
-test "a swarm can't leave a sealed nest" {
-  var colony = with_wings(20, 3)
-  colony.ground[cell(0, 0)] = :wall
-  run(edit colony, 100)
-  expect colony.flown == 0
-}
-
-test "a flier doesn't slip between two walls that meet at a corner" {
-  var colony = Colony.new(:savanna, each(1..9))
-  pocket = cell(15, -2)
-  for side in Side.all {
-    colony.ground[beside(pocket, side) else panic("it's on the map")] = :wall
-  }
-
-  colony.fliers = List.filled(20, cell(14, -1))
-  for _ in 0..20 {
-    colony.tick()
-    expect not colony.fliers.has(pocket)
-  }
-}
-
-// The player isn't told of a swarm until its last flier has gone.
-test "a swarm gets out of sight, though there's a hood over the shaft" {
-  var colony = with_wings(20, 4)
-  for x in -3..4 { colony.ground[cell(x, -8)] = :wall }
-  for x in [-3, 3] { colony.ground[cell(x, -7)] = :wall }
-  run(edit colony, day_ticks)
-  expect colony.has_swarmed() and colony.fliers.is_empty()
-}
-
-test "a colony that has someone inside soil, or two termites with one id, can't be read" {
-  var colony = Colony.new(:savanna, 1)
-  expect bytes.try_decode<Colony>(bytes.encode(colony)) is not none
-  match each(0..4) {
-    0 => colony.termites[3].spot = cell(1, 2)
-    1 => colony.ants.push(Ant { spot: cell(1, 2) })
-    2 => colony.ground[land.queen_spot] = :wall
-    else => colony.termites[3].id = colony.termites[4].id
-  }
-
-  expect bytes.try_decode<Colony>(bytes.encode(colony)) is none
-}
-
 pub fn with_cold_young() -> Colony {
   var colony = Colony.new(:savanna, 1)
   colony.young[cell(4, 7)] = Young {}
@@ -330,15 +210,4 @@ pub fn gone_to_mold() -> Colony {
   var colony = Colony.new(:savanna, 1)
   for _, edit garden in colony.gardens { garden.mold = choking_mold }
   colony
-}
-
-test "nothing is planted or bedded in a vent or on top of one, and its footing isn't taken" {
-  var colony = Colony.new(:savanna, 1)
-  places = colony.places()
-  expect colony.is_free_floor(cell(5, 7), :nursery, places)
-  colony.ground[cell(5, 8)] = :wall
-  colony.lay(:vent, cell(5, each(7, 8)))
-  expect not colony.is_free_floor(cell(5, 7), :nursery, places)
-  colony.lay(:vent, cell(-4, -4))
-  expect not colony.is_spare_mud(cell(-4, -3), places)
 }

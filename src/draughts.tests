@@ -9,7 +9,7 @@ import ./land { Land }
 import ./overlay
 import ./testing/cells { cell, flat_with }
 import ./testing/checks { check_balance }
-import ./testing/play { forage }
+import ./testing/play { cover, forage, run }
 import ./testing/player { after_keys }
 import ./testing/searches { is_only_way }
 import ./water
@@ -120,4 +120,12 @@ test "the draughts settle and balance when the whole map is caves, out to its ed
   through = climate.openings(places, weather.weather_at(Calendar {}, :ridge))
   check_balance(through, places)
   expect through.any(opening => opening.flow != 0)
+}
+
+test "a second opening freshens the queen's air" {
+  var closed = Colony.new(:savanna, 1), vented = Colony.new(:savanna, 1)
+  cover(edit vented, :dig, 11, -2, 1, 9)
+  run(edit closed, 900)
+  run(edit vented, 900)
+  expect vented.climate.at(land.queen_spot).stale * 3 < closed.climate.at(land.queen_spot).stale
 }

@@ -1,14 +1,11 @@
 // How workers open and shut a vent.
-import ./colony {
-  Ant, Colony, add_ant, cold_night, hand_mud, remake, set_stale, set_time, strand, with_side_room,
-}
 import ./look
 import ./testing/cells { cell, side_door }
 import ./testing/checks { checked_tick }
 import ./testing/play { forage, run, run_until }
 import ./testing/player { line_at, watching }
 import ./testing/searches { soil }
-import ./weather { Calendar, day_ticks, hour_ticks }
+import ./weather { hour_ticks }
 
 test "a shut vent is opened from either side, and its load goes onto the mound" {
   var colony = with_side_room(walled_in: each(0, 3), workers: 3)
@@ -107,4 +104,15 @@ test "a side room's vent holds back until the room is empty, and stays a wall on
   colony.lay(:vent, side_door)
   run(edit colony, 3 * hour_ticks)
   expect colony.ground[side_door] is :air
+}
+
+test "nothing is planted or bedded in a vent or on top of one, and its footing isn't taken" {
+  var colony = Colony.new(:savanna, 1)
+  places = colony.places()
+  expect colony.is_free_floor(cell(5, 7), :nursery, places)
+  colony.ground[cell(5, 8)] = :wall
+  colony.lay(:vent, cell(5, each(7, 8)))
+  expect not colony.is_free_floor(cell(5, 7), :nursery, places)
+  colony.lay(:vent, cell(-4, -4))
+  expect not colony.is_spare_mud(cell(-4, -3), places)
 }

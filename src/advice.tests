@@ -1,6 +1,6 @@
 import ./colony {
-  add_worker, before_raid, cold_night, drop_load, flood, gone_to_mold, hand_mud, remake, set_time,
-  with_bare_vent, with_cold_young,
+  before_raid, cold_night, drop_load, flood, gone_to_mold, hand_mud, place_termite, remake,
+  set_time, with_bare_vent, with_cold_young,
 }
 import ./mind { Bent, Load, Needs }
 import ./testing/cells { cell }
@@ -95,7 +95,10 @@ test "the advice on mold says how many are weeding" {
   )
   var colony = gone_to_mold()
   for at in 0..colony.termites.size { hand_mud(edit colony, at, cell(7, 7)) }
-  for _ in 0..weeders { add_worker(edit colony, cell(5, 7), Needs { bent: :nurse }) }
+  for _ in 0..weeders {
+    place_termite(edit colony, cell(5, 7), Needs { bent: :nurse })
+  }
+
   colony.tick()
   expect colony.termites.count(termite => termite.reason() is :weeding) == weeders
   expect advise(colony) == expected
@@ -110,7 +113,7 @@ test "whoever is doing what, the advice on mold agrees with the inspector" (
   cover(edit colony, :dig, 11, 6, Int(digging) % 3, 2)
   for at in 0..Int(busy) % 22 { hand_mud(edit colony, at, cell(7, 7)) }
   for (bent, load, is_winged) in newcomers.first_items(30) {
-    add_worker(edit colony, cell(5, 7), Needs {
+    place_termite(edit colony, cell(5, 7), Needs {
       bent,
       load: if is_winged { :nothing } else { load },
       is_winged,

@@ -1,4 +1,15 @@
+// Helpers that set a colony up in ways that no player could. They're here, and not with the rest in
+// src/testing/, because only this module's tests may write a Colony's fields.
 import ./testing/cells { cell, side_door }
+
+// --- Colonies to start from
+
+// The founders' nest with none of the founders in it.
+pub fn deserted(seed: Int) -> Colony {
+  var colony = Colony.new(:savanna, seed)
+  colony.termites.clear()
+  colony
+}
 
 // A colony with a full nursery, a moment before the first real raid.
 pub fn before_raid(seed: Int) -> Colony {
@@ -13,12 +24,6 @@ pub fn with_wings(count: Int, seasons_past: u32) -> Colony {
   var colony = Colony.new(:savanna, 1)
   colony.calendar = Calendar { seasons_past, tick: weather.dusk - 1 }
   for _ in 0..count { colony.add_termite(cell(5, 7), is_winged: true) }
-  colony
-}
-
-// Adds an ant from yesterday's raid, which has given up and isn't home yet.
-pub fn with_stray_ant(take colony: Colony) -> Colony {
-  colony.ants.push(Ant { spot: cell(-14, -1), patience: -150 })
   colony
 }
 
@@ -37,6 +42,7 @@ pub fn eventful(place: Land, seed: Int, wings: Int) -> Colony {
   colony
 }
 
+// A colony in the last tick of its first season.
 pub fn end_of_first_season() -> Colony {
   var colony = Colony.new(:savanna, 1)
   colony.calendar = Calendar { day: weather.season_days - 1, tick: day_ticks - 1 }
@@ -54,16 +60,6 @@ pub fn with_bare_vent(columns: Int) -> Colony {
   colony
 }
 
-// Fills the foot of the shaft with water, up to the garden's door.
-pub fn flood(edit colony: Colony) {
-  for y in 5..8 { colony.water[cell(0, y)] = water.full }
-  for x in 1..11 {
-    for y in 6..8 {
-      if colony.ground[cell(x, y)] is :air { colony.water[cell(x, y)] = water.full }
-    }
-  }
-}
-
 // A colony of so many workers, some of whom are in a room beside the queen's with its door walled
 // up.
 pub fn with_side_room(walled_in: Size, workers: Size) -> Colony {
@@ -75,6 +71,48 @@ pub fn with_side_room(walled_in: Size, workers: Size) -> Colony {
     colony.add_termite(if n < walled_in { side_door + 1 } else { cell(5, 7) }, is_winged: false)
   }
 
+  colony
+}
+
+// A colony with one egg, whose cell is too cold for it.
+pub fn with_cold_young() -> Colony {
+  var colony = Colony.new(:savanna, 1)
+  colony.young[cell(4, 7)] = Young {}
+  colony.climate.heat[cell(4, 7)] = 18 * air.percent
+  colony
+}
+
+// A colony whose gardens are all choked.
+pub fn gone_to_mold() -> Colony {
+  var colony = Colony.new(:savanna, 1)
+  for _, edit garden in colony.gardens { garden.mold = choking_mold }
+  colony
+}
+
+// A colony whose first worker is out on the plain with mud, and has one tick to live.
+pub fn dying_builder() -> Colony {
+  var colony = Colony.new(:savanna, 1)
+  colony.termites[0] = Termite {
+    id: 1,
+    spot: cell(15, -1),
+    needs: Needs { bent: :mason, load: :mud },
+    age: lifespan - 1,
+  }
+
+  colony
+}
+
+// --- The same colony, with a difference
+
+// Adds an ant from yesterday's raid, which has given up and isn't home yet.
+pub fn with_stray_ant(take colony: Colony) -> Colony {
+  colony.ants.push(Ant { spot: cell(-14, -1), patience: -150 })
+  colony
+}
+
+// The same colony on an afternoon of soft rain, when the calendar is at its widest.
+pub fn in_soft_rain(take colony: Colony, year: Int, day: Int) -> Colony {
+  colony.calendar = Calendar { seasons_past: u32(4 * (year - 1)), day: u32(day - 1), tick: 200 }
   colony
 }
 
@@ -92,10 +130,36 @@ pub fn troubled(take colony: Colony, trouble: Trouble) -> Colony {
   colony
 }
 
-// The same colony on an afternoon of soft rain, when the calendar is at its widest.
-pub fn in_soft_rain(take colony: Colony, year: Int, day: Int) -> Colony {
-  colony.calendar = Calendar { seasons_past: u32(4 * (year - 1)), day: u32(day - 1), tick: 200 }
+// The same colony, except that nobody will die of age or hunger in the next tick. No choice depends
+// on that, so the same work is done, and all who did it are there to be asked.
+pub fn reprieved(take colony: Colony) -> Colony {
+  for edit termite in colony.termites {
+    termite.age = 0
+    termite.needs.hunger = min(termite.needs.hunger, mind.starved - 2)
+  }
+
   colony
+}
+
+// --- Changing the time, the air and the ground
+
+pub const cold_night = Calendar { seasons_past: 2, tick: 15 * weather.hour_ticks }
+
+pub fn set_time(edit colony: Colony, calendar: Calendar) { colony.calendar = calendar }
+
+// Makes every cell this hot, in tenths of a degree.
+pub fn set_heat(edit colony: Colony, tenths: Int) {
+  colony.climate.heat = List.filled(grid.cell_count, tenths * air.percent / 10)
+}
+
+// Makes every cell this damp.
+pub fn set_damp(edit colony: Colony, percent: Int) {
+  colony.climate.damp = List.filled(grid.cell_count, percent * air.percent)
+}
+
+// Makes all the air this stale, in hundredths of a percent.
+pub fn set_stale(edit colony: Colony, hundredths: Int) {
+  colony.climate.stale = List.filled(grid.cell_count, hundredths * air.percent / 100)
 }
 
 // Makes a cell of any material, unless something is in it, such as the queen.
@@ -104,24 +168,28 @@ pub fn remake(edit colony: Colony, spot: Spot, material: Material) {
   colony.ground[spot] = material
 }
 
-pub const cold_night = Calendar { seasons_past: 2, tick: 15 * weather.hour_ticks }
-
-pub fn set_time(edit colony: Colony, calendar: Calendar) { colony.calendar = calendar }
-
-// Makes all the air this stale, in hundredths of a percent.
-pub fn set_stale(edit colony: Colony, hundredths: Int) {
-  colony.climate.stale = List.filled(grid.cell_count, hundredths * air.percent / 100)
+// Fills the foot of the shaft with water, up to the garden's door.
+pub fn flood(edit colony: Colony) {
+  for y in 5..8 { colony.water[cell(0, y)] = water.full }
+  for x in 1..11 {
+    for y in 6..8 {
+      if colony.ground[cell(x, y)] is :air { colony.water[cell(x, y)] = water.full }
+    }
+  }
 }
 
-pub fn add_ant(edit colony: Colony, ant: Ant) { colony.ants.push(ant) }
+pub fn drop_load(edit colony: Colony, spot: Spot) { colony.pellets.push(spot) }
 
-pub fn add_flier(edit colony: Colony, spot: Spot) { colony.fliers.push(spot) }
+// --- Adding, moving and removing what lives there
 
-// Forgets what an older version didn't save about swarms.
-pub fn forget_tally(edit colony: Colony) { colony.last_tally = none }
+pub const mason = Needs { bent: :mason }
+pub const winged = Needs { ..mason, is_winged: true }
 
-pub fn lose_wings(edit colony: Colony) {
-  colony.termites.retain(termite => not termite.needs.is_winged)
+// Adds a termite with these needs, and opens its cell if need be.
+pub fn place_termite(edit colony: Colony, spot: Spot, needs: Needs) {
+  colony.ground[spot] = :air
+  colony.add_termite(spot, needs.is_winged)
+  colony.termites[colony.termites.size - 1].needs = needs
 }
 
 pub fn move_to(edit colony: Colony, at: Size, spot: Spot) { colony.termites[at].spot = spot }
@@ -137,18 +205,7 @@ pub fn hand_mud(edit colony: Colony, at: Size, spot: Spot) {
   }
 }
 
-// The founders' nest with none of the founders in it.
-pub fn deserted(seed: Int) -> Colony {
-  var colony = Colony.new(:savanna, seed)
-  colony.termites.clear()
-  colony
-}
-
-// Adds a termite with these needs, and opens its cell if need be.
-pub fn add_worker(edit colony: Colony, spot: Spot, needs: Needs) {
-  strand(edit colony, spot, needs.is_winged)
-  colony.termites[colony.termites.size - 1].needs = needs
-}
+pub fn add_ant(edit colony: Colony, ant: Ant) { colony.ants.push(ant) }
 
 pub fn add_ripe_garden(edit colony: Colony, spot: Spot) {
   colony.gardens[spot] = Garden { mulch: 2, meals: 7 }
@@ -158,56 +215,11 @@ pub fn add_hungry_larva(edit colony: Colony, spot: Spot) {
   colony.young[spot] = Young { growth: growth_per_stage }
 }
 
-// Makes every cell this hot, in tenths of a degree.
-pub fn set_heat(edit colony: Colony, tenths: Int) {
-  colony.climate.heat = List.filled(grid.cell_count, tenths * air.percent / 10)
+pub fn add_flier(edit colony: Colony, spot: Spot) { colony.fliers.push(spot) }
+
+pub fn lose_wings(edit colony: Colony) {
+  colony.termites.retain(termite => not termite.needs.is_winged)
 }
 
-pub fn set_damp(edit colony: Colony, percent: Int) {
-  colony.climate.damp = List.filled(grid.cell_count, percent * air.percent)
-}
-
-pub fn drop_load(edit colony: Colony, spot: Spot) { colony.pellets.push(spot) }
-
-// Adds a termite, and opens its cell if need be.
-pub fn strand(edit colony: Colony, spot: Spot, is_winged: Bool) {
-  colony.ground[spot] = :air
-  colony.add_termite(spot, is_winged)
-}
-
-// A colony whose first worker is out on the plain with mud, and has one tick to live.
-pub fn dying_builder() -> Colony {
-  var colony = Colony.new(:savanna, 1)
-  colony.termites[0] = Termite {
-    id: 1,
-    spot: cell(15, -1),
-    needs: Needs { bent: :mason, load: :mud },
-    age: lifespan - 1,
-  }
-
-  colony
-}
-
-// The same colony, except that nobody will die of age or hunger in the next tick. No choice depends
-// on that, so the same work is done, and all who did it are there to be asked.
-pub fn reprieved(take colony: Colony) -> Colony {
-  for edit termite in colony.termites {
-    termite.age = 0
-    termite.needs.hunger = min(termite.needs.hunger, mind.starved - 2)
-  }
-
-  colony
-}
-
-pub fn with_cold_young() -> Colony {
-  var colony = Colony.new(:savanna, 1)
-  colony.young[cell(4, 7)] = Young {}
-  colony.climate.heat[cell(4, 7)] = 18 * air.percent
-  colony
-}
-
-pub fn gone_to_mold() -> Colony {
-  var colony = Colony.new(:savanna, 1)
-  for _, edit garden in colony.gardens { garden.mold = choking_mold }
-  colony
-}
+// Forgets what an older version didn't save about swarms.
+pub fn forget_tally(edit colony: Colony) { colony.last_tally = none }

@@ -1,6 +1,7 @@
 // Which workers answer a vent that needs opening.
 import ./colony {
-  Ant, Colony, add_ant, add_hungry_larva, add_ripe_garden, add_worker, deserted, remake, set_heat,
+  Ant, Colony, add_ant, add_hungry_larva, add_ripe_garden, deserted, mason, place_termite, remake,
+  set_heat, winged,
 }
 import ./mind { Bent, Needs, Reason }
 import ./saves { Game }
@@ -12,7 +13,6 @@ import ./testing/saving { check_carries_on }
 import ./testing/searches { openers }
 import ./weather { hour_ticks }
 
-const mason = Needs { bent: :mason }
 const vent = cell(-30, 11)
 
 // The cell of the tunnel that's this many steps from being beside the vent.
@@ -39,7 +39,7 @@ fn tunnel(seed: Int = 1) -> Colony {
 
 fn with_masons(distances: [Int], seed: Int = 1) -> Colony {
   var colony = tunnel(seed)
-  for steps in distances { add_worker(edit colony, away(steps), mason) }
+  for steps in distances { place_termite(edit colony, away(steps), mason) }
   colony
 }
 
@@ -65,8 +65,11 @@ test "the nearest three of six masons open a vent, and the inspector says so" {
 
 test "near nurses leave hungry young for a vent, and farther masons go to dig" {
   var colony = tunnel()
-  for steps in [4, 8, 12] { add_worker(edit colony, away(steps), Needs { bent: :nurse }) }
-  for steps in [16, 20, 24] { add_worker(edit colony, away(steps), mason) }
+  for steps in [4, 8, 12] {
+    place_termite(edit colony, away(steps), Needs { bent: :nurse })
+  }
+
+  for steps in [16, 20, 24] { place_termite(edit colony, away(steps), mason) }
   add_hungry_larva(edit colony, away(13))
   add_ripe_garden(edit colony, away(14))
   remake(edit colony, away(40) - grid.width, :earth)
@@ -87,18 +90,18 @@ test "a worker with leaves and one that's going to eat aren't counted" {
   var colony = deserted(1)
   dig_out(edit colony, -55, 11, 110, 1)
   add_ripe_garden(edit colony, away(50))
-  add_worker(edit colony, away(4), Needs { ..mason, load: :leaves })
-  add_worker(edit colony, away(8), Needs { ..mason, hunger: mind.hungry })
+  place_termite(edit colony, away(4), Needs { ..mason, load: :leaves })
+  place_termite(edit colony, away(8), Needs { ..mason, hunger: mind.hungry })
   colony.tick()
   expect reasons(colony) == [:mulching, :eating]
-  for steps in [12, 16, 20, 24] { add_worker(edit colony, away(steps), mason) }
+  for steps in [12, 16, 20, 24] { place_termite(edit colony, away(steps), mason) }
   shut_vent_at(edit colony, vent)
   expect next_openers(edit colony) == [2, 3, 4]
 }
 
 test "a worker that gets hungry in this very moment isn't counted, unless it smells no fungus" {
   var colony = with_masons([8, 12, 16])
-  add_worker(edit colony, away(4), Needs { ..mason, hunger: mind.hungry - 1 })
+  place_termite(edit colony, away(4), Needs { ..mason, hunger: mind.hungry - 1 })
   has_fungus = each(true, false)
   if has_fungus { add_ripe_garden(edit colony, away(50)) }
   expect next_openers(edit colony) == if has_fungus { [0, 1, 2] } else { [0, 1, 3] }
@@ -108,7 +111,7 @@ test "nor is one that's falling" {
   var colony = deserted(1)
   shut_vent_at(edit colony, cell(14, -1))
   for spot in [cell(14, -4), cell(18, -1), cell(19, -1), cell(20, -1), cell(21, -1)] {
-    add_worker(edit colony, spot, mason)
+    place_termite(edit colony, spot, mason)
   }
 
   expect next_openers(edit colony) == [1, 2, 3] and colony.termites[0].reason() is :falling
@@ -117,7 +120,7 @@ test "nor is one that's falling" {
 test "nor is one that has wings, is rallying, or is biting an ant" {
   var colony = with_masons([76, 78, 80, 82])
   reason = each(Reason.waiting, Reason.rallying, Reason.biting)
-  add_worker(edit colony, away(2), Needs { bent: :nurse, is_winged: reason is :waiting })
+  place_termite(edit colony, away(2), Needs { bent: :nurse, is_winged: reason is :waiting })
   if reason is :rallying { colony.lay(:alarm, away(0)) }
   if reason is :biting { add_ant(edit colony, Ant { spot: away(3), has_prey: true }) }
   expect next_openers(edit colony) == [0, 1, 2] and colony.termites[4].reason() == reason
@@ -130,9 +133,9 @@ test "nearest is by the tunnels, on either side of the vent" {
   dig_out(edit colony, -16, 12, 1, 3)
   dig_out(edit colony, -30, 14, 14, 1)
   for y in 12..14 { remake(edit colony, cell(-30, y), :earth) }
-  add_worker(edit colony, cell(-30, 14), mason)
+  place_termite(edit colony, cell(-30, 14), mason)
   for spot in [away(10), each(away(14), vent - 1 - 14), away(18)] {
-    add_worker(edit colony, spot, mason)
+    place_termite(edit colony, spot, mason)
   }
 
   expect colony.smells_now()[cell(-30, 14)].of(:vent_to_open) == 199 - 30
@@ -141,7 +144,7 @@ test "nearest is by the tunnels, on either side of the vent" {
 
 test "a lone forager comes sixty steps to open a vent" {
   var colony = tunnel(each(1..6))
-  add_worker(edit colony, away(60), Needs { bent: :forager })
+  place_termite(edit colony, away(60), Needs { bent: :forager })
   for _ in 0..7 * hour_ticks {
     if colony.ground[vent] is :wall { expect next_openers(edit colony) == [0] }
   }
@@ -157,14 +160,17 @@ test "a vent calls as far as it always did, and no farther" {
   dig_out(edit colony, -55, 13, 110, 1)
   dig_out(edit colony, -55, 14, 1, 2)
   dig_out(edit colony, -55, 15, 110, 1)
-  for steps in [198, 199] { add_worker(edit colony, cell(-55 + steps - 196, 15), mason) }
+  for steps in [198, 199] {
+    place_termite(edit colony, cell(-55 + steps - 196, 15), mason)
+  }
+
   expect next_openers(edit colony) == [0]
 }
 
 test "the three are taken afresh at each moment" {
   var colony = with_masons([20, 24, 28, 32])
   expect next_openers(edit colony) == [0, 1, 2]
-  add_worker(edit colony, away(10), Needs { bent: each(Bent.all) })
+  place_termite(edit colony, away(10), Needs { bent: each(Bent.all) })
   expect next_openers(edit colony) == [0, 1, 4]
 }
 
@@ -182,7 +188,7 @@ test "a tie for third place is broken, so as to make just three" {
     ([0, 0], [0, 0, 0], [2, 3, 4]),
   )
   var colony = with_masons(inside)
-  for steps in outside { add_worker(edit colony, vent - 1 - steps, mason) }
+  for steps in outside { place_termite(edit colony, vent - 1 - steps, mason) }
   expect next_openers(edit colony) == expected
 }
 
@@ -215,11 +221,9 @@ test "a worker that its neighbors' breath drives to shelter in this very moment 
   for tenths in 380..420 {
     var colony = with_masons([8, 12, 16])
     dig_out(edit colony, 0, 8, 1, 3)
-    for _ in 0..9 {
-      add_worker(edit colony, away(4), Needs { ..mason, is_winged: true })
-    }
+    for _ in 0..9 { place_termite(edit colony, away(4), winged) }
 
-    add_worker(edit colony, away(4), Needs { ..mason, exposure: mind.unbearable - 1 })
+    place_termite(edit colony, away(4), Needs { ..mason, exposure: mind.unbearable - 1 })
     set_heat(edit colony, tenths)
     colony.tick()
     is_sheltering = colony.termites[12].reason() is :sheltering
@@ -287,7 +291,7 @@ test "whoever is where in a hall with vents in it, the nearest three answer each
   for member in members {
     spot = cell(Int(member.x) % 9 - 6, Int(member.y) % 4 + 8)
     needs = Needs { bent: member.bent }
-    add_worker(edit colony, spot, match member.plight {
+    place_termite(edit colony, spot, match member.plight {
       :free | :also_free => needs
       :laden => Needs { ..needs, load: :leaves }
       :peckish => Needs { ..needs, hunger: mind.hungry - 2 }

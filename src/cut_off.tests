@@ -1,9 +1,12 @@
 // Workers who have no way back to the queen, and what the screen says of them.
 import bytes
 import ./advice
-import ./colony { Colony, Trouble, flood, in_soft_rain, remake, strand, troubled, with_side_room }
+import ./colony {
+  Colony, Trouble, flood, in_soft_rain, mason, place_termite, remake, troubled, with_side_room,
+}
 import ./ground { Material }
 import ./land
+import ./mind { Needs }
 import ./testing/cells { Near, cell, side_door }
 import ./testing/player { after_keys, watching }
 import ./testing/searches { ways_to }
@@ -56,7 +59,7 @@ test "the warning comes once half of the workers are walled into a side room" {
 
 test "workers who are beyond a flood, out foraging or in mid-air aren't cut off" {
   var colony = Colony.new(:savanna, 1)
-  for spot in [cell(-8, 4), cell(-23, -3), cell(14, -9)] { strand(edit colony, spot, false) }
+  for spot in [cell(-8, 4), cell(-23, -3), cell(14, -9)] { place_termite(edit colony, spot, mason) }
   flood(edit colony)
   expect not watching(colony).press("").contains("cut off")
 }
@@ -97,7 +100,10 @@ test "wherever the walls and the termites are, the screen has the true count and
   keys: u8,
 ) {
   var colony = with_side_room(0, 1)
-  for (near, is_winged) in strays { strand(edit colony, near.spot(), is_winged) }
+  for (near, is_winged) in strays {
+    place_termite(edit colony, near.spot(), Needs { ..mason, is_winged })
+  }
+
   for (near, material) in changes { remake(edit colony, near.spot(), material) }
   if plug is some(depth) { remake(edit colony, cell(0, depth % 8), :wall) }
   ways = ways_to(land.queen_spot, colony.ground)

@@ -1,5 +1,5 @@
 // The card that says a swarm has flown.
-import ./colony { forget_tally, lose_wings, set_time, strand, with_wings }
+import ./colony { forget_tally, lose_wings, place_termite, set_time, winged, with_wings }
 import ./testing/cells { cell }
 import ./testing/player { Player }
 import ./weather { Calendar, day_ticks, dusk }
@@ -33,7 +33,7 @@ fn Watcher.begin_night(edit self) {
   @skip_to(day_ticks - 1)
   @wait(1)
   while @player.app.colony.winged() < 20 {
-    strand(edit @player.app.colony, cell(-12, 9), is_winged: true)
+    place_termite(edit @player.app.colony, cell(-12, 9), winged)
   }
 
   @skip_to(dusk - 2)
@@ -43,9 +43,7 @@ fn Watcher.begin_night(edit self) {
 // This many take off together, from the plain.
 fn Watcher.release(edit self, count: Int) {
   flown = @player.app.colony.flown
-  for _ in 0..count {
-    strand(edit @player.app.colony, cell(14, -1), is_winged: true)
-  }
+  for _ in 0..count { place_termite(edit @player.app.colony, cell(14, -1), winged) }
 
   @wait(1)
   expect @player.app.colony.flown == flown + count

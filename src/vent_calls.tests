@@ -2,11 +2,13 @@
 import ./advice { advise }
 import ./colony {
   Ant, Call, Colony, add_ant, add_flier, add_hungry_larva, add_ripe_garden, cold_night, flood,
-  remake, set_damp, set_heat, set_stale, set_time, strand, with_cold_young, with_side_room,
+  mason, place_termite, remake, set_damp, set_heat, set_stale, set_time, with_cold_young,
+  with_side_room,
 }
 import ./grid { Side, beside }
 import ./ground { Material }
 import ./land
+import ./mind { Needs }
 import ./saves { Game }
 import ./testing/cells { Near, cell, side_door }
 import ./testing/player { after_keys, line_at, watching }
@@ -125,9 +127,12 @@ test "a vent holds back for a termite beyond it, but not for one that's in it or
   remake(edit colony, side_door, :air)
   colony.lay(:vent, side_door)
   is_winged = each(false, true)
-  for spot in [side_door, cell(-12, 9)] { strand(edit colony, spot, is_winged) }
+  for spot in [side_door, cell(-12, 9)] {
+    place_termite(edit colony, spot, Needs { ..mason, is_winged })
+  }
+
   expect line_at(colony, side_door).contains("Open vent, calls to be shut: it's cold")
-  strand(edit colony, side_door + 1, is_winged)
+  place_termite(edit colony, side_door + 1, Needs { ..mason, is_winged })
   line = line_at(colony, side_door, each("", "V"))
   expect line.contains("Open vent, holding back: a termite is beyond it") and not line.contains("…")
 }
@@ -166,7 +171,10 @@ test "wherever the walls and the termites are, a vent holds back just when a pla
 ) {
   var colony = with_side_room(0, 1)
   set_time(edit colony, cold_night)
-  for (near, is_winged) in strays { strand(edit colony, near.spot(), is_winged) }
+  for (near, is_winged) in strays {
+    place_termite(edit colony, near.spot(), Needs { ..mason, is_winged })
+  }
+
   for (near, material) in changes { remake(edit colony, near.spot(), material) }
   before = ways_to(land.queen_spot, colony.ground)
   expect (colony.vent_call() is :sealed) == not before[grid.width - 1]

@@ -64,7 +64,7 @@ test "a worker with mud waits for an ant or a termite to leave a vent, and then 
   if each(true, false) {
     add_ant(edit colony, Ant { spot: vent })
   } else {
-    strand(edit colony, vent, is_winged: true)
+    place_termite(edit colony, vent, winged)
   }
 
   colony.tick()
@@ -81,7 +81,7 @@ test "a side room's vent holds back until the room is empty, and stays a wall on
 
   // A second shaft keeps the air fresh.
   for y in 0..6 { remake(edit colony, cell(10, y), :air) }
-  strand(edit colony, cell(13, 7), is_winged: true)
+  place_termite(edit colony, cell(13, 7), winged)
   set_time(edit colony, cold_night)
   forage(edit colony)
   colony.lay(:vent, side_door)

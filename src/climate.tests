@@ -1,5 +1,9 @@
-import ./grid { spot_at }
-import ./testing/cells { flat_with }
+import ./colony { Colony }
+import ./grid { Side, beside, spot_at }
+import ./testing/cells { cell, flat_with }
+import ./testing/play { cover, run_until }
+import ./testing/player { after_keys }
+import ./testing/searches { freshest }
 
 const parched = Weather { celsius: 45.0, humidity: 5, wind: 100, is_raining: false }
 
@@ -55,4 +59,47 @@ test "a cell that's dug from the open air is fresh, however many are breathing t
   soil[spot_at(20, 20)] = :air
   climate.fill_dug(places, soil)
   expect climate.stale[spot_at(20, 20)] == 0
+}
+
+// Checks that this cell's air is within the range of the open cells beside it, give or take 1%.
+fn check_air_is_like_its_neighbors(colony: Colony, spot: Spot) {
+  around = Side.all
+    .filter_map(side => beside(spot, side))
+    .filter(next => colony.ground[next] is :air)
+    .map(next => colony.climate.at(next).stale)
+  stale = colony.climate.at(spot).stale
+  expect around.any(other => other - 1 <= stale) and around.any(other => stale <= other + 1)
+}
+
+test "digging in a sealed nest doesn't freshen its air" {
+  var player = after_keys("SbjjjjLllllld")
+  player.app.advance(480)
+  _ = player.press("ld")
+  var colony = player.app.colony
+  face = player.app.cursor
+  expect colony.openings(colony.places()) == 0 and colony.climate.at(land.queen_spot).stale > 40
+  expect colony.ground[face] is :earth
+  for _ in 0..60 {
+    before = copy colony
+    colony.tick()
+    expect freshest(colony) >= freshest(before)
+    if colony.ground[face] != before.ground[face] { check_air_is_like_its_neighbors(colony, face) }
+  }
+
+  expect colony.ground[face] is :air
+}
+
+test "a wall doesn't keep the air that it was built in" {
+  var colony = Colony.new(:savanna, 7)
+  wall = cell(5, 6)
+  colony.lay(:forage, cell(-23, -3))
+  run_until(edit colony, now => now.climate.at(wall).stale >= 50)
+  colony.lay(:build, wall)
+  run_until(edit colony, now => now.ground[wall] is :wall)
+  cover(edit colony, :dig, 11, -2, 1, 9)
+  for x in [-1, 1] { cover(edit colony, :build, x, -8, 1, 4) }
+  run_until(edit colony, now => now.climate.at(wall + 1).stale <= 10)
+  colony.lay(:dig, wall)
+  run_until(edit colony, now => now.ground[wall] is :air)
+  check_air_is_like_its_neighbors(colony, wall)
 }

@@ -4,6 +4,7 @@ import ./grid { Spot, cell_count, column, row }
 import ./ground
 import ./land { Land }
 import ./testing/cells { cell }
+import ./testing/checks { check_ways_out }
 import ./testing/play { cover, run }
 import ./testing/player { Player, after_keys, watching }
 
@@ -94,4 +95,28 @@ test "a natural hollow takes spoil" {
   cover(edit colony, :dig, column(lowest) - land.shaft_x - 9, -5, 5, 11)
   run(edit colony, 480)
   expect hollow.any(spot => colony.ground[spot] is :heap)
+}
+
+// A shaft that's sunk from the surface to one side of the nest, with a tunnel from its foot.
+data Burrow { is_left: Bool, away: u8, columns: u8, depth: u8, length: u8, headroom: u8 }
+
+test "a burrow that's dug apart from the nest stays open" (place: Land, seed: u8, burrow: Burrow) {
+  set_time_limit(240s)
+  var colony = Colony.new(place, seed)
+  (columns, depth) = (Int(burrow.columns) % 2 + 1, Int(burrow.depth) % 4 + 3)
+  (length, headroom) = (Int(burrow.length) % 8, Int(burrow.headroom) % 2 + 1)
+  x = if burrow.is_left { -14 - Int(burrow.away) % 2 } else { 12 + Int(burrow.away) % 2 }
+  cover(edit colony, :dig, x, 0, columns, depth)
+  tunnel_x = if burrow.is_left { x - length } else { x + columns }
+  cover(edit colony, :dig, tunnel_x, depth - headroom, length, headroom)
+  planned = colony.marks.keys()
+
+  // Spoil from the other side of the nest keeps coming after the burrow is done.
+  cover(edit colony, :dig, if burrow.is_left { 12 } else { -17 }, 0, 6, 1)
+  for _ in 0..200 {
+    before = copy colony
+    colony.tick()
+    check_ways_out(before, colony)
+    expect planned.all(spot => colony.ground[spot] is not :heap)
+  }
 }

@@ -6,8 +6,8 @@ import ./land { Land }
 import ./marks { Mark }
 import ./saves { Game }
 import ./testing/cells { cell }
-import ./testing/checks { check_ways_out, checked_tick }
-import ./testing/play { cover, run, run_until }
+import ./testing/checks { checked_tick }
+import ./testing/play { cover, run_until }
 import ./testing/saving { check_carries_on }
 import ./weather { day_ticks }
 
@@ -108,51 +108,9 @@ test "the rules hold while a crowd with mud shuts vents all over the nest, and o
   play(edit colony, venting)
 }
 
-// A shaft that's sunk from the surface to one side of the nest, with a tunnel from its foot.
-data Burrow { is_left: Bool, away: u8, columns: u8, depth: u8, length: u8, headroom: u8 }
-
-test "a burrow that's dug apart from the nest stays open" (place: Land, seed: u8, burrow: Burrow) {
-  set_time_limit(240s)
-  var colony = Colony.new(place, seed)
-  (columns, depth) = (Int(burrow.columns) % 2 + 1, Int(burrow.depth) % 4 + 3)
-  (length, headroom) = (Int(burrow.length) % 8, Int(burrow.headroom) % 2 + 1)
-  x = if burrow.is_left { -14 - Int(burrow.away) % 2 } else { 12 + Int(burrow.away) % 2 }
-  cover(edit colony, :dig, x, 0, columns, depth)
-  tunnel_x = if burrow.is_left { x - length } else { x + columns }
-  cover(edit colony, :dig, tunnel_x, depth - headroom, length, headroom)
-  planned = colony.marks.keys()
-
-  // Spoil from the other side of the nest keeps coming after the burrow is done.
-  cover(edit colony, :dig, if burrow.is_left { 12 } else { -17 }, 0, 6, 1)
-  for _ in 0..200 {
-    before = copy colony
-    colony.tick()
-    check_ways_out(before, colony)
-    expect planned.all(spot => colony.ground[spot] is not :heap)
-  }
-}
-
 test "a worker that dies as it builds is still found to be the carrier" {
   var colony = dying_builder()
   colony.lay(:build, cell(14, -1))
   checked_tick(edit colony)
   expect colony.ground[cell(14, -1)] is :wall and colony.termites.all(termite => termite.id != 1)
-}
-
-test "a plug at any depth, and at any point in a dig, can be dug out" (
-  seed: u8,
-  depth: u8,
-  columns: u8,
-  ticks: u8,
-) {
-  set_time_limit(240s)
-  var colony = Colony.new(:savanna, seed)
-  plug = cell(0, depth % 8 - 1)
-  cover(edit colony, :dig, 11, 5, 12 - columns % 12, 3)
-  run(edit colony, ticks % 30)
-  colony.lay(:build, plug)
-  run_until(edit colony, now => now.ground[plug] is :wall, most_ticks: day_ticks / 2)
-  run(edit colony, 60)
-  colony.lay(:dig, plug)
-  run_until(edit colony, now => now.ground[plug] is :air, most_ticks: day_ticks / 2)
 }

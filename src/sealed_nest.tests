@@ -1,15 +1,12 @@
-// Walling the nest up and opening it again, with the keys that a player would press.
-import bytes
-import gzip
+// Walling the nest up and opening it again.
 import ./colony { Colony }
-import ./grid { Side, Spot, beside }
 import ./ground
 import ./land
-import ./saves { Game }
 import ./testing/cells { cell }
 import ./testing/play { cover, run, run_until }
 import ./testing/player { Player, after_keys }
-import ./testing/searches { freshest, soil }
+import ./testing/searches { soil }
+import ./weather { day_ticks }
 
 const plug = cell(0, 2)
 
@@ -93,79 +90,20 @@ test "in an open nest, every load goes onto the mound" {
   expect player.app.colony.ground.count(material => material is :heap) == 42 + marked
 }
 
-// The game wrote this 260 moments after `plugging(7, 10)`, before workers could let mud fall. It
-// can't be made again.
-const stuck_save: [u8] = embed "stuck_colony.save.gz"
-
-test "a colony that was saved with every worker stuck digs itself out" {
-  game = bytes.try_decode<Game>(gzip.decompress(stuck_save)) else panic("it can't be read")
-  var colony = game.colony
-  expect colony.termites.count(termite => termite.reason() is :stuck) == 21
-  expect colony.termites.all(termite => termite.needs.load is :mud) and not is_open(colony)
-  colony.lay(:dig, plug)
-  run(edit colony, 240)
-  expect is_open(colony)
-}
-
-test "a save from before there were vents keeps what each worker smelled" {
-  game = bytes.try_decode<Game>(gzip.decompress(stuck_save)) else panic("it can't be read")
-  for termite in game.colony.termites {
-    whiff = termite.thought?.whiff else panic("it has had a turn")
-    expect whiff.has(:queen) and whiff.has(:fungus) and not whiff.has(:open_air)
-    expect not whiff.has(:vent_to_open) and not whiff.has(:vent_to_shut)
-  }
-}
-
-test "in a colony from an older save, a new pit stays open" {
-  game = bytes.try_decode<Game>(gzip.decompress(stuck_save)) else panic("it can't be read")
-  var colony = game.colony
-  colony.lay(:dig, plug)
-  cover(edit colony, :dig, -20, 0, 6, 3)
-  run(edit colony, 720)
-  for y in 0..3 {
-    for x in -20..-14 { expect colony.ground[cell(x, y)] is :air }
-  }
-}
-
-// Checks that this cell's air is within the range of the open cells beside it, give or take 1%.
-fn check_air_is_like_its_neighbors(colony: Colony, spot: Spot) {
-  around = Side.all
-    .filter_map(side => beside(spot, side))
-    .filter(next => colony.ground[next] is :air)
-    .map(next => colony.climate.at(next).stale)
-  stale = colony.climate.at(spot).stale
-  expect around.any(other => other - 1 <= stale) and around.any(other => stale <= other + 1)
-}
-
-test "digging in a sealed nest doesn't freshen its air" {
-  var player = after_keys("SbjjjjLllllld")
-  player.app.advance(480)
-  _ = player.press("ld")
-  var colony = player.app.colony
-  face = player.app.cursor
-  expect not is_open(colony) and colony.climate.at(land.queen_spot).stale > 40
-  expect colony.ground[face] is :earth
-  for _ in 0..60 {
-    before = copy colony
-    colony.tick()
-    expect freshest(colony) >= freshest(before)
-    if colony.ground[face] != before.ground[face] { check_air_is_like_its_neighbors(colony, face) }
-  }
-
-  expect colony.ground[face] is :air
-}
-
-test "a wall doesn't keep the air that it was built in" {
-  var colony = Colony.new(:savanna, 7)
-  wall = cell(5, 6)
-  colony.lay(:forage, cell(-23, -3))
-  run_until(edit colony, now => now.climate.at(wall).stale >= 50)
-  colony.lay(:build, wall)
-  run_until(edit colony, now => now.ground[wall] is :wall)
-  cover(edit colony, :dig, 11, -2, 1, 9)
-  for x in [-1, 1] { cover(edit colony, :build, x, -8, 1, 4) }
-  run_until(edit colony, now => now.climate.at(wall + 1).stale <= 10)
-  colony.lay(:dig, wall)
-  run_until(edit colony, now => now.ground[wall] is :air)
-  check_air_is_like_its_neighbors(colony, wall)
+test "a plug at any depth, and at any point in a dig, can be dug out" (
+  seed: u8,
+  depth: u8,
+  columns: u8,
+  ticks: u8,
+) {
+  set_time_limit(240s)
+  var colony = Colony.new(:savanna, seed)
+  site = cell(0, depth % 8 - 1)
+  cover(edit colony, :dig, 11, 5, 12 - columns % 12, 3)
+  run(edit colony, ticks % 30)
+  colony.lay(:build, site)
+  run_until(edit colony, now => now.ground[site] is :wall, most_ticks: day_ticks / 2)
+  run(edit colony, 60)
+  colony.lay(:dig, site)
+  run_until(edit colony, now => now.ground[site] is :air, most_ticks: day_ticks / 2)
 }

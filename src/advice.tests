@@ -1,13 +1,15 @@
 import ./colony {
   before_raid, cold_night, drop_load, flood, gone_to_mold, hand_mud, place_termite, remake,
-  set_time, with_bare_vent, with_cold_young,
+  set_heat, set_time, with_bare_vent, with_cold_young,
 }
 import ./mind { Bent, Load, Needs }
 import ./testing/cells { cell }
 import ./testing/checks { check_weeding_advice }
-import ./testing/play { cover, run }
+import ./testing/nests { Site, add_vent, on_a_cold_night, second_shaft }
+import ./testing/play { cover, feed, run }
 import ./testing/player { watching }
-import ./weather
+import ./testing/searches { obstacle_in }
+import ./weather { hour_ticks }
 
 test "it says why a scent is being ignored" {
   (mark, y, expected) =
@@ -134,6 +136,38 @@ test "the advice on cold young suggests vent scent, until there's a vent" {
   _ = player.press("v")
   advice = advise(player.app.colony)
   expect advice.contains("too cold") and not advice.contains("vent")
+}
+
+test "the advice on cold young ignores a vent on a garden, but not one that's been shut" {
+  set_time_limit(120s)
+  var colony = on_a_cold_night()
+  colony.wipe(second_shaft)
+  colony.lay(:vent, cell(-6, 4))
+  set_heat(edit colony, 170)
+  expect advise(colony).contains("too cold (2). Lay vent scent (v) in a second shaft")
+  colony.lay(:vent, second_shaft)
+  for _ in 0..6 * hour_ticks {
+    set_heat(edit colony, 170)
+    expect advise(colony) == "The young are too cold (2). Make the draught take a longer way in."
+    feed(edit colony)
+    colony.tick()
+  }
+
+  expect colony.ground[second_shaft] is :wall
+}
+
+test "wherever my vents are, the advice on cold young suggests vent scent unless one can be shut" (
+  sites: List<Site>,
+) {
+  set_time_limit(120s)
+  var colony = with_cold_young()
+  for site in sites.first_items(4) { add_vent(edit colony, site) }
+  set_time(edit colony, cold_night)
+  set_heat(edit colony, 170)
+  can_shut_one = colony.marks.keys().any(spot => obstacle_in(colony, spot) is none)
+  if colony.openings(colony.places()) > 0 {
+    expect advise(colony).contains("Lay vent scent") == not can_shut_one
+  }
 }
 
 test "it says when a vent needs shutting and there's no loose mud" {

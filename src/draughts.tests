@@ -9,18 +9,19 @@ import ./land { Land }
 import ./overlay
 import ./testing/cells { cell, flat_with }
 import ./testing/checks { check_balance }
-import ./testing/play { cover, forage, run }
+import ./testing/nests { at_cold_nights, second_shaft }
+import ./testing/play { cover, feed, forage, run }
 import ./testing/player { after_keys }
 import ./testing/searches { is_only_way }
 import ./water
-import ./weather { Calendar, day_ticks }
+import ./weather { Calendar, day_ticks, hour_ticks, season_days }
 
-pub fn arrows(colony: Colony) -> List<Str?> {
+fn arrows(colony: Colony) -> List<Str?> {
   overlay.draughts(colony.climate.openings(colony.places(), colony.weather()))
 }
 
 // The arrows in the founders' shaft, from the top of the mound down to their floor.
-pub fn first_shaft_arrows(colony: Colony) -> List<Str> {
+fn first_shaft_arrows(colony: Colony) -> List<Str> {
   shown = arrows(colony)
   List.filled_by(land.ground_y + 8, up => cell(0, 7 - up)).filter_map(spot => shown[spot])
 }
@@ -128,4 +129,23 @@ test "a second opening freshens the queen's air" {
   run(edit closed, 900)
   run(edit vented, 900)
   expect vented.climate.at(land.queen_spot).stale * 3 < closed.climate.at(land.queen_spot).stale
+}
+
+test "the draught dies within an hour of the vent's shutting, and passes the queen while it's open" {
+  set_time_limit(240s)
+  var colony = at_cold_nights(each(Land.all), 7), shut_for = 0, still_ticks = 0, aired_ticks = 0
+  colony.lay(:vent, second_shaft)
+  for _ in 0..season_days * day_ticks {
+    feed(edit colony)
+    colony.tick()
+    shut_for = if colony.ground[second_shaft] is :wall { shut_for + 1 } else { 0 }
+    if shut_for >= hour_ticks {
+      expect first_shaft_arrows(colony) == []
+      still_ticks += 1
+    }
+
+    if shut_for == 0 and arrows(colony)[land.queen_spot] is not none { aired_ticks += 1 }
+  }
+
+  expect still_ticks > day_ticks / 2 and aired_ticks > 2 * day_ticks
 }

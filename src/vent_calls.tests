@@ -1,19 +1,18 @@
 // What a vent calls for, and what the cursor's line says of it.
-import ./advice { advise }
 import ./colony {
-  Ant, Call, Colony, add_ant, add_flier, add_hungry_larva, add_ripe_garden, cold_night, flood,
-  mason, place_termite, remake, set_damp, set_heat, set_stale, set_time, with_cold_young,
-  with_side_room,
+  Ant, Call, Colony, add_ant, add_flier, add_hungry_larva, cold_night, flood, mason, place_termite,
+  remake, set_damp, set_stale, set_time, with_cold_young, with_side_room,
 }
-import ./grid { Side, beside }
+import ./grid
 import ./ground { Material }
 import ./land
 import ./mind { Needs }
 import ./saves { Game }
 import ./testing/cells { Near, cell, side_door }
+import ./testing/nests { Site, add_vent }
 import ./testing/player { after_keys, line_at, watching }
 import ./testing/saving { reloaded }
-import ./testing/searches { ways_to }
+import ./testing/searches { obstacle_in, ways_to }
 import ./weather { Calendar, day_ticks }
 
 // This is out on the plain, where shutting it would be in nobody's way.
@@ -199,28 +198,12 @@ test "wherever the walls and the termites are, a vent holds back just when a pla
   }
 }
 
-// A vent, what's in its cell, and the cells beside it.
-data Site { at: Near, has_garden: Bool, has_young: Bool, is_shut: Bool, is_cleared: Bool }
-
-fn add_vent(edit colony: Colony, site: Site) {
-  spot = site.at.spot()
-  for side in Side.all {
-    if site.is_cleared and beside(spot, side) is some(next) { remake(edit colony, next, :air) }
-  }
-
-  remake(edit colony, spot, if site.is_shut { :wall } else { :air })
-  colony.lay(:vent, spot) catch _ { return }
-  if colony.ground[spot] is :wall { return }
-  if site.has_garden { add_ripe_garden(edit colony, spot) }
-  if site.has_young { add_hungry_larva(edit colony, spot) }
-}
-
-test "wherever a vent is, its line and the advice agree with what it asks of workers" (
+test "wherever a vent is, its line agrees with what it asks of workers" (
   sites: List<Site>,
   is_muggy: Bool,
 ) {
   set_time_limit(120s)
-  var colony = with_cold_young(), has_working_vent = false
+  var colony = with_cold_young()
   for site in sites.first_items(4) { add_vent(edit colony, site) }
   set_time(edit colony, cold_night)
   var by_day = copy colony
@@ -235,23 +218,10 @@ test "wherever a vent is, its line and the advice agree with what it asks of wor
     is_calling =
       colony.vent_sources().any(call => call.spot == spot and call.scent is :vent_to_shut)
     expect line.starts_with("Open vent, calls to be shut") == is_calling
-    obstacle = [
-      (colony.gardens.has(spot), "a garden is in it"),
-      (colony.young.has(spot), "young are in it"),
-      (
-        colony.ground[spot] is :air and not ground.touches_solid(colony.ground, spot),
-        "it touches nothing solid",
-      ),
-    ].first_where(((applies, _)) => applies)
-    if obstacle is none { has_working_vent = true }
+    obstacle = obstacle_in(colony, spot)
     for shown in [line, line_at(by_day, spot)] {
       expect shown.contains("can't") == (obstacle is not none) and not shown.contains("…")
-      if obstacle is some((_, why)) { expect shown.starts_with("Open vent, can't be shut: {why}") }
+      if obstacle is some(why) { expect shown.starts_with("Open vent, can't be shut: {why}") }
     }
-  }
-
-  set_heat(edit colony, 170)
-  if colony.openings(colony.places()) > 0 {
-    expect advise(colony).contains("Lay vent scent") == not has_working_vent
   }
 }

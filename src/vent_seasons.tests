@@ -1,58 +1,24 @@
 // A vent in the nest that the lessons show, through cold nights and raids.
-import ./advice { advise }
-import ./colony { Colony, cold_night, hand_mud, move_to, set_heat, set_stale, set_time }
+import ./colony { Colony, hand_mud, move_to, set_stale, set_time }
 import ./comfort
-import ./draughts { arrows, first_shaft_arrows }
 import ./grid
 import ./land { Land }
-import ./lessons { Lesson }
 import ./look
-import ./marks { Mark }
 import ./mind { Reason }
 import ./saves { Game }
 import ./testing/cells { cell }
 import ./testing/checks { check_crews, checked_tick }
+import ./testing/nests { at_cold_nights, lessons_nest, on_a_cold_night, second_shaft }
 import ./testing/play { feed, run, run_until }
 import ./testing/player { after_keys, line_at, watching }
 import ./testing/saving { reloaded }
 import ./testing/searches { soil }
 import ./weather { Calendar, day_ticks, hour_ticks, season_days }
 
-const vent = cell(18, 3)
+const vent = second_shaft
 const first_shaft = cell(0, 2)
 
 expect after_keys("SLLLj").app.cursor == vent
-
-// The longer nursery, the second shaft with its chimney, and the deep garden.
-fn lessons_nest(place: Land, seed: Int) -> Colony {
-  var colony = Colony.new(place, seed)
-  for (lesson, mark) in [
-    (Lesson.dig, Mark.dig),
-    (Lesson.vent, Mark.dig),
-    (Lesson.build, Mark.build),
-    (Lesson.garden, Mark.dig),
-  ] {
-    for spot in lesson.hints(colony) {
-      colony.lay(mark, spot) catch _ { panic("a hint takes its scent") }
-    }
-
-    run_until(edit colony, now => now.marks.all((_, laid) => laid.mark != mark), is_fed: true)
-  }
-
-  expect colony.openings(colony.places()) == 2 and colony.ground[vent] is :air
-  colony
-}
-
-fn at_cold_nights(place: Land, seed: Int) -> Colony {
-  var colony = lessons_nest(place, seed)
-  run_until(
-    edit colony,
-    now => now.calendar.season() is :cold,
-    most_ticks: 2 * season_days * day_ticks,
-    is_fed: true,
-  )
-  colony
-}
 
 test "the vent is shut by midnight and opened by the nearest by 11:00, for true reasons that name it" {
   set_time_limit(240s)
@@ -106,55 +72,11 @@ test "vent scent speeds the young by ten points over the cold nights, in each la
   expect average_pace(minded) >= average_pace(plain) + 10.0
 }
 
-test "the draught dies within an hour of the vent's shutting, and passes the queen while it's open" {
-  set_time_limit(240s)
-  var colony = at_cold_nights(each(Land.all), 7), shut_for = 0, still_ticks = 0, aired_ticks = 0
-  colony.lay(:vent, vent)
-  for _ in 0..season_days * day_ticks {
-    feed(edit colony)
-    colony.tick()
-    shut_for = if colony.ground[vent] is :wall { shut_for + 1 } else { 0 }
-    if shut_for >= hour_ticks {
-      expect first_shaft_arrows(colony) == []
-      still_ticks += 1
-    }
-
-    if shut_for == 0 and arrows(colony)[land.queen_spot] is not none { aired_ticks += 1 }
-  }
-
-  expect still_ticks > day_ticks / 2 and aired_ticks > 2 * day_ticks
-}
-
-fn on_a_cold_night() -> Colony {
-  var colony = lessons_nest(:savanna, 7)
-  set_time(edit colony, cold_night)
-  colony.lay(:vent, vent) catch _ { panic("it's open air") }
-  colony
-}
-
 fn with_vent_shut() -> Colony {
   var colony = on_a_cold_night()
   run_until(edit colony, now => now.ground[vent] is :wall, is_fed: true)
   expect colony.calendar.day == 0 and line_at(colony, vent).contains("Shut vent, calls to be shut")
   colony
-}
-
-test "the advice on cold young ignores a vent on a garden, but not one that's been shut" {
-  set_time_limit(120s)
-  var colony = on_a_cold_night()
-  colony.wipe(vent)
-  colony.lay(:vent, cell(-6, 4))
-  set_heat(edit colony, 170)
-  expect advise(colony).contains("too cold (2). Lay vent scent (v) in a second shaft")
-  colony.lay(:vent, vent)
-  for _ in 0..6 * hour_ticks {
-    set_heat(edit colony, 170)
-    expect advise(colony) == "The young are too cold (2). Make the draught take a longer way in."
-    feed(edit colony)
-    colony.tick()
-  }
-
-  expect colony.ground[vent] is :wall
 }
 
 test "of two vents that are worked in the same moment, just one is shut" {

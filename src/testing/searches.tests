@@ -93,3 +93,11 @@ pub fn openers(colony: Colony) -> List<Int> {
 
   found
 }
+
+// Why a vent in this cell can't be shut, in the screen's words, or none if it can.
+pub fn obstacle_in(colony: Colony, spot: Spot) -> Text? {
+  if colony.gardens.has(spot) { return "a garden is in it" }
+  if colony.young.has(spot) { return "young are in it" }
+  has_no_footing = colony.ground[spot] is :air and not ground.touches_solid(colony.ground, spot)
+  if has_no_footing { "it touches nothing solid" } else { none }
+}

@@ -1,8 +1,13 @@
 // The card that says a swarm has flown.
 import ./colony { forget_tally, lose_wings, place_termite, set_time, winged, with_wings }
 import ./testing/cells { cell }
-import ./testing/player { Player }
+import ./testing/player { Player, watching }
 import ./weather { Calendar, day_ticks, dusk }
+
+test "a swarm is celebrated once it's out of sight" {
+  var player = watching(with_wings(20, 4))
+  expect player.next_card().contains("20 winged termites have risen")
+}
 
 // A player, and the count on each card that they've been shown.
 type Watcher { player: Player = Player.new(), counts: List<Int> = [] }

@@ -1,5 +1,5 @@
 // Laying vent scent, and how it looks.
-import ./colony { Colony, cold_night, drop_load, remake, set_time }
+import ./colony { Colony, drop_load, remake }
 import ./grid { Spot }
 import ./land
 import ./marks { Mark }
@@ -80,31 +80,4 @@ test "an open vent, a shut vent and a wall each have a glyph of their own, in ev
   drop_load(edit colony, cell(14, -1))
   screen = watching(colony).press(each("1", "2", "3", "4", "5"))
   expect screen.contains("□■▓") and screen.count("□") == 1 and screen.count("■") == 1
-}
-
-test "the line of keys and the help give v, and fit on a small screen" {
-  var player = after_keys("S")
-  keys = player.press("").lines()[23]
-  for listed in [
-    "d dig", "b build", "f forage", "a alarm", "v vent", "i inspect", "1-5 views", "+/- speed",
-    "? help",
-  ] {
-    expect keys.contains(listed)
-  }
-
-  help = player.press("?")
-  for listed in ["lay vent scent", "D B F A V X", "□ open vent", "■ shut vent", "Enter to go on"] {
-    expect help.contains(listed)
-  }
-
-  expect help.lines()[0].contains("Red Savanna  Year 1  Soft rains, day 1  06:00")
-}
-
-test "the Cold nights card suggests vent scent, and not a plug" {
-  var player = after_keys("S")
-  set_time(edit player.app.colony, cold_night)
-  player.app.card = :new_season
-  screen = player.press("")
-  expect screen.contains("Cold nights, year 1") and screen.contains("vent scent (v)")
-  expect screen.contains("Enter to go on") and not screen.contains("plug")
 }

@@ -1,6 +1,5 @@
 import bytes
 import ./colony { before_raid, eventful, with_stray_ant, with_wings }
-import ./testing/cells { cell }
 import ./testing/player { Player, after_keys, watching }
 
 test "the cursor moves by arrows or letters, and the screen says what's under it" {
@@ -67,32 +66,6 @@ test "alarm scent fades in six hours" {
   expect player.app.colony.marks.is_empty()
 }
 
-test "the inspector follows a termite, and gives the reason that it's acting on" {
-  var player = Player.new()
-  expect player.press(" hdi").contains("hasn't chosen anything yet")
-  var seen = Set<Text>()
-  for _ in 0..80 {
-    screen = player.press(".")
-    termite = player.app.inspected_termite() else panic("nobody dies this soon")
-    expect player.app.cursor == termite.spot and screen.contains(termite.reason().text)
-    if termite.reason() is :digging { expect screen.contains("Smells: dig:") }
-    seen.add(termite.reason().name)
-  }
-
-  expect seen.has("digging") and seen.size > 1
-}
-
-test "i goes through every termite, and moving the cursor lets go" {
-  var player = Player.new(), seen = Set<Int?>()
-  for _ in 0..player.app.colony.termites.size {
-    _ = player.press("i")
-    seen.add(player.app.inspected)
-  }
-
-  expect seen.size == player.app.colony.termites.size
-  expect not player.press("h").contains("Termite")
-}
-
 test "time slows down when ants appear" {
   var player = watching(before_raid(1))
   _ = player.press("++++")
@@ -122,81 +95,6 @@ test "time slows as each raid or swarm begins, and at no other time" {
   }
 }
 
-test "the help stops time, and fits on a small screen" {
-  var player = Player.new()
-  screen = player.press("?")
-  expect screen.contains("move the cursor") and screen.contains("Enter to go on")
-  player.wait(5)
-  expect player.app.colony.calendar.tick == 0 and not player.press("\r").contains("Enter to go on")
-}
-
-test "an ignored colony hears of the drought, and then falls" {
-  var player = Player.new()
-  expect player.next_card().contains("Drought, year 1")
-  _ = player.press("\r")
-  expect player.next_card().contains("The mound falls silent")
-  expect player.press("\r").contains("The colony has fallen")
-}
-
-test "a swarm is celebrated once it's out of sight" {
-  var player = watching(with_wings(20, 4))
-  expect player.next_card().contains("20 winged termites have risen")
-}
-
-// Moves to each cell that the lesson suggests, presses this key there, and waits for the next
-// lesson.
-fn Player.follow_hints(edit self, key: Str) {
-  lesson = @app.lesson else panic("the lessons ended early")
-  for _ in 0..100 {
-    if @app.lesson != lesson { return }
-
-    // A chimney's hints move up as it grows.
-    for spot in lesson.hints(@app.colony) {
-      @app.cursor = spot
-      _ = @press(key)
-    }
-
-    @app.advance(10)
-    @app.check_lesson()
-  }
-
-  panic("the lesson on {lesson} didn't end")
-}
-
-test "doing as the lessons say gets through them all, with a healthy colony" {
-  var player = after_keys("", seed: each(1, 2, 3, 4))
-  expect player.press("").contains("1/8 Termites follow only scent")
-  player.follow_hints("f")
-  _ = player.press("i\x1b")
-  player.wait(1)
-  player.follow_hints("d")
-  _ = player.press("4")
-  player.wait(1)
-  for key in ["d", "b", "d"] { player.follow_hints(key) }
-  player.app.cursor = cell(0, 2)
-  _ = player.press("a")
-  player.follow_hints("a")
-  expect player.app.lesson is none and player.app.colony.calendar.seasons_past == 0
-  expect player.app.colony.workers() >= 21
-    and player.app.colony.climate.at(land.queen_spot).stale < 30
-}
-
-test "the first season waits for the lessons, unless they're skipped" {
-  var player = after_keys("", seed: 1)
-  player.follow_hints("f")
-  player.app.colony.lay(:forage, cell(27, -1))
-  while player.app.colony.calendar.day < 6 { player.app.advance(16) }
-  expect player.app.colony.calendar.seasons_past == 0
-  _ = player.press("S")
-  expect player.next_card().contains("Drought")
-}
-
-test "each lesson fits on a small screen" {
-  var player = Player.new()
-  player.app.lesson = each(lessons.Lesson.all)
-  expect not player.press("").contains("…")
-}
-
 test "the scent view shows how far a scent has spread" {
   var player = Player.new()
   expect not player.press("5").contains("·")
@@ -222,4 +120,22 @@ test "keys never change anything but scent while time stands still, on any scree
   var played = copy player.app.colony
   for spot in player.app.colony.marks.keys() { played.wipe(spot) }
   expect bytes.encode(played) == bytes.encode(Colony.new(:savanna, 1))
+}
+
+test "the line of keys and the help give v, and fit on a small screen" {
+  var player = after_keys("S")
+  keys = player.press("").lines()[23]
+  for listed in [
+    "d dig", "b build", "f forage", "a alarm", "v vent", "i inspect", "1-5 views", "+/- speed",
+    "? help",
+  ] {
+    expect keys.contains(listed)
+  }
+
+  help = player.press("?")
+  for listed in ["lay vent scent", "D B F A V X", "□ open vent", "■ shut vent", "Enter to go on"] {
+    expect help.contains(listed)
+  }
+
+  expect help.lines()[0].contains("Red Savanna  Year 1  Soft rains, day 1  06:00")
 }

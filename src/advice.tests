@@ -11,7 +11,7 @@ import ./testing/player { watching }
 import ./testing/searches { obstacle_in }
 import ./weather { hour_ticks }
 
-test "it says why a scent is being ignored" {
+test "the advice says why a scent is being ignored" {
   (mark, y, expected) =
     each((Mark.dig, 9, "Nobody can smell"), (Mark.build, -9, "Nobody can build"))
   var colony = Colony.new(:savanna, 1)
@@ -20,7 +20,7 @@ test "it says why a scent is being ignored" {
   expect advise(colony).contains(expected)
 }
 
-test "it says that nobody smells a new scent just when nobody is about to" (
+test "the advice says that nobody smells a new scent just when nobody is about to" (
   is_dig: Bool,
   x: u8,
   y: u8,
@@ -38,14 +38,14 @@ test "it says that nobody smells a new scent just when nobody is about to" (
   expect has_warned == (is_laid and not is_noticed)
 }
 
-test "it notices a sealed nest" {
+test "the advice notices a sealed nest" {
   var colony = Colony.new(:savanna, 1)
   colony.lay(:build, cell(0, -1))
   run(edit colony, 200)
   expect advise(colony).contains("sealed")
 }
 
-test "a neglected nest runs short of air and food" {
+test "the advice says that a neglected nest is short of air and food" {
   var colony = Colony.new(:savanna, 1)
   expect emergency(colony) is none
   run(edit colony, 1100)
@@ -170,7 +170,7 @@ test "wherever my vents are, the advice on cold young suggests vent scent unless
   }
 }
 
-test "it says when a vent needs shutting and there's no loose mud" {
+test "the advice says when a vent needs shutting and there's no loose mud" {
   var colony = Colony.new(:savanna, 1)
   for spot in 0..grid.cell_count {
     if colony.ground[spot] is :heap { remake(edit colony, spot, :air) }

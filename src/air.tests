@@ -57,7 +57,7 @@ test "a single shaft lets air mix, but has no draught however tall it is" {
   expect flow == 0 and 70 < stale < 100
 }
 
-test "a single chimney that's three cells wide has no draught either" {
+test "a single chimney that's three cells wide has no draught" {
   var soil = flat_with([room, (40, 20, 3, 6)])
   for y in 12..20 {
     for x in [39, 43] { soil[spot_at(x, y)] = :wall }

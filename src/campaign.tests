@@ -142,7 +142,7 @@ test "a colony that's looked after swarms in the floodplain" {
   check_whole_game(:floodplain)
 }
 
-test "a colony that's looked after swarms from other seeds too" {
+test "a colony that's looked after swarms in every landscape from seeds 2 and 3" {
   set_time_limit(240s)
   expect play(each(Land.all), each(2, 3), :full, 40).has_swarmed()
 }

@@ -17,7 +17,7 @@ test "an ignored colony hears of the drought, and then falls" {
   expect player.press("\r").contains("The colony has fallen")
 }
 
-test "the Cold nights card suggests vent scent, and not a plug" {
+test "the Cold nights card suggests vent scent, and doesn't suggest plugging a shaft" {
   var player = after_keys("S")
   set_time(edit player.app.colony, cold_night)
   player.app.card = :new_season

@@ -86,7 +86,7 @@ test "near nurses leave hungry young for a vent, and farther masons go to dig" {
   expect colony.termites[2].spot < away(12) and colony.termites[3].spot > away(16)
 }
 
-test "a worker with leaves and one that's going to eat aren't counted" {
+test "a vent's three leave out a worker with leaves, and one that's going to eat" {
   var colony = deserted(1)
   dig_out(edit colony, -55, 11, 110, 1)
   add_ripe_garden(edit colony, away(50))
@@ -99,7 +99,7 @@ test "a worker with leaves and one that's going to eat aren't counted" {
   expect next_openers(edit colony) == [2, 3, 4]
 }
 
-test "a worker that gets hungry in this very moment isn't counted, unless it smells no fungus" {
+test "a vent's three leave out a worker that has just got hungry, unless it smells no fungus" {
   var colony = with_masons([8, 12, 16])
   place_termite(edit colony, away(4), Needs { ..mason, hunger: mind.hungry - 1 })
   has_fungus = each(true, false)
@@ -107,7 +107,7 @@ test "a worker that gets hungry in this very moment isn't counted, unless it sme
   expect next_openers(edit colony) == if has_fungus { [0, 1, 2] } else { [0, 1, 3] }
 }
 
-test "nor is one that's falling" {
+test "a vent's three leave out a worker that's falling" {
   var colony = deserted(1)
   shut_vent_at(edit colony, cell(14, -1))
   for spot in [cell(14, -4), cell(18, -1), cell(19, -1), cell(20, -1), cell(21, -1)] {
@@ -117,7 +117,7 @@ test "nor is one that's falling" {
   expect next_openers(edit colony) == [1, 2, 3] and colony.termites[0].reason() is :falling
 }
 
-test "nor is one that has wings, is rallying, or is biting an ant" {
+test "a vent's three leave out a termite that has wings, is rallying, or is biting an ant" {
   var colony = with_masons([76, 78, 80, 82])
   reason = each(Reason.waiting, Reason.rallying, Reason.biting)
   place_termite(edit colony, away(2), Needs { bent: :nurse, is_winged: reason is :waiting })
@@ -126,7 +126,7 @@ test "nor is one that has wings, is rallying, or is biting an ant" {
   expect next_openers(edit colony) == [0, 1, 2] and colony.termites[4].reason() == reason
 }
 
-test "nearest is by the tunnels, on either side of the vent" {
+test "a vent's three are the nearest by the tunnels, on either side of it" {
   var colony = tunnel()
 
   // This goes out along the tunnel, down, and back to a cell that's three below the vent.
@@ -152,7 +152,7 @@ test "a lone forager comes sixty steps to open a vent" {
   expect colony.ground[vent] is :air
 }
 
-test "a vent calls as far as it always did, and no farther" {
+test "a vent that needs opening is smelled from 198 steps away, and no farther" {
   var colony = tunnel()
 
   // The tunnel doubles back twice, and the first turn is 83 steps from the vent.
@@ -167,20 +167,20 @@ test "a vent calls as far as it always did, and no farther" {
   expect next_openers(edit colony) == [0]
 }
 
-test "the three are taken afresh at each moment" {
+test "a vent's three are picked afresh at each moment" {
   var colony = with_masons([20, 24, 28, 32])
   expect next_openers(edit colony) == [0, 1, 2]
   place_termite(edit colony, away(10), Needs { bent: each(Bent.all) })
   expect next_openers(edit colony) == [0, 1, 4]
 }
 
-test "a colony that's saved while three are on their way carries on exactly" {
+test "a colony that's saved while a vent's three are on their way carries on exactly" {
   var colony = with_masons([4, 8, 12, 12, 16, 20])
   colony.tick()
   check_carries_on(Game { colony }, hour_ticks)
 }
 
-test "a tie for third place is broken, so as to make just three" {
+test "a tie for a vent's third place is broken, so as to make just three" {
   (inside, outside, expected) = each<(List<Int>, List<Int>, List<Int>)>(
     ([4, 8, 12], [12], [0, 1, 2]),
     ([4, 8, 12, 12], [12], [0, 1, 4]),
@@ -192,14 +192,14 @@ test "a tie for third place is broken, so as to make just three" {
   expect next_openers(edit colony) == expected
 }
 
-test "workers who share a cell smell the same, so they all answer until they draw apart" {
+test "workers who share a cell smell the same, so all go to a vent until they draw apart" {
   var colony = with_masons([30, 40, 50, 50, 50, 51], each(1..6))
   expect next_openers(edit colony) == [0, 1, 2, 3, 4]
   run(edit colony, 25)
   expect colony.ground[vent] is :wall and openers(colony).size < 5
 }
 
-test "just after an alarm, that can be a crowd" {
+test "just after an alarm, a crowd that shares a cell goes to open one vent" {
   var player = after_keys("Sb")
   for keys in ["LLLkkka", "jjjHHHv"] {
     for _ in 0..60 { player.app.advance(1) }
@@ -216,7 +216,7 @@ test "just after an alarm, that can be a crowd" {
   expect Set.of(cells).map(spot => cells.count(other => other == spot)).sorted() == [2, 8]
 }
 
-test "a worker that its neighbors' breath drives to shelter in this very moment isn't counted" {
+test "a vent's three leave out a worker that its neighbors' breath has just driven to shelter" {
   var sheltered = 0
   for tenths in 380..420 {
     var colony = with_masons([8, 12, 16])

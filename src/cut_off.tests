@@ -22,7 +22,7 @@ test "I'm warned when a plug has shut all the workers out, even in a lesson" {
   expect player.press("i").contains(" 21 cut off")
 }
 
-test "the warning goes once the plug is dug out" {
+test "the cut-off warning goes once the plug is dug out" {
   var player = after_keys("Sb")
   player.app.advance(60)
   expect player.press("d").contains("cut off")
@@ -47,7 +47,7 @@ fn shown_count(screen: Str) -> Int? {
   (try before.words().last()).to_int()
 }
 
-test "the warning comes once half of the workers are walled into a side room" {
+test "the cut-off warning comes once half of the workers are walled into a side room" {
   (walled_in, workers, is_warned) =
     each((10, 20, true), (10, 21, false), (1, 2, true), (1, 3, false))
   var player = watching(with_side_room(walled_in, workers))
@@ -64,7 +64,7 @@ test "workers who are beyond a flood, out foraging or in mid-air aren't cut off"
   expect not watching(colony).press("").contains("cut off")
 }
 
-test "only a fall, ants and the queen's air come before the warning" {
+test "only a fallen colony, ants and the queen's air come before the cut-off warning" {
   (trouble, expected) = each(
     (Trouble.fallen, "The colony has fallen"),
     (Trouble.ants, "Ants (X)"),
@@ -76,7 +76,7 @@ test "only a fall, ants and the queen's air come before the warning" {
   expect player.red_text().starts_with(expected) and shown_count(player.press("")) == 20
 }
 
-test "the count hides nothing on a small screen, however full its top line is" {
+test "the cut-off count hides nothing on a small screen, however full its top line is" {
   (year, day) = each((1, 1), (1, 100), (10, 5), (1000, 5))
   walled_in = each(1, 10, 100)
   var shut = watching(in_soft_rain(with_side_room(walled_in, 201), year, day))
@@ -93,7 +93,7 @@ test "the count hides nothing on a small screen, however full its top line is" {
   expect with_count[1..].join("\n").replace("▓", " ") == without[1..].join("\n").replace("▓", " ")
 }
 
-test "wherever the walls and the termites are, the screen has the true count and changes nothing" (
+test "wherever walls and termites are, the cut-off count is true, and showing it changes nothing" (
   changes: List<(Near, Material)>,
   strays: List<(Near, Bool)>,
   plug: u8?,

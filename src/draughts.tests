@@ -42,7 +42,7 @@ test "the only shaft shows no arrow all day, with a chamber dug under it" {
   }
 }
 
-test "nor does it through a day of cold nights, with two long galleries off its foot" {
+test "the only shaft shows no arrow through a cold day and night, with two galleries off its foot" {
   set_time_limit(120s)
   var colony = Colony.new(:savanna, 7)
   for y in 8..14 { remake(edit colony, cell(0, y), :air) }

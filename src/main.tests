@@ -130,7 +130,7 @@ test "the screen says that a save has failed until one succeeds, whatever keys a
   })
 }
 
-test "it says so if there's no terminal" {
+test "the program says so if there's no terminal" {
   Terminal.attached = false
   expect main() == 1 and Log.lines.any(line => line.contains("can't use the terminal"))
 }

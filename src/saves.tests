@@ -12,7 +12,7 @@ test "a game that's read back carries on exactly as the original does" {
   check_carries_on(game, 250)
 }
 
-test "so does one that's saved in a flood, a raid and a swarm" {
+test "a game that's saved in a flood, a raid and a swarm carries on exactly" {
   var colony = eventful(each(Land.all), 1, wings: 24)
   flood(edit colony)
   colony.lay(:alarm, cell(3, -8))
@@ -22,7 +22,7 @@ test "so does one that's saved in a flood, a raid and a swarm" {
   check_carries_on(Game { colony }, 150)
 }
 
-test "so does one that's saved at any lesson, while that holds the season back" {
+test "a game that's saved while any lesson holds the season back carries on exactly" {
   check_carries_on(Game { colony: end_of_first_season(), lesson: each(Lesson.all) }, 10)
 }
 
@@ -36,7 +36,7 @@ fn stuck_colony() -> Colony {
   game.colony
 }
 
-test "a colony that was saved with every worker stuck digs itself out" {
+test "a colony from an older save with every worker stuck digs itself out" {
   var colony = stuck_colony()
   expect colony.termites.count(termite => termite.reason() is :stuck) == 21
   expect colony.termites.all(termite => termite.needs.load is :mud)

@@ -75,7 +75,7 @@ test "stragglers bring no card, and the next swarm's card counts only its own" {
   expect watcher.counts == [22, 24]
 }
 
-test "too few on one night count toward the next swarm" {
+test "fliers that are too few for a swarm count toward the next swarm" {
   var watcher = Watcher {}
   for (count, cards) in [(15, List<Int>()), (21, [36])] {
     watcher.begin_night()

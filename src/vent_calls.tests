@@ -31,7 +31,7 @@ test "a new vent says that it's open, and that it's warm enough" {
     .contains("Open vent, calls to be open: it's warm enough. 28°C, 75% damp, 25% stale")
 }
 
-test "the first rule that applies decides, and the line says which, even beside a trail" {
+test "the first rule that applies decides a vent's call, and its line says which, even in a trail" {
   (is_sealed, is_stale, is_cold, has_ants) =
     (each(true, false), each(true, false), each(true, false), each(true, false))
   var colony = with_vent(if is_cold { cold_night } else { Calendar {} })
@@ -52,7 +52,7 @@ test "the first rule that applies decides, and the line says which, even beside 
   expect not line.contains("…")
 }
 
-test "it's cold just when the top line shows less than 16°C" {
+test "a vent calls to be shut for the cold just when the top line shows less than 16°C" {
   var colony = with_vent(Calendar {})
   for tick in 0..day_ticks {
     set_time(edit colony, Calendar { seasons_past: 2, tick })
@@ -63,7 +63,7 @@ test "it's cold just when the top line shows less than 16°C" {
   }
 }
 
-test "an ant that has prey, or has given up, has turned for home" {
+test "an ant that has prey, or has given up, doesn't keep a vent shut" {
   var colony = with_vent(Calendar {})
   add_ant(edit colony, Ant { spot: cell(20, -1), has_prey: true })
   add_ant(edit colony, Ant { spot: cell(20, -1), patience: 0 })
@@ -72,7 +72,7 @@ test "an ant that has prey, or has given up, has turned for home" {
   expect line_at(colony, vent).contains("calls to be shut: ants")
 }
 
-test "a flooded shaft doesn't seal the nest" {
+test "a flooded shaft doesn't make a vent call to be open for a sealed nest" {
   var colony = with_vent(cold_night)
   flood(edit colony)
   expect colony.vent_call() is :cold
@@ -85,7 +85,7 @@ fn call_at(edit colony: Colony, hundredths: Int) -> Call {
   colony.vent_call()
 }
 
-test "it calls to be open from when the air shows 45% stale until it shows 30%, across saves" {
+test "a vent calls to be open from when the air shows 45% stale until it shows 30%, across saves" {
   var colony = with_vent(cold_night)
   is_saved = each(false, true)
   for (hundredths, call) in [
@@ -149,7 +149,7 @@ test "a vent that can't be shut says why, by day and on a cold night, in a line 
   expect line.starts_with("Open vent, can't be shut: {why}") and not line.contains("…")
 }
 
-test "the longest of those lines fits with the widest figures" {
+test "a vent's longest line leaves out its figures when they wouldn't fit" {
   var player = after_keys("SKKv")
   set_damp(edit player.app.colony, 100)
   set_stale(edit player.app.colony, 10_000)

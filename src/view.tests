@@ -122,7 +122,7 @@ test "keys never change anything but scent while time stands still, on any scree
   expect bytes.encode(played) == bytes.encode(Colony.new(:savanna, 1))
 }
 
-test "the line of keys and the help give v, and fit on a small screen" {
+test "the line of keys and the help list the keys, and fit on a small screen" {
   var player = after_keys("S")
   keys = player.press("").lines()[23]
   for listed in [

@@ -1,13 +1,13 @@
 import ./colony {
   before_raid, cold_night, drop_load, flood, gone_to_mold, hand_mud, place_termite, remake,
-  set_heat, set_time, with_bare_vent, with_cold_young,
+  set_damp, set_heat, set_time, with_bare_vent, with_cold_young, with_egg,
 }
 import ./mind { Bent, Load, Needs }
 import ./testing/cells { cell }
 import ./testing/checks { check_weeding_advice }
 import ./testing/nests { Site, add_vent, on_a_cold_night, second_shaft }
 import ./testing/play { cover, feed, run }
-import ./testing/player { watching }
+import ./testing/player { after_keys, watching }
 import ./testing/searches { obstacle_in }
 import ./weather { hour_ticks }
 
@@ -127,6 +127,24 @@ test "whoever is doing what, the advice on mold agrees with the inspector" (
     check_weeding_advice(colony)
     colony.tick()
   }
+}
+
+test "the advice to a new colony is that its nursery is cramped" {
+  expect after_keys("S").guidance()
+    == "The nursery is cramped. Dig chambers two cells high, within 10 cells of the queen."
+}
+
+test "the advice says when the young are too hot" {
+  var colony = with_egg()
+  set_heat(edit colony, 400)
+  expect watching(colony).guidance()
+    == "The young are too hot (2). Plug a vent (b), or give them a deeper nursery."
+}
+
+test "the advice says when the young are too dry" {
+  var colony = with_egg()
+  set_damp(edit colony, 15)
+  expect watching(colony).guidance().starts_with("The young are too dry (3).")
 }
 
 test "the advice on cold young suggests vent scent, until there's a vent" {

@@ -74,6 +74,13 @@ pub fn with_side_room(walled_in: Size, workers: Size) -> Colony {
   colony
 }
 
+// A new colony with one new egg in its nursery.
+pub fn with_egg() -> Colony {
+  var colony = Colony.new(:savanna, 7)
+  colony.young[cell(4, 7)] = Young {}
+  colony
+}
+
 // A colony with one egg, whose cell is too cold for it.
 pub fn with_cold_young() -> Colony {
   var colony = Colony.new(:savanna, 1)
@@ -127,6 +134,12 @@ pub fn troubled(take colony: Colony, trouble: Trouble) -> Colony {
   }
 
   if trouble is :under_water { flood(edit colony) }
+  colony
+}
+
+// The same colony, except that every worker has one tick left to live.
+pub fn at_deaths_door(take colony: Colony) -> Colony {
+  for edit termite in colony.termites { termite.age = lifespan - 1 }
   colony
 }
 

@@ -2,29 +2,10 @@
 import bytes
 import io
 import tasks
-import extra/tui
-import server/scenarios { HostProcess, main_host, read_file_bytes, start_command }
+import server/scenarios { main_host, read_file_bytes }
 import ./main
 import ./saves { Game }
-
-type Running { process: HostProcess }
-
-fn start_game() -> Running {
-  game = Running { process: start_command("--saves saves --seed 7", has_terminal: true) }
-  game.press("")
-  game
-}
-
-fn Running.press(self, keys: Str) {
-  @process.type_text(keys)
-  _ = tasks.sleep(100ms)
-}
-
-fn Running.shows(self, text: Str) -> Bool {
-  var pane = tui.Pane.new(80, 24, 0)
-  _ = pane.push(@process.terminal_output().bytes)
-  pane.frame(0).text().contains(text)
-}
+import ./testing/program { Running, start_game }
 
 const title_line = "SCENTS OF THE TERMITE MOUND"
 const card_title = "The colony isn't saved"

@@ -145,7 +145,7 @@ test "a vent that can't be shut says why, by day and on a cold night, in a line 
   var player = after_keys(keys)
   add_hungry_larva(edit player.app.colony, cell(4, 7))
   if each(false, true) { set_time(edit player.app.colony, cold_night) }
-  line = player.press(each("", "V")).lines()[20].trim().trim_prefix("[vent trail, Esc ends] ")
+  line = player.cursor_line(each("", "V")).trim_prefix("[vent trail, Esc ends] ")
   expect line.starts_with("Open vent, can't be shut: {why}") and not line.contains("…")
 }
 
@@ -153,7 +153,7 @@ test "a vent's longest line leaves out its figures when they wouldn't fit" {
   var player = after_keys("SKKv")
   set_damp(edit player.app.colony, 100)
   set_stale(edit player.app.colony, 10_000)
-  expect player.press("").lines()[20].trim() == "Open vent, can't be shut: it touches nothing solid"
+  expect player.cursor_line() == "Open vent, can't be shut: it touches nothing solid"
 }
 
 test "a vent doesn't put a lid on a flier" {

@@ -9,6 +9,12 @@ test "the cursor moves by arrows or letters, and the screen says what's under it
   expect player.press("kkk").contains("Loose mud")
 }
 
+test "Shift with an arrow moves the cursor as far as a capital letter does" {
+  var player = after_keys("S\x1b[1;2Djj")
+  expect player.app.cursor == after_keys("SHjj").app.cursor
+  expect player.cursor_line().starts_with("Fungus, 7 meals")
+}
+
 test "the cursor stays in view at every edge of the map" {
   var player = Player.new(each((80, 24), (200, 70), (20, 12)))
   frame = player.frame_after(each("H", "J", "K", "L").repeat(12))
@@ -26,6 +32,11 @@ test "time runs at the chosen speed, and stops in a pause" {
   expect player.app.colony.calendar.tick == 23 and player.press("").contains("07:00")
   expect player.press("+++++").contains("speed 16x")
     and player.press("-------").contains("speed 1x")
+}
+
+test "= speeds time up as + does, and ends a pause" {
+  var player = after_keys("S==")
+  expect not player.app.is_paused and player.press("").lines()[0].contains("speed 4x")
 }
 
 test "a number key shows its overlay, and hides it again" {
@@ -47,10 +58,19 @@ test "a small letter lays one scent, and a capital lays a trail" {
   expect player.app.colony.marks.is_empty()
 }
 
+test "a trail's small letter ends it, and lays nothing more" {
+  var player = after_keys("ShDh")
+  expect player.cursor_line().starts_with("[dig trail, Esc ends]")
+  expect not player.cursor_line("d").contains("trail")
+  _ = player.press("h")
+  expect player.app.colony.marks.values().map(laid => laid.mark) == [:dig, :dig]
+}
+
 test "a scent that can't go there says why" {
   expect Player.new().press("d").contains("Dig scent goes on earth or mud.")
   expect Player.new().press("hb").contains("needs an open space")
   expect Player.new().press("LlllJd").contains("disturb the queen")
+  expect after_keys("SJJJJJd").cursor_line() == "Termites can't dig through rock."
 }
 
 test "a good scent that's laid in a pause isn't said to be out of reach" {

@@ -64,9 +64,17 @@ pub fn Player.red_text(edit self) -> Text {
     .join(" ")
 }
 
-// The line that says what's under the cursor, with the cursor on this cell.
+// The line that says what's under the cursor, on a screen of 24 rows, after these keys.
+pub fn Player.cursor_line(edit self, keys: Str = "") -> Text { @press(keys).lines()[20].trim() }
+
+// The lesson or the advice, which is wrapped over the two lines below that.
+pub fn Player.guidance(edit self) -> Text {
+  @press("").lines()[21..23].map(line => line.trim()).join(" ").trim()
+}
+
+// The cursor's line, with the cursor on this cell.
 pub fn line_at(colony: Colony, spot: Spot, keys: Str = "") -> Text {
   var player = watching(colony)
   player.app.cursor = spot
-  player.press(keys).lines()[20].trim()
+  player.cursor_line(keys)
 }

@@ -92,11 +92,11 @@ fn idle_scent(colony: Colony) -> Text? {
 }
 
 fn about_nest(colony: Colony, places: Places) -> Text? {
-  if colony.is_swarming and colony.winged() > 0 and colony.openings(places) > 0 {
+  if colony.is_swarming and colony.winged() > 0 and colony.opening_count(places) > 0 {
     return "The swarm is leaving!"
   }
 
-  if colony.openings(places) == 0 {
+  if colony.opening_count(places) == 0 {
     return "The nest is sealed. No ants get in, but no air or food does either."
   }
 

@@ -183,7 +183,7 @@ test "wherever my vents are, the advice on cold young suggests vent scent unless
   set_time(edit colony, cold_night)
   set_heat(edit colony, 170)
   can_shut_one = colony.marks.keys().any(spot => obstacle_in(colony, spot) is none)
-  if colony.openings(colony.places()) > 0 {
+  if colony.opening_count(colony.places()) > 0 {
     expect advise(colony).contains("Lay vent scent") == not can_shut_one
   }
 }

@@ -19,7 +19,7 @@ pub type Field = List<Level> where it.size == cell_count
 pub type Share = Int where 0 <= it <= 1000
 
 // A pair of cells between which air can pass. A positive flow is from `near` to `far`.
-pub data Opening { near: Spot, far: Spot, flow: Int }
+pub data Link { near: Spot, far: Spot, flow: Int }
 
 pub data Forces { wind: Int, outside_heat: Level }
 
@@ -73,10 +73,8 @@ spec fn staleness(spot: Spot, stale: Field, places: Places) -> Int {
   if places[spot].is_outdoors { 0 } else { stale[spot] }
 }
 
-spec fn is_real(opening: Opening, places: Places) -> Bool {
-  distance(opening.near, opening.far) == 1
-    and places[opening.near].holds_air
-    and places[opening.far].holds_air
+spec fn is_real(link: Link, places: Places) -> Bool {
+  distance(link.near, link.far) == 1 and places[link.near].holds_air and places[link.far].holds_air
 }
 
 // Returns how hard warm air pushes from `spot` toward the cell on this side of it.
@@ -96,8 +94,8 @@ pub proof fn wind_is_level(places: Places, forces: Forces, a: Spot, b: Spot) {
   }
 }
 
-// Returns the cell on this side if air can pass to it, unless that cell lists the opening itself.
-fn opens_to(places: Places, near: Spot, side: Side) -> Spot? {
+// Returns the cell on this side if air can pass to it, unless that cell lists the link itself.
+fn linked_to(places: Places, near: Spot, side: Side) -> Spot? {
   far = try beside(near, side)
   if not places[far].holds_air or (places[far] is :indoors and far < near) { none } else { far }
 }
@@ -107,7 +105,7 @@ fn pushes(places: Places, heat: Field, forces: Forces) -> List<Push> {
   for near, place in places {
     if place is not :indoors { continue }
     for side in Side.all {
-      far = opens_to(places, near, side) else continue
+      far = linked_to(places, near, side) else continue
       force = suction(places, forces, far) + lift(heat, forces, near, far)
       (from, to) = eddies.ends(near, side)
       found.push(Push { from, to, flow: F64(force) / resistance })
@@ -118,7 +116,7 @@ fn pushes(places: Places, heat: Field, forces: Forces) -> List<Push> {
 }
 
 // As much air comes out of any set of indoor cells as goes in, so none blows into a dead end.
-spec fn is_balanced(through: [Opening], places: Places) -> Bool {
+spec fn is_balanced(through: [Link], places: Places) -> Bool {
   every room: Set<Spot> {
     if (every spot in room { places[spot] is :indoors }) {
       room_outflow(through, room, cell_count) == 0
@@ -127,22 +125,21 @@ spec fn is_balanced(through: [Opening], places: Places) -> Bool {
 }
 
 // How much more air leaves this cell than enters it.
-spec fn outflow(through: [Opening], spot: Spot) -> Int {
-  through.sum(opening => {
-    (if opening.near == spot { opening.flow } else { 0 })
-      - (if opening.far == spot { opening.flow } else { 0 })
+spec fn outflow(through: [Link], spot: Spot) -> Int {
+  through.sum(link => {
+    (if link.near == spot { link.flow } else { 0 }) - (if link.far == spot { link.flow } else { 0 })
   })
 }
 
-// The same for the cells of a room that come before `end`. Openings between two of them cancel out.
-spec fn room_outflow(through: [Opening], room: Set<Spot>, end: Int) -> Int {
-  through.sum(opening => {
-    (if room.has(opening.near) and opening.near < end { opening.flow } else { 0 })
-      - (if room.has(opening.far) and opening.far < end { opening.flow } else { 0 })
+// The same for the cells of a room that come before `end`. Links between two of them cancel out.
+spec fn room_outflow(through: [Link], room: Set<Spot>, end: Int) -> Int {
+  through.sum(link => {
+    (if room.has(link.near) and link.near < end { link.flow } else { 0 })
+      - (if room.has(link.far) and link.far < end { link.flow } else { 0 })
   })
 }
 
-proof fn room_grows(through: [Opening], room: Set<Spot>, spot: Spot) {
+proof fn room_grows(through: [Link], room: Set<Spot>, spot: Spot) {
   claim room_outflow(through, room, spot + 1)
     == room_outflow(through, room, spot) + (if room.has(spot) { outflow(through, spot) } else { 0 })
   decreases through.size
@@ -150,7 +147,7 @@ proof fn room_grows(through: [Opening], room: Set<Spot>, spot: Spot) {
   if through.size > 0 { room_grows(through[..through.size - 1], room, spot) }
 }
 
-proof fn rooms_balance(through: [Opening], room: Set<Spot>, end: Int) {
+proof fn rooms_balance(through: [Link], room: Set<Spot>, end: Int) {
   require 0 <= end <= cell_count, every spot in room { outflow(through, spot) == 0 }
   claim room_outflow(through, room, end) == 0
   decreases end
@@ -162,7 +159,7 @@ proof fn rooms_balance(through: [Opening], room: Set<Spot>, end: Int) {
 }
 
 // These are the flows across the first so many sides, counting four to a cell.
-spec fn is_listed(through: [Opening], places: Places, settled: Eddies, sides: Int) -> Bool {
+spec fn is_listed(through: [Link], places: Places, settled: Eddies, sides: Int) -> Bool {
   every spot: Spot {
     if places[spot] is :indoors {
       outflow(through, spot)
@@ -186,13 +183,13 @@ spec fn listed_flow(places: Places, settled: Eddies, spot: Spot, side: Side, sid
   if places[next].holds_air and position < sides { settled[to] - settled[from] } else { 0 }
 }
 
-// Lists each opening of an indoor cell once.
-pub fn openings(places: Places, heat: Field, forces: Forces) -> List<Opening> {
-  claim every opening in result { is_real(opening, places) }
+// Lists each link of an indoor cell once.
+pub fn links(places: Places, heat: Field, forces: Forces) -> List<Link> {
+  claim every link in result { is_real(link, places) }
   claim is_balanced(result, places)
 
   settled = eddies.settle(places, pushes(places, heat, forces))
-  var found = List<Opening>()
+  var found = List<Link>()
   for near, place in places {
     invariant is_listed(found, places, settled, 4 * near)
 
@@ -200,8 +197,8 @@ pub fn openings(places: Places, heat: Field, forces: Forces) -> List<Opening> {
     for at, side in Side.all {
       invariant is_listed(found, places, settled, 4 * near + at)
 
-      far = opens_to(places, near, side) else continue
-      found.push(Opening { near, far, flow: eddies.flow_out(settled, near, side) })
+      far = linked_to(places, near, side) else continue
+      found.push(Link { near, far, flow: eddies.flow_out(settled, near, side) })
     }
   }
 
@@ -225,9 +222,9 @@ pub fn toward(from: Level, to: Level, share: Share) -> Level {
 // The share of a cell's air that comes from the next. It has a limit, however tall the chimney is.
 fn share_brought(inflow: Int) -> Share { mixing + inflow.clamp(0, max_flow) }
 
-// Moves what the air carries through each opening, and then renews the air outdoors.
-pub fn carry(edit field: Field, through: [Opening], places: Places, outside: Level) {
-  proved require every opening in through { is_real(opening, places) }
+// Moves what the air carries through each link, and then renews the air outdoors.
+pub fn carry(edit field: Field, through: [Link], places: Places, outside: Level) {
+  proved require every link in through { is_real(link, places) }
   proved require is_balanced(through, places)
   claim every room: Set<Spot>, low: Int, high: Int {
     if is_sealed(room, places) and is_between(old field, room, low, high) {
@@ -235,13 +232,13 @@ pub fn carry(edit field: Field, through: [Opening], places: Places, outside: Lev
     }
   }
 
-  for opening in through {
-    (near, far) = (field[opening.near], field[opening.far])
-    field[opening.near] = toward(near, far, share_brought(-opening.flow))
-    field[opening.far] = if places[opening.far].is_outdoors {
+  for link in through {
+    (near, far) = (field[link.near], field[link.far])
+    field[link.near] = toward(near, far, share_brought(-link.flow))
+    field[link.far] = if places[link.far].is_outdoors {
       outside
     } else {
-      toward(far, near, share_brought(opening.flow))
+      toward(far, near, share_brought(link.flow))
     }
   }
 }

@@ -23,11 +23,10 @@ fn aired(soil: Ground, wind: Int = 100, outside_celsius: Int = 30) -> (Int, Int)
   forces = Forces { wind, outside_heat: outside_celsius * percent }
   var stale: Field =
     List.filled_by(cell_count, i => if places[i] is :indoors { 100 * percent } else { 0 })
-  through = openings(places, heat, forces)
+  through = links(places, heat, forces)
   for _ in 0..3 * 100 { carry(edit stale, through, places, 0) }
-  flow = through
-    .filter(opening => opening.near == middle and opening.far == middle + 1)
-    .sum(opening => opening.flow)
+  flow =
+    through.filter(link => link.near == middle and link.far == middle + 1).sum(link => link.flow)
   (stale[middle] / percent, flow)
 }
 
@@ -36,8 +35,7 @@ fn fastest_flow(soil: Ground) -> Int {
   places = ground.survey(soil)
   heat: Field = List.filled(cell_count, 30 * percent)
   forces = Forces { wind: 100, outside_heat: 30 * percent }
-  openings(places, heat, forces).map(opening => opening.flow.abs()).max()
-    else panic("there's a room")
+  links(places, heat, forces).map(link => link.flow.abs()).max() else panic("there's a room")
 }
 
 test "a sealed room keeps its air in a gale" {

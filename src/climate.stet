@@ -1,6 +1,6 @@
 // The heat, moisture and stale air in every cell.
 import bytes { Bytes }
-import ./air { Field, Forces, Level, Opening, Share, is_between, is_sealed, percent, toward }
+import ./air { Field, Forces, Level, Link, Share, is_between, is_sealed, percent, toward }
 import ./grid { Spot, cell_count, column, width }
 import ./ground { Ground, Place, Places }
 import ./land { Land }
@@ -41,8 +41,8 @@ fn forces(now: Weather) -> Forces {
   Forces { wind: now.wind, outside_heat: heat }
 }
 
-pub fn Climate.openings(self, places: Places, now: Weather) -> List<Opening> {
-  air.openings(places, @heat, forces(now))
+pub fn Climate.links(self, places: Places, now: Weather) -> List<Link> {
+  air.links(places, @heat, forces(now))
 }
 
 // Moves the air for one tick.
@@ -63,7 +63,7 @@ pub fn Climate.ventilate(edit self, places: Places, now: Weather) {
     }
   }
 
-  through = @openings(places, now)
+  through = @links(places, now)
   for _ in 0..puffs_per_tick {
     air.carry(edit @heat, through, places, outside.outside_heat)
     air.carry(edit @damp, through, places, humidity)

@@ -77,7 +77,8 @@ test "digging in a sealed nest doesn't freshen its air" {
   _ = player.press("ld")
   var colony = player.app.colony
   face = player.app.cursor
-  expect colony.openings(colony.places()) == 0 and colony.climate.at(land.queen_spot).stale > 40
+  expect colony.opening_count(colony.places()) == 0
+    and colony.climate.at(land.queen_spot).stale > 40
   expect colony.ground[face] is :earth
   for _ in 0..60 {
     before = copy colony

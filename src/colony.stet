@@ -1,5 +1,5 @@
 // The whole simulated world. Other modules can look at it, but only this one can change it.
-part feeding, gardens, masonry, nursery, raids, rules, swarm, vents, workers
+part feeding, gardens, masonry, nursery, openings, raids, rules, swarm, vents, workers
 
 import bytes { Bytes }
 import random

@@ -27,7 +27,7 @@ test "the cut-off warning goes once the plug is dug out" {
   player.app.advance(60)
   expect player.press("d").contains("cut off")
   player.app.advance(240)
-  expect player.app.colony.openings(player.app.colony.places()) == 1
+  expect player.app.colony.opening_count(player.app.colony.places()) == 1
   expect not player.press("").contains("cut off")
 }
 
@@ -51,7 +51,7 @@ test "the cut-off warning comes once half of the workers are walled into a side 
   (walled_in, workers, is_warned) =
     each((10, 20, true), (10, 21, false), (1, 2, true), (1, 3, false))
   var player = watching(with_side_room(walled_in, workers))
-  expect player.app.colony.openings(player.app.colony.places()) == 1
+  expect player.app.colony.opening_count(player.app.colony.places()) == 1
   expect shown_count(player.press("")) == walled_in
   expect player.red_text().contains("cut off") == is_warned
   expect player.press("").contains(advice.advise(player.app.colony).first_bytes(30)) != is_warned

@@ -17,7 +17,7 @@ import ./water
 import ./weather { Calendar, day_ticks, hour_ticks, season_days }
 
 fn arrows(colony: Colony) -> List<Str?> {
-  overlay.draughts(colony.climate.openings(colony.places(), colony.weather()))
+  overlay.draughts(colony.climate.links(colony.places(), colony.weather()))
 }
 
 // The arrows in the founders' shaft, from the top of the mound down to their floor.
@@ -100,7 +100,7 @@ test "whatever is dug or built, in any weather, no air goes into a dead end or c
   var places: Places = ground.survey(soil)
   water.mark_flooded(edit places, puddles)
   climate.ventilate(places, now)
-  through = climate.openings(places, now)
+  through = climate.links(places, now)
   check_balance(through, places)
   for spot, arrow in overlay.draughts(through) {
     if arrow is not none and places[spot] is :indoors { expect not is_only_way(spot, places) }
@@ -118,9 +118,9 @@ test "the draughts settle and balance when the whole map is caves, out to its ed
 
   for edit heat in climate.heat { heat = rng.below(101) * percent }
   places = ground.survey(soil)
-  through = climate.openings(places, weather.weather_at(Calendar {}, :ridge))
+  through = climate.links(places, weather.weather_at(Calendar {}, :ridge))
   check_balance(through, places)
-  expect through.any(opening => opening.flow != 0)
+  expect through.any(link => link.flow != 0)
 }
 
 test "a second opening freshens the queen's air" {

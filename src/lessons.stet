@@ -28,7 +28,7 @@ pub fn Lesson.is_learned(self, colony: Colony, shown: Overlay, has_inspected: Bo
     :inspect => has_inspected
     :dig => floor_count(colony, colony.places(), :nursery) >= ample_nursery
     :look => shown is :stale
-    :vent => colony.openings(colony.places()) >= 2
+    :vent => colony.opening_count(colony.places()) >= 2
     :build => colony.ground.count(material => material is :wall) >= 4
     :garden => floor_count(colony, colony.places(), :garden) >= 14
     :alarm => colony.termites.any(termite => termite.reason() is :rallying)
@@ -60,11 +60,11 @@ fn soil_in(colony: Colony, x: Int, y: Int, columns: Size, rows: Size) -> List<Sp
 
 // Two rows of wall on each side of the opening that's furthest from the founders' shaft.
 fn chimney_sites(colony: Colony) -> List<Spot> {
-  mouth =
-    colony.mouths(colony.places()).max_by(spot => (column(spot) - shaft_x).abs()) else return []
+  opening =
+    colony.openings(colony.places()).max_by(spot => (column(spot) - shaft_x).abs()) else return []
   var sites = List<Spot>()
   for side in [Side.left, Side.right] {
-    var rim = mouth
+    var rim = opening
     while colony.ground[rim] is :air and beside(rim, side) is some(next) { rim = next }
     sites += [-1, -2].filter_map(dy => shifted(rim, 0, dy))
   }

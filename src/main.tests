@@ -74,15 +74,15 @@ test "a save that's from another landscape, or is a folder, stops the game and c
 
 test "two sittings leave the same save as one with the same keys" {
   // The first lesson is skipped or not, a cell is marked, and then time passes a moment at a time.
-  opening = each("hd", "Shd")
+  first_keys = each("hd", "Shd")
   moments = List.filled(15, ".")
-  expect sit(["\r", opening] + moments + moments + ["q", "q"]) == 0
+  expect sit(["\r", first_keys] + moments + moments + ["q", "q"]) == 0
   in_one = Fs.files.swap_remove("saves/savanna.save")
-  expect sit(["\r", opening] + moments + ["q", "q"]) == 0
+  expect sit(["\r", first_keys] + moments + ["q", "q"]) == 0
   expect sit(["\r"] + moments + ["q", "q"]) == 0
   expect Fs.files.get("saves/savanna.save") == in_one
   game = saves.load("saves", :savanna) else panic("it wasn't saved")
-  expect game.colony.calendar.tick == 30 and (game.lesson is none) == (opening == "Shd")
+  expect game.colony.calendar.tick == 30 and (game.lesson is none) == (first_keys == "Shd")
 }
 
 test "a full disk is reported, during the game and at its end" {

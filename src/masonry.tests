@@ -29,7 +29,7 @@ test "a large heap has no slits in it, and its shaft stays one cell wide" {
   cover(edit colony, :dig, -15, 10, 30, 3)
   run(edit colony, 1400)
   places = colony.places()
-  expect colony.count(:heap) > 120 and colony.openings(places) == 1
+  expect colony.count(:heap) > 120 and colony.opening_count(places) == 1
   for y in 0..land.ground_y - 2 {
     expect places[y * grid.width..(y + 1) * grid.width].count(place => place is :indoors) <= 3
   }

@@ -1,5 +1,5 @@
 // The overlays that reveal heat, moisture stale air and the reach of the player's scents.
-import ./air { Opening }
+import ./air { Link }
 import ./climate { Reading }
 import ./grid { cell_count, column, row }
 import ./ground { Place }
@@ -100,12 +100,12 @@ pub fn tint_by_scent(base: Tile, whiff: Whiff) -> Tile {
 const least_draught = 8
 
 // Returns an arrow for each cell that air is flowing through.
-pub fn draughts(through: [Opening]) -> List<Str?> {
+pub fn draughts(through: [Link]) -> List<Str?> {
   var flows = List.filled(cell_count, (0, 0))
-  for opening in through {
-    rightward = (column(opening.far) - column(opening.near)) * opening.flow
-    downward = (row(opening.far) - row(opening.near)) * opening.flow
-    for spot in [opening.near, opening.far] {
+  for link in through {
+    rightward = (column(link.far) - column(link.near)) * link.flow
+    downward = (row(link.far) - row(link.near)) * link.flow
+    for spot in [link.near, link.far] {
       flows[spot] = (flows[spot].0 + rightward, flows[spot].1 + downward)
     }
   }
@@ -123,7 +123,7 @@ fn arrow(rightward: Int, downward: Int) -> Str? {
 }
 
 test "an arrow points the way that the air goes" {
-  up_a_shaft = [Opening { near: 1000, far: 1000 + grid.width, flow: -40 }]
+  up_a_shaft = [Link { near: 1000, far: 1000 + grid.width, flow: -40 }]
   expect draughts(up_a_shaft)[1000] == "↑" and draughts(up_a_shaft)[1001] is none
-  expect draughts([Opening { near: 1000, far: 1001, flow: 40 }])[1001] == "→"
+  expect draughts([Link { near: 1000, far: 1001, flow: 40 }])[1001] == "→"
 }

@@ -61,7 +61,7 @@ fn draw_legend(edit frame: tui.Frame, shown: Overlay) {
 
 fn map_tiles(colony: Colony, shown: Overlay) -> List<Tile> {
   places = colony.places()
-  arrows = overlay.draughts(colony.climate.openings(places, colony.weather()))
+  arrows = overlay.draughts(colony.climate.links(places, colony.weather()))
   var tiles = List.filled_by(cell_count, spot => {
     shown.tint(
       terrain_tile(colony, places, spot),

@@ -21,37 +21,6 @@ const ant_endurance = day_ticks
 // It takes this many alarmed biters to hold an ant where it is.
 const pinning_crowd = 3
 
-// Counts the separate ways from the queen's chamber to the open air.
-pub fn Colony.openings(self, places: Places) -> Size { @mouths(places).size }
-
-// Returns the first cell of each of those openings.
-pub fn Colony.mouths(self, places: Places) -> List<Spot> {
-  var cells = List<Spot>()
-  for spot, is_inside in ground.nest_around(land.queen_spot, places) {
-    if is_inside and any_beside(spot, next => places[next].is_outdoors) { cells.push(spot) }
-  }
-
-  var firsts = List<Spot>()
-  while not cells.is_empty() {
-    var frontier: List<Spot> = [cells.remove(0)]
-    firsts.push(frontier[0])
-    while frontier.pop() is some(spot) {
-      frontier += cells.filter(other => are_joined(spot, other, places))
-      cells.retain(other => not are_joined(spot, other, places))
-    }
-  }
-
-  firsts
-}
-
-// These cells are side by side, or meet at a corner that has no soil in it.
-fn are_joined(a: Spot, b: Spot, places: Places) -> Bool {
-  (column(a) - column(b)).abs() <= 1
-    and (row(a) - row(b)).abs() <= 1
-    and places[spot_at(column(a), row(b))] is not :solid
-    and places[spot_at(column(b), row(a))] is not :solid
-}
-
 // How many ants come at dusk on this day. The first season has only a lone scout.
 pub fn raid_size(calendar: Calendar, place: Land, openings: Size) -> Int {
   claim if openings == 0 { result == 0 }
@@ -72,7 +41,9 @@ fn Colony.run_ants(edit self, places: Places, smells: Smells) {
 
   if @calendar.tick == weather.dusk {
     edge = ground.landing(@ground, if @rng.chance(0.5) { 0 } else { grid.width - 1 })
-    for _ in 0..raid_size(@calendar, @land, @openings(places)) { @ants.push(Ant { spot: edge }) }
+    for _ in 0..raid_size(@calendar, @land, @opening_count(places)) {
+      @ants.push(Ant { spot: edge })
+    }
   }
 
   for at in 0..@ants.size {

@@ -40,10 +40,10 @@ test "a colony from an older save with every worker stuck digs itself out" {
   var colony = stuck_colony()
   expect colony.termites.count(termite => termite.reason() is :stuck) == 21
   expect colony.termites.all(termite => termite.needs.load is :mud)
-    and colony.openings(colony.places()) == 0
+    and colony.opening_count(colony.places()) == 0
   colony.lay(:dig, stuck_plug)
   run(edit colony, 240)
-  expect colony.openings(colony.places()) > 0
+  expect colony.opening_count(colony.places()) > 0
 }
 
 test "a save from before there were vents keeps what each worker smelled" {

@@ -10,7 +10,7 @@ import ./weather { day_ticks }
 
 const plug = cell(0, 2)
 
-fn is_open(colony: Colony) -> Bool { colony.openings(colony.places()) > 0 }
+fn is_open(colony: Colony) -> Bool { colony.opening_count(colony.places()) > 0 }
 
 // A chamber of 13 cells by 2 is marked to the right of the queen's, apart from any rock in it.
 fn digging_a_chamber(seed: Int) -> Player { after_keys("SjjjjLlllllDLLjHH\x1b", seed) }

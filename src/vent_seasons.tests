@@ -90,7 +90,7 @@ test "of two vents that are worked in the same moment, just one is shut" {
   expect colony.termites[..2].all(termite => termite.reason() is :shutting_vent)
   for _ in 0..2 * hour_ticks {
     expect [vent, first_shaft].count(spot => colony.ground[spot] is :wall) == 1
-    expect colony.cut_off() == 0 and colony.openings(colony.places()) == 1
+    expect colony.cut_off() == 0 and colony.opening_count(colony.places()) == 1
     checked_tick(edit colony)
   }
 }

@@ -1,6 +1,6 @@
 // Checks of the rules in NOTES.md, which any test can run on the colony that it has.
 import /src/advice { advise }
-import /src/air { Opening }
+import /src/air { Link }
 import /src/colony { Colony, reprieved }
 import /src/grid { Side, Spot, beside, cell_count, distance }
 import /src/ground { Ground, Material, Places }
@@ -21,7 +21,7 @@ pub fn checked_tick(edit colony: Colony) {
   check_dug_air(before, colony)
   check_sealed_air(before, colony)
   places = colony.places()
-  check_balance(colony.climate.openings(places, colony.weather()), places)
+  check_balance(colony.climate.links(places, colony.weather()), places)
 }
 
 // Every cell that changed has a termite beside it whose shown reason accounts for the change.
@@ -159,18 +159,18 @@ fn check_dug_air(before: Colony, after: Colony) {
 // A sealed nest gets no fresher, unless it's flooded or is dug through to another room.
 fn check_sealed_air(before: Colony, after: Colony) {
   places = before.places()
-  if before.openings(places) > 0 or places.has(:flooded) { return }
+  if before.opening_count(places) > 0 or places.has(:flooded) { return }
   (was, now) = (nest_cells(before), nest_cells(after))
   if now.any(spot => before.ground[spot] is :air and not was.has(spot)) { return }
-  if after.openings(after.places()) == 0 { expect freshest(after) >= freshest(before) }
+  if after.opening_count(after.places()) == 0 { expect freshest(after) >= freshest(before) }
 }
 
 // As much air leaves each indoor cell as enters it.
-pub fn check_balance(through: [Opening], places: Places) {
+pub fn check_balance(through: [Link], places: Places) {
   var gained = List.filled(cell_count, 0)
-  for opening in through {
-    gained[opening.near] -= opening.flow
-    gained[opening.far] += opening.flow
+  for link in through {
+    gained[link.near] -= link.flow
+    gained[link.far] += link.flow
   }
 
   for spot, place in places {

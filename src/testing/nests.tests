@@ -27,7 +27,7 @@ pub fn lessons_nest(place: Land, seed: Int) -> Colony {
     run_until(edit colony, now => now.marks.all((_, laid) => laid.mark != mark), is_fed: true)
   }
 
-  expect colony.openings(colony.places()) == 2 and colony.ground[second_shaft] is :air
+  expect colony.opening_count(colony.places()) == 2 and colony.ground[second_shaft] is :air
   colony
 }
 

@@ -1,6 +1,6 @@
 import ./colony {
   before_raid, cold_night, drop_load, flood, gone_to_mold, hand_mud, place_termite, remake,
-  set_damp, set_heat, set_time, with_bare_vent, with_cold_young, with_egg,
+  set_damp, set_heat, set_time, with_bare_shaft, with_cold_young, with_egg,
 }
 import ./mind { Bent, Load, Needs }
 import ./testing/cells { cell }
@@ -65,7 +65,7 @@ test "a queen who's under water isn't said to need another opening" {
 }
 
 test "whenever rain has filled the queen's cell, the advice is about water" {
-  var colony = with_bare_vent(each(3, 4)), hours_under = 0
+  var colony = with_bare_shaft(each(3, 4)), hours_under = 0
   for _ in 0..72 {
     for x in [-23, 27] { colony.lay(:forage, cell(x, -3)) }
     run(edit colony, weather.hour_ticks)

@@ -16,17 +16,17 @@ import ./weather { Season, hour_ticks }
 fn defend(edit colony: Colony) {
   ant = colony.ants.first_where(ant => ant.patience > 0) else return
   if not colony.marks.any((_, laid) => laid.mark is :alarm) or ant.patience > 300 {
-    is_vent_open = colony.ground[plug] is :air
+    is_plugged = colony.ground[plug] is not :air
     colony.lay(
       :alarm,
-      if column(ant.spot) > column(plug) and is_vent_open { cell(18, 1) } else { cell(0, 0) },
+      if column(ant.spot) > column(plug) and not is_plugged { cell(18, 1) } else { cell(0, 0) },
     ) catch _ {}
   }
 }
 
 const plug = spot_at(land.shaft_x + 18, land.ground_y + 3)
 
-// Plugs the vent when the nursery is cold, and opens it again when the air gets stale.
+// Plugs the second shaft when the nursery is cold, and opens it again when the air gets stale.
 fn regulate(edit colony: Colony) {
   reading = colony.climate.at(land.queen_spot)
   if reading.stale > 45 {
@@ -38,7 +38,7 @@ fn regulate(edit colony: Colony) {
   }
 }
 
-// Widens the nursery, cuts a vent, and digs deep gardens and then a sump for the rain.
+// Widens the nursery, cuts a second shaft, and digs deep gardens and then a sump for the rain.
 fn expand(edit colony: Colony, day: Int) {
   if day == 0 {
     cover(edit colony, :dig, 11, 6, 7, 2)

@@ -49,8 +49,8 @@ pub fn end_of_first_season() -> Colony {
   colony
 }
 
-// A colony at the start of a downpour, with a vent of this width beside the queen and no rim on it.
-pub fn with_bare_vent(columns: Int) -> Colony {
+// A colony at the start of a downpour. Beside the queen is a second shaft this wide, with no rim.
+pub fn with_bare_shaft(columns: Int) -> Colony {
   var colony = Colony.new(:savanna, 1)
   colony.calendar = Calendar { seasons_past: 3 }
   for x in 11..11 + columns {

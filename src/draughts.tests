@@ -124,11 +124,12 @@ test "the draughts settle and balance when the whole map is caves, out to its ed
 }
 
 test "a second opening freshens the queen's air" {
-  var closed = Colony.new(:savanna, 1), vented = Colony.new(:savanna, 1)
-  cover(edit vented, :dig, 11, -2, 1, 9)
-  run(edit closed, 900)
-  run(edit vented, 900)
-  expect vented.climate.at(land.queen_spot).stale * 3 < closed.climate.at(land.queen_spot).stale
+  var one_shaft = Colony.new(:savanna, 1), two_shafts = Colony.new(:savanna, 1)
+  cover(edit two_shafts, :dig, 11, -2, 1, 9)
+  run(edit one_shaft, 900)
+  run(edit two_shafts, 900)
+  expect two_shafts.climate.at(land.queen_spot).stale * 3
+    < one_shaft.climate.at(land.queen_spot).stale
 }
 
 test "the draught dies within an hour of the vent's shutting, and passes the queen while it's open" {

@@ -1,4 +1,5 @@
 // The first season's lessons. Each ends when the colony shows that the player has done it.
+import bytes { Bytes }
 import ./advice { ample_nursery, floor_count }
 import ./colony { Colony }
 import ./grid { Side, Spot, beside, column, shifted, spot_at }
@@ -6,17 +7,20 @@ import ./ground
 import ./land { ground_y, shaft_x }
 import ./overlay { Overlay }
 
-pub type Lesson = forage | inspect | dig | look | vent | build | garden | alarm
+pub type Lesson = forage | inspect | dig | look | second_shaft | build | garden | alarm
+
+// Saves know the lesson on a second shaft as "vent", though it has no vent scent in it.
+pub Lesson is Bytes { second_shaft as "vent" }
 
 pub table text(lesson: Lesson) -> Str {
-  :forage  => "Termites follow only scent. Use the arrows to reach the ◇ on the grass to the left, press f for forage scent, then Space to start time."
-  :inspect => "Green workers carry leaves home to the fungus, which feeds everyone. Press i to see why one is doing what it does, then Esc."
-  :dig     => "The young need more floor near the queen. Put dig scent on each ◇ with d, or press D to trail it as you move and Esc to stop."
-  :look    => "Every load they dug is now on the mound. But all this breathing fouls the nest. Press 4 to see the stale air, and 4 again to hide it."
-  :vent    => "Air needs a way in and a way out. Dig the ◇ cells up to the surface, and watch in view 4 as the wind draws air to the higher opening."
-  :build   => "Rain will run into that bare hole. Lay build scent (b) on the ◇ cells, and workers will fetch loose mud to raise a chimney around it."
-  :garden  => "A drought is coming, and deep soil stays damp (view 3). Dig the ◇ cells for a new garden. Press + to hurry time, and - to slow it."
-  :alarm   => "Each opening lets in ants as well as air. Workers rally to alarm scent and fight there. Try it: press a inside the shaft."
+  :forage       => "Termites follow only scent. Use the arrows to reach the ◇ on the grass to the left, press f for forage scent, then Space to start time."
+  :inspect      => "Green workers carry leaves home to the fungus, which feeds everyone. Press i to see why one is doing what it does, then Esc."
+  :dig          => "The young need more floor near the queen. Put dig scent on each ◇ with d, or press D to trail it as you move and Esc to stop."
+  :look         => "Every load they dug is now on the mound. But all this breathing fouls the nest. Press 4 to see the stale air, and 4 again to hide it."
+  :second_shaft => "Air needs a way in and a way out. Dig the ◇ cells up to the surface, and watch in view 4 as the wind draws air to the higher opening."
+  :build        => "Rain will run into that bare hole. Lay build scent (b) on the ◇ cells, and workers will fetch loose mud to raise a chimney around it."
+  :garden       => "A drought is coming, and deep soil stays damp (view 3). Dig the ◇ cells for a new garden. Press + to hurry time, and - to slow it."
+  :alarm        => "Each opening lets in ants as well as air. Workers rally to alarm scent and fight there. Try it: press a inside the shaft."
 }
 
 pub fn Lesson.next(self) -> Lesson? { Lesson.all.get(Int(self) + 1) }
@@ -28,7 +32,7 @@ pub fn Lesson.is_learned(self, colony: Colony, shown: Overlay, has_inspected: Bo
     :inspect => has_inspected
     :dig => floor_count(colony, colony.places(), :nursery) >= ample_nursery
     :look => shown is :stale
-    :vent => colony.opening_count(colony.places()) >= 2
+    :second_shaft => colony.opening_count(colony.places()) >= 2
     :build => colony.ground.count(material => material is :wall) >= 4
     :garden => floor_count(colony, colony.places(), :garden) >= 14
     :alarm => colony.termites.any(termite => termite.reason() is :rallying)
@@ -40,7 +44,7 @@ pub fn Lesson.hints(self, colony: Colony) -> List<Spot> {
   cells: List<Spot> = match self {
     :forage => [ground.landing(colony.ground, shaft_x - 23)]
     :dig => soil_in(colony, 11, 6, 7, 2)
-    :vent => soil_in(colony, 11, 7, 8, 1) + soil_in(colony, 18, -4, 1, 11)
+    :second_shaft => soil_in(colony, 11, 7, 8, 1) + soil_in(colony, 18, -4, 1, 11)
     :build => chimney_sites(colony)
     :garden => soil_in(colony, 0, 8, 1, 3) + soil_in(colony, -9, 9, 9, 2)
     :inspect | :look | :alarm => []

@@ -54,3 +54,9 @@ test "each lesson fits on a small screen" {
   player.app.lesson = each(Lesson.all)
   expect not player.press("").contains("…")
 }
+
+test "the lesson on a second shaft is saved under the name that older saves have for it" {
+  saved = bytes.encode(Lesson.second_shaft)
+  expect bytes.may_have_name(saved, bytes.number_of_name("vent"))
+  expect bytes.try_decode<Lesson>(saved) == :second_shaft
+}

@@ -6,7 +6,7 @@ test "eggs are carried to the nursery, fed, and grow into workers" {
   var colony = Colony.new(:savanna, 1)
   colony.lay(:forage, cell(-23, -3))
 
-  // Without a vent, the young are short of air and take longer.
+  // Without a second shaft, the young are short of air and take longer.
   cover(edit colony, :dig, 11, -2, 1, 9)
   run(edit colony, 600)
   expect colony.young.size == 5 and colony.young.all((spot, _) => row(spot) == row(land.queen_spot))

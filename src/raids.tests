@@ -3,12 +3,13 @@ import ./testing/cells { cell }
 import ./testing/play { run }
 
 test "a new opening draws more ants" {
-  var plain = before_raid(1), vented = before_raid(1)
-  for y in 0..7 { vented.ground[cell(11, y)] = :air }
-  expect plain.opening_count(plain.places()) == 1 and vented.opening_count(vented.places()) == 2
-  plain.tick()
-  vented.tick()
-  expect plain.ants.size == 4 and vented.ants.size == 7
+  var one_shaft = before_raid(1), two_shafts = before_raid(1)
+  for y in 0..7 { two_shafts.ground[cell(11, y)] = :air }
+  expect one_shaft.opening_count(one_shaft.places()) == 1
+    and two_shafts.opening_count(two_shafts.places()) == 2
+  one_shaft.tick()
+  two_shafts.tick()
+  expect one_shaft.ants.size == 4 and two_shafts.ants.size == 7
 }
 
 test "ants steal young unless the alarm is raised at the door" {

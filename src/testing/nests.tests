@@ -16,7 +16,7 @@ pub fn lessons_nest(place: Land, seed: Int) -> Colony {
   var colony = Colony.new(place, seed)
   for (lesson, mark) in [
     (Lesson.dig, Mark.dig),
-    (Lesson.vent, Mark.dig),
+    (Lesson.second_shaft, Mark.dig),
     (Lesson.build, Mark.build),
     (Lesson.garden, Mark.dig),
   ] {

@@ -1,12 +1,11 @@
 // The whole simulated world. Other modules can look at it, but only this one can change it.
-part feeding, gardens, masonry, nursery, openings, raids, rules, swarm, vents, workers
+part crew, feeding, gardens, masonry, nursery, openings, raids, rules, swarm, vents, workers
 
 import bytes { Bytes }
 import random
 import ./air
 import ./climate { Climate }
 import ./comfort
-import ./crew
 import ./grid { Side, Spot, beside, column, distance, row, shifted, spot_at }
 import ./ground { Ground, Material, Places, Region, any_beside }
 import ./land { Land }
@@ -272,7 +271,7 @@ pub fn Colony.tick(edit self, holds_season: Bool = false) {
 }
 
 // The scents in every cell as things stand, with any that the player has just laid. A vent's is
-// given as far as it could call, and not just as far as its three workers.
+// given at its full strength, and not cut down to reach just its crew.
 pub fn Colony.smells_now(self) -> Smells {
   places = @places()
   burrows = ground.burrows(land.queen_spot, @ground, places)
@@ -281,17 +280,16 @@ pub fn Colony.smells_now(self) -> Smells {
 
 fn Colony.smells(self, places: Places, burrows: Region, from_vents: [Source]) -> Smells {
   // What's claimed of how a scent spreads is true of the scents that termites are given.
-  claim any scent.spread(_, through, _) returned found { through == places and found == result }
-
-  sources = @sources(places, burrows)
-  if not from_vents.any(call => call.scent is :vent_to_open) {
-    return scent.spread(sources + from_vents, places)
+  claim any scent.spread(origins, through) returned _ {
+    through == places and scent.is_traceable(result, origins, places)
   }
 
-  // Who's free to open a vent depends on what else they smell.
-  free = @free_workers(places, scent.spread(sources, places))
-  calls = crew.narrow(from_vents, free, places)
-  scent.spread(sources + calls.sources, places, calls.missed)
+  others = @sources(places, burrows)
+  if from_vents.any(vent => vent.scent is :vent_to_open) {
+    @smells_with_crews(others, from_vents, places)
+  } else {
+    scent.spread(others + from_vents, places)
+  }
 }
 
 // All that gives off a scent, apart from vents.

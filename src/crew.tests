@@ -1,9 +1,4 @@
 // Which workers answer a vent that needs opening.
-import ./colony {
-  Ant, Colony, add_ant, add_hungry_larva, add_ripe_garden, deserted, mason, place_termite, remake,
-  set_heat, winged,
-}
-import ./mind { Bent, Needs, Reason }
 import ./saves { Game }
 import ./testing/cells { cell }
 import ./testing/checks { check_crews, checked_tick }
@@ -250,7 +245,7 @@ test "each of two vents has its own three" {
   expect colony.ground[vent] is :air and colony.ground[far_vent] is :air
 }
 
-test "a worker that only the farther of two vents calls goes to that one" {
+test "a worker that only the farther of two vents has in its three goes to that one" {
   var colony = with_masons([9, 10, 11, 12], each(1..9))
   shut_vent_at(edit colony, far_vent)
   expect next_openers(edit colony) == [0, 1, 2, 3]
@@ -266,7 +261,7 @@ test "workers halfway between two vents don't dither" {
   expect colony.ground[vent] is :air and colony.ground[far_vent] is :air
 }
 
-test "view 5 shows all the ground that a vent could call from" {
+test "view 5 shows all the ground that a vent's scent could reach" {
   colony = with_masons([1, 2, 3, 4])
   expect colony.smells_now()[away(60)].of(:vent_to_open) == 199 - 60
 }

@@ -14,7 +14,7 @@ pub data Queen {
 pub const full_health = 1000
 pub type Health = Int where 0 <= it <= full_health
 
-// The queen calls for food after the first of these, and loses health after the second.
+// The queen smells of hunger after the first of these, and loses health after the second.
 const queen_peckish = 60
 pub const queen_starving = 2 * day_ticks
 
@@ -87,7 +87,7 @@ fn Colony.feed_queen(edit self, edit termite: Termite) -> Bool {
   true
 }
 
-// Her call grows louder the longer it goes unanswered.
+// Her scent grows stronger the longer she goes unfed.
 fn Colony.add_feeding_sources(self, edit sources: List<Source>) {
   for spot, _ in @gardens {
     if @has_meal(spot) { sources.push(source(:fungus, spot)) }

@@ -177,7 +177,8 @@ pub fn decide(needs: Needs, whiff: Whiff, before: Reason) -> Thought {
   Thought { needs, whiff, reason }
 }
 
-// Whether a termite would go to open a vent, if it smelled one as well as all this.
+// Whether a termite would go to open a vent, if it smelled one as well as all this. A vent's crew
+// is picked from those that would, as src/crew.stet tells.
 pub fn would_open_vent(needs: Needs, whiff: Whiff, before: Reason) -> Bool {
   not needs.is_winged
     and needs.load is :nothing

@@ -55,7 +55,7 @@ pub fn Whiff.has(self, scent: Scent) -> Bool { @of(scent) > 0 }
 
 pub type Smells = List<Whiff> where it.size == cell_count
 
-spec fn is_traceable(smells: Smells, sources: [Source], places: Places) -> Bool {
+pub spec fn is_traceable(smells: Smells, sources: [Source], places: Places) -> Bool {
   every spot in 0..cell_count {
     every scent: Scent {
       strength = smells[spot].of(scent)
@@ -71,9 +71,8 @@ spec fn is_traceable(smells: Smells, sources: [Source], places: Places) -> Bool 
 }
 
 // A scent goes only where a termite could walk, and loses 1 with each step. Its source may be in a
-// wall, and is then smelled from the cells beside it. If its very last step would be into a cell
-// that's `missed`, it runs out before that.
-pub fn spread(sources: [Source], places: Places, missed: [(Scent, Spot)] = []) -> Smells {
+// wall, and is then smelled from the cells beside it.
+pub fn spread(sources: [Source], places: Places) -> Smells {
   // A scent that isn't at its source has come from a cell beside it, where it's stronger. So it
   // never passes through soil, and there's always a way up it.
   claim is_traceable(result, sources, places)
@@ -107,10 +106,6 @@ pub fn spread(sources: [Source], places: Places, missed: [(Scent, Spot)] = []) -
         }
       }
     }
-  }
-
-  for (scent, spot) in missed {
-    if smells[spot].of(scent) == 1 { smells[spot].strengths[Int(scent)] = 0 }
   }
 
   smells

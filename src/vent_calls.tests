@@ -215,9 +215,9 @@ test "wherever a vent is, its line agrees with what it asks of workers" (
 
   for spot in colony.marks.keys() {
     line = line_at(colony, spot)
-    is_calling =
-      colony.vent_sources().any(call => call.spot == spot and call.scent is :vent_to_shut)
-    expect line.starts_with("Open vent, calls to be shut") == is_calling
+    has_scent =
+      colony.vent_sources().any(source => source.spot == spot and source.scent is :vent_to_shut)
+    expect line.starts_with("Open vent, calls to be shut") == has_scent
     obstacle = obstacle_in(colony, spot)
     for shown in [line, line_at(by_day, spot)] {
       expect shown.contains("can't") == (obstacle is not none) and not shown.contains("…")

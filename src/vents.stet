@@ -105,19 +105,6 @@ pub fn Colony.vent_sources(self) -> List<Source> {
   }
 }
 
-// Each worker is judged by the needs that it will have when its turn comes, so that a vent never
-// waits for one that's about to get hungry. That takes in the warmth of the others' breath.
-fn Colony.free_workers(self, places: Places, smells: Smells) -> crew.FreeWorkers {
-  var free = crew.FreeWorkers(), around = copy @climate
-  for termite in @termites {
-    var due = copy termite
-    due.feel(edit around, places)
-    if mind.would_open_vent(due.needs, smells[due.spot], due.reason()) { free.increment(due.spot) }
-  }
-
-  free
-}
-
 fn Colony.open_vent(edit self, edit termite: Termite) -> Bool {
   claim if termite != old termite {
     is_done_within_reach(:opening_vent, termite.spot, old self, self)

@@ -35,7 +35,7 @@ test "view 5 shows a shut vent's scent only while it needs opening" {
   expect not watching(colony).press("5").contains("·")
 }
 
-test "a vent in the only shaft stays open through a cold night and a raid, and calls nobody" {
+test "a vent in the only shaft stays open through a cold night and a raid, and gives off no scent" {
   var colony = Colony.new(:savanna, 7), moments_held = 0, has_had_ants = false
   set_time(edit colony, Calendar { seasons_past: 2, day: 1, tick: weather.dusk - 1 })
   colony.lay(:vent, cell(0, 2))

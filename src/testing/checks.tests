@@ -84,7 +84,8 @@ fn check_vents(before: Colony, after: Colony) {
 // free workers, and by others only if they shared a cell. Whether a worker was busy is read from
 // what it then did.
 pub fn check_crews(before: Colony, after: Colony) {
-  vents = before.vent_sources().filter(call => call.scent is :vent_to_open).map(call => call.spot)
+  vents =
+    before.vent_sources().filter(source => source.scent is :vent_to_open).map(source => source.spot)
   if vents.is_empty() {
     expect openers(after).is_empty()
     return

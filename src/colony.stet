@@ -242,10 +242,10 @@ pub fn Colony.tick(edit self, holds_season: Bool = false) {
   // Workers answer the call that the player was last shown, before the air and the clock move on.
   from_vents = @vent_sources()
   @was_airing = @needs_airing()
-  (tally, flown) = (@tally(), @flown)
   places = @places()
   @run_surroundings(places, holds_season)
   spec aired = @climate.stale
+  @open_tally()
   @run_gardens()
   @run_queen()
   @run_nursery()
@@ -267,7 +267,7 @@ pub fn Colony.tick(edit self, holds_season: Bool = false) {
   @climate.fill_dug(places, @ground)
   @run_ants(places, smells)
   @remove_departed()
-  @last_tally = @next_tally(tally, @flown - flown)
+  @close_tally()
 }
 
 // The scents in every cell as things stand, with any that the player has just laid. A vent's is

@@ -25,15 +25,20 @@ pub fn Colony.tally(self) -> Tally {
   if @fliers.is_empty() and @winged() >= swarm_size { :counting(0) } else { :complete(@flown) }
 }
 
-// Returns the tally at the end of a tick. Those who leave once a swarm is complete aren't counted.
-fn Colony.next_tally(self, before: Tally, taken_off: Size) -> Tally {
-  count = match before {
-    :counting(earlier) => earlier + taken_off
-    :complete(_) if @calendar.tick == weather.dusk => taken_off
-    :complete(_) => return before
-  }
+// Readies the tally for those who take off in this tick. An older save's is worked out from how
+// many have wings, so this comes before any of the young grow up.
+fn Colony.open_tally(edit self) {
+  tally = @tally()
+  is_next_swarm = tally is :complete(_) and @calendar.tick == weather.dusk
+  @last_tally = if is_next_swarm { :counting(0) } else { tally }
+}
 
-  if count >= swarm_size and @fliers.is_empty() { :complete(count) } else { :counting(count) }
+// A swarm is complete once enough have flown and none is in sight. This comes after the termites'
+// turns, so that one who takes off as the last goes out of sight is counted with it.
+fn Colony.close_tally(edit self) {
+  if @last_tally is some(:counting(count)) and count >= swarm_size and @fliers.is_empty() {
+    @last_tally = :complete(count)
+  }
 }
 
 fn Colony.raises_wings(edit self) -> Bool {
@@ -75,6 +80,9 @@ fn Colony.take_off(edit self, edit termite: Termite, places: Places) -> Bool {
   termite.is_gone = true
   @fliers.push(termite.spot)
   @flown += 1
+
+  // Those who leave once a swarm is complete aren't counted.
+  if @last_tally is some(:counting(count)) { @last_tally = :counting(count + 1) }
   true
 }
 

@@ -187,73 +187,101 @@ pub fn would_open_vent(needs: Needs, whiff: Whiff, before: Reason) -> Bool {
     )
 }
 
-// This is 0 if the reason doesn't apply. One of wandering and waiting always does.
-fn pull(reason: Reason, needs: Needs, whiff: Whiff, before: Reason) -> Int {
-  var total = urge(reason, needs, whiff, before) else return 0
+// How pressing a reason is, from the most to the least. The choice goes by this order first.
+type Rank =
+  | fall
+  | flight
+  | fight
+  | alarm
+  | snack
+  | hunger
+  | shelter
+  | vent_to_open
+  | vent_to_shut
+  | delivery
+  | disposal
+  | last_resort
+  | job
+  | stuck
+  | homing
+  | idle
+
+// Of two urges with one rank, the stronger wins.
+data Urge { rank: Rank, strength: Int }
+
+// Returns what reasons are compared by, and the greatest wins. One that doesn't apply comes below
+// any that does, and one of wandering and waiting always applies.
+fn pull(reason: Reason, needs: Needs, whiff: Whiff, before: Reason) -> (Int, Int) {
+  Urge { rank, strength } = urge(reason, needs, whiff, before) else return (0, 0)
+  var total = strength
   if reason.suits == needs.bent { total += keenness }
   if reason.suits is not none and reason == before { total += persistence }
-  total
+  (Rank.all.size - Int(rank), total)
 }
 
-// Returns none if the reason doesn't apply. A job pulls as hard as its scent, which is at most 255.
-// Opening a vent or delivering a load comes before any job, and the termite's own body comes before
-// that. An alarm comes before that, unless the termite is halfway to starving. A fall comes first
-// of all.
-fn urge(reason: Reason, needs: Needs, whiff: Whiff, before: Reason) -> Int? {
+// Returns none if the reason doesn't apply. The arms are in order of rank.
+fn urge(reason: Reason, needs: Needs, whiff: Whiff, before: Reason) -> Urge? {
   if reason.follows is some(scent) and not whiff.has(scent) { return none }
   is_worker = not needs.is_winged
   is_free = is_worker and needs.load is :nothing
   match reason {
-    :wandering => given(is_worker, 1)
-    :waiting => given(needs.is_winged, 1)
-    :flying => given(needs.is_winged, 1500)
-    :going_home => given(whiff.of(:queen) < faint_queen, 2)
-    :stuck => given(needs.load is not :nothing, 3)
-    :digging => given(is_free, job(whiff, :dig))
-    :fetching_mud => given(is_free and whiff.has(:build), job(whiff, :build))
-    :dropping_mud => given(needs.load is :mud, 400)
-    :tipping => given(needs.load is :mud, 500)
-    :building => given(needs.load is :mud, 600)
-    :shutting_vent => given(needs.load is :mud, 700)
-    :fetching_vent_mud => given(
-      is_free and needs.bent is :mason and whiff.has(:vent_to_shut),
-      job(whiff, :vent_to_shut),
-    )
-    :opening_vent => given(is_free, 800)
-    :foraging => given(is_free and whiff.has(:garden), job(whiff, :forage))
-    :mulching => given(needs.load is :leaves, 600)
-    :discarding => given(needs.load is :leaves, 500)
-    :weeding => given(is_free, job(whiff, :mold))
-    :fetching_meal => {
-      loudest: Scent = if whiff.of(:hungry_queen) > whiff.of(:hungry_young) {
-        :hungry_queen
-      } else {
-        :hungry_young
-      }
+    // Nothing can be done in mid-air, and nothing else keeps a winged termite from its swarm.
+    :falling => given(needs.is_falling, :fall)
+    :flying => given(needs.is_winged, :flight)
 
-      given(is_free and whiff.has(loudest), job(whiff, loudest))
-    }
-    :feeding_young => given(needs.load is :fungus, 600 + whiff.of(:hungry_young))
-    :feeding_queen => given(needs.load is :fungus, 600 + whiff.of(:hungry_queen))
-    :returning_meal => given(needs.load is :fungus, 500)
-    :fetching_egg => given(is_free and whiff.has(:nursery), job(whiff, :eggs))
-    :bedding_egg => given(needs.load is :egg, 600)
-    :returning_egg => given(needs.load is :egg, 500)
-    :rallying => given(is_worker and needs.hunger < starved / 2, 1300)
+    // Defense comes before a worker's own body, but one that's halfway to starving doesn't rally.
     :biting => {
       is_cornered = needs.bent is :nurse and whiff.of(:ant) >= touching_ant
-      given(is_worker and (whiff.has(:alarm) or is_cornered), 1400)
+      given(is_worker and (whiff.has(:alarm) or is_cornered), :fight)
     }
-    :eating => given(needs.hunger >= hungry, 1100)
-    :snacking => given(needs.hunger >= hungry and needs.load is :fungus, 1200)
-    :falling => given(needs.is_falling, 2000)
-    :sheltering => given(needs.exposure >= if before is :sheltering { 1 } else { unbearable }, 1000)
+    :rallying => given(is_worker and needs.hunger < starved / 2, :alarm)
+
+    // Its body comes before any work.
+    :snacking => given(needs.hunger >= hungry and needs.load is :fungus, :snack)
+    :eating => given(needs.hunger >= hungry, :hunger)
+    :sheltering =>
+      given(needs.exposure >= if before is :sheltering { 1 } else { unbearable }, :shelter)
+
+    // A vent comes before other work, however faint its scent.
+    :opening_vent => given(is_free, :vent_to_open)
+    :shutting_vent => given(needs.load is :mud, :vent_to_shut)
+
+    // A load goes where it's wanted, or else is got rid of.
+    :building => given(needs.load is :mud, :delivery)
+    :mulching => given(needs.load is :leaves, :delivery)
+    :bedding_egg => given(needs.load is :egg, :delivery)
+    :feeding_queen => given(needs.load is :fungus, :delivery, whiff.of(:hungry_queen))
+    :feeding_young => given(needs.load is :fungus, :delivery, whiff.of(:hungry_young))
+    :tipping => given(needs.load is :mud, :disposal)
+    :discarding => given(needs.load is :leaves, :disposal)
+    :returning_egg => given(needs.load is :egg, :disposal)
+    :returning_meal => given(needs.load is :fungus, :disposal)
+    :dropping_mud => given(needs.load is :mud, :last_resort)
+
+    // A job pulls as hard as the scent that asks for it.
+    :digging => given(is_free, :job, whiff.of(:dig))
+    :fetching_mud => given(is_free and whiff.has(:build), :job, whiff.of(:build))
+    :fetching_vent_mud => given(
+      is_free and needs.bent is :mason and whiff.has(:vent_to_shut),
+      :job,
+      whiff.of(:vent_to_shut),
+    )
+    :foraging => given(is_free and whiff.has(:garden), :job, whiff.of(:forage))
+    :weeding => given(is_free, :job, whiff.of(:mold))
+    :fetching_egg => given(is_free and whiff.has(:nursery), :job, whiff.of(:eggs))
+    :fetching_meal => {
+      hungriest = max(whiff.of(:hungry_queen), whiff.of(:hungry_young))
+      given(is_free and hungriest > 0, :job, hungriest)
+    }
+
+    // These are what's left when there's nothing to do.
+    :stuck => given(needs.load is not :nothing, :stuck)
+    :going_home => given(whiff.of(:queen) < faint_queen, :homing)
+    :wandering => given(is_worker, :idle)
+    :waiting => given(needs.is_winged, :idle)
   }
 }
 
-fn given(applies: Bool, pull: Int) -> Int? {
-  if applies { pull } else { none }
+fn given(applies: Bool, rank: Rank, strength: Int = 0) -> Urge? {
+  if applies { Urge { rank, strength } } else { none }
 }
-
-// Even the faintest job pulls harder than idling.
-fn job(whiff: Whiff, scent: Scent) -> Int { 10 + whiff.of(scent) }

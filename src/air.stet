@@ -4,6 +4,8 @@
 // rises. Air goes as nearly as it can where those two forces push it, but as much has to leave each
 // cell as enters it. So there's a draught only where air has both a way in and a way out. Elsewhere
 // it just mixes, or circles.
+part air_rules
+
 import ./eddies { Eddies, Push }
 import ./grid { Side, Spot, beside, cell_count, distance, row }
 import ./ground { Ground, Places }
@@ -27,71 +29,26 @@ pub data Forces { wind: Int, outside_heat: Level }
 const mixing = 220
 const max_flow = 600
 
-// The pressure that an ordinary breeze takes away for each row of height, and that one unit of
-// flow needs.
+// How hard each point of wind draws at an opening, for each row that it is above the ground.
 const suction_per_row = 300
+
+// How hard air rises through one row, for each degree that it's warmer than the weather. So air
+// that's 24°C warmer pushes as hard as an ordinary breeze, of 100 points, draws.
+const lift_per_degree = 1250
+
+// The force that it takes to drive one unit of flow through a link.
 const resistance = 64.0
 
-// A room is sealed if it's all indoors, flooded or not, and air can't get from it to any cell
-// outside it.
-pub spec fn is_sealed(room: Set<Spot>, places: Places) -> Bool {
-  every spot in room {
-    places[spot] is :indoors | :flooded and every next in 0..cell_count {
-      if distance(spot, next) == 1 and places[next].holds_air { room.has(next) }
-    }
-  }
-}
-
-pub spec fn is_between(field: Field, room: Set<Spot>, low: Int, high: Int) -> Bool {
-  every spot in room { low <= field[spot] <= high }
-}
-
-// This cell is soil that's beside nothing but the room and more soil, so digging it only widens the
-// room.
-pub spec fn is_enclosed(spot: Spot, room: Set<Spot>, places: Places) -> Bool {
-  places[spot] is :solid and every next in 0..cell_count {
-    if distance(spot, next) == 1 and places[next] is not :solid { room.has(next) }
-  }
-}
-
-// A cell's air is no fresher than the freshest open cell beside it, and no staler than the stalest.
-// Only those count that were open in `places` and are still open in `soil`.
-pub spec fn is_like_its_neighbors(spot: Spot, stale: Field, places: Places, soil: Ground) -> Bool {
-  (any next in 0..cell_count {
-    is_open_beside(spot, next, places, soil) and staleness(next, stale, places) <= stale[spot]
-  })
-    and (any next in 0..cell_count {
-      is_open_beside(spot, next, places, soil) and staleness(next, stale, places) >= stale[spot]
-    })
-}
-
-pub spec fn is_open_beside(spot: Spot, next: Spot, places: Places, soil: Ground) -> Bool {
-  distance(spot, next) == 1 and places[next] is not :solid and soil[next] is :air
-}
-
-spec fn staleness(spot: Spot, stale: Field, places: Places) -> Int {
-  if places[spot].is_outdoors { 0 } else { stale[spot] }
-}
-
-spec fn is_real(link: Link, places: Places) -> Bool {
-  distance(link.near, link.far) == 1 and places[link.near].holds_air and places[link.far].holds_air
-}
-
-// Returns how hard warm air pushes from `spot` toward the cell on this side of it.
+// Returns how hard warm air pushes from `spot` toward `next`, which is beside it. That's 0 if
+// they're level, and negative if the air would rather go the other way.
 fn lift(heat: Field, forces: Forces, spot: Spot, next: Spot) -> Int {
-  (row(spot) - row(next)) * ((heat[spot] + heat[next]) / 2 - forces.outside_heat) / 8
+  warmth = (heat[spot] + heat[next]) / 2 - forces.outside_heat
+  (row(spot) - row(next)) * warmth * lift_per_degree / percent
 }
 
 // Returns how hard the wind draws air out into this cell.
 fn suction(places: Places, forces: Forces, spot: Spot) -> Int {
   if places[spot].is_outdoors { (ground_y - row(spot)) * forces.wind * suction_per_row } else { 0 }
-}
-
-pub proof fn wind_is_level(places: Places, forces: Forces, a: Spot, b: Spot) {
-  // The wind pulls alike on all the open air at one height.
-  claim if places[a].is_outdoors and places[b].is_outdoors and row(a) == row(b) {
-    suction(places, forces, a) == suction(places, forces, b)
-  }
 }
 
 // Returns the cell on this side if air can pass to it, unless that cell lists the link itself.
@@ -100,6 +57,7 @@ fn linked_to(places: Places, near: Spot, side: Side) -> Spot? {
   if not places[far].holds_air or (places[far] is :indoors and far < near) { none } else { far }
 }
 
+// The flow that the wind and the heat would drive through each link, if nothing held it back.
 fn pushes(places: Places, heat: Field, forces: Forces) -> List<Push> {
   var found = List<Push>()
   for near, place in places {
@@ -113,74 +71,6 @@ fn pushes(places: Places, heat: Field, forces: Forces) -> List<Push> {
   }
 
   found
-}
-
-// As much air comes out of any set of indoor cells as goes in, so none blows into a dead end.
-spec fn is_balanced(through: [Link], places: Places) -> Bool {
-  every room: Set<Spot> {
-    if (every spot in room { places[spot] is :indoors }) {
-      room_outflow(through, room, cell_count) == 0
-    }
-  }
-}
-
-// How much more air leaves this cell than enters it.
-spec fn outflow(through: [Link], spot: Spot) -> Int {
-  through.sum(link => {
-    (if link.near == spot { link.flow } else { 0 }) - (if link.far == spot { link.flow } else { 0 })
-  })
-}
-
-// The same for the cells of a room that come before `end`. Links between two of them cancel out.
-spec fn room_outflow(through: [Link], room: Set<Spot>, end: Int) -> Int {
-  through.sum(link => {
-    (if room.has(link.near) and link.near < end { link.flow } else { 0 })
-      - (if room.has(link.far) and link.far < end { link.flow } else { 0 })
-  })
-}
-
-proof fn room_grows(through: [Link], room: Set<Spot>, spot: Spot) {
-  claim room_outflow(through, room, spot + 1)
-    == room_outflow(through, room, spot) + (if room.has(spot) { outflow(through, spot) } else { 0 })
-  decreases through.size
-
-  if through.size > 0 { room_grows(through[..through.size - 1], room, spot) }
-}
-
-proof fn rooms_balance(through: [Link], room: Set<Spot>, end: Int) {
-  require 0 <= end <= cell_count, every spot in room { outflow(through, spot) == 0 }
-  claim room_outflow(through, room, end) == 0
-  decreases end
-
-  if end > 0 {
-    rooms_balance(through, room, end - 1)
-    room_grows(through, room, end - 1)
-  }
-}
-
-// These are the flows across the first so many sides, counting four to a cell.
-spec fn is_listed(through: [Link], places: Places, settled: Eddies, sides: Int) -> Bool {
-  every spot: Spot {
-    if places[spot] is :indoors {
-      outflow(through, spot)
-        == listed_flow(places, settled, spot, :up, sides)
-          + listed_flow(places, settled, spot, :left, sides)
-          + listed_flow(places, settled, spot, :right, sides)
-          + listed_flow(places, settled, spot, :down, sides)
-    }
-  }
-}
-
-spec fn listed_flow(places: Places, settled: Eddies, spot: Spot, side: Side, sides: Int) -> Int {
-  next = beside(spot, side) else return 0
-  position = if places[next] is :indoors and next < spot {
-    4 * next + 3 - Int(side)
-  } else {
-    4 * spot + Int(side)
-  }
-
-  (from, to) = eddies.ends(spot, side)
-  if places[next].holds_air and position < sides { settled[to] - settled[from] } else { 0 }
 }
 
 // Lists each link of an indoor cell once.

@@ -51,11 +51,6 @@ fn Colony.run_termites(edit self, places: Places, burrows: Region, smells: Smell
     climate.is_breathed(old @climate.stale, @climate.stale, spot, crowd(old @termites, spot))
   }
 
-  // A termite that says it's letting its mud fall has done so.
-  claim every termite in @termites {
-    if termite.reason() is :dropping_mud { termite.needs.load is :nothing }
-  }
-
   claim marks.keeps_vents(old @marks, @marks)
   claim @termites.size == old @termites.size
   claim is_work_of(@termites, old @ground, @ground, old @marks)

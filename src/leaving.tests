@@ -89,7 +89,7 @@ table Step      | keys: Str {
 
 type Steps = List<Step> where it.size <= 12
 
-// What should be so, by the rules in NOTES.md. Ages are in moments.
+// What should be so, by the rules on saving in README.md and NOTES.md. Ages are in moments.
 data Expected {
   age: Int = 0,
   saved_age: Int = 0,

@@ -227,7 +227,7 @@ spec fn has_walked(ant: Ant, before: [Ant]) -> Bool {
 // A chain of open cells joins the queen to the top of the sky.
 spec fn reaches_sky(soil: Ground) -> Bool { ground.is_joined(land.queen_spot, 0, soil) }
 
-// The rules for a vent, written out from NOTES.md.
+// The four rules for a vent's call, written out from NOTES.md.
 spec fn call_by_the_rules(colony: Colony) -> Call {
   stale = colony.climate.at(land.queen_spot).stale
   if not reaches_sky(colony.ground) { return :sealed }

@@ -209,14 +209,16 @@ type Rank =
 // Of two urges with one rank, the stronger wins.
 data Urge { rank: Rank, strength: Int }
 
-// Returns what reasons are compared by, and the greatest wins. One that doesn't apply comes below
-// any that does, and one of wandering and waiting always applies.
-fn pull(reason: Reason, needs: Needs, whiff: Whiff, before: Reason) -> (Int, Int) {
-  Urge { rank, strength } = urge(reason, needs, whiff, before) else return (0, 0)
-  var total = strength
+// One rank is worth more than any scent and leaning can add up to.
+const rank_step = 256 + keenness + persistence
+
+// This is 0 if the reason doesn't apply. One of wandering and waiting always does.
+fn pull(reason: Reason, needs: Needs, whiff: Whiff, before: Reason) -> Int {
+  Urge { rank, strength } = urge(reason, needs, whiff, before) else return 0
+  var total = (Rank.all.size - Int(rank)) * rank_step + strength
   if reason.suits == needs.bent { total += keenness }
   if reason.suits is not none and reason == before { total += persistence }
-  (Rank.all.size - Int(rank), total)
+  total
 }
 
 // Returns none if the reason doesn't apply. The arms are in order of rank.
